@@ -1,0 +1,28 @@
+# Notes
+
+## Open questions about the spec
+- **May a worker ask before the ceiling is reached?** The spec says "on reaching" it, so for now they can't.
+- **What about time that was already worked past a ceiling?** It can't be logged until the lead has granted it. If the task is dropped instead, that time is never recorded.
+- **May the lead grant their own request?** For now they may, since nobody else could. The task's history shows that they did.
+- **Who takes over if a lead's account is disabled?** For now nobody can, so a lead should hand over before leaving.
+
+## Rules that always hold
+### Hours
+- Hours spent, hours still allotted and the reserve add up to the project's total.
+- A project's total never changes.
+- The reserve is never below zero, even when two grants are made together.
+- Nobody logs time past a task's ceiling.
+- A task's spent hours are the sum of the time that's logged on it.
+- A request for more hours is made at the ceiling, and says what's left to do.
+- Once time is logged on a task, its ceiling moves only when a request is granted, and a request is granted only once.
+- A finished or dropped task holds no unused hours. They're back in the reserve.
+- A task's history is never rewritten.
+
+### People
+- **A visitor** can join or sign in, and nothing else.
+- **Anyone who is signed in** can start a project, which they then lead, and can answer an invitation to their address.
+- **Only a project's team** sees anything of it. They see all of it, but for the invited addresses, which only the lead sees. Someone who is invited sees its name and its lead's.
+- **A worker** can take a task that nobody has. On their own tasks they log time, ask for more and finish. Nobody logs time in another's name, or takes back another's time.
+- **Only the lead** adds a task, grants hours, drops or reopens a task, or takes anything out of the reserve. The lead can also do a worker's part on any task.
+- **Only the lead** invites or removes people, or hands the project over. Nobody joins a team without an invitation.
+- **Staff and admins** look after accounts. That gives them no way into a project.
