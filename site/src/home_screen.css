@@ -1,0 +1,8 @@
+.projects {
+  display: grid;
+  grid-template-columns: repeat(auto-fill, minmax(min(21rem, 100%), 1fr));
+  gap: 1rem;
+}
+
+.project-card { color: inherit; text-decoration: none; overflow-wrap: anywhere }
+.project-card:hover { border-color: var(--ring) }

@@ -1,0 +1,48 @@
+// Starting a project, and listing one's own.
+import server/backend { Tx, User }
+import server/private_rows { Private }
+import ../share/hours { Amount, Hours }
+import ./access { Teammate }
+import ./account
+import ./project { Details, Project }
+import ./state { State }
+
+pub data Overview {
+  key id: Text,
+  details: Details,
+  lead: Text,
+  is_lead: Bool,
+  total: Hours,
+  reserve: Hours,
+}
+
+fn overview_for(db: State, me: Teammate) -> Overview {
+  Project { details, lead_id, total, reserve } = me.project(db)
+  Overview {
+    id: me.project_id(),
+    details,
+    lead: account.name_of(db, lead_id),
+    is_lead: lead_id == me.id,
+    total,
+    reserve,
+  }
+}
+
+// Gives the newest first.
+export query mine(user: User, db: State) -> List<Overview> {
+  access.project_ids(db, user).reversed().map(id => overview_for(db, access.teammate(db, user, id)))
+}
+
+// Every hour begins in the reserve. Returns the project's id.
+export mutation start(
+  user: User,
+  edit db: State,
+  edit tx: Tx,
+  details: Details,
+  total: Amount,
+) -> Text {
+  id = tx.new_id()
+  db.projects.insert(id, Private(id, Project { details, lead_id: user.id, total, reserve: total }))
+  db.seats.insert((id, user.id), tx.now)
+  id
+}

@@ -1,0 +1,26 @@
+import test_tabs { css, open_tab }
+import server/scenarios
+import ./account { join_by_form, joined }
+import ./main { play }
+
+with scenarios
+
+test "someone joins and starts a project, which nobody else sees" with test_tabs {
+  play(() => {
+    tab = open_tab("/")
+    join_by_form(tab, "ann")
+    expect tab.is_visible("No projects yet")
+    tab.click("New project")
+    tab.type("Title", "Museum site")
+    tab.type("Total hours", "0")
+    tab.click("Start project")
+    expect tab.is_visible("Enter a number of hours above 0, and up to a million.")
+
+    tab.type("Total hours", "120.5")
+    tab.click("Start project")
+    tab.visit("/")
+    expect tab.texts(css(".project-card h3")) == ["Museum site"]
+    expect tab.is_visible("120.5 h in all · You lead")
+    expect joined("bo").send(Server.projects.mine()).is_empty()
+  })
+}
