@@ -1,10 +1,11 @@
 // Who may see and do what. Queries and mutations get their rows from these functions, and don't
 // test the user themselves.
 import calls
-import server/backend { User }
+import server/backend { Request, Tx, User }
 import server/private_rows { Reader }
+import ./account
 import ./project { Project }
-import ./state { State }
+import ./state { database, Key, State }
 
 // Someone who is on a project's team. Only this module can make one, so no export skips the check.
 pub check Teammate { reader: Reader, pub readonly id: Text }
@@ -28,4 +29,64 @@ pub fn Teammate.project_id(self) -> Str { @reader.owner }
 pub fn Teammate.project(self, db: State) -> Project {
   stored = db.projects.get(@project_id()) else fail calls.not_found(no_such_project)
   stored.read(@reader) else fail calls.not_found(no_such_project)
+}
+
+// ## What each teammate may do
+
+pub table LeadAction | refusal: Str {
+  edit_project       | "Only the lead can edit the project."
+  manage_team        | "Only the lead can change the team."
+}
+
+pub fn Teammate.is_lead(self, db: State) -> Bool { @project(db).lead_id == @id }
+
+pub fn Teammate.permit(self, db: State, action: LeadAction) {
+  if not @is_lead(db) { fail calls.forbidden(action.refusal) }
+}
+
+pub fn Teammate.permit_removing(self, db: State, person_id: Str) {
+  if person_id != @id { return @permit(db, :manage_team) }
+  if @is_lead(db) {
+    fail calls.invalid("Make someone else the lead before you leave.")
+  }
+}
+
+// ## The team, and invitations to it
+
+pub fn Teammate.team_ids(self, db: State) -> List<Text> {
+  db.seats.all().under(@project_id()).keys().map(key => key.1)
+}
+
+pub fn Teammate.check_on_team(self, db: State, person_id: Str) {
+  if not db.seats.has((@project_id(), person_id)) { fail calls.invalid("They aren't on the team.") }
+}
+
+pub fn Teammate.invited_addresses(self, db: State) -> List<Text> {
+  if not @is_lead(db) { return [] }
+  db.invitations.all().under(@project_id()).keys().map(key => key.1)
+}
+
+// This is all that someone sees of a project until they accept.
+pub data Invitation { key project_id: Text, title: Text, lead: Text }
+
+// An address is confirmed by mail before anyone signs in with it, so it can be trusted here.
+pub fn invitations(user: User, request: Request) -> List<Invitation> {
+  address = database.members().get(user.id)?.name else ""
+  database.read(request, db => {
+    keys = db.invitations.all_with_key(it => it.person, address.lower_ascii()).keys()
+    keys.filter_map(key => invitation_to(db, key.0))
+  })
+}
+
+fn invitation_to(db: State, project_id: Str) -> Invitation? {
+  stored = try db.projects.get(project_id)
+  Project { details, lead_id, .. } = try stored.read(private_rows.read_as(project_id))
+  Invitation { project_id, title: details.title, lead: account.name_of(db, lead_id) }
+}
+
+pub fn own_invitation(db: State, tx: Tx, project_id: Str) -> Key {
+  address = tx.members.get(tx.user_id)?.name else ""
+  key: Key = (project_id, address.lower_ascii())
+  if not db.invitations.has(key) { fail calls.not_found("That invitation is no longer open.") }
+  key
 }

@@ -1,9 +1,13 @@
 import server/access_test { Customer }
-import server/scenarios { anonymous }
+import server/scenarios { TestClient, anonymous }
 import server/two_worlds
 import ./account { joined, signed_in }
+import ./crew { add_to_team, address_of }
 import ./main { play }
 import ./people { invited }
+import ./project { Details }
+import ./projects
+import ./team
 
 // This fails if a user can see or change what's another's, or use what's only for staff. It finds
 // each export by itself, and lets through only those that are listed as shared.
@@ -15,7 +19,18 @@ test "each route keeps users apart" with scenarios {
   ])
 }
 
-// The test above lets a `:shared` route send anything. This one plays a scene twice, changing only
+// This has no staff, since in the test above they may end a lead's session before the lead has
+// removed anyone.
+test "no route works for someone who has been removed from a team" with scenarios {
+  set_time_limit(5m)
+  access_test.run(play, set_up_team, [
+    :shared("/_calls/account/join"),
+    :shared("/_calls/reset/*"),
+    :untested("/_calls/people/*"),
+  ])
+}
+
+// The tests above let a `:shared` route send anything. This one plays a scene twice, changing only
 // a secret, and fails if any route then sends an outsider something different. Copy it for each
 // thing that your app hides, such as a private title or a bid.
 test "only staff can tell what a member's email address is" with scenarios {
@@ -44,11 +59,47 @@ fn set_up_users(name: Str) -> Customer {
   expect signed_out.post("/_calls/sign_out", "").status() == 204
   ((clerk, _), (leaver, leaver_id)) =
     (invited("clerk-{name}", :staff), invited("left-{name}", :staff))
+  worker = joined("worker-{name}")
+  _ = busy_project(name, user, worker)
   Customer {
-    people: [user],
+    people: [user, worker],
     staff: [copy admin, copy clerk],  // They may see every user's data.
     staff_only: ["/_calls/people/*"],
     refused: [(signed_out, "/_calls/account/my_name"), (clerk, only_for_admins)],
     leavers: [(leaver, admin.new_call(Server.people.set_disabled(leaver_id, true)))],
   }
+}
+
+fn set_up_team(name: Str) -> Customer {
+  (lead, worker, leaver) = (joined(name), joined("worker-{name}"), joined("left-{name}"))
+  id = busy_project(name, lead, worker)
+  add_to_team(lead, id, leaver, "left-{name}")
+  removal = lead.new_call(Server.team.remove(id, own_id(leaver, id)))
+  Customer { people: [lead, worker], leavers: [(leaver, removal)] }
+}
+
+// Makes a project that has one of everything, and returns its id.
+fn busy_project(name: Str, lead: TestClient, worker: TestClient) -> Text {
+  id = lead.send(Server.projects.start(Details { title: "The {name} project" }, 100.0))
+  add_to_team(lead, id, worker, "worker-{name}")
+  use_the_team_routes(name, id, lead, worker)
+  id
+}
+
+fn own_id(person: TestClient, project_id: Str) -> Text {
+  members = person.send(Server.team.list(project_id)).members
+  copy (members.first_where(it => it.is_me) else panic("not on the team")).id
+}
+
+// The access test can't work these calls out by itself, so it copies them from here.
+fn use_the_team_routes(name: Str, id: Str, lead: TestClient, worker: TestClient) {
+  lead.send(Server.team.hand_over(id, own_id(worker, id)))
+  worker.send(Server.team.hand_over(id, own_id(lead, id)))
+  lead.send(Server.team.invite(id, address_of("guest-{name}")))
+  lead.send(Server.team.uninvite(id, "guest-{name}@example.com"))
+
+  other_id = worker.send(Server.projects.start(Details { title: "Another for {name}" }, 10.0))
+  worker.send(Server.team.invite(other_id, address_of(name)))
+  lead.send(Server.team.decline(other_id))
+  worker.send(Server.team.invite(other_id, address_of(name)))
 }

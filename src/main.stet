@@ -17,8 +17,13 @@ import ./people
 import ./routes
 import ./state { database }
 
-// Only a project's team and the store's rules can look inside its rows.
-claim never uses private_rows.read_as except [access.teammate, state.State.rules]
+// Only a project's team and the store's rules can look inside its rows, though an invitation shows
+// its title and its lead.
+claim never uses private_rows.read_as except [
+  access.teammate,
+  access.invitations,
+  state.State.rules,
+]
 
 fn main() {
   system.private_file_modes()  // so that this machine's other users can't read what it saves

@@ -6,6 +6,7 @@ import server/saved_state
 import server/store
 import ./project { Project }
 import ./roles { Role }
+import ./rules
 
 // A form shows the message that follows each `where`.
 pub type UserName = Text
@@ -23,6 +24,9 @@ pub type State {
 
   // When each person joined a team, by project and user id. The lead has a seat too.
   pub seats: store.Table<Key, Moment, store.InMemory, ByPerson> = store.Table(),
+
+  // When each open invitation was made, by project and email address, in lower case.
+  pub invitations: store.Table<Key, Moment, store.InMemory, ByPerson> = store.Table(),
 }
 
 pub State is store.Tables
@@ -51,29 +55,43 @@ pub State is saved_state.Stored {
   keeps_jobs = true
   staff_role = Role.staff.rank()  // The lowest rank for an export that takes `Staff`.
 
-  // This runs after every change, whichever mutation, job or sign-up made it. If a rule is broken,
-  // nothing is saved. To add a rule, copy one of these, and test it in state.tests.
+  // This runs after every change, and if a rule is broken, nothing is saved. Each `proved require`
+  // also has `stet prove` show that no mutation can break that rule.
   fn rules(before: State, after: State, edit tx: saved_state.Tx) {
-    // A new table won't compile until it's listed here. Give it a rule, or write `name: _`.
-    State { names, projects, seats: _ } = after
-
-    only_own_name = names.all_changes(before.names, (member_id, _, _) => member_id == tx.user_id)
+    only_own_name = after.names.all_changes(before.names, (id, _, _) => id == tx.user_id)
     tx.guard_rule(
       "only staff can set someone else's name",
       only_own_name or tx.role >= Role.staff.rank(),
     )
 
-    total_is_fixed = projects.all_changes(before.projects, (_, was, now) => {
-      earlier = was else return true
-      now is some(later) and inside(later).total == inside(earlier).total
-    })
+    kept_project = tx.keeps_rule(
+      "only the lead renames a project or hands it over",
+      rules.only_the_lead_changes_a_project(before, after, tx.user_id),
+    )
+    proved require kept_project
 
-    kept_total = tx.keeps_rule("a project's total never changes", total_is_fixed)
+    kept_inviting =
+      tx.keeps_rule("only the lead invites", rules.only_the_lead_invites(before, after, tx.user_id))
+    proved require kept_inviting
+
+    kept_joining = tx.keeps_rule(
+      "nobody joins a team without an invitation",
+      rules.joining_takes_an_invitation(before, after, tx),
+    )
+    proved require kept_joining
+
+    kept_removing = tx.keeps_rule(
+      "only the lead removes someone else",
+      rules.only_the_lead_removes_others(before, after, tx.user_id),
+    )
+    proved require kept_removing
+
+    kept_total =
+      tx.keeps_rule("a project's total never changes", rules.totals_are_fixed(before, after))
     proved require kept_total
   }
 }
 
-// Only the rules may call this, as main.stet claims.
-fn inside<T: Copy>(stored: Private<T>) -> T {
-  stored.read(private_rows.read_as(stored.owner)) else never
+pub fn State.put_project(edit self, id: Str, take project: Project) {
+  @projects.put(id, Private(id, project))
 }

@@ -1,8 +1,9 @@
 // These tests break each of the store's rules on purpose. The mutations never do, so nothing else
 // would notice if a rule were weakened or removed.
-import ./project { Details }
+import ./project { Details, Project }
+import ./roles { Role }
 
-// Ann leads a project of 100 hours.
+// Ann leads a project of 100 hours, and Bo works on it.
 fn sample_state() -> State {
   var sample = State {}
   museum = Project {
@@ -13,7 +14,7 @@ fn sample_state() -> State {
   }
 
   sample.projects.insert("p", Private("p", museum))
-  sample.seats.insert(("p", "ann"), Moment.epoch())
+  for id in ["ann", "bo"] { sample.seats.insert(("p", id), Moment.epoch()) }
   sample
 }
 
@@ -46,4 +47,25 @@ test "a project's total never changes" {
   }))
 
   expect rule == "a project's total never changes"
+}
+
+test "only the lead renames a project or hands it over" {
+  rule = "only the lead renames a project or hands it over"
+  expect broken_rule("ann", db => edit_project(edit db, it => { it.lead_id = "bo" })) == ""
+  expect broken_rule("bo", db => edit_project(edit db, it => { it.lead_id = "bo" })) == rule
+  expect broken_rule("bo", db => edit_project(edit db, it => { it.details.title = "Mine" })) == rule
+}
+
+test "only the lead invites or removes someone" {
+  expect broken_rule("ann", db => db.invitations.put(("p", "di"), Moment.epoch())) == ""
+  expect broken_rule("bo", db => db.invitations.put(("p", "di"), Moment.epoch()))
+    == "only the lead invites"
+  expect broken_rule(each("ann", "bo"), db => db.seats.remove(("p", "bo"))) == ""
+  expect broken_rule("bo", db => db.seats.remove(("p", "ann")))
+    == "only the lead removes someone else"
+}
+
+test "nobody joins a team without an invitation" {
+  expect broken_rule(each("ann", "di"), db => db.seats.put(("p", "di"), Moment.epoch()))
+    == "nobody joins a team without an invitation"
 }

@@ -1,0 +1,82 @@
+// Who is on a project's team, and how they come and go.
+import calls
+import email { Email }
+import server/backend { Request, Tx, User }
+import ./access
+import ./account
+import ./state { State }
+
+pub type Invitation = access.Invitation
+
+pub data Member { key id: Text, name: Text, is_lead: Bool, is_me: Bool }
+
+// `invited` is empty for all but the lead.
+pub data Team { members: List<Member>, invited: List<Text> }
+
+export query list(user: User, db: State, project_id: Text) -> Team {
+  me = access.teammate(db, user, project_id)
+  lead_id = me.project(db).lead_id
+  members = me.team_ids(db).map(id => Member {
+    id,
+    name: account.name_of(db, id),
+    is_lead: id == lead_id,
+    is_me: id == me.id,
+  })
+
+  Team { members, invited: me.invited_addresses(db) }
+}
+
+export query my_invitations(user: User, request: Request) -> List<Invitation> {
+  access.invitations(user, request)
+}
+
+// The reply is the same whether or not the address has an account, so it can't be used to look for
+// people.
+export mutation invite(user: User, edit db: State, edit tx: Tx, project_id: Text, to: Email) {
+  access.teammate(db, user, project_id).permit(db, :manage_team)
+  address = "{to}".lower_ascii()
+
+  // A teammate who held a spare invitation could come back after being removed.
+  if tx.members.by_name(address) is some(person) and db.seats.has((project_id, person.id)) {
+    fail calls.invalid("They're already on the team.", field: "to")
+  }
+
+  db.invitations.put((project_id, address), tx.now)
+}
+
+export mutation uninvite(user: User, edit db: State, project_id: Text, address: Text) {
+  access.teammate(db, user, project_id).permit(db, :manage_team)
+  if not db.invitations.has((project_id, address)) {
+    fail calls.invalid("That invitation has already been answered or withdrawn.")
+  }
+
+  db.invitations.remove((project_id, address))
+}
+
+export mutation accept(edit db: State, edit tx: Tx, project_id: Text) {
+  db.invitations.remove(access.own_invitation(db, tx, project_id))
+  db.seats.put((project_id, tx.user_id), tx.now)
+}
+
+export mutation decline(edit db: State, edit tx: Tx, project_id: Text) {
+  db.invitations.remove(access.own_invitation(db, tx, project_id))
+}
+
+// The lead removes someone, or a worker leaves.
+export mutation remove(user: User, edit db: State, project_id: Text, person_id: Text) {
+  me = access.teammate(db, user, project_id)
+  me.permit_removing(db, person_id)
+  db.seats.remove((project_id, person_id))
+}
+
+// The old lead stays as a worker. Their invitations end, since they could no longer send one.
+export mutation hand_over(user: User, edit db: State, project_id: Text, person_id: Text) {
+  me = access.teammate(db, user, project_id)
+  me.permit(db, :manage_team)
+  me.check_on_team(db, person_id)
+  _ = db.invitations.remove_range(:under(project_id))
+
+  var project = me.project(db)
+  project.lead_id = person_id
+  db.put_project(project_id, project)
+}

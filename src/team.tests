@@ -1,0 +1,72 @@
+import server/scenarios
+import ./account { joined }
+import ./crew { Crew, address_of, refusal }
+import ./main { play }
+
+with scenarios
+
+const not_open = "That invitation is no longer open."
+const not_on_team = "There's no such project, or you aren't on its team."
+
+test "an invitation waits for its address to join, however it's spelled, and works for no other" {
+  play(() => {
+    Crew { id, ann, .. } = Crew()
+    ann.send(Server.team.invite(id, address_of("dI")))
+    (di, mal) = (joined("Di"), joined("mal"))
+    expect mal.send(Server.team.my_invitations()).is_empty()
+    expect refusal(mal, Server.team.accept(id)) == not_open
+    expect di.send(Server.team.my_invitations())
+      == [Invitation { project_id: id, title: "Museum site", lead: "ann" }]
+    expect refusal(di, Server.team.list(id)) == not_on_team
+
+    di.send(Server.team.accept(id))
+    expect di.send(Server.team.list(id)).members.size == 4
+    expect refusal(ann, Server.team.invite(id, address_of("DI"))) == "They're already on the team."
+  })
+}
+
+test "an invitation ends when it's declined or withdrawn, or the lead hands over" {
+  play(() => {
+    (crew, di) = (Crew(), joined("di"))
+    crew.ann.send(Server.team.invite(crew.id, address_of("di")))
+    expect crew.ann.send(Server.team.list(crew.id)).invited == ["di@example.com"]
+    expect crew.bo.send(Server.team.list(crew.id)).invited.is_empty()
+    match each("decline", "withdraw", "hand over") {
+      "decline" => di.send(Server.team.decline(crew.id))
+      "withdraw" => crew.ann.send(Server.team.uninvite(crew.id, "di@example.com"))
+      else => crew.ann.send(Server.team.hand_over(crew.id, crew.id_of("bo")))
+    }
+
+    expect refusal(di, Server.team.accept(crew.id)) == not_open
+  })
+}
+
+test "someone who is removed sees nothing more, and can't come back" {
+  play(() => {
+    crew = Crew()
+    bo_id = crew.id_of("bo")
+    crew.ann.send(Server.team.remove(crew.id, bo_id))
+    expect refusal(crew.bo, Server.team.list(crew.id)) == not_on_team
+    expect refusal(crew.bo, Server.team.accept(crew.id)) == not_open
+    expect refusal(crew.ann, Server.team.hand_over(crew.id, bo_id)) == "They aren't on the team."
+  })
+}
+
+test "a worker can't change the team, and the lead can't leave before handing over" {
+  play(() => {
+    crew = Crew()
+    Crew { id, ann, bo, .. } = crew
+    (ann_id, bo_id) = (crew.id_of("ann"), crew.id_of("bo"))
+    only_lead = "Only the lead can change the team."
+    expect refusal(bo, Server.team.invite(id, address_of("di"))) == only_lead
+    expect refusal(bo, Server.team.uninvite(id, "di@example.com")) == only_lead
+    expect refusal(bo, Server.team.remove(id, crew.id_of("cy"))) == only_lead
+    expect refusal(bo, Server.team.hand_over(id, bo_id)) == only_lead
+    expect refusal(ann, Server.team.remove(id, ann_id))
+      == "Make someone else the lead before you leave."
+
+    ann.send(Server.team.hand_over(id, bo_id))
+    expect refusal(ann, Server.team.hand_over(id, ann_id)) == only_lead
+    ann.send(Server.team.remove(id, ann_id))
+  })
+}
