@@ -6,6 +6,15 @@
 .me { display: flex; align-items: center; gap: 0.5rem; color: inherit; text-decoration: none }
 .field { display: grid; gap: 0.375rem; align-content: start }
 
+.two-columns {
+  display: grid;
+  grid-template-columns: repeat(auto-fit, minmax(min(26rem, 100%), 1fr));
+  align-items: start;
+  gap: 1.5rem;
+}
+
+.list > li > div { overflow-wrap: anywhere }
+
 .sign-in { width: 100%; max-width: 24rem; margin-inline: auto }
 .signed-out { visibility: hidden }
 .sign-in-again { width: 26rem; border: 0; background: none; box-shadow: none }

@@ -1,6 +1,7 @@
 // The people and the project that most scenes begin with.
 import calls { ExportCall }
 import email { Email }
+import test_tabs { BrowserTab }
 import server/scenarios { TestClient }
 import ./account { joined }
 import ./project { Details }
@@ -29,6 +30,10 @@ pub fn add_to_team(lead: TestClient, project_id: Str, person: TestClient, name: 
 pub fn Crew.id_of(self, name: Str) -> Text {
   members = @ann.send(Server.team.list(@id)).members
   copy (members.first_where(it => it.name == name) else panic("not on the team")).id
+}
+
+pub fn Crew.open(self, person: TestClient, section: Str) -> BrowserTab {
+  person.open_tab("/projects/{@id}/{section}")
 }
 
 // Returns what the server says in refusing a call, or "" if it's accepted.

@@ -1,6 +1,6 @@
-// Starting a project, and listing one's own.
+// Starting a project, describing it, and listing one's own.
+import calls { Edit }
 import server/backend { Tx, User }
-import server/private_rows { Private }
 import ../share/hours { Amount, Hours }
 import ./access { Teammate }
 import ./account
@@ -33,6 +33,10 @@ export query mine(user: User, db: State) -> List<Overview> {
   access.project_ids(db, user).reversed().map(id => overview_for(db, access.teammate(db, user, id)))
 }
 
+export query one(user: User, db: State, project_id: Text) -> Overview {
+  overview_for(db, access.teammate(db, user, project_id))
+}
+
 // Every hour begins in the reserve. Returns the project's id.
 export mutation start(
   user: User,
@@ -42,7 +46,21 @@ export mutation start(
   total: Amount,
 ) -> Text {
   id = tx.new_id()
-  db.projects.insert(id, Private(id, Project { details, lead_id: user.id, total, reserve: total }))
+  db.add_project(id, Project { details, lead_id: user.id, total, reserve: total })
   db.seats.insert((id, user.id), tx.now)
   id
+}
+
+export mutation describe(
+  user: User,
+  edit db: State,
+  project_id: Text,
+  change: Edit<Details>,
+) -> Details {
+  me = access.teammate(db, user, project_id)
+  me.permit(db, :edit_project)
+  saved = me.project(db)
+  details = change.over(saved.details)
+  db.put_project(project_id, Project { ..saved, details })
+  details
 }

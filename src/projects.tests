@@ -1,6 +1,7 @@
 import test_tabs { css, open_tab }
-import server/scenarios
+import server/scenarios { becomes_true }
 import ./account { join_by_form, joined }
+import ./crew { Crew, refusal }
 import ./main { play }
 
 with scenarios
@@ -22,5 +23,21 @@ test "someone joins and starts a project, which nobody else sees" with test_tabs
     expect tab.texts(css(".project-card h3")) == ["Museum site"]
     expect tab.is_visible("120.5 h in all · You lead")
     expect joined("bo").send(Server.projects.mine()).is_empty()
+  })
+}
+
+test "only the lead renames a project, and the team sees it at once" with test_tabs {
+  play(() => {
+    crew = Crew()
+    (ann, bo) = (crew.open(crew.ann, "team"), crew.open(crew.bo, "team"))
+    ann.click("Edit project")
+    ann.type("Title", "Gallery site")
+    ann.click("Save")
+    expect becomes_true(3s, () => bo.texts(css("h1")) == ["Gallery site"])
+    expect not bo.is_visible("Edit project")
+
+    change = Edit.of(Details { title: "Gallery site" }, Details { title: "Mine" })
+    expect refusal(crew.bo, Server.projects.describe(crew.id, change))
+      == "Only the lead can edit the project."
   })
 }

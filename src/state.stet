@@ -92,6 +92,10 @@ pub State is saved_state.Stored {
   }
 }
 
+pub fn State.add_project(edit self, id: Str, take project: Project) {
+  @projects.insert(id, Private(id, project))
+}
+
 pub fn State.put_project(edit self, id: Str, take project: Project) {
   @projects.put(id, Private(id, project))
 }

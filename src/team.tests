@@ -1,4 +1,5 @@
-import server/scenarios
+import test_tabs { css }
+import server/scenarios { becomes_true }
 import ./account { joined }
 import ./crew { Crew, address_of, refusal }
 import ./main { play }
@@ -68,5 +69,43 @@ test "a worker can't change the team, and the lead can't leave before handing ov
     ann.send(Server.team.hand_over(id, bo_id))
     expect refusal(ann, Server.team.hand_over(id, ann_id)) == only_lead
     ann.send(Server.team.remove(id, ann_id))
+  })
+}
+
+// ## Through the page
+
+test "the lead invites someone, who joins and later leaves" with test_tabs {
+  play(() => {
+    crew = Crew()
+    (ann, di) = (crew.open(crew.ann, "team"), joined("di").open_tab("/"))
+    ann.type("Their email", "di@example.com")
+    ann.click("Invite")
+    expect ann.is_visible("Withdraw di@example.com")
+    expect becomes_true(5s, () => di.is_visible("ann invited you to Museum site"))
+    scenarios.wait(1s)
+    di.click("Join Museum site")
+    di.visit("/projects/{crew.id}/team")
+    expect di.texts(css(".members li > div"))
+      == ["ann Lead", "bo Worker", "cy Worker", "di (you) Worker"]
+    expect di.texts(css(".members button")) == ["Leave"] and not di.is_visible("Invite")
+
+    di.click("Leave")
+    di.click("Leave it")
+    expect becomes_true(3s, () => di.is_visible("No projects yet"))
+  })
+}
+
+test "the lead removes someone, whose open page is cleared, and then hands over" with test_tabs {
+  play(() => {
+    crew = Crew()
+    (ann, cy) = (crew.open(crew.ann, "team"), crew.open(crew.cy, "team"))
+    ann.click("Remove cy")
+    ann.click("Remove them")
+    expect becomes_true(3s, () => cy.is_visible(not_on_team))
+    expect not cy.screen().contains("Museum")
+
+    ann.click("Make bo the lead")
+    ann.click("Hand over")
+    expect ann.texts(css(".members li > div")) == ["bo Lead", "ann (you) Worker"]
   })
 }

@@ -6,3 +6,4 @@
 
 .project-card { color: inherit; text-decoration: none; overflow-wrap: anywhere }
 .project-card:hover { border-color: var(--ring) }
+.invitation { padding-block: 0.75rem; background: var(--selected) }

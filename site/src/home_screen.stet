@@ -1,12 +1,15 @@
 // The first screen, with someone's projects.
 import icons { Icon }
+import router
 import ../../share/hours { in_hours }
 import ../../src/projects { Overview }
+import ../../src/team { Invitation }
 import ./form_parts { FormButtons, FormDialog, HoursField, NoteField }
 import ./layout { Field, Shell }
 
 view HomeScreen() at "/" in Shell {
   live overviews = await Server.projects.mine()
+  live invitations = await Server.team.my_invitations()
   var is_starting = false
 
   <main class="flow">
@@ -16,6 +19,7 @@ view HomeScreen() at "/" in Shell {
         <Icon name={icons.plus}/>"New project"
       </button>
     </header>
+    for invitation in @invitations { <InvitationCard invitation={invitation}/> }
     if @overviews.is_empty() {
       <div class="empty">
         <h2>"No projects yet"</h2>
@@ -30,10 +34,29 @@ view HomeScreen() at "/" in Shell {
   if @is_starting { <NewProjectDialog on.close={@is_starting = false}/> }
 }
 
+view InvitationCard(invitation: Invitation) {
+  Invitation { project_id, title, lead } = invitation
+
+  <div class="card row invitation">
+    <Icon name={icons.mail}/>
+    <p>"{lead} invited you to " <strong>{title}</strong></p>
+    <button
+      class="ghost end"
+      aria-label="Decline {title}"
+      on.click={await Server.team.decline(project_id)}
+    >
+      "Decline"
+    </button>
+    <button aria-label="Join {title}" on.click={await Server.team.accept(project_id)}>
+      "Join"
+    </button>
+  </div>
+}
+
 view ProjectCard(overview: Overview) {
   live leader = if overview.is_lead { "You lead" } else { "Led by {overview.lead}" }
 
-  <a class="card stack project-card" href="/">
+  <a class="card stack project-card" href="/projects/{overview.id}/team">
     <div>
       <h3>{overview.details.title}</h3>
       <small class="muted">"{in_hours(overview.total)} in all · {@leader}"</small>
@@ -45,8 +68,8 @@ view NewProjectDialog(on.close) {
   <FormDialog title="Start a project" on.close={on.close()}>
     <form
       on.submit={
-        _ = await Server.projects.start(form)
-        on.close()
+        id = await Server.projects.start(form)
+        router.push("/projects/{id}/team")
       }
     >
       <Field label="Title" name="title" required autofocus autocomplete="off"/>

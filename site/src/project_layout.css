@@ -1,0 +1,13 @@
+.project {
+  display: grid;
+  grid-template-columns: minmax(0, 1fr);
+  align-content: start;
+  gap: 1.25rem;
+  width: 100%;
+  max-width: 82rem;
+  margin-inline: auto;
+  padding: 1.5rem clamp(1rem, 3vw, 2rem) 4rem;
+}
+
+header { display: flex; align-items: start; justify-content: space-between; gap: 1rem }
+hgroup { min-width: 0; overflow-wrap: anywhere }

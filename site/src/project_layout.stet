@@ -1,0 +1,67 @@
+// What goes around each of a project's screens.
+import editing { Draft }
+import icons { Icon }
+import router
+import widgets/tabs
+import ../../src/projects { Overview }
+import ./form_parts { FormButtons, FormDialog, NoteField }
+import ./layout { Field, Shell }
+
+table Section | label: Str {
+  team        | "Team"
+}
+
+pub view ProjectLayout(project_id: Text, children: view()) at "/projects/{project_id}" in Shell {
+  live overview = await Server.projects.one(project_id)
+  live section = Section.from_name(router.segments().get(2) else "") else Section.team
+  var is_editing = false
+
+  <title>"{@overview.details.title} · Stop and Ask"</title>
+  <main class="project">
+    <header>
+      <hgroup>
+        <h1>{@overview.details.title}</h1>
+        <p>{@overview.details.description}</p>
+      </hgroup>
+      if @overview.is_lead {
+        <button class="ghost icon" aria-label="Edit project" on.click={@is_editing = true}>
+          <Icon name={icons.pencil}/>
+        </button>
+      } else {
+        <span class="badge wide-only">"Led by {@overview.lead}"</span>
+      }
+    </header>
+    <tabs.Tabs
+      id="sections"
+      aria-label="Sections"
+      items={Section.all}
+      selected={@section}
+      on.select={router.push("/projects/{project_id}/{value.name}")}
+    >
+      view label(tab) { {tab.label} }
+    </tabs.Tabs>
+    <tabs.Panel id="sections">children()</tabs.Panel>
+  </main>
+  if @is_editing {
+    <ProjectEditor key={project_id} overview={@overview} on.close={@is_editing = false}/>
+  }
+}
+
+view ProjectEditor(overview: Overview, on.close) {
+  var draft = Draft.of(overview.details)
+
+  <FormDialog title="Edit the project" on.close={on.close()}>
+    <form
+      edits={edit @draft}
+      key={overview.id}
+      on.submit={
+        await Server.projects.describe(overview.id, form)
+        on.close()
+      }
+    >
+      <Field label="Title" value={edit @draft.title} required autofocus/>
+      <NoteField label="Description" value={edit @draft.description}/>
+      <FormButtons submit="Save" on.cancel={on.close()}/>
+    </form>
+  </FormDialog>
+}
