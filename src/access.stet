@@ -2,10 +2,12 @@
 // test the user themselves.
 import calls
 import server/backend { Request, Tx, User }
-import server/private_rows { Reader }
+import server/private_rows { Private, Reader }
+import server/store
 import ./account
 import ./project { Project }
 import ./state { database, Key, State }
+import ./task { Task }
 
 // Someone who is on a project's team. Only this module can make one, so no export skips the check.
 pub check Teammate { reader: Reader, pub readonly id: Text }
@@ -31,11 +33,42 @@ pub fn Teammate.project(self, db: State) -> Project {
   stored.read(@reader) else fail calls.not_found(no_such_project)
 }
 
+pub fn Teammate.key(self, id: Str) -> Key { (@project_id(), id) }
+
+// The project's rows in a table, with their ids, oldest first.
+fn Teammate.rows<T: store.Row + Copy + Owned>(
+  self,
+  saved: store.Table<Key, Private<T>>,
+) -> List<(Text, T)> {
+  var found = List<(Text, T)>()
+  for row in saved.all().under(@project_id()) {
+    if row.value().read(@reader) is some(contents) { found.push((row.key().1, contents)) }
+  }
+
+  found
+}
+
+const no_such_task = "There's no such task."
+
+pub fn Teammate.task(self, db: State, id: Str) -> Task {
+  stored = db.tasks.get(@key(id)) else fail calls.not_found(no_such_task)
+  stored.read(@reader) else fail calls.not_found(no_such_task)
+}
+
+pub fn Teammate.tasks(self, db: State) -> List<(Text, Task)> { @rows(db.tasks) }
+
+// An open task is free again once its worker has left the team.
+pub fn Teammate.worker_of(self, db: State, task: Task) -> Text? {
+  worker_id = try task.worker_id
+  if task.is_closed() or db.seats.has(@key(worker_id)) { worker_id } else { none }
+}
+
 // ## What each teammate may do
 
 pub table LeadAction | refusal: Str {
   edit_project       | "Only the lead can edit the project."
   manage_team        | "Only the lead can change the team."
+  plan               | "Only the lead can add or edit a task."
 }
 
 pub fn Teammate.is_lead(self, db: State) -> Bool { @project(db).lead_id == @id }
@@ -58,7 +91,7 @@ pub fn Teammate.team_ids(self, db: State) -> List<Text> {
 }
 
 pub fn Teammate.check_on_team(self, db: State, person_id: Str) {
-  if not db.seats.has((@project_id(), person_id)) { fail calls.invalid("They aren't on the team.") }
+  if not db.seats.has(@key(person_id)) { fail calls.invalid("They aren't on the team.") }
 }
 
 pub fn Teammate.invited_addresses(self, db: State) -> List<Text> {

@@ -5,6 +5,7 @@ import ./account { joined, signed_in }
 import ./crew { add_to_team, address_of }
 import ./main { play }
 import ./people { invited }
+import ./planning { Plan }
 import ./project { Details }
 import ./projects
 import ./team
@@ -27,6 +28,9 @@ test "no route works for someone who has been removed from a team" with scenario
     :shared("/_calls/account/join"),
     :shared("/_calls/reset/*"),
     :untested("/_calls/people/*"),
+
+    // The leaver would start a project of their own, which they rightly keep.
+    :untested("/_calls/projects/start"),
   ])
 }
 
@@ -83,6 +87,9 @@ fn busy_project(name: Str, lead: TestClient, worker: TestClient) -> Text {
   id = lead.send(Server.projects.start(Details { title: "The {name} project" }, 100.0))
   add_to_team(lead, id, worker, "worker-{name}")
   use_the_team_routes(name, id, lead, worker)
+  plan = Plan { title: "A task for {name}", hours: 4.0, worker_id: own_id(worker, id) }
+  _ = lead.send(Server.planning.add_task(id, plan))
+  _ = lead.send(Server.planning.add_task(id, Plan { ..plan, worker_id: none }))
   id
 }
 

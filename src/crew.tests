@@ -3,9 +3,12 @@ import calls { ExportCall }
 import email { Email }
 import test_tabs { BrowserTab }
 import server/scenarios { TestClient }
+import ../share/hours { Amount, in_hours }
 import ./account { joined }
+import ./board { Card }
+import ./planning { Plan }
 import ./project { Details }
-import ./projects
+import ./projects { Budget }
 import ./team
 
 // Ann leads, and Bo and Cy work. `id` is the project's.
@@ -30,6 +33,18 @@ pub fn add_to_team(lead: TestClient, project_id: Str, person: TestClient, name: 
 pub fn Crew.id_of(self, name: Str) -> Text {
   members = @ann.send(Server.team.list(@id)).members
   copy (members.first_where(it => it.name == name) else panic("not on the team")).id
+}
+
+// Adds a task for Bo, and returns its id.
+pub fn Crew.add(self, title: Str, hours: Amount, worker: Str = "bo") -> Text {
+  @ann.send(Server.planning.add_task(@id, Plan { title, hours, worker_id: @id_of(worker) }))
+}
+
+pub fn Crew.card(self, task_id: Str) -> Card { @ann.send(Server.board.card(@id, task_id)) }
+
+pub fn Crew.figures(self) -> Text {
+  Budget { spent, allotted, reserve, .. } = @ann.send(Server.projects.one(@id)).budget
+  "{in_hours(spent)} spent, {in_hours(allotted)} allotted, {in_hours(reserve)} in reserve"
 }
 
 pub fn Crew.open(self, person: TestClient, section: Str) -> BrowserTab {

@@ -7,24 +7,20 @@ import ./account
 import ./project { Details, Project }
 import ./state { State }
 
-pub data Overview {
-  key id: Text,
-  details: Details,
-  lead: Text,
-  is_lead: Bool,
-  total: Hours,
-  reserve: Hours,
-}
+pub data Budget { total: Hours, spent: Hours, allotted: Hours, reserve: Hours }
+pub data Overview { key id: Text, details: Details, lead: Text, is_lead: Bool, budget: Budget }
 
 fn overview_for(db: State, me: Teammate) -> Overview {
   Project { details, lead_id, total, reserve } = me.project(db)
+  tasks = me.tasks(db)
+  spent = tasks.sum(((_, task)) => task.spent)
+  allotted = tasks.sum(((_, task)) => task.allotted())
   Overview {
     id: me.project_id(),
     details,
     lead: account.name_of(db, lead_id),
-    is_lead: lead_id == me.id,
-    total,
-    reserve,
+    is_lead: me.is_lead(db),
+    budget: Budget { total, spent, allotted, reserve },
   }
 }
 

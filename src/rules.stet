@@ -2,7 +2,9 @@
 // shared with access.stet, so a slip in one is caught by the other.
 import server/private_rows { Private }
 import server/saved_state { Tx }
+import ./project { Project }
 import ./state { State }
+import ./task { Task }
 
 // This can only be reached from the store's rules, as main.stet claims.
 fn inside<T: Copy>(stored: Private<T>) -> T {
@@ -52,5 +54,46 @@ pub fn totals_are_fixed(before: State, after: State) -> Bool {
   after.projects.all_changes(before.projects, (_, was, now) => {
     earlier = was else return true
     now is some(later) and inside(later).total == inside(earlier).total
+  })
+}
+
+pub fn only_the_lead_draws(before: State, after: State, user_id: Str) -> Bool {
+  after.projects.all_changes(before.projects, (_, was, now) => {
+    (earlier, later) = (inside(was else return true), inside(now else return false))
+    later.reserve >= earlier.reserve or earlier.lead_id == user_id
+  })
+}
+
+pub fn outside_reserve(stored: Private<Project>) -> Int {
+  project = stored.read(private_rows.read_as(stored.owner)) else return 0
+  project.total.units - project.reserve.units
+}
+
+// A closed task has nothing allotted, so the sum only holds if the rest is back in the reserve.
+pub fn spent_and_allotted(stored: Private<Task>) -> Int {
+  task = stored.read(private_rows.read_as(stored.owner)) else return 0
+  if task.status is :finished | :dropped { task.spent.units } else { task.ceiling.units }
+}
+
+// ## Tasks
+
+pub fn only_the_lead_decides(before: State, after: State, user_id: Str) -> Bool {
+  after.tasks.all_changes(before.tasks, (key, was, now) => {
+    if leads(before, user_id, key.0) { return true }
+    (earlier, later) = (inside(was else return false), inside(now else return false))
+    later.ceiling == earlier.ceiling
+      and later.planned == earlier.planned
+      and later.status is not :dropped
+      and earlier.status is not (:finished | :dropped)
+  })
+}
+
+pub fn workers_keep_to_their_tasks(before: State, after: State, user_id: Str) -> Bool {
+  after.tasks.all_changes(before.tasks, (key, was, now) => {
+    if not before.seats.has((key.0, user_id)) { return false }
+    if leads(before, user_id, key.0) { return true }
+    (earlier, later) = (inside(was else return false), inside(now else return false))
+    is_taken = earlier.worker_id is some(worker_id) and before.seats.has((key.0, worker_id))
+    earlier.worker_id == user_id or (not is_taken and later.worker_id == user_id)
   })
 }

@@ -3,18 +3,26 @@
 import ./project { Details, Project }
 import ./roles { Role }
 
-// Ann leads a project of 100 hours, and Bo works on it.
+// Ann leads a project of 100 hours, and Bo and Cy work on it. Bo has a task of 10 hours.
 fn sample_state() -> State {
   var sample = State {}
   museum = Project {
     details: Details { title: "Museum" },
     lead_id: "ann",
     total: 100.0,
-    reserve: 100.0,
+    reserve: 90.0,
   }
 
   sample.projects.insert("p", Private("p", museum))
-  for id in ["ann", "bo"] { sample.seats.insert(("p", id), Moment.epoch()) }
+  for id in ["ann", "bo", "cy"] { sample.seats.insert(("p", id), Moment.epoch()) }
+  design = Task {
+    details: Details { title: "Design" },
+    worker_id: "bo",
+    planned: 10.0,
+    ceiling: 10.0,
+  }
+
+  sample.tasks.insert(("p", "t"), Private("p", design))
   sample
 }
 
@@ -31,6 +39,12 @@ fn edit_project(edit db: State, make_edit: fn(edit Project)) {
   var edited = inside(db.projects.get("p") else panic("it's in the sample"))
   make_edit(edit edited)
   db.projects.put("p", Private("p", edited))
+}
+
+fn edit_task(edit db: State, make_edit: fn(edit Task)) {
+  var edited = inside(db.tasks.get(("p", "t")) else panic("it's in the sample"))
+  make_edit(edit edited)
+  db.tasks.put(("p", "t"), Private("p", edited))
 }
 
 test "only staff can set someone else's name" {
@@ -68,4 +82,29 @@ test "only the lead invites or removes someone" {
 test "nobody joins a team without an invitation" {
   expect broken_rule(each("ann", "di"), db => db.seats.put(("p", "di"), Moment.epoch()))
     == "nobody joins a team without an invitation"
+}
+
+test "only the lead takes hours from the reserve" {
+  expect broken_rule("bo", db => edit_project(edit db, it => { it.reserve -= 1.0 }))
+    == "only the lead takes hours from the reserve"
+}
+
+test "only the lead moves a ceiling or drops a task" {
+  rule = "only the lead adds a task, moves its ceiling, drops it or reopens it"
+  expect broken_rule("bo", db => edit_task(edit db, it => { it.ceiling += 1.0 })) == rule
+  expect broken_rule("bo", db => edit_task(edit db, it => { it.status = :dropped })) == rule
+  expect broken_rule("bo", db => db.tasks.remove(("p", "t"))) == rule
+}
+
+test "a worker changes only their own task" {
+  person = each("cy", "mal")
+  expect broken_rule(person, db => edit_task(edit db, it => { it.worker_id = person }))
+    == "a worker changes only their own task, or takes a free one"
+}
+
+test "not even the lead can make or lose an hour" {
+  rule = "hours spent, hours allotted and the reserve add up to the total"
+  expect broken_rule("ann", db => edit_task(edit db, it => { it.ceiling += 0.01 })) == rule
+  expect broken_rule("ann", db => edit_task(edit db, it => { it.status = :finished })) == rule
+  expect broken_rule("ann", db => edit_project(edit db, it => { it.reserve += 0.01 })) == rule
 }

@@ -7,6 +7,7 @@ import server/store
 import ./project { Project }
 import ./roles { Role }
 import ./rules
+import ./task { Task }
 
 // A form shows the message that follows each `where`.
 pub type UserName = Text
@@ -21,6 +22,7 @@ pub type State {
   pub names: store.Table<Text, UserName> = store.Table(),
 
   pub projects: store.Table<Text, Private<Project>> = store.Table(),
+  pub tasks: store.Table<Key, Private<Task>> = store.Table(),
 
   // When each person joined a team, by project and user id. The lead has a seat too.
   pub seats: store.Table<Key, Moment, store.InMemory, ByPerson> = store.Table(),
@@ -89,6 +91,41 @@ pub State is saved_state.Stored {
     kept_total =
       tx.keeps_rule("a project's total never changes", rules.totals_are_fixed(before, after))
     proved require kept_total
+
+    kept_reserve = tx.keeps_rule(
+      "only the lead takes hours from the reserve",
+      rules.only_the_lead_draws(before, after, tx.user_id),
+    )
+    proved require kept_reserve
+
+    kept_decisions = tx.keeps_rule(
+      "only the lead adds a task, moves its ceiling, drops it or reopens it",
+      rules.only_the_lead_decides(before, after, tx.user_id),
+    )
+    proved require kept_decisions
+
+    kept_own_tasks = tx.keeps_rule(
+      "a worker changes only their own task, or takes a free one",
+      rules.workers_keep_to_their_tasks(before, after, tx.user_id),
+    )
+    proved require kept_own_tasks
+  }
+
+  // These are proved too, and a new release also tests them on the rows that it starts with.
+  fn invariants(before: State, after: State, edit checks: saved_state.Checks) {
+    hours_add_up = after.tasks.totals_match(
+      before.tasks,
+      key: task => task.owner,
+      amount: task => rules.spent_and_allotted(task),
+      totals: after.projects,
+      totals_before: before.projects,
+      total: project => rules.outside_reserve(project),
+    )
+    kept_sum = checks.keeps_rule(
+      "hours spent, hours allotted and the reserve add up to the total",
+      hours_add_up,
+    )
+    proved require kept_sum
   }
 }
 

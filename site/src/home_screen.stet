@@ -59,7 +59,7 @@ view ProjectCard(overview: Overview) {
   <a class="card stack project-card" href="/projects/{overview.id}/team">
     <div>
       <h3>{overview.details.title}</h3>
-      <small class="muted">"{in_hours(overview.total)} in all · {@leader}"</small>
+      <small class="muted">"{in_hours(overview.budget.total)} in all · {@leader}"</small>
     </div>
   </a>
 }

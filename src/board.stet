@@ -1,0 +1,65 @@
+// A project's tasks, as the page shows them.
+import server/backend { User }
+import ../share/hours { Hours }
+import ./access { Teammate }
+import ./account
+import ./planning { Plan, plan_of }
+import ./state { State }
+import ./task { Task }
+
+// A task is `stopped` when it has reached its ceiling.
+pub type Stage = to_do | in_progress | stopped | finished | dropped
+
+// All that a decision about a task rests on. The page sends this back with one, and the server
+// refuses if any of it has changed.
+pub data Standing { key id: Text, stage: Stage, spent: Hours, ceiling: Hours }
+
+pub data Card {
+  key id: Text,
+  project_id: Text,
+  plan: Plan,
+  standing: Standing,
+  allotted: Hours,
+  worker: Text?,
+  is_mine: Bool,
+  may_take: Bool,
+}
+
+fn stage_of(task: Task) -> Stage {
+  match task.status {
+    :open if not task.has_begun() => :to_do
+    :open if task.spent < task.ceiling => :in_progress
+    :open => :stopped
+    :finished => :finished
+    :dropped => :dropped
+  }
+}
+
+pub fn standing_of(id: Str, task: Task) -> Standing {
+  Standing { id, stage: stage_of(task), spent: task.spent, ceiling: task.ceiling }
+}
+
+fn card_of(db: State, me: Teammate, id: Str, task: Task) -> Card {
+  worker_id = me.worker_of(db, task)
+  Card {
+    id,
+    project_id: me.project_id(),
+    plan: plan_of(db, me, task),
+    standing: standing_of(id, task),
+    allotted: task.allotted(),
+    worker: worker_id.map(it => account.name_of(db, it)),
+    is_mine: worker_id == me.id,
+    may_take: worker_id is none and not task.is_closed(),
+  }
+}
+
+// Gives the oldest first.
+export query cards(user: User, db: State, project_id: Text) -> List<Card> {
+  me = access.teammate(db, user, project_id)
+  me.tasks(db).map(((id, task)) => card_of(db, me, id, task))
+}
+
+export query card(user: User, db: State, project_id: Text, id: Text) -> Card {
+  me = access.teammate(db, user, project_id)
+  card_of(db, me, id, me.task(db, id))
+}
