@@ -2,9 +2,19 @@
 
 @palette { color: #2f55a4; gray: warm }
 
+/* Each kind of hour has one color, wherever it's drawn. */
+:root {
+  --spent: light-dark(#27447f, #7fa3ec);
+  --allotted: light-dark(#b9cbee, #3a4c73);
+  --reserve: light-dark(#2f9e6e, #46c08c);
+  --drain: light-dark(#d6452f, #f0715c);
+}
+
 .brand svg { color: var(--destructive) }
 .me { display: flex; align-items: center; gap: 0.5rem; color: inherit; text-decoration: none }
 .field { display: grid; gap: 0.375rem; align-content: start }
+.field-pair { display: grid; grid-template-columns: repeat(2, minmax(0, 1fr)); align-items: start; gap: 1rem }
+.written { white-space: pre-line; overflow-wrap: anywhere }
 
 .two-columns {
   display: grid;

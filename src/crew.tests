@@ -1,7 +1,7 @@
 // The people and the project that most scenes begin with.
 import calls { ExportCall }
 import email { Email }
-import test_tabs { BrowserTab }
+import test_tabs { BrowserTab, css }
 import server/scenarios { TestClient }
 import ../share/hours { Amount, in_hours }
 import ./account { joined }
@@ -55,4 +55,12 @@ pub fn Crew.open(self, person: TestClient, section: Str) -> BrowserTab {
 pub fn refusal<T: Owned>(person: TestClient, call: ExportCall<T>) -> Text {
   _ = person.send(call) catch error { return error.message }
   ""
+}
+
+// Returns how wide each of these bars is drawn.
+pub fn widths(tab: BrowserTab, selectors: [Str]) -> List<Text> {
+  selectors.map(selector => {
+    style = tab.attribute(css(selector), "style") else ""
+    Text(style.replace("width:", "").replace(";", "").trim())
+  })
 }

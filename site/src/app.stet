@@ -4,9 +4,11 @@ import calls { CallError }
 import site
 import ./layout { Layout }
 import ./account_screen
+import ./board_screen
 import ./home_screen
 import ./people_screen
 import ./reset_screens
+import ./task_sheet
 import ./team_screen
 import ./welcome { Welcome }
 

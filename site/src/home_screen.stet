@@ -4,6 +4,7 @@ import router
 import ../../share/hours { in_hours }
 import ../../src/projects { Overview }
 import ../../src/team { Invitation }
+import ./budget_bar { BudgetBar }
 import ./form_parts { FormButtons, FormDialog, HoursField, NoteField }
 import ./layout { Field, Shell }
 
@@ -56,11 +57,12 @@ view InvitationCard(invitation: Invitation) {
 view ProjectCard(overview: Overview) {
   live leader = if overview.is_lead { "You lead" } else { "Led by {overview.lead}" }
 
-  <a class="card stack project-card" href="/projects/{overview.id}/team">
+  <a class="card stack project-card" href="/projects/{overview.id}/board">
     <div>
       <h3>{overview.details.title}</h3>
       <small class="muted">"{in_hours(overview.budget.total)} in all · {@leader}"</small>
     </div>
+    <BudgetBar budget={overview.budget}/>
   </a>
 }
 
@@ -69,7 +71,7 @@ view NewProjectDialog(on.close) {
     <form
       on.submit={
         id = await Server.projects.start(form)
-        router.push("/projects/{id}/team")
+        router.push("/projects/{id}/board")
       }
     >
       <Field label="Title" name="title" required autofocus autocomplete="off"/>

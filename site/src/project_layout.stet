@@ -4,16 +4,18 @@ import icons { Icon }
 import router
 import widgets/tabs
 import ../../src/projects { Overview }
+import ./budget_bar { BudgetBar }
 import ./form_parts { FormButtons, FormDialog, NoteField }
 import ./layout { Field, Shell }
 
 table Section | label: Str {
+  board | "Board"
   team        | "Team"
 }
 
 pub view ProjectLayout(project_id: Text, children: view()) at "/projects/{project_id}" in Shell {
   live overview = await Server.projects.one(project_id)
-  live section = Section.from_name(router.segments().get(2) else "") else Section.team
+  live section = Section.from_name(router.segments().get(2) else "") else Section.board
   var is_editing = false
 
   <title>"{@overview.details.title} · Stop and Ask"</title>
@@ -31,6 +33,7 @@ pub view ProjectLayout(project_id: Text, children: view()) at "/projects/{projec
         <span class="badge wide-only">"Led by {@overview.lead}"</span>
       }
     </header>
+    <BudgetBar budget={@overview.budget} is_large={true}/>
     <tabs.Tabs
       id="sections"
       aria-label="Sections"

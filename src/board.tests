@@ -1,0 +1,50 @@
+import test_tabs { css }
+import server/scenarios
+import ./crew { Crew, widths }
+import ./main { play }
+
+with scenarios, test_tabs
+
+test "the lead divides the hours, and is told when there aren't enough" {
+  play(() => {
+    crew = Crew()
+    ann = crew.open(crew.ann, "board")
+    expect ann.is_visible("No tasks yet")
+    ann.click("New task")
+    ann.type("Title", "Design")
+    ann.type("Ceiling in hours", "120")
+    ann.type("Worker", "bo")
+    ann.click("Add task")
+    expect ann.is_visible("That takes 120 h, and the reserve has 100 h.")
+
+    ann.type("Ceiling in hours", "12.5")
+    ann.click("Add task")
+    expect ann.texts(css(".lane-to_do .gauge p")) == ["0 h of 12.5 h", "12.5 h left"]
+    expect ann.texts(css(".worker span:last-child")) == ["bo"]
+    expect ann.texts(css(".budget dl div"))
+      == ["Spent 0 h", "Allotted 12.5 h", "Reserve 87.5 h", "Total 100 h"]
+
+    ann.click(css(".task"))
+    ann.click("Edit task")
+    ann.type("Ceiling in hours", "20")
+    ann.click("Save")
+    expect widths(ann, [".parts .spent", ".parts .allotted", ".parts .reserve"])
+      == ["0%", "20%", "80%"]
+  })
+}
+
+test "a worker takes a free task, and narrows the board to their own" {
+  play(() => {
+    crew = Crew()
+    _ = (crew.add("Design", 10.0), crew.add("Build", 10.0, worker: "cy"))
+    free_id = crew.ann.send(Server.planning.add_task(crew.id, Plan { title: "Test", hours: 5.0 }))
+    bo = crew.open(crew.bo, "board/{free_id}")
+    expect not bo.is_visible("Edit task") and not bo.is_visible("New task")
+    bo.click("Take this task")
+    bo.click("Close")
+    bo.click("Mine")
+    expect bo.texts(css(".task h3")) == ["Design", "Test"]
+    bo.type("Search tasks", "des")
+    expect bo.texts(css(".task h3")) == ["Design"]
+  })
+}
