@@ -5,6 +5,7 @@ import server/backend { Request, Tx, User }
 import server/private_rows { Private, Reader }
 import server/store
 import ./account
+import ./entry { Entry }
 import ./project { Project }
 import ./state { database, Key, State }
 import ./task { Task }
@@ -57,6 +58,8 @@ pub fn Teammate.task(self, db: State, id: Str) -> Task {
 
 pub fn Teammate.tasks(self, db: State) -> List<(Text, Task)> { @rows(db.tasks) }
 
+pub fn Teammate.entries(self, db: State) -> List<(Text, Entry)> { @rows(db.entries) }
+
 // An open task is free again once its worker has left the team.
 pub fn Teammate.worker_of(self, db: State, task: Task) -> Text? {
   worker_id = try task.worker_id
@@ -82,6 +85,31 @@ pub fn Teammate.permit_removing(self, db: State, person_id: Str) {
   if @is_lead(db) {
     fail calls.invalid("Make someone else the lead before you leave.")
   }
+}
+
+pub fn Teammate.may_work_on(self, db: State, task: Task) -> Bool {
+  task.worker_id == @id or @is_lead(db)
+}
+
+pub fn Teammate.task_to_work_on(self, db: State, id: Str) -> Task {
+  task = @task(db, id)
+  if not @may_work_on(db, task) { fail calls.forbidden("That isn't your task.") }
+  task
+}
+
+pub fn Teammate.may_take_back(self, db: State, entry: Entry, task: Task) -> Bool {
+  entry.worker_id == @id and @may_work_on(db, task) and not task.is_closed()
+}
+
+pub fn Teammate.own_entry(self, db: State, id: Str) -> Entry {
+  gone = "That time has already been taken back."
+  stored = db.entries.get(@key(id)) else fail calls.not_found(gone)
+  entry = stored.read(@reader) else fail calls.not_found(gone)
+  if entry.worker_id != @id {
+    fail calls.forbidden("Only whoever logged that time can take it back.")
+  }
+
+  entry
 }
 
 // ## The team, and invitations to it

@@ -2,13 +2,14 @@ import server/access_test { Customer }
 import server/scenarios { TestClient, anonymous }
 import server/two_worlds
 import ./account { joined, signed_in }
-import ./crew { add_to_team, address_of }
+import ./crew { add_to_team, address_of, today }
 import ./main { play }
 import ./people { invited }
 import ./planning { Plan }
 import ./project { Details }
 import ./projects
 import ./team
+import ./work
 
 // This fails if a user can see or change what's another's, or use what's only for staff. It finds
 // each export by itself, and lets through only those that are listed as shared.
@@ -88,7 +89,8 @@ fn busy_project(name: Str, lead: TestClient, worker: TestClient) -> Text {
   add_to_team(lead, id, worker, "worker-{name}")
   use_the_team_routes(name, id, lead, worker)
   plan = Plan { title: "A task for {name}", hours: 4.0, worker_id: own_id(worker, id) }
-  _ = lead.send(Server.planning.add_task(id, plan))
+  task_id = lead.send(Server.planning.add_task(id, plan))
+  lead.send(Server.work.log_time(id, task_id, 0.01, today, "Work for {name}"))
   _ = lead.send(Server.planning.add_task(id, Plan { ..plan, worker_id: none }))
   id
 }

@@ -23,6 +23,7 @@ pub data Card {
   worker: Text?,
   is_mine: Bool,
   may_take: Bool,
+  may_work: Bool,
 }
 
 fn stage_of(task: Task) -> Stage {
@@ -50,6 +51,7 @@ fn card_of(db: State, me: Teammate, id: Str, task: Task) -> Card {
     worker: worker_id.map(it => account.name_of(db, it)),
     is_mine: worker_id == me.id,
     may_take: worker_id is none and not task.is_closed(),
+    may_work: me.may_work_on(db, task),
   }
 }
 

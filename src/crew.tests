@@ -2,6 +2,7 @@
 import calls { ExportCall }
 import email { Email }
 import test_tabs { BrowserTab, css }
+import time
 import server/scenarios { TestClient }
 import ../share/hours { Amount, in_hours }
 import ./account { joined }
@@ -10,6 +11,10 @@ import ./planning { Plan }
 import ./project { Details }
 import ./projects { Budget }
 import ./team
+import ./work
+
+// Every scene begins on this day.
+pub const today: time.Date = time.Date.parse("2027-03-01") else panic("that's a date")
 
 // Ann leads, and Bo and Cy work. `id` is the project's.
 pub data Crew { id: Text, ann: TestClient, bo: TestClient, cy: TestClient }
@@ -38,6 +43,10 @@ pub fn Crew.id_of(self, name: Str) -> Text {
 // Adds a task for Bo, and returns its id.
 pub fn Crew.add(self, title: Str, hours: Amount, worker: Str = "bo") -> Text {
   @ann.send(Server.planning.add_task(@id, Plan { title, hours, worker_id: @id_of(worker) }))
+}
+
+pub fn Crew.logging(self, task_id: Str, hours: Amount) -> ExportCall<()> {
+  Server.work.log_time(@id, task_id, hours, today, "")
 }
 
 pub fn Crew.card(self, task_id: Str) -> Card { @ann.send(Server.board.card(@id, task_id)) }

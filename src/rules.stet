@@ -2,8 +2,9 @@
 // shared with access.stet, so a slip in one is caught by the other.
 import server/private_rows { Private }
 import server/saved_state { Tx }
+import ./entry { Entry }
 import ./project { Project }
-import ./state { State }
+import ./state { Key, State }
 import ./task { Task }
 
 // This can only be reached from the store's rules, as main.stet claims.
@@ -64,17 +65,6 @@ pub fn only_the_lead_draws(before: State, after: State, user_id: Str) -> Bool {
   })
 }
 
-pub fn outside_reserve(stored: Private<Project>) -> Int {
-  project = stored.read(private_rows.read_as(stored.owner)) else return 0
-  project.total.units - project.reserve.units
-}
-
-// A closed task has nothing allotted, so the sum only holds if the rest is back in the reserve.
-pub fn spent_and_allotted(stored: Private<Task>) -> Int {
-  task = stored.read(private_rows.read_as(stored.owner)) else return 0
-  if task.status is :finished | :dropped { task.spent.units } else { task.ceiling.units }
-}
-
 // ## Tasks
 
 pub fn only_the_lead_decides(before: State, after: State, user_id: Str) -> Bool {
@@ -96,4 +86,41 @@ pub fn workers_keep_to_their_tasks(before: State, after: State, user_id: Str) ->
     is_taken = earlier.worker_id is some(worker_id) and before.seats.has((key.0, worker_id))
     earlier.worker_id == user_id or (not is_taken and later.worker_id == user_id)
   })
+}
+
+pub fn time_is_ones_own(before: State, after: State, user_id: Str) -> Bool {
+  after.entries.all_old_rows(before.entries, stored => inside(stored).worker_id == user_id)
+    and after.entries.all_new_values(
+      before.entries,
+      stored => inside(stored).worker_id,
+      id => id == user_id,
+    )
+}
+
+// ## What the invariants add up, in hundredths of an hour
+// A proof can't follow a sum whose terms might panic, so these don't use `inside`.
+
+pub fn outside_reserve(stored: Private<Project>) -> Int {
+  project = stored.read(private_rows.read_as(stored.owner)) else return 0
+  project.total.units - project.reserve.units
+}
+
+// A closed task has nothing allotted, so the sum only holds if the rest is back in the reserve.
+pub fn spent_and_allotted(stored: Private<Task>) -> Int {
+  task = stored.read(private_rows.read_as(stored.owner)) else return 0
+  if task.status is :finished | :dropped { task.spent.units } else { task.ceiling.units }
+}
+
+pub fn spent(stored: Private<Task>) -> Int {
+  task = stored.read(private_rows.read_as(stored.owner)) else return 0
+  task.spent.units
+}
+
+pub fn logged(stored: Private<Entry>) -> Int {
+  entry = stored.read(private_rows.read_as(stored.owner)) else return 0
+  entry.hours.units
+}
+
+pub fn task_key(stored: Private<Entry>) -> Key {
+  (stored.owner, stored.read(private_rows.read_as(stored.owner))?.task_id else "")
 }

@@ -1,5 +1,6 @@
 // These tests break each of the store's rules on purpose. The mutations never do, so nothing else
 // would notice if a rule were weakened or removed.
+import ./crew { today }
 import ./project { Details, Project }
 import ./roles { Role }
 
@@ -107,4 +108,20 @@ test "not even the lead can make or lose an hour" {
   expect broken_rule("ann", db => edit_task(edit db, it => { it.ceiling += 0.01 })) == rule
   expect broken_rule("ann", db => edit_task(edit db, it => { it.status = :finished })) == rule
   expect broken_rule("ann", db => edit_project(edit db, it => { it.reserve += 0.01 })) == rule
+}
+
+fn add_entry(edit db: State, worker_id: Str) {
+  entry = Entry { task_id: "t", worker_id, hours: 1.0, day: today, note: "" }
+  db.entries.insert(("p", "e"), Private("p", entry))
+}
+
+test "nobody logs another's time" {
+  expect broken_rule("ann", db => add_entry(edit db, "bo"))
+    == "nobody logs or takes back another's time"
+}
+
+test "a task's spent hours are the time that's logged on it" {
+  rule = "a task's spent hours are the time that's logged on it"
+  expect broken_rule("bo", db => add_entry(edit db, "bo")) == rule
+  expect broken_rule("bo", db => edit_task(edit db, it => { it.spent += 1.0 })) == rule
 }

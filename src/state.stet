@@ -4,6 +4,7 @@ import server/members
 import server/private_rows { Private }
 import server/saved_state
 import server/store
+import ./entry { Entry }
 import ./project { Project }
 import ./roles { Role }
 import ./rules
@@ -23,6 +24,7 @@ pub type State {
 
   pub projects: store.Table<Text, Private<Project>> = store.Table(),
   pub tasks: store.Table<Key, Private<Task>> = store.Table(),
+  pub entries: store.Table<Key, Private<Entry>> = store.Table(),
 
   // When each person joined a team, by project and user id. The lead has a seat too.
   pub seats: store.Table<Key, Moment, store.InMemory, ByPerson> = store.Table(),
@@ -109,6 +111,12 @@ pub State is saved_state.Stored {
       rules.workers_keep_to_their_tasks(before, after, tx.user_id),
     )
     proved require kept_own_tasks
+
+    kept_own_time = tx.keeps_rule(
+      "nobody logs or takes back another's time",
+      rules.time_is_ones_own(before, after, tx.user_id),
+    )
+    proved require kept_own_time
   }
 
   // These are proved too, and a new release also tests them on the rows that it starts with.
@@ -126,6 +134,18 @@ pub State is saved_state.Stored {
       hours_add_up,
     )
     proved require kept_sum
+
+    entries_add_up = after.entries.totals_match(
+      before.entries,
+      key: entry => rules.task_key(entry),
+      amount: entry => rules.logged(entry),
+      totals: after.tasks,
+      totals_before: before.tasks,
+      total: task => rules.spent(task),
+    )
+    kept_entries =
+      checks.keeps_rule("a task's spent hours are the time that's logged on it", entries_add_up)
+    proved require kept_entries
   }
 }
 

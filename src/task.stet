@@ -1,7 +1,7 @@
 // A task, as it's saved, and each thing that can happen to one. Nothing here knows who is asking,
 // or how much is in the reserve.
 import calls
-import ../share/hours { Amount, Balance, Hours }
+import ../share/hours { Amount, Balance, Hours, in_hours }
 import ./project { Details }
 
 pub type Status = open | finished | dropped
@@ -43,4 +43,31 @@ pub fn Task.replan(edit self, hours: Amount) {
   }
 
   self = Task { ..self, planned: hours, ceiling: hours }
+}
+
+pub fn Task.spend(edit self, hours: Amount) {
+  // The store's rules would all hold if every entry were refused, so this says when one isn't.
+  claim succeeds == (old @status is :open and old @spent + hours <= old @ceiling)
+  claim if succeeds { @spent == old @spent + hours }
+  claim identical(self, Task { ..old self, spent: @spent })
+
+  @check_open()
+  left = @allotted()
+  if left == 0.0 {
+    fail calls.invalid("This task has reached its ceiling. Stop, and ask for more.")
+  }
+
+  if hours > left {
+    fail calls.invalid(
+      "Only {in_hours(left)} is left under the ceiling. Log that, and then ask for more.",
+      field: "hours",
+    )
+  }
+
+  @spent += hours
+}
+
+pub fn Task.take_back(edit self, hours: Amount) {
+  @check_open()
+  @spent -= hours
 }

@@ -51,9 +51,18 @@ view PlanFields(edit plan: Draft<Plan>, overview: Overview, has_begun: Bool = fa
   <NoteField label="Description" value={edit @plan.description}/>
   <div class="field-pair">
     if has_begun {
-      <HoursField label="Planned hours" hint="Work has begun, so this is fixed." value={edit @plan.hours} disabled/>
+      <HoursField
+        label="Planned hours"
+        hint="Work has begun, so this is fixed."
+        value={edit @plan.hours}
+        disabled
+      />
     } else {
-      <HoursField label="Ceiling in hours" hint="The reserve has {in_hours(overview.budget.reserve)}." value={edit @plan.hours}/>
+      <HoursField
+        label="Ceiling in hours"
+        hint="The reserve has {in_hours(overview.budget.reserve)}."
+        value={edit @plan.hours}
+      />
     }
     if @everyone is some(loaded) {
       <label>

@@ -9,7 +9,7 @@ import ./form_parts { FormButtons, FormDialog, NoteField }
 import ./layout { Field, Shell }
 
 table Section | label: Str {
-  board | "Board"
+  board       | "Board"
   team        | "Team"
 }
 

@@ -5,7 +5,10 @@ import ../../src/board { Card }
 import ./budget_bar { percent }
 
 pub view TaskCard(card: Card) {
-  <a class="card task {card.standing.stage.name}" href="/projects/{card.project_id}/board/{card.id}">
+  <a
+    class="card task {card.standing.stage.name}"
+    href="/projects/{card.project_id}/board/{card.id}"
+  >
     <h3>{card.plan.title}</h3>
     <Gauge card={card}/>
     <div class="row byline">
@@ -38,6 +41,7 @@ pub view StageBadge(card: Card) {
 // The whole width is the ceiling. If that has been raised, a notch shows where it was planned.
 pub view Gauge(card: Card) {
   (spent, ceiling) = (card.standing.spent, card.standing.ceiling)
+
   <div class="gauge {card.standing.stage.name}">
     <div class="track" aria-hidden="true">
       <span class="used" style.width="{percent(spent, ceiling)}%"></span>

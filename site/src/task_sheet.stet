@@ -5,13 +5,16 @@ import widgets/dialog
 import ../../src/board
 import ../../src/planning
 import ../../src/projects
+import ../../src/work
 import ./board_screen { Board }
 import ./plan_forms { TaskEditor }
 import ./task_card { Gauge, StageBadge, Worker }
+import ./time_panels { EntryList, LogTimeForm }
 
 view TaskSheet(project_id: Text, id: Text) at "/projects/{project_id}/board/{id}" in Board {
   live overview = await Server.projects.one(project_id)
   live card = await Server.board.card(project_id, id)
+  live entries = await Server.work.entries(project_id, id)
   var is_editing = false
 
   fn close() { router.return_to("/projects/{project_id}/board") }
@@ -22,20 +25,30 @@ view TaskSheet(project_id: Text, id: Text) at "/projects/{project_id}/board/{id}
       <header>
         <h2>{@card.plan.title}</h2>
         if @overview.is_lead and @card.standing.stage is not (:finished | :dropped) {
-          <button class="ghost icon" aria-label="Edit task" on.click={@is_editing = true}><Icon name={icons.pencil}/></button>
+          <button class="ghost icon" aria-label="Edit task" on.click={@is_editing = true}>
+            <Icon name={icons.pencil}/>
+          </button>
         }
-        <button class="ghost icon" aria-label="Close" autofocus on.click={close()}><Icon name={icons.x}/></button>
+        <button class="ghost icon" aria-label="Close" autofocus on.click={close()}>
+          <Icon name={icons.x}/>
+        </button>
       </header>
       <div class="row">
         <Worker card={@card}/>
         if @card.may_take {
-          <button class="small" on.click={await Server.planning.take_task(project_id, id)}>"Take this task"</button>
+          <button class="small" on.click={await Server.planning.take_task(project_id, id)}>
+            "Take this task"
+          </button>
         }
         <StageBadge card={@card}/>
       </div>
       if not @card.plan.description.is_blank() { <p class="written">{@card.plan.description}</p> }
       <Gauge card={@card}/>
+      if @card.may_work and @card.allotted > 0.0 { <LogTimeForm card={@card}/> }
+      if not @entries.is_empty() { <EntryList project_id={project_id} entries={@entries}/> }
     </div>
-    if @is_editing { <TaskEditor key={id} card={@card} overview={@overview} on.close={@is_editing = false}/> }
+    if @is_editing {
+      <TaskEditor key={id} card={@card} overview={@overview} on.close={@is_editing = false}/>
+    }
   </dialog.Sheet>
 }

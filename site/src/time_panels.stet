@@ -1,0 +1,84 @@
+// The parts of a task's sheet that are for logging time.
+import form_state
+import icons { Icon }
+import locale
+import widgets/dialog
+import ../../share/hours { Hours, in_hours }
+import ../../src/board { Card }
+import ../../src/work { LoggedTime }
+import ./form_parts { HoursField }
+import ./layout { Field }
+
+const usual_amounts: List<Hours> = [0.25, 0.5, 1.0, 2.0, 4.0]
+
+pub view LogTimeForm(card: Card) {
+  var today = locale.local_date(Clock.now())
+
+  fn fill_in(hours: Hours) {
+    await form_state.enter("log-time", "hours", hours.text().without_trailing_zeros())
+  }
+
+  <form
+    id="log-time"
+    class="card"
+    on.submit={
+      // allow(unchecked-edit): This only adds an entry, and today is just a suggestion.
+      await Server.work.log_time(card.project_id, card.id, form)
+      form.reset()
+    }
+  >
+    <div class="field-pair">
+      <HoursField label="Hours" name="hours" placeholder="1.5"/>
+      <Field label="Day" name="day" type="date" value={@today} required/>
+    </div>
+    <div class="row">
+      for hours in usual_amounts.filter(it => it < card.allotted) key hours.units {
+        <button type="button" class="small" on.click={await fill_in(hours)}>
+          {in_hours(hours)}
+        </button>
+      }
+      <button type="button" class="small" on.click={await fill_in(card.allotted)}>
+        "All {in_hours(card.allotted)}"
+      </button>
+    </div>
+    <Field label="Note" name="note" placeholder="What did you do?" autocomplete="off"/>
+    <footer><button class="primary">"Log time"</button></footer>
+  </form>
+}
+
+pub view EntryList(project_id: Text, entries: List<LoggedTime>) {
+  <section>
+    <h3>"Time logged"</h3>
+    <ul class="list entries">
+      for entry in entries { <EntryRow project_id={project_id} entry={entry}/> }
+    </ul>
+  </section>
+}
+
+view EntryRow(project_id: Text, entry: LoggedTime) {
+  fn take_back() {
+    detail = "It will be removed from the timesheet, and the task can use it again."
+    if await dialog.confirm(
+      "Take back {in_hours(entry.hours)}?",
+      detail: detail,
+      accept: "Take it back",
+    ) {
+      await Server.work.take_back(project_id, entry.id)
+    }
+  }
+
+  <li>
+    <div>{entry.note} <small>"{entry.person} · {locale.date(entry.day)}"</small></div>
+    if entry.may_take_back {
+      <button
+        class="ghost icon small"
+        aria-label="Take back {in_hours(entry.hours)}"
+        data-tip="Take back"
+        on.click={await take_back()}
+      >
+        <Icon name={icons.undo_2}/>
+      </button>
+    }
+    <strong class="number">{in_hours(entry.hours)}</strong>
+  </li>
+}

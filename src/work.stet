@@ -1,0 +1,82 @@
+// Logging time, and taking back what was logged by mistake.
+import calls
+import time
+import server/backend { Tx, User }
+import server/private_rows { Private }
+import ../share/hours { Amount, Hours }
+import ./access
+import ./account
+import ./entry { Entry }
+import ./ledger
+import ./project { Note }
+import ./state { State }
+
+pub data LoggedTime {
+  key id: Text,
+  day: time.Date,
+  person: Text,
+  task_id: Text,
+  task_title: Text,
+  note: Text,
+  hours: Hours,
+  may_take_back: Bool,
+}
+
+// Gives the time logged on one task, or on the whole project. The latest day comes first.
+export query entries(user: User, db: State, project_id: Text, task_id: Text?) -> List<LoggedTime> {
+  me = access.teammate(db, user, project_id)
+  var found = List<LoggedTime>()
+  for (id, entry) in me.entries(db) {
+    if task_id is not none and task_id != entry.task_id { continue }
+    task = me.task(db, entry.task_id)
+    found.push(LoggedTime {
+      id,
+      day: entry.day,
+      person: account.name_of(db, entry.worker_id),
+      task_id: entry.task_id,
+      task_title: task.details.title,
+      note: entry.note,
+      hours: entry.hours,
+      may_take_back: me.may_take_back(db, entry, task),
+    })
+  }
+
+  found.sorted_by(it => it.day).reversed()
+}
+
+// No time zone is further ahead of UTC than this, so whatever is today for anyone is accepted.
+const earliest_zone = 14h
+
+fn check_has_come(day: time.Date, now: Moment) {
+  if day > time.date(now + earliest_zone) {
+    fail calls.invalid("That day hasn't come yet.", field: "day")
+  }
+}
+
+export mutation log_time(
+  user: User,
+  edit db: State,
+  edit tx: Tx,
+  project_id: Text,
+  task_id: Text,
+  hours: Amount,
+  day: time.Date,
+  note: Note,
+) {
+  me = access.teammate(db, user, project_id)
+  var task = me.task_to_work_on(db, task_id)
+  check_has_come(day, tx.now)
+  task.spend(hours)
+  ledger.save(edit db, me, task_id, task)
+  entry = Entry { task_id, worker_id: me.id, hours, day, note }
+  db.entries.insert(me.key(tx.new_id()), Private(project_id, entry))
+}
+
+export mutation take_back(user: User, edit db: State, project_id: Text, id: Text) {
+  me = access.teammate(db, user, project_id)
+  entry = me.own_entry(db, id)
+  var task = me.task_to_work_on(db, entry.task_id)
+  task.take_back(entry.hours)
+  ledger.save(edit db, me, entry.task_id, task)
+  db.entries.remove(me.key(id))
+}

@@ -1,0 +1,97 @@
+import test_tabs { css }
+import server/scenarios
+import ./crew { Crew, refusal, today, widths }
+import ./main { play }
+import ./planning
+
+with scenarios
+
+test "time can be logged up to the ceiling, and not a hundredth past it" {
+  play(() => {
+    crew = Crew()
+    id = crew.add("Design", 10.0)
+    crew.bo.send(crew.logging(id, 7.25))
+    expect crew.figures() == "7.25 h spent, 2.75 h allotted, 90 h in reserve"
+    expect refusal(crew.bo, crew.logging(id, 2.76))
+      == "Only 2.75 h is left under the ceiling. Log that, and then ask for more."
+
+    crew.bo.send(crew.logging(id, 2.75))
+    expect crew.card(id).standing.stage is :stopped
+    expect refusal(each(copy crew.bo, copy crew.ann), crew.logging(id, 0.01))
+      == "This task has reached its ceiling. Stop, and ask for more."
+  })
+}
+
+test "time is logged only on one's own task, and not for a day that hasn't come" {
+  play(() => {
+    crew = Crew()
+    id = crew.add("Design", 10.0)
+    expect refusal(crew.cy, crew.logging(id, 1.0)) == "That isn't your task."
+    tomorrow = today.plus_days(1) else panic("that's a date")
+    logging = Server.work.log_time(crew.id, id, 1.0, tomorrow, "")
+    expect refusal(crew.bo, logging) == "That day hasn't come yet."
+
+    // At 10:00 UTC, it's tomorrow in Kiribati.
+    scenarios.wait(1h)
+    crew.bo.send(logging)
+  })
+}
+
+test "only whoever logged time can take it back, and only once" {
+  play(() => {
+    crew = Crew()
+    id = crew.add("Design", 10.0)
+    crew.bo.send(crew.logging(id, 2.0))
+    crew.bo.send(crew.logging(id, 8.0))
+    newest = crew.bo.send(Server.work.entries(crew.id, id))[0].id
+    taking_back = Server.work.take_back(crew.id, newest)
+    expect refusal(crew.ann, taking_back) == "Only whoever logged that time can take it back."
+    crew.bo.send(taking_back)
+    expect refusal(crew.bo, taking_back) == "That time has already been taken back."
+    expect crew.figures() == "2 h spent, 8 h allotted, 90 h in reserve"
+  })
+}
+
+test "once time is logged, the lead can't edit the ceiling" {
+  play(() => {
+    crew = Crew()
+    id = crew.add("Design", 10.0)
+    plan = crew.card(id).plan
+    crew.bo.send(crew.logging(id, 2.0))
+    change = calls.Edit.of(plan, planning.Plan { ..plan, hours: each(1.0, 20.0) })
+    expect refusal(crew.ann, Server.planning.edit_task(crew.id, id, change))
+      == "Work has begun, so only a grant can move this ceiling."
+  })
+}
+
+// ## Through the page
+
+test "a worker logs time, is stopped at the ceiling, and takes a mistake back" with test_tabs {
+  play(() => {
+    crew = Crew()
+    id = crew.add("Design", 10.0)
+    crew.bo.send(crew.logging(crew.add("Build", 5.0), 1.0))
+    bo = crew.open(crew.bo, "board/{id}")
+    bo.type("Hours", "2.5")
+    bo.type("Day", "2027-02-26")
+    bo.type("Note", "Sketches")
+    bo.click("Log time")
+    expect bo.texts(css(".entries li")) == ["Sketches bo · Feb 26, 2027 2.5 h"]
+    expect bo.texts(css("dialog .gauge p")) == ["2.5 h of 10 h", "7.5 h left"]
+    expect widths(bo, ["dialog .used"]) == ["25%"]
+
+    bo.type("Hours", "8")
+    bo.click("Log time")
+    expect bo.is_visible("Only 7.5 h is left under the ceiling. Log that, and then ask for more.")
+    bo.click("All 7.5 h")
+    bo.click("Log time")
+    expect bo.texts(css(".lane-stopped h3")) == ["Design"] and not bo.is_visible("Log time")
+
+    bo.click("Take back 7.5 h")
+    bo.click("Take it back")
+    expect bo.texts(css(".lane-in_progress h3")) == ["Design", "Build"]
+
+    cy = crew.open(crew.cy, "board/{id}")
+    expect not cy.is_visible("Log time") and not cy.is_visible("Take back 2.5 h")
+  })
+}
