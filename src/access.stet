@@ -72,6 +72,9 @@ pub table LeadAction | refusal: Str {
   edit_project       | "Only the lead can edit the project."
   manage_team        | "Only the lead can change the team."
   plan               | "Only the lead can add or edit a task."
+  grant              | "Only the lead can grant more time."
+  drop               | "Only the lead can drop a task."
+  reopen             | "Only the lead can reopen a task."
 }
 
 pub fn Teammate.is_lead(self, db: State) -> Bool { @project(db).lead_id == @id }
@@ -85,6 +88,11 @@ pub fn Teammate.permit_removing(self, db: State, person_id: Str) {
   if @is_lead(db) {
     fail calls.invalid("Make someone else the lead before you leave.")
   }
+}
+
+pub fn Teammate.task_to_decide(self, db: State, id: Str, action: LeadAction) -> Task {
+  @permit(db, action)
+  @task(db, id)
 }
 
 pub fn Teammate.may_work_on(self, db: State, task: Task) -> Bool {

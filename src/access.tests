@@ -2,7 +2,7 @@ import server/access_test { Customer }
 import server/scenarios { TestClient, anonymous }
 import server/two_worlds
 import ./account { joined, signed_in }
-import ./crew { add_to_team, address_of, today }
+import ./crew { Crew, add_to_team, address_of, today }
 import ./main { play }
 import ./people { invited }
 import ./planning { Plan }
@@ -10,6 +10,7 @@ import ./project { Details }
 import ./projects
 import ./team
 import ./work
+import ./decisions
 
 // This fails if a user can see or change what's another's, or use what's only for staff. It finds
 // each export by itself, and lets through only those that are listed as shared.
@@ -92,7 +93,21 @@ fn busy_project(name: Str, lead: TestClient, worker: TestClient) -> Text {
   task_id = lead.send(Server.planning.add_task(id, plan))
   lead.send(Server.work.log_time(id, task_id, 0.01, today, "Work for {name}"))
   _ = lead.send(Server.planning.add_task(id, Plan { ..plan, worker_id: none }))
+  add_tasks_at_each_stage(name, Crew { id, ann: lead, bo: worker, cy: worker }, plan)
   id
+}
+
+fn add_tasks_at_each_stage(name: Str, crew: Crew, plan: Plan) {
+  ids = List.filled_by(5, _ => crew.ann.send(Server.planning.add_task(crew.id, plan)))
+  for id in ids { crew.bo.send(crew.logging(id, plan.hours)) }
+  for id in ids[..3] {
+    crew.bo.send(Server.decisions.ask(crew.id, id, 1.0, "More for {name}"))
+  }
+
+  crew.ann.send(crew.granting(ids[0], 1.0))
+  crew.bo.send(Server.decisions.withdraw(crew.id, crew.seen(ids[1])))
+  crew.ann.send(crew.dropping(ids[3]))
+  crew.ann.send(Server.decisions.reopen(crew.id, crew.seen(ids[3])))
 }
 
 fn own_id(person: TestClient, project_id: Str) -> Text {

@@ -5,14 +5,14 @@ import ./access { Teammate }
 import ./account
 import ./planning { Plan, plan_of }
 import ./state { State }
-import ./task { Task }
+import ./task { Request, Task }
 
-// A task is `stopped` when it has reached its ceiling.
-pub type Stage = to_do | in_progress | stopped | finished | dropped
+// A task is `stopped` when it has reached its ceiling, and its worker hasn't asked for more yet.
+pub type Stage = to_do | in_progress | stopped | asking | finished | dropped
 
 // All that a decision about a task rests on. The page sends this back with one, and the server
 // refuses if any of it has changed.
-pub data Standing { key id: Text, stage: Stage, spent: Hours, ceiling: Hours }
+pub data Standing { key id: Text, stage: Stage, spent: Hours, ceiling: Hours, request: Request? }
 
 pub data Card {
   key id: Text,
@@ -21,6 +21,7 @@ pub data Card {
   standing: Standing,
   allotted: Hours,
   worker: Text?,
+  asker: Text?,
   is_mine: Bool,
   may_take: Bool,
   may_work: Bool,
@@ -31,13 +32,20 @@ fn stage_of(task: Task) -> Stage {
     :open if not task.has_begun() => :to_do
     :open if task.spent < task.ceiling => :in_progress
     :open => :stopped
+    :asking(_) => :asking
     :finished => :finished
     :dropped => :dropped
   }
 }
 
 pub fn standing_of(id: Str, task: Task) -> Standing {
-  Standing { id, stage: stage_of(task), spent: task.spent, ceiling: task.ceiling }
+  Standing {
+    id,
+    stage: stage_of(task),
+    spent: task.spent,
+    ceiling: task.ceiling,
+    request: task.request(),
+  }
 }
 
 fn card_of(db: State, me: Teammate, id: Str, task: Task) -> Card {
@@ -49,6 +57,7 @@ fn card_of(db: State, me: Teammate, id: Str, task: Task) -> Card {
     standing: standing_of(id, task),
     allotted: task.allotted(),
     worker: worker_id.map(it => account.name_of(db, it)),
+    asker: task.request().map(it => account.name_of(db, it.asker_id)),
     is_mine: worker_id == me.id,
     may_take: worker_id is none and not task.is_closed(),
     may_work: me.may_work_on(db, task),

@@ -1,12 +1,13 @@
 // The people and the project that most scenes begin with.
-import calls { ExportCall }
+import calls { ExportCall, Seen }
 import email { Email }
 import test_tabs { BrowserTab, css }
 import time
 import server/scenarios { TestClient }
 import ../share/hours { Amount, in_hours }
 import ./account { joined }
-import ./board { Card }
+import ./board { Card, Standing }
+import ./decisions
 import ./planning { Plan }
 import ./project { Details }
 import ./projects { Budget }
@@ -43,6 +44,24 @@ pub fn Crew.id_of(self, name: Str) -> Text {
 // Adds a task for Bo, and returns its id.
 pub fn Crew.add(self, title: Str, hours: Amount, worker: Str = "bo") -> Text {
   @ann.send(Server.planning.add_task(@id, Plan { title, hours, worker_id: @id_of(worker) }))
+}
+
+// Adds a task on which Bo has reached the ceiling and asked for more.
+pub fn Crew.add_asking(self, title: Str, hours: Amount, asks_for: Amount = 5.0) -> Text {
+  task_id = @add(title, hours)
+  @bo.send(@logging(task_id, hours))
+  @bo.send(Server.decisions.ask(@id, task_id, asks_for, "The rest of {title}"))
+  task_id
+}
+
+pub fn Crew.seen(self, task_id: Str) -> Seen<Standing> { Seen.of(@card(task_id).standing) }
+
+pub fn Crew.granting(self, task_id: Str, hours: Amount) -> ExportCall<()> {
+  Server.decisions.grant(@id, @seen(task_id), hours)
+}
+
+pub fn Crew.dropping(self, task_id: Str) -> ExportCall<()> {
+  Server.decisions.drop_task(@id, @seen(task_id))
 }
 
 pub fn Crew.logging(self, task_id: Str, hours: Amount) -> ExportCall<()> {

@@ -42,8 +42,7 @@ export mutation edit_task(
   change: Edit<Plan>,
 ) -> Plan {
   me = access.teammate(db, user, project_id)
-  me.permit(db, :plan)
-  var task = me.task(db, id)
+  var task = me.task_to_decide(db, id, :plan)
   task.check_open()
   plan = change.over(plan_of(db, me, task))
   if plan.worker_id is some(worker) { me.check_on_team(db, worker) }

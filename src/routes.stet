@@ -4,6 +4,7 @@ import server/http
 import ./account
 import ./account_mail
 import ./board
+import ./decisions
 import ./people
 import ./planning
 import ./projects
@@ -23,6 +24,7 @@ pub fn config() -> http.Config {
 pub fn add(edit router: backend.Router) {
   account.add_routes(edit router)
   board.add_routes(edit router)
+  decisions.add_routes(edit router)
   people.add_routes(edit router)
   planning.add_routes(edit router)
   projects.add_routes(edit router)

@@ -78,6 +78,16 @@ pub fn only_the_lead_decides(before: State, after: State, user_id: Str) -> Bool 
   })
 }
 
+// The grant also ends the request, so no request is granted twice.
+pub fn grants_answer_requests(before: State, after: State) -> Bool {
+  after.tasks.all_changes(before.tasks, (_, was, now) => {
+    (earlier, later) = (inside(was else return true), inside(now else return false))
+    is_grant =
+      earlier.status is :asking(_) and later.status is :open and later.ceiling > earlier.ceiling
+    earlier.spent == 0.0 or later.ceiling == earlier.ceiling or is_grant
+  })
+}
+
 pub fn workers_keep_to_their_tasks(before: State, after: State, user_id: Str) -> Bool {
   after.tasks.all_changes(before.tasks, (key, was, now) => {
     if not before.seats.has((key.0, user_id)) { return false }

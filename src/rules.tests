@@ -4,7 +4,8 @@ import ./crew { today }
 import ./project { Details, Project }
 import ./roles { Role }
 
-// Ann leads a project of 100 hours, and Bo and Cy work on it. Bo has a task of 10 hours.
+// Ann leads a project of 100 hours, and Bo and Cy work on it. Bo has a task of 10 hours, and has
+// spent 2.
 fn sample_state() -> State {
   var sample = State {}
   museum = Project {
@@ -21,6 +22,7 @@ fn sample_state() -> State {
     worker_id: "bo",
     planned: 10.0,
     ceiling: 10.0,
+    spent: 2.0,
   }
 
   sample.tasks.insert(("p", "t"), Private("p", design))
@@ -103,9 +105,13 @@ test "a worker changes only their own task" {
     == "a worker changes only their own task, or takes a free one"
 }
 
+test "not even the lead can raise a ceiling unasked" {
+  expect broken_rule("ann", db => edit_task(edit db, it => { it.ceiling += 0.01 }))
+    == "once time is logged, a ceiling moves only when a request is granted"
+}
+
 test "not even the lead can make or lose an hour" {
   rule = "hours spent, hours allotted and the reserve add up to the total"
-  expect broken_rule("ann", db => edit_task(edit db, it => { it.ceiling += 0.01 })) == rule
   expect broken_rule("ann", db => edit_task(edit db, it => { it.status = :finished })) == rule
   expect broken_rule("ann", db => edit_project(edit db, it => { it.reserve += 0.01 })) == rule
 }

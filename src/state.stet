@@ -106,6 +106,12 @@ pub State is saved_state.Stored {
     )
     proved require kept_decisions
 
+    kept_ceilings = tx.keeps_rule(
+      "once time is logged, a ceiling moves only when a request is granted",
+      rules.grants_answer_requests(before, after),
+    )
+    proved require kept_ceilings
+
     kept_own_tasks = tx.keeps_rule(
       "a worker changes only their own task, or takes a free one",
       rules.workers_keep_to_their_tasks(before, after, tx.user_id),

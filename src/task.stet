@@ -4,7 +4,13 @@ import calls
 import ../share/hours { Amount, Balance, Hours, in_hours }
 import ./project { Details }
 
-pub type Status = open | finished | dropped
+pub type LeftToDo = Text
+  where not it.is_blank() and it.char_count() <= 1_000,
+    "Say what's left to do, in up to 1,000 characters."
+
+pub data Request { asker_id: Text, at: Moment, hours: Amount, left_to_do: LeftToDo }
+
+pub type Status = open | asking(Request) | finished | dropped
 
 // `planned` is the ceiling before any grant.
 pub data Task {
@@ -14,7 +20,7 @@ pub data Task {
   ceiling: Amount,
   spent: Balance = 0.0,
   status: Status = :open,
-} where spent <= ceiling and planned <= ceiling
+} where spent <= ceiling and planned <= ceiling and (status is not :asking(_) or spent == ceiling)
 
 pub fn Task.is_closed(self) -> Bool { @status is :finished | :dropped }
 
@@ -69,5 +75,69 @@ pub fn Task.spend(edit self, hours: Amount) {
 
 pub fn Task.take_back(edit self, hours: Amount) {
   @check_open()
+  if @status is :asking(_) {
+    fail calls.invalid("Withdraw the request for more hours first.")
+  }
+
   @spent -= hours
+}
+
+// ## At the ceiling
+
+pub fn Task.request(self) -> Request? {
+  if @status is :asking(request) { request } else { none }
+}
+
+pub fn Task.ask(edit self, request: Request) {
+  claim succeeds == (old @status is :open and old @spent == old @ceiling)
+
+  @check_open()
+  if @status is :asking(_) {
+    fail calls.invalid("A request is already waiting on that task.")
+  }
+
+  if @spent < @ceiling {
+    fail calls.invalid(
+      "There's still {in_hours(@allotted())} under the ceiling. Ask once that's used."
+    )
+  }
+
+  @status = :asking(request)
+}
+
+fn Task.check_asking(self) {
+  if @status is not :asking(_) { fail calls.invalid("No request is waiting on that task.") }
+}
+
+pub fn Task.withdraw_request(edit self) {
+  @check_asking()
+  @status = :open
+}
+
+pub fn Task.grant(edit self, hours: Amount) {
+  // The worker can go on for exactly as long as was granted.
+  claim if succeeds {
+    @status is :open and @spent == old @spent and @ceiling == @spent + hours
+  }
+
+  @check_asking()
+  ceiling = Amount.of(@ceiling + hours) else fail calls.invalid("That's more than the reserve has.")
+  self = Task { ..self, status: :open, ceiling }
+}
+
+// ## Closing
+
+pub fn Task.finish(edit self) {
+  @check_open()
+  @status = :finished
+}
+
+pub fn Task.give_up(edit self) {
+  @check_open()
+  @status = :dropped
+}
+
+pub fn Task.reopen(edit self) {
+  if not @is_closed() { fail calls.invalid("That task is already open.") }
+  @status = :open
 }

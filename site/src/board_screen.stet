@@ -17,7 +17,7 @@ table Lane    | title: Str     | when_empty: Str {
 table lane_for(stage: Stage) -> Lane {
   :to_do                => :to_do
   :in_progress          => :in_progress
-  :stopped              => :stopped
+  :stopped or :asking   => :stopped
   :finished or :dropped => :closed
 }
 

@@ -1,0 +1,80 @@
+// What happens at a ceiling or at a task's end: asking, granting, finishing and dropping.
+import calls { Seen }
+import server/backend { Tx, User }
+import ../share/hours { Amount }
+import ./access
+import ./board { Standing }
+import ./ledger
+import ./state { State }
+import ./task { LeftToDo, Request, Task }
+
+// This only compares what the browser sent. The saved task says what's allowed.
+fn check_as_seen(task: Task, seen: Seen<Standing>) {
+  seen.check_unchanged(
+    board.standing_of(seen.value.id, task),
+    message: "This task has changed since you saw it. Have another look before you decide.",
+  )
+}
+
+export mutation ask(
+  user: User,
+  edit db: State,
+  edit tx: Tx,
+  project_id: Text,
+  task_id: Text,
+  hours: Amount,
+  left_to_do: LeftToDo,
+) {
+  me = access.teammate(db, user, project_id)
+  var task = me.task_to_work_on(db, task_id)
+  task.ask(Request { asker_id: me.id, at: tx.now, hours, left_to_do })
+  ledger.save(edit db, me, task_id, task)
+}
+
+export mutation withdraw(user: User, edit db: State, project_id: Text, seen: Seen<Standing>) {
+  me = access.teammate(db, user, project_id)
+  var task = me.task_to_work_on(db, seen.value.id)
+  check_as_seen(task, seen)
+  task.withdraw_request()
+  ledger.save(edit db, me, seen.value.id, task)
+}
+
+// The lead may grant more or less than was asked for.
+export mutation grant(
+  user: User,
+  edit db: State,
+  project_id: Text,
+  seen: Seen<Standing>,
+  hours: Amount,
+) {
+  me = access.teammate(db, user, project_id)
+  var task = me.task_to_decide(db, seen.value.id, :grant)
+  check_as_seen(task, seen)
+  task.grant(hours)
+  ledger.save(edit db, me, seen.value.id, task)
+}
+
+export mutation finish(user: User, edit db: State, project_id: Text, seen: Seen<Standing>) {
+  me = access.teammate(db, user, project_id)
+  var task = me.task_to_work_on(db, seen.value.id)
+  check_as_seen(task, seen)
+  task.finish()
+  ledger.save(edit db, me, seen.value.id, task)
+}
+
+export mutation drop_task(user: User, edit db: State, project_id: Text, seen: Seen<Standing>) {
+  me = access.teammate(db, user, project_id)
+  var task = me.task_to_decide(db, seen.value.id, :drop)
+  check_as_seen(task, seen)
+  task.give_up()
+  ledger.save(edit db, me, seen.value.id, task)
+}
+
+// The task takes back the hours that it returned, so the reserve has to have them still.
+export mutation reopen(user: User, edit db: State, project_id: Text, seen: Seen<Standing>) {
+  me = access.teammate(db, user, project_id)
+  var task = me.task_to_decide(db, seen.value.id, :reopen)
+  check_as_seen(task, seen)
+  task.reopen()
+  ledger.save(edit db, me, seen.value.id, task)
+}
