@@ -1,5 +1,6 @@
-import server/scenarios
-import ./crew { Crew, refusal }
+import test_tabs { css }
+import server/scenarios { becomes_true, wait }
+import ./crew { Crew, refusal, widths }
 import ./main { play }
 import ./work
 
@@ -107,5 +108,69 @@ test "a closed task returns its hours once, and is reopened only if the reserve 
     crew.ann.send(crew.dropping(large))
     crew.ann.send(reopening)
     expect crew.figures() == "4 h spent, 6 h allotted, 90 h in reserve"
+  })
+}
+
+// ## Through the page
+
+test "a worker has to say what's left, and sees the lead's grant arrive" with test_tabs {
+  play(() => {
+    crew = Crew()
+    id = crew.add("Design", 12.0)
+    crew.bo.send(crew.logging(id, 12.0))
+    (ann, bo) = (crew.open(crew.ann, "board"), crew.open(crew.bo, "board/{id}"))
+    bo.type("Hours needed", "6")
+    bo.type("What's left to do?", "  ")
+    bo.click("Ask for more")
+    expect bo.is_visible("Say what's left to do, in up to 1,000 characters.")
+    bo.type("What's left to do?", "The footer")
+    bo.click("Ask for more")
+    expect bo.is_visible("Work is stopped until ann grants hours or drops the task.")
+    expect not bo.is_visible("Grant") and not bo.is_visible("Drop task")
+
+    wait(2s)
+    expect ann.texts(css(".lane-stopped .badge")) == ["Asks for 6 h"]
+    ann.click(css(".task"))
+    expect ann.is_visible("bo asks for 6 h more") and ann.is_visible("The footer")
+    expect ann.value("Hours to grant") == "6" and ann.is_visible("The reserve has 88 h.")
+    ann.type("Hours to grant", "4")
+    ann.click("Grant")
+    expect becomes_true(3s, () => bo.is_visible("Log time"))
+    expect bo.texts(css("dialog .gauge p")) == ["12 h of 16 h", "4 h left"]
+    expect widths(bo, ["dialog .notch", ".parts .spent", ".parts .allotted"])
+      == ["75%", "12%", "4%"]
+  })
+}
+
+test "a worker withdraws a request, and finishes another task early" with test_tabs {
+  play(() => {
+    crew = Crew()
+    (design, build) = (crew.add_asking("Design", 10.0), crew.add("Build", 20.0))
+    crew.bo.send(crew.logging(build, 12.5))
+    bo = crew.open(crew.bo, "board/{design}")
+    bo.click("Withdraw the request")
+    expect bo.is_visible("Ask for more")
+
+    bo.visit("/projects/{crew.id}/board/{build}")
+    bo.click("Finish task")
+    expect bo.is_visible("7.5 h will go back to the reserve.")
+    bo.click("Finish it")
+    expect bo.texts(css(".lane-closed .gauge p")) == ["12.5 h of 20 h", "7.5 h returned"]
+    expect bo.texts(css(".budget dd")) == ["22.5 h", "0 h", "77.5 h", "100 h"]
+    expect not bo.is_visible("Reopen")
+  })
+}
+
+test "with an empty reserve the lead can only drop the task, and may reopen it" with test_tabs {
+  play(() => {
+    crew = Crew()
+    ann = crew.open(crew.ann, "board/{crew.add_asking("Design", 100.0)}")
+    expect ann.screen().contains("The reserve is empty.") and not ann.is_visible("Grant")
+    ann.click("Drop task")
+    ann.click("Drop it")
+    expect ann.texts(css(".lane-closed .badge")) == ["Dropped"]
+    ann.click("Reopen")
+    ann.click("Reopen it")
+    expect ann.texts(css(".lane-stopped .badge")) == ["At its ceiling"]
   })
 }

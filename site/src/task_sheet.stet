@@ -7,6 +7,7 @@ import ../../src/planning
 import ../../src/projects
 import ../../src/work
 import ./board_screen { Board }
+import ./decision_panels { AskForm, ClosingButtons, RequestPanel }
 import ./plan_forms { TaskEditor }
 import ./task_card { Gauge, StageBadge, Worker }
 import ./time_panels { EntryList, LogTimeForm }
@@ -44,7 +45,14 @@ view TaskSheet(project_id: Text, id: Text) at "/projects/{project_id}/board/{id}
       </div>
       if not @card.plan.description.is_blank() { <p class="written">{@card.plan.description}</p> }
       <Gauge card={@card}/>
-      if @card.may_work and @card.allotted > 0.0 { <LogTimeForm card={@card}/> }
+      if @card.standing.request is some(request) {
+        <RequestPanel key={id} card={@card} request={request} overview={@overview}/>
+      } else if @card.may_work and @card.standing.stage is :stopped {
+        <AskForm card={@card}/>
+      } else if @card.may_work and @card.allotted > 0.0 {
+        <LogTimeForm card={@card}/>
+      }
+      <ClosingButtons key={id} card={@card} is_lead={@overview.is_lead}/>
       if not @entries.is_empty() { <EntryList project_id={project_id} entries={@entries}/> }
     </div>
     if @is_editing {

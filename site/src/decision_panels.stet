@@ -1,0 +1,104 @@
+// The parts of a task's sheet that are for asking, granting and closing.
+import calls
+import icons { Icon }
+import widgets/dialog
+import widgets/relative_time { RelativeTime }
+import widgets/toasts
+import ../../share/hours { Hours, in_hours }
+import ../../src/board { Card }
+import ../../src/decisions
+import ../../src/projects { Overview }
+import ../../src/task { Request }
+import ./form_parts { HoursField, NoteField }
+
+pub view AskForm(card: Card) {
+  <form class="card callout stop" on.submit={await Server.decisions.ask(card.project_id, card.id, form)}>
+    <div>
+      <h3><Icon name={icons.hand}/>"Stop and ask"</h3>
+      <p>"This task has used all of its {in_hours(card.standing.ceiling)}. If it isn't finished, ask the lead for more."</p>
+    </div>
+    <NoteField label="What's left to do?" name="left_to_do" required/>
+    <div class="send">
+      <HoursField label="Hours needed" name="hours"/>
+      <button class="primary">"Ask for more"</button>
+    </div>
+  </form>
+}
+
+pub view RequestPanel(card: Card, request: Request, overview: Overview) {
+  live decision = calls.deciding_on(card.standing)
+  live reserve = overview.budget.reserve
+
+  <section class="card stack callout request">
+    <div>
+      <h3><Icon name={icons.hourglass}/>"{card.asker else ""} asks for {in_hours(request.hours)} more"</h3>
+      <small class="muted"><RelativeTime at={request.at} is_past={true}/></small>
+    </div>
+    <p class="written">{request.left_to_do}</p>
+    if not overview.is_lead {
+      <p class="muted">"Work is stopped until {overview.lead} grants hours or drops the task."</p>
+    } else if @reserve == 0.0 {
+      <p class="danger">"The reserve is empty. Finishing or dropping another task may refill it."</p>
+    } else {
+      <form
+        class="send"
+        on.submit={
+          await Server.decisions.grant(card.project_id, @decision.seen, form)
+          toasts.show("Granted. Work can go on.", kind: :success)
+        }
+      >
+        <HoursField
+          label="Hours to grant"
+          name="hours"
+          value={min(request.hours, @reserve).text().without_trailing_zeros()}
+          hint="The reserve has {in_hours(@reserve)}."
+        />
+        <button class="primary">"Grant"</button>
+      </form>
+    }
+    if card.is_mine {
+      <button class="link" on.click={await Server.decisions.withdraw(card.project_id, @decision.seen)}>
+        "Withdraw the request"
+      </button>
+    }
+  </section>
+}
+
+fn what_returns(hours: Hours) -> Text {
+  if hours == 0.0 { "It has no unused hours to return." } else { "{in_hours(hours)} will go back to the reserve." }
+}
+
+pub view ClosingButtons(card: Card, is_lead: Bool) {
+  live decision = calls.deciding_on(card.standing)
+  live unused = card.standing.ceiling - card.standing.spent
+
+  fn finish() {
+    if await dialog.confirm("Finish this task?", detail: what_returns(@unused), accept: "Finish it") {
+      await Server.decisions.finish(card.project_id, @decision.seen)
+    }
+  }
+
+  fn drop_task() {
+    if await dialog.confirm("Drop this task?", detail: what_returns(@unused), accept: "Drop it", is_destructive: true) {
+      await Server.decisions.drop_task(card.project_id, @decision.seen)
+    }
+  }
+
+  fn reopen() {
+    detail = "It will take {in_hours(@unused)} back from the reserve."
+    if await dialog.confirm("Reopen this task?", detail: detail, accept: "Reopen it") {
+      await Server.decisions.reopen(card.project_id, @decision.seen)
+    }
+  }
+
+  if card.standing.stage is :finished | :dropped {
+    if is_lead {
+      <div class="row"><button on.click={await reopen()}><Icon name={icons.rotate_ccw}/>"Reopen"</button></div>
+    }
+  } else if card.may_work {
+    <div class="row">
+      <button on.click={await finish()}><Icon name={icons.check}/>"Finish task"</button>
+      if is_lead { <button on.click={await drop_task()}><Icon name={icons.ban}/>"Drop task"</button> }
+    </div>
+  }
+}
