@@ -6,6 +6,7 @@ import server/private_rows { Private, Reader }
 import server/store
 import ./account
 import ./entry { Entry }
+import ./event { Event }
 import ./project { Project }
 import ./state { database, Key, State }
 import ./task { Task }
@@ -59,6 +60,7 @@ pub fn Teammate.task(self, db: State, id: Str) -> Task {
 pub fn Teammate.tasks(self, db: State) -> List<(Text, Task)> { @rows(db.tasks) }
 
 pub fn Teammate.entries(self, db: State) -> List<(Text, Entry)> { @rows(db.entries) }
+pub fn Teammate.events(self, db: State) -> List<(Text, Event)> { @rows(db.events) }
 
 // An open task is free again once its worker has left the team.
 pub fn Teammate.worker_of(self, db: State, task: Task) -> Text? {

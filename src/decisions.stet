@@ -27,22 +27,30 @@ export mutation ask(
 ) {
   me = access.teammate(db, user, project_id)
   var task = me.task_to_work_on(db, task_id)
-  task.ask(Request { asker_id: me.id, at: tx.now, hours, left_to_do })
-  ledger.save(edit db, me, task_id, task)
+  request = Request { asker_id: me.id, at: tx.now, hours, left_to_do }
+  task.ask(request)
+  ledger.record(edit db, edit tx, me, task_id, task, :asked(request))
 }
 
-export mutation withdraw(user: User, edit db: State, project_id: Text, seen: Seen<Standing>) {
+export mutation withdraw(
+  user: User,
+  edit db: State,
+  edit tx: Tx,
+  project_id: Text,
+  seen: Seen<Standing>,
+) {
   me = access.teammate(db, user, project_id)
   var task = me.task_to_work_on(db, seen.value.id)
   check_as_seen(task, seen)
   task.withdraw_request()
-  ledger.save(edit db, me, seen.value.id, task)
+  ledger.record(edit db, edit tx, me, seen.value.id, task, :withdrew)
 }
 
 // The lead may grant more or less than was asked for.
 export mutation grant(
   user: User,
   edit db: State,
+  edit tx: Tx,
   project_id: Text,
   seen: Seen<Standing>,
   hours: Amount,
@@ -51,30 +59,48 @@ export mutation grant(
   var task = me.task_to_decide(db, seen.value.id, :grant)
   check_as_seen(task, seen)
   task.grant(hours)
-  ledger.save(edit db, me, seen.value.id, task)
+  ledger.record(edit db, edit tx, me, seen.value.id, task, :granted(hours))
 }
 
-export mutation finish(user: User, edit db: State, project_id: Text, seen: Seen<Standing>) {
+export mutation finish(
+  user: User,
+  edit db: State,
+  edit tx: Tx,
+  project_id: Text,
+  seen: Seen<Standing>,
+) {
   me = access.teammate(db, user, project_id)
   var task = me.task_to_work_on(db, seen.value.id)
   check_as_seen(task, seen)
   task.finish()
-  ledger.save(edit db, me, seen.value.id, task)
+  ledger.record(edit db, edit tx, me, seen.value.id, task, :finished)
 }
 
-export mutation drop_task(user: User, edit db: State, project_id: Text, seen: Seen<Standing>) {
+export mutation drop_task(
+  user: User,
+  edit db: State,
+  edit tx: Tx,
+  project_id: Text,
+  seen: Seen<Standing>,
+) {
   me = access.teammate(db, user, project_id)
   var task = me.task_to_decide(db, seen.value.id, :drop)
   check_as_seen(task, seen)
   task.give_up()
-  ledger.save(edit db, me, seen.value.id, task)
+  ledger.record(edit db, edit tx, me, seen.value.id, task, :dropped)
 }
 
 // The task takes back the hours that it returned, so the reserve has to have them still.
-export mutation reopen(user: User, edit db: State, project_id: Text, seen: Seen<Standing>) {
+export mutation reopen(
+  user: User,
+  edit db: State,
+  edit tx: Tx,
+  project_id: Text,
+  seen: Seen<Standing>,
+) {
   me = access.teammate(db, user, project_id)
   var task = me.task_to_decide(db, seen.value.id, :reopen)
   check_as_seen(task, seen)
   task.reopen()
-  ledger.save(edit db, me, seen.value.id, task)
+  ledger.record(edit db, edit tx, me, seen.value.id, task, :reopened)
 }

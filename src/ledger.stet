@@ -1,19 +1,35 @@
 // Every change to a task is saved through here, and the reserve moves with it.
 import calls
+import server/backend { Tx }
 import server/private_rows { Private }
 import ../share/hours { Hours, in_hours }
 import ./access { Teammate }
+import ./event { Draw, Event, Happening }
 import ./state { State }
 import ./task { Task }
 
-pub fn add(edit db: State, me: Teammate, id: Str, task: Task) {
+pub fn add(edit db: State, edit tx: Tx, me: Teammate, id: Str, task: Task) {
   draw_on_reserve(edit db, me, task.held())
   db.tasks.insert(me.key(id), Private(me.project_id(), task))
+  add_event(edit db, edit tx, me, id, :planned(task.planned), task.held())
 }
 
+// Saves the task, and adds what happened to its history.
+pub fn record(edit db: State, edit tx: Tx, me: Teammate, id: Str, task: Task, what: Happening) {
+  draw = task.held() - me.task(db, id).held()
+  draw_on_reserve(edit db, me, draw)
+  save(edit db, me, id, task)
+  add_event(edit db, edit tx, me, id, what, draw)
+}
+
+// This is only for a change that leaves the reserve alone, such as logging time.
 pub fn save(edit db: State, me: Teammate, id: Str, task: Task) {
-  draw_on_reserve(edit db, me, task.held() - me.task(db, id).held())
   db.tasks.put(me.key(id), Private(me.project_id(), task))
+}
+
+pub fn add_event(edit db: State, edit tx: Tx, me: Teammate, task_id: Str, what: Happening, draw: Draw) {
+  event = Event { task_id, person_id: me.id, at: tx.now, what, draw }
+  db.events.insert(me.key(tx.new_id()), Private(me.project_id(), event))
 }
 
 // Hours below zero refill it. The store makes one change at a time, so of two grants that are sent

@@ -30,13 +30,14 @@ export mutation add_task(
 
   id = tx.new_id()
   task = Task { details: Details { title, description }, worker_id, planned: hours, ceiling: hours }
-  ledger.add(edit db, me, id, task)
+  ledger.add(edit db, edit tx, me, id, task)
   id
 }
 
 export mutation edit_task(
   user: User,
   edit db: State,
+  edit tx: Tx,
   project_id: Text,
   id: Text,
   change: Edit<Plan>,
@@ -47,10 +48,15 @@ export mutation edit_task(
   plan = change.over(plan_of(db, me, task))
   if plan.worker_id is some(worker) { me.check_on_team(db, worker) }
 
-  task.replan(plan.hours)
   task.details = Details { title: plan.title, description: plan.description }
   task.worker_id = plan.worker_id
-  ledger.save(edit db, me, id, task)
+  if plan.hours == task.planned {
+    ledger.save(edit db, me, id, task)
+  } else {
+    task.replan(plan.hours)
+    ledger.record(edit db, edit tx, me, id, task, :replanned(plan.hours))
+  }
+
   plan
 }
 

@@ -3,6 +3,7 @@
 import server/private_rows { Private }
 import server/saved_state { Tx }
 import ./entry { Entry }
+import ./event { Event }
 import ./project { Project }
 import ./state { Key, State }
 import ./task { Task }
@@ -133,4 +134,9 @@ pub fn logged(stored: Private<Entry>) -> Int {
 
 pub fn task_key(stored: Private<Entry>) -> Key {
   (stored.owner, stored.read(private_rows.read_as(stored.owner))?.task_id else "")
+}
+
+pub fn drawn(stored: Private<Event>) -> Int {
+  event = stored.read(private_rows.read_as(stored.owner)) else return 0
+  event.draw.units
 }

@@ -26,7 +26,20 @@ fn sample_state() -> State {
   }
 
   sample.tasks.insert(("p", "t"), Private("p", design))
+  add_event(edit sample, "1")
   sample
+}
+
+fn add_event(edit db: State, id: Str) {
+  event = Event {
+    task_id: "t",
+    person_id: "ann",
+    at: Moment.epoch(),
+    what: :planned(10.0),
+    draw: 10.0,
+  }
+
+  db.events.insert(("p", id), Private("p", event))
 }
 
 // Returns the name of the rule that stops `user_id` from making this edit, or "" if none does.
@@ -130,4 +143,10 @@ test "a task's spent hours are the time that's logged on it" {
   rule = "a task's spent hours are the time that's logged on it"
   expect broken_rule("bo", db => add_entry(edit db, "bo")) == rule
   expect broken_rule("bo", db => edit_task(edit db, it => { it.spent += 1.0 })) == rule
+}
+
+test "history is never rewritten, and agrees with the reserve" {
+  expect broken_rule("ann", db => db.events.remove(("p", "1"))) == "history is never rewritten"
+  expect broken_rule("ann", db => add_event(edit db, "2"))
+    == "the history accounts for every hour that has left the reserve"
 }

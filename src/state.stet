@@ -5,6 +5,7 @@ import server/private_rows { Private }
 import server/saved_state
 import server/store
 import ./entry { Entry }
+import ./event { Event }
 import ./project { Project }
 import ./roles { Role }
 import ./rules
@@ -25,6 +26,7 @@ pub type State {
   pub projects: store.Table<Text, Private<Project>> = store.Table(),
   pub tasks: store.Table<Key, Private<Task>> = store.Table(),
   pub entries: store.Table<Key, Private<Entry>> = store.Table(),
+  pub events: store.Table<Key, Private<Event>> = store.Table(),
 
   // When each person joined a team, by project and user id. The lead has a seat too.
   pub seats: store.Table<Key, Moment, store.InMemory, ByPerson> = store.Table(),
@@ -123,6 +125,12 @@ pub State is saved_state.Stored {
       rules.time_is_ones_own(before, after, tx.user_id),
     )
     proved require kept_own_time
+
+    kept_history = tx.keeps_rule(
+      "history is never rewritten",
+      after.events.all_old_rows(before.events, _ => false),
+    )
+    proved require kept_history
   }
 
   // These are proved too, and a new release also tests them on the rows that it starts with.
@@ -152,6 +160,20 @@ pub State is saved_state.Stored {
     kept_entries =
       checks.keeps_rule("a task's spent hours are the time that's logged on it", entries_add_up)
     proved require kept_entries
+
+    draws_add_up = after.events.totals_match(
+      before.events,
+      key: event => event.owner,
+      amount: event => rules.drawn(event),
+      totals: after.projects,
+      totals_before: before.projects,
+      total: project => rules.outside_reserve(project),
+    )
+    kept_draws = checks.keeps_rule(
+      "the history accounts for every hour that has left the reserve",
+      draws_add_up,
+    )
+    proved require kept_draws
   }
 }
 

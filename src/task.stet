@@ -43,7 +43,6 @@ pub fn Task.check_open(self) {
 }
 
 pub fn Task.replan(edit self, hours: Amount) {
-  if hours == @planned { return }
   if @has_begun() {
     fail calls.invalid("Work has begun, so only a grant can move this ceiling.")
   }

@@ -72,11 +72,12 @@ export mutation log_time(
   db.entries.insert(me.key(tx.new_id()), Private(project_id, entry))
 }
 
-export mutation take_back(user: User, edit db: State, project_id: Text, id: Text) {
+export mutation take_back(user: User, edit db: State, edit tx: Tx, project_id: Text, id: Text) {
   me = access.teammate(db, user, project_id)
   entry = me.own_entry(db, id)
   var task = me.task_to_work_on(db, entry.task_id)
   task.take_back(entry.hours)
   ledger.save(edit db, me, entry.task_id, task)
   db.entries.remove(me.key(id))
+  ledger.add_event(edit db, edit tx, me, entry.task_id, :took_back(entry.hours), 0.0)
 }

@@ -12,10 +12,15 @@ import ../../src/task { Request }
 import ./form_parts { HoursField, NoteField }
 
 pub view AskForm(card: Card) {
-  <form class="card callout stop" on.submit={await Server.decisions.ask(card.project_id, card.id, form)}>
+  <form
+    class="card callout stop"
+    on.submit={await Server.decisions.ask(card.project_id, card.id, form)}
+  >
     <div>
       <h3><Icon name={icons.hand}/>"Stop and ask"</h3>
-      <p>"This task has used all of its {in_hours(card.standing.ceiling)}. If it isn't finished, ask the lead for more."</p>
+      <p>
+        "This task has used all of its {in_hours(card.standing.ceiling)}. If it isn't finished, ask the lead for more."
+      </p>
     </div>
     <NoteField label="What's left to do?" name="left_to_do" required/>
     <div class="send">
@@ -31,14 +36,18 @@ pub view RequestPanel(card: Card, request: Request, overview: Overview) {
 
   <section class="card stack callout request">
     <div>
-      <h3><Icon name={icons.hourglass}/>"{card.asker else ""} asks for {in_hours(request.hours)} more"</h3>
+      <h3>
+        <Icon name={icons.hourglass}/>"{card.asker else ""} asks for {in_hours(request.hours)} more"
+      </h3>
       <small class="muted"><RelativeTime at={request.at} is_past={true}/></small>
     </div>
     <p class="written">{request.left_to_do}</p>
     if not overview.is_lead {
       <p class="muted">"Work is stopped until {overview.lead} grants hours or drops the task."</p>
     } else if @reserve == 0.0 {
-      <p class="danger">"The reserve is empty. Finishing or dropping another task may refill it."</p>
+      <p class="danger">
+        "The reserve is empty. Finishing or dropping another task may refill it."
+      </p>
     } else {
       <form
         class="send"
@@ -57,7 +66,10 @@ pub view RequestPanel(card: Card, request: Request, overview: Overview) {
       </form>
     }
     if card.is_mine {
-      <button class="link" on.click={await Server.decisions.withdraw(card.project_id, @decision.seen)}>
+      <button
+        class="link"
+        on.click={await Server.decisions.withdraw(card.project_id, @decision.seen)}
+      >
         "Withdraw the request"
       </button>
     }
@@ -65,7 +77,11 @@ pub view RequestPanel(card: Card, request: Request, overview: Overview) {
 }
 
 fn what_returns(hours: Hours) -> Text {
-  if hours == 0.0 { "It has no unused hours to return." } else { "{in_hours(hours)} will go back to the reserve." }
+  if hours == 0.0 {
+    "It has no unused hours to return."
+  } else {
+    "{in_hours(hours)} will go back to the reserve."
+  }
 }
 
 pub view ClosingButtons(card: Card, is_lead: Bool) {
@@ -73,13 +89,22 @@ pub view ClosingButtons(card: Card, is_lead: Bool) {
   live unused = card.standing.ceiling - card.standing.spent
 
   fn finish() {
-    if await dialog.confirm("Finish this task?", detail: what_returns(@unused), accept: "Finish it") {
+    if await dialog.confirm(
+      "Finish this task?",
+      detail: what_returns(@unused),
+      accept: "Finish it",
+    ) {
       await Server.decisions.finish(card.project_id, @decision.seen)
     }
   }
 
   fn drop_task() {
-    if await dialog.confirm("Drop this task?", detail: what_returns(@unused), accept: "Drop it", is_destructive: true) {
+    if await dialog.confirm(
+      "Drop this task?",
+      detail: what_returns(@unused),
+      accept: "Drop it",
+      is_destructive: true,
+    ) {
       await Server.decisions.drop_task(card.project_id, @decision.seen)
     }
   }
@@ -93,12 +118,16 @@ pub view ClosingButtons(card: Card, is_lead: Bool) {
 
   if card.standing.stage is :finished | :dropped {
     if is_lead {
-      <div class="row"><button on.click={await reopen()}><Icon name={icons.rotate_ccw}/>"Reopen"</button></div>
+      <div class="row">
+        <button on.click={await reopen()}><Icon name={icons.rotate_ccw}/>"Reopen"</button>
+      </div>
     }
   } else if card.may_work {
     <div class="row">
       <button on.click={await finish()}><Icon name={icons.check}/>"Finish task"</button>
-      if is_lead { <button on.click={await drop_task()}><Icon name={icons.ban}/>"Drop task"</button> }
+      if is_lead {
+        <button on.click={await drop_task()}><Icon name={icons.ban}/>"Drop task"</button>
+      }
     </div>
   }
 }

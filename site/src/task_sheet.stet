@@ -3,6 +3,7 @@ import icons { Icon }
 import router
 import widgets/dialog
 import ../../src/board
+import ../../src/history
 import ../../src/planning
 import ../../src/projects
 import ../../src/work
@@ -10,12 +11,14 @@ import ./board_screen { Board }
 import ./decision_panels { AskForm, ClosingButtons, RequestPanel }
 import ./plan_forms { TaskEditor }
 import ./task_card { Gauge, StageBadge, Worker }
+import ./task_history { TaskHistory }
 import ./time_panels { EntryList, LogTimeForm }
 
 view TaskSheet(project_id: Text, id: Text) at "/projects/{project_id}/board/{id}" in Board {
   live overview = await Server.projects.one(project_id)
   live card = await Server.board.card(project_id, id)
   live entries = await Server.work.entries(project_id, id)
+  live lines = await Server.history.of_task(project_id, id)
   var is_editing = false
 
   fn close() { router.return_to("/projects/{project_id}/board") }
@@ -54,6 +57,7 @@ view TaskSheet(project_id: Text, id: Text) at "/projects/{project_id}/board/{id}
       }
       <ClosingButtons key={id} card={@card} is_lead={@overview.is_lead}/>
       if not @entries.is_empty() { <EntryList project_id={project_id} entries={@entries}/> }
+      <TaskHistory lines={@lines}/>
     </div>
     if @is_editing {
       <TaskEditor key={id} card={@card} overview={@overview} on.close={@is_editing = false}/>

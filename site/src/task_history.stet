@@ -1,0 +1,39 @@
+// What has happened to a task, in words.
+import widgets/relative_time { RelativeTime }
+import ../../share/hours { in_hours, with_sign }
+import ../../src/event { Happening }
+import ../../src/history { Line }
+
+pub table in_words(what: Happening) -> Text {
+  :planned(hours)   => "planned {in_hours(hours)}"
+  :replanned(hours) => "changed the plan to {in_hours(hours)}"
+  :took_back(hours) => "took back {in_hours(hours)} of logged time"
+  :asked(request)   => "asked for {in_hours(request.hours)}"
+  :withdrew         => "withdrew the request"
+  :granted(hours)   => "granted {in_hours(hours)}"
+  :finished         => "finished it"
+  :dropped          => "dropped it"
+  :reopened         => "reopened it"
+}
+
+pub view TaskHistory(lines: List<Line>) {
+  <section>
+    <h3>"History"</h3>
+    <ul class="list history">
+      for line in lines {
+        <li>
+          <div>
+            <p>"{line.person} {in_words(line.what)}"</p>
+            if line.what is :asked(request) { <q class="written muted">{request.left_to_do}</q> }
+            <small><RelativeTime at={line.at} is_past={true}/></small>
+          </div>
+          if line.reserve_change != 0.0 {
+            <span class="badge" class.success={line.reserve_change > 0.0}>
+              "Reserve {with_sign(line.reserve_change)}"
+            </span>
+          }
+        </li>
+      }
+    </ul>
+  </section>
+}

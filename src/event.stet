@@ -1,0 +1,19 @@
+// Something that happened to a task, as it's saved.
+import ../share/hours { Amount, Hours }
+import ./task { Request }
+
+pub type Happening =
+  | planned(Amount)
+  | replanned(Amount)
+  | took_back(Amount)
+  | asked(Request)
+  | withdrew
+  | granted(Amount)
+  | finished
+  | dropped
+  | reopened
+
+// What was taken from the reserve. It's below zero for hours that went back.
+pub type Draw = Hours where -1_000_000.0 <= it <= 1_000_000.0
+
+pub data Event { task_id: Text, person_id: Text, at: Moment, what: Happening, draw: Draw }

@@ -1,0 +1,44 @@
+import calls { Edit }
+import test_tabs { css }
+import server/scenarios
+import ./crew { Crew }
+import ./decisions
+import ./main { play }
+import ./planning { Plan }
+import ./work
+
+test "a task's history says who did what, and how each step moved the reserve"
+    with scenarios, test_tabs {
+  play(() => {
+    crew = Crew()
+    (id, _) = (crew.add("Design", 8.0), crew.add_asking("Build", 3.0))
+    plan = crew.card(id).plan
+    _ = crew.ann.send(Server.planning.edit_task(crew.id, id, Edit.of(plan, Plan {
+      ..plan,
+      hours: 10.0,
+    })))
+
+    crew.bo.send(crew.logging(id, 10.0))
+    crew.bo.send(Server.decisions.ask(crew.id, id, 6.0, "The footer"))
+    crew.ann.send(crew.granting(id, 4.0))
+    crew.bo.send(crew.logging(id, 1.5))
+    crew.bo.send(crew.logging(id, 2.0))
+    crew.bo.send(
+      Server.work.take_back(crew.id, crew.bo.send(Server.work.entries(crew.id, id))[0].id)
+    )
+    crew.bo.send(Server.decisions.finish(crew.id, crew.seen(id)))
+
+    cy = crew.open(crew.cy, "board/{id}")
+    expect cy.texts(css(".history p")) == [
+      "bo finished it",
+      "bo took back 2 h of logged time",
+      "ann granted 4 h",
+      "bo asked for 6 h",
+      "ann changed the plan to 10 h",
+      "ann planned 8 h",
+    ]
+    expect cy.texts(css(".history q")) == ["The footer"]
+    expect cy.texts(css(".history .badge"))
+      == ["Reserve +2.5 h", "Reserve −4 h", "Reserve −2 h", "Reserve −8 h"]
+  })
+}
