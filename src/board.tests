@@ -1,6 +1,6 @@
 import test_tabs { css }
 import server/scenarios
-import ./crew { Crew, widths }
+import ./crew { Crew, sizes }
 import ./main { play }
 
 with scenarios, test_tabs
@@ -28,7 +28,7 @@ test "the lead divides the hours, and is told when there aren't enough" {
     ann.click("Edit task")
     ann.type("Ceiling in hours", "20")
     ann.click("Save")
-    expect widths(ann, [".parts .spent", ".parts .allotted", ".parts .reserve"])
+    expect sizes(ann, [".parts .spent", ".parts .allotted", ".parts .reserve"])
       == ["0%", "20%", "80%"]
   })
 }

@@ -85,10 +85,10 @@ pub fn refusal<T: Owned>(person: TestClient, call: ExportCall<T>) -> Text {
   ""
 }
 
-// Returns how wide each of these bars is drawn.
-pub fn widths(tab: BrowserTab, selectors: [Str]) -> List<Text> {
+// Returns how wide or tall each of these bars is drawn.
+pub fn sizes(tab: BrowserTab, selectors: [Str]) -> List<Text> {
   selectors.map(selector => {
     style = tab.attribute(css(selector), "style") else ""
-    Text(style.replace("width:", "").replace(";", "").trim())
+    Text((style.cut(':').1 else "").replace(";", "").trim())
   })
 }

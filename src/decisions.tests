@@ -1,6 +1,6 @@
 import test_tabs { css }
 import server/scenarios { becomes_true, wait }
-import ./crew { Crew, refusal, widths }
+import ./crew { Crew, refusal, sizes }
 import ./main { play }
 import ./work
 
@@ -137,7 +137,7 @@ test "a worker has to say what's left, and sees the lead's grant arrive" with te
     ann.click("Grant")
     expect becomes_true(3s, () => bo.is_visible("Log time"))
     expect bo.texts(css("dialog .gauge p")) == ["12 h of 16 h", "4 h left"]
-    expect widths(bo, ["dialog .notch", ".parts .spent", ".parts .allotted"])
+    expect sizes(bo, ["dialog .notch", ".parts .spent", ".parts .allotted"])
       == ["75%", "12%", "4%"]
   })
 }

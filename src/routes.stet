@@ -9,6 +9,7 @@ import ./history
 import ./people
 import ./planning
 import ./projects
+import ./reserve
 import ./reset
 import ./state { database }
 import ./team
@@ -30,6 +31,7 @@ pub fn add(edit router: backend.Router) {
   people.add_routes(edit router)
   planning.add_routes(edit router)
   projects.add_routes(edit router)
+  reserve.add_routes(edit router)
   reset.add_routes(edit router)
   team.add_routes(edit router)
   work.add_routes(edit router)

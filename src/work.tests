@@ -1,6 +1,6 @@
 import test_tabs { css }
 import server/scenarios
-import ./crew { Crew, refusal, today, widths }
+import ./crew { Crew, refusal, today, sizes }
 import ./main { play }
 import ./planning
 
@@ -78,7 +78,7 @@ test "a worker logs time, is stopped at the ceiling, and takes a mistake back" w
     bo.click("Log time")
     expect bo.texts(css(".entries li")) == ["Sketches bo · Feb 26, 2027 2.5 h"]
     expect bo.texts(css("dialog .gauge p")) == ["2.5 h of 10 h", "7.5 h left"]
-    expect widths(bo, ["dialog .used"]) == ["25%"]
+    expect sizes(bo, ["dialog .used"]) == ["25%"]
 
     bo.type("Hours", "8")
     bo.click("Log time")

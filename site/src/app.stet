@@ -7,6 +7,7 @@ import ./account_screen
 import ./board_screen
 import ./home_screen
 import ./people_screen
+import ./reserve_screen
 import ./reset_screens
 import ./task_sheet
 import ./team_screen

@@ -10,6 +10,7 @@ import ./layout { Field, Shell }
 
 table Section | label: Str {
   board       | "Board"
+  reserve | "Reserve"
   team        | "Team"
 }
 
