@@ -95,3 +95,27 @@ test "a worker logs time, is stopped at the ceiling, and takes a mistake back" w
     expect not cy.is_visible("Log time") and not cy.is_visible("Take back 2.5 h")
   })
 }
+
+test "the timesheet has the latest day first, and totals the rows that match" with test_tabs {
+  play(() => {
+    crew = Crew()
+    tab = crew.open(crew.ann, "timesheet")
+    expect tab.is_visible("No time has been logged yet.")
+
+    (design, build) = (crew.add("Design", 10.0), crew.add("Build", 10.0, worker: "cy"))
+    last_friday = today.plus_days(-3) else panic("that's a date")
+    crew.bo.send(crew.logging(design, 2.5))
+    crew.cy.send(crew.logging(build, 4.0))
+    crew.bo.send(Server.work.log_time(crew.id, design, 0.75, last_friday, "Sketches"))
+    tab.reload()
+    expect tab.texts(css("tbody tr")) == [
+      "Build Mar 1, 2027 cy 4.00",
+      "Design Mar 1, 2027 bo 2.50",
+      "Design Feb 26, 2027 bo Sketches 0.75",
+    ]
+    expect tab.is_visible("Total: 7.25 h")
+    tab.type("Search", "design")
+    scenarios.wait(1s)
+    expect tab.is_visible("Total: 3.25 h")
+  })
+}

@@ -11,6 +11,7 @@ import ./reserve_screen
 import ./reset_screens
 import ./task_sheet
 import ./team_screen
+import ./timesheet_screen
 import ./welcome { Welcome }
 
 // The page's settings, which an ordinary app leaves as they are.

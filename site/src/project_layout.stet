@@ -11,6 +11,7 @@ import ./layout { Field, Shell }
 table Section | label: Str {
   board       | "Board"
   reserve | "Reserve"
+  timesheet | "Timesheet"
   team        | "Team"
 }
 
