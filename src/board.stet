@@ -74,3 +74,22 @@ export query card(user: User, db: State, project_id: Text, id: Text) -> Card {
   me = access.teammate(db, user, project_id)
   card_of(db, me, id, me.task(db, id))
 }
+
+// What's waiting for someone, in all of their projects. `requests` are those that they can answer.
+pub data Desk { requests: List<Card> = [], own_tasks: List<Card> = [] }
+
+export query desk(user: User, db: State) -> Desk {
+  var found = Desk {}
+  for project_id in access.project_ids(db, user) {
+    me = access.teammate(db, user, project_id)
+    for (id, task) in me.tasks(db) {
+      if task.request() is not none and me.is_lead(db) {
+        found.requests.push(card_of(db, me, id, task))
+      } else if task.worker_id == me.id and not task.is_closed() {
+        found.own_tasks.push(card_of(db, me, id, task))
+      }
+    }
+  }
+
+  found
+}

@@ -48,3 +48,21 @@ test "a worker takes a free task, and narrows the board to their own" {
     expect bo.texts(css(".task h3")) == ["Design"]
   })
 }
+
+test "the home screen has the requests that one can answer, and one's own open tasks" {
+  play(() => {
+    crew = Crew()
+    _ = (
+      crew.add_asking("Design", 10.0),
+      crew.add("Build", 20.0),
+      crew.add("Review", 3.0, worker: "ann"),
+    )
+    crew.ann.send(crew.dropping(crew.add("Search", 5.0)))
+    (ann, bo) = (crew.ann.open_tab("/"), crew.bo.open_tab("/"))
+    expect ann.texts(css(".requests h3")) == ["Design"] and ann.is_visible("The rest of Design")
+    expect ann.texts(css(".own-tasks h3")) == ["Review"]
+    expect bo.count(css(".requests")) == 0
+    expect bo.texts(css(".own-tasks h3")) == ["Design", "Build"]
+    expect bo.texts(css(".project-card dd")) == ["10 h", "23 h", "67 h"]
+  })
+}

@@ -1,4 +1,4 @@
-.projects {
+.cards {
   display: grid;
   grid-template-columns: repeat(auto-fill, minmax(min(21rem, 100%), 1fr));
   gap: 1rem;

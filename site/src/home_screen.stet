@@ -1,16 +1,19 @@
-// The first screen, with someone's projects.
+// The first screen, with someone's projects and whatever is waiting for them.
 import icons { Icon }
 import router
 import ../../share/hours { in_hours }
+import ../../src/board { Card }
 import ../../src/projects { Overview }
 import ../../src/team { Invitation }
 import ./budget_bar { BudgetBar }
 import ./form_parts { FormButtons, FormDialog, HoursField, NoteField }
 import ./layout { Field, Shell }
+import ./task_card { TaskCard }
 
 view HomeScreen() at "/" in Shell {
   live overviews = await Server.projects.mine()
   live invitations = await Server.team.my_invitations()
+  live desk = await Server.board.desk()
   var is_starting = false
 
   <main class="flow">
@@ -27,12 +30,27 @@ view HomeScreen() at "/" in Shell {
         <p>"Start one of your own, or ask a lead to invite the address that you signed in with."</p>
       </div>
     } else {
-      <div class="projects">
+      <div class="cards">
         for overview in @overviews { <ProjectCard overview={overview}/> }
       </div>
     }
+    <Tasks class="requests" title="Waiting for your answer" cards={@desk.requests} overviews={@overviews}/>
+    <Tasks class="own-tasks" title="Your tasks" cards={@desk.own_tasks} overviews={@overviews}/>
   </main>
   if @is_starting { <NewProjectDialog on.close={@is_starting = false}/> }
+}
+
+view Tasks(title: Str, cards: List<Card>, overviews: List<Overview>, ...section) {
+  if cards.is_empty() { return }
+  <section ...>
+    <h2>{title}</h2>
+    <div class="cards">
+      for card in cards {
+        overview = overviews.first_where(it => it.id == card.project_id) else continue
+        <TaskCard card={card} project_title={overview.details.title}/>
+      }
+    </div>
+  </section>
 }
 
 view InvitationCard(invitation: Invitation) {

@@ -1,7 +1,15 @@
-.task { display: grid; gap: 0.625rem; padding: 0.875rem; color: inherit; text-decoration: none; overflow-wrap: anywhere }
+.task { display: grid; align-content: space-between; gap: 0.625rem; padding: 0.875rem; color: inherit; text-decoration: none; overflow-wrap: anywhere }
 .task:hover { border-color: var(--ring) }
 .task h3 { font-size: 0.9375rem; line-height: 1.3 }
 .task.dropped h3 { color: var(--muted-foreground); text-decoration: line-through }
+
+.task q {
+  display: -webkit-box;
+  overflow: hidden;
+  font-size: 0.8125rem;
+  -webkit-box-orient: vertical;
+  -webkit-line-clamp: 3;
+}
 
 .byline { justify-content: space-between; --gap: 0.375rem }
 .worker { display: inline-flex; align-items: center; gap: 0.375rem; font-size: 0.8125rem; color: var(--muted-foreground) }

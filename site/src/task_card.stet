@@ -4,12 +4,16 @@ import ../../share/hours { in_hours }
 import ../../src/board { Card }
 import ./budget_bar { percent }
 
-pub view TaskCard(card: Card) {
+pub view TaskCard(card: Card, project_title: Str = "") {
   <a
     class="card task {card.standing.stage.name}"
     href="/projects/{card.project_id}/board/{card.id}"
   >
-    <h3>{card.plan.title}</h3>
+    <div>
+      <h3>{card.plan.title}</h3>
+      if not project_title.is_empty() { <small class="muted">{project_title}</small> }
+    </div>
+    if card.standing.request is some(request) { <q>{request.left_to_do}</q> }
     <Gauge card={card}/>
     <div class="row byline">
       <Worker card={card}/>
