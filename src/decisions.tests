@@ -137,8 +137,7 @@ test "a worker has to say what's left, and sees the lead's grant arrive" with te
     ann.click("Grant")
     expect becomes_true(3s, () => bo.is_visible("Log time"))
     expect bo.texts(css("dialog .gauge p")) == ["12 h of 16 h", "4 h left"]
-    expect sizes(bo, ["dialog .notch", ".parts .spent", ".parts .allotted"])
-      == ["75%", "12%", "4%"]
+    expect sizes(bo, ["dialog .notch", ".parts .spent", ".parts .allotted"]) == ["75%", "12%", "4%"]
   })
 }
 

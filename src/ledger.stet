@@ -27,7 +27,14 @@ pub fn save(edit db: State, me: Teammate, id: Str, task: Task) {
   db.tasks.put(me.key(id), Private(me.project_id(), task))
 }
 
-pub fn add_event(edit db: State, edit tx: Tx, me: Teammate, task_id: Str, what: Happening, draw: Draw) {
+pub fn add_event(
+  edit db: State,
+  edit tx: Tx,
+  me: Teammate,
+  task_id: Str,
+  what: Happening,
+  draw: Draw,
+) {
   event = Event { task_id, person_id: me.id, at: tx.now, what, draw }
   db.events.insert(me.key(tx.new_id()), Private(me.project_id(), event))
 }

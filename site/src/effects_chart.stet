@@ -28,6 +28,8 @@ pub view EffectsChart(project_id: Text, effects: List<Effect>) {
 
 view Bar(change: Hours, longest: Hours) {
   if change != 0.0 {
-    <span class="bar" style.width="{percent(change.abs(), longest)}%"><span>{with_sign(change)}</span></span>
+    <span class="bar" style.width="{percent(change.abs(), longest)}%">
+      <span>{with_sign(change)}</span>
+    </span>
   }
 }

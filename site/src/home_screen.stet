@@ -34,7 +34,12 @@ view HomeScreen() at "/" in Shell {
         for overview in @overviews { <ProjectCard overview={overview}/> }
       </div>
     }
-    <Tasks class="requests" title="Waiting for your answer" cards={@desk.requests} overviews={@overviews}/>
+    <Tasks
+      class="requests"
+      title="Waiting for your answer"
+      cards={@desk.requests}
+      overviews={@overviews}
+    />
     <Tasks class="own-tasks" title="Your tasks" cards={@desk.own_tasks} overviews={@overviews}/>
   </main>
   if @is_starting { <NewProjectDialog on.close={@is_starting = false}/> }

@@ -7,15 +7,15 @@ import ./budget_bar { percent }
 import ./task_history { in_words }
 
 table Cause | label: Str {
-  plan | "Planned"
-  drain | "Granted or reopened"
-  refill | "Finished or dropped"
+  plan      | "Planned"
+  drain     | "Granted or reopened"
+  refill    | "Finished or dropped"
 }
 
 table cause_of(what: Happening) -> Cause {
   :granted(_) or :reopened => :drain
-  :finished or :dropped => :refill
-  else => :plan
+  :finished or :dropped    => :refill
+  else                     => :plan
 }
 
 fn top_of(move: Move) -> Hours { max(move.level, move.level - move.change) }
@@ -31,7 +31,9 @@ pub view MovesChart(moves: List<Move>) {
   <div class="row">
     for cause in Cause.all key cause { <span class="legend {cause.name}">{cause.label}</span> }
     if @first_surprise > 0 {
-      <label class="end"><input type="checkbox" role="switch" checked={edit @shows_first_plans}/>"From the start"</label>
+      <label class="end">
+        <input type="checkbox" role="switch" checked={edit @shows_first_plans}/>"From the start"
+      </label>
     }
   </div>
   <div class="moves">
@@ -43,13 +45,17 @@ pub view MovesChart(moves: List<Move>) {
 }
 
 view Step(move: Move, highest: Hours) {
-  live summary = "{move.task_title}: {move.person} {in_words(move.what)}, leaving {in_hours(move.level)}"
+  live summary =
+    "{move.task_title}: {move.person} {in_words(move.what)}, leaving {in_hours(move.level)}"
 
   <li class="{cause_of(move.what).name}" tabindex="0" aria-label={@summary} data-tip={@summary}>
     <div class="plot">
       <span class="change">{with_sign(move.change)}</span>
       <span class="bar" style.height="{percent(move.change.abs(), highest)}%"></span>
-      <span class="below" style.height="{percent(top_of(move) - move.change.abs(), highest)}%"></span>
+      <span
+        class="below"
+        style.height="{percent(top_of(move) - move.change.abs(), highest)}%"
+      ></span>
     </div>
     <p>{move.task_title}</p>
     <small>{locale.moment_date(move.at, :month_and_day)}</small>

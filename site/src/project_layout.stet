@@ -10,8 +10,8 @@ import ./layout { Field, Shell }
 
 table Section | label: Str {
   board       | "Board"
-  reserve | "Reserve"
-  timesheet | "Timesheet"
+  reserve     | "Reserve"
+  timesheet   | "Timesheet"
   team        | "Team"
 }
 

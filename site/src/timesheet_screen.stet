@@ -1,13 +1,21 @@
 // All the time that's logged on a project.
-import extra/data_table { DataTable }
 import fields
 import locale
 import time
+import extra/data_table { DataTable }
 import ../../share/hours { Hours, in_hours }
 import ../../src/work { LoggedTime }
 import ./project_layout { ProjectLayout }
 
-data Row { id: Text, day: time.Date, person: Text, task_id: Text, task_title: Text, note: Text, hours: Hours }
+data Row {
+  id: Text,
+  day: time.Date,
+  person: Text,
+  task_id: Text,
+  task_title: Text,
+  note: Text,
+  hours: Hours,
+}
 
 Row is fields.Fields
 
@@ -31,7 +39,9 @@ view TimesheetScreen(project_id: Text) at "/projects/{project_id}/timesheet" in 
   <DataTable table={@table} label="Timesheet" empty="No time has been logged yet.">
     view cell(row, field) {
       match field {
-        "task_title" => <a class="row-link" href="/projects/{project_id}/board/{row.task_id}">{row.task_title}</a>
+        "task_title" => <a class="row-link" href="/projects/{project_id}/board/{row.task_id}">
+          {row.task_title}
+        </a>
         "day" => "{locale.date(row.day)}"
         else => "{@table.cell_text(row, field)}"
       }
