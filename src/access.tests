@@ -37,8 +37,7 @@ test "no route works for someone who has been removed from a team" with scenario
 }
 
 // The tests above let a `:shared` route send anything. This one plays a scene twice, changing only
-// a secret, and fails if any route then sends an outsider something different. Copy it for each
-// thing that your app hides, such as a private title or a bid.
+// a secret, and fails if any route then sends an outsider something different.
 test "only staff can tell what a member's email address is" with scenarios {
   set_time_limit(5m)
   two_worlds.run(play, worlds => {
@@ -50,6 +49,27 @@ test "only staff can tell what a member's email address is" with scenarios {
       () => admin.post_call(Server.people.invite("Ann", "amy@example.com", :member)),
     )
   })
+}
+
+// Di is invited, so accepting is the one call that's meant to let her see.
+test "nobody outside a team can tell what's logged in it, not even an admin" with scenarios {
+  set_time_limit(5m)
+  two_worlds.run(
+    play,
+    worlds => {
+      (crew, invitee) = (Crew(), joined("di"))
+      task_id = crew.add("Design", 10.0)
+      crew.ann.send(Server.team.invite(crew.id, address_of("di")))
+      crew.ann.send(Server.team.remove(crew.id, crew.id_of("cy")))
+      _ = worlds.secretly_either(
+        owner: crew.bo,
+        outsiders: [signed_in("admin"), invitee, copy crew.cy, anonymous()],
+        () => crew.bo.post_call(Server.work.log_time(crew.id, task_id, 2.0, today, "Sketches")),
+        () => crew.bo.post_call(Server.work.log_time(crew.id, task_id, 10.0, today, "Meetings")),
+      )
+    },
+    except: ["POST /_calls/team/accept"],
+  )
 }
 
 // List what a lower role may use after `except`, so that a route that's added later is refused too.
