@@ -5,6 +5,7 @@
 - **What about time that was already worked past a ceiling?** It can't be logged until the lead has granted it. If the task is dropped instead, that time is never recorded.
 - **May the lead grant their own request?** For now they may, since nobody else could. The task's history shows that they did.
 - **Who takes over if a lead's account is disabled?** For now nobody can, so a lead should hand over before leaving.
+- **Should a project ever be deleted or archived?** For now none is, not even one whose total was mistyped.
 
 ## Rules that always hold
 ### Hours
@@ -14,7 +15,7 @@
 - Nobody logs time past a task's ceiling.
 - A task's spent hours are the sum of the time that's logged on it.
 - A request for more hours is made at the ceiling, and says what's left to do.
-- Once time is logged on a task, its ceiling moves only when a request is granted, and a request is granted only once.
+- While a task has time logged, its ceiling moves only when a request is granted, and a request is granted only once.
 - A finished or dropped task holds no unused hours. They're back in the reserve.
 - A task's history is never rewritten.
 
@@ -26,3 +27,18 @@
 - **Only the lead** adds a task, grants hours, drops or reopens a task, or takes anything out of the reserve. The lead can also do a worker's part on any task.
 - **Only the lead** invites or removes people, or hands the project over. Nobody joins a team without an invitation.
 - **Staff and admins** look after accounts. That gives them no way into a project.
+
+## Other rules that a user would notice
+- Hours go to two decimal places, and no amount is over a million.
+- A task has one worker at most. The lead can give it to someone else, and it's free to take while its worker is off the team.
+- The lead can edit a task's ceiling either way while it has no logged time and no grants.
+- An entry that would pass the ceiling is refused whole, and says how much still fits.
+- Time can be logged for any past day, and for any day that has begun somewhere on Earth.
+- Time can be taken back only while the task is open, is still one's own (or one is the lead), and has no request waiting. The history shows it.
+- The lead may grant more or less than was asked for. Either way, that answers the request.
+- A request can be withdrawn, and ends if the task is finished or dropped.
+- Reopening a task takes back the hours that it returned, so it's refused if the reserve no longer has them.
+- A decision about a task is refused if its hours, stage or request have changed since the person saw it.
+- Invitations to a project aren't emailed. They wait on the home screen of whoever signs in with that address, and end when the lead hands over.
+- A lead has to hand over before leaving. Someone who leaves keeps their name on their logged time.
+- The chart counts grants as draining the reserve, and unused hours of closed tasks as refilling it. Planned hours are shown apart.
