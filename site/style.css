@@ -10,7 +10,7 @@
   --drain: light-dark(#d6452f, #f0715c);
 }
 
-.brand svg { color: var(--destructive) }
+.brand svg { background: var(--destructive-fill); color: var(--destructive-foreground) }
 .me { display: flex; align-items: center; gap: 0.5rem; color: inherit; text-decoration: none }
 .field { display: grid; gap: 0.375rem; align-content: start }
 .field-pair { display: grid; grid-template-columns: repeat(2, minmax(0, 1fr)); align-items: start; gap: 1rem }
@@ -23,6 +23,9 @@
   gap: 1.5rem;
 }
 
+.stats { grid-template-columns: repeat(auto-fit, minmax(5.5rem, 1fr)); gap: 0.75rem 1rem }
+.stats dd { font-size: 1.125rem }
+.members > li { column-gap: 0.75rem }
 .list > li > div { overflow-wrap: anywhere }
 
 .sign-in { width: 100%; max-width: 24rem; margin-inline: auto }

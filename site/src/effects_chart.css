@@ -32,7 +32,7 @@ li > .refilled { padding-inline-end: 4rem }
 .refilled .bar span { inset-inline-start: 100% }
 
 @media (max-width: 44rem) {
-  .key, li { grid-template: "title title title net" "drained drained refilled refilled" / repeat(4, minmax(0, 1fr)) }
+  .key, li { grid-template: "title title title net" "drained drained refilled refilled" / 25% 25% 25% 25% }
   .key .net { display: none }
   li > div { min-height: 2rem; margin-block-end: 0.375rem }
 }

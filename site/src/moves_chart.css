@@ -19,9 +19,9 @@
 }
 
 ol { display: flex; flex: 1; margin: 0; padding: 0; overflow-x: auto; list-style: none }
-li { flex: 1 0 4.75rem; min-width: 0; max-width: 10rem; padding-block: 1.5rem 0.25rem; text-align: center; outline-offset: -2px }
+li { flex: 1 0 4.75rem; min-width: 0; max-width: 16rem; padding-block: 1.5rem 0.25rem; text-align: center; outline-offset: -2px }
 li:hover { background: var(--muted) }
-li p { padding: 0.375rem 0.25rem 0; overflow: hidden; text-overflow: ellipsis; white-space: nowrap }
+li p { margin: 0; padding: 0.375rem 0.25rem 0; overflow: hidden; text-overflow: ellipsis; white-space: nowrap }
 li small { font-size: inherit; color: var(--muted-foreground) }
 
 .plot { display: flex; flex-direction: column; justify-content: end; height: var(--plot); border-block-end: 1px solid var(--input); print-color-adjust: exact }

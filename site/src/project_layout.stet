@@ -22,6 +22,7 @@ pub view ProjectLayout(project_id: Text, children: view()) at "/projects/{projec
 
   <title>"{@overview.details.title} · Stop and Ask"</title>
   <main class="project">
+    <a class="back" href="/"><Icon name={icons.arrow_left}/>"All projects"</a>
     <header>
       <hgroup>
         <h1>{@overview.details.title}</h1>

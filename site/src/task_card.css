@@ -1,6 +1,6 @@
 .task { display: grid; align-content: space-between; gap: 0.625rem; padding: 0.875rem; color: inherit; text-decoration: none; overflow-wrap: anywhere }
 .task:hover { border-color: var(--ring) }
-.task h3 { font-size: 0.9375rem; line-height: 1.3 }
+.task h3 { margin: 0; font-size: 0.9375rem; line-height: 1.3 }
 .task.dropped h3 { color: var(--muted-foreground); text-decoration: line-through }
 
 .task q {
@@ -18,7 +18,7 @@
 .gauge { display: grid; grid-template-columns: 1fr auto; gap: 0.3rem; --used: var(--spent) }
 .gauge:is(.stopped, .asking) { --used: var(--drain) }
 .gauge:is(.finished, .dropped) { --used: var(--input); --unused: var(--reserve) }
-.gauge p { font-size: 0.8125rem; font-variant-numeric: tabular-nums; color: var(--muted-foreground) }
+.gauge p { margin: 0; font-size: 0.8125rem; font-variant-numeric: tabular-nums; color: var(--muted-foreground) }
 
 .track {
   position: relative;

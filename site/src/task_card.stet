@@ -28,7 +28,7 @@ pub view Worker(card: Card) {
       <Avatar name={name} aria-hidden="true"/>
       <span>{name}</span>
     } else {
-      <span>"Nobody"</span>
+      <span>"Unassigned"</span>
     }
   </span>
 }

@@ -28,14 +28,16 @@ view TaskSheet(project_id: Text, id: Text) at "/projects/{project_id}/board/{id}
     <div class="stack">
       <header>
         <h2>{@card.plan.title}</h2>
-        if @overview.is_lead and @card.standing.stage is not (:finished | :dropped) {
-          <button class="ghost icon" aria-label="Edit task" on.click={@is_editing = true}>
-            <Icon name={icons.pencil}/>
+        <div class="row">
+          if @overview.is_lead and @card.standing.stage is not (:finished | :dropped) {
+            <button class="ghost icon" aria-label="Edit task" on.click={@is_editing = true}>
+              <Icon name={icons.pencil}/>
+            </button>
+          }
+          <button class="ghost icon" aria-label="Close" autofocus on.click={close()}>
+            <Icon name={icons.x}/>
           </button>
-        }
-        <button class="ghost icon" aria-label="Close" autofocus on.click={close()}>
-          <Icon name={icons.x}/>
-        </button>
+        </div>
       </header>
       <div class="row">
         <Worker card={@card}/>
@@ -59,8 +61,8 @@ view TaskSheet(project_id: Text, id: Text) at "/projects/{project_id}/board/{id}
       if not @entries.is_empty() { <EntryList project_id={project_id} entries={@entries}/> }
       <TaskHistory lines={@lines}/>
     </div>
-    if @is_editing {
-      <TaskEditor key={id} card={@card} overview={@overview} on.close={@is_editing = false}/>
-    }
   </dialog.Sheet>
+  if @is_editing {
+    <TaskEditor key={id} card={@card} overview={@overview} on.close={@is_editing = false}/>
+  }
 }
