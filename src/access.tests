@@ -67,6 +67,10 @@ test "nobody outside a team can tell what's logged in it, not even an admin" wit
         () => crew.bo.post_call(Server.work.log_time(crew.id, task_id, 2.0, today, "Sketches")),
         () => crew.bo.post_call(Server.work.log_time(crew.id, task_id, 10.0, today, "Meetings")),
       )
+
+      // The test can't work out these two calls by itself.
+      _ = invitee.post_call(Server.planning.take_task(crew.id, task_id))
+      _ = invitee.post_call(Server.decisions.ask(crew.id, task_id, 1.0, "More"))
     },
     except: ["POST /_calls/team/accept"],
   )
