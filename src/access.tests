@@ -61,16 +61,19 @@ test "nobody outside a team can tell what's logged in it, not even an admin" wit
       task_id = crew.add("Design", 10.0)
       crew.ann.send(Server.team.invite(crew.id, address_of("di")))
       crew.ann.send(Server.team.remove(crew.id, crew.id_of("cy")))
+      outsiders = [signed_in("admin"), invitee, copy crew.cy, anonymous()]
       _ = worlds.secretly_either(
         owner: crew.bo,
-        outsiders: [signed_in("admin"), invitee, copy crew.cy, anonymous()],
+        outsiders: outsiders,
         () => crew.bo.post_call(Server.work.log_time(crew.id, task_id, 2.0, today, "Sketches")),
         () => crew.bo.post_call(Server.work.log_time(crew.id, task_id, 10.0, today, "Meetings")),
       )
 
       // The test can't work out these two calls by itself.
-      _ = invitee.post_call(Server.planning.take_task(crew.id, task_id))
-      _ = invitee.post_call(Server.decisions.ask(crew.id, task_id, 1.0, "More"))
+      for outsider in outsiders {
+        _ = outsider.post_call(Server.planning.take_task(crew.id, task_id))
+        _ = outsider.post_call(Server.decisions.ask(crew.id, task_id, 1.0, "More"))
+      }
     },
     except: ["POST /_calls/team/accept"],
   )
