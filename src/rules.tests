@@ -1,8 +1,11 @@
 // These tests break each of the store's rules on purpose. The mutations never do, so nothing else
 // would notice if a rule were weakened or removed.
+import ../share/hours { Amount, Hours }
 import ./crew { today }
+import ./event { Draw, Happening }
 import ./project { Details, Project }
 import ./roles { Role }
+import ./task { Request, Status }
 
 // Ann leads a project of 100 hours, and Bo and Cy work on it. Bo has a task of 10 hours, and has
 // spent 2.
@@ -17,39 +20,54 @@ fn sample_state() -> State {
 
   sample.projects.insert("p", Private("p", museum))
   for id in ["ann", "bo", "cy"] { sample.seats.insert(("p", id), Moment.epoch()) }
-  design = Task {
-    details: Details { title: "Design" },
-    worker_id: "bo",
-    planned: 10.0,
-    ceiling: 10.0,
-    spent: 2.0,
-  }
-
-  sample.tasks.insert(("p", "t"), Private("p", design))
-  add_event(edit sample, "1")
+  put_new_task(edit sample, "t", 10.0)
+  add_line(edit sample, "ann", :planned(10.0), 10.0)
+  log_time(edit sample, "bo", 2.0)
   sample
 }
 
-fn add_event(edit db: State, id: Str) {
-  event = Event {
-    task_id: "t",
-    person_id: "ann",
-    at: Moment.epoch(),
-    what: :planned(10.0),
-    draw: 10.0,
-  }
-
-  db.events.insert(("p", id), Private("p", event))
+const bos_request: Request = Request {
+  asker_id: "bo",
+  at: Moment.epoch(),
+  hours: 5.0,
+  left_to_do: "The footer",
 }
 
-// Returns the name of the rule that stops `user_id` from making this edit, or "" if none does.
+// Bo has spent all 10 hours.
+fn at_the_ceiling() -> State {
+  var sample = sample_state()
+  log_time(edit sample, "bo", 8.0)
+  sample
+}
+
+// Bo has spent all 10 hours, and asked for 5 more.
+fn asking() -> State {
+  var sample = at_the_ceiling()
+  ask(edit sample, "bo", bos_request)
+  sample
+}
+
+// The task is finished or dropped, and has returned 8 hours.
+fn closed(status: Status) -> State {
+  var sample = sample_state()
+  close(edit sample, "ann", status)
+  sample
+}
+
+// Returns the name of the first rule that stops `user_id` from making this edit, or "" if none
+// does.
 fn broken_rule(user_id: Str, role: Int = 0, make_edit: fn(edit State)) -> Text {
-  before = sample_state()
+  broken_from(sample_state(), user_id, role, make_edit)
+}
+
+fn broken_from(before: State, user_id: Str, role: Int = 0, make_edit: fn(edit State)) -> Text {
   var after = copy before, tx = saved_state.fake_tx(user_id, Moment.epoch(), role)
   make_edit(edit after)
   saved_state.run_rules(before, after, edit tx)
   if tx.broken_rule is some(rule) { "{rule.text()}" } else { "" }
 }
+
+// ## Edits of one row
 
 fn edit_project(edit db: State, make_edit: fn(edit Project)) {
   var edited = inside(db.projects.get("p") else panic("it's in the sample"))
@@ -62,6 +80,74 @@ fn edit_task(edit db: State, make_edit: fn(edit Task)) {
   make_edit(edit edited)
   db.tasks.put(("p", "t"), Private("p", edited))
 }
+
+fn put_new_task(edit db: State, id: Str, hours: Amount, worker_id: Text? = "bo") {
+  added = Task { details: Details { title: "Design" }, worker_id, planned: hours, ceiling: hours }
+  db.tasks.insert(("p", id), Private("p", added))
+}
+
+// Entries and lines are numbered from 1.
+fn add_entry(edit db: State, worker_id: Str, hours: Amount = 1.0) {
+  entry = Entry { task_id: "t", worker_id, hours, day: today, note: "" }
+  db.entries.insert(("p", "{db.entries.size() + 1}"), Private("p", entry))
+}
+
+fn add_line(edit db: State, person_id: Str, what: Happening, draw: Draw = 0.0, task_id: Str = "t") {
+  line = Event { task_id, person_id, at: Moment.epoch(), what, draw }
+  db.events.insert(("p", "{db.events.size() + 1}"), Private("p", line))
+}
+
+fn draw_hours(edit db: State, hours: Hours) {
+  edit_project(edit db, it => { it.reserve -= hours })
+}
+
+// ## Whole steps, which break no rule if the right person takes them
+
+fn add_task(edit db: State, person_id: Str, worker_id: Text? = "bo") {
+  put_new_task(edit db, "u", 4.0, worker_id)
+  draw_hours(edit db, 4.0)
+  add_line(edit db, person_id, :planned(4.0), 4.0, task_id: "u")
+}
+
+fn log_time(edit db: State, person_id: Str, hours: Amount) {
+  add_entry(edit db, person_id, hours)
+  edit_task(edit db, it => { it.spent += hours })
+}
+
+// Takes back Bo's first 2 hours.
+fn take_back(edit db: State, person_id: Str) {
+  db.entries.remove(("p", "1"))
+  edit_task(edit db, it => { it.spent -= 2.0 })
+  add_line(edit db, person_id, :took_back(2.0))
+}
+
+fn ask(edit db: State, person_id: Str, request: Request) {
+  edit_task(edit db, it => { it.status = :asking(request) })
+  add_line(edit db, person_id, :asked(request))
+}
+
+fn grant(edit db: State, person_id: Str, hours: Amount = 5.0) {
+  edit_task(edit db, it => {
+    it = Task { ..it, status: :open, ceiling: it.ceiling + hours }
+  })
+
+  draw_hours(edit db, hours)
+  add_line(edit db, person_id, :granted(hours), hours)
+}
+
+fn close(edit db: State, person_id: Str, status: Status) {
+  edit_task(edit db, it => { it.status = status })
+  draw_hours(edit db, -8.0)
+  add_line(edit db, person_id, if status is :dropped { :dropped } else { :finished }, -8.0)
+}
+
+fn reopen(edit db: State, person_id: Str) {
+  edit_task(edit db, it => { it.status = :open })
+  draw_hours(edit db, 8.0)
+  add_line(edit db, person_id, :reopened, 8.0)
+}
+
+// ## People
 
 test "only staff can set someone else's name" {
   expect broken_rule("ann", db => db.names.put("ann", "Ann")) == ""
@@ -86,6 +172,24 @@ test "only the lead renames a project or hands it over" {
   expect broken_rule("bo", db => edit_project(edit db, it => { it.details.title = "Mine" })) == rule
 }
 
+fn start_project(edit db: State, lead_id: Str) {
+  db.add_project("q", Project {
+    details: Details { title: "Zoo" },
+    lead_id,
+    total: 9.0,
+    reserve: 9.0,
+  })
+
+  db.seats.insert(("q", lead_id), Moment.epoch())
+}
+
+test "nobody starts a project in another's name, or deletes one" {
+  rule = "only the lead renames a project or hands it over"
+  expect broken_rule("di", db => start_project(edit db, "di")) == ""
+  expect broken_rule("di", db => start_project(edit db, "ann")) == rule
+  expect broken_rule("ann", db => db.projects.remove("p")) == rule
+}
+
 test "only the lead invites or removes someone" {
   expect broken_rule("ann", db => db.invitations.put(("p", "di"), Moment.epoch())) == ""
   expect broken_rule("bo", db => db.invitations.put(("p", "di"), Moment.epoch()))
@@ -100,6 +204,8 @@ test "nobody joins a team without an invitation" {
     == "nobody joins a team without an invitation"
 }
 
+// ## Hours and tasks
+
 test "only the lead takes hours from the reserve" {
   expect broken_rule("bo", db => edit_project(edit db, it => { it.reserve -= 1.0 }))
     == "only the lead takes hours from the reserve"
@@ -110,6 +216,35 @@ test "only the lead moves a ceiling or drops a task" {
   expect broken_rule("bo", db => edit_task(edit db, it => { it.ceiling += 1.0 })) == rule
   expect broken_rule("bo", db => edit_task(edit db, it => { it.status = :dropped })) == rule
   expect broken_rule("bo", db => db.tasks.remove(("p", "t"))) == rule
+}
+
+// The worker's edits leave the reserve alone, or the rule about that would stop them first.
+test "only the lead adds a task, changes its plan or reopens it" {
+  rule = "only the lead adds a task, moves its ceiling, drops it or reopens it"
+  expect broken_rule("ann", db => add_task(edit db, "ann")) == ""
+  expect broken_rule("bo", db => put_new_task(edit db, "u", 4.0)) == rule
+  expect broken_rule("bo", db => edit_task(edit db, it => { it.planned = 3.0 })) == rule
+
+  ended = closed(each(:finished, :dropped))
+  expect broken_from(ended, "ann", db => reopen(edit db, "ann")) == ""
+  expect broken_from(ended, "bo", db => edit_task(edit db, it => { it.status = :open })) == rule
+}
+
+test "a worker asks and finishes, but can't grant their own request" {
+  expect broken_from(at_the_ceiling(), "bo", db => ask(edit db, "bo", bos_request)) == ""
+  expect broken_rule("bo", db => close(edit db, "bo", :finished)) == ""
+  expect broken_from(asking(), "bo", db => grant(edit db, "bo"))
+    == "only the lead takes hours from the reserve"
+}
+
+test "a free task is taken only by a teammate, and for themselves" {
+  rule = "a worker changes only their own task, or takes a free one"
+  var left = sample_state()
+  left.seats.remove(("p", "bo"))
+  expect broken_from(left, "cy", db => edit_task(edit db, it => { it.worker_id = "cy" })) == ""
+  expect broken_from(left, "cy", db => edit_task(edit db, it => { it.worker_id = "ann" })) == rule
+  expect broken_from(left, "mal", db => edit_task(edit db, it => { it.worker_id = "mal" })) == rule
+  expect broken_from(left, "bo", db => log_time(edit db, "bo", 1.0)) == rule
 }
 
 test "a worker changes only their own task" {
@@ -123,20 +258,36 @@ test "not even the lead can raise a ceiling unasked" {
     == "once time is logged, a ceiling moves only when a request is granted"
 }
 
+test "a grant ends its request and raises the ceiling, and no task is ever deleted" {
+  rule = "once time is logged, a ceiling moves only when a request is granted"
+  expect broken_from(asking(), "ann", db => grant(edit db, "ann")) == ""
+
+  // A task that's asking is always at its ceiling, so these two have to move its spent hours too.
+  still_waiting = broken_from(asking(), "ann", db => edit_task(edit db, it => {
+    it = Task { ..it, ceiling: 15.0, spent: 15.0 }
+  }))
+
+  lowered = broken_from(asking(), "ann", db => edit_task(edit db, it => {
+    it = Task { ..it, status: :open, planned: 8.0, ceiling: 8.0, spent: 8.0 }
+  }))
+
+  expect still_waiting == rule
+  expect lowered == rule
+  expect broken_rule("ann", db => db.tasks.remove(("p", "t"))) == rule
+}
+
 test "not even the lead can make or lose an hour" {
   rule = "hours spent, hours allotted and the reserve add up to the total"
   expect broken_rule("ann", db => edit_task(edit db, it => { it.status = :finished })) == rule
   expect broken_rule("ann", db => edit_project(edit db, it => { it.reserve += 0.01 })) == rule
 }
 
-fn add_entry(edit db: State, worker_id: Str) {
-  entry = Entry { task_id: "t", worker_id, hours: 1.0, day: today, note: "" }
-  db.entries.insert(("p", "e"), Private("p", entry))
-}
-
-test "nobody logs another's time" {
-  expect broken_rule("ann", db => add_entry(edit db, "bo"))
-    == "nobody logs or takes back another's time"
+test "nobody logs or takes back another's time" {
+  rule = "nobody logs or takes back another's time"
+  expect broken_rule("bo", db => log_time(edit db, "bo", 1.0)) == ""
+  expect broken_rule("ann", db => add_entry(edit db, "bo")) == rule
+  expect broken_rule("bo", db => take_back(edit db, "bo")) == ""
+  expect broken_rule("ann", db => take_back(edit db, "ann")) == rule
 }
 
 test "a task's spent hours are the time that's logged on it" {
@@ -145,8 +296,10 @@ test "a task's spent hours are the time that's logged on it" {
   expect broken_rule("bo", db => edit_task(edit db, it => { it.spent += 1.0 })) == rule
 }
 
+// ## History
+
 test "history is never rewritten, and agrees with the reserve" {
   expect broken_rule("ann", db => db.events.remove(("p", "1"))) == "history is never rewritten"
-  expect broken_rule("ann", db => add_event(edit db, "2"))
+  expect broken_rule("ann", db => add_line(edit db, "ann", :planned(10.0), 10.0))
     == "the history accounts for every hour that has left the reserve"
 }
