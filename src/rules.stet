@@ -34,11 +34,25 @@ pub fn only_the_lead_invites(before: State, after: State, user_id: Str) -> Bool 
   })
 }
 
+fn address_of(tx: Tx) -> Text {
+  address = tx.members.get(tx.user_id)?.name else ""
+  address.lower_ascii()
+}
+
+pub fn nobody_else_ends_an_invitation(before: State, after: State, tx: Tx) -> Bool {
+  address = address_of(tx)
+  after.invitations.all_changes(before.invitations, (key, _, now) => {
+    now is not none or key.1 == address or leads(before, tx.user_id, key.0)
+  })
+}
+
+// Joining uses the invitation up, or someone who is removed could come back.
 // Whoever starts a project needs no invitation to it.
 pub fn joining_takes_an_invitation(before: State, after: State, tx: Tx) -> Bool {
-  address = tx.members.get(tx.user_id)?.name else ""
+  address = address_of(tx)
   after.seats.all_changes(before.seats, (key, _, now) => {
-    may_join = before.invitations.has((key.0, address.lower_ascii()))
+    invitation: Key = (key.0, address)
+    may_join = (before.invitations.has(invitation) and not after.invitations.has(invitation))
       or (not before.projects.has(key.0) and leads(after, tx.user_id, key.0))
     now is none or (key.1 == tx.user_id and may_join)
   })
@@ -48,6 +62,20 @@ pub fn only_the_lead_removes_others(before: State, after: State, user_id: Str) -
   after.seats.all_changes(before.seats, (key, _, now) => {
     now is not none or key.1 == user_id or leads(before, user_id, key.0)
   })
+}
+
+// This could be broken by naming a lead, or by removing a seat.
+pub fn leads_have_seats(before: State, after: State) -> Bool {
+  new_leads_have_seats = after.projects.all_changes(before.projects, (id, _, now) => {
+    lead_id = inside(now else return true).lead_id
+    leads(before, lead_id, id) or after.seats.has((id, lead_id))
+  })
+
+  leads_keep_seats = after.seats.all_changes(before.seats, (key, _, now) => {
+    now is not none or not leads(after, key.1, key.0)
+  })
+
+  new_leads_have_seats and leads_keep_seats
 }
 
 // ## Hours

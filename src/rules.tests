@@ -204,6 +204,54 @@ test "nobody joins a team without an invitation" {
     == "nobody joins a team without an invitation"
 }
 
+// A fake change has no accounts, so its caller's address is "".
+fn with_invitations() -> State {
+  var sample = sample_state()
+  for address in ["", "ed@example.com"] { sample.invitations.put(("p", address), Moment.epoch()) }
+  sample
+}
+
+test "an invitation is used up by joining, and lets in nobody else" {
+  rule = "nobody joins a team without an invitation"
+  (joiner, is_used_up) = (each("di", "mal"), each(true, false))
+  broken = broken_from(with_invitations(), "di", db => {
+    db.seats.put(("p", joiner), Moment.epoch())
+    if is_used_up { db.invitations.remove(("p", "")) }
+  })
+
+  expect broken == if joiner == "di" and is_used_up { "" } else { rule }
+}
+
+test "only the lead or whoever was invited ends an invitation" {
+  sample = with_invitations()
+  expect broken_from(sample, each("ann", "di"), db => db.invitations.remove(("p", ""))) == ""
+  expect broken_from(sample, each("bo", "di"), db => db.invitations.remove(("p", "ed@example.com")))
+    == "only the lead or whoever was invited ends an invitation"
+}
+
+test "a project can't lose its lead" {
+  rule = "a project's lead is on its team"
+  expect broken_rule("ann", db => db.seats.remove(("p", "ann"))) == rule
+  expect broken_rule("ann", db => edit_project(edit db, it => { it.lead_id = "mal" })) == rule
+
+  never_seated = broken_rule("di", db => {
+    start_project(edit db, "di")
+    db.seats.remove(("q", "di"))
+  })
+
+  expect never_seated == rule
+}
+
+test "a lead who hands over may leave, but can't remove the new lead" {
+  leaver = each("ann", "bo")
+  broken = broken_rule("ann", db => {
+    edit_project(edit db, it => { it.lead_id = "bo" })
+    db.seats.remove(("p", leaver))
+  })
+
+  expect broken == if leaver == "ann" { "" } else { "a project's lead is on its team" }
+}
+
 // ## Hours and tasks
 
 test "only the lead takes hours from the reserve" {

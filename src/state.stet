@@ -80,6 +80,12 @@ pub State is saved_state.Stored {
       tx.keeps_rule("only the lead invites", rules.only_the_lead_invites(before, after, tx.user_id))
     proved require kept_inviting
 
+    kept_invitations = tx.keeps_rule(
+      "only the lead or whoever was invited ends an invitation",
+      rules.nobody_else_ends_an_invitation(before, after, tx),
+    )
+    proved require kept_invitations
+
     kept_joining = tx.keeps_rule(
       "nobody joins a team without an invitation",
       rules.joining_takes_an_invitation(before, after, tx),
@@ -174,6 +180,12 @@ pub State is saved_state.Stored {
       draws_add_up,
     )
     proved require kept_draws
+
+    kept_leads = checks.keeps_rule(
+      "a project's lead is on its team",
+      rules.leads_have_seats(before, after),
+    )
+    proved require kept_leads
   }
 }
 
