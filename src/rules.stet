@@ -127,6 +127,27 @@ pub fn workers_keep_to_their_tasks(before: State, after: State, user_id: Str) ->
   })
 }
 
+// The rule above says when a worker may make a task their own.
+pub fn only_the_lead_edits_a_task(before: State, after: State, user_id: Str) -> Bool {
+  after.tasks.all_changes(before.tasks, (key, was, now) => {
+    if leads(before, user_id, key.0) { return true }
+    (earlier, later) = (inside(was else return false), inside(now else return false))
+    later.details == earlier.details
+      and (later.worker_id == earlier.worker_id or later.worker_id == user_id)
+  })
+}
+
+// A worker who leaves the team stays on the task's row, so this only tests a new one.
+pub fn new_workers_have_seats(before: State, after: State) -> Bool {
+  after.tasks.all_changes(before.tasks, (key, was, now) => {
+    worker_id = inside(now else return true).worker_id else return true
+    (was is some(earlier) and inside(earlier).worker_id == worker_id)
+      or after.seats.has((key.0, worker_id))
+  })
+}
+
+// ## Logged time
+
 pub fn time_is_ones_own(before: State, after: State, user_id: Str) -> Bool {
   after.entries.all_old_rows(before.entries, stored => inside(stored).worker_id == user_id)
     and after.entries.all_new_values(
@@ -134,6 +155,21 @@ pub fn time_is_ones_own(before: State, after: State, user_id: Str) -> Bool {
       stored => inside(stored).worker_id,
       id => id == user_id,
     )
+}
+
+// The rules on tasks miss an edit that leaves a task's sum alone, such as a new day for an entry.
+pub fn time_is_on_an_open_task(before: State, after: State, user_id: Str) -> Bool {
+  after.entries.all_changes(before.entries, (key, was, now) => {
+    may_log(before, user_id, key.0, was) and may_log(before, user_id, key.0, now)
+  })
+}
+
+fn may_log(db: State, user_id: Str, project_id: Str, entry: Private<Entry>?) -> Bool {
+  task_id = inside(entry else return true).task_id
+  task = inside(db.tasks.get((project_id, task_id)) else return false)
+  task.status is :open
+    and db.seats.has((project_id, user_id))
+    and (task.worker_id == user_id or leads(db, user_id, project_id))
 }
 
 // ## What the invariants add up, in hundredths of an hour

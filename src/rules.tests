@@ -54,6 +54,12 @@ fn closed(status: Status) -> State {
   sample
 }
 
+fn without_bo() -> State {
+  var sample = sample_state()
+  sample.seats.remove(("p", "bo"))
+  sample
+}
+
 // Returns the name of the first rule that stops `user_id` from making this edit, or "" if none
 // does.
 fn broken_rule(user_id: Str, role: Int = 0, make_edit: fn(edit State)) -> Text {
@@ -287,8 +293,7 @@ test "a worker asks and finishes, but can't grant their own request" {
 
 test "a free task is taken only by a teammate, and for themselves" {
   rule = "a worker changes only their own task, or takes a free one"
-  var left = sample_state()
-  left.seats.remove(("p", "bo"))
+  left = without_bo()
   expect broken_from(left, "cy", db => edit_task(edit db, it => { it.worker_id = "cy" })) == ""
   expect broken_from(left, "cy", db => edit_task(edit db, it => { it.worker_id = "ann" })) == rule
   expect broken_from(left, "mal", db => edit_task(edit db, it => { it.worker_id = "mal" })) == rule
@@ -299,6 +304,32 @@ test "a worker changes only their own task" {
   person = each("cy", "mal")
   expect broken_rule(person, db => edit_task(edit db, it => { it.worker_id = person }))
     == "a worker changes only their own task, or takes a free one"
+}
+
+test "only the lead renames a task or gives it to someone else" {
+  person = each("ann", "bo")
+  broken = broken_rule(person, db => edit_task(edit db, it => match each(0..5) {
+    0 => it.details.title = "Mine"
+    1 => it.details.description = "Less to do"
+    2 => it.worker_id = "cy"
+    3 => it.worker_id = "ann"
+    else => it.worker_id = none
+  }))
+
+  rule = "only the lead renames a task or gives it to someone else"
+  expect broken == if person == "ann" { "" } else { rule }
+}
+
+test "nobody gives a task to an outsider" {
+  rule = "a task is given only to someone on the team"
+  expect broken_rule("ann", db => edit_task(edit db, it => { it.worker_id = "mal" })) == rule
+  expect broken_rule("ann", db => add_task(edit db, "ann", worker_id: "mal")) == rule
+  expect broken_rule("bo", db => edit_task(edit db, it => { it.worker_id = "mal" }))
+    == "only the lead renames a task or gives it to someone else"
+}
+
+test "a task can still be dropped after its worker has left" {
+  expect broken_from(without_bo(), "ann", db => close(edit db, "ann", :dropped)) == ""
 }
 
 test "not even the lead can raise a ceiling unasked" {
@@ -336,6 +367,24 @@ test "nobody logs or takes back another's time" {
   expect broken_rule("ann", db => add_entry(edit db, "bo")) == rule
   expect broken_rule("bo", db => take_back(edit db, "bo")) == ""
   expect broken_rule("ann", db => take_back(edit db, "ann")) == rule
+}
+
+fn reword_entry(edit db: State) {
+  entry = inside(db.entries.get(("p", "1")) else panic("it's in the sample"))
+  db.entries.put(("p", "1"), Private("p", Entry { ..entry, note: "Something else" }))
+}
+
+test "logged time is fixed once its task is waiting, closed or no longer one's own" {
+  rule = "logged time changes only on an open task, by its worker or the lead"
+  var reassigned = sample_state()
+  edit_task(edit reassigned, it => { it.worker_id = "cy" })
+  for sample in [asking(), closed(:finished), closed(:dropped), without_bo(), reassigned] {
+    expect broken_from(sample, "bo", db => reword_entry(edit db)) == rule
+  }
+
+  expect broken_rule("ann", db => log_time(edit db, "ann", 1.0)) == ""
+  expect broken_from(closed(:dropped), "ann", db => log_time(edit db, "ann", 1.0)) == rule
+  expect broken_from(closed(:dropped), "bo", db => db.entries.remove(("p", "1"))) == rule
 }
 
 test "a task's spent hours are the time that's logged on it" {

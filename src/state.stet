@@ -126,11 +126,29 @@ pub State is saved_state.Stored {
     )
     proved require kept_own_tasks
 
+    kept_details = tx.keeps_rule(
+      "only the lead renames a task or gives it to someone else",
+      rules.only_the_lead_edits_a_task(before, after, tx.user_id),
+    )
+    proved require kept_details
+
+    kept_workers = tx.keeps_rule(
+      "a task is given only to someone on the team",
+      rules.new_workers_have_seats(before, after),
+    )
+    proved require kept_workers
+
     kept_own_time = tx.keeps_rule(
       "nobody logs or takes back another's time",
       rules.time_is_ones_own(before, after, tx.user_id),
     )
     proved require kept_own_time
+
+    kept_open_tasks = tx.keeps_rule(
+      "logged time changes only on an open task, by its worker or the lead",
+      rules.time_is_on_an_open_task(before, after, tx.user_id),
+    )
+    proved require kept_open_tasks
 
     kept_history = tx.keeps_rule(
       "history is never rewritten",
