@@ -17,6 +17,18 @@ fn leads(db: State, user_id: Str, project_id: Str) -> Bool {
   db.projects.get(project_id) is some(stored) and inside(stored).lead_id == user_id
 }
 
+// The sums go by each row's owner, and the screens go by its key, so those have to agree.
+pub fn rows_are_under_their_owners(before: State, after: State) -> Bool {
+  after.projects.all_changes(before.projects, (id, _, now) => is_owned_by(now, id))
+    and after.tasks.all_changes(before.tasks, (key, _, now) => is_owned_by(now, key.0))
+    and after.entries.all_changes(before.entries, (key, _, now) => is_owned_by(now, key.0))
+    and after.events.all_changes(before.events, (key, _, now) => is_owned_by(now, key.0))
+}
+
+fn is_owned_by<T>(row: Private<T>?, project_id: Str) -> Bool {
+  (row else return true).owner == project_id
+}
+
 // ## Teams
 
 pub fn only_the_lead_changes_a_project(before: State, after: State, user_id: Str) -> Bool {
@@ -203,4 +215,19 @@ pub fn task_key(stored: Private<Entry>) -> Key {
 pub fn drawn(stored: Private<Event>) -> Int {
   event = stored.read(private_rows.read_as(stored.owner)) else return 0
   event.draw.units
+}
+
+pub fn granted(stored: Private<Event>) -> Int {
+  event = stored.read(private_rows.read_as(stored.owner)) else return 0
+  if event.what is :granted(hours) { hours.units } else { 0 }
+}
+
+// This is what the chart shows as a task's grants.
+pub fn above_plan(stored: Private<Task>) -> Int {
+  task = stored.read(private_rows.read_as(stored.owner)) else return 0
+  task.ceiling.units - task.planned.units
+}
+
+pub fn subject_key(stored: Private<Event>) -> Key {
+  (stored.owner, stored.read(private_rows.read_as(stored.owner))?.task_id else "")
 }

@@ -1,5 +1,6 @@
 // These tests break each of the store's rules on purpose. The mutations never do, so nothing else
 // would notice if a rule were weakened or removed.
+import server/store
 import ../share/hours { Amount, Hours }
 import ./crew { today }
 import ./event { Draw, Happening }
@@ -399,4 +400,86 @@ test "history is never rewritten, and agrees with the reserve" {
   expect broken_rule("ann", db => db.events.remove(("p", "1"))) == "history is never rewritten"
   expect broken_rule("ann", db => add_line(edit db, "ann", :planned(10.0), 10.0))
     == "the history accounts for every hour that has left the reserve"
+}
+
+test "the chart can't show a grant that nobody made, or hide one" {
+  rule = "a task's ceiling is its plan plus the grants in its history"
+  expect broken_rule("ann", db => edit_task(edit db, it => { it.planned = 3.0 })) == rule
+
+  var overrun = asking()
+  grant(edit overrun, "ann")
+  expect broken_from(overrun, "ann", db => edit_task(edit db, it => { it.planned = 15.0 })) == rule
+}
+
+test "one task's move of the reserve can't be put down to another" {
+  broken = broken_from(asking(), "ann", db => {
+    edit_task(edit db, it => { it = Task { ..it, status: :open, ceiling: 15.0 } })
+    put_new_task(edit db, "u", 4.0)
+    draw_hours(edit db, 9.0)
+    add_line(edit db, "ann", :granted(5.0), 0.0)
+    add_line(edit db, "ann", :planned(4.0), 9.0, task_id: "u")
+  })
+
+  expect broken == "a task's own history accounts for every hour that it holds"
+}
+
+// ## Owners
+
+// Each row of a pair is given to the other project, so that every sum still holds.
+fn swap_owners<K: store.SavedKey, T: store.Row + Copy + Owned>(
+  edit rows: store.Table<K, Private<T>>,
+  in_museum: K,
+  in_zoo: K,
+) {
+  _ = rows.update(in_museum, row => { row = Private("q", inside(row)) })
+  _ = rows.update(in_zoo, row => { row = Private("p", inside(row)) })
+}
+
+// Adds the same task to both projects.
+fn add_twin_tasks(edit db: State) {
+  for id in ["p", "q"] {
+    details = Details { title: "Twin" }
+    twin = Task { details, worker_id: none, planned: 4.0, ceiling: 4.0 }
+    line = Event {
+      task_id: "v",
+      person_id: "ann",
+      at: Moment.epoch(),
+      what: :planned(4.0),
+      draw: 4.0,
+    }
+
+    db.tasks.insert((id, "v"), Private(id, twin))
+    db.events.insert((id, "v"), Private(id, line))
+    _ = db.projects.update(id, row => {
+      row = Private(id, Project { ..inside(row), reserve: inside(row).reserve - 4.0 })
+    })
+  }
+}
+
+fn log_twin_hours(edit db: State) {
+  for id in ["p", "q"] {
+    entry = Entry { task_id: "v", worker_id: "ann", hours: 1.0, day: today, note: "" }
+    db.entries.insert((id, "v"), Private(id, entry))
+    _ = db.tasks.update((id, "v"), row => { row = Private(id, Task { ..inside(row), spent: 1.0 }) })
+  }
+}
+
+test "each row is saved under the project that owns it" {
+  misfiled = each("nothing", "projects", "tasks", "events", "entries")
+  var sample = sample_state()
+  start_project(edit sample, "ann")
+  if misfiled == "entries" { add_twin_tasks(edit sample) }
+  broken = broken_from(sample, "ann", db => {
+    if misfiled == "entries" { log_twin_hours(edit db) } else { add_twin_tasks(edit db) }
+    match misfiled {
+      "projects" => swap_owners(edit db.projects, "p", "q")
+      "tasks" => swap_owners(edit db.tasks, ("p", "v"), ("q", "v"))
+      "events" => swap_owners(edit db.events, ("p", "v"), ("q", "v"))
+      "entries" => swap_owners(edit db.entries, ("p", "v"), ("q", "v"))
+      else => {}
+    }
+  })
+
+  rule = "each row is saved under the project that owns it"
+  expect broken == if misfiled == "nothing" { "" } else { rule }
 }

@@ -199,11 +199,41 @@ pub State is saved_state.Stored {
     )
     proved require kept_draws
 
+    task_draws_add_up = after.events.totals_match(
+      before.events,
+      key: event => rules.subject_key(event),
+      amount: event => rules.drawn(event),
+      totals: after.tasks,
+      totals_before: before.tasks,
+      total: task => rules.spent_and_allotted(task),
+    )
+    kept_task_draws =
+      checks.keeps_rule("a task's own history accounts for every hour that it holds", task_draws_add_up)
+    proved require kept_task_draws
+
+    grants_add_up = after.events.totals_match(
+      before.events,
+      key: event => rules.subject_key(event),
+      amount: event => rules.granted(event),
+      totals: after.tasks,
+      totals_before: before.tasks,
+      total: task => rules.above_plan(task),
+    )
+    kept_grants =
+      checks.keeps_rule("a task's ceiling is its plan plus the grants in its history", grants_add_up)
+    proved require kept_grants
+
     kept_leads = checks.keeps_rule(
       "a project's lead is on its team",
       rules.leads_have_seats(before, after),
     )
     proved require kept_leads
+
+    kept_owners = checks.keeps_rule(
+      "each row is saved under the project that owns it",
+      rules.rows_are_under_their_owners(before, after),
+    )
+    proved require kept_owners
   }
 }
 
