@@ -3,10 +3,10 @@
 import server/private_rows { Private }
 import server/saved_state { Tx }
 import ./entry { Entry }
-import ./event { Event }
+import ./event { Event, Happening }
 import ./project { Project }
 import ./state { Key, State }
-import ./task { Task }
+import ./task { Status, Task }
 
 // This can only be reached from the store's rules, as main.stet claims.
 fn inside<T: Copy>(stored: Private<T>) -> T {
@@ -182,6 +182,100 @@ fn may_log(db: State, user_id: Str, project_id: Str, entry: Private<Entry>?) -> 
   task.status is :open
     and db.seats.has((project_id, user_id))
     and (task.worker_id == user_id or leads(db, user_id, project_id))
+}
+
+// ## History
+// The rules above say who may take each step. These tie each step to a line in that person's name.
+
+pub fn lines_are_signed(before: State, after: State, tx: Tx) -> Bool {
+  after.events.all_changes(before.events, (key, _, now) => {
+    line = inside(now else return true)
+    if line.what is :asked(request) and (request.asker_id != tx.user_id or request.at != tx.now) {
+      return false
+    }
+
+    line.person_id == tx.user_id and line.at == tx.now and before.seats.has((key.0, tx.user_id))
+  })
+}
+
+pub fn lines_are_true(before: State, after: State) -> Bool {
+  after.events.all_changes(before.events, (key, _, now) => {
+    line = inside(now else return true)
+    later = inside(after.tasks.get((key.0, line.task_id)) else return false)
+    match before.tasks.get((key.0, line.task_id)) {
+      some(earlier) => describes(line.what, inside(earlier), later)
+      none => line.what == :planned(later.ceiling) and later.status is :open
+    }
+  })
+}
+
+// The invariants see to a line's draw, and to a task's plan.
+fn describes(what: Happening, earlier: Task, later: Task) -> Bool {
+  fits_ceiling = match what {
+    :granted(hours) => later.ceiling == earlier.ceiling + hours
+    :replanned(hours) => {
+      is_untouched = earlier.spent == 0.0 and earlier.ceiling == earlier.planned
+      is_untouched and later.ceiling == hours and hours != earlier.ceiling
+    }
+    else => later.ceiling == earlier.ceiling
+  }
+
+  fits_spent = match what {
+    :took_back(hours) => later.spent == earlier.spent - hours
+    else => later.spent >= earlier.spent
+  }
+
+  fits_ceiling and fits_spent and fits_status(what, earlier.status, later.status)
+}
+
+table fits_status(what: Happening, earlier: Status, later: Status) -> Bool {
+  :replanned(_) or :took_back(_) | :open                 | :open            => true
+  :asked(request)                | :open                 | :asking(waiting) => request == waiting
+  :withdrew or :granted(_)       | :asking(_)            | :open            => true
+  :finished                      | :open or :asking(_)   | :finished        => true
+  :dropped                       | :open or :asking(_)   | :dropped         => true
+  :reopened                      | :finished or :dropped | :open            => true
+  _                              | _                     | _                => false
+}
+
+// Logging time isn't a step, and nor is a change of a task's title or worker.
+pub fn steps_have_lines(before: State, after: State) -> Bool {
+  tasks_have_lines = after.tasks.all_changes(before.tasks, (key, was, now) => {
+    not is_step(was, now) or has_new_line(before, after, key)
+  })
+
+  tasks_have_lines
+    and after.entries.all_old_rows(
+      before.entries,
+      entry => has_new_line(before, after, task_key(entry)),
+    )
+}
+
+fn is_step(was: Private<Task>?, now: Private<Task>?) -> Bool {
+  (earlier, later) = (inside(was else return true), inside(now else return true))
+  later.status != earlier.status or later.ceiling != earlier.ceiling or later.spent < earlier.spent
+}
+
+fn has_new_line(before: State, after: State, task: Key) -> Bool {
+  // The search below gives the same answer for this usual case, but a proof can't follow it.
+  is_only_subject = after.events.size() > before.events.size()
+    and after.events.all_changes(before.events, (_, _, line) => is_about(line, task))
+
+  is_only_subject
+    or not after.events.all_changes(before.events, (_, _, line) => not is_about(line, task))
+}
+
+fn is_about(line: Private<Event>?, task: Key) -> Bool {
+  subject_key(line else return false) == task
+}
+
+pub fn no_step_is_told_twice(before: State, after: State) -> Bool {
+  after.events.all_changes(before.events, (key, _, line) => {
+    subject = subject_key(line else return true)
+    after.events.all_changes(before.events, (other_key, _, other) => {
+      other_key == key or not is_about(other, subject)
+    })
+  })
 }
 
 // ## What the invariants add up, in hundredths of an hour

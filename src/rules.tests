@@ -3,10 +3,10 @@
 import server/store
 import ../share/hours { Amount, Hours }
 import ./crew { today }
-import ./event { Draw, Happening }
+import ./event { Draw }
 import ./project { Details, Project }
 import ./roles { Role }
-import ./task { Request, Status }
+import ./task { Request }
 
 // Ann leads a project of 100 hours, and Bo and Cy work on it. Bo has a task of 10 hours, and has
 // spent 2.
@@ -32,6 +32,13 @@ const bos_request: Request = Request {
   at: Moment.epoch(),
   hours: 5.0,
   left_to_do: "The footer",
+}
+
+// Bo has taken back the 2 hours.
+fn untouched() -> State {
+  var sample = sample_state()
+  take_back(edit sample, "bo")
+  sample
 }
 
 // Bo has spent all 10 hours.
@@ -104,6 +111,14 @@ fn add_line(edit db: State, person_id: Str, what: Happening, draw: Draw = 0.0, t
   db.events.insert(("p", "{db.events.size() + 1}"), Private("p", line))
 }
 
+fn last_line_key(db: State) -> Key { ("p", "{db.events.size()}") }
+
+fn edit_last_line(edit db: State, make_edit: fn(edit Event)) {
+  var edited = inside(db.events.get(last_line_key(db)) else panic("there's always one"))
+  make_edit(edit edited)
+  db.events.put(last_line_key(db), Private("p", edited))
+}
+
 fn draw_hours(edit db: State, hours: Hours) {
   edit_project(edit db, it => { it.reserve -= hours })
 }
@@ -114,6 +129,12 @@ fn add_task(edit db: State, person_id: Str, worker_id: Text? = "bo") {
   put_new_task(edit db, "u", 4.0, worker_id)
   draw_hours(edit db, 4.0)
   add_line(edit db, person_id, :planned(4.0), 4.0, task_id: "u")
+}
+
+fn replan(edit db: State, person_id: Str, hours: Amount) {
+  edit_task(edit db, it => { it = Task { ..it, planned: hours, ceiling: hours } })
+  draw_hours(edit db, hours - 10.0)
+  add_line(edit db, person_id, :replanned(hours), hours - 10.0)
 }
 
 fn log_time(edit db: State, person_id: Str, hours: Amount) {
@@ -131,6 +152,11 @@ fn take_back(edit db: State, person_id: Str) {
 fn ask(edit db: State, person_id: Str, request: Request) {
   edit_task(edit db, it => { it.status = :asking(request) })
   add_line(edit db, person_id, :asked(request))
+}
+
+fn withdraw(edit db: State, person_id: Str) {
+  edit_task(edit db, it => { it.status = :open })
+  add_line(edit db, person_id, :withdrew)
 }
 
 fn grant(edit db: State, person_id: Str, hours: Amount = 5.0) {
@@ -358,7 +384,12 @@ test "a grant ends its request and raises the ceiling, and no task is ever delet
 
 test "not even the lead can make or lose an hour" {
   rule = "hours spent, hours allotted and the reserve add up to the total"
-  expect broken_rule("ann", db => edit_task(edit db, it => { it.status = :finished })) == rule
+  nothing_returned = broken_rule("ann", db => {
+    edit_task(edit db, it => { it.status = :finished })
+    add_line(edit db, "ann", :finished)
+  })
+
+  expect nothing_returned == rule
   expect broken_rule("ann", db => edit_project(edit db, it => { it.reserve += 0.01 })) == rule
 }
 
@@ -398,8 +429,170 @@ test "a task's spent hours are the time that's logged on it" {
 
 test "history is never rewritten, and agrees with the reserve" {
   expect broken_rule("ann", db => db.events.remove(("p", "1"))) == "history is never rewritten"
-  expect broken_rule("ann", db => add_line(edit db, "ann", :planned(10.0), 10.0))
-    == "the history accounts for every hour that has left the reserve"
+  expect broken_rule("ann", db => edit_last_line(edit db, it => { it.person_id = "bo" }))
+    == "history is never rewritten"
+
+  wrong_draw = broken_rule("ann", db => {
+    add_task(edit db, "ann")
+    edit_last_line(edit db, it => { it.draw = 3.0 })
+  })
+
+  expect wrong_draw == "the history accounts for every hour that has left the reserve"
+}
+
+const unsigned = "a line of history is added by a teammate, in their own name and at that time"
+const untrue = "a line of history says what has just happened to its task"
+const unrecorded = "each step of a task gets a line of history"
+
+// One line of each kind, as `take_step` writes it.
+const steps: List<Happening> = [
+  :planned(4.0),
+  :replanned(7.0),
+  :took_back(2.0),
+  :asked(bos_request),
+  :withdrew,
+  :granted(5.0),
+  :finished,
+  :dropped,
+  :reopened,
+]
+
+// Returns a state in which this step is fair, and someone who may take it.
+fn ready_for(step: Happening) -> (State, Text) {
+  match step {
+    :planned(_) | :dropped => (sample_state(), "ann")
+    :took_back(_) | :finished => (sample_state(), "bo")
+    :replanned(_) => (untouched(), "ann")
+    :asked(_) => (at_the_ceiling(), "bo")
+    :withdrew => (asking(), "bo")
+    :granted(_) => (asking(), "ann")
+    :reopened => (closed(:finished), "ann")
+  }
+}
+
+fn take_step(edit db: State, person_id: Str, step: Happening) {
+  match step {
+    :planned(_) => add_task(edit db, person_id)
+    :replanned(hours) => replan(edit db, person_id, hours)
+    :took_back(_) => take_back(edit db, person_id)
+    :asked(request) => ask(edit db, person_id, request)
+    :withdrew => withdraw(edit db, person_id)
+    :granted(hours) => grant(edit db, person_id, hours)
+    :finished => close(edit db, person_id, :finished)
+    :dropped => close(edit db, person_id, :dropped)
+    :reopened => reopen(edit db, person_id)
+  }
+}
+
+// Takes a fair step, and then tampers with it in the same change.
+fn broken_by_tampering(step: Happening, tamper: fn(edit State)) -> Text {
+  (sample, person_id) = ready_for(step)
+  broken_from(sample, person_id, db => {
+    take_step(edit db, person_id, step)
+    tamper(edit db)
+  })
+}
+
+test "an outsider can't add a line, in the lead's name or their own" {
+  expect broken_rule("mal", db => add_line(edit db, each("ann", "mal"), :granted(5.0))) == unsigned
+}
+
+test "a line or a request can't be put in another's name, or given another time" {
+  step = steps[each(0..steps.size)]
+  expect broken_by_tampering(step, db => edit_last_line(edit db, it => { it.person_id = "cy" }))
+    == unsigned
+  expect broken_by_tampering(step, db => edit_last_line(edit db, it => { it.at += 1s })) == unsigned
+
+  for forged in [
+    Request { ..bos_request, asker_id: "cy" },
+    Request { ..bos_request, at: Moment.epoch() + 1s },
+  ] {
+    expect broken_from(at_the_ceiling(), "bo", db => ask(edit db, "bo", forged)) == unsigned
+  }
+}
+
+// A request in another's name would be stopped as unsigned, before it's found to be untrue.
+fn in_the_name_of(person_id: Str, what: Happening) -> Happening {
+  if what is :asked(request) { :asked(Request { ..request, asker_id: person_id }) } else { what }
+}
+
+test "not even the lead can add a line for what didn't happen" {
+  lines = steps + [:planned(10.0), :replanned(10.0)]
+  what = in_the_name_of("ann", lines[each(0..lines.size)])
+  for sample in [untouched(), sample_state(), asking(), closed(:finished), closed(:dropped)] {
+    expect broken_from(sample, "ann", db => add_line(edit db, "ann", what)) == untrue
+  }
+
+  expect broken_rule("ann", db => add_line(edit db, "ann", what, 10.0)) == untrue
+  expect broken_rule("ann", db => add_line(edit db, "ann", what, task_id: "nothing")) == untrue
+}
+
+test "each step is accepted with its own line, and with no other" {
+  wrong_hours: List<Happening> = [
+    :planned(1.0),
+    :replanned(1.0),
+    :took_back(1.0),
+    :asked(Request { ..bos_request, hours: 1.0 }),
+    :granted(1.0),
+  ]
+
+  step = steps[each(0..steps.size)]
+  (_, person_id) = ready_for(step)
+  for said in (steps + wrong_hours).map(it => in_the_name_of(person_id, it)) {
+    broken = broken_by_tampering(step, db => edit_last_line(edit db, it => { it.what = said }))
+    expect broken == if said == step { "" } else { untrue }
+  }
+}
+
+test "no step is left out of the history, or told twice" {
+  step = steps[each(0..steps.size)]
+  expect broken_by_tampering(step, db => db.events.remove(last_line_key(db))) == unrecorded
+
+  told_twice = broken_by_tampering(step, db => {
+    db.events.insert(("p", "again"), db.events.get(last_line_key(db)) else panic("it was added"))
+  })
+
+  expect told_twice == "no step is told twice"
+  expect broken_rule("ann", db => edit_task(edit db, it => { it.status = :finished })) == unrecorded
+  expect broken_rule("bo", db => reword_entry(edit db)) == unrecorded
+}
+
+test "when two tasks take a step in one change, each needs its own line" {
+  has_line = each(true, false)
+  broken = broken_from(asking(), "ann", db => {
+    add_task(edit db, "ann")
+    withdraw(edit db, "ann")
+    if not has_line { db.events.remove(last_line_key(db)) }
+  })
+
+  expect broken == if has_line { "" } else { unrecorded }
+}
+
+test "one step's line can't cover for another" {
+  moved_ceiling = broken_from(untouched(), "ann", db => {
+    edit_task(edit db, it => {
+      it = Task { ..it, planned: 50.0, ceiling: 50.0, status: :dropped }
+    })
+
+    draw_hours(edit db, -10.0)
+    add_line(edit db, "ann", :dropped, -10.0)
+  })
+
+  lost_time = broken_by_tampering(:finished, db => {
+    db.entries.remove(("p", "1"))
+    edit_task(edit db, it => { it.spent = 0.0 })
+    draw_hours(edit db, -2.0)
+    edit_last_line(edit db, it => { it.draw = -10.0 })
+  })
+
+  expect moved_ceiling == untrue
+  expect lost_time == untrue
+}
+
+test "a task that has had a grant isn't planned afresh, even with its time taken back" {
+  var sample = untouched()
+  edit_task(edit sample, it => { it.planned = 6.0 })
+  expect broken_from(sample, "ann", db => replan(edit db, "ann", 7.0)) == untrue
 }
 
 test "the chart can't show a grant that nobody made, or hide one" {

@@ -155,6 +155,27 @@ pub State is saved_state.Stored {
       after.events.all_old_rows(before.events, _ => false),
     )
     proved require kept_history
+
+    kept_names = tx.keeps_rule(
+      "a line of history is added by a teammate, in their own name and at that time",
+      rules.lines_are_signed(before, after, tx),
+    )
+    proved require kept_names
+
+    kept_truth = tx.keeps_rule(
+      "a line of history says what has just happened to its task",
+      rules.lines_are_true(before, after),
+    )
+    proved require kept_truth
+
+    kept_lines = tx.keeps_rule(
+      "each step of a task gets a line of history",
+      rules.steps_have_lines(before, after),
+    )
+    proved require kept_lines
+
+    kept_once = tx.keeps_rule("no step is told twice", rules.no_step_is_told_twice(before, after))
+    proved require kept_once
   }
 
   // These are proved too, and a new release also tests them on the rows that it starts with.
@@ -207,8 +228,10 @@ pub State is saved_state.Stored {
       totals_before: before.tasks,
       total: task => rules.spent_and_allotted(task),
     )
-    kept_task_draws =
-      checks.keeps_rule("a task's own history accounts for every hour that it holds", task_draws_add_up)
+    kept_task_draws = checks.keeps_rule(
+      "a task's own history accounts for every hour that it holds",
+      task_draws_add_up,
+    )
     proved require kept_task_draws
 
     grants_add_up = after.events.totals_match(
@@ -219,14 +242,14 @@ pub State is saved_state.Stored {
       totals_before: before.tasks,
       total: task => rules.above_plan(task),
     )
-    kept_grants =
-      checks.keeps_rule("a task's ceiling is its plan plus the grants in its history", grants_add_up)
+    kept_grants = checks.keeps_rule(
+      "a task's ceiling is its plan plus the grants in its history",
+      grants_add_up,
+    )
     proved require kept_grants
 
-    kept_leads = checks.keeps_rule(
-      "a project's lead is on its team",
-      rules.leads_have_seats(before, after),
-    )
+    kept_leads =
+      checks.keeps_rule("a project's lead is on its team", rules.leads_have_seats(before, after))
     proved require kept_leads
 
     kept_owners = checks.keeps_rule(
