@@ -106,6 +106,14 @@ pub fn only_the_lead_draws(before: State, after: State, user_id: Str) -> Bool {
   })
 }
 
+pub fn no_reserve_is_overdrawn(before: State, after: State) -> Bool {
+  after.projects.all_new_values(
+    before.projects,
+    stored => inside(stored).reserve,
+    left => left >= 0.0,
+  )
+}
+
 // ## Tasks
 
 pub fn only_the_lead_decides(before: State, after: State, user_id: Str) -> Bool {

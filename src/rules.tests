@@ -292,6 +292,12 @@ test "only the lead takes hours from the reserve" {
     == "only the lead takes hours from the reserve"
 }
 
+test "a grant can empty the reserve, but not even the lead can take it below zero" {
+  rule = "the reserve is never below zero"
+  expect broken_from(asking(), "ann", db => grant(edit db, "ann", hours: 90.0)) == ""
+  expect broken_from(asking(), "ann", db => grant(edit db, "ann", hours: 90.01)) == rule
+}
+
 test "only the lead moves a ceiling or drops a task" {
   rule = "only the lead adds a task, moves its ceiling, drops it or reopens it"
   expect broken_rule("bo", db => edit_task(edit db, it => { it.ceiling += 1.0 })) == rule

@@ -194,6 +194,12 @@ pub State is saved_state.Stored {
     )
     proved require kept_sum
 
+    kept_above_zero = checks.keeps_rule(
+      "the reserve is never below zero",
+      rules.no_reserve_is_overdrawn(before, after),
+    )
+    proved require kept_above_zero
+
     entries_add_up = after.entries.totals_match(
       before.entries,
       key: entry => rules.task_key(entry),
