@@ -5,6 +5,7 @@ import server/private_rows { Private }
 import ../share/hours { Hours, in_hours }
 import ./access { Teammate }
 import ./event { Draw, Event, Happening }
+import ./rules
 import ./state { State }
 import ./task { Task }
 
@@ -14,12 +15,30 @@ pub fn add(edit db: State, edit tx: Tx, me: Teammate, id: Str, task: Task) {
   add_event(edit db, edit tx, me, id, :planned(task.planned), task.held())
 }
 
-// Saves the task, and adds what happened to its history.
-pub fn record(edit db: State, edit tx: Tx, me: Teammate, id: Str, task: Task, what: Happening) {
+// Saves the task, and adds what happened to its history. This and `draw_on_reserve` are inline so
+// that accepted.stet can prove that they don't panic.
+pub inline fn record(
+  edit db: State,
+  edit tx: Tx,
+  me: Teammate,
+  id: Str,
+  task: Task,
+  what: Happening,
+) {
   draw = task.held() - me.task(db, id).held()
   draw_on_reserve(edit db, me, draw)
   save(edit db, me, id, task)
   add_event(edit db, edit tx, me, id, what, draw)
+
+  // These shorten the proofs of the store's sums. The task and the reserve move by the same hours.
+  prove (old db).tasks.row(me.key(id)) is some(was)
+    and db.tasks.row(me.key(id)) is some(now)
+    and was.owner == me.project_id()
+    and now.owner == me.project_id()
+    and rules.spent_and_allotted(now) == rules.spent_and_allotted(was) + draw.units
+  prove (old db).projects.row(me.project_id()) is some(was)
+    and db.projects.row(me.project_id()) is some(now)
+    and rules.outside_reserve(now) == rules.outside_reserve(was) + draw.units
 }
 
 // This is only for a change that leaves the reserve alone, such as logging time.
@@ -41,7 +60,7 @@ pub fn add_event(
 
 // Hours below zero refill it. The store makes one change at a time, so of two grants that are sent
 // together, the second finds what the first has left.
-fn draw_on_reserve(edit db: State, me: Teammate, hours: Hours) {
+inline fn draw_on_reserve(edit db: State, me: Teammate, hours: Hours) {
   var project = me.project(db)
   if hours > project.reserve {
     fail calls.invalid(

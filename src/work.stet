@@ -47,7 +47,7 @@ export query entries(user: User, db: State, project_id: Text, task_id: Text?) ->
 // No time zone is further ahead of UTC than this, so whatever is today for anyone is accepted.
 const earliest_zone = 14h
 
-fn check_has_come(day: time.Date, now: Moment) {
+pub fn check_has_come(day: time.Date, now: Moment) {
   if day > time.date(now + earliest_zone) {
     fail calls.invalid("That day hasn't come yet.", field: "day")
   }

@@ -1,0 +1,156 @@
+// A server that refused everything would keep all of the store's rules. So this proves that fair
+// calls are accepted, and save what was typed. Nothing calls this code.
+//
+// The claims aren't on the mutations themselves, where they would hide their edits from the proofs
+// of the store's rules. The one panic that's allowed is for a new id that's already in use.
+import calls { Seen }
+import time
+import server/backend { Tx, User }
+import server/private_rows
+import server/store
+import ../share/hours { Amount }
+import ./board { Standing }
+import ./decisions
+import ./planning { Plan }
+import ./project { Note, Project }
+import ./state { State }
+import ./task { LeftToDo, Task }
+import ./work
+
+spec fn project_in(db: State, id: Str) -> Project? {
+  (try db.projects.row(id)).read(private_rows.read_as(id))
+}
+
+spec fn task_in(db: State, project_id: Str, id: Str) -> Task? {
+  (try db.tasks.row((project_id, id))).read(private_rows.read_as(project_id))
+}
+
+// The rows that a call is about, as they are before it.
+pub data Rows { project_id: Text, project: Project, task_id: Text, task: Task }
+
+// The store's rules see to the last line.
+spec fn Rows.are_open_to(self, user: User, db: State) -> Bool {
+  db.seats.has((@project_id, user.id))
+    and project_in(db, @project_id) == @project
+    and task_in(db, @project_id, @task_id) == @task
+    and 0.0 <= @project.reserve <= @project.total - @task.held()
+}
+
+spec fn Rows.are_as(self, seen: Seen<Standing>) -> Bool {
+  seen.value == board.standing_of(@task_id, @task)
+}
+
+pub fn the_lead_grants_what_the_reserve_can_pay(
+  user: User,
+  edit db: State,
+  edit tx: Tx,
+  rows: Rows,
+  seen: Seen<Standing>,
+  hours: Amount,
+) {
+  proved require rows.are_open_to(user, db) and rows.are_as(seen)
+  proved require rows.project.lead_id == user.id
+  proved require rows.task.status is :asking(_) and hours <= rows.project.reserve
+  claim succeeds
+  claim never panics except [store.panic_key_is_taken]
+  claim project_in(db, rows.project_id)?.reserve == rows.project.reserve - hours
+  claim task_in(db, rows.project_id, rows.task_id)?.ceiling == rows.task.ceiling + hours
+
+  decisions.grant(user, edit db, edit tx, rows.project_id, seen, hours)
+}
+
+pub fn the_lead_drops_a_task_and_its_hours_go_back(
+  user: User,
+  edit db: State,
+  edit tx: Tx,
+  rows: Rows,
+  seen: Seen<Standing>,
+) {
+  proved require rows.are_open_to(user, db) and rows.are_as(seen)
+  proved require rows.project.lead_id == user.id
+  proved require rows.task.status is :open | :asking(_)
+  claim succeeds
+  claim never panics except [store.panic_key_is_taken]
+  claim project_in(db, rows.project_id)?.reserve
+    == rows.project.reserve + rows.task.ceiling - rows.task.spent
+  claim task_in(db, rows.project_id, rows.task_id)?.status is some(:dropped)
+
+  decisions.drop_task(user, edit db, edit tx, rows.project_id, seen)
+}
+
+pub fn a_worker_finishes_a_task_and_its_hours_go_back(
+  user: User,
+  edit db: State,
+  edit tx: Tx,
+  rows: Rows,
+  seen: Seen<Standing>,
+) {
+  proved require rows.are_open_to(user, db) and rows.are_as(seen)
+  proved require rows.task.worker_id == user.id or rows.project.lead_id == user.id
+  proved require rows.task.status is :open | :asking(_)
+  claim succeeds
+  claim never panics except [store.panic_key_is_taken]
+  claim project_in(db, rows.project_id)?.reserve
+    == rows.project.reserve + rows.task.ceiling - rows.task.spent
+  claim task_in(db, rows.project_id, rows.task_id)?.status is some(:finished)
+
+  decisions.finish(user, edit db, edit tx, rows.project_id, seen)
+}
+
+pub fn a_worker_asks_at_the_ceiling(
+  user: User,
+  edit db: State,
+  edit tx: Tx,
+  rows: Rows,
+  hours: Amount,
+  left_to_do: LeftToDo,
+) {
+  proved require rows.are_open_to(user, db)
+  proved require rows.task.worker_id == user.id or rows.project.lead_id == user.id
+  proved require rows.task.status is :open and rows.task.spent == rows.task.ceiling
+  claim succeeds
+  claim never panics except [store.panic_key_is_taken]
+  claim task_in(db, rows.project_id, rows.task_id)?.status is some(:asking(request))
+    and request.hours == hours
+    and request.left_to_do == left_to_do
+
+  decisions.ask(user, edit db, edit tx, rows.project_id, rows.task_id, hours, left_to_do)
+}
+
+pub fn a_worker_logs_time_that_fits(
+  user: User,
+  edit db: State,
+  edit tx: Tx,
+  rows: Rows,
+  hours: Amount,
+  day: time.Date,
+  note: Note,
+) {
+  proved require rows.are_open_to(user, db)
+  proved require rows.task.worker_id == user.id or rows.project.lead_id == user.id
+  proved require rows.task.status is :open and rows.task.spent + hours <= rows.task.ceiling
+  proved require work.check_has_come(day, tx.now) succeeds
+  claim succeeds
+  claim never panics except [store.panic_key_is_taken]
+  claim task_in(db, rows.project_id, rows.task_id)?.spent == rows.task.spent + hours
+
+  work.log_time(user, edit db, edit tx, rows.project_id, rows.task_id, hours, day, note)
+}
+
+pub fn the_lead_plans_what_the_reserve_can_pay(
+  user: User,
+  edit db: State,
+  edit tx: Tx,
+  project_id: Text,
+  plan: Plan,
+) -> Text {
+  proved require db.seats.has((project_id, user.id))
+  proved require project_in(db, project_id) is some(saved)
+    and saved.lead_id == user.id
+    and plan.hours <= saved.reserve
+  proved require if plan.worker_id is some(worker_id) { db.seats.has((project_id, worker_id)) }
+  claim succeeds and task_in(db, project_id, result)?.ceiling == plan.hours
+  claim never panics except [store.panic_key_is_taken]
+
+  planning.add_task(user, edit db, edit tx, project_id, plan)
+}
