@@ -6,7 +6,6 @@
 import calls { Seen }
 import time
 import server/backend { Tx, User }
-import server/private_rows
 import server/store
 import ../share/hours { Amount }
 import ./board { Standing }
@@ -14,15 +13,14 @@ import ./decisions
 import ./planning { Plan }
 import ./project { Note, Project }
 import ./state { State }
+import ./sums
 import ./task { LeftToDo, Task }
 import ./work
 
-spec fn project_in(db: State, id: Str) -> Project? {
-  (try db.projects.row(id)).read(private_rows.read_as(id))
-}
+spec fn project_in(db: State, id: Str) -> Project? { sums.contents(db.projects.row(id), id) }
 
 spec fn task_in(db: State, project_id: Str, id: Str) -> Task? {
-  (try db.tasks.row((project_id, id))).read(private_rows.read_as(project_id))
+  sums.contents(db.tasks.row((project_id, id)), project_id)
 }
 
 // The rows that a call is about, as they are before it.

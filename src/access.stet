@@ -9,6 +9,7 @@ import ./entry { Entry }
 import ./event { Event }
 import ./project { Project }
 import ./state { database, Key, State }
+import ./sums
 import ./task { Task }
 
 // Someone who is on a project's team. Only this module can make one, so no export skips the check.
@@ -42,8 +43,25 @@ fn Teammate.rows<T: store.Row + Copy + Owned>(
   self,
   saved: store.Table<Key, Private<T>>,
 ) -> List<(Text, T)> {
+  claim sums.lists(result, saved.contents(), @project_id())
+
   var found = List<(Text, T)>()
   for row in saved.all().under(@project_id()) {
+    invariant every (id, listed) in found {
+      identical(sums.contents(saved.row((@project_id(), id)), @project_id()), some(listed))
+        and not _rest.rows_left().has((@project_id(), id))
+    }
+
+    invariant every id: Text {
+      sums.contents(saved.row((@project_id(), id)), @project_id()) is none
+        or _rest.rows_left().has((@project_id(), id))
+        or any item in found { item.0 == id }
+    }
+
+    invariant every j in 0..found.size {
+      every i in 0..j { found[i].0 != found[j].0 }
+    }
+
     if row.value().read(@reader) is some(contents) { found.push((row.key().1, contents)) }
   }
 

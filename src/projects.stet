@@ -5,16 +5,57 @@ import ../share/hours { Amount, Hours }
 import ./access { Teammate }
 import ./account
 import ./project { Details, Project }
+import ./rules
 import ./state { State }
+import ./sums
+import ./task { Task }
 
 pub data Budget { total: Hours, spent: Hours, allotted: Hours, reserve: Hours }
 pub data Overview { key id: Text, details: Details, lead: Text, is_lead: Bool, budget: Budget }
 
+// The four figures add up, and each is what's saved for this project, or a sum over all its tasks.
+spec fn Budget.is_right(self, db: State, project_id: Str) -> Bool {
+  @spent + @allotted + @reserve == @total
+    and sums.contents(db.projects.row(project_id), project_id) is some(saved)
+    and @total == saved.total
+    and @reserve == saved.reserve
+    and @spent.units == sums.total(db.tasks, project_id, spent_on)
+    and @allotted.units == sums.total(db.tasks, project_id, allotted_to)
+}
+
+spec fn spent_on(task: Task) -> Int { task.spent.units }
+
+spec fn allotted_to(task: Task) -> Int {
+  if task.status is :finished | :dropped { 0 } else { task.ceiling.units - task.spent.units }
+}
+
+proof fn every_hour_is_counted(db: State, project_id: Str) {
+  require rules.is_valid(db)
+  claim if sums.contents(db.projects.row(project_id), project_id) is some(saved) {
+    sums.total(db.tasks, project_id, spent_on) + sums.total(db.tasks, project_id, allotted_to)
+      == saved.total.units - saved.reserve.units
+  }
+
+  prove rules.unaccounted(db, project_id) == 0
+  prove sums.total(db.tasks, project_id, spent_on) + sums.total(db.tasks, project_id, allotted_to)
+    == db.tasks.sum(row => if row.owner == project_id { rules.spent_and_allotted(row) } else { 0 })
+}
+
 fn overview_for(db: State, me: Teammate) -> Overview {
+  claim if succeeds and rules.is_valid(db) {
+    result.id == me.project_id() and result.budget.is_right(db, result.id)
+  }
+
   Project { details, lead_id, total, reserve } = me.project(db)
   tasks = me.tasks(db)
   spent = tasks.sum(((_, task)) => task.spent)
   allotted = tasks.sum(((_, task)) => task.allotted())
+  proof if rules.is_valid(db) {
+    sums.list_has_the_total(tasks, db.tasks.contents(), me.project_id(), spent_on)
+    sums.list_has_the_total(tasks, db.tasks.contents(), me.project_id(), allotted_to)
+    every_hour_is_counted(db, me.project_id())
+  }
+
   Overview {
     id: me.project_id(),
     details,
@@ -26,10 +67,16 @@ fn overview_for(db: State, me: Teammate) -> Overview {
 
 // Gives the newest first.
 export query mine(user: User, db: State) -> List<Overview> {
+  claim if succeeds and rules.is_valid(db) {
+    every shown in result { shown.budget.is_right(db, shown.id) }
+  }
+
   access.project_ids(db, user).reversed().map(id => overview_for(db, access.teammate(db, user, id)))
 }
 
 export query one(user: User, db: State, project_id: Text) -> Overview {
+  claim if succeeds and rules.is_valid(db) { result.budget.is_right(db, project_id) }
+
   overview_for(db, access.teammate(db, user, project_id))
 }
 

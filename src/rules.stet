@@ -6,6 +6,7 @@ import ./entry { Entry }
 import ./event { Event, Happening }
 import ./project { Project }
 import ./state { Key, State }
+import ./sums
 import ./task { Status, Task }
 
 // This can only be reached from the store's rules, as main.stet claims.
@@ -333,3 +334,19 @@ pub fn above_plan(stored: Private<Task>) -> Int {
 pub fn subject_key(stored: Private<Event>) -> Key {
   (stored.owner, stored.read(private_rows.read_as(stored.owner))?.task_id else "")
 }
+
+// ## What a query's claims may suppose
+// The invariants only look at what has changed. state.stet proves that they keep this true of all
+// the rows.
+
+pub spec fn is_valid(db: State) -> Bool {
+  sums.are_under_their_owners(db.tasks.contents()) and every id: Text { unaccounted(db, id) == 0 }
+}
+
+// The hours that have left a project's reserve, and that none of its tasks holds.
+pub spec fn unaccounted(db: State, project_id: Str) -> Int {
+  taken = if db.projects.row(project_id) is some(stored) { outside_reserve(stored) } else { 0 }
+  taken - db.tasks.sum(row => if row.owner == project_id { spent_and_allotted(row) } else { 0 })
+}
+
+pub proof fn new_state_is_valid() { claim is_valid(State {}) }

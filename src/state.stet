@@ -9,6 +9,7 @@ import ./event { Event }
 import ./project { Project }
 import ./roles { Role }
 import ./rules
+import ./sums
 import ./task { Task }
 
 // A form shows the message that follows each `where`.
@@ -194,6 +195,15 @@ pub State is saved_state.Stored {
     )
     proved require kept_sum
 
+    // That tests each total that has moved, which comes to the same as testing them all.
+    prove if hours_add_up
+        and after.tasks.has_same_origin(before.tasks)
+        and after.projects.has_same_origin(before.projects) {
+      every id: Text {
+        rules.unaccounted(after, id) == rules.unaccounted(before, id)
+      }
+    }
+
     kept_above_zero = checks.keeps_rule(
       "the reserve is never below zero",
       rules.no_reserve_is_overdrawn(before, after),
@@ -258,11 +268,17 @@ pub State is saved_state.Stored {
       checks.keeps_rule("a project's lead is on its team", rules.leads_have_seats(before, after))
     proved require kept_leads
 
-    kept_owners = checks.keeps_rule(
-      "each row is saved under the project that owns it",
-      rules.rows_are_under_their_owners(before, after),
-    )
+    are_filed = rules.rows_are_under_their_owners(before, after)
+    kept_owners = checks.keeps_rule("each row is saved under the project that owns it", are_filed)
     proved require kept_owners
+
+    prove if are_filed
+        and after.tasks.has_same_origin(before.tasks)
+        and sums.are_under_their_owners(before.tasks.contents()) {
+      sums.are_under_their_owners(after.tasks.contents())
+    }
+
+    proved require if rules.is_valid(before) and checks.have_passed() { rules.is_valid(after) }
   }
 }
 
