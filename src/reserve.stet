@@ -4,7 +4,9 @@ import ../share/hours { Hours }
 import ./access { Teammate }
 import ./account
 import ./event { Happening }
+import ./rules
 import ./state { State }
+import ./sums
 import ./task { Task }
 
 pub data Effect { key task_id: Text, title: Text, drained: Hours, refilled: Hours }
@@ -23,11 +25,25 @@ pub data Move {
 // `effects` begins with the largest drain, and `moves` with the oldest.
 pub data Report { planned: Hours, effects: List<Effect>, moves: List<Move> }
 
+// A rule of the store ties this to the grants in the task's history.
+spec fn granted_to(task: Task) -> Int { task.ceiling.units - task.planned.units }
+
+spec fn returned_by(task: Task) -> Int {
+  if task.status is :finished | :dropped { task.ceiling.units - task.spent.units } else { 0 }
+}
+
+spec fn Effect.is_true_of(self, task: Task) -> Bool {
+  @title == task.details.title
+    and @drained.units == granted_to(task)
+    and @refilled.units == returned_by(task)
+}
+
 fn effect_of(task_id: Str, task: Task) -> Effect {
   // The chart explains all of the difference between a task's plan and what it holds now.
   claim task.held() == task.planned + result.drained - result.refilled
   claim result.drained >= 0.0 and result.refilled >= 0.0
   claim if task.status is :open | :asking(_) { result.refilled == 0.0 }
+  claim result.task_id == task_id and result.is_true_of(task)
 
   Effect {
     task_id,
@@ -35,6 +51,27 @@ fn effect_of(task_id: Str, task: Task) -> Effect {
     drained: task.ceiling - task.planned,
     refilled: if task.is_closed() { task.ceiling - task.spent } else { 0.0 },
   }
+}
+
+spec fn net_of(effect: Effect) -> Int { effect.refilled.units - effect.drained.units }
+
+spec fn held_by(task: Task) -> Int { task.planned.units + granted_to(task) - returned_by(task) }
+
+fn effects_of(tasks: [(Text, Task)]) -> List<Effect> {
+  claim every effect in result {
+    any (id, task) in tasks { effect.task_id == id and effect.is_true_of(task) }
+  }
+
+  claim every (id, task) in tasks {
+    granted_to(task) + returned_by(task) == 0 or any effect in result { effect.task_id == id }
+  }
+
+  claim result.sum(net_of) == tasks.sum(row => returned_by(row.1) - granted_to(row.1))
+
+  var effects = tasks.map(((id, task)) => effect_of(id, task))
+  effects.retain(it => it.drained > 0.0 or it.refilled > 0.0)
+  effects.sort_by(it => it.refilled - it.drained)
+  effects
 }
 
 fn moves_of(db: State, me: Teammate) -> List<Move> {
@@ -57,12 +94,43 @@ fn moves_of(db: State, me: Teammate) -> List<Move> {
 }
 
 export query report(user: User, db: State, project_id: Text) -> Report {
+  // Each bar of the chart is true of its task, and no task that drained or refilled is left out.
+  claim if succeeds {
+    every effect in result.effects {
+      sums.contents(db.tasks.row((project_id, effect.task_id)), project_id) is some(task)
+        and effect.is_true_of(task)
+    }
+  }
+
+  claim if succeeds {
+    every id: Text {
+      if sums.contents(db.tasks.row((project_id, id)), project_id) is some(task)
+          and granted_to(task) + returned_by(task) > 0 {
+        any effect in result.effects { effect.task_id == id }
+      }
+    }
+  }
+
+  // The plans and the bars together lead from the project's total to its reserve.
+  claim if succeeds and rules.is_valid(db) {
+    sums.contents(db.projects.row(project_id), project_id) is some(saved)
+      and saved.total.units - result.planned.units + result.effects.sum(net_of)
+        == saved.reserve.units
+  }
+
   me = access.teammate(db, user, project_id)
   tasks = me.tasks(db)
-  var effects = tasks.map(((id, task)) => effect_of(id, task))
-  effects.retain(it => it.drained > 0.0 or it.refilled > 0.0)
-  effects.sort_by(it => it.refilled - it.drained)
+  proof if rules.is_valid(db) {
+    sums.list_has_the_total(tasks, db.tasks.contents(), project_id, held_by)
+    prove rules.unaccounted(db, project_id) == 0
+    prove sums.total(db.tasks, project_id, held_by)
+      == db.tasks.sum(row => if row.owner == project_id {
+        rules.spent_and_allotted(row)
+      } else {
+        0
+      })
+  }
 
   planned = Hours.units(tasks.sum(((_, task)) => task.planned.units))
-  Report { planned, effects, moves: moves_of(db, me) }
+  Report { planned, effects: effects_of(tasks), moves: moves_of(db, me) }
 }
