@@ -79,6 +79,23 @@ test "nobody outside a team can tell what's logged in it, not even an admin" wit
   )
 }
 
+test "a worker can't tell whom the lead has invited" with scenarios {
+  set_time_limit(5m)
+  two_worlds.run(play, worlds => {
+    crew = Crew()
+    _ = worlds.secretly_either(
+      owner: crew.ann,
+      outsiders: [copy crew.bo],
+      () => crew.ann.post_call(Server.team.invite(crew.id, address_of("di"))),
+      () => crew.ann.post_call(Server.team.invite(crew.id, address_of("ed"))),
+    )
+
+    // A refusal of either of these could give the address away.
+    _ = crew.bo.post_call(Server.team.uninvite(crew.id, "di@example.com"))
+    _ = crew.bo.post_call(Server.team.invite(crew.id, address_of("di")))
+  })
+}
+
 // List what a lower role may use after `except`, so that a route that's added later is refused too.
 const only_for_admins = """
   /_calls/people/* except /_calls/people/list /_calls/people/invite /_calls/people/withdraw

@@ -78,11 +78,20 @@ export query card(user: User, db: State, project_id: Text, id: Text) -> Card {
 // What's waiting for someone, in all of their projects. `requests` are those that they can answer.
 pub data Desk { requests: List<Card> = [], own_tasks: List<Card> = [] }
 
+spec fn Desk.is_from_teams_of(self, user: User, db: State) -> Bool {
+  (every shown in @requests { db.seats.has((shown.project_id, user.id)) })
+    and every shown in @own_tasks { db.seats.has((shown.project_id, user.id)) }
+}
+
 export query desk(user: User, db: State) -> Desk {
+  claim if succeeds { result.is_from_teams_of(user, db) }
+
   var found = Desk {}
   for project_id in access.project_ids(db, user) {
+    invariant found.is_from_teams_of(user, db)
     me = access.teammate(db, user, project_id)
     for (id, task) in me.tasks(db) {
+      invariant found.is_from_teams_of(user, db)
       if task.request() is not none and me.is_lead(db) {
         found.requests.push(card_of(db, me, id, task))
       } else if task.worker_id == me.id and not task.is_closed() {

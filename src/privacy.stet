@@ -1,0 +1,111 @@
+// Proves that a project tells an outsider nothing, and that only its lead sees who is invited.
+// Nothing calls this code.
+import calls { CallError, Edit, Seen }
+import email { Email }
+import time
+import server/backend { Tx, User }
+import ../share/hours { Amount }
+import ./board { Standing }
+import ./decisions
+import ./history
+import ./planning { Plan }
+import ./project { Details, Note }
+import ./projects
+import ./reserve
+import ./state { State }
+import ./sums
+import ./task { LeftToDo }
+import ./team
+import ./work
+
+// Every export that takes a project's id, with its other parameters. Add a case for each new one.
+// This leaves out the two that answer an invitation, which are meant for outsiders.
+pub type Call =
+  | overview
+  | cards
+  | card(Text)
+  | history(Text)
+  | report
+  | entries(Text?)
+  | team
+  | describe(Edit<Details>)
+  | add_task(Plan)
+  | edit_task(Text, Edit<Plan>)
+  | take_task(Text)
+  | log_time(Text, Amount, time.Date, Note)
+  | take_back(Text)
+  | ask(Text, Amount, LeftToDo)
+  | withdraw(Seen<Standing>)
+  | grant(Seen<Standing>, Amount)
+  | finish(Seen<Standing>)
+  | drop_task(Seen<Standing>)
+  | reopen(Seen<Standing>)
+  | invite(Email)
+  | uninvite(Text)
+  | remove(Text)
+  | hand_over(Text)
+
+fn make(user: User, edit db: State, edit tx: Tx, id: Text, call: Call) {
+  match call {
+    :overview => _ = projects.one(user, db, id)
+    :cards => _ = board.cards(user, db, id)
+    :card(task_id) => _ = board.card(user, db, id, task_id)
+    :history(task_id) => _ = history.of_task(user, db, id, task_id)
+    :report => _ = reserve.report(user, db, id)
+    :entries(task_id) => _ = work.entries(user, db, id, task_id)
+    :team => _ = team.list(user, db, id)
+    :describe(change) => _ = projects.describe(user, edit db, id, change)
+    :add_task(plan) => _ = planning.add_task(user, edit db, edit tx, id, plan)
+    :edit_task(task_id, change) =>
+      _ = planning.edit_task(user, edit db, edit tx, id, task_id, change)
+    :take_task(task_id) => planning.take_task(user, edit db, id, task_id)
+    :log_time(task_id, hours, day, note) =>
+      work.log_time(user, edit db, edit tx, id, task_id, hours, day, note)
+    :take_back(entry_id) => work.take_back(user, edit db, edit tx, id, entry_id)
+    :ask(task_id, hours, left) => decisions.ask(user, edit db, edit tx, id, task_id, hours, left)
+    :withdraw(seen) => decisions.withdraw(user, edit db, edit tx, id, seen)
+    :grant(seen, hours) => decisions.grant(user, edit db, edit tx, id, seen, hours)
+    :finish(seen) => decisions.finish(user, edit db, edit tx, id, seen)
+    :drop_task(seen) => decisions.drop_task(user, edit db, edit tx, id, seen)
+    :reopen(seen) => decisions.reopen(user, edit db, edit tx, id, seen)
+    :invite(to) => team.invite(user, edit db, edit tx, id, to)
+    :uninvite(address) => team.uninvite(user, edit db, id, address)
+    :remove(person_id) => team.remove(user, edit db, id, person_id)
+    :hand_over(person_id) => team.hand_over(user, edit db, id, person_id)
+  }
+}
+
+// Whatever is saved, and whatever their role, someone who isn't on a team gets one fixed refusal
+// and changes nothing. So they can't even tell whether the project exists.
+pub fn an_outsider_is_always_told_the_same(
+  user: User,
+  edit db: State,
+  edit tx: Tx,
+  project_id: Text,
+  call: Call,
+) -> ProofOnly<Bool> fails nothing {
+  claim result
+
+  if db.seats.has((project_id, user.id)) { return proof_only(true) }
+  expected: CallError = calls.not_found("There's no such project, or you aren't on its team.")
+  make(user, edit db, edit tx, project_id, call) catch failure {
+    return proof_only(
+      failure is CallError(refusal) and identical(refusal, expected) and identical(db, old db)
+    )
+  }
+
+  proof_only(false)
+}
+
+pub fn only_the_lead_is_sent_invited_addresses(
+  user: User,
+  db: State,
+  project_id: Text,
+) -> ProofOnly<Bool> {
+  claim if succeeds { result }
+
+  invited = team.list(user, db, project_id).invited
+  proof_only(
+    invited.is_empty() or sums.contents(db.projects.row(project_id), project_id)?.lead_id == user.id
+  )
+}
