@@ -237,6 +237,12 @@ test "nobody joins a team without an invitation" {
     == "nobody joins a team without an invitation"
 }
 
+test "only starting a project gives a seat without an invitation" {
+  rule = "nobody joins a team without an invitation"
+  expect broken_rule("di", db => db.seats.put(("q", "di"), Moment.epoch())) == rule
+  expect broken_rule("ann", db => db.seats.put(("p", "ann"), Moment.epoch() + 1s)) == rule
+}
+
 // A fake change has no accounts, so its caller's address is "".
 fn with_invitations() -> State {
   var sample = sample_state()
@@ -258,6 +264,7 @@ test "an invitation is used up by joining, and lets in nobody else" {
 test "only the lead or whoever was invited ends an invitation" {
   sample = with_invitations()
   expect broken_from(sample, each("ann", "di"), db => db.invitations.remove(("p", ""))) == ""
+  expect broken_from(sample, "ann", db => db.invitations.remove(("p", "ed@example.com"))) == ""
   expect broken_from(sample, each("bo", "di"), db => db.invitations.remove(("p", "ed@example.com")))
     == "only the lead or whoever was invited ends an invitation"
 }
@@ -591,6 +598,16 @@ test "one step's line can't cover for another" {
     edit_last_line(edit db, it => { it.draw = -10.0 })
   })
 
+  born_dropped = broken_rule("ann", db => {
+    put_new_task(edit db, "u", 4.0)
+    _ = db.tasks.update(("p", "u"), row => {
+      row = Private("p", Task { ..inside(row), status: :dropped })
+    })
+
+    add_line(edit db, "ann", :planned(4.0), task_id: "u")
+  })
+
+  expect born_dropped == untrue
   expect moved_ceiling == untrue
   expect lost_time == untrue
 }
