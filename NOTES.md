@@ -17,15 +17,17 @@
 - A request for more hours is made at the ceiling, and says what's left to do.
 - While a task has time logged, its ceiling moves only when a request is granted, and a request is granted only once.
 - A finished or dropped task holds no unused hours. They're back in the reserve.
-- A task's history is never rewritten.
+- A task's ceiling is its plan plus its grants, so the chart shows only grants that were made.
+- A task's history has one line for each step, in the name of whoever took it, and is never rewritten. Logging time, renaming and a change of worker aren't steps.
 
 ### People
 - **A visitor** can join or sign in, and nothing else.
 - **Anyone who is signed in** can start a project, which they then lead, and can answer an invitation to their address.
 - **Only a project's team** sees anything of it. They see all of it, but for the invited addresses, which only the lead sees. Someone who is invited sees its name and its lead's.
 - **A worker** can take a task that nobody has. On their own tasks they log time, ask for more and finish. Nobody logs time in another's name, or takes back another's time.
-- **Only the lead** adds a task, grants hours, drops or reopens a task, or takes anything out of the reserve. The lead can also do a worker's part on any task.
-- **Only the lead** invites or removes people, or hands the project over. Nobody joins a team without an invitation.
+- **Only the lead** adds, renames or gives away a task, grants hours, drops or reopens a task, or takes anything out of the reserve. The lead can also do a worker's part on any task.
+- **Only the lead** invites or removes people, or hands the project over. Nobody joins a team without an invitation, and each works once.
+- **A project's lead** is always on its team, and a task is given only to someone who is.
 - **Staff and admins** look after accounts. That gives them no way into a project.
 
 ## Other rules that a user would notice

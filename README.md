@@ -9,29 +9,44 @@ A task board for projects that have only so many hours. A lead gives each task a
 It needs no settings or data. Create an account with the code that the terminal prints in place of mail, start a project, and invite people from its Team tab. [NOTES.md](NOTES.md) says who may do what. Admins look after accounts, and can demote or disable each other.
 
 ## What's proved
-These are proved for every mutation, including any that's added later. The proofs trust Stet's store, which makes one change at a time, and also checks each of these as it saves.
+The proofs trust Stet's store, which makes one change at a time, and its sign-in, which says who is calling. They stop at what the server sends.
+
+### Of every mutation, including any that's added later
+The store also checks each of these as it saves.
 
 - Hours spent, hours still allotted and the reserve add up to the project's total, and the total never changes. A finished or dropped task has nothing allotted.
+- The reserve is never below zero, in whatever order grants arrive.
 - Only the lead takes hours from the reserve, adds a task, moves a ceiling, or drops or reopens a task.
-- While a task has time logged, its ceiling moves only upward, and only by a grant that ends a waiting request.
-- A task's spent hours are the sum of the time logged on it, and nobody logs or takes back another's time.
-- A worker changes only their own task, or takes a free one.
-- The history is never rewritten, and its moves add up to what has left the reserve.
-- Only the lead invites, removes someone else, renames the project or hands it over. Nobody joins a team without an invitation to their address.
+- While a task has time logged, its ceiling moves only upward, and only by a grant that ends a waiting request. A ceiling is always the task's plan plus the grants in its history.
+- A task's spent hours are the sum of the time logged on it, and nobody logs or takes back another's time. Logged time changes only by the task's worker or the lead, and not while the task is closed or has a request waiting.
+- A worker changes only their own task, or takes a free one. Only the lead renames a task or gives it away, and only to someone on the team.
+- Each step of a task, from planning it to reopening it, gets exactly one line of history. Logging time, renaming and a change of worker get none. A line says what really happened, with the name of the teammate who did it and the time.
+- The history is never rewritten. Its moves add up to what has left the reserve, for each task and for the project.
+- Only the lead invites, removes someone else, renames the project or hands it over, and the lead is always on the team.
+- Nobody but its founder joins a team without an invitation to their address, and joining uses that up. Only the lead or whoever was invited ends one.
 
-It's also proved that a task accepts any time that fits under its ceiling while it's open, and a request just when it's at the ceiling; that a grant raises the ceiling by just its hours; and that each task's figures for the chart explain the whole difference between its plan and what it holds. That the mutations pass on what was typed is only tested.
+### Of today's queries and mutations
+- **The four figures add up,** for a project and on the home screen. The total and the reserve are the saved ones, and spent and allotted are sums over all of that project's tasks.
+- **The chart of drains and refills is true** of each task in it, and leaves out none that drained or refilled. With the planned hours, it leads from the total to the reserve. This and the figures are proved of any reply that's sent. That a teammate gets a reply is only tested.
+- **A grant that the reserve can pay is accepted,** if it's the lead's answer to a waiting request as it now stands, and it moves just its hours. So is planning a task that the reserve can pay for, logging time that fits, asking at the ceiling, finishing and dropping, each by someone who may. Each saves the hours that were typed, or returns those that were unused. This supposes that the day passes the test of whether it has come, and that the store's new ids are unused.
+- **An outsider learns nothing by naming a project,** even if they're an admin or have been removed. Each call that src/privacy.stet lists gives them one fixed refusal, whatever is saved. That's every export that takes a project's id, but for accepting and declining an invitation. The home screen's projects and tasks come only from one's own teams, and the team's list has the invited addresses only for the lead.
 
 ## What's checked on every change
-These are conditions on the saved types, so a change that would break one isn't saved: the reserve is never below zero, no task is spent past its ceiling, and a request says what's left to do.
+These aren't proved, but a change that would break one isn't saved: no task is spent past its ceiling, a task that's asking is at its ceiling, a request says what's left to do, and only staff set someone else's name.
+
+The compiler checks that only src/access.stet and the store's rules look inside a project's rows.
 
 ## What's only tested
+- That the store's rules mean what they say. src/rules.tests breaks them on purpose.
+- That the other mutations accept a fair call, and that titles, days and notes are saved as they were typed.
+- The cards, the history and the timesheet as they're sent, and the reserve's chart of steps. src/model.tests compares their hours and names with a plain model, on generated steps.
 - Two grants or two entries that are sent together, a crash, a restart, a lost reply and a screen that's out of date.
-- That outsiders, including admins and people who have been removed, see nothing of a project. Its rows are private, and the compiler checks that only src/access.stet and the store's rules look inside them.
-- The wording of each refusal, and that time can't be logged for a day that hasn't come.
-- All of the page, including its figures and the sizes of its bars.
+- That no other route tells an outsider about a project, or a worker about who is invited, and what an invitation shows. Nothing checks how long a reply takes.
+- The wording of each refusal, and which days have come.
+- Accounts, and all of the page, including how it draws the figures and the sizes of its bars.
 
 ## Reading the code
-Begin with src/task.stet, which has what can happen to a task, and src/ledger.stet, which moves the reserve. src/state.stet lists the tables and the rules, src/rules.stet spells the rules out, and src/access.stet says who may see and do what. The page starts in site/src/app.stet.
+Begin with src/task.stet, which has what can happen to a task, and src/ledger.stet, which moves the reserve. src/state.stet lists the tables and the rules, src/rules.stet spells the rules out, and src/access.stet says who may see and do what. src/accepted.stet, src/privacy.stet and src/sums.stet are proofs, and never run. The page starts in site/src/app.stet.
 
 The page uses Stet's look, data table, dialogs, tabs, toasts, tooltips, avatars and icons. It leaves out extra/sortable, since a task's column follows from its hours and can't be chosen by dragging; the combobox, since a task has one worker from a small team; and menus and shortcuts, since each screen has only a few buttons. Stet has no part for charts, so those are plain markup.
 

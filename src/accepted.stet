@@ -26,7 +26,7 @@ spec fn task_in(db: State, project_id: Str, id: Str) -> Task? {
 // The rows that a call is about, as they are before it.
 pub data Rows { project_id: Text, project: Project, task_id: Text, task: Task }
 
-// The store's rules see to the last line.
+// The last condition follows from the store's rules.
 spec fn Rows.are_open_to(self, user: User, db: State) -> Bool {
   db.seats.has((@project_id, user.id))
     and project_in(db, @project_id) == @project

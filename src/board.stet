@@ -89,9 +89,11 @@ export query desk(user: User, db: State) -> Desk {
   var found = Desk {}
   for project_id in access.project_ids(db, user) {
     invariant found.is_from_teams_of(user, db)
+
     me = access.teammate(db, user, project_id)
     for (id, task) in me.tasks(db) {
       invariant found.is_from_teams_of(user, db)
+
       if task.request() is not none and me.is_lead(db) {
         found.requests.push(card_of(db, me, id, task))
       } else if task.worker_id == me.id and not task.is_closed() {

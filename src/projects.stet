@@ -67,7 +67,10 @@ fn overview_for(db: State, me: Teammate) -> Overview {
 
 // Gives the newest first.
 export query mine(user: User, db: State) -> List<Overview> {
-  claim if succeeds { every shown in result { db.seats.has((shown.id, user.id)) } }
+  claim if succeeds {
+    every shown in result { db.seats.has((shown.id, user.id)) }
+  }
+
   claim if succeeds and rules.is_valid(db) {
     every shown in result { shown.budget.is_right(db, shown.id) }
   }

@@ -68,8 +68,7 @@ fn without_bo() -> State {
   sample
 }
 
-// Returns the name of the first rule that stops `user_id` from making this edit, or "" if none
-// does.
+// Names the first rule that stops `user_id` from making this edit, or gives "" if none does.
 fn broken_rule(user_id: Str, role: Int = 0, make_edit: fn(edit State)) -> Text {
   broken_from(sample_state(), user_id, role, make_edit)
 }
