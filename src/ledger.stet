@@ -7,6 +7,7 @@ import ./access { Teammate }
 import ./event { Draw, Event, Happening }
 import ./rules
 import ./state { State }
+import ./sums
 import ./task { Task }
 
 pub fn add(edit db: State, edit tx: Tx, me: Teammate, id: Str, task: Task) {
@@ -25,17 +26,27 @@ pub inline fn record(
   task: Task,
   what: Happening,
 ) {
+  // A step leaves the spent hours alone, and only a grant takes the ceiling further from the plan.
+  proved require if sums.contents(db.tasks.row(me.key(id)), me.project_id()) is some(saved) {
+    task.spent == saved.spent
+      and task.ceiling - task.planned
+        == saved.ceiling - saved.planned + (if what is :granted(hours) { hours } else { 0.0 })
+  }
+
   draw = task.held() - me.task(db, id).held()
   draw_on_reserve(edit db, me, draw)
   save(edit db, me, id, task)
   add_event(edit db, edit tx, me, id, what, draw)
 
-  // These shorten the proofs of the store's sums. The task and the reserve move by the same hours.
+  // These shorten the proofs of the store's sums. They say how far each total has moved.
   prove (old db).tasks.row(me.key(id)) is some(was)
     and db.tasks.row(me.key(id)) is some(now)
     and was.owner == me.project_id()
     and now.owner == me.project_id()
     and rules.spent_and_allotted(now) == rules.spent_and_allotted(was) + draw.units
+    and rules.spent(now) == rules.spent(was)
+    and rules.above_plan(now)
+      == rules.above_plan(was) + (if what is :granted(hours) { hours.units } else { 0 })
   prove (old db).projects.row(me.project_id()) is some(was)
     and db.projects.row(me.project_id()) is some(now)
     and rules.outside_reserve(now) == rules.outside_reserve(was) + draw.units

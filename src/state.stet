@@ -195,15 +195,6 @@ pub State is saved_state.Stored {
     )
     proved require kept_sum
 
-    // That tests each total that has moved, which comes to the same as testing them all.
-    prove if hours_add_up
-        and after.tasks.has_same_origin(before.tasks)
-        and after.projects.has_same_origin(before.projects) {
-      every id: Text {
-        rules.unaccounted(after, id) == rules.unaccounted(before, id)
-      }
-    }
-
     kept_above_zero = checks.keeps_rule(
       "the reserve is never below zero",
       rules.no_reserve_is_overdrawn(before, after),
@@ -271,6 +262,16 @@ pub State is saved_state.Stored {
     are_filed = rules.rows_are_under_their_owners(before, after)
     kept_owners = checks.keeps_rule("each row is saved under the project that owns it", are_filed)
     proved require kept_owners
+
+    // Testing what has changed comes to the same as testing every row, so queries may rely on it.
+    // These steps come last, since they would slow the proof of any rule below them.
+    prove if hours_add_up
+        and after.tasks.has_same_origin(before.tasks)
+        and after.projects.has_same_origin(before.projects) {
+      every id: Text {
+        rules.unaccounted(after, id) == rules.unaccounted(before, id)
+      }
+    }
 
     prove if are_filed
         and after.tasks.has_same_origin(before.tasks)
