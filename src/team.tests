@@ -1,8 +1,9 @@
 import test_tabs { css }
 import server/scenarios { becomes_true }
-import ./account { joined }
+import ./account { joined, signed_in }
 import ./crew { Crew, address_of, refusal }
 import ./main { play }
+import ./people
 
 with scenarios
 
@@ -69,6 +70,19 @@ test "a worker can't change the team, and the lead can't leave before handing ov
     ann.send(Server.team.hand_over(id, bo_id))
     expect refusal(ann, Server.team.hand_over(id, ann_id)) == only_lead
     ann.send(Server.team.remove(id, ann_id))
+  })
+}
+
+test "a project isn't handed to someone whose account is disabled" {
+  play(() => {
+    (crew, admin) = (Crew(), signed_in("admin"))
+    bo_id = crew.id_of("bo")
+    admin.send(Server.people.set_disabled(bo_id, true))
+    expect refusal(crew.ann, Server.team.hand_over(crew.id, bo_id))
+      == "Their account is disabled, so they can't lead."
+
+    admin.send(Server.people.set_disabled(bo_id, false))
+    crew.ann.send(Server.team.hand_over(crew.id, bo_id))
   })
 }
 
