@@ -41,6 +41,14 @@ pub fn only_the_lead_changes_a_project(before: State, after: State, user_id: Str
   })
 }
 
+// Only the new lead could hand it back, so the project would be left with nobody to grant hours.
+pub fn new_leads_can_sign_in(before: State, after: State, tx: Tx) -> Bool {
+  after.projects.all_changes(before.projects, (_, was, now) => {
+    (earlier, later) = (inside(was else return true), inside(now else return true))
+    later.lead_id == earlier.lead_id or tx.members.get(later.lead_id)?.disabled != true
+  })
+}
+
 pub fn only_the_lead_invites(before: State, after: State, user_id: Str) -> Bool {
   after.invitations.all_changes(before.invitations, (key, _, now) => {
     now is none or leads(before, user_id, key.0)

@@ -1,11 +1,13 @@
 // These tests break each of the store's rules on purpose. The mutations never do, so nothing else
 // would notice if a rule were weakened or removed.
+import server/members
 import server/store
 import ../share/hours { Amount, Hours }
 import ./crew { today }
 import ./event { Draw }
 import ./project { Details, Project }
 import ./roles { Role }
+import ./state { database }
 import ./task { Request }
 
 // Ann leads a project of 100 hours, and Bo and Cy work on it. Bo has a task of 10 hours, and has
@@ -202,6 +204,22 @@ test "only the lead renames a project or hands it over" {
   expect broken_rule("ann", db => edit_project(edit db, it => { it.lead_id = "bo" })) == ""
   expect broken_rule("bo", db => edit_project(edit db, it => { it.lead_id = "bo" })) == rule
   expect broken_rule("bo", db => edit_project(edit db, it => { it.details.title = "Mine" })) == rule
+}
+
+test "a project isn't handed to a disabled account" {
+  var before = sample_state(), tx = saved_state.fake_tx("ann", Moment.epoch())
+  heir = members.add_account(edit tx, "di@example.com", members.no_password(), database).to_member()
+  before.seats.put(("p", heir.id), Moment.epoch())
+  is_disabled = each(false, true)
+  if is_disabled {
+    members.disable(edit tx, heir.id, members.allowed_by_app(), database)
+  }
+
+  var after = copy before
+  edit_project(edit after, it => { it.lead_id = heir.id })
+  saved_state.run_rules(before, after, edit tx)
+  expect tx.broken_rule.map(it => "{it.text()}")
+    == if is_disabled { "a project isn't handed to a disabled account" } else { none }
 }
 
 fn start_project(edit db: State, lead_id: Str) {

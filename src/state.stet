@@ -77,6 +77,12 @@ pub State is saved_state.Stored {
     )
     proved require kept_project
 
+    kept_heirs = tx.keeps_rule(
+      "a project isn't handed to a disabled account",
+      rules.new_leads_can_sign_in(before, after, tx),
+    )
+    proved require kept_heirs
+
     kept_inviting =
       tx.keeps_rule("only the lead invites", rules.only_the_lead_invites(before, after, tx.user_id))
     proved require kept_inviting
