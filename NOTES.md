@@ -27,7 +27,7 @@
 - **A worker** can take a task that nobody has. On their own tasks they log time, ask for more and finish. Nobody logs time in another's name, or takes back another's time.
 - **Only the lead** adds, renames or gives away a task, grants hours, drops or reopens a task, or takes anything out of the reserve. The lead can also do a worker's part on any task.
 - **Only the lead** invites or removes people, or hands the project over. Nobody joins a team without an invitation, and each works once.
-- **A project's lead** is always on its team, and a task is given only to someone who is.
+- **A project's lead** is always on its team, and a task is given only to someone who is. A project isn't handed to a disabled account.
 - **Staff and admins** look after accounts. That gives them no way into a project.
 
 ## Other rules that a user would notice

@@ -22,7 +22,7 @@ The store also checks each of these as it saves.
 - A worker changes only their own task, or takes a free one. Only the lead renames a task or gives it away, and only to someone on the team.
 - Each step of a task, from planning it to reopening it, gets exactly one line of history. Logging time, renaming and a change of worker get none. A line says what really happened, with the name of the teammate who did it and the time.
 - The history is never rewritten. Its moves add up to what has left the reserve, for each task and for the project.
-- Only the lead invites, removes someone else, renames the project or hands it over, and the lead is always on the team.
+- Only the lead invites, removes someone else, renames the project or hands it over, and the lead is always on the team. No project is handed to a disabled account, though a lead's own can be disabled later.
 - Nobody but its founder joins a team without an invitation to their address, and joining uses that up. Only the lead or whoever was invited ends one.
 
 ### Of today's queries and mutations

@@ -150,6 +150,14 @@ pub fn Teammate.check_on_team(self, db: State, person_id: Str) {
   if not db.seats.has(@key(person_id)) { fail calls.invalid("They aren't on the team.") }
 }
 
+// Someone keeps their seat when their account is disabled.
+pub fn Teammate.check_may_lead(self, db: State, tx: Tx, person_id: Str) {
+  @check_on_team(db, person_id)
+  if tx.members.get(person_id)?.disabled == true {
+    fail calls.invalid("Their account is disabled, so they can't lead.")
+  }
+}
+
 pub fn Teammate.invited_addresses(self, db: State) -> List<Text> {
   if not @is_lead(db) { return [] }
   db.invitations.all().under(@project_id()).keys().map(key => key.1)

@@ -71,7 +71,7 @@ fn make(user: User, edit db: State, edit tx: Tx, id: Text, call: Call) {
     :invite(to) => team.invite(user, edit db, edit tx, id, to)
     :uninvite(address) => team.uninvite(user, edit db, id, address)
     :remove(person_id) => team.remove(user, edit db, id, person_id)
-    :hand_over(person_id) => team.hand_over(user, edit db, id, person_id)
+    :hand_over(person_id) => team.hand_over(user, edit db, edit tx, id, person_id)
   }
 }
 

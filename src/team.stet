@@ -70,10 +70,16 @@ export mutation remove(user: User, edit db: State, project_id: Text, person_id: 
 }
 
 // The old lead stays as a worker. Their invitations end, since they could no longer send one.
-export mutation hand_over(user: User, edit db: State, project_id: Text, person_id: Text) {
+export mutation hand_over(
+  user: User,
+  edit db: State,
+  edit tx: Tx,
+  project_id: Text,
+  person_id: Text,
+) {
   me = access.teammate(db, user, project_id)
   me.permit(db, :manage_team)
-  me.check_on_team(db, person_id)
+  me.check_may_lead(db, tx, person_id)
   _ = db.invitations.remove_range(:under(project_id))
 
   var project = me.project(db)
