@@ -97,3 +97,16 @@ test "a task isn't dropped unseen if time was logged while the lead was confirmi
     expect crew.card(id).standing.stage is :in_progress
   })
 }
+
+test "a grant doesn't grow unseen when another task refills the reserve" with test_tabs {
+  play(() => {
+    crew = Crew()
+    (design, build) = (crew.add("Design", 60.0), crew.add_asking("Build", 38.0, asks_for: 30.0))
+    ann = crew.open(crew.ann, "board/{build}")
+    expect ann.value("Hours to grant") == "2"
+    crew.bo.send(Server.decisions.finish(crew.id, crew.seen(design)))
+    wait(1s)
+    ann.click("Grant")
+    expect crew.card(build).standing.ceiling == 40.0
+  })
+}
