@@ -4,7 +4,7 @@ import email { Email }
 import test_tabs { BrowserTab, css }
 import time
 import server/scenarios { TestClient }
-import ../share/hours { Amount, in_hours }
+import ../share/hours { Amount, Hours, in_hours }
 import ./account { joined }
 import ./board { Card, Standing }
 import ./decisions
@@ -69,6 +69,8 @@ pub fn Crew.logging(self, task_id: Str, hours: Amount) -> ExportCall<()> {
 }
 
 pub fn Crew.card(self, task_id: Str) -> Card { @ann.send(Server.board.card(@id, task_id)) }
+
+pub fn Crew.reserve(self) -> Hours { @ann.send(Server.projects.one(@id)).budget.reserve }
 
 pub fn Crew.figures(self) -> Text {
   Budget { spent, allotted, reserve, .. } = @ann.send(Server.projects.one(@id)).budget

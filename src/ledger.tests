@@ -2,6 +2,7 @@
 import tasks
 import test_tabs { css }
 import server/scenarios { becomes_true, kill, start, wait }
+import ../share/hours { Hours }
 import ./crew { Crew, refusal }
 import ./decisions { has_changed }
 import ./main { play }
@@ -108,5 +109,27 @@ test "a grant doesn't grow unseen when another task refills the reserve" with te
     wait(1s)
     ann.click("Grant")
     expect crew.card(build).standing.ceiling == 40.0
+  })
+}
+
+// The request is for 30 hours, and the reserve begins with less or more than that.
+test "however the reserve moves, Grant pays what the lead read, or nothing" with test_tabs {
+  play(() => {
+    crew = Crew()
+    (small, large) = (crew.add("Search", 5.0), crew.add("Design", each(40.0, 70.0)))
+    (build, other) = (crew.add_asking("Build", 10.0, asks_for: 30.0), crew.add_asking("Test", 5.0))
+    ann = crew.open(crew.ann, "board/{build}")
+    offered = Hours.read(ann.value("Hours to grant")) else panic("it's a number")
+    match each("refill a little", "refill a lot", "drain a little", "drain to 1 h") {
+      "refill a little" => crew.ann.send(crew.dropping(small))
+      "refill a lot" => crew.ann.send(crew.dropping(large))
+      "drain a little" => crew.ann.send(crew.granting(other, 1.0))
+      else => _ = crew.add("Launch", crew.reserve() - 1.0)
+    }
+
+    paid = if offered <= crew.reserve() { offered } else { 0.0 }
+    wait(1s)
+    ann.click("Grant")
+    expect crew.card(build).standing.ceiling == 10.0 + paid
   })
 }
