@@ -37,7 +37,7 @@
 - An entry that would pass the ceiling is refused whole, and says how much still fits.
 - Time can be logged for any past day, and for any day that has begun somewhere on Earth.
 - Time can be taken back only while the task is open, is still one's own (or one is the lead), and has no request waiting. The history shows it.
-- The lead may grant more or less than was asked for. Either way, that answers the request.
+- The lead may grant more or less than was asked for. Either way, that answers the request. The form offers what was asked for, or all of the reserve if that's less, and the offer doesn't move while it's on the screen.
 - A request can be withdrawn, and ends if the task is finished or dropped.
 - Reopening a task takes back the hours that it returned, so it's refused if the reserve no longer has them.
 - A decision about a task is refused if its hours, stage or request have changed since the person saw it.

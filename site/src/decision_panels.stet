@@ -4,7 +4,7 @@ import icons { Icon }
 import widgets/dialog
 import widgets/relative_time { RelativeTime }
 import widgets/toasts
-import ../../share/hours { Hours, in_hours }
+import ../../share/hours { Amount, Hours, in_hours }
 import ../../src/board { Card }
 import ../../src/decisions
 import ../../src/projects { Overview }
@@ -49,21 +49,15 @@ pub view RequestPanel(card: Card, request: Request, overview: Overview) {
         "The reserve is empty. Finishing or dropping another task may refill it."
       </p>
     } else {
-      <form
-        class="send"
-        on.submit={
-          await Server.decisions.grant(card.project_id, @decision.seen, form)
+      <GrantForm
+        key={request.at}
+        asked={request.hours}
+        reserve={@reserve}
+        on.grant={
+          await Server.decisions.grant(card.project_id, @decision.seen, value)
           toasts.show("Granted. Work can go on.", kind: :success)
         }
-      >
-        <HoursField
-          label="Hours to grant"
-          name="hours"
-          value={min(request.hours, @reserve).text().without_trailing_zeros()}
-          hint="The reserve has {in_hours(@reserve)}."
-        />
-        <button class="primary">"Grant"</button>
-      </form>
+      />
     }
     if card.is_mine {
       <button
@@ -74,6 +68,23 @@ pub view RequestPanel(card: Card, request: Request, overview: Overview) {
       </button>
     }
   </section>
+}
+
+view GrantForm(asked: Hours, reserve: Hours, on.grant: Amount) {
+  // This doesn't follow the reserve, or the amount could change just before the lead presses Grant.
+  var offered = min(asked, reserve)
+
+  fn grant(hours: Amount) { await on.grant(hours) }
+
+  <form class="send" on.submit={await grant(form)}>
+    <HoursField
+      label="Hours to grant"
+      name="hours"
+      value={@offered.text().without_trailing_zeros()}
+      hint="The reserve has {in_hours(reserve)}."
+    />
+    <button class="primary">"Grant"</button>
+  </form>
 }
 
 fn what_returns(hours: Hours) -> Text {
