@@ -133,3 +133,20 @@ test "however the reserve moves, Grant pays what the lead read, or nothing" with
     expect crew.card(build).standing.ceiling == 10.0 + paid
   })
 }
+
+test "a request that replaces the one on the lead's screen takes a second press" with test_tabs {
+  play(() => {
+    crew = Crew()
+    id = crew.add_asking("Design", 10.0)
+    ann = crew.open(crew.ann, "board/{id}")
+    crew.bo.send(Server.decisions.withdraw(crew.id, crew.seen(id)))
+    wait(each(0s, 2s))
+    crew.bo.send(Server.decisions.ask(crew.id, id, 50.0, "Start over"))
+    wait(2s)
+    ann.click("Grant")
+    expect crew.card(id).standing.stage is :asking and ann.value("Hours to grant") == "50"
+    wait(1s)
+    ann.click("Grant")
+    expect crew.card(id).standing.ceiling == 60.0
+  })
+}
