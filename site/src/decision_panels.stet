@@ -8,7 +8,6 @@ import ../../share/hours { Amount, Hours, in_hours }
 import ../../src/board { Card }
 import ../../src/decisions
 import ../../src/projects { Overview }
-import ../../src/task { Request }
 import ./form_parts { HoursField, NoteField }
 
 pub view AskForm(card: Card) {
@@ -30,10 +29,12 @@ pub view AskForm(card: Card) {
   </form>
 }
 
-pub view RequestPanel(card: Card, request: Request, overview: Overview) {
+// This stays while there's no request, so that the decision notices when one replaces another.
+pub view RequestPanel(card: Card, overview: Overview) {
   live decision = calls.deciding_on(card.standing)
   live reserve = overview.budget.reserve
 
+  request = card.standing.request else return
   <section class="card stack callout request">
     <div>
       <h3>

@@ -50,9 +50,8 @@ view TaskSheet(project_id: Text, id: Text) at "/projects/{project_id}/board/{id}
       </div>
       if not @card.plan.description.is_blank() { <p class="written">{@card.plan.description}</p> }
       <Gauge card={@card}/>
-      if @card.standing.request is some(request) {
-        <RequestPanel key={id} card={@card} request={request} overview={@overview}/>
-      } else if @card.may_work and @card.standing.stage is :stopped {
+      <RequestPanel key={id} card={@card} overview={@overview}/>
+      if @card.may_work and @card.standing.stage is :stopped {
         <AskForm card={@card}/>
       } else if @card.may_work and @card.allotted > 0.0 {
         <LogTimeForm card={@card}/>
