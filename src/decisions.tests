@@ -173,3 +173,16 @@ test "with an empty reserve the lead can only drop the task, and may reopen it" 
     expect ann.texts(css(".lane-stopped .badge")) == ["At its ceiling"]
   })
 }
+
+test "the lead can withdraw a request that they made on a worker's task" with test_tabs {
+  play(() => {
+    crew = Crew()
+    id = crew.add("Design", 10.0)
+    crew.ann.send(crew.logging(id, 10.0))
+    crew.ann.send(Server.decisions.ask(crew.id, id, 5.0, "The footer"))
+    ann = crew.open(crew.ann, "board/{id}")
+    expect ann.is_visible("Withdraw the request")
+    ann.click("Withdraw the request")
+    expect crew.card(id).standing.stage is :stopped
+  })
+}
