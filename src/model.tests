@@ -1,6 +1,7 @@
 // Runs generated steps on the real server and on a plain model of NOTES.md, and compares them after
 // each. The model shares no code with the server.
 import calls { Edit, ExportCall }
+import test_tabs
 import server/scenarios { TestClient, kill, start }
 import ../share/hours { Amount, Hours }
 import ./board
@@ -149,6 +150,15 @@ fn Job.apply(edit self, person: Person, deed: Deed, hours: Hours) {
 
 data Run { crew: Crew, ids: List<Text>, model: Model = Model {} }
 
+fn Run.new() -> Run {
+  crew = Crew()
+  Run { crew, ids: Person.all.map(it => crew.id_of(it.name)) }
+}
+
+fn Run.client_of(self, person: Person) -> TestClient {
+  [copy @crew.ann, copy @crew.bo, copy @crew.cy][Int(person)]
+}
+
 // A panic or a broken rule of the store doesn't count as a refusal.
 fn is_accepted<T: Owned>(client: TestClient, call: ExportCall<T>) -> Bool {
   _ = client.send(call) catch error {
@@ -160,8 +170,8 @@ fn is_accepted<T: Owned>(client: TestClient, call: ExportCall<T>) -> Bool {
 }
 
 fn Run.send(self, person: Person, deed: Deed, at: Int, hours: Amount) -> Bool {
-  Crew { id, ann, bo, cy } = @crew
-  client = [copy ann, copy bo, copy cy][Int(person)]
+  Crew { id, ann, .. } = @crew
+  client = @client_of(person)
   if deed is :add(_, worker) {
     added = Plan { title: "Design", hours, worker_id: worker.map(it => @ids[Int(it)]) }
     return is_accepted(client, Server.planning.add_task(id, added))
@@ -238,8 +248,7 @@ const opening: List<Step> = [
 
 fn compare(steps: [Step]) {
   play(() => {
-    crew = Crew()
-    var run = Run { crew, ids: Person.all.map(it => crew.id_of(it.name)) }
+    var run = Run()
     for step in opening + steps { run.take_step(step) }
     run.compare_screens()
   })
@@ -248,4 +257,41 @@ fn compare(steps: [Step]) {
 test "the server agrees with a plain model" (steps: Steps) with scenarios {
   set_time_limit(5m)
   compare(steps)
+}
+
+// ## The page
+
+const buttons: List<(Text, Deed)> = [
+  ("Edit task", :assign(none)),
+  ("Take this task", :take_task),
+  ("Log time", :log(:a_hundredth)),
+  ("Ask for more", :ask),
+  ("Withdraw the request", :withdraw),
+  ("Grant", :grant(:a_hundredth)),
+  ("Finish task", :finish),
+  ("Drop task", :give_up),
+  ("Reopen", :reopen),
+]
+
+// These take one task through every stage.
+const life: List<Deed> = [
+  :log(:half), :log(:the_limit), :ask, :grant(:half), :finish, :reopen, :give_up,
+]
+
+test "at each stage, a task's sheet offers someone just what the model allows them"
+    with scenarios, test_tabs {
+  set_time_limit(2m)
+  play(() => {
+    var run = Run()
+    person = each(Person.ann, Person.bo)
+    worker: Person? = each(some(Person.ann), some(Person.bo), none)
+    run.take_step(Step { deed: :add(:half, worker), by: none, task: 0 })
+    task_id = copy run.crew.ann.send(Server.board.cards(run.crew.id))[0].id
+    for deed in life[..each(0..=life.size)] { run.take_step(Step { deed, by: none, task: 0 }) }
+
+    tab = run.crew.open(run.client_of(person), "board/{task_id}")
+    for (label, deed) in buttons {
+      expect (label, tab.is_visible(label)) == (label, run.model.allows(person, deed, 0, 0.01))
+    }
+  })
 }
