@@ -60,7 +60,7 @@ pub view RequestPanel(card: Card, overview: Overview) {
         }
       />
     }
-    if card.is_mine {
+    if card.may_work {
       <button
         class="link"
         on.click={await Server.decisions.withdraw(card.project_id, @decision.seen)}
