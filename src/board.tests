@@ -66,3 +66,19 @@ test "the home screen has the requests that one can answer, and one's own open t
     expect bo.texts(css(".project-card dd")) == ["10 h", "23 h", "67 h"]
   })
 }
+
+test "an edit can still be saved if work begins after a new ceiling was typed" {
+  play(() => {
+    crew = Crew()
+    id = crew.add("Design", 10.0)
+    ann = crew.open(crew.ann, "board/{id}")
+    ann.click("Edit task")
+    ann.type("Title", "Design and test")
+    ann.type("Ceiling in hours", "20")
+    crew.bo.send(crew.logging(id, 1.0))
+    scenarios.wait(2s)
+    expect ann.value("Planned hours") == "10"
+    ann.click("Save")
+    expect crew.card(id).plan.title == "Design and test"
+  })
+}
