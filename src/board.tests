@@ -1,7 +1,10 @@
 import test_tabs { css }
 import server/scenarios
+import ../share/hours { in_hours }
 import ./crew { Crew, sizes }
 import ./main { play }
+import ./work
+import ./team
 
 with scenarios, test_tabs
 
@@ -80,5 +83,37 @@ test "an edit can still be saved if work begins after a new ceiling was typed" {
     expect ann.value("Planned hours") == "10"
     ann.click("Save")
     expect crew.card(id).plan.title == "Design and test"
+  })
+}
+
+test "whatever a worker does while the lead is typing, the form can be saved as it reads" {
+  play(() => {
+    crew = Crew()
+    id = crew.add("Design", 10.0)
+    ann = crew.open(crew.ann, "board/{id}")
+    ann.click("Edit task")
+    ann.type("Title", "Design and test")
+    ann.type("Ceiling in hours", each("10", "20", "5", ""))
+    crew.bo.send(crew.logging(id, each(1.0, 10.0)))
+    scenarios.wait(2s)
+    match each("nothing more", "take it back", "leave") {
+      "take it back" => crew.bo.send(
+        Server.work.take_back(crew.id, crew.bo.send(Server.work.entries(crew.id, id))[0].id)
+      )
+      "leave" => crew.bo.send(Server.team.remove(crew.id, crew.id_of("bo")))
+      else => {}
+    }
+
+    scenarios.wait(2s)
+    hours_shown = ann.value(css("dialog[aria-label='Edit the task'] [inputmode=decimal]"))
+
+    // The first press may be stopped, to point out what has changed.
+    for _ in 0..2 {
+      if ann.is_visible("Save") { ann.click("Save") }
+      scenarios.wait(1s)
+    }
+
+    saved = crew.card(id).plan
+    expect (saved.title, in_hours(saved.hours)) == ("Design and test", "{hours_shown} h")
   })
 }
