@@ -33,7 +33,7 @@
 ## Other rules that a user would notice
 - Hours go to two decimal places, and no amount is over a million.
 - A task has one worker at most. The lead can give it to someone else, and it's free to take while its worker is off the team.
-- The lead can edit a task's ceiling either way while it has no logged time and no grants.
+- The lead can edit a task's ceiling either way while it has no logged time and no grants. If time is logged while they're typing one, the field goes back to the plan and is locked.
 - An entry that would pass the ceiling is refused whole, and says how much still fits.
 - Time can be logged for any past day, and for any day that has begun somewhere on Earth.
 - Time can be taken back only while the task is open, is still one's own (or one is the lead), and has no request waiting. The history shows it.

@@ -1,6 +1,6 @@
 import test_tabs { css }
 import server/scenarios
-import ../share/hours { in_hours }
+import ../share/hours { Hours }
 import ./crew { Crew, sizes }
 import ./main { play }
 import ./work
@@ -80,7 +80,7 @@ test "an edit can still be saved if work begins after a new ceiling was typed" {
     ann.type("Ceiling in hours", "20")
     crew.bo.send(crew.logging(id, 1.0))
     scenarios.wait(2s)
-    expect ann.value("Planned hours") == "10"
+    expect ann.value("Planned hours") == "10.00"
     ann.click("Save")
     expect crew.card(id).plan.title == "Design and test"
   })
@@ -114,6 +114,6 @@ test "whatever a worker does while the lead is typing, the form can be saved as 
     }
 
     saved = crew.card(id).plan
-    expect (saved.title, in_hours(saved.hours)) == ("Design and test", "{hours_shown} h")
+    expect saved.title == "Design and test" and Hours.read(hours_shown) == saved.hours
   })
 }

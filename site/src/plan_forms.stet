@@ -28,6 +28,14 @@ pub view NewTaskDialog(overview: Overview, on.close) {
 
 pub view TaskEditor(card: Card, overview: Overview, on.close) {
   var draft = Draft.of(card.plan)
+  live has_begun = card.standing.stage != :to_do
+
+  // A field keeps what was typed in it when it's locked, and the server would refuse that.
+  task restore_locked_hours {
+    run while @has_begun
+
+    @draft.hours.set(card.plan.hours)
+  }
 
   <FormDialog title="Edit the task" on.close={on.close()}>
     <form
@@ -38,7 +46,7 @@ pub view TaskEditor(card: Card, overview: Overview, on.close) {
         on.close()
       }
     >
-      <PlanFields plan={edit @draft} overview={overview} has_begun={card.standing.stage != :to_do}/>
+      <PlanFields plan={edit @draft} overview={overview} has_begun={@has_begun}/>
       <FormButtons submit="Save" on.cancel={on.close()}/>
     </form>
   </FormDialog>
