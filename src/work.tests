@@ -119,3 +119,16 @@ test "the timesheet has the latest day first, and totals the rows that match" wi
     expect tab.is_visible("Total: 3.25 h")
   })
 }
+
+test "a sheet that was left open overnight logs time on the new day" with test_tabs {
+  play(() => {
+    crew = Crew()
+    bo = crew.open(crew.bo, "board/{crew.add("Design", 10.0)}")
+    bo.hide()
+    scenarios.wait(24h)
+    bo.show()
+    bo.type("Hours", "2")
+    bo.click("Log time")
+    expect bo.texts(css(".entries li")) == ["bo · Mar 2, 2027 2 h"]
+  })
+}
