@@ -125,10 +125,42 @@ test "a sheet that was left open overnight logs time on the new day" with test_t
     crew = Crew()
     bo = crew.open(crew.bo, "board/{crew.add("Design", 10.0)}")
     bo.hide()
-    scenarios.wait(24h)
+    scenarios.wait(24h, jumps: 10)
     bo.show()
     bo.type("Hours", "2")
     bo.click("Log time")
     expect bo.texts(css(".entries li")) == ["bo · Mar 2, 2027 2 h"]
+  })
+}
+
+// A scene begins an hour before midnight in the last two zones.
+test "time is logged on the worker's own today, unless they've chosen a day" with test_tabs {
+  set_time_limit(2m)
+  play(() => {
+    crew = Crew()
+    id = crew.add("Design", 10.0)
+    (zone, offset) = each(("UTC", 0h), ("Pacific/Kiritimati", 14h), ("Pacific/Honolulu", -10h))
+    crew.open(crew.bo, "board").close()  // This signs their browser in.
+    bo = test_tabs.open_blank_tab(browser: "bo")
+    bo.set_time_zone(zone)
+    bo.visit("/projects/{crew.id}/board/{id}")
+
+    chosen = each(none, today.plus_days(-7))
+    if chosen is some(day) { bo.type("Day", "{day}") }
+    (absence, is_hidden) = each((0h, false), (62m, false), (62m, true), (16h, true))
+    if is_hidden { bo.hide() }
+    scenarios.wait(absence, jumps: 10)
+    bo.show()
+
+    // The second entry follows the form's reset.
+    for _ in 0..2 {
+      bo.type("Hours", "1")
+      bo.click("Log time")
+      scenarios.wait(1s)
+    }
+
+    local_today = time.date(Clock.now() + offset)
+    days = crew.bo.send(Server.work.entries(crew.id, id)).map(it => it.day)
+    expect days == [local_today, chosen else local_today]
   })
 }
