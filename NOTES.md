@@ -35,7 +35,7 @@
 - A task has one worker at most. The lead can give it to someone else, and it's free to take while its worker is off the team.
 - The lead can edit a task's ceiling either way while it has no logged time and no grants. If time is logged while they're typing one, the field goes back to the plan and is locked.
 - An entry that would pass the ceiling is refused whole, and says how much still fits.
-- Time can be logged for any past day, and for any day that has begun somewhere on Earth.
+- Time can be logged for any past day, and for any day that has begun somewhere on Earth. The form suggests the worker's own today, and keeps that day once they've begun typing.
 - Time can be taken back only while the task is open, is still one's own (or one is the lead), and has no request waiting. The history shows it.
 - The lead may grant more or less than was asked for. Either way, that answers the request. The form offers what was asked for, or all of the reserve if that's less, and the offer doesn't move while it's on the screen.
 - A request can be withdrawn, and ends if the task is finished or dropped.

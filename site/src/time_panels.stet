@@ -2,6 +2,7 @@
 import form_state
 import icons { Icon }
 import locale
+import tab
 import widgets/dialog
 import ../../share/hours { Hours, in_hours }
 import ../../src/board { Card }
@@ -13,6 +14,16 @@ const usual_amounts: List<Hours> = [0.25, 0.5, 1.0, 2.0, 4.0]
 
 pub view LogTimeForm(card: Card) {
   var today = locale.local_date(Clock.now())
+
+  // A sheet may stay open overnight. An entry that has been begun keeps the day that it shows.
+  task follow_the_calendar {
+    run while tab.visible and not form_state.is_dirty("log-time")
+
+    loop {
+      @today = locale.local_date(Clock.now())
+      await sleep(10s)
+    }
+  }
 
   fn fill_in(hours: Hours) {
     await form_state.enter("log-time", "hours", hours.text().without_trailing_zeros())
