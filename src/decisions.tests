@@ -186,3 +186,17 @@ test "the lead can withdraw a request that they made on a worker's task" with te
     expect crew.card(id).standing.stage is :stopped
   })
 }
+
+test "Escape doesn't throw away what a worker has written about what's left" with test_tabs {
+  play(() => {
+    crew = Crew()
+    id = crew.add("Design", 10.0)
+    crew.bo.send(crew.logging(id, 10.0))
+    bo = crew.open(crew.bo, "board/{id}")
+    bo.type("What's left to do?", "The footer, and the map")
+    bo.press("escape")
+    expect bo.is_visible("Discard what you've typed?")
+    bo.click("Keep typing")
+    expect bo.value("What's left to do?") == "The footer, and the map"
+  })
+}
