@@ -1,4 +1,4 @@
-import test_tabs { css }
+import test_tabs { BrowserTab, css }
 import server/scenarios
 import ../share/hours { Hours }
 import ./crew { Crew, sizes }
@@ -115,5 +115,50 @@ test "whatever a worker does while the lead is typing, the form can be saved as 
 
     saved = crew.card(id).plan
     expect saved.title == "Design and test" and Hours.read(hours_shown) == saved.hours
+  })
+}
+
+// Each form that's in a dialog or a sheet. `button` opens it, if the screen doesn't.
+table Form     | button: Str    | field: Str {
+  new_project  | "New project"  | "Description"
+  edit_project | "Edit project" | "Description"
+  new_task     | "New task"     | "Description"
+  edit_task    | "Edit task"    | "Description"
+  log_time     | ""             | "Note"
+  ask          | ""             | "What's left to do?"
+  grant        | ""             | "Hours to grant"
+}
+
+fn open_form(crew: Crew, wanted: Form) -> BrowserTab {
+  id = if wanted is :grant { crew.add_asking("Design", 10.0) } else { crew.add("Design", 10.0) }
+  if wanted is :edit_task { crew.bo.send(crew.logging(id, 1.0)) }
+  if wanted is :ask { crew.bo.send(crew.logging(id, 10.0)) }
+  tab = match wanted {
+    :new_project => crew.ann.open_tab("/")
+    :edit_project | :new_task => crew.open(crew.ann, "board")
+    else => crew.open(crew.ann, "board/{id}")
+  }
+
+  if not wanted.button.is_empty() { tab.click(wanted.button) }
+  tab
+}
+
+test "closing a dialog or a sheet asks first, if and only if typing would be lost" {
+  play(() => {
+    wanted = Form.all[each(0..Form.all.size)]
+    tab = open_form(Crew(), wanted)
+    if each(true, false) {
+      tab.type(wanted.field, "7")
+      tab.press("escape")
+      expect tab.is_visible("Discard what you've typed?")
+      tab.click("Keep typing")
+      expect tab.value(wanted.field) == "7"
+      tab.press("escape")
+      tab.click("Discard it")
+    } else {
+      tab.press("escape")
+    }
+
+    expect not tab.is_visible(wanted.field) and not tab.is_visible("Discard it")
   })
 }
