@@ -12,6 +12,7 @@ import ./form_parts { HoursField, NoteField }
 
 pub view AskForm(card: Card) {
   <form
+    id="ask"
     class="card callout stop"
     on.submit={await Server.decisions.ask(card.project_id, card.id, form)}
   >
@@ -77,7 +78,7 @@ view GrantForm(asked: Hours, reserve: Hours, on.grant: Amount) {
 
   fn grant(hours: Amount) { await on.grant(hours) }
 
-  <form class="send" on.submit={await grant(form)}>
+  <form id="grant" class="send" on.submit={await grant(form)}>
     <HoursField
       label="Hours to grant"
       name="hours"

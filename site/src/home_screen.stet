@@ -90,8 +90,9 @@ view ProjectCard(overview: Overview) {
 }
 
 view NewProjectDialog(on.close) {
-  <FormDialog title="Start a project" on.close={on.close()}>
+  <FormDialog title="Start a project" form_id="new-project" on.close={on.close()}>
     <form
+      id="new-project"
       on.submit={
         id = await Server.projects.start(form)
         router.push("/projects/{id}/board")

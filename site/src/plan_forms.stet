@@ -11,8 +11,9 @@ import ./layout { Field }
 pub view NewTaskDialog(overview: Overview, on.close) {
   var draft = Draft<Plan>.blank()
 
-  <FormDialog title="Add a task" on.close={on.close()}>
+  <FormDialog title="Add a task" form_id="new-task" on.close={on.close()}>
     <form
+      id="new-task"
       edits={edit @draft}
       key={overview.id}
       on.submit={
@@ -37,8 +38,9 @@ pub view TaskEditor(card: Card, overview: Overview, on.close) {
     @draft.hours.set(card.plan.hours)
   }
 
-  <FormDialog title="Edit the task" on.close={on.close()}>
+  <FormDialog title="Edit the task" form_id="edit-task" on.close={on.close()}>
     <form
+      id="edit-task"
       edits={edit @draft}
       key={card.id}
       on.submit={

@@ -56,8 +56,9 @@ pub view ProjectLayout(project_id: Text, children: view()) at "/projects/{projec
 view ProjectEditor(overview: Overview, on.close) {
   var draft = Draft.of(overview.details)
 
-  <FormDialog title="Edit the project" on.close={on.close()}>
+  <FormDialog title="Edit the project" form_id="edit-project" on.close={on.close()}>
     <form
+      id="edit-project"
       edits={edit @draft}
       key={overview.id}
       on.submit={

@@ -9,6 +9,7 @@ import ../../src/projects
 import ../../src/work
 import ./board_screen { Board }
 import ./decision_panels { AskForm, ClosingButtons, RequestPanel }
+import ./form_parts { may_close }
 import ./plan_forms { TaskEditor }
 import ./task_card { Gauge, StageBadge, Worker }
 import ./task_history { TaskHistory }
@@ -21,10 +22,14 @@ view TaskSheet(project_id: Text, id: Text) at "/projects/{project_id}/board/{id}
   live lines = await Server.history.of_task(project_id, id)
   var is_editing = false
 
-  fn close() { router.return_to("/projects/{project_id}/board") }
+  fn close() {
+    if await may_close(["log-time", "ask", "grant"]) {
+      router.return_to("/projects/{project_id}/board")
+    }
+  }
 
   <title>"{@card.plan.title} · Stop and Ask"</title>
-  <dialog.Sheet class="task-sheet" side={:right} aria-label="Task" on.close={close()}>
+  <dialog.Sheet class="task-sheet" side={:right} aria-label="Task" on.close={await close()}>
     <div class="stack">
       <header>
         <h2>{@card.plan.title}</h2>
@@ -34,7 +39,7 @@ view TaskSheet(project_id: Text, id: Text) at "/projects/{project_id}/board/{id}
               <Icon name={icons.pencil}/>
             </button>
           }
-          <button class="ghost icon" aria-label="Close" autofocus on.click={close()}>
+          <button class="ghost icon" aria-label="Close" autofocus on.click={await close()}>
             <Icon name={icons.x}/>
           </button>
         </div>
