@@ -1,6 +1,13 @@
 // Scenes run the real main on a simulated network, disk and clock.
-import server/scenarios
-import ./account { joined }  // so that stet eval has it
+import test_tabs { css }
+import server/scenarios { TestClient }
+import ./account { joined }
+import ./crew { Crew, address_of, today }
+import ./decisions
+import ./project { Details }
+import ./projects
+import ./team
+import ./work
 
 // Starts the server and runs a scene. Put any settings that the server needs here, as in "LIMIT=5".
 pub fn play(scene: fn()) {
@@ -13,4 +20,51 @@ pub fn play(scene: fn()) {
   ]
 
   scenarios.run(main, settings: settings, scene)
+}
+
+// ## Rows that someone else can pile up on the lead
+// slow/floods.py does this at full size, where it also shows that the server doesn't read them all.
+
+type Pile = requests | entries | invitations
+
+// Returns a task on which Bo can add to the pile.
+fn Pile.prepare(self, crew: Crew) -> Text {
+  task_id = crew.add("Design", 1.0)
+  if self is :requests { crew.bo.send(crew.logging(task_id, 1.0)) }
+  task_id
+}
+
+fn Pile.add(self, crew: Crew, task_id: Str, stranger: TestClient, text: Str) {
+  match self {
+    :requests => {
+      crew.bo.send(Server.decisions.ask(crew.id, task_id, 1.0, text))
+      crew.bo.send(Server.decisions.withdraw(crew.id, crew.seen(task_id)))
+    }
+    :entries => crew.bo.send(Server.work.log_time(crew.id, task_id, 0.01, today, text))
+    :invitations => {
+      project_id = stranger.send(Server.projects.start(Details { title: text }, 1.0))
+      stranger.send(Server.team.invite(project_id, address_of("ann")))
+    }
+  }
+}
+
+// This leaves out the timesheet, which is meant to have every entry.
+test "the lead's screens are sent only the newest rows of a pile" with scenarios, test_tabs {
+  set_time_limit(2m)
+  play(() => {
+    (crew, stranger) = (Crew(), joined("mal"))
+    pile = Pile.all[each(0..Pile.all.size)]
+    task_id = pile.prepare(crew)
+    for i in 0..60 {
+      pile.add(crew, task_id, stranger, if i < 30 { "An older row" } else { "A newer row" })
+    }
+
+    ann = crew.ann.open_tab("/")
+    for section in ["board", "board/{task_id}", "reserve", "team"] {
+      ann.visit("/projects/{crew.id}/{section}")
+    }
+
+    expect ann.received_text().contains("A newer row")
+    expect not ann.received_text().contains("An older row")
+  })
 }
