@@ -43,5 +43,6 @@
 - A decision about a task is refused if its hours, stage or request have changed since the person saw it.
 - Invitations to a project aren't emailed. They wait on the home screen of whoever signs in with that address, and end when the lead hands over.
 - A lead has to hand over before leaving. Someone who leaves keeps their name on their logged time.
+- A task's sheet shows its latest 25 entries and lines of history, and more on request. The timesheet has every entry.
 - Closing a dialog or a task's sheet asks first if something typed in it would be lost. Cancel doesn't ask.
 - The chart counts grants as draining the reserve, and unused hours of closed tasks as refilling it. Planned hours are shown apart.

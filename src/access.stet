@@ -3,7 +3,6 @@
 import calls
 import server/backend { Request, Tx, User }
 import server/private_rows { Private, Reader }
-import server/store
 import ./account
 import ./entry { Entry }
 import ./event { Event }
@@ -38,22 +37,26 @@ pub fn Teammate.project(self, db: State) -> Project {
 
 pub fn Teammate.key(self, id: Str) -> Key { (@project_id(), id) }
 
-// The project's rows in a table, with their ids, oldest first.
-fn Teammate.rows<T: store.Row + Copy + Owned>(
-  self,
-  saved: store.Table<Key, Private<T>>,
-) -> List<(Text, T)> {
-  claim sums.lists(result, saved.contents(), @project_id())
+const no_such_task = "There's no such task."
 
-  var found = List<(Text, T)>()
-  for row in saved.all().under(@project_id()) {
+pub fn Teammate.task(self, db: State, id: Str) -> Task {
+  stored = db.tasks.get(@key(id)) else fail calls.not_found(no_such_task)
+  stored.read(@reader) else fail calls.not_found(no_such_task)
+}
+
+// The project's tasks, with their ids, oldest first.
+pub fn Teammate.tasks(self, db: State) -> List<(Text, Task)> {
+  claim sums.lists(result, db.tasks.contents(), @project_id())
+
+  var found = List<(Text, Task)>()
+  for row in db.tasks.all().under(@project_id()) {
     invariant every (id, listed) in found {
-      identical(sums.contents(saved.row((@project_id(), id)), @project_id()), some(listed))
+      identical(sums.contents(db.tasks.row((@project_id(), id)), @project_id()), some(listed))
         and not _rest.rows_left().has((@project_id(), id))
     }
 
     invariant every id: Text {
-      sums.contents(saved.row((@project_id(), id)), @project_id()) is none
+      sums.contents(db.tasks.row((@project_id(), id)), @project_id()) is none
         or _rest.rows_left().has((@project_id(), id))
         or any item in found { item.0 == id }
     }
@@ -68,17 +71,31 @@ fn Teammate.rows<T: store.Row + Copy + Owned>(
   found
 }
 
-const no_such_task = "There's no such task."
-
-pub fn Teammate.task(self, db: State, id: Str) -> Task {
-  stored = db.tasks.get(@key(id)) else fail calls.not_found(no_such_task)
-  stored.read(@reader) else fail calls.not_found(no_such_task)
+fn Teammate.with_id<T: Copy>(self, key: Key, stored: Private<T>) -> (Text, T) {
+  (key.1, stored.read(@reader) else panic("a row is saved under the project that owns it"))
 }
 
-pub fn Teammate.tasks(self, db: State) -> List<(Text, Task)> { @rows(db.tasks) }
+// Gives the oldest first.
+pub fn Teammate.entries(self, db: State) -> List<(Text, Entry)> {
+  db.entries.all().under(@project_id()).map(row => @with_id(row.key(), row.value()))
+}
 
-pub fn Teammate.entries(self, db: State) -> List<(Text, Entry)> { @rows(db.entries) }
-pub fn Teammate.events(self, db: State) -> List<(Text, Event)> { @rows(db.events) }
+// Gives the latest day first.
+pub fn Teammate.latest_entries(self, db: State, task_id: Str, at_most: Size) -> List<(Text, Entry)> {
+  latest = db.entries.all_by(it => it.task).under(@key(task_id)).reversed().limit(at_most)
+  latest.map(row => @with_id(row.key(), row.value()))
+}
+
+// Gives the newest first.
+pub fn Teammate.latest_events(self, db: State, task_id: Str, at_most: Size) -> List<(Text, Event)> {
+  latest = db.events.all_with_key(it => it.task, @key(task_id)).reversed().limit(at_most)
+  latest.map(row => @with_id(row.key(), row.value()))
+}
+
+// Gives the events that moved the reserve, oldest first.
+pub fn Teammate.moves(self, db: State) -> List<(Text, Event)> {
+  db.events.all_with_key(it => it.moves, @project_id()).map(row => @with_id(row.key(), row.value()))
+}
 
 // An open task is free again once its worker has left the team.
 pub fn Teammate.worker_of(self, db: State, task: Task) -> Text? {

@@ -24,9 +24,10 @@ pub type Call =
   | overview
   | cards
   | card(Text)
-  | history(Text)
+  | history(Text, Size)
   | report
-  | entries(Text?)
+  | entries(Text, Size)
+  | timesheet
   | team
   | describe(Edit<Details>)
   | add_task(Plan)
@@ -50,9 +51,10 @@ fn make(user: User, edit db: State, edit tx: Tx, id: Text, call: Call) {
     :overview => _ = projects.one(user, db, id)
     :cards => _ = board.cards(user, db, id)
     :card(task_id) => _ = board.card(user, db, id, task_id)
-    :history(task_id) => _ = history.of_task(user, db, id, task_id)
+    :history(task_id, at_most) => _ = history.of_task(user, db, id, task_id, at_most)
     :report => _ = reserve.report(user, db, id)
-    :entries(task_id) => _ = work.entries(user, db, id, task_id)
+    :entries(task_id, at_most) => _ = work.entries(user, db, id, task_id, at_most)
+    :timesheet => _ = work.timesheet(user, db, id)
     :team => _ = team.list(user, db, id)
     :describe(change) => _ = projects.describe(user, edit db, id, change)
     :add_task(plan) => _ = planning.add_task(user, edit db, edit tx, id, plan)

@@ -76,8 +76,7 @@ fn effects_of(tasks: [(Text, Task)]) -> List<Effect> {
 
 fn moves_of(db: State, me: Teammate) -> List<Move> {
   var moves = List<Move>(), level: Hours = me.project(db).total
-  for (id, event) in me.events(db) {
-    if event.draw == 0.0 { continue }
+  for (id, event) in me.moves(db) {
     level -= event.draw
     moves.push(Move {
       id,

@@ -659,8 +659,8 @@ test "one task's move of the reserve can't be put down to another" {
 // ## Owners
 
 // Each row of a pair is given to the other project, so that every sum still holds.
-fn swap_owners<K: store.SavedKey, T: store.Row + Copy + Owned>(
-  edit rows: store.Table<K, Private<T>>,
+fn swap_owners<K: store.SavedKey, T: store.Row + Copy + Owned, By: store.Indexes<K, Private<T>>>(
+  edit rows: store.Table<K, Private<T>, store.InMemory, By>,
   in_museum: K,
   in_zoo: K,
 ) {

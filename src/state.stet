@@ -1,5 +1,6 @@
 // What the server saves, and the rules that it follows. Rows are held in memory, and each change is
 // synced to a log on disk before the reply is sent.
+import time
 import server/members
 import server/private_rows { Private }
 import server/saved_state
@@ -26,8 +27,8 @@ pub type State {
 
   pub projects: store.Table<Text, Private<Project>> = store.Table(),
   pub tasks: store.Table<Key, Private<Task>> = store.Table(),
-  pub entries: store.Table<Key, Private<Entry>> = store.Table(),
-  pub events: store.Table<Key, Private<Event>> = store.Table(),
+  pub entries: store.Table<Key, Private<Entry>, store.InMemory, EntryIndexes> = store.Table(),
+  pub events: store.Table<Key, Private<Event>, store.InMemory, EventIndexes> = store.Table(),
 
   // When each person joined a team, by project and user id. The lead has a seat too.
   pub seats: store.Table<Key, Moment, store.InMemory, ByPerson> = store.Table(),
@@ -37,6 +38,27 @@ pub type State {
 }
 
 pub State is store.Tables
+
+// By project, task and day.
+pub data EntryIndexes { task: store.Index<(Text, Text, time.Date)> }
+
+pub EntryIndexes is store.Indexes<Key, Private<Entry>> {
+  fn add_keys(edit self, key: Key, stored: Private<Entry>) {
+    Entry { task_id, day, .. } = stored.read_for_index(@task)
+    @task.add((key.0, task_id, day))
+  }
+}
+
+// `moves` has the events that moved the reserve, by project.
+pub data EventIndexes { task: store.Index<Key>, moves: store.Index<Text> }
+
+pub EventIndexes is store.Indexes<Key, Private<Event>> {
+  fn add_keys(edit self, key: Key, stored: Private<Event>) {
+    Event { task_id, draw, .. } = stored.read_for_index(@task)
+    @task.add((key.0, task_id))
+    if draw != 0.0 { @moves.add(key.0) }
+  }
+}
 
 pub data ByPerson { person: store.Index<Text> }
 

@@ -4,7 +4,8 @@ import time
 import server/backend { Tx, User }
 import server/private_rows { Private }
 import ../share/hours { Amount, Hours }
-import ./access
+import ../share/lists { task_rows_at_a_time }
+import ./access { Teammate }
 import ./account
 import ./entry { Entry }
 import ./ledger
@@ -22,26 +23,39 @@ pub data LoggedTime {
   may_take_back: Bool,
 }
 
-// Gives the time logged on one task, or on the whole project. The latest day comes first.
-export query entries(user: User, db: State, project_id: Text, task_id: Text?) -> List<LoggedTime> {
-  me = access.teammate(db, user, project_id)
-  var found = List<LoggedTime>()
-  for (id, entry) in me.entries(db) {
-    if task_id is not none and task_id != entry.task_id { continue }
-    task = me.task(db, entry.task_id)
-    found.push(LoggedTime {
-      id,
-      day: entry.day,
-      person: account.name_of(db, entry.worker_id),
-      task_id: entry.task_id,
-      task_title: task.details.title,
-      note: entry.note,
-      hours: entry.hours,
-      may_take_back: me.may_take_back(db, entry, task),
-    })
+fn logged_time(db: State, me: Teammate, id: Str, entry: Entry) -> LoggedTime {
+  task = me.task(db, entry.task_id)
+  LoggedTime {
+    id,
+    day: entry.day,
+    person: account.name_of(db, entry.worker_id),
+    task_id: entry.task_id,
+    task_title: task.details.title,
+    note: entry.note,
+    hours: entry.hours,
+    may_take_back: me.may_take_back(db, entry, task),
   }
+}
 
-  found.sorted_by(it => it.day).reversed()
+// Gives the time logged on one task. The latest day comes first.
+export query entries(
+  user: User,
+  db: State,
+  project_id: Text,
+  task_id: Text,
+  at_most: Size = task_rows_at_a_time,
+) -> List<LoggedTime> {
+  me = access.teammate(db, user, project_id)
+  me.latest_entries(db, task_id, at_most).map(((id, entry)) => logged_time(db, me, id, entry))
+}
+
+// Gives all the time logged on the project. The latest day comes first.
+export query timesheet(user: User, db: State, project_id: Text) -> List<LoggedTime> {
+  me = access.teammate(db, user, project_id)
+  var found = me.entries(db).map(((id, entry)) => logged_time(db, me, id, entry))
+  found.sort_by(it => it.day)
+  found.reverse()
+  found
 }
 
 // No time zone is further ahead of UTC than this, so whatever is today for anyone is accepted.

@@ -2,6 +2,7 @@
 import icons { Icon }
 import router
 import widgets/dialog
+import ../../share/lists { task_rows_at_a_time }
 import ../../src/board
 import ../../src/history
 import ../../src/planning
@@ -15,11 +16,11 @@ import ./task_card { Gauge, StageBadge, Worker }
 import ./task_history { TaskHistory }
 import ./time_panels { EntryList, LogTimeForm }
 
-view TaskSheet(project_id: Text, id: Text) at "/projects/{project_id}/board/{id}" in Board {
+view TaskSheet(project_id: Text, id: Text, edit max_entries: Size = task_rows_at_a_time, edit max_lines: Size = task_rows_at_a_time) at "/projects/{project_id}/board/{id}" in Board {
   live overview = await Server.projects.one(project_id)
   live card = await Server.board.card(project_id, id)
-  live entries = await Server.work.entries(project_id, id)
-  live lines = await Server.history.of_task(project_id, id)
+  live entries = await Server.work.entries(project_id, id, @max_entries)
+  live lines = await Server.history.of_task(project_id, id, @max_lines)
   var is_editing = false
 
   fn close() {
@@ -63,7 +64,13 @@ view TaskSheet(project_id: Text, id: Text) at "/projects/{project_id}/board/{id}
       }
       <ClosingButtons key={id} card={@card} is_lead={@overview.is_lead}/>
       if not @entries.is_empty() { <EntryList project_id={project_id} entries={@entries}/> }
+      if @entries.size >= @max_entries {
+        <button class="link" on.click={@max_entries += task_rows_at_a_time}>"Show earlier time"</button>
+      }
       <TaskHistory lines={@lines}/>
+      if @lines.size >= @max_lines {
+        <button class="link" on.click={@max_lines += task_rows_at_a_time}>"Show earlier history"</button>
+      }
     </div>
   </dialog.Sheet>
   if @is_editing {

@@ -25,7 +25,7 @@ fn Row.new(logged: LoggedTime) -> Row {
 }
 
 view TimesheetScreen(project_id: Text) at "/projects/{project_id}/timesheet" in ProjectLayout {
-  live entries = await Server.work.entries(project_id, none)
+  live entries = await Server.work.timesheet(project_id)
   live rows = @entries.map(it => Row(it))
   live columns = [
     data_table.column("task_title", "Task", filter: true, cell_class: "wrap"),

@@ -1,0 +1,4 @@
+// Other people can make some lists as long as they like. So a screen asks for this many of the
+// newest rows, and for as many again each time that someone wants more.
+
+pub const task_rows_at_a_time = 25
