@@ -2,3 +2,4 @@
 // newest rows, and for as many again each time that someone wants more.
 
 pub const task_rows_at_a_time = 25
+pub const invitations_at_a_time = 5

@@ -184,12 +184,16 @@ pub fn Teammate.invited_addresses(self, db: State) -> List<Text> {
 pub data Invitation { key project_id: Text, title: Text, lead: Text }
 
 // An address is confirmed by mail before anyone signs in with it, so it can be trusted here.
-pub fn invitations(user: User, request: Request) -> List<Invitation> {
+pub fn invitations(user: User, request: Request, at_most: Size) -> List<Invitation> {
   address = database.members().get(user.id)?.name else ""
-  database.read(request, db => {
-    keys = db.invitations.all_with_key(it => it.person, address.lower_ascii()).keys()
-    keys.filter_map(key => invitation_to(db, key.0))
-  })
+  database.read(request, db => latest_invitations(db, address.lower_ascii(), at_most))
+}
+
+// Any stranger can send invitations. The newest come first, so that a real one isn't buried under
+// an earlier flood.
+fn latest_invitations(db: State, address: Str, at_most: Size) -> List<Invitation> {
+  keys = db.invitations.all_by(it => it.address).under(address).reversed().limit(at_most).keys()
+  keys.filter_map(key => invitation_to(db, key.0))
 }
 
 fn invitation_to(db: State, project_id: Str) -> Invitation? {

@@ -34,7 +34,7 @@ pub type State {
   pub seats: store.Table<Key, Moment, store.InMemory, ByPerson> = store.Table(),
 
   // When each open invitation was made, by project and email address, in lower case.
-  pub invitations: store.Table<Key, Moment, store.InMemory, ByPerson> = store.Table(),
+  pub invitations: store.Table<Key, Moment, store.InMemory, ByInvitee> = store.Table(),
 }
 
 pub State is store.Tables
@@ -64,6 +64,13 @@ pub data ByPerson { person: store.Index<Text> }
 
 pub ByPerson is store.Indexes<Key, Moment> {
   fn add_keys(edit self, key: Key, _since: Moment) { @person.add(key.1) }
+}
+
+// By address, and then by when the invitation was made.
+pub data ByInvitee { address: store.Index<(Text, Moment)> }
+
+pub ByInvitee is store.Indexes<Key, Moment> {
+  fn add_keys(edit self, key: Key, made: Moment) { @address.add((key.1, made)) }
 }
 
 pub const database = saved_state.Database<State>.new()

@@ -2,6 +2,7 @@
 import calls
 import email { Email }
 import server/backend { Request, Tx, User }
+import ../share/lists { invitations_at_a_time }
 import ./access
 import ./account
 import ./state { State }
@@ -26,8 +27,12 @@ export query list(user: User, db: State, project_id: Text) -> Team {
   Team { members, invited: me.invited_addresses(db) }
 }
 
-export query my_invitations(user: User, request: Request) -> List<Invitation> {
-  access.invitations(user, request)
+export query my_invitations(
+  user: User,
+  request: Request,
+  at_most: Size = invitations_at_a_time,
+) -> List<Invitation> {
+  access.invitations(user, request, at_most)
 }
 
 // The reply is the same whether or not the address has an account, so it can't be used to look for

@@ -4,6 +4,8 @@ import ./account { joined, signed_in }
 import ./crew { Crew, address_of, refusal }
 import ./main { play }
 import ./people
+import ./project { Details }
+import ./projects
 
 with scenarios
 
@@ -121,5 +123,24 @@ test "the lead removes someone, whose open page is cleared, and then hands over"
     ann.click("Make bo the lead")
     ann.click("Hand over")
     expect ann.texts(css(".members li > div")) == ["bo Lead", "ann (you) Worker"]
+  })
+}
+
+test "the newest five invitations come first, and inviting again brings one up" with test_tabs {
+  play(() => {
+    (crew, di) = (Crew(), joined("di"))
+    crew.ann.send(Server.team.invite(crew.id, address_of("di")))
+    for title in ["A", "B", "C", "D", "E", "F"] {
+      id = crew.cy.send(Server.projects.start(Details { title }, 1.0))
+      crew.cy.send(Server.team.invite(id, address_of("di")))
+    }
+
+    tab = di.open_tab("/")
+    expect tab.texts(css(".invitation strong")) == ["F", "E", "D", "C", "B"]
+    crew.ann.send(Server.team.invite(crew.id, address_of("di")))
+    tab.reload()
+    tab.click("Show earlier invitations")
+    expect tab.texts(css(".invitation strong")) == ["Museum site", "F", "E", "D", "C", "B", "A"]
+    expect not tab.is_visible("Show earlier invitations")
   })
 }

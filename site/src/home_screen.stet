@@ -2,6 +2,7 @@
 import icons { Icon }
 import router
 import ../../share/hours { in_hours }
+import ../../share/lists { invitations_at_a_time }
 import ../../src/board { Card }
 import ../../src/projects { Overview }
 import ../../src/team { Invitation }
@@ -10,9 +11,9 @@ import ./form_parts { FormButtons, FormDialog, HoursField, NoteField }
 import ./layout { Field, Shell }
 import ./task_card { TaskCard }
 
-view HomeScreen() at "/" in Shell {
+view HomeScreen(edit max_invitations: Size = invitations_at_a_time) at "/" in Shell {
   live overviews = await Server.projects.mine()
-  live invitations = await Server.team.my_invitations()
+  live invitations = await Server.team.my_invitations(@max_invitations)
   live desk = await Server.board.desk()
   var is_starting = false
 
@@ -24,6 +25,9 @@ view HomeScreen() at "/" in Shell {
       </button>
     </header>
     for invitation in @invitations { <InvitationCard invitation={invitation}/> }
+    if @invitations.size >= @max_invitations {
+      <button class="link" on.click={@max_invitations += invitations_at_a_time}>"Show earlier invitations"</button>
+    }
     if @overviews.is_empty() {
       <div class="empty">
         <h2>"No projects yet"</h2>
