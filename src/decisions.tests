@@ -76,6 +76,17 @@ test "a grant is refused if the request isn't the one that the lead read" {
   })
 }
 
+test "a Finish that arrives late doesn't undo the lead's reopening" {
+  play(() => {
+    crew = Crew()
+    id = crew.add("Design", 10.0)
+    late_finish = Server.decisions.finish(crew.id, crew.seen(id))
+    crew.bo.send(Server.decisions.finish(crew.id, crew.seen(id)))
+    crew.ann.send(Server.decisions.reopen(crew.id, crew.seen(id)))
+    expect refusal(crew.bo, late_finish) == has_changed
+  })
+}
+
 test "the largest grant that can be typed is refused in words" {
   play(() => {
     crew = Crew()
