@@ -1,12 +1,12 @@
 // Runs generated steps on the real server and on a plain model of NOTES.md, and compares them after
 // each. The model shares no code with the server.
-import calls { Edit, ExportCall }
+import calls { Edit, ExportCall, Seen }
 import test_tabs
 import server/scenarios { TestClient, kill, start }
 import ../share/hours { Amount, Hours }
-import ./board
-import ./crew { Crew }
-import ./decisions
+import ./board { Standing }
+import ./crew { Crew, refusal }
+import ./decisions { has_changed }
 import ./history
 import ./main { play }
 import ./planning { Plan }
@@ -257,6 +257,34 @@ fn compare(steps: [Step]) {
 test "the server agrees with a plain model" (steps: Steps) with scenarios {
   set_time_limit(5m)
   compare(steps)
+}
+
+// A drop suits any open task, and a reopening any other, so only its age can stop one of these.
+test "no decision is taken on a task as it was before a step" (steps: Steps) with scenarios {
+  set_time_limit(5m)
+  play(() => {
+    var run = Run(), outdated = Map<Int, List<Seen<Standing>>>()
+    Crew { id, ann, .. } = copy run.crew
+    for step in opening + steps {
+      (earlier, cards) = (copy run.model.jobs, ann.send(Server.board.cards(id)))
+      run.take_step(step)
+      for at, was in earlier {
+        job = run.model.jobs[at]
+        if (job.signatures, job.logged) == (was.signatures, was.logged) { continue }
+        edit sightings = outdated.get_or_insert(at, [])
+        sightings.push(Seen.of(cards[at].standing))
+        for seen in sightings {
+          call = if job.is_closed {
+            Server.decisions.reopen(id, seen)
+          } else {
+            Server.decisions.drop_task(id, seen)
+          }
+
+          expect refusal(run.client_of(run.model.lead), call) == has_changed
+        }
+      }
+    }
+  })
 }
 
 // ## The page
