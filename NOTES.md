@@ -40,7 +40,7 @@
 - The lead may grant more or less than was asked for. Either way, that answers the request. The form offers what was asked for, or all of the reserve if that's less, and the offer doesn't move while it's on the screen.
 - A request can be withdrawn, and ends if the task is finished or dropped.
 - Reopening a task takes back the hours that it returned, so it's refused if the reserve no longer has them.
-- A decision about a task is refused if its hours, stage or request have changed since the person saw it.
+- A decision about a task is refused if its hours, stage or request have changed since the person saw it, even if they've been changed back.
 - Invitations to a project aren't emailed. They wait on the home screen of whoever signs in with that address, and end when the lead hands over. The newest five are shown, and more on request. Inviting again makes one the newest.
 - A lead has to hand over before leaving. Someone who leaves keeps their name on their logged time.
 - A task's sheet shows its latest 25 entries and lines of history, and more on request. The timesheet has every entry.

@@ -34,8 +34,8 @@ spec fn Rows.are_open_to(self, user: User, db: State) -> Bool {
     and 0.0 <= @project.reserve <= @project.total - @task.held()
 }
 
-spec fn Rows.are_as(self, seen: Seen<Standing>) -> Bool {
-  seen.value == board.standing_of(@task_id, @task)
+spec fn Rows.are_as(self, seen: Seen<Standing>, db: State) -> Bool {
+  seen.value == board.standing_of(db, @project_id, @task_id, @task)
 }
 
 pub fn the_lead_grants_what_the_reserve_can_pay(
@@ -46,7 +46,7 @@ pub fn the_lead_grants_what_the_reserve_can_pay(
   seen: Seen<Standing>,
   hours: Amount,
 ) {
-  proved require rows.are_open_to(user, db) and rows.are_as(seen)
+  proved require rows.are_open_to(user, db) and rows.are_as(seen, db)
   proved require rows.project.lead_id == user.id
   proved require rows.task.status is :asking(_) and hours <= rows.project.reserve
   claim succeeds
@@ -64,7 +64,7 @@ pub fn the_lead_drops_a_task_and_its_hours_go_back(
   rows: Rows,
   seen: Seen<Standing>,
 ) {
-  proved require rows.are_open_to(user, db) and rows.are_as(seen)
+  proved require rows.are_open_to(user, db) and rows.are_as(seen, db)
   proved require rows.project.lead_id == user.id
   proved require rows.task.status is :open | :asking(_)
   claim succeeds
@@ -83,7 +83,7 @@ pub fn a_worker_finishes_a_task_and_its_hours_go_back(
   rows: Rows,
   seen: Seen<Standing>,
 ) {
-  proved require rows.are_open_to(user, db) and rows.are_as(seen)
+  proved require rows.are_open_to(user, db) and rows.are_as(seen, db)
   proved require rows.task.worker_id == user.id or rows.project.lead_id == user.id
   proved require rows.task.status is :open | :asking(_)
   claim succeeds
