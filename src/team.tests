@@ -144,3 +144,12 @@ test "the newest five invitations come first, and inviting again brings one up" 
     expect not tab.is_visible("Show earlier invitations")
   })
 }
+
+test "an invitation with one long word for a title stays inside the window" with test_tabs {
+  play(() => {
+    (ann, di) = (joined("ann"), joined("di"))
+    id = ann.send(Server.projects.start(Details { title: "W".repeat(100) }, 1.0))
+    ann.send(Server.team.invite(id, address_of("di")))
+    expect not di.open_tab("/").overflows_horizontally(css("html"))
+  })
+}
