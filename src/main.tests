@@ -4,6 +4,7 @@ import server/scenarios { TestClient }
 import ./account { joined }
 import ./crew { Crew, address_of, today }
 import ./decisions
+import ./planning { Plan }
 import ./project { Details }
 import ./projects
 import ./team
@@ -66,5 +67,39 @@ test "the lead's screens are sent only the newest rows of a pile" with scenarios
 
     expect ann.received_text().contains("A newer row")
     expect not ann.received_text().contains("An older row")
+  })
+}
+
+// ## Layout
+
+test "the longest words that people can type stay inside a phone's window"
+    with scenarios, test_tabs {
+  set_time_limit(3m)
+  play(() => {
+    (name, title, note) = ("w".repeat(60), "W".repeat(100), "W".repeat(1000))
+    (lead, invitee) = (joined(name), joined("di"))
+    id = lead.send(Server.projects.start(Details { title, description: note }, 1_000_000.0))
+    crew = Crew { id, ann: lead, bo: lead, cy: lead }
+    for address in ["di", "m".repeat(60)] { lead.send(Server.team.invite(id, address_of(address))) }
+    plan = Plan { title, description: note, hours: 10.0, worker_id: crew.id_of(name) }
+    task_id = lead.send(Server.planning.add_task(id, plan))
+    asking = Server.decisions.ask(id, task_id, 1.0, note)
+    lead.send(Server.work.log_time(id, task_id, 10.0, today, note))
+    lead.send(asking)
+    lead.send(crew.granting(task_id, 1.0))
+    lead.send(crew.logging(task_id, 1.0))
+    lead.send(asking)
+
+    var screens: List<(TestClient, Text)> = [(invitee, "/"), (copy lead, "/")]
+    for section in ["board", "board/{task_id}", "reserve", "timesheet", "team"] {
+      screens.push((copy lead, "/projects/{id}/{section}"))
+    }
+
+    for (person, address) in screens {
+      tab = person.open_tab(address)
+      tab.resize(390, 800)
+      expect (address, tab.overflows_horizontally(css("html, dialog, .card"))) == (address, false)
+      tab.close()
+    }
   })
 }
