@@ -2,7 +2,7 @@
 .callout h3 { display: flex; align-items: center; gap: 0.5rem; margin-block-end: 0.25rem }
 .stop { background: var(--destructive-soft) }
 .stop h3 { color: var(--destructive) }
-.request { background: var(--warning-soft) }
+.request { background: var(--warning-soft); overflow-wrap: anywhere }
 .request h3 { color: var(--warning) }
 .link { align-self: start; justify-self: start }
 

@@ -12,7 +12,7 @@
 }
 
 .byline { justify-content: space-between; --gap: 0.375rem }
-.worker { display: inline-flex; align-items: center; gap: 0.375rem; font-size: 0.8125rem; color: var(--muted-foreground) }
+.worker { display: inline-flex; align-items: center; gap: 0.375rem; font-size: 0.8125rem; color: var(--muted-foreground); overflow-wrap: anywhere }
 .worker :global(.avatar) { width: 1.5rem; height: 1.5rem; font-size: 0.625rem }
 
 .gauge { display: grid; grid-template-columns: 1fr auto; gap: 0.3rem; --used: var(--spent) }
