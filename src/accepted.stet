@@ -2,7 +2,8 @@
 // calls are accepted, and save what was typed. Nothing calls this code.
 //
 // The claims aren't on the mutations themselves, where they would hide their edits from the proofs
-// of the store's rules. The one panic that's allowed is for a new id that's already in use.
+// of the store's rules. The only panics that are allowed are the store's own, for a new id that's
+// already in use or an index key of the wrong type.
 import calls { Seen }
 import time
 import server/backend { Tx, User }
@@ -34,8 +35,8 @@ spec fn Rows.are_open_to(self, user: User, db: State) -> Bool {
     and 0.0 <= @project.reserve <= @project.total - @task.held()
 }
 
-spec fn Rows.are_as(self, seen: Seen<Standing>, db: State) -> Bool {
-  seen.value == board.standing_of(db, @project_id, @task_id, @task)
+spec fn Rows.are_as(self, seen: Seen<Standing>) -> Bool {
+  seen.value == board.standing_of(@task_id, @task)
 }
 
 pub fn the_lead_grants_what_the_reserve_can_pay(
@@ -46,11 +47,11 @@ pub fn the_lead_grants_what_the_reserve_can_pay(
   seen: Seen<Standing>,
   hours: Amount,
 ) {
-  proved require rows.are_open_to(user, db) and rows.are_as(seen, db)
+  proved require rows.are_open_to(user, db) and rows.are_as(seen)
   proved require rows.project.lead_id == user.id
   proved require rows.task.status is :asking(_) and hours <= rows.project.reserve
   claim succeeds
-  claim never panics except [store.panic_key_is_taken]
+  claim never panics except [store.panic_key_is_taken, store.panic_key_has_wrong_type]
   claim project_in(db, rows.project_id)?.reserve == rows.project.reserve - hours
   claim task_in(db, rows.project_id, rows.task_id)?.ceiling == rows.task.ceiling + hours
 
@@ -64,11 +65,11 @@ pub fn the_lead_drops_a_task_and_its_hours_go_back(
   rows: Rows,
   seen: Seen<Standing>,
 ) {
-  proved require rows.are_open_to(user, db) and rows.are_as(seen, db)
+  proved require rows.are_open_to(user, db) and rows.are_as(seen)
   proved require rows.project.lead_id == user.id
   proved require rows.task.status is :open | :asking(_)
   claim succeeds
-  claim never panics except [store.panic_key_is_taken]
+  claim never panics except [store.panic_key_is_taken, store.panic_key_has_wrong_type]
   claim project_in(db, rows.project_id)?.reserve
     == rows.project.reserve + rows.task.ceiling - rows.task.spent
   claim task_in(db, rows.project_id, rows.task_id)?.status is some(:dropped)
@@ -83,11 +84,11 @@ pub fn a_worker_finishes_a_task_and_its_hours_go_back(
   rows: Rows,
   seen: Seen<Standing>,
 ) {
-  proved require rows.are_open_to(user, db) and rows.are_as(seen, db)
+  proved require rows.are_open_to(user, db) and rows.are_as(seen)
   proved require rows.task.worker_id == user.id or rows.project.lead_id == user.id
   proved require rows.task.status is :open | :asking(_)
   claim succeeds
-  claim never panics except [store.panic_key_is_taken]
+  claim never panics except [store.panic_key_is_taken, store.panic_key_has_wrong_type]
   claim project_in(db, rows.project_id)?.reserve
     == rows.project.reserve + rows.task.ceiling - rows.task.spent
   claim task_in(db, rows.project_id, rows.task_id)?.status is some(:finished)
@@ -107,7 +108,7 @@ pub fn a_worker_asks_at_the_ceiling(
   proved require rows.task.worker_id == user.id or rows.project.lead_id == user.id
   proved require rows.task.status is :open and rows.task.spent == rows.task.ceiling
   claim succeeds
-  claim never panics except [store.panic_key_is_taken]
+  claim never panics except [store.panic_key_is_taken, store.panic_key_has_wrong_type]
   claim task_in(db, rows.project_id, rows.task_id)?.status is some(:asking(request))
     and request.hours == hours
     and request.left_to_do == left_to_do
@@ -129,7 +130,7 @@ pub fn a_worker_logs_time_that_fits(
   proved require rows.task.status is :open and rows.task.spent + hours <= rows.task.ceiling
   proved require work.check_has_come(day, tx.now) succeeds
   claim succeeds
-  claim never panics except [store.panic_key_is_taken]
+  claim never panics except [store.panic_key_is_taken, store.panic_key_has_wrong_type]
   claim task_in(db, rows.project_id, rows.task_id)?.spent == rows.task.spent + hours
 
   work.log_time(user, edit db, edit tx, rows.project_id, rows.task_id, hours, day, note)
@@ -148,7 +149,7 @@ pub fn the_lead_plans_what_the_reserve_can_pay(
     and plan.hours <= saved.reserve
   proved require if plan.worker_id is some(worker_id) { db.seats.has((project_id, worker_id)) }
   claim succeeds and task_in(db, project_id, result)?.ceiling == plan.hours
-  claim never panics except [store.panic_key_is_taken]
+  claim never panics except [store.panic_key_is_taken, store.panic_key_has_wrong_type]
 
   planning.add_task(user, edit db, edit tx, project_id, plan)
 }

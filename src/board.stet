@@ -11,9 +11,15 @@ import ./task { Request, Task }
 pub type Stage = to_do | in_progress | stopped | asking | finished | dropped
 
 // All that a decision about a task rests on. The page sends this back with one, and the server
-// refuses if any of it has changed. `steps` counts its lines of history, and so shows a change that
-// has since been undone.
-pub data Standing { key id: Text, stage: Stage, spent: Hours, ceiling: Hours, request: Request?, steps: Int }
+// refuses if any of it has changed.
+pub data Standing {
+  key id: Text,
+  stage: Stage,
+  spent: Hours,
+  ceiling: Hours,
+  request: Request?,
+  revision: Text,
+}
 
 pub data Card {
   key id: Text,
@@ -39,14 +45,14 @@ fn stage_of(task: Task) -> Stage {
   }
 }
 
-pub fn standing_of(db: State, project_id: Str, id: Str, task: Task) -> Standing {
+pub fn standing_of(id: Str, task: Task) -> Standing {
   Standing {
     id,
     stage: stage_of(task),
     spent: task.spent,
     ceiling: task.ceiling,
     request: task.request(),
-    steps: db.events.count_by(it => it.task, (project_id, id)),
+    revision: task.revision,
   }
 }
 
@@ -56,7 +62,7 @@ fn card_of(db: State, me: Teammate, id: Str, task: Task) -> Card {
     id,
     project_id: me.project_id(),
     plan: plan_of(db, me, task),
-    standing: standing_of(db, me.project_id(), id, task),
+    standing: standing_of(id, task),
     allotted: task.allotted(),
     worker: worker_id.map(it => account.name_of(db, it)),
     asker: task.request().map(it => account.name_of(db, it.asker_id)),

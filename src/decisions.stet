@@ -9,9 +9,9 @@ import ./state { State }
 import ./task { LeftToDo, Request, Task }
 
 // This only compares what the browser sent. The saved task says what's allowed.
-fn check_as_seen(db: State, project_id: Str, task: Task, seen: Seen<Standing>) {
+fn check_as_seen(task: Task, seen: Seen<Standing>) {
   seen.check_unchanged(
-    board.standing_of(db, project_id, seen.value.id, task),
+    board.standing_of(seen.value.id, task),
     message: "This task has changed since you saw it. Have another look before you decide.",
   )
 }
@@ -41,7 +41,7 @@ export mutation withdraw(
 ) {
   me = access.teammate(db, user, project_id)
   var task = me.task_to_work_on(db, seen.value.id)
-  check_as_seen(db, project_id, task, seen)
+  check_as_seen(task, seen)
   task.withdraw_request()
   ledger.record(edit db, edit tx, me, seen.value.id, task, :withdrew)
 }
@@ -57,7 +57,7 @@ export mutation grant(
 ) {
   me = access.teammate(db, user, project_id)
   var task = me.task_to_decide(db, seen.value.id, :grant)
-  check_as_seen(db, project_id, task, seen)
+  check_as_seen(task, seen)
   task.grant(hours)
   ledger.record(edit db, edit tx, me, seen.value.id, task, :granted(hours))
 }
@@ -71,7 +71,7 @@ export mutation finish(
 ) {
   me = access.teammate(db, user, project_id)
   var task = me.task_to_work_on(db, seen.value.id)
-  check_as_seen(db, project_id, task, seen)
+  check_as_seen(task, seen)
   task.finish()
   ledger.record(edit db, edit tx, me, seen.value.id, task, :finished)
 }
@@ -85,7 +85,7 @@ export mutation drop_task(
 ) {
   me = access.teammate(db, user, project_id)
   var task = me.task_to_decide(db, seen.value.id, :drop)
-  check_as_seen(db, project_id, task, seen)
+  check_as_seen(task, seen)
   task.give_up()
   ledger.record(edit db, edit tx, me, seen.value.id, task, :dropped)
 }
@@ -100,7 +100,7 @@ export mutation reopen(
 ) {
   me = access.teammate(db, user, project_id)
   var task = me.task_to_decide(db, seen.value.id, :reopen)
-  check_as_seen(db, project_id, task, seen)
+  check_as_seen(task, seen)
   task.reopen()
   ledger.record(edit db, edit tx, me, seen.value.id, task, :reopened)
 }

@@ -35,7 +35,7 @@ pub inline fn record(
 
   draw = task.held() - me.task(db, id).held()
   draw_on_reserve(edit db, me, draw)
-  save(edit db, me, id, task)
+  save(edit db, me, id, Task { ..task, revision: tx.new_id() })
   add_event(edit db, edit tx, me, id, what, draw)
 
   // These shorten the proofs of the store's sums. They say how far each total has moved.

@@ -12,7 +12,8 @@ pub data Request { asker_id: Text, at: Moment, hours: Amount, left_to_do: LeftTo
 
 pub type Status = open | asking(Request) | finished | dropped
 
-// `planned` is the ceiling before any grant.
+// `planned` is the ceiling before any grant. `revision` is new after each step, so a task that has
+// changed and changed back doesn't look as it did.
 pub data Task {
   details: Details,
   worker_id: Text?,
@@ -20,6 +21,7 @@ pub data Task {
   ceiling: Amount,
   spent: Balance = 0.0,
   status: Status = :open,
+  revision: Text = "",
 } where spent <= ceiling and planned <= ceiling and (status is not :asking(_) or spent == ceiling)
 
 pub fn Task.is_closed(self) -> Bool { @status is :finished | :dropped }

@@ -91,6 +91,7 @@ export mutation take_back(user: User, edit db: State, edit tx: Tx, project_id: T
   entry = me.own_entry(db, id)
   var task = me.task_to_work_on(db, entry.task_id)
   task.take_back(entry.hours)
+  task.revision = tx.new_id()
   ledger.save(edit db, me, entry.task_id, task)
   db.entries.remove(me.key(id))
   ledger.add_event(edit db, edit tx, me, entry.task_id, :took_back(entry.hours), 0.0)
