@@ -36,6 +36,7 @@ pub view RequestPanel(card: Card, overview: Overview) {
   live reserve = overview.budget.reserve
 
   request = card.standing.request else return
+
   <section class="card stack callout request">
     <div>
       <h3>
@@ -78,6 +79,7 @@ view GrantForm(asked: Hours, reserve: Hours, on.grant: Amount) {
 
   fn grant(hours: Amount) { await on.grant(hours) }
 
+  // allow(unchecked-edit): The amount is only a suggestion, and the grant carries what was seen.
   <form id="grant" class="send" on.submit={await grant(form)}>
     <HoursField
       label="Hours to grant"

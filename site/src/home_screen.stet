@@ -26,7 +26,9 @@ view HomeScreen(edit max_invitations: Size = invitations_at_a_time) at "/" in Sh
     </header>
     for invitation in @invitations { <InvitationCard invitation={invitation}/> }
     if @invitations.size >= @max_invitations {
-      <button class="link" on.click={@max_invitations += invitations_at_a_time}>"Show earlier invitations"</button>
+      <button class="link" on.click={@max_invitations += invitations_at_a_time}>
+        "Show earlier invitations"
+      </button>
     }
     if @overviews.is_empty() {
       <div class="empty">

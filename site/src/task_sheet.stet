@@ -16,7 +16,12 @@ import ./task_card { Gauge, StageBadge, Worker }
 import ./task_history { TaskHistory }
 import ./time_panels { EntryList, LogTimeForm }
 
-view TaskSheet(project_id: Text, id: Text, edit max_entries: Size = task_rows_at_a_time, edit max_lines: Size = task_rows_at_a_time) at "/projects/{project_id}/board/{id}" in Board {
+view TaskSheet(
+  project_id: Text,
+  id: Text,
+  edit max_entries: Size = task_rows_at_a_time,
+  edit max_lines: Size = task_rows_at_a_time,
+) at "/projects/{project_id}/board/{id}" in Board {
   live overview = await Server.projects.one(project_id)
   live card = await Server.board.card(project_id, id)
   live entries = await Server.work.entries(project_id, id, @max_entries)
@@ -65,11 +70,15 @@ view TaskSheet(project_id: Text, id: Text, edit max_entries: Size = task_rows_at
       <ClosingButtons key={id} card={@card} is_lead={@overview.is_lead}/>
       if not @entries.is_empty() { <EntryList project_id={project_id} entries={@entries}/> }
       if @entries.size >= @max_entries {
-        <button class="link" on.click={@max_entries += task_rows_at_a_time}>"Show earlier time"</button>
+        <button class="link" on.click={@max_entries += task_rows_at_a_time}>
+          "Show earlier time"
+        </button>
       }
       <TaskHistory lines={@lines}/>
       if @lines.size >= @max_lines {
-        <button class="link" on.click={@max_lines += task_rows_at_a_time}>"Show earlier history"</button>
+        <button class="link" on.click={@max_lines += task_rows_at_a_time}>
+          "Show earlier history"
+        </button>
       }
     </div>
   </dialog.Sheet>
