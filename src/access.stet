@@ -81,7 +81,12 @@ pub fn Teammate.entries(self, db: State) -> List<(Text, Entry)> {
 }
 
 // Gives the latest day first.
-pub fn Teammate.latest_entries(self, db: State, task_id: Str, at_most: Size) -> List<(Text, Entry)> {
+pub fn Teammate.latest_entries(
+  self,
+  db: State,
+  task_id: Str,
+  at_most: Size,
+) -> List<(Text, Entry)> {
   latest = db.entries.all_by(it => it.task).under(@key(task_id)).reversed().limit(at_most)
   latest.map(row => @with_id(row.key(), row.value()))
 }
@@ -192,11 +197,18 @@ pub fn invitations(user: User, request: Request, at_most: Size) -> List<Invitati
 // Any stranger can send invitations. The newest come first, so that a real one isn't buried under
 // an earlier flood.
 fn latest_invitations(db: State, address: Str, at_most: Size) -> List<Invitation> {
+  // This looks inside projects without a seat, so it says which.
+  claim every shown in result { db.invitations.has((shown.project_id, address)) }
+
   keys = db.invitations.all_by(it => it.address).under(address).reversed().limit(at_most).keys()
+  prove every key in keys { db.invitations.has(key) }
+  prove every key in keys { key.1 == address }
   keys.filter_map(key => invitation_to(db, key.0))
 }
 
 fn invitation_to(db: State, project_id: Str) -> Invitation? {
+  claim if result is some(shown) { shown.project_id == project_id }
+
   stored = try db.projects.get(project_id)
   Project { details, lead_id, .. } = try stored.read(private_rows.read_as(project_id))
   Invitation { project_id, title: details.title, lead: account.name_of(db, lead_id) }
