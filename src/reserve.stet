@@ -75,6 +75,10 @@ fn effects_of(tasks: [(Text, Task)]) -> List<Effect> {
 }
 
 fn moves_of(db: State, me: Teammate) -> List<Move> {
+  claim if succeeds {
+    sums.contents(db.projects.row(me.project_id()), me.project_id()) is not none
+  }
+
   var moves = List<Move>(), level: Hours = me.project(db).total
   for (id, event) in me.moves(db) {
     level -= event.draw

@@ -101,6 +101,25 @@ pub fn leads_have_seats(before: State, after: State) -> Bool {
 
 // ## Hours
 
+pub fn hours_add_up(before: State, after: State) -> Bool {
+  // Testing what has changed comes to the same as testing every row. Here that's proved once, and
+  // not again for each mutation.
+  claim if result
+      and after.tasks.has_same_origin(before.tasks)
+      and after.projects.has_same_origin(before.projects) {
+    every id: Text { unaccounted(after, id) == unaccounted(before, id) }
+  }
+
+  after.tasks.totals_match(
+    before.tasks,
+    key: task => task.owner,
+    amount: task => spent_and_allotted(task),
+    totals: after.projects,
+    totals_before: before.projects,
+    total: project => outside_reserve(project),
+  )
+}
+
 pub fn totals_are_fixed(before: State, after: State) -> Bool {
   after.projects.all_changes(before.projects, (_, was, now) => {
     earlier = was else return true

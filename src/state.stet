@@ -216,14 +216,7 @@ pub State is saved_state.Stored {
 
   // These are proved too, and a new release also tests them on the rows that it starts with.
   fn invariants(before: State, after: State, edit checks: saved_state.Checks) {
-    hours_add_up = after.tasks.totals_match(
-      before.tasks,
-      key: task => task.owner,
-      amount: task => rules.spent_and_allotted(task),
-      totals: after.projects,
-      totals_before: before.projects,
-      total: project => rules.outside_reserve(project),
-    )
+    hours_add_up = rules.hours_add_up(before, after)
     kept_sum = checks.keeps_rule(
       "hours spent, hours allotted and the reserve add up to the total",
       hours_add_up,
@@ -299,15 +292,7 @@ pub State is saved_state.Stored {
     proved require kept_owners
 
     // Testing what has changed comes to the same as testing every row, so queries may rely on it.
-    // These steps come last, since they would slow the proof of any rule below them.
-    prove if hours_add_up
-        and after.tasks.has_same_origin(before.tasks)
-        and after.projects.has_same_origin(before.projects) {
-      every id: Text {
-        rules.unaccounted(after, id) == rules.unaccounted(before, id)
-      }
-    }
-
+    // This step comes last, since it would slow the proof of any rule below it.
     prove if are_filed
         and after.tasks.has_same_origin(before.tasks)
         and sums.are_under_their_owners(before.tasks.contents()) {
