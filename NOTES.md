@@ -4,8 +4,13 @@
 - **May a worker ask before the ceiling is reached?** The spec says "on reaching" it, so for now they can't.
 - **What about time that was already worked past a ceiling?** It can't be logged until the lead has granted it. If the task is dropped instead, that time is never recorded.
 - **May the lead grant their own request?** For now they may, since nobody else could. The task's history shows that they did.
-- **Who takes over if a lead's account is disabled?** For now nobody can, so a lead should hand over before leaving.
+- **Who takes over if a lead's account is disabled?** For now nobody can, so a lead should hand over before leaving. Any of the staff can disable a lead, and no request is then granted until they enable them again. Letting a teammate take over would let staff who are on a team seize it.
 - **Should a project ever be deleted or archived?** For now none is, not even one whose total was mistyped.
+- **May a worker take back time that they really worked?** For now they may take back any of their own, even after a grant, and log other time in its place. So they can work past a ceiling without asking, and only the task's history shows it. The alternative is a time limit, or the lead's consent.
+- **Who corrects the time of someone who has left?** For now nobody can, so 80 hours typed for 8 stay spent. The alternative is to let the lead take it back.
+- **Should an account have a quota?** For now none has, and anyone may join. So one person can fill the server, or send any number of invitations, which are declined one at a time. A worker who logs some 70,000 entries with the longest notes makes that project's timesheet too large to open.
+- **May two people have the same name?** For now they may, and a team sees only names. So a lead can hand over to the wrong Sam, and a stranger's invitation can bear a colleague's name. The alternative is to show addresses.
+- **How far back may time be logged?** For now there's no limit, so the year 27 typed for 2027 is accepted. Time from before a project was started here may be real.
 
 ## Rules that always hold
 ### Hours
@@ -32,7 +37,7 @@
 
 ## Other rules that a user would notice
 - Hours go to two decimal places, and no amount is over a million.
-- A task has one worker at most. The lead can give it to someone else, and it's free to take while its worker is off the team.
+- A task has one worker at most. The lead can give it to someone else, and it's free to take while its worker is off the team. If they rejoin first, it's theirs again.
 - The lead can edit a task's ceiling either way while it has no logged time and no grants. If time is logged while they're typing one, the field goes back to the plan and is locked.
 - An entry that would pass the ceiling is refused whole, and says how much still fits.
 - Time can be logged for any past day, and for any day that has begun somewhere on Earth. The form suggests the worker's own today, and keeps that day once they've begun typing.
@@ -42,6 +47,7 @@
 - Reopening a task takes back the hours that it returned, so it's refused if the reserve no longer has them.
 - A decision about a task is refused if its hours, stage or request have changed since the person saw it, even if they've been changed back.
 - Invitations to a project aren't emailed. They wait on the home screen of whoever signs in with that address, and end when the lead hands over. The newest five are shown, and more on request. Inviting again makes one the newest.
+- A few unusual addresses, such as one with an accent or a slash, can have an account but can't be invited to a project.
 - A lead has to hand over before leaving. Someone who leaves keeps their name on their logged time.
 - A task's sheet shows its latest 25 entries and lines of history, and more on request. The timesheet has every entry.
 - Closing a dialog or a task's sheet asks first if something typed in it would be lost. Cancel doesn't ask.

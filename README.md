@@ -5,6 +5,7 @@ A task board for projects that have only so many hours. A lead gives each task a
     stet run --watch    # serves it at http://127.0.0.1:8081, and needs Node 22.15 or later
     stet prove
     stet test
+    stet build && slow/floods.py tmp/main    # the largest inputs, in about three minutes
 
 It needs no settings or data. Create an account with the code that the terminal prints in place of mail, start a project, and invite people from its Team tab. [NOTES.md](NOTES.md) says who may do what. Admins look after accounts, and can demote or disable each other.
 
@@ -28,22 +29,24 @@ The store also checks each of these as it saves.
 ### Of today's queries and mutations
 - **The four figures add up,** for a project and on the home screen. The total and the reserve are the saved ones, and spent and allotted are sums over all of that project's tasks.
 - **The chart of drains and refills is true** of each task in it, and leaves out none that drained or refilled. With the planned hours, it leads from the total to the reserve. This and the figures are proved of any reply that's sent. That a teammate gets a reply is only tested.
-- **A grant that the reserve can pay is accepted,** if it's the lead's answer to a waiting request as it now stands, and it moves just its hours. So is planning a task that the reserve can pay for, logging time that fits, asking at the ceiling, finishing and dropping, each by someone who may. Each saves the hours that were typed, or returns those that were unused. This supposes that the day passes the test of whether it has come, and that the store's new ids are unused.
-- **An outsider learns nothing by naming a project,** even if they're an admin or have been removed. Each call that src/privacy.stet lists gives them one fixed refusal, whatever is saved. That's every export that takes a project's id, but for accepting and declining an invitation. The home screen's projects and tasks come only from one's own teams, and the team's list has the invited addresses only for the lead.
+- **A grant that the reserve can pay is accepted,** if it's the lead's answer to a waiting request as it now stands, and it moves just its hours. So is planning a task that the reserve can pay for, logging time that fits, asking at the ceiling, finishing and dropping, each by someone who may. Each saves the hours that were typed, or returns those that were unused. This supposes that the day passes the test of whether it has come, that the store's new ids are unused and its indexes work, and that the reserve and the task together hold no more than the total. That last follows from the sum above, but the step from one to the other isn't proved.
+- **An outsider learns nothing by naming a project,** even if they're an admin or have been removed. Each call that src/privacy.stet lists gives them one fixed refusal, whatever is saved. That's every export that takes a project's id, but for accepting and declining an invitation. The home screen's projects and tasks come only from one's own teams, and the team's list has the invited addresses only for the lead. The invitations that are found for an address were all made to it. Finding the caller's address is only tested.
 
 ## What's checked on every change
 These aren't proved, but a change that would break one isn't saved: no task is spent past its ceiling, a task that's asking is at its ceiling, a request says what's left to do, and only staff set someone else's name.
 
-The compiler checks that only src/access.stet and the store's rules look inside a project's rows.
+The compiler checks that only src/access.stet and the store's rules look inside a project's rows. The indexes in src/state.stet do too, and any code can search those. They have each entry's task and day, each line's task, and whether it moved the reserve.
 
 ## What's only tested
 - That the store's rules mean what they say. src/rules.tests breaks them on purpose.
 - That the other mutations accept a fair call, and that titles, days and notes are saved as they were typed.
 - The cards, the history and the timesheet as they're sent, and the reserve's chart of steps. src/model.tests compares their hours and names with a plain model, on generated steps.
-- Two grants or two entries that are sent together, a crash, a restart, a lost reply and a screen that's out of date.
+- Two grants or two entries that are sent together, a crash, a restart, a lost reply and a screen that's out of date. That includes refusing a decision about a task that has changed, or changed back.
+- That an invitation ends at a handover, and that a teammate can't be given a spare one to come back with.
+- That a task's sheet, the reserve's charts and the list of invitations stay small, however many requests, entries or invitations others pile up.
 - That no other route tells an outsider about a project, or a worker about who is invited, and what an invitation shows. Nothing checks how long a reply takes.
 - The wording of each refusal, and which days have come.
-- Accounts, and all of the page, including how it draws the figures and the sizes of its bars.
+- Accounts, and all of the page, including how it draws the figures and the sizes of its bars. Its buttons are compared with the model too. The tests of its layout need Chromium.
 
 ## Reading the code
 Begin with src/task.stet, which has what can happen to a task, and src/ledger.stet, which moves the reserve. src/state.stet lists the tables and the rules, src/rules.stet spells the rules out, and src/access.stet says who may see and do what. src/accepted.stet, src/privacy.stet and src/sums.stet are proofs, and never run. The page starts in site/src/app.stet.
