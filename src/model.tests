@@ -229,9 +229,9 @@ fn Run.compare_screens(self) {
     expect (card.standing.spent, card.allotted) == (job.spent(), job.unused() - job.returned())
     expect card.worker == job.worker.map(it => Text(it.name))
 
-    lines = cy.send(Server.history.of_task(id, card.id)).reversed()
+    lines = cy.send(Server.history.of_task(id, card.id, 100)).reversed()
     expect lines.map(it => it.person) == job.signatures
-    entries = cy.send(Server.work.entries(id, card.id)).reversed()
+    entries = cy.send(Server.work.entries(id, card.id, 100)).reversed()
     expect entries.map(it => (it.person, it.hours)) == job.logged.map(it => (Text(it.0.name), it.1))
   }
 }
