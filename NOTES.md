@@ -8,7 +8,7 @@
 - **Should a project ever be deleted or archived?** For now none is, not even one whose total was mistyped.
 - **May a worker take back time that they really worked?** For now they may take back any of their own, even after a grant, and log other time in its place. So they can work past a ceiling without asking, and only the task's history shows it. The alternative is a time limit, or the lead's consent.
 - **Who corrects the time of someone who has left?** For now nobody can, so 80 hours typed for 8 stay spent. The alternative is to let the lead take it back.
-- **Should an account have a quota?** For now none has, and anyone may join. So one person can fill the server, or send any number of invitations, which are declined one at a time. A worker who logs some 70,000 entries with the longest notes makes that project's timesheet too large to open.
+- **Should an account have a quota?** For now none has, and anyone may join. So one person can fill the server, or send any number of invitations, which are declined one at a time. A worker who logs some 40,000 entries with the longest notes makes that project's timesheet too large to open.
 - **May two people have the same name?** For now they may, and a team sees only names. So a lead can hand over to the wrong Sam, and a stranger's invitation can bear a colleague's name. The alternative is to show addresses.
 - **How far back may time be logged?** For now there's no limit, so the year 27 typed for 2027 is accepted. Time from before a project was started here may be real.
 

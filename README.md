@@ -5,7 +5,7 @@ A task board for projects that have only so many hours. A lead gives each task a
     stet run --watch    # serves it at http://127.0.0.1:8081, and needs Node 22.15 or later
     stet prove
     stet test
-    stet build && slow/floods.py tmp/main    # the largest inputs, in about three minutes
+    stet build && slow/floods.py tmp/main    # the largest inputs, in about four minutes
 
 It needs no settings or data. Create an account with the code that the terminal prints in place of mail, start a project, and invite people from its Team tab. [NOTES.md](NOTES.md) says who may do what. Admins look after accounts, and can demote or disable each other.
 
