@@ -10,7 +10,8 @@ import ./account
 import ./entry { Entry }
 import ./ledger
 import ./project { Note }
-import ./state { State }
+import ./rules
+import ./state { Key, State }
 
 pub data LoggedTime {
   key id: Text,
@@ -82,8 +83,11 @@ export mutation log_time(
   check_has_come(day, tx.now)
   task.spend(hours)
   ledger.save(edit db, me, task_id, task)
-  entry = Entry { task_id, worker_id: me.id, hours, day, note }
-  db.entries.insert(me.key(tx.new_id()), Private(project_id, entry))
+  stored = Private(project_id, Entry { task_id, worker_id: me.id, hours, day, note })
+  prove rules.task_key(stored) == me.key(task_id) and rules.logged(stored) == hours.units
+  db.entries.insert(me.key(tx.new_id()), stored)
+
+  prove has_spent_more(old db, db, me.key(task_id), hours)
 }
 
 export mutation take_back(user: User, edit db: State, edit tx: Tx, project_id: Text, id: Text) {
@@ -95,4 +99,21 @@ export mutation take_back(user: User, edit db: State, edit tx: Tx, project_id: T
   ledger.save(edit db, me, entry.task_id, task)
   db.entries.remove(me.key(id))
   ledger.add_event(edit db, edit tx, me, entry.task_id, :took_back(entry.hours), 0.0)
+
+  prove has_spent_more(old db, db, me.key(entry.task_id), -entry.hours)
+  prove (old db).entries.row(me.key(id)) is some(removed)
+    and rules.task_key(removed) == me.key(entry.task_id)
+    and rules.logged(removed) == entry.hours.units
+}
+
+// This shortens the proofs of the store's sums. It says how far each of the task's totals has
+// moved.
+spec fn has_spent_more(before: State, after: State, key: Key, hours: Hours) -> Bool {
+  before.tasks.row(key) is some(was)
+    and after.tasks.row(key) is some(now)
+    and was.owner == key.0
+    and now.owner == key.0
+    and rules.spent(now) == rules.spent(was) + hours.units
+    and rules.above_plan(now) == rules.above_plan(was)
+    and rules.spent_and_allotted(now) == rules.spent_and_allotted(was)
 }
