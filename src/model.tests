@@ -97,6 +97,7 @@ fn Model.allows(self, person: Person, deed: Deed, at: Int, hours: Hours) -> Bool
   job = @jobs[at]
   may_decide = is_lead and not job.is_closed
   may_work = (is_lead or job.worker == person) and not job.is_closed
+  may_correct = is_lead and not job.logged.is_empty()
   is_untouched = job.logged.is_empty() and job.granted == 0.0
   match deed {
     :replan(_) =>
@@ -104,7 +105,8 @@ fn Model.allows(self, person: Person, deed: Deed, at: Int, hours: Hours) -> Bool
     :assign(_) | :give_up => may_decide
     :take_task => job.worker is none and not job.is_closed
     :log(_) => may_work and hours <= job.unused()
-    :take_back => may_work and not job.is_asking and job.logged.last()?.0 == person
+    :take_back =>
+      not job.is_asking and (may_correct or (may_work and job.logged.last()?.0 == person))
     :ask => may_work and not job.is_asking and job.unused() == 0.0
     :withdraw => may_work and job.is_asking
     :grant(_) => may_decide and job.is_asking and hours <= left
@@ -257,6 +259,27 @@ fn compare(steps: [Step]) {
 test "the server agrees with a plain model" (steps: Steps) with scenarios {
   set_time_limit(5m)
   compare(steps)
+}
+
+test "whatever has happened, the lead can take back every hour that's logged" (steps: Steps)
+    with scenarios {
+  set_time_limit(5m)
+  play(() => {
+    var run = Run()
+    for step in opening + steps { run.take_step(step) }
+    lead = run.client_of(run.model.lead)
+    for card in lead.send(Server.board.cards(run.crew.id)) {
+      if card.standing.stage is :asking {
+        lead.send(Server.decisions.withdraw(run.crew.id, run.crew.seen(card.id)))
+      }
+    }
+
+    for entry in lead.send(Server.work.timesheet(run.crew.id)) {
+      expect refusal(lead, Server.work.take_back(run.crew.id, entry.id)) == ""
+    }
+
+    expect lead.send(Server.projects.one(run.crew.id)).budget.spent == 0.0
+  })
 }
 
 // A drop suits any open task, and a reopening any other, so only its age can stop one of these.
