@@ -7,7 +7,6 @@
 - **Who takes over if a lead's account is disabled?** For now nobody can, so a lead should hand over before leaving. Any of the staff can disable a lead, and no request is then granted until they enable them again. Letting a teammate take over would let staff who are on a team seize it.
 - **Should a project ever be deleted or archived?** For now none is, not even one whose total was mistyped.
 - **May a worker take back time that they really worked?** For now they may take back any of their own, even after a grant, and log other time in its place. So they can work past a ceiling without asking, and only the task's history shows it. The alternative is a time limit, or the lead's consent.
-- **Who corrects the time of someone who has left?** For now nobody can, so 80 hours typed for 8 stay spent. The alternative is to let the lead take it back.
 - **Should an account have a quota?** For now none has, and anyone may join. So one person can fill the server, or send any number of invitations, which are declined one at a time. A worker who logs some 40,000 entries with the longest notes makes that project's timesheet too large to open.
 - **May two people have the same name?** For now they may, and a team sees only names. So a lead can hand over to the wrong Sam, and a stranger's invitation can bear a colleague's name. The alternative is to show addresses.
 - **How far back may time be logged?** For now there's no limit, so the year 27 typed for 2027 is accepted. Time from before a project was started here may be real.
@@ -29,7 +28,8 @@
 - **A visitor** can join or sign in, and nothing else.
 - **Anyone who is signed in** can start a project, which they then lead, and can answer an invitation to their address.
 - **Only a project's team** sees anything of it. They see all of it, but for the invited addresses, which only the lead sees. Someone who is invited sees its name and its lead's.
-- **A worker** can take a task that nobody has. On their own tasks they log time, ask for more and finish. Nobody logs time in another's name, or takes back another's time.
+- **A worker** can take a task that nobody has. On their own tasks they log time, ask for more and finish. Nobody logs time in another's name.
+- **Only the lead** changes another's time, only downward, and never without a line of history in the lead's name, which says whose time it was and how much came off.
 - **Only the lead** adds, renames or gives away a task, grants hours, drops or reopens a task, or takes anything out of the reserve. The lead can also do a worker's part on any task.
 - **Only the lead** invites or removes people, or hands the project over. Nobody joins a team without an invitation, and each works once.
 - **A project's lead** is always on its team, and a task is given only to someone who is. A project isn't handed to a disabled account.
@@ -41,7 +41,8 @@
 - The lead can edit a task's ceiling either way while it has no logged time and no grants. If time is logged while they're typing one, the field goes back to the plan and is locked.
 - An entry that would pass the ceiling is refused whole, and says how much still fits.
 - Time can be logged for any past day, and for any day that has begun somewhere on Earth. The form suggests the worker's own today, and keeps that day once they've begun typing.
-- Time can be taken back only while the task is open, is still one's own (or one is the lead), and has no request waiting. The history shows it.
+- A worker can take back their own time, even after a grant, while the task is open, is still theirs and has no request waiting. The history shows it.
+- The lead can take back anyone's time, on any task that has no request waiting. An open task can use those hours again. A finished or dropped one stays closed, and they go to the reserve as its refill.
 - The lead may grant more or less than was asked for. Either way, that answers the request. The form offers what was asked for, or all of the reserve if that's less, and the offer doesn't move while it's on the screen.
 - A request can be withdrawn, and ends if the task is finished or dropped.
 - Reopening a task takes back the hours that it returned, so it's refused if the reserve no longer has them.

@@ -148,17 +148,19 @@ pub fn Teammate.task_to_work_on(self, db: State, id: Str) -> Task {
 }
 
 pub fn Teammate.may_take_back(self, db: State, entry: Entry, task: Task) -> Bool {
-  entry.worker_id == @id and @may_work_on(db, task) and not task.is_closed()
+  @is_lead(db) or (entry.worker_id == @id and task.worker_id == @id and not task.is_closed())
 }
 
-pub fn Teammate.own_entry(self, db: State, id: Str) -> Entry {
+pub fn Teammate.entry_to_take_back(self, db: State, id: Str) -> Entry {
   gone = "That time has already been taken back."
   stored = db.entries.get(@key(id)) else fail calls.not_found(gone)
   entry = stored.read(@reader) else fail calls.not_found(gone)
+  if @is_lead(db) { return entry }
   if entry.worker_id != @id {
-    fail calls.forbidden("Only whoever logged that time can take it back.")
+    fail calls.forbidden("Only the lead or whoever logged that time can take it back.")
   }
 
+  @task_to_work_on(db, entry.task_id).check_open()
   entry
 }
 

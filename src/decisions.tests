@@ -105,13 +105,14 @@ test "a closed task returns its hours once, and is reopened only if the reserve 
     for call in [
       crew.dropping(id),
       crew.logging(id, 1.0),
-      Server.work.take_back(crew.id, entry_id),
       Server.decisions.finish(crew.id, crew.seen(id)),
       Server.decisions.ask(crew.id, id, 1.0, "More"),
     ] {
       expect [refusal(crew.ann, call), refusal(crew.bo, call)].has("That task has been dropped.")
     }
 
+    expect refusal(crew.bo, Server.work.take_back(crew.id, entry_id))
+      == "That task has been dropped."
     expect crew.figures() == "4 h spent, 0 h allotted, 96 h in reserve"
     large = crew.add("Build", 91.0)
     reopening = Server.decisions.reopen(crew.id, crew.seen(id))

@@ -2,6 +2,9 @@
 import ../share/hours { Amount, Hours }
 import ./task { Request }
 
+// The lead has taken `hours` off an entry of this worker's.
+pub data Correction { worker_id: Text, hours: Amount }
+
 pub type Happening =
   | planned(Amount)
   | replanned(Amount)
@@ -12,6 +15,7 @@ pub type Happening =
   | finished
   | dropped
   | reopened
+  | corrected(Correction)
 
 // What was taken from the reserve. It's below zero for hours that went back.
 pub type Draw = Hours where -1_000_000.0 <= it <= 1_000_000.0

@@ -7,7 +7,19 @@ import ./account
 import ./event { Happening }
 import ./state { State }
 
-pub data Line { key id: Text, person: Text, at: Moment, what: Happening, reserve_change: Hours }
+pub data Line {
+  key id: Text,
+  person: Text,
+  at: Moment,
+  what: Happening,
+  whose_time: Text,
+  reserve_change: Hours,
+}
+
+// Names the worker whose time was corrected, and is empty for any other step.
+pub fn whose_time(db: State, what: Happening) -> Text {
+  if what is :corrected(correction) { account.name_of(db, correction.worker_id) } else { "" }
+}
 
 // Gives the newest first.
 export query of_task(
@@ -23,6 +35,7 @@ export query of_task(
     person: account.name_of(db, event.person_id),
     at: event.at,
     what: event.what,
+    whose_time: whose_time(db, event.what),
     reserve_change: -event.draw,
   })
 }

@@ -26,9 +26,10 @@ pub inline fn record(
   task: Task,
   what: Happening,
 ) {
-  // A step leaves the spent hours alone, and only a grant takes the ceiling further from the plan.
+  // Only taking time back moves the spent hours, and only a grant takes the ceiling further from the
+  // plan.
   proved require if sums.contents(db.tasks.row(me.key(id)), me.project_id()) is some(saved) {
-    task.spent == saved.spent
+    task.spent == saved.spent - hours_taken_off(what)
       and task.ceiling - task.planned
         == saved.ceiling - saved.planned + (if what is :granted(hours) { hours } else { 0.0 })
   }
@@ -44,7 +45,7 @@ pub inline fn record(
     and was.owner == me.project_id()
     and now.owner == me.project_id()
     and rules.spent_and_allotted(now) == rules.spent_and_allotted(was) + draw.units
-    and rules.spent(now) == rules.spent(was)
+    and rules.spent(now) == rules.spent(was) - hours_taken_off(what).units
     and rules.above_plan(now)
       == rules.above_plan(was) + (if what is :granted(hours) { hours.units } else { 0 })
   prove (old db).projects.row(me.project_id()) is some(was)
@@ -52,12 +53,20 @@ pub inline fn record(
     and rules.outside_reserve(now) == rules.outside_reserve(was) + draw.units
 }
 
+spec fn hours_taken_off(what: Happening) -> Hours {
+  match what {
+    :took_back(hours) => hours
+    :corrected(correction) => correction.hours
+    else => 0.0
+  }
+}
+
 // This is only for a change that leaves the reserve alone, such as logging time.
 pub fn save(edit db: State, me: Teammate, id: Str, task: Task) {
   db.tasks.put(me.key(id), Private(me.project_id(), task))
 }
 
-pub fn add_event(
+fn add_event(
   edit db: State,
   edit tx: Tx,
   me: Teammate,

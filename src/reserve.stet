@@ -4,6 +4,7 @@ import ../share/hours { Hours }
 import ./access { Teammate }
 import ./account
 import ./event { Happening }
+import ./history
 import ./rules
 import ./state { State }
 import ./sums
@@ -18,6 +19,7 @@ pub data Move {
   person: Text,
   task_title: Text,
   what: Happening,
+  whose_time: Text,
   change: Hours,
   level: Hours,
 }
@@ -88,6 +90,7 @@ fn moves_of(db: State, me: Teammate) -> List<Move> {
       person: account.name_of(db, event.person_id),
       task_title: me.task(db, event.task_id).details.title,
       what: event.what,
+      whose_time: history.whose_time(db, event.what),
       change: -event.draw,
       level,
     })

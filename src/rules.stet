@@ -196,20 +196,35 @@ pub fn new_workers_have_seats(before: State, after: State) -> Bool {
 
 // ## Logged time
 
-pub fn time_is_ones_own(before: State, after: State, user_id: Str) -> Bool {
-  after.entries.all_old_rows(before.entries, stored => inside(stored).worker_id == user_id)
-    and after.entries.all_new_values(
-      before.entries,
-      stored => inside(stored).worker_id,
-      id => id == user_id,
-    )
+pub fn time_is_ones_own_or_lowered(before: State, after: State, user_id: Str) -> Bool {
+  after.entries.all_changes(before.entries, (key, was, now) => {
+    (is_logged_by(user_id, was) and is_logged_by(user_id, now))
+      or (leads(before, user_id, key.0) and is_lowered(was, now))
+  })
+}
+
+fn is_logged_by(user_id: Str, entry: Private<Entry>?) -> Bool {
+  inside(entry else return true).worker_id == user_id
+}
+
+// Whether the entry is gone, or has fewer hours and is otherwise as it was.
+fn is_lowered(was: Private<Entry>?, now: Private<Entry>?) -> Bool {
+  (earlier, later) = (inside(was else return false), inside(now else return true))
+  later.hours < earlier.hours and later == Entry { ..earlier, hours: later.hours }
 }
 
 // The rules on tasks miss an edit that leaves a task's sum alone, such as a new day for an entry.
 pub fn time_is_on_an_open_task(before: State, after: State, user_id: Str) -> Bool {
   after.entries.all_changes(before.entries, (key, was, now) => {
-    may_log(before, user_id, key.0, was) and may_log(before, user_id, key.0, now)
+    (may_log(before, user_id, key.0, was) and may_log(before, user_id, key.0, now))
+      or (may_correct(before, user_id, key.0, was) and is_lowered(was, now))
   })
+}
+
+fn may_correct(db: State, user_id: Str, project_id: Str, entry: Private<Entry>?) -> Bool {
+  task_id = inside(entry else return false).task_id
+  task = inside(db.tasks.get((project_id, task_id)) else return false)
+  task.status is not :asking(_) and leads(db, user_id, project_id)
 }
 
 fn may_log(db: State, user_id: Str, project_id: Str, entry: Private<Entry>?) -> Bool {
@@ -258,6 +273,7 @@ fn describes(what: Happening, earlier: Task, later: Task) -> Bool {
 
   fits_spent = match what {
     :took_back(hours) => later.spent == earlier.spent - hours
+    :corrected(correction) => later.spent == earlier.spent - correction.hours
     else => later.spent >= earlier.spent
   }
 
@@ -270,6 +286,9 @@ table fits_status(what: Happening, earlier: Status, later: Status) -> Bool {
   :withdrew or :granted(_)       | :asking(_)            | :open            => true
   :finished                      | :open or :asking(_)   | :finished        => true
   :dropped                       | :open or :asking(_)   | :dropped         => true
+  :corrected(_)                  | :open                 | :open            => true
+  :corrected(_)                  | :finished             | :finished        => true
+  :corrected(_)                  | :dropped              | :dropped         => true
   :reopened                      | :finished or :dropped | :open            => true
   _                              | _                     | _                => false
 }
@@ -310,6 +329,24 @@ pub fn no_step_is_told_twice(before: State, after: State) -> Bool {
     subject = subject_key(line else return true)
     after.events.all_changes(before.events, (other_key, _, other) => {
       other_key == key or not is_about(other, subject)
+    })
+  })
+}
+
+// The rules above give such a task exactly one new line. This says which.
+pub fn lines_say_whose_time(before: State, after: State, user_id: Str) -> Bool {
+  after.entries.all_changes(before.entries, (key, was, now) => {
+    entry = inside(was else return true)
+    left = if now is some(later) { inside(later).hours } else { 0.0 }
+    after.events.all_changes(before.events, (_, _, line) => {
+      if not is_about(line, (key.0, entry.task_id)) { return true }
+      match inside(line else return true).what {
+        :took_back(hours) => entry.worker_id == user_id and now is none and hours == entry.hours
+        :corrected(correction) => leads(before, user_id, key.0)
+          and correction.worker_id == entry.worker_id
+          and correction.hours == entry.hours - left
+        else => false
+      }
     })
   })
 }

@@ -4,7 +4,7 @@ import server/members
 import server/store
 import ../share/hours { Amount, Hours }
 import ./crew { today }
-import ./event { Draw }
+import ./event { Correction, Draw }
 import ./project { Details, Project }
 import ./roles { Role }
 import ./state { database }
@@ -70,6 +70,12 @@ fn without_bo() -> State {
   sample
 }
 
+fn given_to_cy() -> State {
+  var sample = sample_state()
+  edit_task(edit sample, it => { it.worker_id = "cy" })
+  sample
+}
+
 // Names the first rule that stops `user_id` from making this edit, or gives "" if none does.
 fn broken_rule(user_id: Str, role: Int = 0, make_edit: fn(edit State)) -> Text {
   broken_from(sample_state(), user_id, role, make_edit)
@@ -94,6 +100,12 @@ fn edit_task(edit db: State, make_edit: fn(edit Task)) {
   var edited = inside(db.tasks.get(("p", "t")) else panic("it's in the sample"))
   make_edit(edit edited)
   db.tasks.put(("p", "t"), Private("p", edited))
+}
+
+fn edit_entry(edit db: State, make_edit: fn(edit Entry)) {
+  var edited = inside(db.entries.get(("p", "1")) else panic("it's in the sample"))
+  make_edit(edit edited)
+  db.entries.put(("p", "1"), Private("p", edited))
 }
 
 fn put_new_task(edit db: State, id: Str, hours: Amount, worker_id: Text? = "bo") {
@@ -148,6 +160,24 @@ fn take_back(edit db: State, person_id: Str) {
   db.entries.remove(("p", "1"))
   edit_task(edit db, it => { it.spent -= 2.0 })
   add_line(edit db, person_id, :took_back(2.0))
+}
+
+// Takes hours off Bo's first entry of 2. A closed task returns them.
+fn correct(edit db: State, person_id: Str, hours: Amount = 0.5) {
+  if hours == 2.0 {
+    db.entries.remove(("p", "1"))
+  } else {
+    edit_entry(edit db, it => { it.hours -= hours })
+  }
+
+  var draw: Hours = 0.0
+  edit_task(edit db, it => {
+    it = Task { ..it, spent: it.spent - hours }
+    if it.is_closed() { draw = -hours }
+  })
+
+  draw_hours(edit db, draw)
+  add_line(edit db, person_id, :corrected(Correction { worker_id: "bo", hours }), draw)
 }
 
 fn ask(edit db: State, person_id: Str, request: Request) {
@@ -423,30 +453,60 @@ test "not even the lead can make or lose an hour" {
   expect broken_rule("ann", db => edit_project(edit db, it => { it.reserve += 0.01 })) == rule
 }
 
-test "nobody logs or takes back another's time" {
-  rule = "nobody logs or takes back another's time"
+const not_downward = "only the lead changes another's time, and only downward"
+
+test "nobody logs another's time, and only the lead takes it back" {
   expect broken_rule("bo", db => log_time(edit db, "bo", 1.0)) == ""
-  expect broken_rule("ann", db => add_entry(edit db, "bo")) == rule
+  expect broken_rule("ann", db => add_entry(edit db, "bo")) == not_downward
   expect broken_rule("bo", db => take_back(edit db, "bo")) == ""
-  expect broken_rule("ann", db => take_back(edit db, "ann")) == rule
+
+  hours: Amount = each(0.5, 2.0)
+  for sample in [sample_state(), closed(:finished), closed(:dropped), without_bo()] {
+    expect broken_from(sample, "ann", db => correct(edit db, "ann", hours)) == ""
+  }
+
+  expect broken_from(given_to_cy(), "cy", db => correct(edit db, "cy", hours)) == not_downward
+}
+
+test "the lead can't raise another's entry, or change more than its hours" {
+  broken = broken_rule("ann", db => {
+    correct(edit db, "ann")
+    edit_entry(edit db, it => match each(0..5) {
+      0 => it.hours = 2.01
+      1 => it.worker_id = "ann"
+      2 => it.day = today.plus_days(-1) else panic("that's a date")
+      3 => it.note = "Something else"
+      else => it.task_id = "u"
+    })
+  })
+
+  expect broken == not_downward
+}
+
+test "a correction on a closed task has to refill the reserve" {
+  broken = broken_from(closed(each(:finished, :dropped)), "ann", db => {
+    correct(edit db, "ann")
+    draw_hours(edit db, 0.5)
+    edit_last_line(edit db, it => { it.draw = 0.0 })
+  })
+
+  expect broken == "hours spent, hours allotted and the reserve add up to the total"
 }
 
 fn reword_entry(edit db: State) {
-  entry = inside(db.entries.get(("p", "1")) else panic("it's in the sample"))
-  db.entries.put(("p", "1"), Private("p", Entry { ..entry, note: "Something else" }))
+  edit_entry(edit db, it => { it.note = "Something else" })
 }
 
 test "logged time is fixed once its task is waiting, closed or no longer one's own" {
-  rule = "logged time changes only on an open task, by its worker or the lead"
-  var reassigned = sample_state()
-  edit_task(edit reassigned, it => { it.worker_id = "cy" })
-  for sample in [asking(), closed(:finished), closed(:dropped), without_bo(), reassigned] {
+  rule = "logged time changes only on one's own open task, or by the lead's correction"
+  for sample in [asking(), closed(:finished), closed(:dropped), without_bo(), given_to_cy()] {
     expect broken_from(sample, "bo", db => reword_entry(edit db)) == rule
   }
 
   expect broken_rule("ann", db => log_time(edit db, "ann", 1.0)) == ""
   expect broken_from(closed(:dropped), "ann", db => log_time(edit db, "ann", 1.0)) == rule
   expect broken_from(closed(:dropped), "bo", db => db.entries.remove(("p", "1"))) == rule
+  expect broken_from(asking(), "ann", db => db.entries.remove(("p", "1"))) == rule
 }
 
 test "a task's spent hours are the time that's logged on it" {
@@ -473,6 +533,7 @@ test "history is never rewritten, and agrees with the reserve" {
 const unsigned = "a line of history is added by a teammate, in their own name and at that time"
 const untrue = "a line of history says what has just happened to its task"
 const unrecorded = "each step of a task gets a line of history"
+const misattributed = "the history says whose time came off, and how much"
 
 // One line of each kind, as `take_step` writes it.
 const steps: List<Happening> = [
@@ -485,12 +546,13 @@ const steps: List<Happening> = [
   :finished,
   :dropped,
   :reopened,
+  :corrected(Correction { worker_id: "bo", hours: 0.5 }),
 ]
 
 // Returns a state in which this step is fair, and someone who may take it.
 fn ready_for(step: Happening) -> (State, Text) {
   match step {
-    :planned(_) | :dropped => (sample_state(), "ann")
+    :planned(_) | :dropped | :corrected(_) => (sample_state(), "ann")
     :took_back(_) | :finished => (sample_state(), "bo")
     :replanned(_) => (untouched(), "ann")
     :asked(_) => (at_the_ceiling(), "bo")
@@ -511,6 +573,7 @@ fn take_step(edit db: State, person_id: Str, step: Happening) {
     :finished => close(edit db, person_id, :finished)
     :dropped => close(edit db, person_id, :dropped)
     :reopened => reopen(edit db, person_id)
+    :corrected(correction) => correct(edit db, person_id, correction.hours)
   }
 }
 
@@ -564,6 +627,7 @@ test "each step is accepted with its own line, and with no other" {
     :took_back(1.0),
     :asked(Request { ..bos_request, hours: 1.0 }),
     :granted(1.0),
+    :corrected(Correction { worker_id: "bo", hours: 1.0 }),
   ]
 
   step = steps[each(0..steps.size)]
@@ -572,6 +636,15 @@ test "each step is accepted with its own line, and with no other" {
     broken = broken_by_tampering(step, db => edit_last_line(edit db, it => { it.what = said }))
     expect broken == if said == step { "" } else { untrue }
   }
+}
+
+test "a correction can't be put down to another's time, or passed off as one's own" {
+  hours: Amount = each(0.5, 2.0)
+  step = Happening.corrected(Correction { worker_id: "bo", hours })
+  said: Happening = each(:took_back(hours), :corrected(Correction { worker_id: "cy", hours }))
+  expect broken_by_tampering(step, db => edit_last_line(edit db, it => { it.what = said }))
+    == misattributed
+  expect broken_rule("bo", db => correct(edit db, "bo", hours)) == misattributed
 }
 
 test "no step is left out of the history, or told twice" {

@@ -175,13 +175,13 @@ pub State is saved_state.Stored {
     proved require kept_workers
 
     kept_own_time = tx.keeps_rule(
-      "nobody logs or takes back another's time",
-      rules.time_is_ones_own(before, after, tx.user_id),
+      "only the lead changes another's time, and only downward",
+      rules.time_is_ones_own_or_lowered(before, after, tx.user_id),
     )
     proved require kept_own_time
 
     kept_open_tasks = tx.keeps_rule(
-      "logged time changes only on an open task, by its worker or the lead",
+      "logged time changes only on one's own open task, or by the lead's correction",
       rules.time_is_on_an_open_task(before, after, tx.user_id),
     )
     proved require kept_open_tasks
@@ -212,6 +212,12 @@ pub State is saved_state.Stored {
 
     kept_once = tx.keeps_rule("no step is told twice", rules.no_step_is_told_twice(before, after))
     proved require kept_once
+
+    kept_whose = tx.keeps_rule(
+      "the history says whose time came off, and how much",
+      rules.lines_say_whose_time(before, after, tx.user_id),
+    )
+    proved require kept_whose
   }
 
   // These are proved too, and a new release also tests them on the rows that it starts with.

@@ -74,8 +74,8 @@ pub fn Task.spend(edit self, hours: Amount) {
   @spent += hours
 }
 
+// A closed task stays closed, and holds that much less.
 pub fn Task.take_back(edit self, hours: Amount) {
-  @check_open()
   if @status is :asking(_) {
     fail calls.invalid("Withdraw the request for more hours first.")
   }

@@ -8,6 +8,7 @@ import ../share/lists { task_rows_at_a_time }
 import ./access { Teammate }
 import ./account
 import ./entry { Entry }
+import ./event { Correction, Happening }
 import ./ledger
 import ./project { Note }
 import ./rules
@@ -92,18 +93,26 @@ export mutation log_time(
 
 export mutation take_back(user: User, edit db: State, edit tx: Tx, project_id: Text, id: Text) {
   me = access.teammate(db, user, project_id)
-  entry = me.own_entry(db, id)
-  var task = me.task_to_work_on(db, entry.task_id)
-  task.take_back(entry.hours)
-  task.revision = tx.new_id()
-  ledger.save(edit db, me, entry.task_id, task)
+  entry = me.entry_to_take_back(db, id)
+  take_off_task(edit db, edit tx, me, entry, entry.hours)
   db.entries.remove(me.key(id))
-  ledger.add_event(edit db, edit tx, me, entry.task_id, :took_back(entry.hours), 0.0)
 
-  prove has_spent_more(old db, db, me.key(entry.task_id), -entry.hours)
   prove (old db).entries.row(me.key(id)) is some(removed)
     and rules.task_key(removed) == me.key(entry.task_id)
     and rules.logged(removed) == entry.hours.units
+}
+
+// Takes some of an entry's hours off its task. The caller takes them off the entry.
+inline fn take_off_task(edit db: State, edit tx: Tx, me: Teammate, entry: Entry, hours: Amount) {
+  var task = me.task(db, entry.task_id)
+  task.take_back(hours)
+  what: Happening = if me.is_lead(db) {
+    :corrected(Correction { worker_id: entry.worker_id, hours })
+  } else {
+    :took_back(hours)
+  }
+
+  ledger.record(edit db, edit tx, me, entry.task_id, task, what)
 }
 
 // This shortens the proofs of the store's sums. It says how far each of the task's totals has

@@ -37,7 +37,7 @@ test "time is logged only on one's own task, and not for a day that hasn't come"
   })
 }
 
-test "only whoever logged time can take it back, and only once" {
+test "a worker takes back only their own time, and only once" {
   play(() => {
     crew = Crew()
     id = crew.add("Design", 10.0)
@@ -45,7 +45,8 @@ test "only whoever logged time can take it back, and only once" {
     crew.bo.send(crew.logging(id, 8.0))
     newest = crew.bo.send(Server.work.entries(crew.id, id))[0].id
     taking_back = Server.work.take_back(crew.id, newest)
-    expect refusal(crew.ann, taking_back) == "Only whoever logged that time can take it back."
+    expect refusal(crew.cy, taking_back)
+      == "Only the lead or whoever logged that time can take it back."
     crew.bo.send(taking_back)
     expect refusal(crew.bo, taking_back) == "That time has already been taken back."
     expect crew.figures() == "2 h spent, 8 h allotted, 90 h in reserve"

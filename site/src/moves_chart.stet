@@ -9,12 +9,12 @@ import ./task_history { in_words }
 table Cause | label: Str {
   plan      | "Planned"
   drain     | "Granted or reopened"
-  refill    | "Finished or dropped"
+  refill    | "Finished, dropped or corrected"
 }
 
 table cause_of(what: Happening) -> Cause {
   :granted(_) or :reopened => :drain
-  :finished or :dropped    => :refill
+  :finished or :dropped or :corrected(_) => :refill
   else                     => :plan
 }
 
@@ -45,8 +45,8 @@ pub view MovesChart(moves: List<Move>) {
 }
 
 view Step(move: Move, highest: Hours) {
-  live summary =
-    "{move.task_title}: {move.person} {in_words(move.what)}, leaving {in_hours(move.level)}"
+  live deed = in_words(move.what, move.whose_time)
+  live summary = "{move.task_title}: {move.person} {@deed}, leaving {in_hours(move.level)}"
 
   <li class="{cause_of(move.what).name}" tabindex="0" aria-label={@summary} data-tip={@summary}>
     <div class="plot">

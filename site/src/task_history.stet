@@ -4,16 +4,19 @@ import ../../share/hours { in_hours, with_sign }
 import ../../src/event { Happening }
 import ../../src/history { Line }
 
-pub table in_words(what: Happening) -> Text {
-  :planned(hours)   => "planned {in_hours(hours)}"
-  :replanned(hours) => "changed the plan to {in_hours(hours)}"
-  :took_back(hours) => "took back {in_hours(hours)} of logged time"
-  :asked(request)   => "asked for {in_hours(request.hours)}"
-  :withdrew         => "withdrew the request"
-  :granted(hours)   => "granted {in_hours(hours)}"
-  :finished         => "finished it"
-  :dropped          => "dropped it"
-  :reopened         => "reopened it"
+pub fn in_words(what: Happening, whose_time: Str) -> Text {
+  match what {
+    :planned(hours) => "planned {in_hours(hours)}"
+    :replanned(hours) => "changed the plan to {in_hours(hours)}"
+    :took_back(hours) => "took back {in_hours(hours)} of logged time"
+    :corrected(correction) => "took {in_hours(correction.hours)} off {whose_time}'s time"
+    :asked(request) => "asked for {in_hours(request.hours)}"
+    :withdrew => "withdrew the request"
+    :granted(hours) => "granted {in_hours(hours)}"
+    :finished => "finished it"
+    :dropped => "dropped it"
+    :reopened => "reopened it"
+  }
 }
 
 pub view TaskHistory(lines: List<Line>) {
@@ -23,7 +26,7 @@ pub view TaskHistory(lines: List<Line>) {
       for line in lines {
         <li>
           <div>
-            <p>"{line.person} {in_words(line.what)}"</p>
+            <p>"{line.person} {in_words(line.what, line.whose_time)}"</p>
             if line.what is :asked(request) { <q class="written muted">{request.left_to_do}</q> }
             <small><RelativeTime at={line.at} is_past={true}/></small>
           </div>

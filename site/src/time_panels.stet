@@ -57,24 +57,30 @@ pub view LogTimeForm(card: Card) {
   </form>
 }
 
-pub view EntryList(project_id: Text, entries: List<LoggedTime>) {
+pub view EntryList(card: Card, entries: List<LoggedTime>) {
   <section>
     <h3>"Time logged"</h3>
     <ul class="list entries">
-      for entry in entries { <EntryRow project_id={project_id} entry={entry}/> }
+      for entry in entries { <EntryRow card={card} entry={entry}/> }
     </ul>
   </section>
 }
 
-view EntryRow(project_id: Text, entry: LoggedTime) {
+view EntryRow(card: Card, entry: LoggedTime) {
+  live outcome = if card.standing.stage is :finished | :dropped {
+    "go to the reserve"
+  } else {
+    "be free for the task to use again"
+  }
+
   fn take_back() {
-    detail = "It will be removed from the timesheet, and the task can use it again."
+    detail = "This time of {entry.person}'s will leave the timesheet, and {@outcome}."
     if await dialog.confirm(
       "Take back {in_hours(entry.hours)}?",
       detail: detail,
       accept: "Take it back",
     ) {
-      await Server.work.take_back(project_id, entry.id)
+      await Server.work.take_back(card.project_id, entry.id)
     }
   }
 
