@@ -42,10 +42,11 @@
 - An entry that would pass the ceiling is refused whole, and says how much still fits.
 - Time can be logged for any past day, and for any day that has begun somewhere on Earth. The form suggests the worker's own today, and keeps that day once they've begun typing.
 - A worker can take back their own time, even after a grant, while the task is open, is still theirs and has no request waiting. The history shows it.
-- The lead can take back anyone's time, on any task that has no request waiting. An open task can use those hours again. A finished or dropped one stays closed, and they go to the reserve as its refill.
+- The lead can take back anyone's entry, or lower it, on any task that has no request waiting. A lowered entry keeps its person, day and note. An open task can use those hours again. A finished or dropped one stays closed, and they go to the reserve as its refill.
 - The lead may grant more or less than was asked for. Either way, that answers the request. The form offers what was asked for, or all of the reserve if that's less, and the offer doesn't move while it's on the screen.
 - A request can be withdrawn, and ends if the task is finished or dropped.
 - Reopening a task takes back the hours that it returned, so it's refused if the reserve no longer has them.
+- Lowering or taking back an entry is refused if it has been lowered since the person saw it. That goes for its worker too.
 - A decision about a task is refused if its hours, stage or request have changed since the person saw it, even if they've been changed back.
 - Invitations to a project aren't emailed. They wait on the home screen of whoever signs in with that address, and end when the lead hands over. The newest five are shown, and more on request. Inviting again makes one the newest.
 - A few unusual addresses, such as one with an accent or a slash, can have an account but can't be invited to a project.

@@ -117,6 +117,7 @@ pub table LeadAction | refusal: Str {
   grant              | "Only the lead can grant more time."
   drop               | "Only the lead can drop a task."
   reopen             | "Only the lead can reopen a task."
+  lower_time         | "Only the lead can lower an entry."
 }
 
 pub fn Teammate.is_lead(self, db: State) -> Bool { @project(db).lead_id == @id }

@@ -152,6 +152,9 @@ fn add_tasks_at_each_stage(name: Str, crew: Crew, plan: Plan) {
   crew.bo.send(Server.decisions.withdraw(crew.id, crew.seen(ids[1])))
   crew.ann.send(crew.dropping(ids[3]))
   crew.ann.send(Server.decisions.reopen(crew.id, crew.seen(ids[3])))
+  crew.ann.send(crew.lowering(ids[3], 3.0))
+  crew.bo.send(crew.logging(ids[3], 0.5))
+  crew.bo.send(crew.taking_back(ids[3]))
 }
 
 fn own_id(person: TestClient, project_id: Str) -> Text {

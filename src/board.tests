@@ -3,7 +3,6 @@ import server/scenarios
 import ../share/hours { Hours }
 import ./crew { Crew, sizes }
 import ./main { play }
-import ./work
 import ./team
 
 with scenarios, test_tabs
@@ -97,9 +96,7 @@ test "whatever a worker does while the lead is typing, the form can be saved as 
     crew.bo.send(crew.logging(id, each(1.0, 10.0)))
     scenarios.wait(2s)
     match each("nothing more", "take it back", "leave") {
-      "take it back" => crew.bo.send(
-        Server.work.take_back(crew.id, crew.bo.send(Server.work.entries(crew.id, id))[0].id)
-      )
+      "take it back" => crew.bo.send(crew.taking_back(id))
       "leave" => crew.bo.send(Server.team.remove(crew.id, crew.id_of("bo")))
       else => {}
     }

@@ -1,9 +1,14 @@
 // The lead corrects time that was logged wrongly.
+import calls { Edit }
+import tasks
 import test_tabs { css }
 import time
 import server/scenarios
-import ./crew { Crew }
+import ./crew { Crew, refusal }
+import ./decisions
 import ./main { play }
+import ./planning { Plan }
+import ./reserve
 import ./team
 import ./work
 
@@ -28,10 +33,104 @@ test "the lead takes back the time of someone who has left" {
   play(() => {
     (crew, id) = mistyped()
     crew.ann.send(Server.team.remove(crew.id, crew.id_of("bo")))
-    entry_id = crew.ann.send(Server.work.entries(crew.id, id))[0].id
-    crew.ann.send(Server.work.take_back(crew.id, entry_id))
+    crew.ann.send(crew.taking_back(id))
     expect crew.figures() == "0 h spent, 90 h allotted, 10 h in reserve"
     expect history_of(crew, id) == ["ann took 80 h off bo's time", "ann planned 90 h"]
+  })
+}
+
+test "a lowered entry keeps its person, day and note, and an open task keeps the hours" {
+  play(() => {
+    (crew, id) = mistyped()
+    crew.ann.send(Server.team.remove(crew.id, crew.id_of("bo")))
+    charts = crew.ann.send(Server.reserve.report(crew.id))
+    crew.ann.send(crew.lowering(id, 8.0))
+    expect crew.figures() == "8 h spent, 82 h allotted, 10 h in reserve"
+    expect crew.open(crew.cy, "timesheet").texts(css("tbody tr"))
+      == ["Lighting Jan 4, 2027 bo Wiring 8.00"]
+    expect history_of(crew, id) == ["ann took 72 h off bo's time", "ann planned 90 h"]
+    expect crew.ann.send(Server.reserve.report(crew.id)) == charts
+  })
+}
+
+test "a finished task stays finished, and the charts show the hours as its refill" {
+  play(() => {
+    (crew, id) = mistyped()
+    crew.bo.send(Server.decisions.finish(crew.id, crew.seen(id)))
+    _ = crew.add("Sound", 20.0)
+    crew.ann.send(crew.lowering(id, 8.0))
+    expect crew.card(id).standing.stage is :finished
+    expect crew.figures() == "8 h spent, 20 h allotted, 72 h in reserve"
+
+    tab = crew.open(crew.cy, "reserve")
+    expect tab.texts(css(".effects li")) == ["Lighting +82 h +82 h"]
+    expect tab.texts(css(".moves .change")) == ["+10 h", "−20 h", "+72 h"]
+    expect tab.attribute(css(".moves .refill:last-child"), "data-tip")
+      == "Lighting: ann took 72 h off bo's time, leaving 72 h"
+    expect refusal(crew.ann, Server.decisions.reopen(crew.id, crew.seen(id)))
+      == "That takes 82 h, and the reserve has 72 h."
+  })
+}
+
+test "only the lead corrects an entry, only downward, and not while a request waits" {
+  play(() => {
+    (crew, id) = mistyped()
+    Crew { ann, bo, cy, .. } = crew
+    plan = crew.card(id).plan
+    _ = ann.send(Server.planning.edit_task(crew.id, id, Edit.of(plan, Plan {
+      ..plan,
+      worker_id: crew.id_of("cy"),
+    })))
+
+    (card, entries, correction) = (crew.card(id), crew.entries(id), crew.lowering(id, 8.0))
+    only_down = "An entry can only be lowered. Enter less than 80 h."
+    expect refusal(ann, crew.lowering(id, 80.0)) == only_down
+    expect refusal(ann, crew.lowering(id, 80.01)) == only_down
+    expect refusal(cy, correction) == "Only the lead can lower an entry."
+    expect refusal(cy, crew.taking_back(id))
+      == "Only the lead or whoever logged that time can take it back."
+    expect refusal(bo, crew.taking_back(id)) == "That isn't your task."
+    expect crew.card(id) == card and crew.entries(id) == entries
+    expect history_of(crew, id) == ["ann planned 90 h"]
+
+    cy.send(crew.logging(id, 10.0))
+    cy.send(Server.decisions.ask(crew.id, id, 5.0, "The rest"))
+    expect refusal(ann, correction) == "Withdraw the request for more hours first."
+    cy.send(Server.decisions.withdraw(crew.id, crew.seen(id)))
+    ann.send(correction)
+    expect crew.figures() == "18 h spent, 72 h allotted, 10 h in reserve"
+  })
+}
+
+const has_changed = "That entry has changed since you saw it. Have another look before you decide."
+
+test "nobody lowers or takes back an entry that has changed since they saw it" {
+  play(() => {
+    (crew, id) = mistyped()
+    (lowering, taking_back) = (crew.lowering(id, 8.0), crew.taking_back(id))
+    crew.ann.send(crew.lowering(id, 40.0))
+    expect refusal(crew.ann, lowering) == has_changed
+    expect refusal(crew.ann, taking_back) == has_changed
+    expect refusal(crew.bo, taking_back) == has_changed
+    expect crew.entries(id)[0].hours == 40.0
+    expect history_of(crew, id) == ["ann took 40 h off bo's time", "ann planned 90 h"]
+  })
+}
+
+test "of two corrections and a taking back that are sent together, just one is made" {
+  play(() => {
+    (crew, id) = mistyped()
+    sent = [
+      (copy crew.ann, crew.lowering(id, 40.0)),
+      (copy crew.ann, crew.lowering(id, 8.0)),
+      (copy crew.bo, crew.taking_back(id)),
+    ]
+    outcomes = ["40 h spent, 50 h allotted", "8 h spent, 82 h allotted", "0 h spent, 90 h allotted"]
+    simulate(only: [], () => {
+      refusals = tasks.map_index(3, i => refusal(sent[i].0, sent[i].1))
+      accepted = [0, 1, 2].filter(i => refusals[i] == "")
+      expect accepted.map(i => "{outcomes[i]}, 10 h in reserve") == [crew.figures()]
+    })
   })
 }
 

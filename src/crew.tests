@@ -12,7 +12,7 @@ import ./planning { Plan }
 import ./project { Details }
 import ./projects { Budget }
 import ./team
-import ./work
+import ./work { EntryHours, LoggedTime }
 
 // Every scene begins on this day.
 pub const today: time.Date = time.Date.parse("2027-03-01") else panic("that's a date")
@@ -66,6 +66,23 @@ pub fn Crew.dropping(self, task_id: Str) -> ExportCall<()> {
 
 pub fn Crew.logging(self, task_id: Str, hours: Amount) -> ExportCall<()> {
   Server.work.log_time(@id, task_id, hours, today, "")
+}
+
+pub fn Crew.entries(self, task_id: Str) -> List<LoggedTime> {
+  @ann.send(Server.work.entries(@id, task_id))
+}
+
+pub fn as_seen(entry: LoggedTime) -> Seen<EntryHours> {
+  Seen.of(EntryHours { id: entry.id, hours: entry.hours })
+}
+
+// This and `lowering` are for the first entry on the task's sheet.
+pub fn Crew.taking_back(self, task_id: Str) -> ExportCall<()> {
+  Server.work.take_back(@id, as_seen(@entries(task_id)[0]))
+}
+
+pub fn Crew.lowering(self, task_id: Str, hours: Amount) -> ExportCall<()> {
+  Server.work.lower(@id, as_seen(@entries(task_id)[0]), hours)
 }
 
 pub fn Crew.card(self, task_id: Str) -> Card { @ann.send(Server.board.card(@id, task_id)) }

@@ -2,7 +2,6 @@ import test_tabs { css }
 import server/scenarios { becomes_true, wait }
 import ./crew { Crew, refusal, sizes }
 import ./main { play }
-import ./work
 
 with scenarios
 
@@ -41,8 +40,7 @@ test "a request is made at the ceiling, once, by the task's worker" {
     crew.bo.send(asking)
     expect refusal(crew.bo, asking) == "A request is already waiting on that task."
 
-    taking_back =
-      Server.work.take_back(crew.id, crew.bo.send(Server.work.entries(crew.id, id))[0].id)
+    taking_back = crew.taking_back(id)
     expect refusal(crew.bo, taking_back) == "Withdraw the request for more hours first."
     crew.bo.send(Server.decisions.withdraw(crew.id, crew.seen(id)))
     crew.bo.send(taking_back)
@@ -101,7 +99,6 @@ test "a closed task returns its hours once, and is reopened only if the reserve 
     id = crew.add("Design", 10.0)
     crew.bo.send(crew.logging(id, 4.0))
     crew.ann.send(crew.dropping(id))
-    entry_id = crew.bo.send(Server.work.entries(crew.id, id))[0].id
     for call in [
       crew.dropping(id),
       crew.logging(id, 1.0),
@@ -111,8 +108,7 @@ test "a closed task returns its hours once, and is reopened only if the reserve 
       expect [refusal(crew.ann, call), refusal(crew.bo, call)].has("That task has been dropped.")
     }
 
-    expect refusal(crew.bo, Server.work.take_back(crew.id, entry_id))
-      == "That task has been dropped."
+    expect refusal(crew.bo, crew.taking_back(id)) == "That task has been dropped."
     expect crew.figures() == "4 h spent, 0 h allotted, 96 h in reserve"
     large = crew.add("Build", 91.0)
     reopening = Server.decisions.reopen(crew.id, crew.seen(id))

@@ -23,9 +23,7 @@ test "a task's history says who did what, and how each step moved the reserve"
     crew.ann.send(crew.granting(id, 4.0))
     crew.bo.send(crew.logging(id, 1.5))
     crew.bo.send(crew.logging(id, 2.0))
-    crew.bo.send(
-      Server.work.take_back(crew.id, crew.bo.send(Server.work.entries(crew.id, id))[0].id)
-    )
+    crew.bo.send(crew.taking_back(id))
     crew.bo.send(Server.decisions.finish(crew.id, crew.seen(id)))
 
     cy = crew.open(crew.cy, "board/{id}")

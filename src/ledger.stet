@@ -26,8 +26,8 @@ pub inline fn record(
   task: Task,
   what: Happening,
 ) {
-  // Only taking time back moves the spent hours, and only a grant takes the ceiling further from the
-  // plan.
+  // Only taking time back moves the spent hours, and only a grant takes the ceiling further from
+  // the plan.
   proved require if sums.contents(db.tasks.row(me.key(id)), me.project_id()) is some(saved) {
     task.spent == saved.spent - hours_taken_off(what)
       and task.ceiling - task.planned
@@ -66,14 +66,7 @@ pub fn save(edit db: State, me: Teammate, id: Str, task: Task) {
   db.tasks.put(me.key(id), Private(me.project_id(), task))
 }
 
-fn add_event(
-  edit db: State,
-  edit tx: Tx,
-  me: Teammate,
-  task_id: Str,
-  what: Happening,
-  draw: Draw,
-) {
+fn add_event(edit db: State, edit tx: Tx, me: Teammate, task_id: Str, what: Happening, draw: Draw) {
   event = Event { task_id, person_id: me.id, at: tx.now, what, draw }
   db.events.insert(me.key(tx.new_id()), Private(me.project_id(), event))
 }

@@ -5,7 +5,7 @@ import test_tabs
 import server/scenarios { TestClient, kill, start }
 import ../share/hours { Amount, Hours }
 import ./board { Standing }
-import ./crew { Crew, refusal }
+import ./crew { Crew, as_seen, refusal }
 import ./decisions { has_changed }
 import ./history
 import ./main { play }
@@ -13,7 +13,7 @@ import ./planning { Plan }
 import ./projects { Budget }
 import ./reserve
 import ./team
-import ./work
+import ./work { EntryHours }
 
 type Person = ann | bo | cy
 
@@ -27,6 +27,7 @@ type Deed =
   | take_task
   | log(Portion)
   | take_back
+  | lower(Portion)
   | ask
   | withdraw
   | grant(Portion)
@@ -62,7 +63,8 @@ data Job {
   logged: List<(Person, Hours)> = [],
   is_asking: Bool = false,
   is_closed: Bool = false,
-  signatures: List<Text> = [],  // who is named by each line of its history
+  signatures: List<Text> = [],            // who is named by each line of its history
+  corrections: List<(Text, Hours)> = [],  // whose time the lead took hours off, and how many
 }
 
 fn Job.spent(self) -> Hours { @logged.sum(it => it.1) }
@@ -86,6 +88,7 @@ fn Model.hours_for(self, deed: Deed, at: Int) -> Amount {
     :add(portion, _) | :grant(portion) => portion.of_limit(@budget().reserve)
     :replan(portion) => portion.of_limit(@budget().reserve + @jobs[at].planned)
     :log(portion) => portion.of_limit(@jobs[at].unused())
+    :lower(portion) => portion.of_limit((@jobs[at].logged.last()?.1 else 0.0) - 0.01)
     else => 1.0
   }
 }
@@ -107,6 +110,7 @@ fn Model.allows(self, person: Person, deed: Deed, at: Int, hours: Hours) -> Bool
     :log(_) => may_work and hours <= job.unused()
     :take_back =>
       not job.is_asking and (may_correct or (may_work and job.logged.last()?.0 == person))
+    :lower(_) => is_lead and not job.is_asking and hours < (job.logged.last()?.1 else 0.0)
     :ask => may_work and not job.is_asking and job.unused() == 0.0
     :withdraw => may_work and job.is_asking
     :grant(_) => may_decide and job.is_asking and hours <= left
@@ -123,10 +127,19 @@ fn Model.apply(edit self, person: Person, deed: Deed, at: Int, hours: Hours) {
     :add(_, worker) => @jobs.push(Job { worker, planned: hours, signatures: [person.name] })
     :hand_over(heir) => @lead = heir
     :restart => {}
-    else => @jobs[at].apply(person, deed, hours)
+    else => {
+      if person == @lead { @jobs[at].note_any_correction(deed, hours) }
+      @jobs[at].apply(person, deed, hours)
+    }
   }
 
   if @budget().reserve != level { @levels.push(@budget().reserve) }
+}
+
+fn Job.note_any_correction(edit self, deed: Deed, hours: Hours) {
+  (worker, logged) = @logged.last() else return
+  if deed is :take_back { @corrections.push((worker.name, logged)) }
+  if deed is :lower(_) { @corrections.push((worker.name, logged - hours)) }
 }
 
 fn Job.apply(edit self, person: Person, deed: Deed, hours: Hours) {
@@ -139,6 +152,7 @@ fn Job.apply(edit self, person: Person, deed: Deed, hours: Hours) {
     :take_task => @worker = person
     :log(_) => @logged.push((person, hours))
     :take_back => _ = @logged.pop()
+    :lower(_) => @logged[@logged.size - 1].1 = hours
     :ask => @is_asking = true
     :withdraw => @is_asking = false
     :grant(_) => (@granted, @is_asking) = (@granted + hours, false)
@@ -171,6 +185,11 @@ fn is_accepted<T: Owned>(client: TestClient, call: ExportCall<T>) -> Bool {
   true
 }
 
+fn Run.latest_entry(self, task_id: Str) -> Seen<EntryHours> {
+  @crew.entries(task_id).first().map(it => as_seen(it))
+    else Seen.of(EntryHours { id: "none", hours: 1.0 })
+}
+
 fn Run.send(self, person: Person, deed: Deed, at: Int, hours: Amount) -> Bool {
   Crew { id, ann, .. } = @crew
   client = @client_of(person)
@@ -189,8 +208,8 @@ fn Run.send(self, person: Person, deed: Deed, at: Int, hours: Amount) -> Bool {
     }
     :take_task => Server.planning.take_task(id, card.id)
     :log(_) => @crew.logging(card.id, hours)
-    :take_back =>
-      Server.work.take_back(id, ann.send(Server.work.entries(id, card.id)).first()?.id else "none")
+    :take_back => Server.work.take_back(id, @latest_entry(card.id))
+    :lower(_) => Server.work.lower(id, @latest_entry(card.id), hours)
     :ask => Server.decisions.ask(id, card.id, hours, "The rest")
     :withdraw => Server.decisions.withdraw(id, @crew.seen(card.id))
     :grant(_) => @crew.granting(card.id, hours)
@@ -233,6 +252,13 @@ fn Run.compare_screens(self) {
 
     lines = cy.send(Server.history.of_task(id, card.id, 100)).reversed()
     expect lines.map(it => it.person) == job.signatures
+    corrections = lines.filter_map(line => if line.what is :corrected(correction) {
+      (line.whose_time, Hours(correction.hours))
+    } else {
+      none
+    })
+
+    expect corrections == job.corrections
     entries = cy.send(Server.work.entries(id, card.id, 100)).reversed()
     expect entries.map(it => (it.person, it.hours)) == job.logged.map(it => (Text(it.0.name), it.1))
   }
@@ -275,7 +301,7 @@ test "whatever has happened, the lead can take back every hour that's logged" (s
     }
 
     for entry in lead.send(Server.work.timesheet(run.crew.id)) {
-      expect refusal(lead, Server.work.take_back(run.crew.id, entry.id)) == ""
+      expect refusal(lead, Server.work.take_back(run.crew.id, as_seen(entry))) == ""
     }
 
     expect lead.send(Server.projects.one(run.crew.id)).budget.spent == 0.0

@@ -16,7 +16,7 @@ import ./state { State }
 import ./sums
 import ./task { LeftToDo }
 import ./team
-import ./work
+import ./work { EntryHours }
 
 // Every export that takes a project's id, with its other parameters. Add a case for each new one.
 // This leaves out the two that answer an invitation, which are meant for outsiders.
@@ -34,7 +34,8 @@ pub type Call =
   | edit_task(Text, Edit<Plan>)
   | take_task(Text)
   | log_time(Text, Amount, time.Date, Note)
-  | take_back(Text)
+  | take_back(Seen<EntryHours>)
+  | lower(Seen<EntryHours>, Amount)
   | ask(Text, Amount, LeftToDo)
   | withdraw(Seen<Standing>)
   | grant(Seen<Standing>, Amount)
@@ -63,7 +64,8 @@ fn make(user: User, edit db: State, edit tx: Tx, id: Text, call: Call) {
     :take_task(task_id) => planning.take_task(user, edit db, id, task_id)
     :log_time(task_id, hours, day, note) =>
       work.log_time(user, edit db, edit tx, id, task_id, hours, day, note)
-    :take_back(entry_id) => work.take_back(user, edit db, edit tx, id, entry_id)
+    :take_back(seen) => work.take_back(user, edit db, edit tx, id, seen)
+    :lower(seen, hours) => work.lower(user, edit db, edit tx, id, seen, hours)
     :ask(task_id, hours, left) => decisions.ask(user, edit db, edit tx, id, task_id, hours, left)
     :withdraw(seen) => decisions.withdraw(user, edit db, edit tx, id, seen)
     :grant(seen, hours) => decisions.grant(user, edit db, edit tx, id, seen, hours)

@@ -1,9 +1,9 @@
-// Logging time, and taking back what was logged by mistake.
-import calls
+// Logging time, and taking back or lowering what was logged by mistake.
+import calls { Seen }
 import time
 import server/backend { Tx, User }
 import server/private_rows { Private }
-import ../share/hours { Amount, Hours }
+import ../share/hours { Amount, Hours, in_hours }
 import ../share/lists { task_rows_at_a_time }
 import ./access { Teammate }
 import ./account
@@ -24,6 +24,10 @@ pub data LoggedTime {
   hours: Hours,
   may_take_back: Bool,
 }
+
+// All that a decision about an entry rests on. Its hours are all that can change, and they only go
+// down, so it never looks as it once did.
+pub data EntryHours { key id: Text, hours: Hours }
 
 fn logged_time(db: State, me: Teammate, id: Str, entry: Entry) -> LoggedTime {
   task = me.task(db, entry.task_id)
@@ -91,15 +95,55 @@ export mutation log_time(
   prove has_spent_more(old db, db, me.key(task_id), hours)
 }
 
-export mutation take_back(user: User, edit db: State, edit tx: Tx, project_id: Text, id: Text) {
+fn check_as_seen(entry: Entry, seen: Seen<EntryHours>) {
+  seen.check_unchanged(
+    EntryHours { id: seen.value.id, hours: entry.hours },
+    message: "That entry has changed since you saw it. Have another look before you decide.",
+  )
+}
+
+export mutation take_back(
+  user: User,
+  edit db: State,
+  edit tx: Tx,
+  project_id: Text,
+  seen: Seen<EntryHours>,
+) {
   me = access.teammate(db, user, project_id)
+  id = seen.value.id
   entry = me.entry_to_take_back(db, id)
+  check_as_seen(entry, seen)
   take_off_task(edit db, edit tx, me, entry, entry.hours)
   db.entries.remove(me.key(id))
 
   prove (old db).entries.row(me.key(id)) is some(removed)
     and rules.task_key(removed) == me.key(entry.task_id)
     and rules.logged(removed) == entry.hours.units
+}
+
+// The entry is left with `hours`, and keeps its person, day and note.
+export mutation lower(
+  user: User,
+  edit db: State,
+  edit tx: Tx,
+  project_id: Text,
+  seen: Seen<EntryHours>,
+  hours: Amount,
+) {
+  me = access.teammate(db, user, project_id)
+  me.permit(db, :lower_time)
+  id = seen.value.id
+  entry = me.entry_to_take_back(db, id)
+  check_as_seen(entry, seen)
+  if hours >= entry.hours {
+    fail calls.invalid(
+      "An entry can only be lowered. Enter less than {in_hours(entry.hours)}.",
+      field: "hours",
+    )
+  }
+
+  take_off_task(edit db, edit tx, me, entry, entry.hours - hours)
+  db.entries.put(me.key(id), Private(project_id, Entry { ..entry, hours }))
 }
 
 // Takes some of an entry's hours off its task. The caller takes them off the entry.

@@ -43,8 +43,7 @@ test "a worker takes back only their own time, and only once" {
     id = crew.add("Design", 10.0)
     crew.bo.send(crew.logging(id, 2.0))
     crew.bo.send(crew.logging(id, 8.0))
-    newest = crew.bo.send(Server.work.entries(crew.id, id))[0].id
-    taking_back = Server.work.take_back(crew.id, newest)
+    taking_back = crew.taking_back(id)
     expect refusal(crew.cy, taking_back)
       == "Only the lead or whoever logged that time can take it back."
     crew.bo.send(taking_back)

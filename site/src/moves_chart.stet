@@ -13,9 +13,9 @@ table Cause | label: Str {
 }
 
 table cause_of(what: Happening) -> Cause {
-  :granted(_) or :reopened => :drain
+  :granted(_) or :reopened               => :drain
   :finished or :dropped or :corrected(_) => :refill
-  else                     => :plan
+  else                                   => :plan
 }
 
 fn top_of(move: Move) -> Hours { max(move.level, move.level - move.change) }

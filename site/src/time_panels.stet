@@ -1,4 +1,5 @@
 // The parts of a task's sheet that are for logging time.
+import calls
 import form_state
 import icons { Icon }
 import locale
@@ -6,7 +7,7 @@ import tab
 import widgets/dialog
 import ../../share/hours { Hours, in_hours }
 import ../../src/board { Card }
-import ../../src/work { LoggedTime }
+import ../../src/work { EntryHours, LoggedTime }
 import ./form_parts { HoursField }
 import ./layout { Field }
 
@@ -67,6 +68,7 @@ pub view EntryList(card: Card, entries: List<LoggedTime>) {
 }
 
 view EntryRow(card: Card, entry: LoggedTime) {
+  live decision = calls.deciding_on(EntryHours { id: entry.id, hours: entry.hours })
   live outcome = if card.standing.stage is :finished | :dropped {
     "go to the reserve"
   } else {
@@ -80,7 +82,7 @@ view EntryRow(card: Card, entry: LoggedTime) {
       detail: detail,
       accept: "Take it back",
     ) {
-      await Server.work.take_back(card.project_id, entry.id)
+      await Server.work.take_back(card.project_id, @decision.seen)
     }
   }
 
