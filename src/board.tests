@@ -124,11 +124,12 @@ table Form     | button: Str    | field: Str {
   log_time     | ""             | "Note"
   ask          | ""             | "What's left to do?"
   grant        | ""             | "Hours to grant"
+  lower        | "Lower 1 h"    | "The right hours"
 }
 
 fn open_form(crew: Crew, wanted: Form) -> BrowserTab {
   id = if wanted is :grant { crew.add_asking("Design", 10.0) } else { crew.add("Design", 10.0) }
-  if wanted is :edit_task { crew.bo.send(crew.logging(id, 1.0)) }
+  if wanted is :edit_task | :lower { crew.bo.send(crew.logging(id, 1.0)) }
   if wanted is :ask { crew.bo.send(crew.logging(id, 10.0)) }
   tab = match wanted {
     :new_project => crew.ann.open_tab("/")

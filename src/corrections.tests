@@ -134,6 +134,8 @@ test "of two corrections and a taking back that are sent together, just one is m
   })
 }
 
+// ## Through the page
+
 test "time that the lead takes back from a dropped task refills the reserve" {
   play(() => {
     (crew, id) = mistyped()
@@ -145,5 +147,44 @@ test "time that the lead takes back from a dropped task refills the reserve" {
     expect ann.texts(css(".budget dd")) == ["0 h", "0 h", "100 h", "100 h"]
     expect ann.texts(css(".history .badge"))[0] == "Reserve +80 h"
     expect crew.card(id).standing.stage is :dropped
+  })
+}
+
+test "the lead lowers an entry from the task's sheet, where a worker can't" {
+  play(() => {
+    (crew, id) = mistyped()
+    (ann, bo) = (crew.open(crew.ann, "board/{id}"), crew.open(crew.bo, "board/{id}"))
+    expect bo.is_visible("Take back 80 h") and not bo.is_visible("Lower 80 h")
+    ann.click("Lower 80 h")
+    expect ann.is_visible("bo logged 80 h for Jan 4, 2027.")
+    expect ann.is_visible("The rest will be free for the task to use again.")
+    ann.type("The right hours", "81")
+    ann.click("Lower it")
+    expect ann.texts(css(".field-error")) == ["An entry can only be lowered. Enter less than 80 h."]
+
+    ann.type("The right hours", "8")
+    ann.click("Lower it")
+    expect not ann.is_visible("Lower it")
+    expect ann.texts(css(".entries li")) == ["Wiring bo · Jan 4, 2027 8 h"]
+    expect ann.texts(css("dialog .gauge p")) == ["8 h of 90 h", "82 h left"]
+  })
+}
+
+test "a correction that was begun in one tab is refused after another is made in a second" {
+  play(() => {
+    (crew, id) = mistyped()
+    (first, second) = (crew.open(crew.ann, "board/{id}"), crew.open(crew.ann, "board/{id}"))
+    first.click("Lower 80 h")
+    first.type("The right hours", "8")
+    if each(false, true) { first.hide() }
+    second.click("Lower 80 h")
+    second.type("The right hours", "40")
+    second.click("Lower it")
+    scenarios.wait(each(0s, 3s))
+    first.show()
+    first.click("Lower it")
+    expect first.screen().contains("has changed since")
+    expect crew.entries(id)[0].hours == 40.0
+    expect history_of(crew, id) == ["ann took 40 h off bo's time", "ann planned 90 h"]
   })
 }

@@ -68,7 +68,9 @@ view TaskSheet(
         <LogTimeForm card={@card}/>
       }
       <ClosingButtons key={id} card={@card} is_lead={@overview.is_lead}/>
-      if not @entries.is_empty() { <EntryList card={@card} entries={@entries}/> }
+      if not @entries.is_empty() {
+        <EntryList card={@card} is_lead={@overview.is_lead} entries={@entries}/>
+      }
       if @entries.size >= @max_entries {
         <button class="link" on.click={@max_entries += task_rows_at_a_time}>
           "Show earlier time"

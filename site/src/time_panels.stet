@@ -1,4 +1,4 @@
-// The parts of a task's sheet that are for logging time.
+// The parts of a task's sheet that are for logging time, and for correcting it.
 import calls
 import form_state
 import icons { Icon }
@@ -8,7 +8,7 @@ import widgets/dialog
 import ../../share/hours { Hours, in_hours }
 import ../../src/board { Card }
 import ../../src/work { EntryHours, LoggedTime }
-import ./form_parts { HoursField }
+import ./form_parts { FormButtons, FormDialog, HoursField }
 import ./layout { Field }
 
 const usual_amounts: List<Hours> = [0.25, 0.5, 1.0, 2.0, 4.0]
@@ -58,22 +58,26 @@ pub view LogTimeForm(card: Card) {
   </form>
 }
 
-pub view EntryList(card: Card, entries: List<LoggedTime>) {
+pub view EntryList(card: Card, is_lead: Bool, entries: List<LoggedTime>) {
   <section>
     <h3>"Time logged"</h3>
     <ul class="list entries">
-      for entry in entries { <EntryRow card={card} entry={entry}/> }
+      for entry in entries {
+        <EntryRow card={card} is_lead={is_lead} entry={entry}/>
+      }
     </ul>
   </section>
 }
 
-view EntryRow(card: Card, entry: LoggedTime) {
+view EntryRow(card: Card, is_lead: Bool, entry: LoggedTime) {
   live decision = calls.deciding_on(EntryHours { id: entry.id, hours: entry.hours })
   live outcome = if card.standing.stage is :finished | :dropped {
     "go to the reserve"
   } else {
     "be free for the task to use again"
   }
+
+  var is_lowering = false
 
   fn take_back() {
     detail = "This time of {entry.person}'s will leave the timesheet, and {@outcome}."
@@ -88,6 +92,16 @@ view EntryRow(card: Card, entry: LoggedTime) {
 
   <li>
     <div>{entry.note} <small>"{entry.person} · {locale.date(entry.day)}"</small></div>
+    if is_lead {
+      <button
+        class="ghost icon small"
+        aria-label="Lower {in_hours(entry.hours)}"
+        data-tip="Lower"
+        on.click={@is_lowering = true}
+      >
+        <Icon name={icons.pencil}/>
+      </button>
+    }
     if entry.may_take_back {
       <button
         class="ghost icon small"
@@ -99,5 +113,28 @@ view EntryRow(card: Card, entry: LoggedTime) {
       </button>
     }
     <strong class="number">{in_hours(entry.hours)}</strong>
+    if @is_lowering {
+      <FormDialog title="Lower this entry" form_id="lower" on.close={@is_lowering = false}>
+        <form
+          id="lower"
+          key={entry.id}
+          on.submit={
+            await Server.work.lower(card.project_id, @decision.seen, form)
+            @is_lowering = false
+          }
+        >
+          <p class="written">
+            "{entry.person} logged {in_hours(entry.hours)} for {locale.date(entry.day)}."
+          </p>
+          <HoursField
+            label="The right hours"
+            name="hours"
+            hint="The rest will {@outcome}."
+            autofocus
+          />
+          <FormButtons submit="Lower it" on.cancel={@is_lowering = false}/>
+        </form>
+      </FormDialog>
+    }
   </li>
 }
