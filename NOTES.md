@@ -8,7 +8,6 @@
 - **Should a project ever be deleted or archived?** For now none is, not even one whose total was mistyped.
 - **May a worker take back time that they really worked?** For now they may take back any of their own, even after a grant, and log other time in its place. So they can work past a ceiling without asking, and only the task's history shows it. The alternative is a time limit, or the lead's consent.
 - **Should an account have a quota?** For now none has, and anyone may join. So one person can fill the server, or send any number of invitations, which are declined one at a time. A worker who logs some 40,000 entries with the longest notes makes that project's timesheet too large to open.
-- **May two people have the same name?** For now they may, and a team sees only names. So a lead can hand over to the wrong Sam, and a stranger's invitation can bear a colleague's name. The alternative is to show addresses.
 - **How far back may time be logged?** For now there's no limit, so the year 27 typed for 2027 is accepted. Time from before a project was started here may be real.
 
 ## Rules that always hold
@@ -27,7 +26,7 @@
 ### People
 - **A visitor** can join or sign in, and nothing else.
 - **Anyone who is signed in** can start a project, which they then lead, and can answer an invitation to their address.
-- **Only a project's team** sees anything of it. They see all of it, but for the invited addresses, which only the lead sees. Someone who is invited sees its name and its lead's.
+- **Only a project's team** sees anything of it. They see all of it, but for the addresses of teammates and of those who are invited, which only the lead sees. Someone who is invited sees its title, and its lead's name and address.
 - **A worker** can take a task that nobody has. On their own tasks they log time, ask for more and finish. Nobody logs time in another's name.
 - **Only the lead** changes another's time, only downward, and never without a line of history in the lead's name, which says whose time it was and how much came off.
 - **Only the lead** adds, renames or gives away a task, grants hours, drops or reopens a task, or takes anything out of the reserve. The lead can also do a worker's part on any task.
@@ -50,6 +49,7 @@
 - A decision about a task is refused if its hours, stage or request have changed since the person saw it, even if they've been changed back.
 - Invitations to a project aren't emailed. They wait on the home screen of whoever signs in with that address, and end when the lead hands over. The newest five are shown, and more on request. Inviting again makes one the newest.
 - A few unusual addresses, such as one with an accent or a slash, can have an account but can't be invited to a project.
+- The lead sees each teammate's address on the Team tab, and when asked about handing over or removing. The choice of a worker has it only for those who share a name, which ignores capitals and spacing.
 - A lead has to hand over before leaving. Someone who leaves keeps their name on their logged time.
 - A task's sheet shows its latest 25 entries and lines of history, and more on request. The timesheet has every entry.
 - Closing a dialog or a task's sheet asks first if something typed in it would be lost. Cancel doesn't ask.

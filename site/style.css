@@ -26,7 +26,8 @@
 .stats { grid-template-columns: repeat(auto-fit, minmax(5.5rem, 1fr)); gap: 0.75rem 1rem }
 .stats dd { font-size: 1.125rem }
 .members > li { column-gap: 0.75rem }
-.list > li > div { overflow-wrap: anywhere }
+.members small { white-space: normal }
+.list > li > div, dialog { overflow-wrap: anywhere }
 
 .sign-in { width: 100%; max-width: 24rem; margin-inline: auto }
 .signed-out { visibility: hidden }

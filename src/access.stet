@@ -2,6 +2,7 @@
 // test the user themselves.
 import calls
 import server/backend { Request, Tx, User }
+import server/members { Members }
 import server/private_rows { Private, Reader }
 import ./account
 import ./entry { Entry }
@@ -183,38 +184,54 @@ pub fn Teammate.check_may_lead(self, db: State, tx: Tx, person_id: Str) {
   }
 }
 
+// Gives none to anyone but the lead.
+pub fn Teammate.address_of(self, db: State, accounts: Members, teammate_id: Str) -> Text? {
+  if @is_lead(db) { accounts.get(teammate_id)?.name } else { none }
+}
+
 pub fn Teammate.invited_addresses(self, db: State) -> List<Text> {
   if not @is_lead(db) { return [] }
   db.invitations.all().under(@project_id()).keys().map(key => key.1)
 }
 
 // This is all that someone sees of a project until they accept.
-pub data Invitation { key project_id: Text, title: Text, lead: Text }
+pub data Invitation { key project_id: Text, title: Text, lead: Text, lead_address: Text }
 
 // An address is confirmed by mail before anyone signs in with it, so it can be trusted here.
 pub fn invitations(user: User, request: Request, at_most: Size) -> List<Invitation> {
-  address = database.members().get(user.id)?.name else ""
-  database.read(request, db => latest_invitations(db, address.lower_ascii(), at_most))
+  accounts = database.members()
+  address = accounts.get(user.id)?.name else ""
+  database.read(request, db => latest_invitations(db, accounts, address.lower_ascii(), at_most))
 }
 
 // Any stranger can send invitations. The newest come first, so that a real one isn't buried under
 // an earlier flood.
-fn latest_invitations(db: State, address: Str, at_most: Size) -> List<Invitation> {
+fn latest_invitations(
+  db: State,
+  accounts: Members,
+  address: Str,
+  at_most: Size,
+) -> List<Invitation> {
   // This looks inside projects without a seat, so it says which.
   claim every shown in result { db.invitations.has((shown.project_id, address)) }
 
   keys = db.invitations.all_by(it => it.address).under(address).reversed().limit(at_most).keys()
   prove every key in keys { db.invitations.has(key) }
   prove every key in keys { key.1 == address }
-  keys.filter_map(key => invitation_to(db, key.0))
+  keys.filter_map(key => invitation_to(db, accounts, key.0))
 }
 
-fn invitation_to(db: State, project_id: Str) -> Invitation? {
+fn invitation_to(db: State, accounts: Members, project_id: Str) -> Invitation? {
   claim if result is some(shown) { shown.project_id == project_id }
 
   stored = try db.projects.get(project_id)
   Project { details, lead_id, .. } = try stored.read(private_rows.read_as(project_id))
-  Invitation { project_id, title: details.title, lead: account.name_of(db, lead_id) }
+  Invitation {
+    project_id,
+    title: details.title,
+    lead: account.name_of(db, lead_id),
+    lead_address: accounts.get(lead_id)?.name else "",
+  }
 }
 
 pub fn own_invitation(db: State, tx: Tx, project_id: Str) -> Key {

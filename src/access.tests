@@ -1,7 +1,7 @@
 import server/access_test { Customer }
-import server/scenarios { TestClient, anonymous }
+import server/scenarios { Reply, TestClient, anonymous }
 import server/two_worlds
-import ./account { joined, signed_in }
+import ./account { joined, joined_at, signed_in }
 import ./crew { Crew, add_to_team, address_of, today }
 import ./main { play }
 import ./people { invited }
@@ -94,6 +94,31 @@ test "a worker can't tell whom the lead has invited" with scenarios {
     _ = crew.bo.post_call(Server.team.uninvite(crew.id, "di@example.com"))
     _ = crew.bo.post_call(Server.team.invite(crew.id, address_of("di")))
   })
+}
+
+// Joining and signing in are left out, since the test would try them with Sam's code and password.
+test "neither a worker nor someone who is invited can tell a teammate's address" with scenarios {
+  set_time_limit(5m)
+  two_worlds.run(
+    play,
+    worlds => {
+      (crew, invitee) = (Crew(), joined("di"))
+      crew.ann.send(Server.team.invite(crew.id, address_of("di")))
+      _ = worlds.secretly_either(
+        owner: crew.ann,
+        outsiders: [copy crew.bo, invitee],
+        () => add_sam_at(crew, "sam.hill"),
+        () => add_sam_at(crew, "sam.hall"),
+      )
+    },
+    except: ["POST /_calls/account/join", "POST /_calls/account/sign_in"],
+  )
+}
+
+fn add_sam_at(crew: Crew, mailbox: Str) -> Reply {
+  sam = joined_at("{mailbox}@example.com", "Sam")
+  crew.ann.send(Server.team.invite(crew.id, address_of(mailbox)))
+  sam.post_call(Server.team.accept(crew.id))
 }
 
 // List what a lower role may use after `except`, so that a route that's added later is refused too.

@@ -1,8 +1,8 @@
 // Scenes run the real main on a simulated network, disk and clock.
 import test_tabs { css }
 import server/scenarios { TestClient }
-import ./account { joined }
-import ./crew { Crew, address_of, today }
+import ./account { joined, joined_at }
+import ./crew { Crew, add_to_team, address_of, today }
 import ./decisions
 import ./planning { Plan }
 import ./project { Details }
@@ -77,17 +77,20 @@ test "the longest words that people can type stay inside a phone's window"
   set_time_limit(3m)
   play(() => {
     (name, title, note) = ("w".repeat(60), "W".repeat(100), "W".repeat(1000))
-    (lead, invitee) = (joined(name), joined("di"))
+    (lead, invitee, namesake) =
+      (joined(name), joined("di"), joined_at("{"n".repeat(60)}@example.com", name))
     id = lead.send(Server.projects.start(Details { title, description: note }, 1_000_000.0))
     crew = Crew { id, ann: lead, bo: lead, cy: lead }
     for address in ["di", "m".repeat(60)] { lead.send(Server.team.invite(id, address_of(address))) }
     plan = Plan { title, description: note, hours: 10.0, worker_id: crew.id_of(name) }
     task_id = lead.send(Server.planning.add_task(id, plan))
+    add_to_team(lead, id, namesake, "n".repeat(60))
     asking = Server.decisions.ask(id, task_id, 1.0, note)
     lead.send(Server.work.log_time(id, task_id, 10.0, today, note))
     lead.send(asking)
     lead.send(crew.granting(task_id, 1.0))
-    lead.send(crew.logging(task_id, 1.0))
+    lead.send(crew.lowering(task_id, 9.0))
+    lead.send(crew.logging(task_id, 2.0))
     lead.send(asking)
 
     var screens: List<(TestClient, Text)> = [(invitee, "/"), (copy lead, "/")]
@@ -98,7 +101,21 @@ test "the longest words that people can type stay inside a phone's window"
     for (person, address) in screens {
       tab = person.open_tab(address)
       tab.resize(390, 800)
-      expect (address, tab.overflows_horizontally(css("html, dialog, .card"))) == (address, false)
+      expect (address, tab.overflows_horizontally(css("html, dialog, .card, .members small")))
+        == (address, false)
+      tab.close()
+    }
+
+    for (section, button) in [
+      ("team", css("button", text: "Make lead")),
+      ("board/{task_id}", "Edit task"),
+      ("board/{task_id}", "Lower 9 h"),
+      ("board/{task_id}", "Take back 9 h"),
+    ] {
+      tab = crew.open(lead, section)
+      tab.resize(390, 800)
+      tab.click(button)
+      expect (button, tab.overflows_horizontally(css("html, dialog"))) == (button, false)
       tab.close()
     }
   })

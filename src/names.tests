@@ -72,3 +72,55 @@ test "wherever someone chooses between people, no two look the same" {
     expect questions.size == 8 and look_different(questions) and look_different(labels)
   })
 }
+
+test "the lead is sent the team's addresses, and an invitation shows only the lead's" {
+  play(() => {
+    crew = Crew()
+    (hill, ortiz) =
+      (joined_at("sam.hill@example.com", "Sam"), joined_at("sam.ortiz@example.com", "Sam"))
+    for (sam, mailbox) in [(copy hill, "sam.hill"), (copy ortiz, "sam.ortiz")] {
+      crew.ann.send(Server.team.invite(crew.id, address_of(mailbox)))
+      home = sam.open_tab("/")
+      expect home.texts(css(".invitation p"))
+        == ["ann (ann@example.com) invited you to Museum site"]
+      home.click("Join Museum site")
+    }
+
+    for sam in [copy hill, copy ortiz] {
+      tab = crew.open(sam, "team")
+      expect not tab.screen().contains("@")
+
+      // This includes all that their browser was sent while they were invited.
+      expect not tab.received_text().replace("ann@example.com", "").contains("@example.com")
+    }
+
+    ann = crew.open(crew.ann, "board")
+    ann.click("New task")
+    expect ann.texts(css("option")) == [
+      "Whoever takes it",
+      "ann",
+      "bo",
+      "cy",
+      "Sam (sam.hill@example.com)",
+      "Sam (sam.ortiz@example.com)",
+    ]
+
+    ann.visit("/projects/{crew.id}/team")
+    expect ann.texts(css(".members small")) == [
+      "Lead · ann@example.com",
+      "Worker · sam.hill@example.com",
+      "Worker · sam.ortiz@example.com",
+      "Worker · bo@example.com",
+      "Worker · cy@example.com",
+    ]
+    ann.click("Remove bo")
+    expect ann.is_visible("Remove bo (bo@example.com)?")
+    ann.press("escape")
+    ann.click("Make Sam (sam.hill@example.com) the lead")
+    expect ann.is_visible("Make Sam (sam.hill@example.com) the lead?")
+    ann.click("Hand over")
+    expect not ann.screen().contains("@")
+    expect crew.ann.send(Server.team.list(crew.id)).members.all(it => it.address is none)
+    expect hill.send(Server.team.list(crew.id)).members.filter_map(it => it.address).size == 5
+  })
+}

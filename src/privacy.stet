@@ -1,9 +1,10 @@
-// Proves that a project tells an outsider nothing, and that only its lead sees who is invited.
+// Proves that a project tells an outsider nothing, and that only its lead sees any address.
 // Nothing calls this code.
 import calls { CallError, Edit, Seen }
 import email { Email }
 import time
 import server/backend { Tx, User }
+import server/members { Members }
 import ../share/hours { Amount }
 import ./board { Standing }
 import ./decisions
@@ -56,7 +57,7 @@ fn make(user: User, edit db: State, edit tx: Tx, id: Text, call: Call) {
     :report => _ = reserve.report(user, db, id)
     :entries(task_id, at_most) => _ = work.entries(user, db, id, task_id, at_most)
     :timesheet => _ = work.timesheet(user, db, id)
-    :team => _ = team.list(user, db, id)
+    :team => _ = team.team_of(user, db, tx.members, id)
     :describe(change) => _ = projects.describe(user, edit db, id, change)
     :add_task(plan) => _ = planning.add_task(user, edit db, edit tx, id, plan)
     :edit_task(task_id, change) =>
@@ -101,15 +102,17 @@ pub fn an_outsider_is_always_told_the_same(
   proof_only(false)
 }
 
-pub fn only_the_lead_is_sent_invited_addresses(
+pub fn only_the_lead_is_sent_addresses(
   user: User,
   db: State,
+  accounts: Members,
   project_id: Text,
 ) -> ProofOnly<Bool> {
   claim if succeeds { result }
 
-  invited = team.list(user, db, project_id).invited
+  sent = team.team_of(user, db, accounts, project_id)
   proof_only(
-    invited.is_empty() or sums.contents(db.projects.row(project_id), project_id)?.lead_id == user.id
+    (sent.invited.is_empty() and sent.members.all(it => it.address is none))
+      or sums.contents(db.projects.row(project_id), project_id)?.lead_id == user.id
   )
 }

@@ -22,7 +22,7 @@ pub type Key = (Text, Text)
 
 // The owner of each private row is its project's id. access.stet says who may look inside.
 pub type State {
-  // By user id. Show these to others, and not email addresses.
+  // By user id. A team sees these, and access.stet says who sees an email address.
   pub names: store.Table<Text, UserName> = store.Table(),
 
   pub projects: store.Table<Text, Private<Project>> = store.Table(),

@@ -1,31 +1,60 @@
 // Who is on a project's team, and how they come and go.
 import calls
 import email { Email }
+import unicode
 import server/backend { Request, Tx, User }
+import server/members { Members }
 import ../share/lists { invitations_at_a_time }
 import ./access
 import ./account
-import ./state { State }
+import ./state { database, State }
 
 pub type Invitation = access.Invitation
 
-pub data Member { key id: Text, name: Text, is_lead: Bool, is_me: Bool }
+// Only the lead is sent an `address`.
+pub data Member {
+  key id: Text,
+  name: Text,
+  address: Text?,
+  shares_name: Bool,
+  is_lead: Bool,
+  is_me: Bool,
+}
 
 // `invited` is empty for all but the lead.
 pub data Team { members: List<Member>, invited: List<Text> }
 
-export query list(user: User, db: State, project_id: Text) -> Team {
+// A query that takes `db` can't read the accounts.
+export query list(user: User, request: Request, project_id: Text) -> Team {
+  accounts = database.members()
+  database.read(request, db => team_of(user, db, accounts, project_id))
+}
+
+pub fn team_of(user: User, db: State, accounts: Members, project_id: Str) -> Team {
   me = access.teammate(db, user, project_id)
   lead_id = me.project(db).lead_id
-  members = me.team_ids(db).map(id => Member {
+  people = me.team_ids(db).map(id => (id, account.name_of(db, id)))
+  namesakes = count_by_name(people)
+  shown = people.map(((id, name)) => Member {
     id,
-    name: account.name_of(db, id),
+    name,
+    address: me.address_of(db, accounts, id),
+    shares_name: namesakes.get(as_it_reads(name)) != 1,
     is_lead: id == lead_id,
     is_me: id == me.id,
   })
 
-  Team { members, invited: me.invited_addresses(db) }
+  Team { members: shown, invited: me.invited_addresses(db) }
 }
+
+fn count_by_name(people: [(Text, Text)]) -> Map<Text, Int> {
+  var counts = Map<Text, Int>()
+  for (_, name) in people { counts.get_or_insert(as_it_reads(name), 0) += 1 }
+  counts
+}
+
+// Nobody would tell two people apart by their capitals or spaces.
+fn as_it_reads(name: Str) -> Text { unicode.name_key(unicode.words(name).join(" ")) }
 
 export query my_invitations(
   user: User,

@@ -19,8 +19,14 @@ test "an invitation waits for its address to join, however it's spelled, and wor
     (di, mal) = (joined("Di"), joined("mal"))
     expect mal.send(Server.team.my_invitations()).is_empty()
     expect refusal(mal, Server.team.accept(id)) == not_open
-    expect di.send(Server.team.my_invitations())
-      == [Invitation { project_id: id, title: "Museum site", lead: "ann" }]
+    expect di.send(Server.team.my_invitations()) == [
+      Invitation {
+        project_id: id,
+        title: "Museum site",
+        lead: "ann",
+        lead_address: "ann@example.com",
+      },
+    ]
     expect refusal(di, Server.team.list(id)) == not_on_team
 
     di.send(Server.team.accept(id))
@@ -97,7 +103,7 @@ test "the lead invites someone, who joins and later leaves" with test_tabs {
     ann.type("Their email", "di@example.com")
     ann.click("Invite")
     expect ann.is_visible("Withdraw di@example.com")
-    expect becomes_true(5s, () => di.is_visible("ann invited you to Museum site"))
+    expect becomes_true(5s, () => di.is_visible("ann (ann@example.com) invited you to Museum site"))
     scenarios.wait(1s)
     di.click("Join Museum site")
     di.visit("/projects/{crew.id}/team")

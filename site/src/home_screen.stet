@@ -65,11 +65,11 @@ view Tasks(title: Str, cards: List<Card>, overviews: List<Overview>, ...section)
 }
 
 view InvitationCard(invitation: Invitation) {
-  Invitation { project_id, title, lead } = invitation
+  Invitation { project_id, title, lead, lead_address } = invitation
 
   <div class="card row invitation">
     <Icon name={icons.mail}/>
-    <p>"{lead} invited you to " <strong>{title}</strong></p>
+    <p>"{lead} ({lead_address}) invited you to " <strong>{title}</strong></p>
     <button
       class="ghost end"
       aria-label="Decline {title}"

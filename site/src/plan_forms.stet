@@ -7,6 +7,7 @@ import ../../src/projects { Overview }
 import ../../src/team
 import ./form_parts { FormButtons, FormDialog, HoursField, NoteField }
 import ./layout { Field }
+import ./member_names { distinct_name }
 
 pub view NewTaskDialog(overview: Overview, on.close) {
   var draft = Draft<Plan>.blank()
@@ -79,7 +80,9 @@ view PlanFields(edit plan: Draft<Plan>, overview: Overview, has_begun: Bool = fa
         "Worker"
         <select value={edit @plan.worker_id}>
           <option value="">"Whoever takes it"</option>
-          for member in loaded.members { <option value={member.id}>{member.name}</option> }
+          for member in loaded.members {
+            <option value={member.id}>{distinct_name(member)}</option>
+          }
         </select>
       </label>
     }

@@ -2,25 +2,27 @@
 import avatar { Avatar }
 import router
 import widgets/dialog
-import ../../src/projects
 import ../../src/team { Member }
 import ./layout { Field }
+import ./member_names { distinct_name, name_and_address }
 import ./project_layout { ProjectLayout }
 
 view TeamScreen(project_id: Text) at "/projects/{project_id}/team" in ProjectLayout {
-  live overview = await Server.projects.one(project_id)
   live everyone = await Server.team.list(project_id)
+
+  // This comes with the addresses, so a new lead is never asked about someone without one.
+  live is_lead = @everyone.members.any(it => it.is_me and it.is_lead)
 
   <div class="two-columns">
     <section class="stack">
       <h2>"On the team"</h2>
       <ul class="list members">
         for member in @everyone.members.sorted_by(it => (not it.is_lead, it.name[..])) {
-          <MemberRow project_id={project_id} member={member} may_manage={@overview.is_lead}/>
+          <MemberRow project_id={project_id} member={member} may_manage={@is_lead}/>
         }
       </ul>
     </section>
-    if @overview.is_lead {
+    if @is_lead {
       <Inviting project_id={project_id} invited={@everyone.invited}/>
     }
   </div>
@@ -29,7 +31,11 @@ view TeamScreen(project_id: Text) at "/projects/{project_id}/team" in ProjectLay
 view MemberRow(project_id: Text, member: Member, may_manage: Bool) {
   fn hand_over() {
     detail = "Only they will be able to grant hours. You'll stay as a worker, and open invitations will end."
-    if await dialog.confirm("Make {member.name} the lead?", detail: detail, accept: "Hand over") {
+    if await dialog.confirm(
+      "Make {name_and_address(member)} the lead?",
+      detail: detail,
+      accept: "Hand over",
+    ) {
       await Server.team.hand_over(project_id, member.id)
     }
   }
@@ -37,7 +43,7 @@ view MemberRow(project_id: Text, member: Member, may_manage: Bool) {
   fn remove() {
     detail = "Their logged time stays, and their open tasks become free to take."
     if await dialog.confirm(
-      "Remove {member.name}?",
+      "Remove {name_and_address(member)}?",
       detail: detail,
       accept: "Remove them",
       is_destructive: true,
@@ -66,17 +72,22 @@ view MemberRow(project_id: Text, member: Member, may_manage: Bool) {
       if member.is_me { " (you)" }
       <small>
         if member.is_lead { "Lead" } else { "Worker" }
+        if member.address is some(address) { " · {address}" }
       </small>
     </div>
     if may_manage and not member.is_lead {
       <button
         class="ghost small"
-        aria-label="Make {member.name} the lead"
+        aria-label="Make {distinct_name(member)} the lead"
         on.click={await hand_over()}
       >
         "Make lead"
       </button>
-      <button class="ghost small" aria-label="Remove {member.name}" on.click={await remove()}>
+      <button
+        class="ghost small"
+        aria-label="Remove {distinct_name(member)}"
+        on.click={await remove()}
+      >
         "Remove"
       </button>
     } else if member.is_me and not member.is_lead {
