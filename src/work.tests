@@ -37,6 +37,15 @@ test "time is logged only on one's own task, and not for a day that hasn't come"
   })
 }
 
+test "time in the year 27 is refused" {
+  play(() => {
+    crew = Crew()
+    day = time.Date.parse("0027-01-04") else panic("that's a date")
+    logging = Server.work.log_time(crew.id, crew.add("Design", 10.0), 1.0, day, "")
+    expect refusal(crew.bo, logging) == "That day is before 2000. Check the year."
+  })
+}
+
 test "a worker takes back only their own time, and only once" {
   play(() => {
     crew = Crew()
@@ -93,6 +102,25 @@ test "a worker logs time, is stopped at the ceiling, and takes a mistake back" w
 
     cy = crew.open(crew.cy, "board/{id}")
     expect not cy.is_visible("Log time") and not cy.is_visible("Take back 2.5 h")
+  })
+}
+
+test "a worker who mistypes the year is told to check it, at the day's field" with test_tabs {
+  play(() => {
+    crew = Crew()
+    bo = crew.open(crew.bo, "board/{crew.add("Design", 10.0)}")
+    bo.type("Hours", "2")
+    for day in ["1999-12-31", "0027-01-04"] {
+      bo.type("Day", day)
+      bo.click("Log time")
+      expect bo.texts(css(".entries li")).is_empty()
+      expect bo.texts(css(".field-error")) == ["That day is before 2000. Check the year."]
+      expect bo.attribute("Day", "aria-invalid") == "true"
+    }
+
+    bo.type("Day", "2000-01-01")
+    bo.click("Log time")
+    expect bo.texts(css(".entries li")) == ["bo · Jan 1, 2000 2 h"]
   })
 }
 
