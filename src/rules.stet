@@ -213,6 +213,15 @@ fn is_lowered(was: Private<Entry>?, now: Private<Entry>?) -> Bool {
   later.hours < earlier.hours and later == Entry { ..earlier, hours: later.hours }
 }
 
+// This skips a day that a change leaves alone, so an older entry can still be corrected.
+pub fn new_days_are_from_2000(before: State, after: State) -> Bool {
+  after.entries.all_new_values(
+    before.entries,
+    stored => inside(stored).day,
+    day => day.year >= 2000,
+  )
+}
+
 // The rules on tasks miss an edit that leaves a task's sum alone, such as a new day for an entry.
 pub fn time_is_on_an_open_task(before: State, after: State, user_id: Str) -> Bool {
   after.entries.all_changes(before.entries, (key, was, now) => {

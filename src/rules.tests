@@ -1,5 +1,6 @@
 // These tests break each of the store's rules on purpose. The mutations never do, so nothing else
 // would notice if a rule were weakened or removed.
+import time
 import server/members
 import server/store
 import ../share/hours { Amount, Hours }
@@ -507,6 +508,24 @@ test "logged time is fixed once its task is waiting, closed or no longer one's o
   expect broken_from(closed(:dropped), "ann", db => log_time(edit db, "ann", 1.0)) == rule
   expect broken_from(closed(:dropped), "bo", db => db.entries.remove(("p", "1"))) == rule
   expect broken_from(asking(), "ann", db => db.entries.remove(("p", "1"))) == rule
+}
+
+fn move_entry(edit db: State, day: Str) {
+  edit_entry(edit db, it => { it.day = time.Date.parse(day) else panic("that's a date") })
+}
+
+test "no time is logged for a day before 2000, though any that was can be corrected" {
+  (day, is_too_early) = each(("0027-01-04", true), ("1999-12-31", true), ("2000-01-01", false))
+  broken = broken_from(untouched(), "bo", db => {
+    log_time(edit db, "bo", 1.0)
+    move_entry(edit db, day)
+  })
+
+  expect broken == if is_too_early { "no time is logged for a day before 2000" } else { "" }
+
+  var sample = sample_state()
+  move_entry(edit sample, day)
+  expect broken_from(sample, "ann", db => correct(edit db, "ann", each(0.5, 2.0))) == ""
 }
 
 test "a task's spent hours are the time that's logged on it" {

@@ -186,6 +186,12 @@ pub State is saved_state.Stored {
     )
     proved require kept_open_tasks
 
+    kept_days = tx.keeps_rule(
+      "no time is logged for a day before 2000",
+      rules.new_days_are_from_2000(before, after),
+    )
+    proved require kept_days
+
     kept_history = tx.keeps_rule(
       "history is never rewritten",
       after.events.all_old_rows(before.events, _ => false),
