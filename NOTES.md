@@ -8,7 +8,6 @@
 - **Should a project ever be deleted or archived?** For now none is, not even one whose total was mistyped.
 - **May a worker take back time that they really worked?** For now they may take back any of their own, even after a grant, and log other time in its place. So they can work past a ceiling without asking, and only the task's history shows it. The alternative is a time limit, or the lead's consent.
 - **Should an account have a quota?** For now none has, and anyone may join. So one person can fill the server, or send any number of invitations, which are declined one at a time. A worker who logs some 40,000 entries with the longest notes makes that project's timesheet too large to open.
-- **How far back may time be logged?** For now there's no limit, so the year 27 typed for 2027 is accepted. Time from before a project was started here may be real.
 
 ## Rules that always hold
 ### Hours
@@ -39,7 +38,7 @@
 - A task has one worker at most. The lead can give it to someone else, and it's free to take while its worker is off the team. If they rejoin first, it's theirs again.
 - The lead can edit a task's ceiling either way while it has no logged time and no grants. If time is logged while they're typing one, the field goes back to the plan and is locked.
 - An entry that would pass the ceiling is refused whole, and says how much still fits.
-- Time can be logged for any past day, and for any day that has begun somewhere on Earth. The form suggests the worker's own today, and keeps that day once they've begun typing.
+- Time can be logged for any day from 1 January 2000 that has begun somewhere on Earth. An entry that's already saved for an earlier day stays, and can be lowered or taken back. The form suggests the worker's own today, and keeps that day once they've begun typing.
 - A worker can take back their own time, even after a grant, while the task is open, is still theirs and has no request waiting. The history shows it.
 - The lead can take back anyone's entry, or lower it, on any task that has no request waiting. A lowered entry keeps its person, day and note. An open task can use those hours again. A finished or dropped one stays closed, and they go to the reserve as its refill.
 - The lead may grant more or less than was asked for. Either way, that answers the request. The form offers what was asked for, or all of the reserve if that's less, and the offer doesn't move while it's on the screen.

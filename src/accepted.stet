@@ -128,7 +128,7 @@ pub fn a_worker_logs_time_that_fits(
   proved require rows.are_open_to(user, db)
   proved require rows.task.worker_id == user.id or rows.project.lead_id == user.id
   proved require rows.task.status is :open and rows.task.spent + hours <= rows.task.ceiling
-  proved require work.check_has_come(day, tx.now) succeeds
+  proved require work.check_day(day, tx.now) succeeds
   claim succeeds
   claim never panics except [store.panic_key_is_taken, store.panic_key_has_wrong_type]
   claim task_in(db, rows.project_id, rows.task_id)?.spent == rows.task.spent + hours

@@ -67,7 +67,11 @@ export query timesheet(user: User, db: State, project_id: Text) -> List<LoggedTi
 // No time zone is further ahead of UTC than this, so whatever is today for anyone is accepted.
 const earliest_zone = 14h
 
-pub fn check_has_come(day: time.Date, now: Moment) {
+pub fn check_day(day: time.Date, now: Moment) {
+  if day.year < 2000 {
+    fail calls.invalid("That day is before 2000. Check the year.", field: "day")
+  }
+
   if day > time.date(now + earliest_zone) {
     fail calls.invalid("That day hasn't come yet.", field: "day")
   }
@@ -85,7 +89,7 @@ export mutation log_time(
 ) {
   me = access.teammate(db, user, project_id)
   var task = me.task_to_work_on(db, task_id)
-  check_has_come(day, tx.now)
+  check_day(day, tx.now)
   task.spend(hours)
   ledger.save(edit db, me, task_id, task)
   stored = Private(project_id, Entry { task_id, worker_id: me.id, hours, day, note })

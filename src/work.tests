@@ -1,8 +1,12 @@
 import test_tabs { css }
+import server/backend
+import server/saved_state
 import server/scenarios
-import ./crew { Crew, refusal, today, sizes }
+import ./crew { Crew, as_seen, refusal, today, sizes }
 import ./main { play }
 import ./planning
+import ./project { Details }
+import ./projects
 
 with scenarios
 
@@ -44,6 +48,25 @@ test "time in the year 27 is refused" {
     logging = Server.work.log_time(crew.id, crew.add("Design", 10.0), 1.0, day, "")
     expect refusal(crew.bo, logging) == "That day is before 2000. Check the year."
   })
+}
+
+// No call can save such an entry now, so this calls the exports on a State of its own.
+test "an entry that's already saved for the year 27 shows, and can be lowered or taken back" {
+  (ann, day) = (backend.fake_user("ann"), time.Date.parse("0027-01-04") else panic("that's a date"))
+  var db = State {}
+  var tx =
+    saved_state.fake_tx("ann", time.parse("2027-03-01T09:00:00Z") else panic("that's a time"))
+  id = projects.start(ann, edit db, edit tx, Details { title: "Museum site" }, 100.0)
+  task_id =
+    planning.add_task(ann, edit db, edit tx, id, planning.Plan { title: "Design", hours: 90.0 })
+  log_time(ann, edit db, edit tx, id, task_id, 80.0, today, "")
+  key: Key = (id, timesheet(ann, db, id)[0].id)
+  db.entries.put(key, Private(id, Entry { task_id, worker_id: "bo", hours: 80.0, day, note: "" }))
+
+  lower(ann, edit db, edit tx, id, as_seen(entries(ann, db, id, task_id)[0]), 8.0)
+  expect timesheet(ann, db, id).map(it => "{it.day} {it.hours}") == ["0027-01-04 8.00"]
+  take_back(ann, edit db, edit tx, id, as_seen(entries(ann, db, id, task_id)[0]))
+  expect timesheet(ann, db, id).is_empty()
 }
 
 test "a worker takes back only their own time, and only once" {

@@ -41,7 +41,8 @@ pub view LogTimeForm(card: Card) {
   >
     <div class="field-pair">
       <HoursField label="Hours" name="hours" placeholder="1.5"/>
-      <Field label="Day" name="day" type="date" value={@today} required/>
+      // Without a `min`, the page would refuse the year 27 in other words than the server's.
+      <Field label="Day" name="day" type="date" min="0001-01-01" value={@today} required/>
     </div>
     <div class="row">
       for hours in usual_amounts.filter(it => it < card.allotted) key hours.units {
