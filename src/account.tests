@@ -58,7 +58,11 @@ pub fn join_by_form(tab: BrowserTab, name: Str) {
 }
 
 pub fn sign_in_by_form(tab: BrowserTab, name: Str, password: Str) {
-  tab.type("Email", "{name}@example.com")
+  sign_in_at(tab, "{name}@example.com", password)
+}
+
+pub fn sign_in_at(tab: BrowserTab, address: Str, password: Str) {
+  tab.type("Email", address)
   tab.type("Password", password)
   tab.click("Sign in")
 }

@@ -1,7 +1,8 @@
-import test_tabs { css }
+import email { Email }
+import test_tabs { css, open_tab }
 import server/scenarios
-import ./account { joined_at }
-import ./crew { Crew }
+import ./account { joined_at, sign_in_at }
+import ./crew { Crew, refusal }
 import ./main { play }
 import ./team
 
@@ -24,5 +25,62 @@ test "an address with an accent or a slash is invited, and accepts" {
     ann.click("Invite")
     expect ann.count(css(".field-error")) == 1
     expect crew.ann.send(Server.team.list(crew.id)).invited.is_empty()
+  })
+}
+
+// ## Any address
+
+const pieces: List<Text> =
+  "a Z 7 é É ß ς Σ ſ İ ı \u{212a} e\u{301} 李 😀 / + ' & # = \{ _ - a.b".words()
+    .list()
+    .map(it => Text(it))
+
+// A browser's email field may send the second spelling for the first.
+table Domain | text: Str          | in_ascii: Str {
+  plain      | "Example.COM"      | "example.com"
+  accented   | "Müller.de"        | "xn--mller-kva.de"
+  encoded    | "xn--mller-kva.de" | "xn--mller-kva.de"
+}
+
+type Piece = Int where 0 <= it < pieces.size
+type Mailbox = List<Piece> where it.size <= 3
+type Spelling = as_joined | in_lower_case | by_a_browser
+
+fn invite(crew: Crew, address: Str) -> Text {
+  refusal(crew.ann, Server.team.invite(crew.id, Email.read(address) else return "not an address"))
+}
+
+test "any address that has an account can be invited, can accept, and then gets no spare invitation" (
+  mailbox: Mailbox,
+  domain: Domain,
+  spelling: Spelling,
+) {
+  set_time_limit(5m)
+  play(() => {
+    local_part = "di{mailbox.map(it => pieces[it]).join("")}"
+    address = "{local_part}@{domain.text}"
+    typed = match spelling {
+      :in_lower_case => address.lower_ascii().replace("É", "é").replace("Σ", "σ")
+      :by_a_browser if local_part.size == local_part.char_count() =>
+        "{local_part}@{domain.in_ascii}"
+      else => copy address
+    }
+
+    (crew, person) = (Crew(), joined_at(address, "Di"))
+    expect invite(crew, typed) == ""
+    expect person.send(Server.team.my_invitations()).size == 1
+    person.send(Server.team.accept(crew.id))
+    for spelled in [address, typed] {
+      expect invite(crew, spelled) == "They're already on the team."
+    }
+  })
+}
+
+test "whoever has an account can sign in on the page, where their invitation is" {
+  play(() => {
+    address = each("a/b@example.com", "josé@example.com")
+    (_, tab) = (joined_at(address, "Di"), open_tab("/"))
+    sign_in_at(tab, address, "a-password")
+    expect tab.is_visible("Your projects")
   })
 }
