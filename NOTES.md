@@ -47,7 +47,7 @@
 - Lowering or taking back an entry is refused if it has been lowered since the person saw it. That goes for its worker too.
 - A decision about a task is refused if its hours, stage or request have changed since the person saw it, even if they've been changed back.
 - Invitations to a project aren't emailed. They wait on the home screen of whoever signs in with that address, and end when the lead hands over. The newest five are shown, and more on request. Inviting again makes one the newest.
-- A few unusual addresses, such as one with an accent or a slash, can have an account but can't be invited to a project.
+- Any address that can have an account can be invited. Capitals don't matter, in any script, and nor does writing müller.de as xn--mller-kva.de. Accents do.
 - The lead sees each teammate's address on the Team tab, and when asked about handing over or removing. The choice of a worker has it only for those who share a name, which ignores capitals and spacing.
 - A lead has to hand over before leaving. Someone who leaves keeps their name on their logged time.
 - A task's sheet shows its latest 25 entries and lines of history, and more on request. The timesheet has every entry.

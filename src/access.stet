@@ -5,6 +5,7 @@ import server/backend { Request, Tx, User }
 import server/members { Members }
 import server/private_rows { Private, Reader }
 import ./account
+import ./addresses
 import ./entry { Entry }
 import ./event { Event }
 import ./project { Project }
@@ -200,8 +201,8 @@ pub data Invitation { key project_id: Text, title: Text, lead: Text, lead_addres
 // An address is confirmed by mail before anyone signs in with it, so it can be trusted here.
 pub fn invitations(user: User, request: Request, at_most: Size) -> List<Invitation> {
   accounts = database.members()
-  address = accounts.get(user.id)?.name else ""
-  database.read(request, db => latest_invitations(db, accounts, address.lower_ascii(), at_most))
+  address = addresses.key_of_user(accounts, user.id)
+  database.read(request, db => latest_invitations(db, accounts, address, at_most))
 }
 
 // Any stranger can send invitations. The newest come first, so that a real one isn't buried under
@@ -235,8 +236,7 @@ fn invitation_to(db: State, accounts: Members, project_id: Str) -> Invitation? {
 }
 
 pub fn own_invitation(db: State, tx: Tx, project_id: Str) -> Key {
-  address = tx.members.get(tx.user_id)?.name else ""
-  key: Key = (project_id, address.lower_ascii())
+  key: Key = (project_id, addresses.key_of_user(tx.members, tx.user_id))
   if not db.invitations.has(key) { fail calls.not_found("That invitation is no longer open.") }
   key
 }

@@ -1,6 +1,5 @@
 // The people and the project that most scenes begin with.
 import calls { ExportCall, Seen }
-import email { Email }
 import test_tabs { BrowserTab, css }
 import time
 import server/scenarios { TestClient }
@@ -29,7 +28,7 @@ pub fn Crew.new() -> Crew {
   Crew { id, ann, bo, cy }
 }
 
-pub fn address_of(name: Str) -> Email { Email.read("{name}@example.com") else panic("a bad name") }
+pub fn address_of(name: Str) -> Text { "{name}@example.com" }
 
 pub fn add_to_team(lead: TestClient, project_id: Str, person: TestClient, name: Str) {
   lead.send(Server.team.invite(project_id, address_of(name)))

@@ -1,7 +1,6 @@
 // Proves that a project tells an outsider nothing, and that only its lead sees any address.
 // Nothing calls this code.
 import calls { CallError, Edit, Seen }
-import email { Email }
 import time
 import server/backend { Tx, User }
 import server/members { Members }
@@ -43,7 +42,7 @@ pub type Call =
   | finish(Seen<Standing>)
   | drop_task(Seen<Standing>)
   | reopen(Seen<Standing>)
-  | invite(Email)
+  | invite(Text)
   | uninvite(Text)
   | remove(Text)
   | hand_over(Text)

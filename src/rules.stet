@@ -2,6 +2,7 @@
 // shared with access.stet, so a slip in one is caught by the other.
 import server/private_rows { Private }
 import server/saved_state { Tx }
+import ./addresses
 import ./entry { Entry }
 import ./event { Event, Happening }
 import ./project { Project }
@@ -55,10 +56,7 @@ pub fn only_the_lead_invites(before: State, after: State, user_id: Str) -> Bool 
   })
 }
 
-fn address_of(tx: Tx) -> Text {
-  address = tx.members.get(tx.user_id)?.name else ""
-  address.lower_ascii()
-}
+fn address_of(tx: Tx) -> Text { addresses.key_of(tx.members.get(tx.user_id)?.name else "") }
 
 pub fn nobody_else_ends_an_invitation(before: State, after: State, tx: Tx) -> Bool {
   address = address_of(tx)

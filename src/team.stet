@@ -1,12 +1,12 @@
 // Who is on a project's team, and how they come and go.
 import calls
-import email { Email }
 import unicode
 import server/backend { Request, Tx, User }
 import server/members { Members }
 import ../share/lists { invitations_at_a_time }
 import ./access
 import ./account
+import ./addresses
 import ./state { database, State }
 
 pub type Invitation = access.Invitation
@@ -66,16 +66,20 @@ export query my_invitations(
 
 // The reply is the same whether or not the address has an account, so it can't be used to look for
 // people.
-export mutation invite(user: User, edit db: State, edit tx: Tx, project_id: Text, to: Email) {
-  access.teammate(db, user, project_id).permit(db, :manage_team)
-  address = "{to}".lower_ascii()
+export mutation invite(user: User, edit db: State, edit tx: Tx, project_id: Text, to: Text) {
+  me = access.teammate(db, user, project_id)
+  me.permit(db, :manage_team)
+  if not addresses.is_valid(to) {
+    fail calls.invalid("This must be an email address, such as ann@example.com.", field: "to")
+  }
 
   // A teammate who held a spare invitation could come back after being removed.
-  if tx.members.by_name(address) is some(person) and db.seats.has((project_id, person.id)) {
+  invitee = addresses.key_of(to)
+  if me.team_ids(db).any(id => addresses.key_of_user(tx.members, id) == invitee) {
     fail calls.invalid("They're already on the team.", field: "to")
   }
 
-  db.invitations.put((project_id, address), tx.now)
+  db.invitations.put((project_id, invitee), tx.now)
 }
 
 export mutation uninvite(user: User, edit db: State, project_id: Text, address: Text) {

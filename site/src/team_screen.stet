@@ -102,7 +102,9 @@ view Inviting(project_id: Text, invited: List<Text>) {
     <p class="muted">
       "They'll find the invitation when they sign in with this address. It isn't emailed, so let them know."
     </p>
+    // The browser's own test of an address refuses some that have accounts, so the server decides.
     <form
+      novalidate
       on.submit={
         await Server.team.invite(project_id, form)
         form.reset()

@@ -47,7 +47,7 @@ type Mailbox = List<Piece> where it.size <= 3
 type Spelling = as_joined | in_lower_case | by_a_browser
 
 fn invite(crew: Crew, address: Str) -> Text {
-  refusal(crew.ann, Server.team.invite(crew.id, Email.read(address) else return "not an address"))
+  refusal(crew.ann, Server.team.invite(crew.id, address))
 }
 
 test "any address that has an account can be invited, can accept, and then gets no spare invitation" (
@@ -74,6 +74,26 @@ test "any address that has an account can be invited, can accept, and then gets 
       expect invite(crew, spelled) == "They're already on the team."
     }
   })
+}
+
+test "an invitation isn't for an address that only looks like it" {
+  play(() => {
+    (crew, mal) = (
+      Crew(),
+      joined_at(each("ſam.k@example.com", "sam.\u{212a}@example.com", "sám.k@example.com"), "Sam"),
+    )
+    expect invite(crew, "sam.k@example.com") == ""
+    expect mal.send(Server.team.my_invitations()).is_empty()
+    expect refusal(mal, Server.team.accept(crew.id)) == "That invitation is no longer open."
+  })
+}
+
+// Saved invitations have the keys that std's Email gave them.
+test "a plain address has the key that it always had" (mailbox: Mailbox, domain: Domain) {
+  address = "Di{mailbox.map(it => pieces[it]).join("")}@{domain.text}"
+  if Email.read(address) is some(plain) {
+    expect is_valid(address) and key_of(address) == "{plain}"
+  }
 }
 
 test "whoever has an account can sign in on the page, where their invitation is" {
