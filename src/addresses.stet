@@ -1,11 +1,16 @@
 // Which email addresses can be invited, and which spellings are the same one.
+import calls
 import smtp
 import unicode
 import server/account as server_account
 import server/members { Members }
 
 // This is the test that an account's address has to pass.
-pub fn is_valid(address: Str) -> Bool { server_account.is_email(address) }
+pub fn check_valid(address: Str, field: Str) {
+  if not server_account.is_email(address) {
+    fail calls.invalid("This must be an email address, such as ann@example.com.", field: field)
+  }
+}
 
 // An invitation is saved under this. It ignores case, as signing in does, and whether a browser has
 // turned müller.de into xn--mller-kva.de, since mail for both goes to the same place.

@@ -1,7 +1,7 @@
 import email { Email }
 import test_tabs { css, open_tab }
-import server/scenarios
-import ./account { joined_at, sign_in_at }
+import server/scenarios { checkpoint }
+import ./account { joined_at, mailed_code, sign_in_at, signed_in }
 import ./crew { Crew, refusal }
 import ./main { play }
 import ./team
@@ -92,7 +92,8 @@ test "an invitation isn't for an address that only looks like it" {
 test "a plain address has the key that it always had" (mailbox: Mailbox, domain: Domain) {
   address = "Di{mailbox.map(it => pieces[it]).join("")}@{domain.text}"
   if Email.read(address) is some(plain) {
-    expect is_valid(address) and key_of(address) == "{plain}"
+    check_valid(address, "to")
+    expect key_of(address) == "{plain}"
   }
 }
 
@@ -101,6 +102,37 @@ test "whoever has an account can sign in on the page, where their invitation is"
     address = each("a/b@example.com", "josé@example.com")
     (_, tab) = (joined_at(address, "Di"), open_tab("/"))
     sign_in_at(tab, address, "a-password")
+    expect tab.is_visible("Your projects")
+  })
+}
+
+test "the other forms take an address with an accent, and still refuse what isn't one" {
+  play(() => {
+    (tab, office) = (open_tab("/"), signed_in("admin").open_tab("/people"))
+    office.type("Their name", "Zoë")
+    office.type("Their email", "zoë@example.com")
+    office.click("Invite")
+    expect office.is_visible("Delete zoë@example.com")
+
+    tab.click("Forgot your password?")
+    tab.type("Email", "not an address")
+    tab.click("Send a link")
+    expect tab.is_visible("This must be an email address, such as ann@example.com.")
+    tab.type("Email", "zoë@example.com")
+    tab.click("Send a link")
+    expect tab.screen().contains("a link is on its way")
+
+    tab.visit("/")
+    tab.click("Create an account")
+    tab.type("Email", "josé@example.com")
+    tab.type("Name", "José")
+    tab.type("Password", "a-password")
+    since = checkpoint()
+    tab.click("Join")
+    tab.click("Join")
+    expect tab.is_visible("Enter the code.")
+    tab.type("Code", mailed_code("josé", since))
+    tab.click("Join")
     expect tab.is_visible("Your projects")
   })
 }

@@ -69,9 +69,7 @@ export query my_invitations(
 export mutation invite(user: User, edit db: State, edit tx: Tx, project_id: Text, to: Text) {
   me = access.teammate(db, user, project_id)
   me.permit(db, :manage_team)
-  if not addresses.is_valid(to) {
-    fail calls.invalid("This must be an email address, such as ann@example.com.", field: "to")
-  }
+  addresses.check_valid(to, "to")
 
   // A teammate who held a spare invitation could come back after being removed.
   invitee = addresses.key_of(to)

@@ -18,6 +18,7 @@ view PeopleScreen() at "/people" in Shell {
     <h2>"Invite someone"</h2>
     <form
       class="card"
+      novalidate
       on.submit={
         await Server.people.invite(form)
         form.reset()

@@ -11,6 +11,7 @@ view ForgotPassword() at "/forgot-password" in Layout {
     <h1>"Forgot your password?"</h1>
     <form
       class="card"
+      novalidate
       on.submit={
         @is_sent = false
         await Server.reset.send_link(form)

@@ -1,4 +1,7 @@
 // Signing in and joining. Either one loads the page afresh, at the same address.
+//
+// Each form with an email field says `novalidate`, here and on other screens. A browser would
+// refuse josé@example.com, so it's the server that decides.
 import calls
 import ../../share/joining { anyone_may_join }
 import ../../src/account
@@ -12,7 +15,7 @@ pub view SignInForm() {
     if @is_joining {
       <JoinForm/>
     } else {
-      <form on.submit={await Server.account.sign_in(form)}>
+      <form novalidate on.submit={await Server.account.sign_in(form)}>
         <Field label="Email" name="email" type="email" required autocomplete="username"/>
         <Field
           label="Password"
@@ -41,6 +44,7 @@ view JoinForm() {
   action join(name: account.UserName, email: Text, password: Text, code: Text?) {
     skip if running
 
+    if @needs_code and code is none { fail calls.invalid("Enter the code.", field: "code") }
     await Server.account.join(name, email, password, code) catch error {
       if error.kind is :uncertain and code is not none {
         fail calls.invalid("Your account may have been created. If you can't sign in, try again.")
@@ -52,7 +56,7 @@ view JoinForm() {
     if code is none { @needs_code = true }
   }
 
-  <form on.submit={join(form)}>
+  <form novalidate on.submit={join(form)}>
     <Field
       label="Email"
       name="email"
