@@ -132,6 +132,24 @@ test "the lead removes someone, whose open page is cleared, and then hands over"
   })
 }
 
+const lead_is_disabled =
+  "The lead's account is disabled. Nobody can grant hours until staff enable it again."
+
+test "a worker whose request waits on a disabled lead is told so" with test_tabs {
+  play(() => {
+    (crew, admin) = (Crew(), signed_in("admin"))
+    (id, ann_id) = (crew.add_asking("Design", 10.0), crew.id_of("ann"))
+    grant = crew.granting(id, 5.0)
+    admin.send(Server.people.set_disabled(ann_id, true))
+    expect crew.open(crew.bo, "board").is_visible(lead_is_disabled)
+    expect refusal(crew.bo, grant) == "Only the lead can grant more time."
+
+    admin.send(Server.people.set_disabled(ann_id, false))
+    expect not crew.open(crew.bo, "board").is_visible(lead_is_disabled)
+    signed_in("ann").send(grant)
+  })
+}
+
 test "the newest five invitations come first, and inviting again brings one up" with test_tabs {
   play(() => {
     (crew, di) = (Crew(), joined("di"))
