@@ -150,6 +150,28 @@ test "a worker whose request waits on a disabled lead is told so" with test_tabs
   })
 }
 
+// A task's sheet covers the whole page on a phone, so it has to say this itself.
+test "each of a project's screens has the notice just while its present lead is disabled"
+    with test_tabs {
+  set_time_limit(2m)
+  play(() => {
+    (crew, admin) = (Crew(), signed_in("admin"))
+    id = crew.add_asking("Design", 10.0)
+    (lead, disabled) = (each("ann", "cy"), each("ann", "cy"))
+    disabled_id = crew.id_of(disabled)
+    crew.ann.send(Server.team.hand_over(crew.id, crew.id_of(lead)))
+    tabs = ["board", "reserve", "timesheet", "team"].map(it => crew.open(crew.bo, it))
+    sheet = crew.open(crew.bo, "board/{id}")
+    for is_disabled in [true, false] {
+      admin.send(Server.people.set_disabled(disabled_id, is_disabled))
+      scenarios.wait(5s)
+      expected: List<Text> = if is_disabled and disabled == lead { [lead_is_disabled] } else { [] }
+      for tab in tabs { expect tab.texts(css("main .alert")) == expected }
+      expect sheet.texts(css("dialog .alert")) == expected
+    }
+  })
+}
+
 test "the newest five invitations come first, and inviting again brings one up" with test_tabs {
   play(() => {
     (crew, di) = (Crew(), joined("di"))
