@@ -49,6 +49,7 @@
 - Invitations to a project aren't emailed. They wait on the home screen of whoever signs in with that address, and end when the lead hands over. The newest five are shown, and more on request. Inviting again makes one the newest.
 - Any address that can have an account can be invited. Capitals don't matter, in any script, and nor does writing müller.de as xn--mller-kva.de. Accents do.
 - The lead sees each teammate's address on the Team tab, and when asked about handing over or removing. The choice of a worker has it only for those who share a name, which ignores capitals and spacing.
+- While the lead's account is disabled, the project's page and each task's sheet tell the team so, and that nobody can grant hours until staff enable it again. Nobody takes over.
 - A lead has to hand over before leaving. Someone who leaves keeps their name on their logged time.
 - A task's sheet shows its latest 25 entries and lines of history, and more on request. The timesheet has every entry.
 - Closing a dialog or a task's sheet asks first if something typed in it would be lost. Cancel doesn't ask.

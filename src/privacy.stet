@@ -29,6 +29,7 @@ pub type Call =
   | entries(Text, Size)
   | timesheet
   | team
+  | lead_is_disabled
   | describe(Edit<Details>)
   | add_task(Plan)
   | edit_task(Text, Edit<Plan>)
@@ -57,6 +58,7 @@ fn make(user: User, edit db: State, edit tx: Tx, id: Text, call: Call) {
     :entries(task_id, at_most) => _ = work.entries(user, db, id, task_id, at_most)
     :timesheet => _ = work.timesheet(user, db, id)
     :team => _ = team.team_of(user, db, tx.members, id)
+    :lead_is_disabled => _ = team.has_disabled_lead(user, db, tx.members, id)
     :describe(change) => _ = projects.describe(user, edit db, id, change)
     :add_task(plan) => _ = planning.add_task(user, edit db, edit tx, id, plan)
     :edit_task(task_id, change) =>

@@ -56,6 +56,16 @@ fn count_by_name(people: [(Text, Text)]) -> Map<Text, Int> {
 // Nobody would tell two people apart by their capitals or spaces.
 fn as_it_reads(name: Str) -> Text { unicode.name_key(unicode.words(name).join(" ")) }
 
+export query lead_is_disabled(user: User, request: Request, project_id: Text) -> Bool {
+  accounts = database.members()
+  database.read(request, db => has_disabled_lead(user, db, accounts, project_id))
+}
+
+pub fn has_disabled_lead(user: User, db: State, accounts: Members, project_id: Str) -> Bool {
+  lead_id = access.teammate(db, user, project_id).project(db).lead_id
+  accounts.get(lead_id)?.disabled == true
+}
+
 export query my_invitations(
   user: User,
   request: Request,

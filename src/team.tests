@@ -132,8 +132,7 @@ test "the lead removes someone, whose open page is cleared, and then hands over"
   })
 }
 
-const lead_is_disabled =
-  "The lead's account is disabled. Nobody can grant hours until staff enable it again."
+const notice = "The lead's account is disabled. Nobody can grant hours until staff enable it again."
 
 test "a worker whose request waits on a disabled lead is told so" with test_tabs {
   play(() => {
@@ -141,11 +140,11 @@ test "a worker whose request waits on a disabled lead is told so" with test_tabs
     (id, ann_id) = (crew.add_asking("Design", 10.0), crew.id_of("ann"))
     grant = crew.granting(id, 5.0)
     admin.send(Server.people.set_disabled(ann_id, true))
-    expect crew.open(crew.bo, "board").is_visible(lead_is_disabled)
+    expect crew.open(crew.bo, "board").is_visible(notice)
     expect refusal(crew.bo, grant) == "Only the lead can grant more time."
 
     admin.send(Server.people.set_disabled(ann_id, false))
-    expect not crew.open(crew.bo, "board").is_visible(lead_is_disabled)
+    expect not crew.open(crew.bo, "board").is_visible(notice)
     signed_in("ann").send(grant)
   })
 }
@@ -165,7 +164,7 @@ test "each of a project's screens has the notice just while its present lead is 
     for is_disabled in [true, false] {
       admin.send(Server.people.set_disabled(disabled_id, is_disabled))
       scenarios.wait(5s)
-      expected: List<Text> = if is_disabled and disabled == lead { [lead_is_disabled] } else { [] }
+      expected: List<Text> = if is_disabled and disabled == lead { [notice] } else { [] }
       for tab in tabs { expect tab.texts(css("main .alert")) == expected }
       expect sheet.texts(css("dialog .alert")) == expected
     }

@@ -4,9 +4,11 @@ import icons { Icon }
 import router
 import widgets/tabs
 import ../../src/projects { Overview }
+import ../../src/team
 import ./budget_bar { BudgetBar }
 import ./form_parts { FormButtons, FormDialog, NoteField }
 import ./layout { Field, Shell }
+import ./lead_notice { DisabledLeadNotice }
 
 table Section | label: Str {
   board       | "Board"
@@ -17,6 +19,7 @@ table Section | label: Str {
 
 pub view ProjectLayout(project_id: Text, children: view()) at "/projects/{project_id}" in Shell {
   live overview = await Server.projects.one(project_id)
+  live lead_is_disabled = await Server.team.lead_is_disabled(project_id)
   live section = Section.from_name(router.segments().get(2) else "") else Section.board
   var is_editing = false
 
@@ -36,6 +39,7 @@ pub view ProjectLayout(project_id: Text, children: view()) at "/projects/{projec
         <span class="badge wide-only">"Led by {@overview.lead}"</span>
       }
     </header>
+    if @lead_is_disabled { <DisabledLeadNotice/> }
     <BudgetBar budget={@overview.budget} is_large={true}/>
     <tabs.Tabs
       id="sections"

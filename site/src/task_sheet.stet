@@ -7,10 +7,12 @@ import ../../src/board
 import ../../src/history
 import ../../src/planning
 import ../../src/projects
+import ../../src/team
 import ../../src/work
 import ./board_screen { Board }
 import ./decision_panels { AskForm, ClosingButtons, RequestPanel }
 import ./form_parts { may_close }
+import ./lead_notice { DisabledLeadNotice }
 import ./plan_forms { TaskEditor }
 import ./task_card { Gauge, StageBadge, Worker }
 import ./task_history { TaskHistory }
@@ -23,6 +25,7 @@ view TaskSheet(
   edit max_lines: Size = task_rows_at_a_time,
 ) at "/projects/{project_id}/board/{id}" in Board {
   live overview = await Server.projects.one(project_id)
+  live lead_is_disabled = await Server.team.lead_is_disabled(project_id)
   live card = await Server.board.card(project_id, id)
   live entries = await Server.work.entries(project_id, id, @max_entries)
   live lines = await Server.history.of_task(project_id, id, @max_lines)
@@ -61,6 +64,7 @@ view TaskSheet(
       </div>
       if not @card.plan.description.is_blank() { <p class="written">{@card.plan.description}</p> }
       <Gauge card={@card}/>
+      if @lead_is_disabled { <DisabledLeadNotice/> }
       <RequestPanel key={id} card={@card} overview={@overview}/>
       if @card.may_work and @card.standing.stage is :stopped {
         <AskForm card={@card}/>
