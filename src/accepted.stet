@@ -8,15 +8,16 @@ import calls { Seen }
 import time
 import server/backend { Tx, User }
 import server/store
-import ../share/hours { Amount }
+import ../share/hours { Amount, Hours }
 import ./board { Standing }
 import ./decisions
+import ./entry { Entry }
 import ./planning { Plan }
 import ./project { Note, Project }
 import ./state { State }
 import ./sums
 import ./task { LeftToDo, Task }
-import ./work
+import ./work { EntryHours }
 
 spec fn project_in(db: State, id: Str) -> Project? { sums.contents(db.projects.row(id), id) }
 
@@ -134,6 +135,89 @@ pub fn a_worker_logs_time_that_fits(
   claim task_in(db, rows.project_id, rows.task_id)?.spent == rows.task.spent + hours
 
   work.log_time(user, edit db, edit tx, rows.project_id, rows.task_id, hours, day, note)
+}
+
+spec fn entry_in(db: State, project_id: Str, id: Str) -> Entry? {
+  sums.contents(db.entries.row((project_id, id)), project_id)
+}
+
+// Whoever logged the entry, and whether or not its task is closed. The last condition follows from
+// the store's rules.
+spec fn Rows.let_the_lead_correct(
+  self,
+  user: User,
+  db: State,
+  entry: Entry,
+  seen: Seen<EntryHours>,
+) -> Bool {
+  @are_open_to(user, db)
+    and @project.lead_id == user.id
+    and @task.status is not :asking(_)
+    and entry_in(db, @project_id, seen.value.id) == entry
+    and entry.task_id == @task_id
+    and entry.hours == seen.value.hours
+    and entry.hours <= @task.spent
+}
+
+// An open task keeps the hours, and a closed one stays closed and returns them.
+spec fn Rows.have_lost(self, db: State, hours: Hours) -> Bool {
+  task_in(db, @project_id, @task_id) is some(task)
+    and task.spent == @task.spent - hours
+    and identical(task.status, @task.status)
+    and project_in(db, @project_id) is some(project)
+    and project.reserve
+      == if @task.status is :open { @project.reserve } else { @project.reserve + hours }
+}
+
+pub fn the_lead_takes_back_any_entry(
+  user: User,
+  edit db: State,
+  edit tx: Tx,
+  rows: Rows,
+  entry: Entry,
+  seen: Seen<EntryHours>,
+) {
+  proved require rows.let_the_lead_correct(user, db, entry, seen)
+  claim succeeds
+  claim never panics except [store.panic_key_is_taken, store.panic_key_has_wrong_type]
+  claim entry_in(db, rows.project_id, seen.value.id) is none
+  claim rows.have_lost(db, entry.hours)
+
+  prove entry_in(db, rows.project_id, seen.value.id) is some(saved)
+    and task_in(db, rows.project_id, saved.task_id) is some(task)
+    and saved.hours <= task.spent
+    and task.held() == rows.task.held()
+  work.take_back(user, edit db, edit tx, rows.project_id, seen)
+}
+
+pub fn the_lead_lowers_any_entry(
+  user: User,
+  edit db: State,
+  edit tx: Tx,
+  rows: Rows,
+  entry: Entry,
+  seen: Seen<EntryHours>,
+  hours: Amount,
+) {
+  proved require rows.let_the_lead_correct(user, db, entry, seen) and hours < entry.hours
+  claim succeeds
+  claim never panics except [store.panic_key_is_taken, store.panic_key_has_wrong_type]
+  claim entry_in(db, rows.project_id, seen.value.id) == Entry { ..entry, hours }
+  claim rows.have_lost(db, entry.hours - hours)
+
+  prove entry_in(db, rows.project_id, seen.value.id) is some(saved)
+    and task_in(db, rows.project_id, saved.task_id) is some(task)
+    and saved.hours == entry.hours
+    and identical(task.status, rows.task.status)
+    and task.is_closed() == (rows.task.status is not :open)
+  work.lower(user, edit db, edit tx, rows.project_id, seen, hours)
+  prove entry_in(db, rows.project_id, seen.value.id) is some(lowered)
+    and lowered.hours == hours
+    and lowered.task_id == entry.task_id
+    and lowered.worker_id == entry.worker_id
+    and lowered.day == entry.day
+    and lowered.note == entry.note
+  prove task_in(db, rows.project_id, rows.task_id) is some(task) and identical(task.status, rows.task.status)
 }
 
 pub fn the_lead_plans_what_the_reserve_can_pay(

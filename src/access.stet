@@ -198,6 +198,11 @@ pub fn Teammate.invited_addresses(self, db: State) -> List<Text> {
 // This is all that someone sees of a project until they accept.
 pub data Invitation { key project_id: Text, title: Text, lead: Text, lead_address: Text }
 
+spec fn Invitation.has_the_leads_address(self, db: State, accounts: Members) -> Bool {
+  sums.contents(db.projects.row(@project_id), @project_id) is some(saved)
+    and @lead_address == (accounts.get(saved.lead_id)?.name else "")
+}
+
 // An address is confirmed by mail before anyone signs in with it, so it can be trusted here.
 pub fn invitations(user: User, request: Request, at_most: Size) -> List<Invitation> {
   accounts = database.members()
@@ -215,6 +220,7 @@ fn latest_invitations(
 ) -> List<Invitation> {
   // This looks inside projects without a seat, so it says which.
   claim every shown in result { db.invitations.has((shown.project_id, address)) }
+  claim every shown in result { shown.has_the_leads_address(db, accounts) }
 
   keys = db.invitations.all_by(it => it.address).under(address).reversed().limit(at_most).keys()
   prove every key in keys { db.invitations.has(key) }
@@ -223,7 +229,9 @@ fn latest_invitations(
 }
 
 fn invitation_to(db: State, accounts: Members, project_id: Str) -> Invitation? {
-  claim if result is some(shown) { shown.project_id == project_id }
+  claim if result is some(shown) {
+    shown.project_id == project_id and shown.has_the_leads_address(db, accounts)
+  }
 
   stored = try db.projects.get(project_id)
   Project { details, lead_id, .. } = try stored.read(private_rows.read_as(project_id))

@@ -14,6 +14,11 @@ pub fn add(edit db: State, edit tx: Tx, me: Teammate, id: Str, task: Task) {
   draw_on_reserve(edit db, me, task.held())
   db.tasks.insert(me.key(id), Private(me.project_id(), task))
   add_event(edit db, edit tx, me, id, :planned(task.planned), task.held())
+
+  // This shortens the proof that the reserve isn't overdrawn.
+  prove db.projects.differs_only_at((old db).projects, me.project_id())
+    and sums.contents(db.projects.row(me.project_id()), me.project_id()) is some(project)
+    and project.reserve >= 0.0
 }
 
 // Saves the task, and adds what happened to its history. This and `draw_on_reserve` are inline so

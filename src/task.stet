@@ -76,6 +76,15 @@ pub fn Task.spend(edit self, hours: Amount) {
 
 // A closed task stays closed, and holds that much less.
 pub fn Task.take_back(edit self, hours: Amount) {
+  require hours <= @spent
+  claim succeeds == (old @status is not :asking(_))
+  claim if succeeds { @spent == old @spent - hours }
+  claim if succeeds {
+    @held() == old @held() - (if @is_closed() { hours } else { 0.0 })
+  }
+
+  claim identical(self, Task { ..old self, spent: @spent })
+
   if @status is :asking(_) {
     fail calls.invalid("Withdraw the request for more hours first.")
   }
