@@ -217,7 +217,8 @@ pub fn the_lead_lowers_any_entry(
     and lowered.worker_id == entry.worker_id
     and lowered.day == entry.day
     and lowered.note == entry.note
-  prove task_in(db, rows.project_id, rows.task_id) is some(task) and identical(task.status, rows.task.status)
+  prove task_in(db, rows.project_id, rows.task_id) is some(task)
+    and identical(task.status, rows.task.status)
 }
 
 pub fn the_lead_plans_what_the_reserve_can_pay(

@@ -150,8 +150,8 @@ pub fn Teammate.task_to_work_on(self, db: State, id: Str) -> Task {
   task
 }
 
-pub fn Teammate.may_take_back(self, db: State, entry: Entry, task: Task) -> Bool {
-  @is_lead(db) or (entry.worker_id == @id and task.worker_id == @id and not task.is_closed())
+pub fn Teammate.may_take_back_as_worker(self, entry: Entry, task: Task) -> Bool {
+  entry.worker_id == @id and task.worker_id == @id and not task.is_closed()
 }
 
 pub fn Teammate.entry_to_take_back(self, db: State, id: Str) -> Entry {

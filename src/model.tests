@@ -1,7 +1,7 @@
 // Runs generated steps on the real server and on a plain model of NOTES.md, and compares them after
 // each. The model shares no code with the server.
 import calls { Edit, ExportCall, Seen }
-import test_tabs
+import test_tabs { css }
 import server/scenarios { TestClient, kill, start }
 import ../share/hours { Amount, Hours }
 import ./board { Standing }
@@ -369,6 +369,13 @@ test "at each stage, a task's sheet offers someone just what the model allows th
     tab = run.crew.open(run.client_of(person), "board/{task_id}")
     for (label, deed) in buttons {
       expect (label, tab.is_visible(label)) == (label, run.model.allows(person, deed, 0, 0.01))
+    }
+
+    // While a request waits these are still offered, and say to withdraw it first.
+    run.model.jobs[0].is_asking = false
+    for (label, deed) in [("Take back", Deed.take_back), ("Lower", Deed.lower(:a_hundredth))] {
+      is_offered = tab.count(css("[data-tip='{label}']")) > 0
+      expect (label, is_offered) == (label, run.model.allows(person, deed, 0, 0.01))
     }
   })
 }

@@ -29,7 +29,7 @@ pub data LoggedTime {
 // down, so it never looks as it once did.
 pub data EntryHours { key id: Text, hours: Hours }
 
-fn logged_time(db: State, me: Teammate, id: Str, entry: Entry) -> LoggedTime {
+fn logged_time(db: State, me: Teammate, is_lead: Bool, id: Str, entry: Entry) -> LoggedTime {
   task = me.task(db, entry.task_id)
   LoggedTime {
     id,
@@ -39,7 +39,7 @@ fn logged_time(db: State, me: Teammate, id: Str, entry: Entry) -> LoggedTime {
     task_title: task.details.title,
     note: entry.note,
     hours: entry.hours,
-    may_take_back: me.may_take_back(db, entry, task),
+    may_take_back: is_lead or me.may_take_back_as_worker(entry, task),
   }
 }
 
@@ -52,13 +52,15 @@ export query entries(
   at_most: Size = task_rows_at_a_time,
 ) -> List<LoggedTime> {
   me = access.teammate(db, user, project_id)
-  me.latest_entries(db, task_id, at_most).map(((id, entry)) => logged_time(db, me, id, entry))
+  (latest, is_lead) = (me.latest_entries(db, task_id, at_most), me.is_lead(db))
+  latest.map(((id, entry)) => logged_time(db, me, is_lead, id, entry))
 }
 
 // Gives all the time logged on the project. The latest day comes first.
 export query timesheet(user: User, db: State, project_id: Text) -> List<LoggedTime> {
   me = access.teammate(db, user, project_id)
-  var found = me.entries(db).map(((id, entry)) => logged_time(db, me, id, entry))
+  is_lead = me.is_lead(db)
+  var found = me.entries(db).map(((id, entry)) => logged_time(db, me, is_lead, id, entry))
   found.sort_by(it => it.day)
   found.reverse()
   found
