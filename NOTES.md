@@ -1,17 +1,8 @@
 # Notes
 
-## Open questions about the spec
-- **May a worker ask before the ceiling is reached?** The spec says "on reaching" it, so for now they can't.
-- **What about time that was already worked past a ceiling?** It can't be logged until the lead has granted it. If the task is dropped instead, that time is never recorded.
-- **May the lead grant their own request?** For now they may, since nobody else could. The task's history shows that they did.
-- **Who takes over if a lead's account is disabled?** For now nobody can, so a lead should hand over before leaving. Any of the staff can disable a lead, and no request is then granted until they enable them again. Letting a teammate take over would let staff who are on a team seize it.
-- **Should a project ever be deleted or archived?** For now none is, not even one whose total was mistyped.
-- **May a worker take back time that they really worked?** For now they may take back any of their own, even after a grant, and log other time in its place. So they can work past a ceiling without asking, and only the task's history shows it. The alternative is a time limit, or the lead's consent.
-- **Should an account have a quota?** For now none has, and anyone may join. So one person can fill the server, or send any number of invitations, which are declined one at a time. A worker who logs some 40,000 entries with the longest notes makes that project's timesheet too large to open.
-
 ## Rules that always hold
 ### Hours
-- Hours spent, hours still allotted and the reserve add up to the project's total.
+- Hours spent, hours still allotted and the reserve add up to the project's total, after any correction too.
 - A project's total never changes.
 - The reserve is never below zero, even when two grants are made together.
 - Nobody logs time past a task's ceiling.
@@ -49,8 +40,8 @@
 - Invitations to a project aren't emailed. They wait on the home screen of whoever signs in with that address, and end when the lead hands over. The newest five are shown, and more on request. Inviting again makes one the newest.
 - Any address that can have an account can be invited. Capitals don't matter, in any script, and nor does writing müller.de as xn--mller-kva.de. Accents do.
 - The lead sees each teammate's address on the Team tab, and when asked about handing over or removing. The choice of a worker has it only for those who share a name, which ignores capitals and spacing.
-- While the lead's account is disabled, the project's page and each task's sheet tell the team so, and that nobody can grant hours until staff enable it again. Nobody takes over.
+- While the lead's account is disabled, the project's page and each task's sheet tell the team so, and that nobody can grant hours until staff enable it again.
 - A lead has to hand over before leaving. Someone who leaves keeps their name on their logged time.
 - A task's sheet shows its latest 25 entries and lines of history, and more on request. The timesheet has every entry.
 - Closing a dialog or a task's sheet asks first if something typed in it would be lost. Cancel doesn't ask.
-- The chart counts grants as draining the reserve, and unused hours of closed tasks as refilling it. Planned hours are shown apart.
+- The chart counts grants as draining the reserve, and unused hours of closed tasks as refilling it, including any that the lead has corrected since. Planned hours are shown apart.

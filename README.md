@@ -1,13 +1,23 @@
 # Stop and Ask
 
-A task board for projects that have only so many hours. A lead gives each task a ceiling and keeps the rest in reserve. Workers log their time, and at a ceiling they stop, say what's left and ask for more. The lead grants hours or drops the task. Finished and dropped tasks return what they didn't use, and a chart shows which tasks drained or refilled the reserve.
+A task board for projects that have only so many hours. A lead gives each task a ceiling and keeps the rest in reserve. Workers log their time, and at a ceiling they stop, say what's left and ask for more. The lead grants hours or drops the task. Finished and dropped tasks return what they didn't use, and a chart shows which tasks drained or refilled the reserve. The lead can lower or take back time that was logged wrongly.
 
     stet run --watch    # serves it at http://127.0.0.1:8081, and needs Node 22.15 or later
     stet prove
     stet test
     stet build && slow/floods.py tmp/main    # the largest inputs, in about four minutes
 
-It needs no settings or data. Create an account with the code that the terminal prints in place of mail, start a project, and invite people from its Team tab. [NOTES.md](NOTES.md) says who may do what. Admins look after accounts, and can demote or disable each other.
+It needs no settings or data. Create an account with the code that the terminal prints in place of mail, start a project, and invite people from its Team tab. [NOTES.md](NOTES.md) says who may do what. Staff and admins look after accounts, and see every address there. Admins can demote or disable each other.
+
+## Limits
+- **Nobody takes over from a disabled lead,** and any of the staff can disable one. The team is told, and no hours are granted until staff enable the account again. So hand over before you leave.
+- **A worker may take back their own time,** even after a grant, and log other time in its place. So they can work past a ceiling without asking, and only the task's history shows it.
+- **The lead may grant their own request.** The history shows that too.
+- **More hours can only be asked for at the ceiling.** Time past it can't be logged until it's granted, and if the task is dropped instead, that time is never recorded.
+- **The earliest day for time is 1 January 2000.** An entry can be lowered but not raised, so log any missing hours as a new one.
+- **No project is deleted or archived,** not even one whose total was mistyped.
+- **There's no quota,** and anyone may join. So one account can fill the server, or send any number of invitations, which are declined one at a time.
+- **A timesheet is sent whole,** and doesn't open once it's too large. With the longest notes and titles, that's past about 28,000 entries. With short ones, the server sends 100,000, which is 23 MB. The rest of the project still works, and each task's sheet still has its entries.
 
 ## What's proved
 The proofs trust Stet's store, which makes one change at a time, and its sign-in, which says who is calling. They stop at what the server sends.
@@ -19,7 +29,9 @@ The store also checks each of these as it saves.
 - The reserve is never below zero, in whatever order grants arrive.
 - Only the lead takes hours from the reserve, adds a task, moves a ceiling, or drops or reopens a task.
 - While a task has time logged, its ceiling moves only upward, and only by a grant that ends a waiting request. A ceiling is always the task's plan plus the grants in its history.
-- A task's spent hours are the sum of the time logged on it, and nobody logs or takes back another's time. Logged time changes only by the task's worker or the lead, and not while the task is closed or has a request waiting.
+- A task's spent hours are the sum of the time logged on it. Nobody logs time in another's name, or for a day before 2000.
+- Only the lead changes another's entry, and only by removing it or lowering its hours. That always gets a line of history in the lead's name, with whose time it was and how much came off.
+- Logged time changes only by the task's worker or the lead, and not while a request is waiting. On a closed task it changes only by the lead's removing or lowering an entry.
 - A worker changes only their own task, or takes a free one. Only the lead renames a task or gives it away, and only to someone on the team.
 - Each step of a task, from planning it to reopening it, gets exactly one line of history. Logging time, renaming and a change of worker get none. A line says what really happened, with the name of the teammate who did it and the time.
 - The history is never rewritten. Its moves add up to what has left the reserve, for each task and for the project.
@@ -29,8 +41,9 @@ The store also checks each of these as it saves.
 ### Of today's queries and mutations
 - **The four figures add up,** for a project and on the home screen. The total and the reserve are the saved ones, and spent and allotted are sums over all of that project's tasks.
 - **The chart of drains and refills is true** of each task in it, and leaves out none that drained or refilled. With the planned hours, it leads from the total to the reserve. This and the figures are proved of any reply that's sent. That a teammate gets a reply is only tested.
-- **A grant that the reserve can pay is accepted,** if it's the lead's answer to a waiting request as it now stands, and it moves just its hours. So is planning a task that the reserve can pay for, logging time that fits, asking at the ceiling, finishing and dropping, each by someone who may. Each saves the hours that were typed, or returns those that were unused. This supposes that the day passes the test of whether it has come, that the store's new ids are unused and its indexes work, and that the reserve and the task together hold no more than the total. That last follows from the sum above, but the step from one to the other isn't proved.
-- **An outsider learns nothing by naming a project,** even if they're an admin or have been removed. Each call that src/privacy.stet lists gives them one fixed refusal, whatever is saved. That's every export that takes a project's id, but for accepting and declining an invitation. The home screen's projects and tasks come only from one's own teams, and the team's list has the invited addresses only for the lead. The invitations that are found for an address were all made to it. Finding the caller's address is only tested.
+- **A grant that the reserve can pay is accepted,** if it's the lead's answer to a waiting request as it now stands, and it moves just its hours. So is planning a task that the reserve can pay for, logging time that fits, asking at the ceiling, finishing, dropping, and the lead's lowering or taking back any entry as it now stands while no request waits, each by someone who may. Each saves the hours that were typed, or returns those that were unused. A correction leaves the task open or closed as it was, and refills the reserve just if it's closed. This supposes that the day passes the test of being neither too early nor too late, that the store's new ids are unused and its indexes work, that the reserve and the task together hold no more than the total, and that no entry is more than its task has spent. Those last two follow from the sums above, but the step from one to the other isn't proved.
+- **An outsider learns nothing by naming a project,** even if they're an admin or have been removed. Each call that src/privacy.stet lists gives them one fixed refusal, whatever is saved. That's every export that takes a project's id, but for accepting and declining an invitation. The home screen's projects and tasks come only from one's own teams. For the team's list and the notice of a disabled lead, the proofs are of the function that makes the reply, and the export's call of that is only tested.
+- **The team's list has addresses only for the lead,** whether a teammate's or an invited one. The invitations that are found for an address were all made to it, and the address that each shows is its lead's. Finding the caller's address is only tested, and so is which spellings count as the same one.
 
 ## What's checked on every change
 These aren't proved, but a change that would break one isn't saved: no task is spent past its ceiling, a task that's asking is at its ceiling, a request says what's left to do, and only staff set someone else's name.
@@ -41,12 +54,13 @@ The compiler checks that only src/access.stet and the store's rules look inside 
 - That the store's rules mean what they say. src/rules.tests breaks them on purpose.
 - That the other mutations accept a fair call, and that titles, days and notes are saved as they were typed.
 - The cards, the history and the timesheet as they're sent, and the reserve's chart of steps. src/model.tests compares their hours and names with a plain model, on generated steps.
-- Two grants or two entries that are sent together, a crash, a restart, a lost reply and a screen that's out of date. That includes refusing a decision about a task that has changed, or changed back.
+- Two grants, entries or corrections that are sent together, a crash, a restart, a lost reply and a screen that's out of date. That includes refusing a decision about a task that has changed, or changed back, and a correction of an entry that has changed.
 - That an invitation ends at a handover, and that a teammate can't be given a spare one to come back with.
 - That a task's sheet, the reserve's charts and the list of invitations stay small, however many requests, entries or invitations others pile up.
-- That no other route tells an outsider about a project, or a worker about who is invited, and what an invitation shows. Nothing checks how long a reply takes.
+- That any address with an account can be invited and can accept, that the lead can tell namesakes apart, and that a team is told while its lead is disabled.
+- That no other route tells an outsider about a project, or a worker about who is invited or a teammate's address, and the rest of what an invitation shows. Nothing checks how long a reply takes.
 - The wording of each refusal, and which days have come.
-- Accounts, and all of the page, including how it draws the figures and the sizes of its bars. Its buttons are compared with the model too. The tests of its layout need Chromium.
+- Accounts, and all of the page, including how it draws the figures and the sizes of its bars. Its buttons are compared with the model too. The tests of its layout and of its email fields need Chromium.
 
 ## Reading the code
 Begin with src/task.stet, which has what can happen to a task, and src/ledger.stet, which moves the reserve. src/state.stet lists the tables and the rules, src/rules.stet spells the rules out, and src/access.stet says who may see and do what. src/accepted.stet, src/privacy.stet and src/sums.stet are proofs, and never run. The page starts in site/src/app.stet.
