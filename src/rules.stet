@@ -1,5 +1,5 @@
-// What each of the store's rules means. state.stet lists them, and has them proved. None of this is
-// shared with access.stet, so a slip in one is caught by the other.
+// What each of the store's rules means. state.stet lists them, and has them proved. Only the key of
+// an address is shared with access.stet, so any other slip in one is caught by the other.
 import server/private_rows { Private }
 import server/saved_state { Tx }
 import ./addresses
