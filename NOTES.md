@@ -5,21 +5,24 @@
 - Hours spent, hours still allotted and the reserve add up to the project's total, after any correction too.
 - A project's total never changes.
 - The reserve is never below zero, even when two grants are made together.
-- Nobody logs time past a task's ceiling.
-- A task's spent hours are the sum of the time that's logged on it.
-- A request for more hours is made at the ceiling, and says what's left to do.
+- No task is spent past its ceiling, and one that's at its ceiling takes no entry.
+- Every hour of an accepted entry is exactly one of spent, held or unfunded, under its own person and day, until it's lowered or taken back.
+- A task's spent hours are the sum of the time that's logged on it. Held and unfunded hours don't count as logged, and are in none of the four figures and neither chart.
+- A request for more hours is made on an open task that has time logged, says what's left to do, and asks for at least the hours that are held with it. Only one waits at a time.
+- Held time becomes spent only by the lead's grant, only once, and never past the ceiling. What isn't paid when its request ends is unfunded, and nothing pays for it later.
+- Nothing is lowered or taken back while a request waits.
 - While a task has time logged, its ceiling moves only when a request is granted, and a request is granted only once.
 - A finished or dropped task holds no unused hours. They're back in the reserve.
 - A task's ceiling is its plan plus its grants, so the chart shows only grants that were made.
-- A task's history has one line for each step, in the name of whoever took it, and is never rewritten. Logging time, renaming and a change of worker aren't steps.
+- A task's history has one line for each step, in the name of whoever took it, and is never rewritten. It says whose time was held, paid or left unfunded, and how much. Logging time under the ceiling, renaming and a change of worker aren't steps.
 
 ### People
 - **A visitor** can join or sign in, and nothing else.
 - **Anyone who is signed in** can start a project, which they then lead, and can answer an invitation to their address.
 - **Only a project's team** sees anything of it. They see all of it, but for the addresses of teammates and of those who are invited, which only the lead sees. Someone who is invited sees its title, and its lead's name and address.
-- **A worker** can take a task that nobody has. On their own tasks they log time, ask for more and finish. Nobody logs time in another's name.
+- **A worker** can take a task that nobody has. On their own tasks they log time, ask for more and finish. Nobody enters time in another's name. Held time stays its worker's, whoever ends the request, and even if they've left the team.
 - **Only the lead** changes another's time, only downward, and never without a line of history in the lead's name, which says whose time it was and how much came off.
-- **Only the lead** adds, renames or gives away a task, grants hours, drops or reopens a task, or takes anything out of the reserve. The lead can also do a worker's part on any task.
+- **Only the lead** adds, renames or gives away a task, grants hours, declines a request, drops or reopens a task, or takes anything out of the reserve. The lead can also do a worker's part on any task.
 - **Only the lead** invites or removes people, or hands the project over. Nobody joins a team without an invitation, and each works once.
 - **A project's lead** is always on its team, and a task is given only to someone who is. A project isn't handed to a disabled account.
 - **Staff and admins** look after accounts. That gives them no way into a project.
@@ -28,15 +31,21 @@
 - Hours go to two decimal places, and no amount is over a million.
 - A task has one worker at most. The lead can give it to someone else, and it's free to take while its worker is off the team. If they rejoin first, it's theirs again.
 - The lead can edit a task's ceiling either way while it has no logged time and no grants. If time is logged while they're typing one, the field goes back to the plan and is locked.
-- An entry that would pass the ceiling is refused whole, and says how much still fits.
+- While a request waits, time can be logged up to the ceiling, and the card stays under In progress until it gets there. The sheet says that nothing can be lowered or taken back.
+- When an entry would pass the ceiling, the page offers to log what fits and hold the rest, with a new request or the one that waits. That succeeds or fails whole. It's refused, and what was typed stays, if meanwhile the entry has come to fit, or a request has been made or has ended.
+- Wherever a request is shown, so are its held hours. They reach the timesheet when it ends, as rows of their own.
 - Time can be logged for any day from 1 January 2000 that has begun somewhere on Earth. An entry that's already saved for an earlier day stays, and can be lowered or taken back. The form suggests the worker's own today, and keeps that day once they've begun typing.
 - A worker can take back their own time, even after a grant, while the task is open, is still theirs and has no request waiting. The history shows it.
 - The lead can take back anyone's entry, or lower it, on any task that has no request waiting. A lowered entry keeps its person, day and note. An open task can use those hours again. A finished or dropped one stays closed, and they go to the reserve as its refill.
-- The lead may grant more or less than was asked for. Either way, that answers the request. The form offers what was asked for, or all of the reserve if that's less, and the offer doesn't move while it's on the screen.
-- A request can be withdrawn, and ends if the task is finished or dropped.
+- The lead may grant more or less than was asked for. Either way, that answers the request, adds to the ceiling and pays for held time first. The form offers what was asked for, or all of the reserve if that's less, and the offer doesn't move while it's on the screen. It shows how many other requests wait in the project, and their total.
+- A request can be withdrawn or declined, which leaves the task open, and ends if the task is finished or dropped. The lead is offered Withdraw on their own request, and Decline on another's.
+- A decline needs a reason, of up to 1,000 characters, and a grant or a drop may have one. The history keeps it.
+- The top of a task's sheet shows the latest grant, decline or drop until the next request. A drop counts even if no request was waiting, and stays there after a reopening.
+- The page warns before any step that would leave time unfunded. A task's sheet and the timesheet mark unfunded time and total it apart, and the project's page shows any total.
+- Unfunded time is lowered or taken back as an entry is, by the same people and with the same line of history, which is marked. That moves no figure.
 - Reopening a task takes back the hours that it returned, so it's refused if the reserve no longer has them.
 - Lowering or taking back an entry is refused if it has been lowered since the person saw it. That goes for its worker too.
-- A decision about a task is refused if its hours, stage or request have changed since the person saw it, even if they've been changed back.
+- A decision about a task is refused if its hours, stage or request have changed since the person saw it, even if they've been changed back. But time that's logged under the ceiling doesn't stop a grant, a decline or a withdrawal. Newly held time does.
 - Invitations to a project aren't emailed. They wait on the home screen of whoever signs in with that address, and end when the lead hands over. The newest five are shown, and more on request. Inviting again makes one the newest.
 - Any address that can have an account can be invited. Capitals don't matter, in any script, and nor does writing müller.de as xn--mller-kva.de. Accents do.
 - The lead sees each teammate's address on the Team tab, and when asked about handing over or removing. The choice of a worker has it only for those who share a name, which ignores capitals and spacing.
@@ -45,3 +54,5 @@
 - A task's sheet shows its latest 25 entries and lines of history, and more on request. The timesheet has every entry.
 - Closing a dialog or a task's sheet asks first if something typed in it would be lost. Cancel doesn't ask.
 - The chart counts grants as draining the reserve, and unused hours of closed tasks as refilling it, including any that the lead has corrected since. Planned hours are shown apart.
+- The chart of steps opens on the latest, and prints the reserve at each.
+- The form for joining stops a blank password before a code is mailed.
