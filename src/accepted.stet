@@ -33,7 +33,7 @@ spec fn Rows.are_open_to(self, user: User, db: State) -> Bool {
   db.seats.has((@project_id, user.id))
     and project_in(db, @project_id) == @project
     and task_in(db, @project_id, @task_id) == @task
-    and 0.0 <= @project.reserve <= @project.total - @task.held()
+    and 0.0 <= @project.reserve <= @project.total - @task.committed()
 }
 
 spec fn Rows.are_as(self, seen: Seen<Standing>) -> Bool {
@@ -186,7 +186,7 @@ pub fn the_lead_takes_back_any_entry(
   prove entry_in(db, rows.project_id, seen.value.id) is some(saved)
     and task_in(db, rows.project_id, saved.task_id) is some(task)
     and saved.hours <= task.spent
-    and task.held() == rows.task.held()
+    and task.committed() == rows.task.committed()
   work.take_back(user, edit db, edit tx, rows.project_id, seen)
 }
 

@@ -11,9 +11,9 @@ import ./sums
 import ./task { Task }
 
 pub fn add(edit db: State, edit tx: Tx, me: Teammate, id: Str, task: Task) {
-  draw_on_reserve(edit db, me, task.held())
+  draw_on_reserve(edit db, me, task.committed())
   db.tasks.insert(me.key(id), Private(me.project_id(), task))
-  add_event(edit db, edit tx, me, id, :planned(task.planned), task.held())
+  add_event(edit db, edit tx, me, id, :planned(task.planned), task.committed())
 
   // This shortens the proof that the reserve isn't overdrawn.
   prove db.projects.differs_only_at((old db).projects, me.project_id())
@@ -39,7 +39,7 @@ pub inline fn record(
         == saved.ceiling - saved.planned + (if what is :granted(hours) { hours } else { 0.0 })
   }
 
-  draw = task.held() - me.task(db, id).held()
+  draw = task.committed() - me.task(db, id).committed()
   draw_on_reserve(edit db, me, draw)
   save(edit db, me, id, Task { ..task, revision: tx.new_id() })
   add_event(edit db, edit tx, me, id, what, draw)

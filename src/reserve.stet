@@ -42,7 +42,7 @@ spec fn Effect.is_true_of(self, task: Task) -> Bool {
 
 fn effect_of(task_id: Str, task: Task) -> Effect {
   // The chart explains all of the difference between a task's plan and what it holds now.
-  claim task.held() == task.planned + result.drained - result.refilled
+  claim task.committed() == task.planned + result.drained - result.refilled
   claim result.drained >= 0.0 and result.refilled >= 0.0
   claim if task.status is :open | :asking(_) { result.refilled == 0.0 }
   claim result.task_id == task_id and result.is_true_of(task)
@@ -57,7 +57,9 @@ fn effect_of(task_id: Str, task: Task) -> Effect {
 
 spec fn net_of(effect: Effect) -> Int { effect.refilled.units - effect.drained.units }
 
-spec fn held_by(task: Task) -> Int { task.planned.units + granted_to(task) - returned_by(task) }
+spec fn committed_to(task: Task) -> Int {
+  task.planned.units + granted_to(task) - returned_by(task)
+}
 
 fn effects_of(tasks: [(Text, Task)]) -> List<Effect> {
   claim every effect in result {
@@ -127,9 +129,9 @@ export query report(user: User, db: State, project_id: Text) -> Report {
   me = access.teammate(db, user, project_id)
   tasks = me.tasks(db)
   proof if rules.is_valid(db) {
-    sums.list_has_the_total(tasks, db.tasks.contents(), project_id, held_by)
+    sums.list_has_the_total(tasks, db.tasks.contents(), project_id, committed_to)
     prove rules.unaccounted(db, project_id) == 0
-    prove sums.total(db.tasks, project_id, held_by)
+    prove sums.total(db.tasks, project_id, committed_to)
       == db.tasks.sum(row => if row.owner == project_id {
         rules.spent_and_allotted(row)
       } else {

@@ -32,7 +32,7 @@ pub fn Task.allotted(self) -> Hours {
 }
 
 // The hours that it keeps out of the reserve.
-pub fn Task.held(self) -> Hours { @spent + @allotted() }
+pub fn Task.committed(self) -> Hours { @spent + @allotted() }
 
 pub fn Task.has_begun(self) -> Bool { @spent > 0.0 or @ceiling != @planned or @is_closed() }
 
@@ -74,13 +74,13 @@ pub fn Task.spend(edit self, hours: Amount) {
   @spent += hours
 }
 
-// A closed task stays closed, and holds that much less.
+// A closed task stays closed, and keeps that much less.
 pub fn Task.take_back(edit self, hours: Amount) {
   require hours <= @spent
   claim succeeds == (old @status is not :asking(_))
   claim if succeeds { @spent == old @spent - hours }
   claim if succeeds {
-    @held() == old @held() - (if @is_closed() { hours } else { 0.0 })
+    @committed() == old @committed() - (if @is_closed() { hours } else { 0.0 })
   }
 
   claim identical(self, Task { ..old self, spent: @spent })
