@@ -103,7 +103,7 @@ def check_screens(ann, bo, stranger):
 
     def ask_and_withdraw(worker, task_id):
         worker.call("decisions/ask", task_id=task_id, hours=1, left_to_do=LONGEST_NOTE, **museum)
-        seen = worker.call("board/card", id=task_id, **museum)["standing"]
+        seen = worker.call("board/card", id=task_id, **museum)["question"]
         worker.call("decisions/withdraw", seen=seen, **museum)
 
     def invite_ann(lead):

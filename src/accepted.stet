@@ -9,7 +9,7 @@ import time
 import server/backend { Tx, User }
 import server/store
 import ../share/hours { Amount, Hours }
-import ./board { Standing }
+import ./board { Question, Standing }
 import ./decisions
 import ./entry { Entry }
 import ./planning { Plan }
@@ -40,15 +40,20 @@ spec fn Rows.are_as(self, seen: Seen<Standing>) -> Bool {
   seen.value == board.standing_of(@task_id, @task)
 }
 
+// This says nothing of the spent hours, which may have grown since.
+spec fn Rows.have_the_request(self, seen: Seen<Question>) -> Bool {
+  seen.value == Question { id: @task_id, request: @task.request(), revision: @task.revision }
+}
+
 pub fn the_lead_grants_what_the_reserve_can_pay(
   user: User,
   edit db: State,
   edit tx: Tx,
   rows: Rows,
-  seen: Seen<Standing>,
+  seen: Seen<Question>,
   hours: Amount,
 ) {
-  proved require rows.are_open_to(user, db) and rows.are_as(seen)
+  proved require rows.are_open_to(user, db) and rows.have_the_request(seen)
   proved require rows.project.lead_id == user.id
   proved require rows.task.status is :asking(_) and hours <= rows.project.reserve
   claim succeeds
@@ -97,7 +102,7 @@ pub fn a_worker_finishes_a_task_and_its_hours_go_back(
   decisions.finish(user, edit db, edit tx, rows.project_id, seen)
 }
 
-pub fn a_worker_asks_at_the_ceiling(
+pub fn a_worker_asks_once_time_is_logged(
   user: User,
   edit db: State,
   edit tx: Tx,
@@ -107,7 +112,7 @@ pub fn a_worker_asks_at_the_ceiling(
 ) {
   proved require rows.are_open_to(user, db)
   proved require rows.task.worker_id == user.id or rows.project.lead_id == user.id
-  proved require rows.task.status is :open and rows.task.spent == rows.task.ceiling
+  proved require rows.task.status is :open and rows.task.spent > 0.0
   claim succeeds
   claim never panics except [store.panic_key_is_taken, store.panic_key_has_wrong_type]
   claim task_in(db, rows.project_id, rows.task_id)?.status is some(:asking(request))
@@ -128,7 +133,8 @@ pub fn a_worker_logs_time_that_fits(
 ) {
   proved require rows.are_open_to(user, db)
   proved require rows.task.worker_id == user.id or rows.project.lead_id == user.id
-  proved require rows.task.status is :open and rows.task.spent + hours <= rows.task.ceiling
+  proved require rows.task.status is :open | :asking(_)
+  proved require rows.task.spent + hours <= rows.task.ceiling
   proved require work.check_day(day, tx.now) succeeds
   claim succeeds
   claim never panics except [store.panic_key_is_taken, store.panic_key_has_wrong_type]

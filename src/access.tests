@@ -174,7 +174,7 @@ fn add_tasks_at_each_stage(name: Str, crew: Crew, plan: Plan) {
   }
 
   crew.ann.send(crew.granting(ids[0], 1.0))
-  crew.bo.send(Server.decisions.withdraw(crew.id, crew.seen(ids[1])))
+  crew.bo.send(crew.withdrawing(ids[1]))
   crew.ann.send(crew.dropping(ids[3]))
   crew.ann.send(Server.decisions.reopen(crew.id, crew.seen(ids[3])))
   crew.ann.send(crew.lowering(ids[3], 3.0))

@@ -7,7 +7,8 @@ import ./planning { Plan, plan_of }
 import ./state { State }
 import ./task { Request, Task }
 
-// A task is `stopped` when it has reached its ceiling, and its worker hasn't asked for more yet.
+// A task that has reached its ceiling is `asking` if a request waits, and otherwise `stopped`.
+// Until then it's `in_progress`, even with a request.
 pub type Stage = to_do | in_progress | stopped | asking | finished | dropped
 
 // All that a decision about a task rests on. The page sends this back with one, and the server
@@ -21,11 +22,16 @@ pub data Standing {
   revision: Text,
 }
 
+// All that a grant, a decline or a withdrawal rests on. Logging time under the ceiling changes none
+// of it.
+pub data Question { key id: Text, request: Request?, revision: Text }
+
 pub data Card {
   key id: Text,
   project_id: Text,
   plan: Plan,
   standing: Standing,
+  question: Question,
   allotted: Hours,
   worker: Text?,
   asker: Text?,
@@ -37,7 +43,7 @@ pub data Card {
 fn stage_of(task: Task) -> Stage {
   match task.status {
     :open if not task.has_begun() => :to_do
-    :open if task.spent < task.ceiling => :in_progress
+    :open | :asking(_) if task.spent < task.ceiling => :in_progress
     :open => :stopped
     :asking(_) => :asking
     :finished => :finished
@@ -56,6 +62,10 @@ pub fn standing_of(id: Str, task: Task) -> Standing {
   }
 }
 
+pub fn question_of(id: Str, task: Task) -> Question {
+  Question { id, request: task.request(), revision: task.revision }
+}
+
 fn card_of(db: State, me: Teammate, id: Str, task: Task) -> Card {
   worker_id = me.worker_of(db, task)
   Card {
@@ -63,6 +73,7 @@ fn card_of(db: State, me: Teammate, id: Str, task: Task) -> Card {
     project_id: me.project_id(),
     plan: plan_of(db, me, task),
     standing: standing_of(id, task),
+    question: question_of(id, task),
     allotted: task.allotted(),
     worker: worker_id.map(it => account.name_of(db, it)),
     asker: task.request().map(it => account.name_of(db, it.asker_id)),

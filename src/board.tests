@@ -116,20 +116,21 @@ test "whatever a worker does while the lead is typing, the form can be saved as 
 }
 
 // Each form that's in a dialog or a sheet. `button` opens it, if the screen doesn't.
-table Form     | button: Str    | field: Str {
-  new_project  | "New project"  | "Description"
-  edit_project | "Edit project" | "Description"
-  new_task     | "New task"     | "Description"
-  edit_task    | "Edit task"    | "Description"
-  log_time     | ""             | "Note"
-  ask          | ""             | "What's left to do?"
-  grant        | ""             | "Hours to grant"
-  lower        | "Lower 1 h"    | "The right hours"
+table Form     | button: Str                         | field: Str {
+  new_project  | "New project"                       | "Description"
+  edit_project | "Edit project"                      | "Description"
+  new_task     | "New task"                          | "Description"
+  edit_task    | "Edit task"                         | "Description"
+  log_time     | ""                                  | "Note"
+  ask          | ""                                  | "What's left to do?"
+  ask_ahead    | "Ask for more ahead of the ceiling" | "What's left to do?"
+  grant        | ""                                  | "Hours to grant"
+  lower        | "Lower 1 h"                         | "The right hours"
 }
 
 fn open_form(crew: Crew, wanted: Form) -> BrowserTab {
   id = if wanted is :grant { crew.add_asking("Design", 10.0) } else { crew.add("Design", 10.0) }
-  if wanted is :edit_task | :lower { crew.bo.send(crew.logging(id, 1.0)) }
+  if wanted is :edit_task | :ask_ahead | :lower { crew.bo.send(crew.logging(id, 1.0)) }
   if wanted is :ask { crew.bo.send(crew.logging(id, 10.0)) }
   tab = match wanted {
     :new_project => crew.ann.open_tab("/")

@@ -95,8 +95,8 @@ test "only the lead corrects an entry, only downward, and not while a request wa
 
     cy.send(crew.logging(id, 10.0))
     cy.send(Server.decisions.ask(crew.id, id, 5.0, "The rest"))
-    expect refusal(ann, correction) == "Withdraw the request for more hours first."
-    cy.send(Server.decisions.withdraw(crew.id, crew.seen(id)))
+    expect refusal(ann, correction) == "Nothing can be lowered or taken back while a request waits."
+    cy.send(crew.withdrawing(id))
     ann.send(correction)
     expect crew.figures() == "18 h spent, 72 h allotted, 10 h in reserve"
   })

@@ -5,7 +5,7 @@ import time
 import server/scenarios { TestClient }
 import ../share/hours { Amount, Hours, in_hours }
 import ./account { joined }
-import ./board { Card, Standing }
+import ./board { Card, Question, Standing }
 import ./decisions
 import ./planning { Plan }
 import ./project { Details }
@@ -45,6 +45,13 @@ pub fn Crew.add(self, title: Str, hours: Amount, worker: Str = "bo") -> Text {
   @ann.send(Server.planning.add_task(@id, Plan { title, hours, worker_id: @id_of(worker) }))
 }
 
+// Adds a task of 10 hours, on which Bo has logged 8.
+pub fn Crew.add_nearly_spent(self) -> Text {
+  task_id = @add("Insulation", 10.0)
+  @bo.send(@logging(task_id, 8.0))
+  task_id
+}
+
 // Adds a task on which Bo has reached the ceiling and asked for more.
 pub fn Crew.add_asking(self, title: Str, hours: Amount, asks_for: Amount = 5.0) -> Text {
   task_id = @add(title, hours)
@@ -55,8 +62,18 @@ pub fn Crew.add_asking(self, title: Str, hours: Amount, asks_for: Amount = 5.0) 
 
 pub fn Crew.seen(self, task_id: Str) -> Seen<Standing> { Seen.of(@card(task_id).standing) }
 
+pub fn Crew.question(self, task_id: Str) -> Seen<Question> { Seen.of(@card(task_id).question) }
+
+pub fn Crew.asking(self, task_id: Str, hours: Amount) -> ExportCall<()> {
+  Server.decisions.ask(@id, task_id, hours, "The rest")
+}
+
+pub fn Crew.withdrawing(self, task_id: Str) -> ExportCall<()> {
+  Server.decisions.withdraw(@id, @question(task_id))
+}
+
 pub fn Crew.granting(self, task_id: Str, hours: Amount) -> ExportCall<()> {
-  Server.decisions.grant(@id, @seen(task_id), hours)
+  Server.decisions.grant(@id, @question(task_id), hours)
 }
 
 pub fn Crew.dropping(self, task_id: Str) -> ExportCall<()> {

@@ -1,19 +1,22 @@
-// What happens at a ceiling or at a task's end: asking, granting, finishing and dropping.
+// Asking for more hours, answering, and closing a task.
 import calls { Seen }
 import server/backend { Tx, User }
 import ../share/hours { Amount }
 import ./access
-import ./board { Standing }
+import ./board { Question, Standing }
 import ./ledger
 import ./state { State }
 import ./task { LeftToDo, Request, Task }
 
-// This only compares what the browser sent. The saved task says what's allowed.
+const out_of_date = "This task has changed since you saw it. Have another look before you decide."
+
+// These only compare what the browser sent. The saved task says what's allowed.
 fn check_as_seen(task: Task, seen: Seen<Standing>) {
-  seen.check_unchanged(
-    board.standing_of(seen.value.id, task),
-    message: "This task has changed since you saw it. Have another look before you decide.",
-  )
+  seen.check_unchanged(board.standing_of(seen.value.id, task), message: out_of_date)
+}
+
+fn check_request_as_seen(task: Task, seen: Seen<Question>) {
+  seen.check_unchanged(board.question_of(seen.value.id, task), message: out_of_date)
 }
 
 export mutation ask(
@@ -37,11 +40,11 @@ export mutation withdraw(
   edit db: State,
   edit tx: Tx,
   project_id: Text,
-  seen: Seen<Standing>,
+  seen: Seen<Question>,
 ) {
   me = access.teammate(db, user, project_id)
   var task = me.task_to_work_on(db, seen.value.id)
-  check_as_seen(task, seen)
+  check_request_as_seen(task, seen)
   task.withdraw_request()
   ledger.record(edit db, edit tx, me, seen.value.id, task, :withdrew)
 }
@@ -52,12 +55,12 @@ export mutation grant(
   edit db: State,
   edit tx: Tx,
   project_id: Text,
-  seen: Seen<Standing>,
+  seen: Seen<Question>,
   hours: Amount,
 ) {
   me = access.teammate(db, user, project_id)
   var task = me.task_to_decide(db, seen.value.id, :grant)
-  check_as_seen(task, seen)
+  check_request_as_seen(task, seen)
   task.grant(hours)
   ledger.record(edit db, edit tx, me, seen.value.id, task, :granted(hours))
 }

@@ -26,23 +26,22 @@ test "an overrun is paid from the reserve, which an early finish has refilled" {
   })
 }
 
-test "a request is made at the ceiling, once, by the task's worker" {
+test "a request is made once time is logged, one at a time, by the task's worker" {
   play(() => {
     crew = Crew()
     id = crew.add("Design", 10.0)
     asking = Server.decisions.ask(crew.id, id, 3.0, "The footer")
-    crew.bo.send(crew.logging(id, 9.5))
-    expect refusal(crew.bo, asking)
-      == "There's still 0.5 h under the ceiling. Ask once that's used."
-    crew.bo.send(crew.logging(id, 0.5))
+    expect refusal(crew.bo, asking) == "Log some time on this task before you ask for more."
+    crew.bo.send(crew.logging(id, each(0.01, 10.0)))
     expect refusal(crew.ann, crew.granting(id, 3.0)) == "No request is waiting on that task."
     expect refusal(crew.cy, asking) == "That isn't your task."
     crew.bo.send(asking)
     expect refusal(crew.bo, asking) == "A request is already waiting on that task."
 
     taking_back = crew.taking_back(id)
-    expect refusal(crew.bo, taking_back) == "Withdraw the request for more hours first."
-    crew.bo.send(Server.decisions.withdraw(crew.id, crew.seen(id)))
+    expect refusal(crew.bo, taking_back)
+      == "Nothing can be lowered or taken back while a request waits."
+    crew.bo.send(crew.withdrawing(id))
     crew.bo.send(taking_back)
   })
 }
@@ -53,8 +52,7 @@ test "only the lead grants, drops or reopens, and nobody closes another worker's
     id = crew.add_asking("Design", 10.0)
     expect refusal(crew.bo, crew.granting(id, 1.0)) == "Only the lead can grant more time."
     expect refusal(crew.bo, crew.dropping(id)) == "Only the lead can drop a task."
-    expect refusal(crew.cy, Server.decisions.withdraw(crew.id, crew.seen(id)))
-      == "That isn't your task."
+    expect refusal(crew.cy, crew.withdrawing(id)) == "That isn't your task."
     expect refusal(crew.cy, Server.decisions.finish(crew.id, crew.seen(id)))
       == "That isn't your task."
     crew.bo.send(Server.decisions.finish(crew.id, crew.seen(id)))
@@ -68,7 +66,7 @@ test "a grant is refused if the request isn't the one that the lead read" {
     crew = Crew()
     id = crew.add_asking("Design", 10.0)
     late_grant = crew.granting(id, 5.0)
-    crew.bo.send(Server.decisions.withdraw(crew.id, crew.seen(id)))
+    crew.bo.send(crew.withdrawing(id))
     crew.bo.send(Server.decisions.ask(crew.id, id, 5.0, "Start over"))
     expect refusal(crew.ann, late_grant) == has_changed
   })

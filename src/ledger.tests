@@ -139,7 +139,7 @@ test "a request that replaces the one on the lead's screen takes a second press"
     crew = Crew()
     id = crew.add_asking("Design", 10.0)
     ann = crew.open(crew.ann, "board/{id}")
-    crew.bo.send(Server.decisions.withdraw(crew.id, crew.seen(id)))
+    crew.bo.send(crew.withdrawing(id))
     wait(each(0s, 2s))
     crew.bo.send(Server.decisions.ask(crew.id, id, 50.0, "Start over"))
     wait(2s)

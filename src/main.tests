@@ -39,7 +39,7 @@ fn Pile.add(self, crew: Crew, task_id: Str, stranger: TestClient, text: Str) {
   match self {
     :requests => {
       crew.bo.send(Server.decisions.ask(crew.id, task_id, 1.0, text))
-      crew.bo.send(Server.decisions.withdraw(crew.id, crew.seen(task_id)))
+      crew.bo.send(crew.withdrawing(task_id))
     }
     :entries => crew.bo.send(Server.work.log_time(crew.id, task_id, 0.01, today, text))
     :invitations => {

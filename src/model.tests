@@ -111,7 +111,7 @@ fn Model.allows(self, person: Person, deed: Deed, at: Int, hours: Hours) -> Bool
     :take_back =>
       not job.is_asking and (may_correct or (may_work and job.logged.last()?.0 == person))
     :lower(_) => is_lead and not job.is_asking and hours < (job.logged.last()?.1 else 0.0)
-    :ask => may_work and not job.is_asking and job.unused() == 0.0
+    :ask => may_work and not job.is_asking and not job.logged.is_empty()
     :withdraw => may_work and job.is_asking
     :grant(_) => may_decide and job.is_asking and hours <= left
     :finish => may_work
@@ -211,7 +211,7 @@ fn Run.send(self, person: Person, deed: Deed, at: Int, hours: Amount) -> Bool {
     :take_back => Server.work.take_back(id, @latest_entry(card.id))
     :lower(_) => Server.work.lower(id, @latest_entry(card.id), hours)
     :ask => Server.decisions.ask(id, card.id, hours, "The rest")
-    :withdraw => Server.decisions.withdraw(id, @crew.seen(card.id))
+    :withdraw => @crew.withdrawing(card.id)
     :grant(_) => @crew.granting(card.id, hours)
     :finish => Server.decisions.finish(id, @crew.seen(card.id))
     :give_up => @crew.dropping(card.id)
@@ -295,9 +295,7 @@ test "whatever has happened, the lead can take back every hour that's logged" (s
     for step in opening + steps { run.take_step(step) }
     lead = run.client_of(run.model.lead)
     for card in lead.send(Server.board.cards(run.crew.id)) {
-      if card.standing.stage is :asking {
-        lead.send(Server.decisions.withdraw(run.crew.id, run.crew.seen(card.id)))
-      }
+      if card.standing.request is not none { lead.send(run.crew.withdrawing(card.id)) }
     }
 
     for entry in lead.send(Server.work.timesheet(run.crew.id)) {
@@ -352,7 +350,7 @@ const buttons: List<(Text, Deed)> = [
 
 // These take one task through every stage.
 const life: List<Deed> = [
-  :log(:half), :log(:the_limit), :ask, :grant(:half), :finish, :reopen, :give_up,
+  :log(:half), :ask, :withdraw, :log(:the_limit), :ask, :grant(:half), :finish, :reopen, :give_up,
 ]
 
 test "at each stage, a task's sheet offers someone just what the model allows them"
@@ -368,11 +366,10 @@ test "at each stage, a task's sheet offers someone just what the model allows th
 
     tab = run.crew.open(run.client_of(person), "board/{task_id}")
     for (label, deed) in buttons {
-      expect (label, tab.is_visible(label)) == (label, run.model.allows(person, deed, 0, 0.01))
+      is_offered = tab.count(css("button", showing: label)) > 0 or tab.is_visible(label)
+      expect (label, is_offered) == (label, run.model.allows(person, deed, 0, 0.01))
     }
 
-    // While a request waits these are still offered, and say to withdraw it first.
-    run.model.jobs[0].is_asking = false
     for (label, deed) in [("Take back", Deed.take_back), ("Lower", Deed.lower(:a_hundredth))] {
       is_offered = tab.count(css("[data-tip='{label}']")) > 0
       expect (label, is_offered) == (label, run.model.allows(person, deed, 0, 0.01))

@@ -5,7 +5,7 @@ import time
 import server/backend { Tx, User }
 import server/members { Members }
 import ../share/hours { Amount }
-import ./board { Standing }
+import ./board { Question, Standing }
 import ./decisions
 import ./history
 import ./planning { Plan }
@@ -38,8 +38,8 @@ pub type Call =
   | take_back(Seen<EntryHours>)
   | lower(Seen<EntryHours>, Amount)
   | ask(Text, Amount, LeftToDo)
-  | withdraw(Seen<Standing>)
-  | grant(Seen<Standing>, Amount)
+  | withdraw(Seen<Question>)
+  | grant(Seen<Question>, Amount)
   | finish(Seen<Standing>)
   | drop_task(Seen<Standing>)
   | reopen(Seen<Standing>)

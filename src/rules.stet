@@ -224,22 +224,23 @@ pub fn new_days_are_from_2000(before: State, after: State) -> Bool {
 pub fn time_is_on_an_open_task(before: State, after: State, user_id: Str) -> Bool {
   after.entries.all_changes(before.entries, (key, was, now) => {
     (may_log(before, user_id, key.0, was) and may_log(before, user_id, key.0, now))
-      or (may_correct(before, user_id, key.0, was) and is_lowered(was, now))
+      or (leads(before, user_id, key.0) and is_lowered(was, now))
   })
-}
-
-fn may_correct(db: State, user_id: Str, project_id: Str, entry: Private<Entry>?) -> Bool {
-  task_id = inside(entry else return false).task_id
-  task = inside(db.tasks.get((project_id, task_id)) else return false)
-  task.status is not :asking(_) and leads(db, user_id, project_id)
 }
 
 fn may_log(db: State, user_id: Str, project_id: Str, entry: Private<Entry>?) -> Bool {
   task_id = inside(entry else return true).task_id
   task = inside(db.tasks.get((project_id, task_id)) else return false)
-  task.status is :open
+  task.status is :open | :asking(_)
     and db.seats.has((project_id, user_id))
     and (task.worker_id == user_id or leads(db, user_id, project_id))
+}
+
+pub fn entries_stay_while_a_request_waits(before: State, after: State) -> Bool {
+  after.entries.all_changes(before.entries, (key, was, _) => {
+    task_id = inside(was else return true).task_id
+    inside(before.tasks.get((key.0, task_id)) else return false).status is not :asking(_)
+  })
 }
 
 // ## History
@@ -279,6 +280,7 @@ fn describes(what: Happening, earlier: Task, later: Task) -> Bool {
   }
 
   fits_spent = match what {
+    :asked(_) => later.spent >= earlier.spent and later.spent > 0.0
     :took_back(hours) => later.spent == earlier.spent - hours
     :corrected(correction) => later.spent == earlier.spent - correction.hours
     else => later.spent >= earlier.spent

@@ -429,11 +429,8 @@ test "a grant ends its request and raises the ceiling, and no task is ever delet
   rule = "once time is logged, a ceiling moves only when a request is granted"
   expect broken_from(asking(), "ann", db => grant(edit db, "ann")) == ""
 
-  // A task that's asking is always at its ceiling, so these two have to move its spent hours too.
-  still_waiting = broken_from(asking(), "ann", db => edit_task(edit db, it => {
-    it = Task { ..it, ceiling: 15.0, spent: 15.0 }
-  }))
-
+  still_waiting =
+    broken_from(asking(), "ann", db => edit_task(edit db, it => { it.ceiling = 15.0 }))
   lowered = broken_from(asking(), "ann", db => edit_task(edit db, it => {
     it = Task { ..it, status: :open, planned: 8.0, ceiling: 8.0, spent: 8.0 }
   }))
@@ -498,16 +495,32 @@ fn reword_entry(edit db: State) {
   edit_entry(edit db, it => { it.note = "Something else" })
 }
 
-test "logged time is fixed once its task is waiting, closed or no longer one's own" {
+test "logged time is fixed once its task is closed or no longer one's own" {
   rule = "logged time changes only on one's own open task, or by the lead's correction"
-  for sample in [asking(), closed(:finished), closed(:dropped), without_bo(), given_to_cy()] {
+  for sample in [closed(:finished), closed(:dropped), without_bo(), given_to_cy()] {
     expect broken_from(sample, "bo", db => reword_entry(edit db)) == rule
   }
 
   expect broken_rule("ann", db => log_time(edit db, "ann", 1.0)) == ""
   expect broken_from(closed(:dropped), "ann", db => log_time(edit db, "ann", 1.0)) == rule
   expect broken_from(closed(:dropped), "bo", db => db.entries.remove(("p", "1"))) == rule
-  expect broken_from(asking(), "ann", db => db.entries.remove(("p", "1"))) == rule
+}
+
+test "while a request waits, time can be logged, but none is changed or taken back" {
+  rule = "nothing is lowered or taken back while a request waits"
+  var ahead = sample_state()
+  ask(edit ahead, "bo", bos_request)
+  expect broken_from(ahead, "bo", db => log_time(edit db, "bo", 8.0)) == ""
+  for sample in [ahead, asking()] {
+    expect broken_from(sample, "bo", db => reword_entry(edit db)) == rule
+    expect broken_from(sample, each("ann", "bo"), db => db.entries.remove(("p", "1"))) == rule
+    expect broken_from(sample, "ann", db => correct(edit db, "ann")) == rule
+  }
+}
+
+test "nobody asks on a task that has no time logged" {
+  expect broken_rule("bo", db => ask(edit db, "bo", bos_request)) == ""
+  expect broken_from(untouched(), "bo", db => ask(edit db, "bo", bos_request)) == untrue
 }
 
 fn move_entry(edit db: State, day: Str) {

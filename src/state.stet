@@ -186,6 +186,12 @@ pub State is saved_state.Stored {
     )
     proved require kept_open_tasks
 
+    kept_waiting = tx.keeps_rule(
+      "nothing is lowered or taken back while a request waits",
+      rules.entries_stay_while_a_request_waits(before, after),
+    )
+    proved require kept_waiting
+
     kept_days = tx.keeps_rule(
       "no time is logged for a day before 2000",
       rules.new_days_are_from_2000(before, after),

@@ -22,7 +22,7 @@ pub data Task {
   spent: Balance = 0.0,
   status: Status = :open,
   revision: Text = "",
-} where spent <= ceiling and planned <= ceiling and (status is not :asking(_) or spent == ceiling)
+} where spent <= ceiling and planned <= ceiling
 
 pub fn Task.is_closed(self) -> Bool { @status is :finished | :dropped }
 
@@ -54,7 +54,7 @@ pub fn Task.replan(edit self, hours: Amount) {
 
 pub fn Task.spend(edit self, hours: Amount) {
   // The store's rules would all hold if every entry were refused, so this says when one isn't.
-  claim succeeds == (old @status is :open and old @spent + hours <= old @ceiling)
+  claim succeeds == (old @status is :open | :asking(_) and old @spent + hours <= old @ceiling)
   claim if succeeds { @spent == old @spent + hours }
   claim identical(self, Task { ..old self, spent: @spent })
 
@@ -86,32 +86,27 @@ pub fn Task.take_back(edit self, hours: Amount) {
   claim identical(self, Task { ..old self, spent: @spent })
 
   if @status is :asking(_) {
-    fail calls.invalid("Withdraw the request for more hours first.")
+    fail calls.invalid("Nothing can be lowered or taken back while a request waits.")
   }
 
   @spent -= hours
 }
 
-// ## At the ceiling
+// ## Asking for more
 
 pub fn Task.request(self) -> Request? {
   if @status is :asking(request) { request } else { none }
 }
 
 pub fn Task.ask(edit self, request: Request) {
-  claim succeeds == (old @status is :open and old @spent == old @ceiling)
+  claim succeeds == (old @status is :open and old @spent > 0.0)
 
   @check_open()
   if @status is :asking(_) {
     fail calls.invalid("A request is already waiting on that task.")
   }
 
-  if @spent < @ceiling {
-    fail calls.invalid(
-      "There's still {in_hours(@allotted())} under the ceiling. Ask once that's used."
-    )
-  }
-
+  if @spent == 0.0 { fail calls.invalid("Log some time on this task before you ask for more.") }
   @status = :asking(request)
 }
 
@@ -125,9 +120,9 @@ pub fn Task.withdraw_request(edit self) {
 }
 
 pub fn Task.grant(edit self, hours: Amount) {
-  // The worker can go on for exactly as long as was granted.
+  // The worker can go on for exactly as much longer as was granted.
   claim if succeeds {
-    @status is :open and @spent == old @spent and @ceiling == @spent + hours
+    @status is :open and @spent == old @spent and @ceiling == old @ceiling + hours
   }
 
   @check_asking()

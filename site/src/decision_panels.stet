@@ -8,7 +8,7 @@ import ../../share/hours { Amount, Hours, in_hours }
 import ../../src/board { Card }
 import ../../src/decisions
 import ../../src/projects { Overview }
-import ./form_parts { HoursField, NoteField }
+import ./form_parts { FormButtons, FormDialog, HoursField, NoteField }
 
 pub view AskForm(card: Card) {
   <form
@@ -30,12 +30,38 @@ pub view AskForm(card: Card) {
   </form>
 }
 
+pub view AskAhead(card: Card) {
+  var is_asking = false
+
+  if card.standing.stage is :in_progress and card.standing.spent > 0.0 {
+    <button class="link" on.click={@is_asking = true}>"Ask for more ahead of the ceiling"</button>
+  }
+  if @is_asking {
+    <FormDialog title="Ask ahead" form_id="ask-ahead" on.close={@is_asking = false}>
+      <form
+        id="ask-ahead"
+        on.submit={
+          await Server.decisions.ask(card.project_id, card.id, form)
+          @is_asking = false
+        }
+      >
+        <p>
+          "While the request waits, you can log the {in_hours(card.allotted)} that's left, but nothing can be lowered or taken back."
+        </p>
+        <NoteField label="What's left to do?" name="left_to_do" required autofocus/>
+        <HoursField label="Hours needed" name="hours" hint="These would be added to the ceiling."/>
+        <FormButtons submit="Ask for more" on.cancel={@is_asking = false}/>
+      </form>
+    </FormDialog>
+  }
+}
+
 // This stays while there's no request, so that the decision notices when one replaces another.
 pub view RequestPanel(card: Card, overview: Overview) {
-  live decision = calls.deciding_on(card.standing)
+  live decision = calls.deciding_on(card.question)
   live reserve = overview.budget.reserve
 
-  request = card.standing.request else return
+  request = card.question.request else return
 
   <section class="card stack callout request">
     <div>
@@ -45,7 +71,9 @@ pub view RequestPanel(card: Card, overview: Overview) {
       <small class="muted"><RelativeTime at={request.at} is_past={true}/></small>
     </div>
     <p class="written">{request.left_to_do}</p>
-    if not overview.is_lead {
+    if not overview.is_lead and card.allotted > 0.0 {
+      <p class="muted">"Work can go on up to the ceiling while {overview.lead} decides."</p>
+    } else if not overview.is_lead {
       <p class="muted">"Work is stopped until {overview.lead} grants hours or drops the task."</p>
     } else if @reserve == 0.0 {
       <p class="danger">

@@ -35,11 +35,10 @@ pub view Worker(card: Card) {
 
 pub view StageBadge(card: Card) {
   match card.standing.stage {
-    :to_do | :in_progress => {}
+    :to_do | :in_progress | :asking => if card.standing.request is some(request) {
+      <span class="badge warning">"Asks for {in_hours(request.hours)}"</span>
+    }
     :stopped => <span class="badge danger">"At its ceiling"</span>
-    :asking => <span class="badge warning">
-      "Asks for {in_hours(card.standing.request?.hours else 0.0)}"
-    </span>
     :finished => <span class="badge success">"Finished"</span>
     :dropped => <span class="badge">"Dropped"</span>
   }

@@ -10,7 +10,7 @@ import ../../src/projects
 import ../../src/team
 import ../../src/work
 import ./board_screen { Board }
-import ./decision_panels { AskForm, ClosingButtons, RequestPanel }
+import ./decision_panels { AskAhead, AskForm, ClosingButtons, RequestPanel }
 import ./form_parts { may_close }
 import ./lead_notice { DisabledLeadNotice }
 import ./plan_forms { TaskEditor }
@@ -71,6 +71,7 @@ view TaskSheet(
       } else if @card.may_work and @card.allotted > 0.0 {
         <LogTimeForm card={@card}/>
       }
+      if @card.may_work and @card.standing.request is none { <AskAhead card={@card}/> }
       <ClosingButtons key={id} card={@card} is_lead={@overview.is_lead}/>
       if not @entries.is_empty() {
         <EntryList card={@card} is_lead={@overview.is_lead} entries={@entries}/>

@@ -62,6 +62,9 @@ pub view LogTimeForm(card: Card) {
 pub view EntryList(card: Card, is_lead: Bool, entries: List<LoggedTime>) {
   <section>
     <h3>"Time logged"</h3>
+    if card.standing.request is not none {
+      <p class="muted">"Nothing can be lowered or taken back while a request waits."</p>
+    }
     <ul class="list entries">
       for entry in entries {
         <EntryRow card={card} is_lead={is_lead} entry={entry}/>
@@ -78,6 +81,7 @@ view EntryRow(card: Card, is_lead: Bool, entry: LoggedTime) {
     "be free for the task to use again"
   }
 
+  live is_locked = card.standing.request is not none
   var is_lowering = false
 
   fn take_back() {
@@ -93,7 +97,7 @@ view EntryRow(card: Card, is_lead: Bool, entry: LoggedTime) {
 
   <li>
     <div>{entry.note} <small>"{entry.person} · {locale.date(entry.day)}"</small></div>
-    if is_lead {
+    if is_lead and not @is_locked {
       <button
         class="ghost icon small"
         aria-label="Lower {in_hours(entry.hours)}"
@@ -103,7 +107,7 @@ view EntryRow(card: Card, is_lead: Bool, entry: LoggedTime) {
         <Icon name={icons.pencil}/>
       </button>
     }
-    if entry.may_take_back {
+    if entry.may_take_back and not @is_locked {
       <button
         class="ghost icon small"
         aria-label="Take back {in_hours(entry.hours)}"
