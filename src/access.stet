@@ -99,6 +99,12 @@ pub fn Teammate.latest_events(self, db: State, task_id: Str, at_most: Size) -> L
   latest.map(row => @with_id(row.key(), row.value()))
 }
 
+// Gives the task's latest request, or any answer that came after it.
+pub fn Teammate.latest_exchange(self, db: State, task_id: Str) -> (Text, Event)? {
+  latest = db.events.all_with_key(it => it.exchanges, @key(task_id)).reversed().limit(1)
+  latest.map(row => @with_id(row.key(), row.value())).first()
+}
+
 // Gives the events that moved the reserve, oldest first.
 pub fn Teammate.moves(self, db: State) -> List<(Text, Event)> {
   db.events.all_with_key(it => it.moves, @project_id()).map(row => @with_id(row.key(), row.value()))
@@ -117,6 +123,7 @@ pub table LeadAction | refusal: Str {
   manage_team        | "Only the lead can change the team."
   plan               | "Only the lead can add or edit a task."
   grant              | "Only the lead can grant more time."
+  decline            | "Only the lead can decline a request."
   drop               | "Only the lead can drop a task."
   reopen             | "Only the lead can reopen a task."
   lower_time         | "Only the lead can lower an entry."

@@ -167,7 +167,7 @@ fn busy_project(name: Str, lead: TestClient, worker: TestClient) -> Text {
 }
 
 fn add_tasks_at_each_stage(name: Str, crew: Crew, plan: Plan) {
-  ids = List.filled_by(5, _ => crew.ann.send(Server.planning.add_task(crew.id, plan)))
+  ids = List.filled_by(6, _ => crew.ann.send(Server.planning.add_task(crew.id, plan)))
   for id in ids { crew.bo.send(crew.logging(id, plan.hours)) }
   for id in ids[..3] {
     crew.bo.send(Server.decisions.ask(crew.id, id, 1.0, "More for {name}"))
@@ -175,6 +175,8 @@ fn add_tasks_at_each_stage(name: Str, crew: Crew, plan: Plan) {
 
   crew.ann.send(crew.granting(ids[0], 1.0))
   crew.bo.send(crew.withdrawing(ids[1]))
+  crew.bo.send(crew.asking(ids[5], 1.0))
+  crew.ann.send(crew.declining(ids[5]))
   crew.ann.send(crew.dropping(ids[3]))
   crew.ann.send(Server.decisions.reopen(crew.id, crew.seen(ids[3])))
   crew.ann.send(crew.lowering(ids[3], 3.0))

@@ -45,12 +45,13 @@ test "a card that's asking moves to Stop and ask at its ceiling, and takes no mo
   })
 }
 
-test "time that's logged under the ceiling outdates a drop, but not a grant or a withdrawal" {
+test "time that's logged under the ceiling outdates a drop, but not an answer or a withdrawal" {
   play(() => {
     crew = Crew()
     id = crew.add_nearly_spent()
     crew.bo.send(crew.asking(id, 5.0))
-    (dropping, answer) = (crew.dropping(id), each(crew.granting(id, 5.0), crew.withdrawing(id)))
+    dropping = crew.dropping(id)
+    answer = each(crew.granting(id, 5.0), crew.declining(id), crew.withdrawing(id))
     crew.bo.send(crew.logging(id, each(1.0, 2.0)))
     expect refusal(crew.ann, dropping) == has_changed
     expect refusal(crew.ann, answer) == ""

@@ -36,6 +36,7 @@ pub data Card {
   worker: Text?,
   asker: Text?,
   is_mine: Bool,
+  is_my_request: Bool,
   may_take: Bool,
   may_work: Bool,
 }
@@ -78,6 +79,7 @@ fn card_of(db: State, me: Teammate, id: Str, task: Task) -> Card {
     worker: worker_id.map(it => account.name_of(db, it)),
     asker: task.request().map(it => account.name_of(db, it.asker_id)),
     is_mine: worker_id == me.id,
+    is_my_request: task.request()?.asker_id == me.id,
     may_take: worker_id is none and not task.is_closed(),
     may_work: me.may_work_on(db, task),
   }

@@ -125,11 +125,18 @@ table Form     | button: Str                         | field: Str {
   ask          | ""                                  | "What's left to do?"
   ask_ahead    | "Ask for more ahead of the ceiling" | "What's left to do?"
   grant        | ""                                  | "Hours to grant"
+  decline      | "Decline"                           | "Reason for declining"
+  drop         | "Drop task"                         | "Reason (optional)"
   lower        | "Lower 1 h"                         | "The right hours"
 }
 
 fn open_form(crew: Crew, wanted: Form) -> BrowserTab {
-  id = if wanted is :grant { crew.add_asking("Design", 10.0) } else { crew.add("Design", 10.0) }
+  id = if wanted is :grant | :decline {
+    crew.add_asking("Design", 10.0)
+  } else {
+    crew.add("Design", 10.0)
+  }
+
   if wanted is :edit_task | :ask_ahead | :lower { crew.bo.send(crew.logging(id, 1.0)) }
   if wanted is :ask { crew.bo.send(crew.logging(id, 10.0)) }
   tab = match wanted {

@@ -76,6 +76,10 @@ pub fn Crew.granting(self, task_id: Str, hours: Amount) -> ExportCall<()> {
   Server.decisions.grant(@id, @question(task_id), hours)
 }
 
+pub fn Crew.declining(self, task_id: Str) -> ExportCall<()> {
+  Server.decisions.decline(@id, @question(task_id), "Leave out the loft")
+}
+
 pub fn Crew.dropping(self, task_id: Str) -> ExportCall<()> {
   Server.decisions.drop_task(@id, @seen(task_id))
 }

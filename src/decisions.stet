@@ -4,7 +4,9 @@ import server/backend { Tx, User }
 import ../share/hours { Amount }
 import ./access
 import ./board { Question, Standing }
+import ./event { Reason }
 import ./ledger
+import ./project { Note }
 import ./state { State }
 import ./task { LeftToDo, Request, Task }
 
@@ -45,7 +47,7 @@ export mutation withdraw(
   me = access.teammate(db, user, project_id)
   var task = me.task_to_work_on(db, seen.value.id)
   check_request_as_seen(task, seen)
-  task.withdraw_request()
+  task.end_request()
   ledger.record(edit db, edit tx, me, seen.value.id, task, :withdrew)
 }
 
@@ -57,12 +59,28 @@ export mutation grant(
   project_id: Text,
   seen: Seen<Question>,
   hours: Amount,
+  reason: Note = "",
 ) {
   me = access.teammate(db, user, project_id)
   var task = me.task_to_decide(db, seen.value.id, :grant)
   check_request_as_seen(task, seen)
   task.grant(hours)
-  ledger.record(edit db, edit tx, me, seen.value.id, task, :granted(hours))
+  ledger.record(edit db, edit tx, me, seen.value.id, task, :granted(hours), reason: reason)
+}
+
+export mutation decline(
+  user: User,
+  edit db: State,
+  edit tx: Tx,
+  project_id: Text,
+  seen: Seen<Question>,
+  reason: Reason,
+) {
+  me = access.teammate(db, user, project_id)
+  var task = me.task_to_decide(db, seen.value.id, :decline)
+  check_request_as_seen(task, seen)
+  task.end_request()
+  ledger.record(edit db, edit tx, me, seen.value.id, task, :declined, reason: reason)
 }
 
 export mutation finish(
@@ -85,12 +103,13 @@ export mutation drop_task(
   edit tx: Tx,
   project_id: Text,
   seen: Seen<Standing>,
+  reason: Note = "",
 ) {
   me = access.teammate(db, user, project_id)
   var task = me.task_to_decide(db, seen.value.id, :drop)
   check_as_seen(task, seen)
   task.give_up()
-  ledger.record(edit db, edit tx, me, seen.value.id, task, :dropped)
+  ledger.record(edit db, edit tx, me, seen.value.id, task, :dropped, reason: reason)
 }
 
 // The task takes back the hours that it returned, so the reserve has to have them still.

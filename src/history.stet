@@ -4,7 +4,7 @@ import ../share/hours { Hours }
 import ../share/lists { task_rows_at_a_time }
 import ./access
 import ./account
-import ./event { Happening }
+import ./event { Event, Happening }
 import ./state { State }
 
 pub data Line {
@@ -13,12 +13,25 @@ pub data Line {
   at: Moment,
   what: Happening,
   whose_time: Text,
+  reason: Text,
   reserve_change: Hours,
 }
 
 // Names the worker whose time was corrected, and is empty for any other step.
 pub fn whose_time(db: State, what: Happening) -> Text {
   if what is :corrected(correction) { account.name_of(db, correction.worker_id) } else { "" }
+}
+
+fn line_of(db: State, id: Str, event: Event) -> Line {
+  Line {
+    id,
+    person: account.name_of(db, event.person_id),
+    at: event.at,
+    what: event.what,
+    whose_time: whose_time(db, event.what),
+    reason: event.reason,
+    reserve_change: -event.draw,
+  }
 }
 
 // Gives the newest first.
@@ -30,12 +43,11 @@ export query of_task(
   at_most: Size = task_rows_at_a_time,
 ) -> List<Line> {
   events = access.teammate(db, user, project_id).latest_events(db, task_id, at_most)
-  events.map(((id, event)) => Line {
-    id,
-    person: account.name_of(db, event.person_id),
-    at: event.at,
-    what: event.what,
-    whose_time: whose_time(db, event.what),
-    reserve_change: -event.draw,
-  })
+  events.map(((id, event)) => line_of(db, id, event))
+}
+
+// Gives the lead's latest grant, decline or drop, unless a request has been made since.
+export query latest_answer(user: User, db: State, project_id: Text, task_id: Text) -> Line? {
+  (id, event) = try access.teammate(db, user, project_id).latest_exchange(db, task_id)
+  if event.what is :asked(_) { none } else { line_of(db, id, event) }
 }

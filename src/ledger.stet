@@ -5,6 +5,7 @@ import server/private_rows { Private }
 import ../share/hours { Hours, in_hours }
 import ./access { Teammate }
 import ./event { Draw, Event, Happening }
+import ./project { Note }
 import ./rules
 import ./state { State }
 import ./sums
@@ -13,7 +14,7 @@ import ./task { Task }
 pub fn add(edit db: State, edit tx: Tx, me: Teammate, id: Str, task: Task) {
   draw_on_reserve(edit db, me, task.committed())
   db.tasks.insert(me.key(id), Private(me.project_id(), task))
-  add_event(edit db, edit tx, me, id, :planned(task.planned), task.committed())
+  add_event(edit db, edit tx, me, id, :planned(task.planned), task.committed(), "")
 
   // This shortens the proof that the reserve isn't overdrawn.
   prove db.projects.differs_only_at((old db).projects, me.project_id())
@@ -30,6 +31,7 @@ pub inline fn record(
   id: Str,
   task: Task,
   what: Happening,
+  reason: Note = "",
 ) {
   // Only taking time back moves the spent hours, and only a grant takes the ceiling further from
   // the plan.
@@ -42,7 +44,7 @@ pub inline fn record(
   draw = task.committed() - me.task(db, id).committed()
   draw_on_reserve(edit db, me, draw)
   save(edit db, me, id, Task { ..task, revision: tx.new_id() })
-  add_event(edit db, edit tx, me, id, what, draw)
+  add_event(edit db, edit tx, me, id, what, draw, reason)
 
   // These shorten the proofs of the store's sums. They say how far each total has moved.
   prove (old db).tasks.row(me.key(id)) is some(was)
@@ -71,8 +73,16 @@ pub fn save(edit db: State, me: Teammate, id: Str, task: Task) {
   db.tasks.put(me.key(id), Private(me.project_id(), task))
 }
 
-fn add_event(edit db: State, edit tx: Tx, me: Teammate, task_id: Str, what: Happening, draw: Draw) {
-  event = Event { task_id, person_id: me.id, at: tx.now, what, draw }
+fn add_event(
+  edit db: State,
+  edit tx: Tx,
+  me: Teammate,
+  task_id: Str,
+  what: Happening,
+  draw: Draw,
+  reason: Note,
+) {
+  event = Event { task_id, person_id: me.id, at: tx.now, what, draw, reason }
   db.events.insert(me.key(tx.new_id()), Private(me.project_id(), event))
 }
 

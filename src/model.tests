@@ -30,6 +30,7 @@ type Deed =
   | lower(Portion)
   | ask
   | withdraw
+  | decline
   | grant(Portion)
   | finish
   | give_up
@@ -113,6 +114,7 @@ fn Model.allows(self, person: Person, deed: Deed, at: Int, hours: Hours) -> Bool
     :lower(_) => is_lead and not job.is_asking and hours < (job.logged.last()?.1 else 0.0)
     :ask => may_work and not job.is_asking and not job.logged.is_empty()
     :withdraw => may_work and job.is_asking
+    :decline => may_decide and job.is_asking
     :grant(_) => may_decide and job.is_asking and hours <= left
     :finish => may_work
     :reopen => is_lead and job.is_closed and job.unused() <= left
@@ -154,7 +156,7 @@ fn Job.apply(edit self, person: Person, deed: Deed, hours: Hours) {
     :take_back => _ = @logged.pop()
     :lower(_) => @logged[@logged.size - 1].1 = hours
     :ask => @is_asking = true
-    :withdraw => @is_asking = false
+    :withdraw | :decline => @is_asking = false
     :grant(_) => (@granted, @is_asking) = (@granted + hours, false)
     :finish | :give_up => (@is_closed, @is_asking) = (true, false)
     :reopen => @is_closed = false
@@ -212,6 +214,7 @@ fn Run.send(self, person: Person, deed: Deed, at: Int, hours: Amount) -> Bool {
     :lower(_) => Server.work.lower(id, @latest_entry(card.id), hours)
     :ask => Server.decisions.ask(id, card.id, hours, "The rest")
     :withdraw => @crew.withdrawing(card.id)
+    :decline => @crew.declining(card.id)
     :grant(_) => @crew.granting(card.id, hours)
     :finish => Server.decisions.finish(id, @crew.seen(card.id))
     :give_up => @crew.dropping(card.id)
@@ -342,6 +345,7 @@ const buttons: List<(Text, Deed)> = [
   ("Log time", :log(:a_hundredth)),
   ("Ask for more", :ask),
   ("Withdraw the request", :withdraw),
+  ("Decline", :decline),
   ("Grant", :grant(:a_hundredth)),
   ("Finish task", :finish),
   ("Drop task", :give_up),
@@ -362,12 +366,20 @@ test "at each stage, a task's sheet offers someone just what the model allows th
     worker: Person? = each(some(Person.ann), some(Person.bo), none)
     run.take_step(Step { deed: :add(:half, worker), by: none, task: 0 })
     task_id = copy run.crew.ann.send(Server.board.cards(run.crew.id))[0].id
-    for deed in life[..each(0..=life.size)] { run.take_step(Step { deed, by: none, task: 0 }) }
+    asker = worker else Person.ann
+    for deed in life[..each(0..=life.size)] {
+      run.take_step(Step { deed, by: if deed is :ask { asker } else { none }, task: 0 })
+    }
 
     tab = run.crew.open(run.client_of(person), "board/{task_id}")
     for (label, deed) in buttons {
       is_offered = tab.count(css("button", showing: label)) > 0 or tab.is_visible(label)
-      expect (label, is_offered) == (label, run.model.allows(person, deed, 0, 0.01))
+
+      // The lead is offered one of these two, by whose request it is.
+      is_left_out = person == :ann
+        and deed == if asker == :ann { Deed.decline } else { Deed.withdraw }
+      expect (label, is_offered)
+        == (label, run.model.allows(person, deed, 0, 0.01) and not is_left_out)
     }
 
     for (label, deed) in [("Take back", Deed.take_back), ("Lower", Deed.lower(:a_hundredth))] {

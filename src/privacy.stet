@@ -7,6 +7,7 @@ import server/members { Members }
 import ../share/hours { Amount }
 import ./board { Question, Standing }
 import ./decisions
+import ./event { Reason }
 import ./history
 import ./planning { Plan }
 import ./project { Details, Note }
@@ -25,6 +26,7 @@ pub type Call =
   | cards
   | card(Text)
   | history(Text, Size)
+  | latest_answer(Text)
   | report
   | entries(Text, Size)
   | timesheet
@@ -39,9 +41,10 @@ pub type Call =
   | lower(Seen<EntryHours>, Amount)
   | ask(Text, Amount, LeftToDo)
   | withdraw(Seen<Question>)
-  | grant(Seen<Question>, Amount)
+  | grant(Seen<Question>, Amount, Note)
+  | decline(Seen<Question>, Reason)
   | finish(Seen<Standing>)
-  | drop_task(Seen<Standing>)
+  | drop_task(Seen<Standing>, Note)
   | reopen(Seen<Standing>)
   | invite(Text)
   | uninvite(Text)
@@ -54,6 +57,7 @@ fn make(user: User, edit db: State, edit tx: Tx, id: Text, call: Call) {
     :cards => _ = board.cards(user, db, id)
     :card(task_id) => _ = board.card(user, db, id, task_id)
     :history(task_id, at_most) => _ = history.of_task(user, db, id, task_id, at_most)
+    :latest_answer(task_id) => _ = history.latest_answer(user, db, id, task_id)
     :report => _ = reserve.report(user, db, id)
     :entries(task_id, at_most) => _ = work.entries(user, db, id, task_id, at_most)
     :timesheet => _ = work.timesheet(user, db, id)
@@ -70,9 +74,12 @@ fn make(user: User, edit db: State, edit tx: Tx, id: Text, call: Call) {
     :lower(seen, hours) => work.lower(user, edit db, edit tx, id, seen, hours)
     :ask(task_id, hours, left) => decisions.ask(user, edit db, edit tx, id, task_id, hours, left)
     :withdraw(seen) => decisions.withdraw(user, edit db, edit tx, id, seen)
-    :grant(seen, hours) => decisions.grant(user, edit db, edit tx, id, seen, hours)
+    :grant(seen, hours, reason) =>
+      decisions.grant(user, edit db, edit tx, id, seen, hours, reason: reason)
+    :decline(seen, reason) => decisions.decline(user, edit db, edit tx, id, seen, reason)
     :finish(seen) => decisions.finish(user, edit db, edit tx, id, seen)
-    :drop_task(seen) => decisions.drop_task(user, edit db, edit tx, id, seen)
+    :drop_task(seen, reason) =>
+      decisions.drop_task(user, edit db, edit tx, id, seen, reason: reason)
     :reopen(seen) => decisions.reopen(user, edit db, edit tx, id, seen)
     :invite(to) => team.invite(user, edit db, edit tx, id, to)
     :uninvite(address) => team.uninvite(user, edit db, id, address)

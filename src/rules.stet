@@ -257,6 +257,14 @@ pub fn lines_are_signed(before: State, after: State, tx: Tx) -> Bool {
   })
 }
 
+// To the task, a decline is the same as a withdrawal, so this goes by the line.
+pub fn only_the_lead_declines(before: State, after: State, user_id: Str) -> Bool {
+  after.events.all_changes(before.events, (key, _, now) => {
+    line = inside(now else return true)
+    line.what is not :declined or (leads(before, user_id, key.0) and not line.reason.is_blank())
+  })
+}
+
 pub fn lines_are_true(before: State, after: State) -> Bool {
   after.events.all_changes(before.events, (key, _, now) => {
     line = inside(now else return true)
@@ -290,16 +298,16 @@ fn describes(what: Happening, earlier: Task, later: Task) -> Bool {
 }
 
 table fits_status(what: Happening, earlier: Status, later: Status) -> Bool {
-  :replanned(_) or :took_back(_) | :open                 | :open            => true
-  :asked(request)                | :open                 | :asking(waiting) => request == waiting
-  :withdrew or :granted(_)       | :asking(_)            | :open            => true
-  :finished                      | :open or :asking(_)   | :finished        => true
-  :dropped                       | :open or :asking(_)   | :dropped         => true
-  :corrected(_)                  | :open                 | :open            => true
-  :corrected(_)                  | :finished             | :finished        => true
-  :corrected(_)                  | :dropped              | :dropped         => true
-  :reopened                      | :finished or :dropped | :open            => true
-  _                              | _                     | _                => false
+  :replanned(_) or :took_back(_)        | :open                 | :open            => true
+  :asked(request)                       | :open                 | :asking(waiting) => request == waiting
+  :withdrew or :declined or :granted(_) | :asking(_)            | :open            => true
+  :finished                             | :open or :asking(_)   | :finished        => true
+  :dropped                              | :open or :asking(_)   | :dropped         => true
+  :corrected(_)                         | :open                 | :open            => true
+  :corrected(_)                         | :finished             | :finished        => true
+  :corrected(_)                         | :dropped              | :dropped         => true
+  :reopened                             | :finished or :dropped | :open            => true
+  _                                     | _                     | _                => false
 }
 
 // Logging time isn't a step, and nor is a change of a task's title or worker.

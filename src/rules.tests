@@ -121,7 +121,7 @@ fn add_entry(edit db: State, worker_id: Str, hours: Amount = 1.0) {
 }
 
 fn add_line(edit db: State, person_id: Str, what: Happening, draw: Draw = 0.0, task_id: Str = "t") {
-  line = Event { task_id, person_id, at: Moment.epoch(), what, draw }
+  line = Event { task_id, person_id, at: Moment.epoch(), what, draw, reason: "Because" }
   db.events.insert(("p", "{db.events.size() + 1}"), Private("p", line))
 }
 
@@ -189,6 +189,11 @@ fn ask(edit db: State, person_id: Str, request: Request) {
 fn withdraw(edit db: State, person_id: Str) {
   edit_task(edit db, it => { it.status = :open })
   add_line(edit db, person_id, :withdrew)
+}
+
+fn decline(edit db: State, person_id: Str) {
+  withdraw(edit db, person_id)
+  edit_last_line(edit db, it => { it.what = :declined })
 }
 
 fn grant(edit db: State, person_id: Str, hours: Amount = 5.0) {
@@ -564,6 +569,7 @@ test "history is never rewritten, and agrees with the reserve" {
 
 const unsigned = "a line of history is added by a teammate, in their own name and at that time"
 const untrue = "a line of history says what has just happened to its task"
+const not_the_leads_answer = "only the lead declines a request, and says why"
 const unrecorded = "each step of a task gets a line of history"
 const misattributed = "the history says whose time came off, and how much"
 
@@ -575,6 +581,7 @@ const steps: List<Happening> = [
   :asked(bos_request),
   :withdrew,
   :granted(5.0),
+  :declined,
   :finished,
   :dropped,
   :reopened,
@@ -589,7 +596,7 @@ fn ready_for(step: Happening) -> (State, Text) {
     :replanned(_) => (untouched(), "ann")
     :asked(_) => (at_the_ceiling(), "bo")
     :withdrew => (asking(), "bo")
-    :granted(_) => (asking(), "ann")
+    :granted(_) | :declined => (asking(), "ann")
     :reopened => (closed(:finished), "ann")
   }
 }
@@ -602,6 +609,7 @@ fn take_step(edit db: State, person_id: Str, step: Happening) {
     :asked(request) => ask(edit db, person_id, request)
     :withdrew => withdraw(edit db, person_id)
     :granted(hours) => grant(edit db, person_id, hours)
+    :declined => decline(edit db, person_id)
     :finished => close(edit db, person_id, :finished)
     :dropped => close(edit db, person_id, :dropped)
     :reopened => reopen(edit db, person_id)
@@ -666,8 +674,20 @@ test "each step is accepted with its own line, and with no other" {
   (_, person_id) = ready_for(step)
   for said in (steps + wrong_hours).map(it => in_the_name_of(person_id, it)) {
     broken = broken_by_tampering(step, db => edit_last_line(edit db, it => { it.what = said }))
-    expect broken == if said == step { "" } else { untrue }
+    if said is :declined and person_id != "ann" {
+      expect broken == not_the_leads_answer
+    } else {
+      // The lead may end a request in either of these ways.
+      is_true = said == step or (step is :declined and said is :withdrew)
+      expect broken == if is_true { "" } else { untrue }
+    }
   }
+}
+
+test "only the lead declines a request, and says why" {
+  expect broken_from(asking(), "bo", db => decline(edit db, "bo")) == not_the_leads_answer
+  expect broken_by_tampering(:declined, db => edit_last_line(edit db, it => { it.reason = " " }))
+    == not_the_leads_answer
 }
 
 test "a correction can't be put down to another's time, or passed off as one's own" {

@@ -49,14 +49,20 @@ pub EntryIndexes is store.Indexes<Key, Private<Entry>> {
   }
 }
 
-// `moves` has the events that moved the reserve, by project.
-pub data EventIndexes { task: store.Index<Key>, moves: store.Index<Text> }
+// `moves` has the events that moved the reserve, by project. `exchanges` has the requests and the
+// lead's answers, by task.
+pub data EventIndexes {
+  task: store.Index<Key>,
+  moves: store.Index<Text>,
+  exchanges: store.Index<Key>,
+}
 
 pub EventIndexes is store.Indexes<Key, Private<Event>> {
   fn add_keys(edit self, key: Key, stored: Private<Event>) {
-    Event { task_id, draw, .. } = stored.read_for_index(@task)
+    Event { task_id, what, draw, .. } = stored.read_for_index(@task)
     @task.add((key.0, task_id))
     if draw != 0.0 { @moves.add(key.0) }
+    if what is :asked(_) | :granted(_) | :declined | :dropped { @exchanges.add((key.0, task_id)) }
   }
 }
 
@@ -209,6 +215,12 @@ pub State is saved_state.Stored {
       rules.lines_are_signed(before, after, tx),
     )
     proved require kept_names
+
+    kept_declining = tx.keeps_rule(
+      "only the lead declines a request, and says why",
+      rules.only_the_lead_declines(before, after, tx.user_id),
+    )
+    proved require kept_declining
 
     kept_truth = tx.keeps_rule(
       "a line of history says what has just happened to its task",

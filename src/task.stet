@@ -106,7 +106,10 @@ pub fn Task.ask(edit self, request: Request) {
     fail calls.invalid("A request is already waiting on that task.")
   }
 
-  if @spent == 0.0 { fail calls.invalid("Log some time on this task before you ask for more.") }
+  if @spent == 0.0 {
+    fail calls.invalid("Log some time on this task before you ask for more.")
+  }
+
   @status = :asking(request)
 }
 
@@ -114,7 +117,8 @@ fn Task.check_asking(self) {
   if @status is not :asking(_) { fail calls.invalid("No request is waiting on that task.") }
 }
 
-pub fn Task.withdraw_request(edit self) {
+// It's withdrawn or declined.
+pub fn Task.end_request(edit self) {
   @check_asking()
   @status = :open
 }

@@ -9,4 +9,3 @@
 /* The button's margin lines it up with the field, below the field's label. */
 .send { display: grid; grid-template-columns: minmax(0, 1fr) auto; align-items: start; gap: 0.75rem }
 .send > button { margin-block-start: calc(1lh + 0.375rem) }
-.send > :global(.form-error) { grid-column: 1 / -1 }

@@ -7,6 +7,8 @@ import widgets/toasts
 import ../../share/hours { Amount, Hours, in_hours }
 import ../../src/board { Card }
 import ../../src/decisions
+import ../../src/event { Reason }
+import ../../src/project { Note }
 import ../../src/projects { Overview }
 import ./form_parts { FormButtons, FormDialog, HoursField, NoteField }
 
@@ -61,6 +63,11 @@ pub view RequestPanel(card: Card, overview: Overview) {
   live decision = calls.deciding_on(card.question)
   live reserve = overview.budget.reserve
 
+  fn grant(hours: Amount, reason: Note) {
+    await Server.decisions.grant(card.project_id, @decision.seen, hours, reason: reason)
+    toasts.show("Granted. Work can go on.", kind: :success)
+  }
+
   request = card.question.request else return
 
   <section class="card stack callout request">
@@ -84,13 +91,14 @@ pub view RequestPanel(card: Card, overview: Overview) {
         key={request.at}
         asked={request.hours}
         reserve={@reserve}
-        on.grant={
-          await Server.decisions.grant(card.project_id, @decision.seen, value)
-          toasts.show("Granted. Work can go on.", kind: :success)
-        }
+        on.grant={await grant(value.0, value.1)}
       />
     }
-    if card.may_work {
+    if overview.is_lead and not card.is_my_request {
+      <DeclineButton
+        on.decline={await Server.decisions.decline(card.project_id, @decision.seen, value)}
+      />
+    } else if card.may_work {
       <button
         class="link"
         on.click={await Server.decisions.withdraw(card.project_id, @decision.seen)}
@@ -101,22 +109,42 @@ pub view RequestPanel(card: Card, overview: Overview) {
   </section>
 }
 
-view GrantForm(asked: Hours, reserve: Hours, on.grant: Amount) {
+view GrantForm(asked: Hours, reserve: Hours, on.grant: (Amount, Note)) {
   // This doesn't follow the reserve, or the amount could change just before the lead presses Grant.
   var offered = min(asked, reserve)
 
-  fn grant(hours: Amount) { await on.grant(hours) }
+  fn grant(hours: Amount, reason: Note) { await on.grant((hours, reason)) }
 
   // allow(unchecked-edit): The amount is only a suggestion, and the grant carries what was seen.
-  <form id="grant" class="send" on.submit={await grant(form)}>
-    <HoursField
-      label="Hours to grant"
-      name="hours"
-      value={@offered.text().without_trailing_zeros()}
-      hint="The reserve has {in_hours(reserve)}."
-    />
-    <button class="primary">"Grant"</button>
+  <form id="grant" on.submit={await grant(form)}>
+    <NoteField label="Reason for the grant (optional)" name="reason"/>
+    <div class="send">
+      <HoursField
+        label="Hours to grant"
+        name="hours"
+        value={@offered.text().without_trailing_zeros()}
+        hint="The reserve has {in_hours(reserve)}."
+      />
+      <button class="primary">"Grant"</button>
+    </div>
   </form>
+}
+
+view DeclineButton(on.decline: Reason) {
+  var is_declining = false
+
+  fn decline(reason: Reason) { await on.decline(reason) }
+
+  <button class="link" on.click={@is_declining = true}>"Decline"</button>
+  if @is_declining {
+    <FormDialog title="Decline this request?" form_id="decline" on.close={@is_declining = false}>
+      <form id="decline" on.submit={await decline(form)}>
+        <p>"The task stays open, with the ceiling that it has."</p>
+        <NoteField label="Reason for declining" name="reason" required autofocus/>
+        <FormButtons submit="Decline it" on.cancel={@is_declining = false}/>
+      </form>
+    </FormDialog>
+  }
 }
 
 fn what_returns(hours: Hours) -> Text {
@@ -130,6 +158,7 @@ fn what_returns(hours: Hours) -> Text {
 pub view ClosingButtons(card: Card, is_lead: Bool) {
   live decision = calls.deciding_on(card.standing)
   live unused = card.standing.ceiling - card.standing.spent
+  var is_dropping = false
 
   fn finish() {
     if await dialog.confirm(
@@ -138,17 +167,6 @@ pub view ClosingButtons(card: Card, is_lead: Bool) {
       accept: "Finish it",
     ) {
       await Server.decisions.finish(card.project_id, @decision.seen)
-    }
-  }
-
-  fn drop_task() {
-    if await dialog.confirm(
-      "Drop this task?",
-      detail: what_returns(@unused),
-      accept: "Drop it",
-      is_destructive: true,
-    ) {
-      await Server.decisions.drop_task(card.project_id, @decision.seen)
     }
   }
 
@@ -169,8 +187,23 @@ pub view ClosingButtons(card: Card, is_lead: Bool) {
     <div class="row">
       <button on.click={await finish()}><Icon name={icons.check}/>"Finish task"</button>
       if is_lead {
-        <button on.click={await drop_task()}><Icon name={icons.ban}/>"Drop task"</button>
+        <button on.click={@is_dropping = true}><Icon name={icons.ban}/>"Drop task"</button>
       }
     </div>
+  }
+  if @is_dropping {
+    <FormDialog title="Drop this task?" form_id="drop" on.close={@is_dropping = false}>
+      <form
+        id="drop"
+        on.submit={
+          await Server.decisions.drop_task(card.project_id, @decision.seen, form)
+          @is_dropping = false
+        }
+      >
+        <p>{what_returns(@unused)}</p>
+        <NoteField label="Reason (optional)" name="reason" autofocus/>
+        <FormButtons submit="Drop it" is_destructive={true} on.cancel={@is_dropping = false}/>
+      </form>
+    </FormDialog>
   }
 }

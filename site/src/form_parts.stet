@@ -34,9 +34,11 @@ pub view FormDialog(title: Str, form_id: Str, on.close, children: view()) {
   </dialog.Dialog>
 }
 
-pub view FormButtons(submit: Str, on.cancel) {
+pub view FormButtons(submit: Str, is_destructive: Bool = false, on.cancel) {
   <footer>
     <button type="button" on.click={on.cancel()}>"Cancel"</button>
-    <button class="primary">{submit}</button>
+    <button class={if is_destructive { "danger" } else { "primary" }}>
+      {submit}
+    </button>
   </footer>
 }

@@ -15,7 +15,7 @@ import ./form_parts { may_close }
 import ./lead_notice { DisabledLeadNotice }
 import ./plan_forms { TaskEditor }
 import ./task_card { Gauge, StageBadge, Worker }
-import ./task_history { TaskHistory }
+import ./task_history { LatestAnswer, TaskHistory }
 import ./time_panels { EntryList, LogTimeForm }
 
 view TaskSheet(
@@ -29,6 +29,7 @@ view TaskSheet(
   live card = await Server.board.card(project_id, id)
   live entries = await Server.work.entries(project_id, id, @max_entries)
   live lines = await Server.history.of_task(project_id, id, @max_lines)
+  live answer = await Server.history.latest_answer(project_id, id)
   var is_editing = false
 
   fn close() {
@@ -53,6 +54,9 @@ view TaskSheet(
           </button>
         </div>
       </header>
+      if @answer is some(line) {
+        <LatestAnswer line={line} is_dropped={@card.standing.stage is :dropped}/>
+      }
       <div class="row">
         <Worker card={@card}/>
         if @card.may_take {

@@ -1,0 +1,1 @@
+.answer > div { display: grid; gap: 0.25rem }
