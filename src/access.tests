@@ -177,6 +177,9 @@ fn add_tasks_at_each_stage(name: Str, crew: Crew, plan: Plan) {
   crew.bo.send(crew.withdrawing(ids[1]))
   crew.bo.send(crew.asking(ids[5], 1.0))
   crew.ann.send(crew.declining(ids[5]))
+  overrun = crew.ann.send(Server.planning.add_task(crew.id, plan))
+  crew.bo.send(crew.running_past(overrun, 6.0, 2.0))
+  crew.ann.send(crew.granting(overrun, 1.0))
   crew.ann.send(crew.dropping(ids[3]))
   crew.ann.send(Server.decisions.reopen(crew.id, crew.seen(ids[3])))
   crew.ann.send(crew.lowering(ids[3], 3.0))

@@ -33,8 +33,10 @@ pub data Card {
   standing: Standing,
   question: Question,
   allotted: Hours,
+  unfunded: Hours,
   worker: Text?,
   asker: Text?,
+  whose_held_time: Text?,
   is_mine: Bool,
   is_my_request: Bool,
   may_take: Bool,
@@ -76,8 +78,10 @@ fn card_of(db: State, me: Teammate, id: Str, task: Task) -> Card {
     standing: standing_of(id, task),
     question: question_of(id, task),
     allotted: task.allotted(),
+    unfunded: task.unfunded,
     worker: worker_id.map(it => account.name_of(db, it)),
     asker: task.request().map(it => account.name_of(db, it.asker_id)),
+    whose_held_time: task.held().map(it => account.name_of(db, it.worker_id)),
     is_mine: worker_id == me.id,
     is_my_request: task.request()?.asker_id == me.id,
     may_take: worker_id is none and not task.is_closed(),

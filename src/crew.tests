@@ -11,7 +11,7 @@ import ./planning { Plan }
 import ./project { Details }
 import ./projects { Budget }
 import ./team
-import ./work { EntryHours, LoggedTime }
+import ./work { EntryHours, LoggedTime, NewRequest }
 
 // Every scene begins on this day.
 pub const today: time.Date = time.Date.parse("2027-03-01") else panic("that's a date")
@@ -86,6 +86,22 @@ pub fn Crew.dropping(self, task_id: Str) -> ExportCall<()> {
 
 pub fn Crew.logging(self, task_id: Str, hours: Amount) -> ExportCall<()> {
   Server.work.log_time(@id, task_id, hours, today, "")
+}
+
+// With no `asks_for`, the rest is held with the request that waits.
+pub fn Crew.running_past(self, task_id: Str, hours: Amount, asks_for: Amount?) -> ExportCall<()> {
+  asking = asks_for.map(it => NewRequest { hours: it, left_to_do: "The rest" })
+  Server.work.log_past_ceiling(@id, task_id, hours, today, "Loft", asking)
+}
+
+pub fn Crew.held(self, task_id: Str) -> Hours {
+  (@card(task_id).standing.request else return 0.0).held?.hours else 0.0
+}
+
+// Gives each row of the timesheet, as in "bo 2 h unfunded", with the latest first.
+pub fn Crew.timesheet(self) -> List<Text> {
+  rows = @ann.send(Server.work.timesheet(@id))
+  rows.map(it => "{it.person} {in_hours(it.hours)}{if it.is_unfunded { " unfunded" } else { "" }}")
 }
 
 pub fn Crew.entries(self, task_id: Str) -> List<LoggedTime> {

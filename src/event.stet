@@ -1,7 +1,7 @@
 // Something that happened to a task, as it's saved.
-import ../share/hours { Amount, Hours }
+import ../share/hours { Amount, Balance, Hours }
 import ./project { Note }
-import ./task { Request }
+import ./task { HeldTime, Request }
 
 // The lead has taken `hours` off an entry of this worker's.
 pub data Correction { worker_id: Text, hours: Amount }
@@ -18,6 +18,7 @@ pub type Happening =
   | reopened
   | corrected(Correction)
   | declined
+  | held(HeldTime)  // with a request that was already waiting
 
 // What was taken from the reserve. It's below zero for hours that went back.
 pub type Draw = Hours where -1_000_000.0 <= it <= 1_000_000.0
@@ -25,7 +26,11 @@ pub type Draw = Hours where -1_000_000.0 <= it <= 1_000_000.0
 pub type Reason = Text
   where not it.is_blank() and it.char_count() <= 1_000, "Say why, in up to 1,000 characters."
 
-// `reason` is the lead's, for a grant, a decline or a drop.
+// What became of a worker's held time when its request ended.
+pub data Settlement { worker_id: Text, paid: Balance, unfunded: Balance }
+
+// `reason` is the lead's, for a grant, a decline or a drop. `is_unfunded` marks a line on which
+// unfunded time was lowered or taken back.
 pub data Event {
   task_id: Text,
   person_id: Text,
@@ -33,4 +38,6 @@ pub data Event {
   what: Happening,
   draw: Draw,
   reason: Note = "",
+  settled: Settlement? = none,
+  is_unfunded: Bool = false,
 }

@@ -4,7 +4,7 @@ import ../share/hours { Hours }
 import ../share/lists { task_rows_at_a_time }
 import ./access
 import ./account
-import ./event { Event, Happening }
+import ./event { Event, Happening, Settlement }
 import ./state { State }
 
 pub data Line {
@@ -14,12 +14,21 @@ pub data Line {
   what: Happening,
   whose_time: Text,
   reason: Text,
+  settled: Settlement?,
+  is_unfunded: Bool,
   reserve_change: Hours,
 }
 
-// Names the worker whose time was corrected, and is empty for any other step.
-pub fn whose_time(db: State, what: Happening) -> Text {
-  if what is :corrected(correction) { account.name_of(db, correction.worker_id) } else { "" }
+// Names the worker whose time was corrected, held or settled, and is empty if nobody's was.
+pub fn whose_time(db: State, event: Event) -> Text {
+  worker_id: Text? = match event.what {
+    :corrected(correction) => correction.worker_id
+    :held(held) => held.worker_id
+    :asked(request) => request.held?.worker_id
+    else => event.settled?.worker_id
+  }
+
+  account.name_of(db, worker_id else return "")
 }
 
 fn line_of(db: State, id: Str, event: Event) -> Line {
@@ -28,8 +37,10 @@ fn line_of(db: State, id: Str, event: Event) -> Line {
     person: account.name_of(db, event.person_id),
     at: event.at,
     what: event.what,
-    whose_time: whose_time(db, event.what),
+    whose_time: whose_time(db, event),
     reason: event.reason,
+    settled: event.settled,
+    is_unfunded: event.is_unfunded,
     reserve_change: -event.draw,
   }
 }

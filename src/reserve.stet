@@ -92,7 +92,7 @@ fn moves_of(db: State, me: Teammate) -> List<Move> {
       person: account.name_of(db, event.person_id),
       task_title: me.task(db, event.task_id).details.title,
       what: event.what,
-      whose_time: history.whose_time(db, event.what),
+      whose_time: history.whose_time(db, event),
       change: -event.draw,
       level,
     })

@@ -8,7 +8,7 @@ import ./event { Event, Happening }
 import ./project { Project }
 import ./state { Key, State }
 import ./sums
-import ./task { Status, Task }
+import ./task { HeldTime, Request, Status, Task }
 
 // This can only be reached from the store's rules, as main.stet claims.
 fn inside<T: Copy>(stored: Private<T>) -> T {
@@ -198,6 +198,7 @@ pub fn time_is_ones_own_or_lowered(before: State, after: State, user_id: Str) ->
   after.entries.all_changes(before.entries, (key, was, now) => {
     (is_logged_by(user_id, was) and is_logged_by(user_id, now))
       or (leads(before, user_id, key.0) and is_lowered(was, now))
+      or (was is none and now is some(added) and was_held(before, key.0, inside(added)))
   })
 }
 
@@ -243,6 +244,55 @@ pub fn entries_stay_while_a_request_waits(before: State, after: State) -> Bool {
   })
 }
 
+// ## Held and unfunded time
+
+fn held_on(task: Task) -> HeldTime? {
+  if task.status is :asking(request) { request.held } else { none }
+}
+
+fn held_for(db: State, project_id: Str, entry: Entry) -> HeldTime? {
+  held_on(inside(try db.tasks.get((project_id, entry.task_id))))
+}
+
+fn was_held(before: State, project_id: Str, entry: Entry) -> Bool {
+  held = held_for(before, project_id, entry) else return false
+  entry.worker_id == held.worker_id and entry.day == held.day and entry.note == held.note
+}
+
+pub fn held_time_is_ones_own(before: State, after: State, user_id: Str) -> Bool {
+  after.tasks.all_changes(before.tasks, (_, was, now) => {
+    held = held_on(inside(now else return true)) else return true
+    earlier = held_on(inside(was else return false)) else return held.worker_id == user_id
+    held == earlier
+  })
+}
+
+// Only the lead's grant raises the ceiling of such a task, so nothing else pays.
+pub fn held_time_is_paid_or_unfunded(before: State, after: State) -> Bool {
+  after.tasks.all_changes(before.tasks, (_, was, now) => {
+    (earlier, later) = (inside(was else return true), inside(now else return false))
+    held = held_on(earlier) else return later.unfunded <= earlier.unfunded
+    released = if held_on(later) is none { held.hours.units } else { 0 }
+    paid = min(released, later.ceiling.units - earlier.ceiling.units)
+    later.spent.units - earlier.spent.units == paid
+      and later.unfunded.units - earlier.unfunded.units == released - paid
+  })
+}
+
+// The invariants tie a task's totals to its entries. This says whose those are.
+pub fn held_time_keeps_its_person_and_day(before: State, after: State) -> Bool {
+  after.entries.all_changes(before.entries, (key, was, now) => {
+    entry = inside(now else return true)
+    was is not none or held_for(before, key.0, entry) is none or was_held(before, key.0, entry)
+  })
+}
+
+pub fn unfunded_time_stays_unfunded(before: State, after: State) -> Bool {
+  after.entries.all_changes(before.entries, (_, was, now) => {
+    inside(was else return true).is_unfunded == inside(now else return true).is_unfunded
+  })
+}
+
 // ## History
 // The rules above say who may take each step. These tie each step to a line in that person's name.
 
@@ -270,14 +320,18 @@ pub fn lines_are_true(before: State, after: State) -> Bool {
     line = inside(now else return true)
     later = inside(after.tasks.get((key.0, line.task_id)) else return false)
     match before.tasks.get((key.0, line.task_id)) {
-      some(earlier) => describes(line.what, inside(earlier), later)
-      none => line.what == :planned(later.ceiling) and later.status is :open
+      some(earlier) => describes(line, inside(earlier), later)
+      none => line.what == :planned(later.ceiling)
+        and later.status is :open
+        and line.settled is none
+        and not line.is_unfunded
     }
   })
 }
 
 // The invariants see to a line's draw, and to a task's plan.
-fn describes(what: Happening, earlier: Task, later: Task) -> Bool {
+fn describes(line: Event, earlier: Task, later: Task) -> Bool {
+  what = line.what
   fits_ceiling = match what {
     :granted(hours) => later.ceiling == earlier.ceiling + hours
     :replanned(hours) => {
@@ -287,19 +341,43 @@ fn describes(what: Happening, earlier: Task, later: Task) -> Bool {
     else => later.ceiling == earlier.ceiling
   }
 
-  fits_spent = match what {
-    :asked(_) => later.spent >= earlier.spent and later.spent > 0.0
-    :took_back(hours) => later.spent == earlier.spent - hours
-    :corrected(correction) => later.spent == earlier.spent - correction.hours
-    else => later.spent >= earlier.spent
+  more_spent = later.spent.units - earlier.spent.units
+  more_unfunded = later.unfunded.units - earlier.unfunded.units
+  (marked, other) = if line.is_unfunded {
+    (more_unfunded, more_spent)
+  } else {
+    (more_spent, more_unfunded)
   }
 
-  fits_ceiling and fits_spent and fits_status(what, earlier.status, later.status)
+  fits_hours = match what {
+    :took_back(hours) => marked == -hours.units and other == 0
+    :corrected(correction) => marked == -correction.hours.units and other == 0
+    else => more_spent >= 0 and more_unfunded >= 0 and not line.is_unfunded
+  }
+
+  fits_held = match (held_on(earlier), line.settled) {
+    (some(held), some(settled)) => settled.worker_id == held.worker_id
+      and settled.paid.units == more_spent
+      and settled.unfunded.units == more_unfunded
+    (none, none) => true
+    else => false
+  }
+
+  fits_ceiling
+    and fits_hours
+    and fits_held
+    and (what is not :asked(_) or later.spent > 0.0)
+    and fits_status(what, earlier.status, later.status)
+}
+
+fn adds_held_time(held: HeldTime, was: Request, now: Request) -> Bool {
+  was.held is none and now.held == held and Request { ..now, held: none } == was
 }
 
 table fits_status(what: Happening, earlier: Status, later: Status) -> Bool {
   :replanned(_) or :took_back(_)        | :open                 | :open            => true
   :asked(request)                       | :open                 | :asking(waiting) => request == waiting
+  :held(held)                           | :asking(was)          | :asking(now)     => adds_held_time(held, was, now)
   :withdrew or :declined or :granted(_) | :asking(_)            | :open            => true
   :finished                             | :open or :asking(_)   | :finished        => true
   :dropped                              | :open or :asking(_)   | :dropped         => true
@@ -310,7 +388,7 @@ table fits_status(what: Happening, earlier: Status, later: Status) -> Bool {
   _                                     | _                     | _                => false
 }
 
-// Logging time isn't a step, and nor is a change of a task's title or worker.
+// Logging time that fits isn't a step, and nor is a change of a task's title or worker.
 pub fn steps_have_lines(before: State, after: State) -> Bool {
   tasks_have_lines = after.tasks.all_changes(before.tasks, (key, was, now) => {
     not is_step(was, now) or has_new_line(before, after, key)
@@ -325,7 +403,10 @@ pub fn steps_have_lines(before: State, after: State) -> Bool {
 
 fn is_step(was: Private<Task>?, now: Private<Task>?) -> Bool {
   (earlier, later) = (inside(was else return true), inside(now else return true))
-  later.status != earlier.status or later.ceiling != earlier.ceiling or later.spent < earlier.spent
+  later.status != earlier.status
+    or later.ceiling != earlier.ceiling
+    or later.spent < earlier.spent
+    or later.unfunded != earlier.unfunded
 }
 
 fn has_new_line(before: State, after: State, task: Key) -> Bool {
@@ -389,7 +470,17 @@ pub fn spent(stored: Private<Task>) -> Int {
 
 pub fn logged(stored: Private<Entry>) -> Int {
   entry = stored.read(private_rows.read_as(stored.owner)) else return 0
-  entry.hours.units
+  if entry.is_unfunded { 0 } else { entry.hours.units }
+}
+
+pub fn unfunded(stored: Private<Task>) -> Int {
+  task = stored.read(private_rows.read_as(stored.owner)) else return 0
+  task.unfunded.units
+}
+
+pub fn left_unfunded(stored: Private<Entry>) -> Int {
+  entry = stored.read(private_rows.read_as(stored.owner)) else return 0
+  if entry.is_unfunded { entry.hours.units } else { 0 }
 }
 
 pub fn task_key(stored: Private<Entry>) -> Key {

@@ -5,11 +5,11 @@ import server/members
 import server/store
 import ../share/hours { Amount, Hours }
 import ./crew { today }
-import ./event { Correction, Draw }
+import ./event { Correction, Draw, Settlement }
 import ./project { Details, Project }
 import ./roles { Role }
 import ./state { database }
-import ./task { Request }
+import ./task { HeldTime, Request }
 
 // Ann leads a project of 100 hours, and Bo and Cy work on it. Bo has a task of 10 hours, and has
 // spent 2.
@@ -57,6 +57,15 @@ fn asking() -> State {
   ask(edit sample, "bo", bos_request)
   sample
 }
+
+// Bo has spent 2 hours, and asked for 5 more.
+fn asking_ahead() -> State {
+  var sample = sample_state()
+  ask(edit sample, "bo", bos_request)
+  sample
+}
+
+const bos_overrun: HeldTime = HeldTime { worker_id: "bo", hours: 3.0, day: today, note: "" }
 
 // The task is finished or dropped, and has returned 8 hours.
 fn closed(status: Status) -> State {
@@ -184,6 +193,13 @@ fn correct(edit db: State, person_id: Str, hours: Amount = 0.5) {
 fn ask(edit db: State, person_id: Str, request: Request) {
   edit_task(edit db, it => { it.status = :asking(request) })
   add_line(edit db, person_id, :asked(request))
+}
+
+// Logs the 8 hours that fit, and holds the rest with the request that waits.
+fn hold(edit db: State, person_id: Str, held: HeldTime) {
+  log_time(edit db, person_id, 8.0)
+  edit_task(edit db, it => { it.status = :asking(Request { ..bos_request, held }) })
+  add_line(edit db, person_id, :held(held))
 }
 
 fn withdraw(edit db: State, person_id: Str) {
@@ -513,8 +529,7 @@ test "logged time is fixed once its task is closed or no longer one's own" {
 
 test "while a request waits, time can be logged, but none is changed or taken back" {
   rule = "nothing is lowered or taken back while a request waits"
-  var ahead = sample_state()
-  ask(edit ahead, "bo", bos_request)
+  ahead = asking_ahead()
   expect broken_from(ahead, "bo", db => log_time(edit db, "bo", 8.0)) == ""
   for sample in [ahead, asking()] {
     expect broken_from(sample, "bo", db => reword_entry(edit db)) == rule
@@ -579,6 +594,7 @@ const steps: List<Happening> = [
   :replanned(7.0),
   :took_back(2.0),
   :asked(bos_request),
+  :held(bos_overrun),
   :withdrew,
   :granted(5.0),
   :declined,
@@ -595,6 +611,7 @@ fn ready_for(step: Happening) -> (State, Text) {
     :took_back(_) | :finished => (sample_state(), "bo")
     :replanned(_) => (untouched(), "ann")
     :asked(_) => (at_the_ceiling(), "bo")
+    :held(_) => (asking_ahead(), "bo")
     :withdrew => (asking(), "bo")
     :granted(_) | :declined => (asking(), "ann")
     :reopened => (closed(:finished), "ann")
@@ -607,6 +624,7 @@ fn take_step(edit db: State, person_id: Str, step: Happening) {
     :replanned(hours) => replan(edit db, person_id, hours)
     :took_back(_) => take_back(edit db, person_id)
     :asked(request) => ask(edit db, person_id, request)
+    :held(held) => hold(edit db, person_id, held)
     :withdrew => withdraw(edit db, person_id)
     :granted(hours) => grant(edit db, person_id, hours)
     :declined => decline(edit db, person_id)
@@ -666,6 +684,7 @@ test "each step is accepted with its own line, and with no other" {
     :replanned(1.0),
     :took_back(1.0),
     :asked(Request { ..bos_request, hours: 1.0 }),
+    :held(HeldTime { ..bos_overrun, hours: 1.0 }),
     :granted(1.0),
     :corrected(Correction { worker_id: "bo", hours: 1.0 }),
   ]
@@ -779,6 +798,134 @@ test "one task's move of the reserve can't be put down to another" {
   })
 
   expect broken == "a task's own history accounts for every hour that it holds"
+}
+
+// ## Held and unfunded time
+
+// Bo is at the ceiling, and 3 hours are held with his request.
+fn holding() -> State {
+  var sample = asking_ahead()
+  hold(edit sample, "bo", bos_overrun)
+  sample
+}
+
+// Ann ends the request with a grant, or else declines it. Her line tells the truth about the hours.
+fn answer(edit db: State, granted: Amount?, paid: Hours, left: Hours) {
+  if granted is some(hours) { grant(edit db, "ann", hours) } else { decline(edit db, "ann") }
+  if paid > 0.0 { log_time(edit db, "bo", paid) }
+  if left > 0.0 { add_unfunded(edit db, left) }
+  edit_last_line(edit db, it => {
+    it.settled = Settlement { worker_id: "bo", paid, unfunded: left }
+  })
+}
+
+fn add_unfunded(edit db: State, hours: Amount) {
+  add_entry(edit db, "bo", hours)
+  edit_last_entry(edit db, it => { it.is_unfunded = true })
+  edit_task(edit db, it => { it.unfunded += hours })
+}
+
+fn edit_last_entry(edit db: State, make_edit: fn(edit Entry)) {
+  key: Key = ("p", "{db.entries.size()}")
+  var edited = inside(db.entries.get(key) else panic("there's always one"))
+  make_edit(edit edited)
+  db.entries.put(key, Private("p", edited))
+}
+
+test "time is held only in one's own name, and doesn't change while it's held" {
+  rule = "time is held only in one's own name, and doesn't change while it's held"
+  expect broken_from(asking_ahead(), "ann", db => hold(edit db, "ann", bos_overrun)) == rule
+
+  held = each(HeldTime { ..bos_overrun, hours: 2.0 }, HeldTime { ..bos_overrun, note: "Other" })
+  changed = broken_from(holding(), "bo", db => {
+    edit_task(edit db, it => { it.status = :asking(Request { ..bos_request, held }) })
+  })
+
+  expect changed == rule
+}
+
+const unsettled = "a grant pays for held time first, and just what isn't paid becomes unfunded"
+
+test "held time is paid as far as the grant goes, and no hour is lost or made" {
+  answers: List<(Amount?, Hours, Hours, Bool)> = [
+    (some(5.0), 3.0, 0.0, true),
+    (some(1.0), 1.0, 2.0, true),
+    (none, 0.0, 3.0, true),
+    (some(5.0), 0.0, 0.0, false),
+    (some(5.0), 2.0, 1.0, false),
+    (some(5.0), 4.0, 0.0, false),
+    (some(5.0), 3.0, 3.0, false),
+    (some(1.0), 1.0, 0.0, false),
+    (none, 0.0, 0.0, false),
+    (none, 0.0, 2.99, false),
+  ]
+
+  for (granted, paid, left, is_fair) in answers {
+    broken = broken_from(holding(), "ann", db => answer(edit db, granted, paid, left))
+    expect broken == if is_fair { "" } else { unsettled }
+  }
+
+  expect broken_rule("bo", db => add_unfunded(edit db, 1.0)) == unsettled
+}
+
+test "held time keeps its person, day and note" {
+  (granted, paid, left) = each((some(Amount(5.0)), Hours(3.0), Hours(0.0)), (none, 0.0, 3.0))
+  change = each("person", "day", "note")
+  broken = broken_from(holding(), "ann", db => {
+    answer(edit db, granted, paid, left)
+    edit_last_entry(edit db, it => match change {
+      "person" => it.worker_id = "ann"
+      "day" => it.day = today.plus_days(-1) else panic("that's a date")
+      else => it.note = "Something else"
+    })
+  })
+
+  expect broken
+    == if change == "person" { "held time keeps its person, day and note" } else { not_downward }
+}
+
+test "the history says whose held time was paid or left unfunded, and how much" {
+  said: Settlement? = each(
+    none,
+    Settlement { worker_id: "cy", paid: 1.0, unfunded: 2.0 },
+    Settlement { worker_id: "bo", paid: 2.0, unfunded: 2.0 },
+    Settlement { worker_id: "bo", paid: 1.0, unfunded: 0.0 },
+  )
+
+  broken = broken_from(holding(), "ann", db => {
+    answer(edit db, 1.0, 1.0, 2.0)
+    edit_last_line(edit db, it => { it.settled = said })
+  })
+
+  expect broken == untrue
+  step = steps[each(0..steps.size)]
+  expect broken_by_tampering(step, db => edit_last_line(edit db, it => { it.is_unfunded = true }))
+    == untrue
+  if said is not none {
+    expect broken_by_tampering(step, db => edit_last_line(edit db, it => { it.settled = said }))
+      == untrue
+  }
+}
+
+test "nothing pays for unfunded time, and a task's total of it is its entries'" {
+  var sample = holding()
+  answer(edit sample, none, 0.0, 3.0)
+  edit_task(edit sample, it => { it.ceiling = 15.0 })
+  paid_late = broken_from(sample, "bo", db => {
+    edit_last_entry(edit db, it => { it.is_unfunded = false })
+    edit_task(edit db, it => { it = Task { ..it, spent: 13.0, unfunded: 0.0 } })
+  })
+
+  expect paid_late == "unfunded time never becomes spent, nor spent time unfunded"
+  expect broken_from(sample, "bo", db => edit_task(edit db, it => { it.unfunded = 0.0 }))
+    == unrecorded
+
+  uncounted = broken_from(sample, "bo", db => {
+    add_entry(edit db, "bo")
+    edit_last_entry(edit db, it => { it.is_unfunded = true })
+  })
+
+  expect uncounted == "a task's unfunded hours are those of its unfunded entries"
 }
 
 // ## Owners

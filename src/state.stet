@@ -204,6 +204,30 @@ pub State is saved_state.Stored {
     )
     proved require kept_days
 
+    kept_holder = tx.keeps_rule(
+      "time is held only in one's own name, and doesn't change while it's held",
+      rules.held_time_is_ones_own(before, after, tx.user_id),
+    )
+    proved require kept_holder
+
+    kept_held_hours = tx.keeps_rule(
+      "a grant pays for held time first, and just what isn't paid becomes unfunded",
+      rules.held_time_is_paid_or_unfunded(before, after),
+    )
+    proved require kept_held_hours
+
+    kept_held_details = tx.keeps_rule(
+      "held time keeps its person, day and note",
+      rules.held_time_keeps_its_person_and_day(before, after),
+    )
+    proved require kept_held_details
+
+    kept_unfunded = tx.keeps_rule(
+      "unfunded time never becomes spent, nor spent time unfunded",
+      rules.unfunded_time_stays_unfunded(before, after),
+    )
+    proved require kept_unfunded
+
     kept_history = tx.keeps_rule(
       "history is never rewritten",
       after.events.all_old_rows(before.events, _ => false),
@@ -270,6 +294,20 @@ pub State is saved_state.Stored {
     kept_entries =
       checks.keeps_rule("a task's spent hours are the time that's logged on it", entries_add_up)
     proved require kept_entries
+
+    unfunded_adds_up = after.entries.totals_match(
+      before.entries,
+      key: entry => rules.task_key(entry),
+      amount: entry => rules.left_unfunded(entry),
+      totals: after.tasks,
+      totals_before: before.tasks,
+      total: task => rules.unfunded(task),
+    )
+    kept_unfunded = checks.keeps_rule(
+      "a task's unfunded hours are those of its unfunded entries",
+      unfunded_adds_up,
+    )
+    proved require kept_unfunded
 
     draws_add_up = after.events.totals_match(
       before.events,

@@ -1,14 +1,29 @@
 // A task, as it's saved, and each thing that can happen to one. Nothing here knows who is asking,
 // or how much is in the reserve.
 import calls
+import time
 import ../share/hours { Amount, Balance, Hours, in_hours }
-import ./project { Details }
+import ./project { Details, Note }
 
 pub type LeftToDo = Text
   where not it.is_blank() and it.char_count() <= 1_000,
     "Say what's left to do, in up to 1,000 characters."
 
-pub data Request { asker_id: Text, at: Moment, hours: Amount, left_to_do: LeftToDo }
+// The part of an entry that ran past the ceiling.
+pub data HeldTime { worker_id: Text, hours: Amount, day: time.Date, note: Note }
+  where day.year >= 2000
+
+// A task that has held time is at its ceiling, and takes no entry. So a request holds one at most.
+pub data Request {
+  asker_id: Text,
+  at: Moment,
+  hours: Amount,
+  left_to_do: LeftToDo,
+  held: HeldTime? = none,
+} where held is not some(waiting) or waiting.hours <= hours
+
+// Nothing caps this, since a task can run past its ceiling again and again.
+pub type Unfunded = Hours where it >= 0.0
 
 pub type Status = open | asking(Request) | finished | dropped
 
@@ -22,7 +37,11 @@ pub data Task {
   spent: Balance = 0.0,
   status: Status = :open,
   revision: Text = "",
-} where spent <= ceiling and planned <= ceiling
+  unfunded: Unfunded = 0.0,
+}
+  where spent <= ceiling
+    and planned <= ceiling
+    and (status is not :asking(request) or request.held is none or spent == ceiling)
 
 pub fn Task.is_closed(self) -> Bool { @status is :finished | :dropped }
 
@@ -52,21 +71,23 @@ pub fn Task.replan(edit self, hours: Amount) {
   self = Task { ..self, planned: hours, ceiling: hours }
 }
 
+// Gives the hours that can still be logged, and fails if there are none.
+pub fn Task.room(self) -> Amount {
+  @check_open()
+  Amount.of(@allotted())
+    else fail calls.invalid("This task has reached its ceiling. Stop, and ask for more.")
+}
+
 pub fn Task.spend(edit self, hours: Amount) {
   // The store's rules would all hold if every entry were refused, so this says when one isn't.
   claim succeeds == (old @status is :open | :asking(_) and old @spent + hours <= old @ceiling)
   claim if succeeds { @spent == old @spent + hours }
   claim identical(self, Task { ..old self, spent: @spent })
 
-  @check_open()
-  left = @allotted()
-  if left == 0.0 {
-    fail calls.invalid("This task has reached its ceiling. Stop, and ask for more.")
-  }
-
+  left = @room()
   if hours > left {
     fail calls.invalid(
-      "Only {in_hours(left)} is left under the ceiling. Log that, and then ask for more.",
+      "Only {in_hours(left)} is left under the ceiling. The rest has to be held with a request.",
       field: "hours",
     )
   }
@@ -85,11 +106,21 @@ pub fn Task.take_back(edit self, hours: Amount) {
 
   claim identical(self, Task { ..old self, spent: @spent })
 
+  @check_not_asking()
+  @spent -= hours
+}
+
+pub fn Task.take_back_unfunded(edit self, hours: Amount) {
+  require hours <= @unfunded
+
+  @check_not_asking()
+  @unfunded -= hours
+}
+
+fn Task.check_not_asking(self) {
   if @status is :asking(_) {
     fail calls.invalid("Nothing can be lowered or taken back while a request waits.")
   }
-
-  @spent -= hours
 }
 
 // ## Asking for more
@@ -98,7 +129,12 @@ pub fn Task.request(self) -> Request? {
   if @status is :asking(request) { request } else { none }
 }
 
+pub fn Task.held(self) -> HeldTime? { (try @request()).held }
+
+fn Task.held_hours(self) -> Balance { @held()?.hours else 0.0 }
+
 pub fn Task.ask(edit self, request: Request) {
+  require request.held is none
   claim succeeds == (old @status is :open and old @spent > 0.0)
 
   @check_open()
@@ -113,37 +149,66 @@ pub fn Task.ask(edit self, request: Request) {
   @status = :asking(request)
 }
 
+const no_request = "No request is waiting on that task."
+
 fn Task.check_asking(self) {
-  if @status is not :asking(_) { fail calls.invalid("No request is waiting on that task.") }
+  if @status is not :asking(_) { fail calls.invalid(no_request) }
+}
+
+// Returns the request, as it now is.
+pub fn Task.hold(edit self, held: HeldTime) -> Request {
+  require @spent == @ceiling and @held() is none
+
+  waiting = @request() else fail calls.invalid(no_request)
+  if held.hours > waiting.hours {
+    fail calls.invalid(
+      "That would hold {in_hours(held.hours)}, and the request asks for only {in_hours(waiting.hours)}."
+    )
+  }
+
+  request = Request { ..waiting, held }
+  @status = :asking(request)
+  request
+}
+
+// Ends any request without paying for its held time.
+fn Task.move_on(edit self, status: Status) {
+  require status is not :asking(_)
+
+  self = Task { ..self, status, unfunded: @unfunded + @held_hours() }
 }
 
 // It's withdrawn or declined.
 pub fn Task.end_request(edit self) {
   @check_asking()
-  @status = :open
+  @move_on(:open)
 }
 
 pub fn Task.grant(edit self, hours: Amount) {
-  // The worker can go on for exactly as much longer as was granted.
+  // Held time is paid first, and the worker can go on for whatever is left of the grant.
   claim if succeeds {
-    @status is :open and @spent == old @spent and @ceiling == old @ceiling + hours
+    @status is :open
+      and @spent == old @spent + min(old @held_hours(), hours)
+      and @ceiling == old @ceiling + hours
   }
 
   @check_asking()
   ceiling = Amount.of(@ceiling + hours) else fail calls.invalid("That's more than the reserve has.")
-  self = Task { ..self, status: :open, ceiling }
+  paid = min(@held_hours(), hours)
+  unfunded = @unfunded + (@held_hours() - paid)
+  self = Task { ..self, status: :open, ceiling, spent: @spent + paid, unfunded }
 }
 
 // ## Closing
 
 pub fn Task.finish(edit self) {
   @check_open()
-  @status = :finished
+  @move_on(:finished)
 }
 
 pub fn Task.give_up(edit self) {
   @check_open()
-  @status = :dropped
+  @move_on(:dropped)
 }
 
 pub fn Task.reopen(edit self) {

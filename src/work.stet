@@ -1,4 +1,5 @@
-// Logging time, and taking back or lowering what was logged by mistake.
+// Logging time, holding what runs past a ceiling, and taking back or lowering what was logged by
+// mistake.
 import calls { Seen }
 import time
 import server/backend { Tx, User }
@@ -13,6 +14,7 @@ import ./ledger
 import ./project { Note }
 import ./rules
 import ./state { Key, State }
+import ./task { HeldTime, LeftToDo, Request }
 
 pub data LoggedTime {
   key id: Text,
@@ -22,6 +24,7 @@ pub data LoggedTime {
   task_title: Text,
   note: Text,
   hours: Hours,
+  is_unfunded: Bool,
   may_take_back: Bool,
 }
 
@@ -39,6 +42,7 @@ fn logged_time(db: State, me: Teammate, is_lead: Bool, id: Str, entry: Entry) ->
     task_title: task.details.title,
     note: entry.note,
     hours: entry.hours,
+    is_unfunded: entry.is_unfunded,
     may_take_back: is_lead or me.may_take_back_as_worker(entry, task),
   }
 }
@@ -94,11 +98,51 @@ export mutation log_time(
   check_day(day, tx.now)
   task.spend(hours)
   ledger.save(edit db, me, task_id, task)
-  stored = Private(project_id, Entry { task_id, worker_id: me.id, hours, day, note })
-  prove rules.task_key(stored) == me.key(task_id) and rules.logged(stored) == hours.units
-  db.entries.insert(me.key(tx.new_id()), stored)
+  ledger.add_entry(edit db, edit tx, me, Entry { task_id, worker_id: me.id, hours, day, note })
 
   prove has_spent_more(old db, db, me.key(task_id), hours)
+}
+
+pub data NewRequest { hours: Amount, left_to_do: LeftToDo }
+
+// Logs what fits, and holds the rest with the request that's `asking`, or else with the one that
+// waits. If any of that is refused, none of it is saved.
+export mutation log_past_ceiling(
+  user: User,
+  edit db: State,
+  edit tx: Tx,
+  project_id: Text,
+  task_id: Text,
+  hours: Amount,
+  day: time.Date,
+  note: Note,
+  asking: NewRequest?,
+) {
+  me = access.teammate(db, user, project_id)
+  var task = me.task_to_work_on(db, task_id)
+  check_day(day, tx.now)
+  fits = task.room()
+  if hours <= fits {
+    fail calls.invalid("That now fits under the ceiling, so log it as usual.")
+  }
+
+  task.spend(fits)
+  if asking is some(new) {
+    task.ask(Request { asker_id: me.id, at: tx.now, hours: new.hours, left_to_do: new.left_to_do })
+  }
+
+  held = HeldTime { worker_id: me.id, hours: hours - fits, day, note }
+  request = task.hold(held)
+  ledger.add_entry(edit db, edit tx, me, Entry {
+    task_id,
+    worker_id: me.id,
+    hours: fits,
+    day,
+    note,
+  })
+
+  what: Happening = if asking is none { :held(held) } else { :asked(request) }
+  ledger.record(edit db, edit tx, me, task_id, task, what)
 }
 
 fn check_as_seen(entry: Entry, seen: Seen<EntryHours>) {
@@ -124,7 +168,7 @@ export mutation take_back(
 
   prove (old db).entries.row(me.key(id)) is some(removed)
     and rules.task_key(removed) == me.key(entry.task_id)
-    and rules.logged(removed) == entry.hours.units
+    and rules.logged(removed) + rules.left_unfunded(removed) == entry.hours.units
 }
 
 // The entry is left with `hours`, and keeps its person, day and note.
@@ -155,7 +199,7 @@ export mutation lower(
 // Takes some of an entry's hours off its task. The caller takes them off the entry.
 inline fn take_off_task(edit db: State, edit tx: Tx, me: Teammate, entry: Entry, hours: Amount) {
   var task = me.task(db, entry.task_id)
-  task.take_back(hours)
+  if entry.is_unfunded { task.take_back_unfunded(hours) } else { task.take_back(hours) }
   what: Happening = if me.is_lead(db) {
     :corrected(Correction { worker_id: entry.worker_id, hours })
   } else {

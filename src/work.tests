@@ -17,7 +17,7 @@ test "time can be logged up to the ceiling, and not a hundredth past it" {
     crew.bo.send(crew.logging(id, 7.25))
     expect crew.figures() == "7.25 h spent, 2.75 h allotted, 90 h in reserve"
     expect refusal(crew.bo, crew.logging(id, 2.76))
-      == "Only 2.75 h is left under the ceiling. Log that, and then ask for more."
+      == "Only 2.75 h is left under the ceiling. The rest has to be held with a request."
 
     crew.bo.send(crew.logging(id, 2.75))
     expect crew.card(id).standing.stage is :stopped
@@ -114,7 +114,9 @@ test "a worker logs time, is stopped at the ceiling, and takes a mistake back" w
 
     bo.type("Hours", "8")
     bo.click("Log time")
-    expect bo.is_visible("Only 7.5 h is left under the ceiling. Log that, and then ask for more.")
+    expect bo.is_visible(
+      "Only 7.5 h is left under the ceiling. The rest has to be held with a request."
+    )
     bo.click("All 7.5 h")
     bo.click("Log time")
     expect bo.texts(css(".lane-stopped h3")) == ["Design"] and not bo.is_visible("Log time")

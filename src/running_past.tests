@@ -1,0 +1,212 @@
+// Time that runs past a ceiling is held, and is then paid or left unfunded.
+import tasks
+import test_tabs { css }
+import server/scenarios { kill, start }
+import ./crew { Crew, refusal, today }
+import ./decisions { has_changed }
+import ./main { play }
+import ./reserve
+import ./team
+import ./work
+
+with scenarios, test_tabs
+
+// Gives the newest line first.
+fn history_of(crew: Crew, task_id: Str) -> List<Text> {
+  crew.open(crew.cy, "board/{task_id}").texts(css(".history p"))
+}
+
+test "a grant pays for held time in its worker's name, even if they've left" {
+  play(() => {
+    crew = Crew()
+    id = crew.add_nearly_spent()
+    expect refusal(crew.bo, crew.running_past(id, 3.0, 0.5))
+      == "That would hold 1 h, and the request asks for only 0.5 h."
+    expect crew.figures() == "8 h spent, 2 h allotted, 90 h in reserve"
+    expect crew.card(id).standing.request is none
+
+    crew.bo.send(crew.running_past(id, 3.0, 4.0))
+    expect crew.figures() == "10 h spent, 0 h allotted, 90 h in reserve" and crew.held(id) == 1.0
+    crew.ann.send(Server.team.remove(crew.id, crew.id_of("bo")))
+    crew.ann.send(crew.granting(id, 4.0))
+    expect crew.figures() == "11 h spent, 3 h allotted, 86 h in reserve"
+    expect crew.timesheet() == ["bo 1 h", "bo 2 h", "bo 8 h"]
+    expect history_of(crew, id) == [
+      "ann granted 4 h",
+      "1 h of bo's held time was paid.",
+      "bo asked for 4 h",
+      "1 h of bo's time was held with the request.",
+      "ann planned 10 h",
+    ]
+  })
+}
+
+test "what a grant doesn't pay for is unfunded for good, until its worker takes it back" {
+  play(() => {
+    crew = Crew()
+    id = crew.add_nearly_spent()
+    crew.bo.send(crew.running_past(id, 5.0, 4.0))
+    crew.ann.send(crew.granting(id, 1.0))
+    expect crew.figures() == "11 h spent, 0 h allotted, 89 h in reserve"
+    expect history_of(crew, id)[1] == "1 h of bo's held time was paid, and 2 h was left unfunded."
+
+    crew.bo.send(crew.asking(id, 6.0))
+    expect refusal(crew.bo, crew.taking_back(id))
+      == "Nothing can be lowered or taken back while a request waits."
+    crew.ann.send(crew.granting(id, 6.0))
+    expect crew.figures() == "11 h spent, 6 h allotted, 83 h in reserve"
+    expect crew.timesheet() == ["bo 2 h unfunded", "bo 1 h", "bo 2 h", "bo 8 h"]
+
+    expect refusal(crew.cy, crew.taking_back(id))
+      == "Only the lead or whoever logged that time can take it back."
+    crew.bo.send(crew.taking_back(id))
+    expect crew.figures() == "11 h spent, 6 h allotted, 83 h in reserve"
+    expect crew.timesheet() == ["bo 1 h", "bo 2 h", "bo 8 h"] and crew.card(id).unfunded == 0.0
+    expect history_of(crew, id)[..2]
+      == ["bo took back 2 h of logged time", "That time was unfunded."]
+  })
+}
+
+test "time that's held with a waiting request outdates an answer, and a drop leaves it unfunded" {
+  play(() => {
+    crew = Crew()
+    id = crew.add_nearly_spent()
+    crew.bo.send(crew.asking(id, 5.0))
+    answers = [crew.granting(id, 5.0), crew.declining(id), crew.withdrawing(id)]
+    expect refusal(crew.bo, crew.running_past(id, 7.01, none))
+      == "That would hold 5.01 h, and the request asks for only 5 h."
+    expect crew.timesheet() == ["bo 8 h"]
+    crew.bo.send(crew.running_past(id, 7.0, none))
+    expect crew.timesheet() == ["bo 2 h", "bo 8 h"] and crew.held(id) == 5.0
+    for answer in answers { expect refusal(crew.ann, answer) == has_changed }
+
+    crew.ann.send(crew.dropping(id))
+    charts = crew.ann.send(Server.reserve.report(crew.id))
+    expect crew.figures() == "10 h spent, 0 h allotted, 90 h in reserve"
+    expect crew.timesheet() == ["bo 5 h unfunded", "bo 2 h", "bo 8 h"]
+    crew.ann.send(crew.lowering(id, 1.0))
+    expect crew.figures() == "10 h spent, 0 h allotted, 90 h in reserve"
+    expect crew.ann.send(Server.reserve.report(crew.id)) == charts
+    expect history_of(crew, id) == [
+      "ann took 4 h off bo's time",
+      "That time was unfunded.",
+      "ann dropped it",
+      "5 h of bo's held time was left unfunded.",
+      "bo ran past the ceiling",
+      "5 h of bo's time was held with the request.",
+      "bo asked for 5 h",
+      "ann planned 10 h",
+    ]
+
+    crew.ann.send(Server.decisions.reopen(crew.id, crew.seen(id)))
+    expect crew.timesheet() == ["bo 1 h unfunded", "bo 2 h", "bo 8 h"]
+  })
+}
+
+test "withdrawing, finishing and declining each leave held time unfunded" {
+  play(() => {
+    crew = Crew()
+    id = crew.add_nearly_spent()
+    crew.bo.send(crew.running_past(id, 3.0, 4.0))
+    match each("withdraw", "finish", "decline") {
+      "withdraw" => crew.bo.send(crew.withdrawing(id))
+      "finish" => crew.bo.send(Server.decisions.finish(crew.id, crew.seen(id)))
+      else => crew.ann.send(crew.declining(id))
+    }
+
+    expect crew.figures() == "10 h spent, 0 h allotted, 90 h in reserve" and crew.held(id) == 0.0
+    expect crew.timesheet() == ["bo 1 h unfunded", "bo 2 h", "bo 8 h"]
+  })
+}
+
+test "an entry past the ceiling is refused whole unless all of it can be saved as it was offered" {
+  play(() => {
+    crew = Crew()
+    id = crew.add_nearly_spent()
+    expect refusal(crew.cy, crew.running_past(id, 3.0, 4.0)) == "That isn't your task."
+    expect refusal(crew.bo, crew.running_past(id, 3.0, none))
+      == "No request is waiting on that task."
+    expect refusal(crew.bo, crew.running_past(id, 2.0, 4.0))
+      == "That now fits under the ceiling, so log it as usual."
+
+    crew.bo.send(crew.asking(id, 5.0))
+    expect refusal(crew.bo, crew.running_past(id, 3.0, 4.0))
+      == "A request is already waiting on that task."
+    next_week = today.plus_days(7) else panic("that's a date")
+    expect refusal(crew.bo, Server.work.log_past_ceiling(crew.id, id, 3.0, next_week, "", none))
+      == "That day hasn't come yet."
+    expect crew.timesheet() == ["bo 8 h"]
+
+    crew.bo.send(crew.logging(id, 2.0))
+    expect refusal(crew.bo, crew.running_past(id, 1.0, none))
+      == "This task has reached its ceiling. Stop, and ask for more."
+  })
+}
+
+// ## Together
+
+test "of two grants that the reserve can't both pay, one is made, and the other's time stays held" {
+  play(() => {
+    crew = Crew()
+    ids = [crew.add_nearly_spent(), crew.add("Roof", 85.0, worker: "cy")]
+    crew.cy.send(crew.logging(ids[1], 84.0))
+    crew.bo.send(crew.running_past(ids[0], 6.0, 4.0))
+    crew.cy.send(crew.running_past(ids[1], 5.0, 4.0))
+    expect crew.figures() == "95 h spent, 0 h allotted, 5 h in reserve"
+
+    grants = ids.map(id => crew.granting(id, 4.0))
+    simulate(only: [], () => {
+      refusals = tasks.map_index(2, i => refusal(crew.ann, grants[i]))
+      expect refusals.sorted() == ["", "That takes 4 h, and the reserve has 1 h."]
+    })
+
+    held = ids.map(id => crew.held(id))
+    expect held.sorted() == [0.0, 4.0]
+    kill()
+    start([])
+    expect ids.map(id => crew.held(id)) == held
+    expect crew.figures() == "99 h spent, 0 h allotted, 1 h in reserve"
+  })
+}
+
+test "of a grant and two entries past the ceiling that are sent together, just one is made" {
+  play(() => {
+    crew = Crew()
+    id = crew.add_nearly_spent()
+    crew.bo.send(crew.asking(id, 5.0))
+    sent = [
+      (copy crew.ann, crew.granting(id, 5.0)),
+      (copy crew.ann, crew.running_past(id, 3.0, none)),
+      (copy crew.bo, crew.running_past(id, 4.0, none)),
+    ]
+    outcomes = ["8.00 spent, 0.00 held", "10.00 spent, 1.00 held", "10.00 spent, 2.00 held"]
+    simulate(only: [], () => {
+      refusals = tasks.map_index(3, i => refusal(sent[i].0, sent[i].1))
+      accepted = [0, 1, 2].filter(i => refusals[i] == "")
+      expect accepted.map(i => outcomes[i])
+        == ["{crew.card(id).standing.spent} spent, {crew.held(id)} held"]
+    })
+  })
+}
+
+test "time is held once and paid once, even if the server crashes or its disk fails" {
+  set_time_limit(2m)
+  play(() => {
+    crew = Crew()
+    id = crew.add_nearly_spent()
+    (bo, ann) = (
+      crew.bo.with_header("idempotency-key", "entry"),
+      crew.ann.with_header("idempotency-key", "grant"),
+    )
+    fails_at_grant = each(false, true)
+    entry = crew.running_past(id, 5.0, 4.0)
+    if not fails_at_grant { _ = simulate(() => bo.post_call(entry)) }
+    bo.send(entry)
+    grant = crew.granting(id, 1.0)
+    if fails_at_grant { _ = simulate(() => ann.post_call(grant)) }
+    ann.send(grant)
+    kill()
+    start([])
+    expect crew.timesheet() == ["bo 2 h unfunded", "bo 1 h", "bo 2 h", "bo 8 h"]
+  })
+}
