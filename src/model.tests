@@ -26,6 +26,7 @@ type Deed =
   | assign(Person?)
   | take_task
   | log(Portion)
+  | run_past(by: Portion, is_asking: Bool)
   | take_back
   | lower(Portion)
   | ask
@@ -38,7 +39,7 @@ type Deed =
   | hand_over(Person)
   | restart
 
-type TaskChoice = Int where 0 <= it <= 3
+type TaskChoice = Int where 0 <= it <= 4
 
 // If `by` is none, the lead does it.
 data Step { deed: Deed, by: Person?, task: TaskChoice }
@@ -57,18 +58,26 @@ fn Portion.of_limit(self, limit: Hours) -> Amount {
 
 // ## The model
 
+// Every request is for this much.
+const asked_for: Amount = 1.0
+
+data Time { person: Person, hours: Hours, is_unfunded: Bool = false }
+
 data Job {
   worker: Person?,
   planned: Hours,
   granted: Hours = 0.0,
-  logged: List<(Person, Hours)> = [],
+  logged: List<Time> = [],
+  held: Time? = none,
   is_asking: Bool = false,
   is_closed: Bool = false,
-  signatures: List<Text> = [],            // who is named by each line of its history
-  corrections: List<(Text, Hours)> = [],  // whose time the lead took hours off, and how many
+  signatures: List<Text> = [],               // who is named by each line of its history
+  settled: List<(Text, Hours, Hours)> = [],  // whose held time was paid, and left unfunded
+  corrections: List<(Text, Hours)> = [],     // whose time the lead took hours off, and how many
 }
 
-fn Job.spent(self) -> Hours { @logged.sum(it => it.1) }
+fn Job.spent(self) -> Hours { @logged.filter(it => not it.is_unfunded).sum(it => it.hours) }
+fn Job.unfunded(self) -> Hours { @logged.filter(it => it.is_unfunded).sum(it => it.hours) }
 fn Job.unused(self) -> Hours { @planned + @granted - @spent() }
 
 fn Job.returned(self) -> Hours {
@@ -87,10 +96,11 @@ fn Model.budget(self) -> Budget {
 fn Model.hours_for(self, deed: Deed, at: Int) -> Amount {
   match deed {
     :add(portion, _) | :grant(portion) => portion.of_limit(@budget().reserve)
+    :run_past(portion, _) => @jobs[at].unused() + portion.of_limit(asked_for)
     :replan(portion) => portion.of_limit(@budget().reserve + @jobs[at].planned)
     :log(portion) => portion.of_limit(@jobs[at].unused())
-    :lower(portion) => portion.of_limit((@jobs[at].logged.last()?.1 else 0.0) - 0.01)
-    else => 1.0
+    :lower(portion) => portion.of_limit((@jobs[at].logged.last()?.hours else 0.0) - 0.01)
+    else => asked_for
   }
 }
 
@@ -102,17 +112,21 @@ fn Model.allows(self, person: Person, deed: Deed, at: Int, hours: Hours) -> Bool
   may_decide = is_lead and not job.is_closed
   may_work = (is_lead or job.worker == person) and not job.is_closed
   may_correct = is_lead and not job.logged.is_empty()
-  is_untouched = job.logged.is_empty() and job.granted == 0.0
+  is_untouched = job.spent() == 0.0 and job.granted == 0.0
   match deed {
     :replan(_) =>
       may_decide and (hours == job.planned or (is_untouched and hours - job.planned <= left))
     :assign(_) | :give_up => may_decide
     :take_task => job.worker is none and not job.is_closed
     :log(_) => may_work and hours <= job.unused()
+    :run_past(_, is_asking) => may_work
+      and is_asking != job.is_asking
+      and 0.0 < job.unused()
+      and hours - job.unused() <= asked_for
     :take_back =>
-      not job.is_asking and (may_correct or (may_work and job.logged.last()?.0 == person))
-    :lower(_) => is_lead and not job.is_asking and hours < (job.logged.last()?.1 else 0.0)
-    :ask => may_work and not job.is_asking and not job.logged.is_empty()
+      not job.is_asking and (may_correct or (may_work and job.logged.last()?.person == person))
+    :lower(_) => is_lead and not job.is_asking and hours < (job.logged.last()?.hours else 0.0)
+    :ask => may_work and not job.is_asking and job.spent() > 0.0
     :withdraw => may_work and job.is_asking
     :decline => may_decide and job.is_asking
     :grant(_) => may_decide and job.is_asking and hours <= left
@@ -139,9 +153,23 @@ fn Model.apply(edit self, person: Person, deed: Deed, at: Int, hours: Hours) {
 }
 
 fn Job.note_any_correction(edit self, deed: Deed, hours: Hours) {
-  (worker, logged) = @logged.last() else return
-  if deed is :take_back { @corrections.push((worker.name, logged)) }
-  if deed is :lower(_) { @corrections.push((worker.name, logged - hours)) }
+  latest = @logged.last() else return
+  if deed is :take_back { @corrections.push((latest.person.name, latest.hours)) }
+  if deed is :lower(_) {
+    @corrections.push((latest.person.name, latest.hours - hours))
+  }
+}
+
+fn Job.end_request(edit self, granted: Hours) {
+  (@is_asking, @granted) = (false, @granted + granted)
+  Time { person, hours, .. } = @held.take() else return
+  paid = min(hours, granted)
+  if paid > 0.0 { @logged.push(Time { person, hours: paid }) }
+  if paid < hours {
+    @logged.push(Time { person, hours: hours - paid, is_unfunded: true })
+  }
+
+  @settled.push((person.name, paid, hours - paid))
 }
 
 fn Job.apply(edit self, person: Person, deed: Deed, hours: Hours) {
@@ -152,13 +180,21 @@ fn Job.apply(edit self, person: Person, deed: Deed, hours: Hours) {
     :replan(_) => @planned = hours
     :assign(worker) => @worker = worker
     :take_task => @worker = person
-    :log(_) => @logged.push((person, hours))
+    :log(_) => @logged.push(Time { person, hours })
+    :run_past(_, _) => {
+      fits = @unused()
+      @logged.push(Time { person, hours: fits })
+      (@held, @is_asking) = (Time { person, hours: hours - fits }, true)
+    }
     :take_back => _ = @logged.pop()
-    :lower(_) => @logged[@logged.size - 1].1 = hours
+    :lower(_) => @logged[@logged.size - 1].hours = hours
     :ask => @is_asking = true
-    :withdraw | :decline => @is_asking = false
-    :grant(_) => (@granted, @is_asking) = (@granted + hours, false)
-    :finish | :give_up => (@is_closed, @is_asking) = (true, false)
+    :withdraw | :decline => @end_request(0.0)
+    :grant(_) => @end_request(hours)
+    :finish | :give_up => {
+      @end_request(0.0)
+      @is_closed = true
+    }
     :reopen => @is_closed = false
     :add(_, _) | :hand_over(_) | :restart => panic("that isn't done to a task")
   }
@@ -210,6 +246,8 @@ fn Run.send(self, person: Person, deed: Deed, at: Int, hours: Amount) -> Bool {
     }
     :take_task => Server.planning.take_task(id, card.id)
     :log(_) => @crew.logging(card.id, hours)
+    :run_past(_, is_asking) =>
+      @crew.running_past(card.id, hours, if is_asking { asked_for } else { none })
     :take_back => Server.work.take_back(id, @latest_entry(card.id))
     :lower(_) => Server.work.lower(id, @latest_entry(card.id), hours)
     :ask => Server.decisions.ask(id, card.id, hours, "The rest")
@@ -230,13 +268,15 @@ fn Run.send(self, person: Person, deed: Deed, at: Int, hours: Amount) -> Bool {
   is_accepted(client, call)
 }
 
-fn Run.take_step(edit self, step: Step) {
+// Returns who took the step and for how many hours, if it was accepted.
+fn Run.take_step(edit self, step: Step) -> (Person, Hours)? {
   (person, at) = (step.by else @model.lead, step.task % max(@model.jobs.size, 1))
   hours = @model.hours_for(step.deed, at)
   is_allowed = @model.allows(person, step.deed, at, hours)
   expect @send(person, step.deed, at, hours) == is_allowed
   if is_allowed { @model.apply(person, step.deed, at, hours) }
   expect @crew.cy.send(Server.projects.one(@crew.id)).budget == @model.budget()
+  if is_allowed { (person, hours) } else { none }
 }
 
 fn Run.compare_screens(self) {
@@ -251,6 +291,8 @@ fn Run.compare_screens(self) {
     effect = report.effects.first_where(it => it.task_id == card.id)
     expect (effect?.drained else 0.0, effect?.refilled else 0.0) == (job.granted, job.returned())
     expect (card.standing.spent, card.allotted) == (job.spent(), job.unused() - job.returned())
+    expect (@crew.held(card.id), card.unfunded) == (job.held?.hours else 0.0, job.unfunded())
+    expect card.whose_held_time == job.held.map(it => Text(it.person.name))
     expect card.worker == job.worker.map(it => Text(it.name))
 
     lines = cy.send(Server.history.of_task(id, card.id, 100)).reversed()
@@ -262,12 +304,18 @@ fn Run.compare_screens(self) {
     })
 
     expect corrections == job.corrections
+    settled = lines.filter_map(
+      line => line.settled.map(it => (line.whose_time, Hours(it.paid), Hours(it.unfunded)))
+    )
+    expect settled == job.settled
     entries = cy.send(Server.work.entries(id, card.id, 100)).reversed()
-    expect entries.map(it => (it.person, it.hours)) == job.logged.map(it => (Text(it.0.name), it.1))
+    expect entries.map(it => (it.person, it.hours, it.is_unfunded))
+      == job.logged.map(it => (Text(it.person.name), it.hours, it.is_unfunded))
   }
 }
 
-// This leaves a task that's asking, one that's half done, and a free one.
+// This leaves a task that's asking, one that's half done, a free one, and one that has both
+// unfunded and held time.
 const opening: List<Step> = [
   Step { deed: :add(:half, :bo), by: none, task: 0 },
   Step { deed: :add(:half, :cy), by: none, task: 0 },
@@ -275,12 +323,18 @@ const opening: List<Step> = [
   Step { deed: :log(:the_limit), by: :bo, task: 0 },
   Step { deed: :ask, by: :bo, task: 0 },
   Step { deed: :log(:half), by: :cy, task: 1 },
+  Step { deed: :add(:half, :bo), by: none, task: 0 },
+  Step { deed: :run_past(:the_limit, true), by: :bo, task: 3 },
+  Step { deed: :grant(:a_hundredth), by: none, task: 3 },
+  Step { deed: :ask, by: :bo, task: 3 },
+  Step { deed: :grant(:half), by: none, task: 3 },
+  Step { deed: :run_past(:half, true), by: :bo, task: 3 },
 ]
 
 fn compare(steps: [Step]) {
   play(() => {
     var run = Run()
-    for step in opening + steps { run.take_step(step) }
+    for step in opening + steps { _ = run.take_step(step) }
     run.compare_screens()
   })
 }
@@ -295,7 +349,7 @@ test "whatever has happened, the lead can take back every hour that's logged" (s
   set_time_limit(5m)
   play(() => {
     var run = Run()
-    for step in opening + steps { run.take_step(step) }
+    for step in opening + steps { _ = run.take_step(step) }
     lead = run.client_of(run.model.lead)
     for card in lead.send(Server.board.cards(run.crew.id)) {
       if card.standing.request is not none { lead.send(run.crew.withdrawing(card.id)) }
@@ -306,6 +360,28 @@ test "whatever has happened, the lead can take back every hour that's logged" (s
     }
 
     expect lead.send(Server.projects.one(run.crew.id)).budget.spent == 0.0
+    expect lead.send(Server.board.cards(run.crew.id)).all(it => it.unfunded == 0.0)
+  })
+}
+
+// This doesn't ask the model where an hour should be, but only that it's somewhere.
+test "no accepted hour is lost, counted twice or put in another's name" (steps: Steps)
+    with scenarios {
+  set_time_limit(5m)
+  play(() => {
+    var run = Run(), entered: List<Hours> = [0.0, 0.0, 0.0]
+    Crew { id, ann, .. } = copy run.crew
+    for step in opening + steps.filter(it => it.deed is not (:take_back | :lower(_))) {
+      (person, hours) = run.take_step(step) else continue
+      if step.deed is :log(_) | :run_past(_, _) { entered[Int(person)] += hours }
+    }
+
+    (rows, cards) = (ann.send(Server.work.timesheet(id)), ann.send(Server.board.cards(id)))
+    for person in Person.all {
+      held = cards.filter(it => it.whose_held_time == person.name).sum(it => run.crew.held(it.id))
+      expect rows.filter(it => it.person == person.name).sum(it => it.hours) + held
+        == entered[Int(person)]
+    }
   })
 }
 
@@ -317,7 +393,7 @@ test "no decision is taken on a task as it was before a step" (steps: Steps) wit
     Crew { id, ann, .. } = copy run.crew
     for step in opening + steps {
       (earlier, cards) = (copy run.model.jobs, ann.send(Server.board.cards(id)))
-      run.take_step(step)
+      _ = run.take_step(step)
       for at, was in earlier {
         job = run.model.jobs[at]
         if (job.signatures, job.logged) == (was.signatures, was.logged) { continue }
@@ -364,11 +440,11 @@ test "at each stage, a task's sheet offers someone just what the model allows th
     var run = Run()
     person = each(Person.ann, Person.bo)
     worker: Person? = each(some(Person.ann), some(Person.bo), none)
-    run.take_step(Step { deed: :add(:half, worker), by: none, task: 0 })
+    _ = run.take_step(Step { deed: :add(:half, worker), by: none, task: 0 })
     task_id = copy run.crew.ann.send(Server.board.cards(run.crew.id))[0].id
     asker = worker else Person.ann
     for deed in life[..each(0..=life.size)] {
-      run.take_step(Step { deed, by: if deed is :ask { asker } else { none }, task: 0 })
+      _ = run.take_step(Step { deed, by: if deed is :ask { asker } else { none }, task: 0 })
     }
 
     tab = run.crew.open(run.client_of(person), "board/{task_id}")
