@@ -1,7 +1,7 @@
 // Time that runs past a ceiling is held, and is then paid or left unfunded.
 import tasks
 import test_tabs { css }
-import server/scenarios { kill, start }
+import server/scenarios { kill, start, wait }
 import ./crew { Crew, refusal, today }
 import ./decisions { has_changed }
 import ./main { play }
@@ -140,6 +140,134 @@ test "an entry past the ceiling is refused whole unless all of it can be saved a
     crew.bo.send(crew.logging(id, 2.0))
     expect refusal(crew.bo, crew.running_past(id, 1.0, none))
       == "This task has reached its ceiling. Stop, and ask for more."
+  })
+}
+
+// ## Through the page
+
+test "the page keeps an entry that's too long, and offers to log what fits and ask for more" {
+  play(() => {
+    crew = Crew()
+    id = crew.add_nearly_spent()
+    bo = crew.open(crew.bo, "board/{id}")
+    bo.type("Hours", "3")
+    bo.type("Day", "2027-01-04")
+    bo.type("Note", "Loft")
+    bo.type("What's left to do?", "The eaves")
+    bo.type("Hours needed", "0.5")
+    bo.type("Hours", "")
+    bo.type("Hours", "3")
+    if each(false, true) {
+      wait(2s)
+      bo.reload()
+    }
+
+    expect bo.texts(css(".overrun")) == [
+      "Only 2 h fits under the ceiling. The other 1 h will be held with your request. Any that isn't granted becomes unfunded.",
+    ]
+    bo.click("Log 2 h and ask for more")
+    expect bo.is_visible("That would hold 1 h, and the request asks for only 0.5 h.")
+    expect bo.texts(css(".budget dd")) == ["8 h", "2 h", "90 h", "100 h"]
+
+    bo.type("Hours needed", "4")
+    bo.click("Log 2 h and ask for more")
+    expect bo.texts(css(".budget dd")) == ["10 h", "0 h", "90 h", "100 h"]
+    expect bo.texts(css(".held :is(strong, small)")) == ["1 h held", "bo · Jan 4, 2027 · Loft"]
+    expect bo.texts(css(".lane-stopped .badge")) == ["Asks for 4 h · 1 h held"]
+
+    crew.ann.send(Server.team.remove(crew.id, crew.id_of("bo")))
+    ann = crew.ann.open_tab("/")
+    expect ann.texts(css(".requests .badge")) == ["Asks for 4 h · 1 h held"]
+    ann.click(css(".requests .task"))
+    ann.click("Grant")
+    expect crew.open(crew.cy, "timesheet").texts(css("tbody tr")) == [
+      "Insulation Mar 1, 2027 bo 8.00",
+      "Insulation Jan 4, 2027 bo Loft 1.00",
+      "Insulation Jan 4, 2027 bo Loft 2.00",
+    ]
+  })
+}
+
+test "hours that are typed with a decimal comma get the same offer" {
+  play(() => {
+    crew = Crew()
+    id = crew.add_nearly_spent()
+    crew.open(crew.bo, "board").close()  // This signs their browser in.
+    bo = test_tabs.open_blank_tab(browser: "bo")
+    bo.set_language("de")
+    bo.visit("/projects/{crew.id}/board/{id}")
+    bo.type("Hours", "3,5")
+    bo.click("Log time")
+    bo.type("What's left to do?", "The eaves")
+    bo.type("Hours needed", "1,5")
+    bo.click("Log 2 h and ask for more")
+    expect crew.held(id) == 1.5
+  })
+}
+
+test "an entry that has just stopped fitting is kept, and gets the same offer" {
+  play(() => {
+    crew = Crew()
+    id = crew.add_nearly_spent()
+    bo = crew.open(crew.bo, "board/{id}")
+    bo.type("Hours", "2")
+    bo.set_network(:late_request(2s))
+    bo.click("Log time")
+    crew.ann.send(crew.logging(id, 0.5))
+    bo.set_network(:ok)
+    wait(10s)
+    expect bo.value("Hours") == "2" and bo.is_visible("Log 1.5 h and ask for more")
+    expect crew.timesheet() == ["ann 0.5 h", "bo 8 h"]
+  })
+}
+
+test "time is held with the request that waits, and stops a grant from a form that was open" {
+  play(() => {
+    crew = Crew()
+    id = crew.add_nearly_spent()
+    crew.bo.send(crew.asking(id, 5.0))
+    (ann, bo) = (crew.open(crew.ann, "board/{id}"), crew.open(crew.bo, "board/{id}"))
+    bo.type("Hours", "7.01")
+    expect bo.screen().contains("The other 5.01 h can't be held")
+    bo.click("Log 2 h and hold 5.01 h")
+    expect crew.timesheet() == ["bo 8 h"]
+    bo.type("Hours", "7")
+    bo.click("Log 2 h and hold 5 h")
+    wait(each(0s, 3s))
+    ann.click("Grant")
+    expect ann.screen().contains("has changed since") and crew.held(id) == 5.0
+    expect ann.texts(css(".held strong")) == ["5 h held"]
+  })
+}
+
+// Each way to end a request that doesn't pay for it all.
+table Ending | button: Str            | confirms: Str | left: Str {
+  grant      | "Grant"                | "Grant it"    | "2 h"
+  decline    | "Decline"              | "Decline it"  | "3 h"
+  drop       | "Drop task"            | "Drop it"     | "3 h"
+  withdraw   | "Withdraw the request" | "Withdraw it" | "3 h"
+  finish     | "Finish task"          | "Finish it"   | "3 h"
+}
+
+test "the page warns before anything leaves held time unfunded" {
+  play(() => {
+    crew = Crew()
+    id = crew.add_nearly_spent()
+    crew.bo.send(crew.running_past(id, 5.0, 4.0))
+    ending = Ending.all[each(0..Ending.all.size)]
+    tab = crew.open(if ending is :withdraw | :finish { crew.bo } else { crew.ann }, "board/{id}")
+    if ending is :grant { tab.type("Hours to grant", "1") }
+    tab.click(ending.button)
+    tab.click("Cancel")
+    expect crew.held(id) == 3.0
+
+    tab.click(ending.button)
+    expect tab.is_visible(
+      "This leaves {ending.left} of bo's held time unfunded. No later grant will pay for it."
+    )
+    if ending is :decline { tab.type("Reason for declining", "No") }
+    tab.click(ending.confirms)
+    expect crew.timesheet()[0] == "bo {ending.left} unfunded"
   })
 }
 

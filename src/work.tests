@@ -113,10 +113,7 @@ test "a worker logs time, is stopped at the ceiling, and takes a mistake back" w
     expect sizes(bo, ["dialog .used"]) == ["25%"]
 
     bo.type("Hours", "8")
-    bo.click("Log time")
-    expect bo.is_visible(
-      "Only 7.5 h is left under the ceiling. The rest has to be held with a request."
-    )
+    expect bo.is_visible("Log 7.5 h and ask for more") and not bo.is_visible("Log time")
     bo.click("All 7.5 h")
     bo.click("Log time")
     expect bo.texts(css(".lane-stopped h3")) == ["Design"] and not bo.is_visible("Log time")

@@ -1,6 +1,7 @@
 // The parts of a task's sheet that are for asking, granting and closing.
 import calls
 import icons { Icon }
+import locale
 import widgets/dialog
 import widgets/relative_time { RelativeTime }
 import widgets/toasts
@@ -58,14 +59,52 @@ pub view AskAhead(card: Card) {
   }
 }
 
+// Warns of the held time that would be left unpaid, if the request ended with this much granted.
+fn unfunded_warning(card: Card, granted: Hours = 0.0) -> Text? {
+  held = try (try card.standing.request).held
+  if held.hours <= granted { return none }
+  "This leaves {in_hours(held.hours - granted)} of {card.whose_held_time else ""}'s held time unfunded. No later grant will pay for it."
+}
+
+view UnfundedWarning(card: Card) {
+  if unfunded_warning(card) is some(warning) { <p class="danger">{warning}</p> }
+}
+
 // This stays while there's no request, so that the decision notices when one replaces another.
 pub view RequestPanel(card: Card, overview: Overview) {
   live decision = calls.deciding_on(card.question)
   live reserve = overview.budget.reserve
 
   fn grant(hours: Amount, reason: Note) {
+    warning = unfunded_warning(card, granted: hours)
+    if warning is some(detail)
+        and not await dialog.confirm(
+          "Grant only {in_hours(hours)}?",
+          detail: detail,
+          accept: "Grant it",
+        ) {
+      return
+    }
+
+    leaves_room = hours > (card.standing.request?.held?.hours else 0.0)
     await Server.decisions.grant(card.project_id, @decision.seen, hours, reason: reason)
-    toasts.show("Granted. Work can go on.", kind: :success)
+    toasts.show(
+      if leaves_room { "Granted. Work can go on." } else { "Granted. It all paid for held time." },
+      kind: :success,
+    )
+  }
+
+  fn withdraw() {
+    if unfunded_warning(card) is some(detail)
+        and not await dialog.confirm(
+          "Withdraw this request?",
+          detail: detail,
+          accept: "Withdraw it",
+        ) {
+      return
+    }
+
+    await Server.decisions.withdraw(card.project_id, @decision.seen)
   }
 
   request = card.question.request else return
@@ -78,6 +117,15 @@ pub view RequestPanel(card: Card, overview: Overview) {
       <small class="muted"><RelativeTime at={request.at} is_past={true}/></small>
     </div>
     <p class="written">{request.left_to_do}</p>
+    if request.held is some(held) {
+      <div class="held">
+        <p><strong>"{in_hours(held.hours)} held"</strong>". A grant pays for this first."</p>
+        <small class="written muted">
+          "{card.whose_held_time else ""} · {locale.date(held.day)}"
+          if not held.note.is_blank() { " · {held.note}" }
+        </small>
+      </div>
+    }
     if not overview.is_lead and card.allotted > 0.0 {
       <p class="muted">"Work can go on up to the ceiling while {overview.lead} decides."</p>
     } else if not overview.is_lead {
@@ -96,15 +144,11 @@ pub view RequestPanel(card: Card, overview: Overview) {
     }
     if overview.is_lead and not card.is_my_request {
       <DeclineButton
+        card={card}
         on.decline={await Server.decisions.decline(card.project_id, @decision.seen, value)}
       />
     } else if card.may_work {
-      <button
-        class="link"
-        on.click={await Server.decisions.withdraw(card.project_id, @decision.seen)}
-      >
-        "Withdraw the request"
-      </button>
+      <button class="link" on.click={await withdraw()}>"Withdraw the request"</button>
     }
   </section>
 }
@@ -130,7 +174,7 @@ view GrantForm(asked: Hours, reserve: Hours, on.grant: (Amount, Note)) {
   </form>
 }
 
-view DeclineButton(on.decline: Reason) {
+view DeclineButton(card: Card, on.decline: Reason) {
   var is_declining = false
 
   fn decline(reason: Reason) { await on.decline(reason) }
@@ -140,6 +184,7 @@ view DeclineButton(on.decline: Reason) {
     <FormDialog title="Decline this request?" form_id="decline" on.close={@is_declining = false}>
       <form id="decline" on.submit={await decline(form)}>
         <p>"The task stays open, with the ceiling that it has."</p>
+        <UnfundedWarning card={card}/>
         <NoteField label="Reason for declining" name="reason" required autofocus/>
         <FormButtons submit="Decline it" on.cancel={@is_declining = false}/>
       </form>
@@ -163,7 +208,7 @@ pub view ClosingButtons(card: Card, is_lead: Bool) {
   fn finish() {
     if await dialog.confirm(
       "Finish this task?",
-      detail: what_returns(@unused),
+      detail: unfunded_warning(card) else what_returns(@unused),
       accept: "Finish it",
     ) {
       await Server.decisions.finish(card.project_id, @decision.seen)
@@ -201,6 +246,7 @@ pub view ClosingButtons(card: Card, is_lead: Bool) {
         }
       >
         <p>{what_returns(@unused)}</p>
+        <UnfundedWarning card={card}/>
         <NoteField label="Reason (optional)" name="reason" autofocus/>
         <FormButtons submit="Drop it" is_destructive={true} on.cancel={@is_dropping = false}/>
       </form>

@@ -36,7 +36,10 @@ pub view Worker(card: Card) {
 pub view StageBadge(card: Card) {
   match card.standing.stage {
     :to_do | :in_progress | :asking => if card.standing.request is some(request) {
-      <span class="badge warning">"Asks for {in_hours(request.hours)}"</span>
+      <span class="badge warning">
+        "Asks for {in_hours(request.hours)}"
+        if request.held is some(held) { " · {in_hours(held.hours)} held" }
+      </span>
     }
     :stopped => <span class="badge danger">"At its ceiling"</span>
     :finished => <span class="badge success">"Finished"</span>

@@ -4,17 +4,24 @@ import form_state
 import icons { Icon }
 import locale
 import tab
+import time
 import widgets/dialog
-import ../../share/hours { Hours, in_hours }
+import ../../share/hours { Amount, Hours, in_hours }
 import ../../src/board { Card }
-import ../../src/work { EntryHours, LoggedTime }
-import ./form_parts { FormButtons, FormDialog, HoursField }
+import ../../src/project { Note }
+import ../../src/work { EntryHours, LoggedTime, NewRequest }
+import ./form_parts { FormButtons, FormDialog, HoursField, NoteField }
 import ./layout { Field }
 
 const usual_amounts: List<Hours> = [0.25, 0.5, 1.0, 2.0, 4.0]
 
 pub view LogTimeForm(card: Card) {
   var today = locale.local_date(Clock.now())
+  var typed: Hours? = none
+
+  // The hours of the entry that would pass the ceiling.
+  live overrun: Hours = max(@typed else 0.0, card.allotted) - card.allotted
+  live is_asking = @overrun > 0.0 and card.standing.request is none
 
   // A sheet may stay open overnight. An entry that has been begun keeps the day that it shows.
   task follow_the_calendar {
@@ -30,17 +37,31 @@ pub view LogTimeForm(card: Card) {
     await form_state.enter("log-time", "hours", hours.text().without_trailing_zeros())
   }
 
-  <form
-    id="log-time"
-    class="card"
-    on.submit={
-      // allow(unchecked-edit): This only adds an entry, and today is just a suggestion.
-      await Server.work.log_time(card.project_id, card.id, form)
-      form.reset()
+  // Returns false if the offer has yet to be seen, as for "3,5", which only the form can read.
+  fn save(hours: Amount, day: time.Date, note: Note, asking: NewRequest?) -> Bool {
+    was_read = @typed == hours
+    @typed = hours
+    if hours <= card.allotted {
+      await Server.work.log_time(card.project_id, card.id, hours, day, note)
+    } else if was_read {
+      await Server.work.log_past_ceiling(card.project_id, card.id, hours, day, note, asking)
+    } else {
+      return false
     }
-  >
+
+    @typed = none
+    true
+  }
+
+  // allow(unchecked-edit): This only adds an entry, and today is just a suggestion.
+  <form id="log-time" class="card" on.submit={if await save(form) { form.reset() }}>
     <div class="field-pair">
-      <HoursField label="Hours" name="hours" placeholder="1.5"/>
+      <HoursField
+        label="Hours"
+        name="hours"
+        placeholder="1.5"
+        on.input={@typed = Hours.read(value)}
+      />
       // Without a `min`, the page would refuse the year 27 in other words than the server's.
       <Field label="Day" name="day" type="date" min="0001-01-01" value={@today} required/>
     </div>
@@ -55,8 +76,49 @@ pub view LogTimeForm(card: Card) {
       </button>
     </div>
     <Field label="Note" name="note" placeholder="What did you do?" autocomplete="off"/>
-    <footer><button class="primary">"Log time"</button></footer>
+    if @overrun > 0.0 { <OverrunOffer card={card} overrun={@overrun}/> }
+
+    // These are only hidden, so that they keep their text while the hours are retyped.
+    <fieldset hidden={not @is_asking} disabled={not @is_asking}>
+      <NoteField label="What's left to do?" name="asking.left_to_do" required/>
+      <HoursField
+        label="Hours needed"
+        name="asking.hours"
+        hint="Ask for at least the {in_hours(@overrun)} that will be held."
+      />
+    </fieldset>
+    <footer>
+      <button class="primary">
+        if @overrun == 0.0 {
+          "Log time"
+        } else if @is_asking {
+          "Log {in_hours(card.allotted)} and ask for more"
+        } else {
+          "Log {in_hours(card.allotted)} and hold {in_hours(@overrun)}"
+        }
+      </button>
+    </footer>
   </form>
+}
+
+fn what_becomes_of(overrun: Hours, card: Card) -> Text {
+  risk = "Any that isn't granted becomes unfunded."
+  asked = (card.standing.request else return "will be held with your request. {risk}").hours
+  if overrun <= asked {
+    return "will be held with the request for {in_hours(asked)}. {risk}"
+  }
+
+  "can't be held, since the request is for only {in_hours(asked)}. Once that's withdrawn or answered, you can ask for more with this entry."
+}
+
+view OverrunOffer(card: Card, overrun: Hours) {
+  <div class="alert warning overrun" role="status">
+    <Icon name={icons.hand}/>
+    <p>
+      "Only {in_hours(card.allotted)} fits under the ceiling. "
+      "The other {in_hours(overrun)} {what_becomes_of(overrun, card)}"
+    </p>
+  </div>
 }
 
 pub view EntryList(card: Card, is_lead: Bool, entries: List<LoggedTime>) {
