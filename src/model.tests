@@ -285,6 +285,7 @@ fn Run.compare_screens(self) {
   expect report.moves.map(it => it.level) == @model.levels
   expect report.moves.sum(it => it.change) == @model.budget().reserve - 100.0
   expect report.planned == @model.jobs.sum(it => it.planned)
+  expect cy.send(Server.projects.one(id)).unfunded == @model.jobs.sum(it => it.unfunded())
   expect cards.size == @model.jobs.size
   for at, job in @model.jobs {
     card = cards[at]

@@ -11,7 +11,16 @@ import ./sums
 import ./task { Task }
 
 pub data Budget { total: Hours, spent: Hours, allotted: Hours, reserve: Hours }
-pub data Overview { key id: Text, details: Details, lead: Text, is_lead: Bool, budget: Budget }
+
+// `unfunded` hours are no part of the budget.
+pub data Overview {
+  key id: Text,
+  details: Details,
+  lead: Text,
+  is_lead: Bool,
+  budget: Budget,
+  unfunded: Hours,
+}
 
 // The four figures add up, and each is what's saved for this project, or a sum over all its tasks.
 spec fn Budget.is_right(self, db: State, project_id: Str) -> Bool {
@@ -62,6 +71,7 @@ fn overview_for(db: State, me: Teammate) -> Overview {
     lead: account.name_of(db, lead_id),
     is_lead: me.is_lead(db),
     budget: Budget { total, spent, allotted, reserve },
+    unfunded: tasks.sum(((_, task)) => task.unfunded),
   }
 }
 

@@ -271,6 +271,43 @@ test "the page warns before anything leaves held time unfunded" {
   })
 }
 
+test "unfunded time is marked and totaled apart, and is lowered or taken back as an entry is" {
+  play(() => {
+    crew = Crew()
+    (id, other) = (crew.add_nearly_spent(), crew.add("Roof", 1.0, worker: "cy"))
+    crew.bo.send(crew.running_past(id, 5.0, 4.0))
+    sheet = crew.open(crew.cy, "timesheet")
+    expect sheet.is_visible("Total: 10 h") and sheet.count(css(".unfunded-total")) == 0
+    crew.ann.send(crew.granting(id, 1.0))
+    wait(2s)
+    expect sheet.is_visible("Total: 11 h spent, and 2 h unfunded")
+    expect sheet.texts(css("tbody tr"))[..2]
+      == ["Insulation Mar 1, 2027 bo Loft Unfunded 2.00", "Insulation Mar 1, 2027 bo Loft 1.00"]
+
+    crew.cy.send(crew.running_past(other, 1.5, 1.0))
+    crew.cy.send(crew.withdrawing(other))
+    (ann, bo) = (crew.open(crew.ann, "board/{id}"), crew.open(crew.bo, "board/{id}"))
+    expect ann.texts(css(".unfunded-total .badge")) == ["2.5 h unfunded"]
+    expect ann.texts(css(".totals")) == ["11 h spent, and 2 h unfunded"]
+    expect ann.texts(css(".entries li"))[..2]
+      == ["Loft bo · Mar 1, 2027 Unfunded 2 h", "Loft bo · Mar 1, 2027 1 h"]
+    figures = ann.texts(css(".budget dd"))
+    expect figures == ["12 h", "0 h", "88 h", "100 h"]
+
+    ann.click("Lower 2 h unfunded")
+    expect ann.is_visible("The rest will no longer count as unfunded.")
+    ann.type("The right hours", "0.75")
+    ann.click("Lower it")
+    expect ann.texts(css(".totals")) == ["11 h spent, and 0.75 h unfunded"]
+
+    bo.reload()
+    bo.click("Take back 0.75 h unfunded")
+    bo.click("Take it back")
+    expect bo.count(css(".totals")) == 0 and bo.texts(css(".budget dd")) == figures
+    expect bo.texts(css(".unfunded-total .badge")) == ["0.5 h unfunded"]
+  })
+}
+
 // ## Together
 
 test "of two grants that the reserve can't both pay, one is made, and the other's time stays held" {

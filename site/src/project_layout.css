@@ -22,3 +22,5 @@ hgroup { min-width: 0; overflow-wrap: anywhere }
   color: var(--muted-foreground);
   text-decoration: none;
 }
+
+.unfunded-total { display: flex; flex-wrap: wrap; align-items: center; gap: 0.25rem 0.5rem; margin: -0.5rem 0 0 }

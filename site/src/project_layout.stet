@@ -3,6 +3,7 @@ import editing { Draft }
 import icons { Icon }
 import router
 import widgets/tabs
+import ../../share/hours { in_hours }
 import ../../src/projects { Overview }
 import ../../src/team
 import ./budget_bar { BudgetBar }
@@ -41,6 +42,12 @@ pub view ProjectLayout(project_id: Text, children: view()) at "/projects/{projec
     </header>
     if @lead_is_disabled { <DisabledLeadNotice/> }
     <BudgetBar budget={@overview.budget} is_large={true}/>
+    if @overview.unfunded > 0.0 {
+      <p class="unfunded-total">
+        <span class="badge danger">"{in_hours(@overview.unfunded)} unfunded"</span>
+        <small class="muted">"Worked past a ceiling, and in none of these figures."</small>
+      </p>
+    }
     <tabs.Tabs
       id="sections"
       aria-label="Sections"

@@ -124,6 +124,11 @@ view OverrunOffer(card: Card, overrun: Hours) {
 pub view EntryList(card: Card, is_lead: Bool, entries: List<LoggedTime>) {
   <section>
     <h3>"Time logged"</h3>
+    if card.unfunded > 0.0 {
+      <p class="totals">
+        "{in_hours(card.standing.spent)} spent, and {in_hours(card.unfunded)} unfunded"
+      </p>
+    }
     if card.standing.request is not none {
       <p class="muted">"Nothing can be lowered or taken back while a request waits."</p>
     }
@@ -137,32 +142,32 @@ pub view EntryList(card: Card, is_lead: Bool, entries: List<LoggedTime>) {
 
 view EntryRow(card: Card, is_lead: Bool, entry: LoggedTime) {
   live decision = calls.deciding_on(EntryHours { id: entry.id, hours: entry.hours })
-  live outcome = if card.standing.stage is :finished | :dropped {
+  live outcome = if entry.is_unfunded {
+    "no longer count as unfunded"
+  } else if card.standing.stage is :finished | :dropped {
     "go to the reserve"
   } else {
     "be free for the task to use again"
   }
 
+  live amount = "{in_hours(entry.hours)}{if entry.is_unfunded { " unfunded" } else { "" }}"
   live is_locked = card.standing.request is not none
   var is_lowering = false
 
   fn take_back() {
     detail = "This time of {entry.person}'s will leave the timesheet, and {@outcome}."
-    if await dialog.confirm(
-      "Take back {in_hours(entry.hours)}?",
-      detail: detail,
-      accept: "Take it back",
-    ) {
+    if await dialog.confirm("Take back {@amount}?", detail: detail, accept: "Take it back") {
       await Server.work.take_back(card.project_id, @decision.seen)
     }
   }
 
   <li>
     <div>{entry.note} <small>"{entry.person} · {locale.date(entry.day)}"</small></div>
+    if entry.is_unfunded { <span class="badge danger">"Unfunded"</span> }
     if is_lead and not @is_locked {
       <button
         class="ghost icon small"
-        aria-label="Lower {in_hours(entry.hours)}"
+        aria-label="Lower {@amount}"
         data-tip="Lower"
         on.click={@is_lowering = true}
       >
@@ -172,7 +177,7 @@ view EntryRow(card: Card, is_lead: Bool, entry: LoggedTime) {
     if entry.may_take_back and not @is_locked {
       <button
         class="ghost icon small"
-        aria-label="Take back {in_hours(entry.hours)}"
+        aria-label="Take back {@amount}"
         data-tip="Take back"
         on.click={await take_back()}
       >

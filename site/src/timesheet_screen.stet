@@ -15,13 +15,21 @@ data Row {
   task_title: Text,
   note: Text,
   hours: Hours,
+  is_unfunded: Bool,
 }
 
 Row is fields.Fields
 
 fn Row.new(logged: LoggedTime) -> Row {
-  LoggedTime { id, day, person, task_id, task_title, note, hours, .. } = logged
-  Row { id, day, person, task_id, task_title, note, hours }
+  LoggedTime { id, day, person, task_id, task_title, note, hours, is_unfunded, .. } = logged
+  Row { id, day, person, task_id, task_title, note, hours, is_unfunded }
+}
+
+fn totals_of(rows: [Row]) -> Text {
+  spent = rows.sum(row => if row.is_unfunded { 0.0 } else { row.hours })
+  unfunded = rows.sum(row => if row.is_unfunded { row.hours } else { 0.0 })
+  if unfunded == 0.0 { return in_hours(spent) }
+  "{in_hours(spent)} spent, and {in_hours(unfunded)} unfunded"
 }
 
 view TimesheetScreen(project_id: Text) at "/projects/{project_id}/timesheet" in ProjectLayout {
@@ -43,11 +51,15 @@ view TimesheetScreen(project_id: Text) at "/projects/{project_id}/timesheet" in 
           {row.task_title}
         </a>
         "day" => "{locale.date(row.day)}"
+        "hours" if row.is_unfunded => {
+          <span class="badge danger">"Unfunded"</span>
+          " {@table.cell_text(row, field)}"
+        }
         else => "{@table.cell_text(row, field)}"
       }
     }
     view buttons() {
-      <strong class="sum">"Total: {in_hours(@table.matching_rows().sum(row => row.hours))}"</strong>
+      <strong class="sum">"Total: {totals_of(@table.matching_rows())}"</strong>
     }
   </DataTable>
 }
