@@ -1,9 +1,11 @@
 // Declining a request, and the reasons that the lead gives.
 import test_tabs { css }
 import server/scenarios { wait }
-import ./crew { Crew, refusal }
+import ./crew { Crew, add_to_team, refusal }
 import ./decisions
 import ./main { play }
+import ./project { Details }
+import ./projects
 import ./reserve
 
 with scenarios, test_tabs
@@ -84,5 +86,29 @@ test "the latest answer is shown however much history has followed it" {
     }
 
     expect crew.open(crew.cy, "board/{id}").texts(css(".answer :is(p, q)")) == ["ann granted 5 h"]
+  })
+}
+
+test "the grant form counts and totals the other requests that wait in its project" {
+  play(() => {
+    crew = Crew()
+    elsewhere = Crew {
+      ..crew,
+      id: crew.ann.send(Server.projects.start(Details { title: "Zoo" }, 50.0)),
+    }
+
+    add_to_team(crew.ann, elsewhere.id, crew.bo, "bo")
+    _ = elsewhere.add_asking("Cages", 1.0)
+    ann = crew.open(crew.ann, "board/{crew.add_asking("Design", 10.0)}")
+    expect ann.texts(css(".others")) == ["No other request is waiting."]
+
+    crew.bo.send(crew.asking(crew.add_nearly_spent(), 1.5))
+    wait(2s)
+    expect ann.texts(css(".others")) == ["1 other request is waiting, for 1.5 h."]
+    crew.bo.send(crew.running_past(crew.add_nearly_spent(), 5.0, 4.0))
+    wait(2s)
+    expect ann.texts(css(".others")) == ["2 other requests are waiting, for 5.5 h, with 3 h held."]
+    ann.click("Grant")
+    expect crew.reserve() == 65.0
   })
 }

@@ -319,6 +319,11 @@ test "of two grants that the reserve can't both pay, one is made, and the other'
     crew.cy.send(crew.running_past(ids[1], 5.0, 4.0))
     expect crew.figures() == "95 h spent, 0 h allotted, 5 h in reserve"
 
+    for id in ids {
+      expect crew.open(crew.ann, "board/{id}").texts(css(".others"))
+        == ["1 other request is waiting, for 4 h, with 4 h held."]
+    }
+
     grants = ids.map(id => crew.granting(id, 4.0))
     simulate(only: [], () => {
       refusals = tasks.map_index(2, i => refusal(crew.ann, grants[i]))

@@ -11,6 +11,7 @@ import ../../src/decisions
 import ../../src/event { Reason }
 import ../../src/project { Note }
 import ../../src/projects { Overview }
+import ../../src/task { Request }
 import ./form_parts { FormButtons, FormDialog, HoursField, NoteField }
 
 pub view AskForm(card: Card) {
@@ -71,7 +72,7 @@ view UnfundedWarning(card: Card) {
 }
 
 // This stays while there's no request, so that the decision notices when one replaces another.
-pub view RequestPanel(card: Card, overview: Overview) {
+pub view RequestPanel(card: Card, cards: List<Card>, overview: Overview) {
   live decision = calls.deciding_on(card.question)
   live reserve = overview.budget.reserve
 
@@ -139,6 +140,7 @@ pub view RequestPanel(card: Card, overview: Overview) {
         key={request.at}
         asked={request.hours}
         reserve={@reserve}
+        others={cards.filter(it => it.id != card.id).filter_map(it => it.standing.request)}
         on.grant={await grant(value.0, value.1)}
       />
     }
@@ -153,7 +155,15 @@ pub view RequestPanel(card: Card, overview: Overview) {
   </section>
 }
 
-view GrantForm(asked: Hours, reserve: Hours, on.grant: (Amount, Note)) {
+fn what_else_waits(others: [Request]) -> Text {
+  if others.is_empty() { return "No other request is waiting." }
+  (asked, held) =
+    (others.sum(it => Hours(it.hours)), others.sum(it => Hours(it.held?.hours else 0.0)))
+  waiting = "{others.size.with_noun("other request is", "other requests are")} waiting, for {in_hours(asked)}"
+  if held == 0.0 { "{waiting}." } else { "{waiting}, with {in_hours(held)} held." }
+}
+
+view GrantForm(asked: Hours, reserve: Hours, others: List<Request>, on.grant: (Amount, Note)) {
   // This doesn't follow the reserve, or the amount could change just before the lead presses Grant.
   var offered = min(asked, reserve)
 
@@ -171,6 +181,7 @@ view GrantForm(asked: Hours, reserve: Hours, on.grant: (Amount, Note)) {
       />
       <button class="primary">"Grant"</button>
     </div>
+    <small class="muted others">{what_else_waits(others)}</small>
   </form>
 }
 

@@ -27,6 +27,7 @@ view TaskSheet(
   live overview = await Server.projects.one(project_id)
   live lead_is_disabled = await Server.team.lead_is_disabled(project_id)
   live card = await Server.board.card(project_id, id)
+  live cards = await Server.board.cards(project_id)
   live entries = await Server.work.entries(project_id, id, @max_entries)
   live lines = await Server.history.of_task(project_id, id, @max_lines)
   live answer = await Server.history.latest_answer(project_id, id)
@@ -69,7 +70,7 @@ view TaskSheet(
       if not @card.plan.description.is_blank() { <p class="written">{@card.plan.description}</p> }
       <Gauge card={@card}/>
       if @lead_is_disabled { <DisabledLeadNotice/> }
-      <RequestPanel key={id} card={@card} overview={@overview}/>
+      <RequestPanel key={id} card={@card} cards={@cards} overview={@overview}/>
       if @card.may_work and @card.standing.stage is :stopped {
         <AskForm card={@card}/>
       } else if @card.may_work and @card.allotted > 0.0 {
