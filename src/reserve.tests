@@ -1,4 +1,4 @@
-import test_tabs { css }
+import test_tabs { BrowserTab, css }
 import server/scenarios
 import ./crew { Crew, sizes }
 import ./decisions
@@ -47,6 +47,7 @@ test "the waterfall follows the reserve through each move" {
     crew = eventful_project()
     tab = crew.open(crew.cy, "reserve")
     expect tab.texts(css(".moves .change")) == ["+5 h", "−8 h", "−4 h", "+1 h"]
+    expect tab.texts(css(".moves .level")) == ["40 h left", "32 h left", "28 h left", "29 h left"]
     expect tab.texts(css(".moves .drain p")) == ["Build", "Search"]
     expect tab.texts(css(".moves .axis span")) == ["40 h", "0 h"]
     expect sizes(tab, [".moves li:nth-child(1) .bar", ".moves li:nth-child(1) .below"])
@@ -59,6 +60,31 @@ test "the waterfall follows the reserve through each move" {
     tab.click("From the start")
     expect tab.texts(css(".moves .plan .change")) == ["−20 h", "−10 h", "−5 h", "−30 h"]
     expect tab.texts(css(".moves .axis span")) == ["100 h", "0 h"]
+  })
+}
+
+fn is_in_sight(tab: BrowserTab, step: Str) -> Bool {
+  (window, box) =
+    (tab.bounding_box(css(".moves .steps")), tab.bounding_box(css(".moves li:{step}")))
+  window.x - 1.0 <= box.x and box.x + box.width <= window.x + window.width + 1.0
+}
+
+test "on a phone, the waterfall opens on the latest steps, and scrolls back to the first" {
+  set_time_limit(2m)
+  play(() => {
+    crew = eventful_project()
+    for _ in 0..4 {
+      crew.ann.send(crew.dropping(crew.add("A task with a long title", 1.0)))
+    }
+
+    tab = crew.open(crew.cy, "board")
+    tab.resize(390, 800)
+    tab.click(css("[role=tab]", text: "Reserve"))
+    expect is_in_sight(tab, "last-child") and not is_in_sight(tab, "first-child")
+    tab.click("From the start")
+    expect is_in_sight(tab, "last-child")
+    tab.scroll_by(css(".moves .steps"), -5000.0, 0.0)
+    expect is_in_sight(tab, "first-child")
   })
 }
 

@@ -18,10 +18,13 @@
   white-space: nowrap;
 }
 
-ol { display: flex; flex: 1; margin: 0; padding: 0; overflow-x: auto; list-style: none }
-li { flex: 1 0 4.75rem; min-width: 0; max-width: 16rem; padding-block: 1.5rem 0.25rem; text-align: center; outline-offset: -2px }
+/* A reversed row begins scrolled to its end, where the latest steps are. */
+.steps { display: flex; flex: 1; flex-direction: row-reverse; overflow-x: auto }
+ol { display: flex; flex: 1 0 auto; margin: 0; padding: 0; list-style: none }
+li { flex: 1 0 auto; width: 4.75rem; max-width: 16rem; padding-block: 1.5rem 0.25rem; text-align: center; outline-offset: -2px }
 li:hover { background: var(--muted) }
-li p { margin: 0; padding: 0.375rem 0.25rem 0; overflow: hidden; text-overflow: ellipsis; white-space: nowrap }
+.level { display: block; padding-block-start: 0.375rem }
+li p { margin: 0; padding: 0 0.25rem; overflow: hidden; text-overflow: ellipsis; white-space: nowrap }
 li small { font-size: inherit; color: var(--muted-foreground) }
 
 .plot { display: flex; flex-direction: column; justify-content: end; height: var(--plot); border-block-end: 1px solid var(--input); print-color-adjust: exact }

@@ -38,9 +38,11 @@ pub view MovesChart(moves: List<Move>) {
   </div>
   <div class="moves">
     <div class="axis" aria-hidden="true"><span>{in_hours(@highest)}</span><span>"0 h"</span></div>
-    <ol>
-      for move in @shown { <Step move={move} highest={@highest}/> }
-    </ol>
+    <div class="steps">
+      <ol>
+        for move in @shown { <Step move={move} highest={@highest}/> }
+      </ol>
+    </div>
   </div>
 }
 
@@ -57,6 +59,7 @@ view Step(move: Move, highest: Hours) {
         style.height="{percent(top_of(move) - move.change.abs(), highest)}%"
       ></span>
     </div>
+    <strong class="level">"{in_hours(move.level)} left"</strong>
     <p>{move.task_title}</p>
     <small>{locale.moment_date(move.at, :month_and_day)}</small>
   </li>
