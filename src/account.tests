@@ -1,5 +1,5 @@
 // Scenes get their users from `joined`, `signed_in` and `join_by_form`, and from people.tests.
-import test_tabs { BrowserTab, open_tab }
+import test_tabs { BrowserTab, css, open_tab }
 import server/scenarios {
   Checkpoint, Reply, TestClient, anonymous, as_user, becomes_true, checkpoint, last_as_reply,
 }
@@ -89,5 +89,20 @@ test "nobody joins without the code that was mailed to their address" with scena
     refusal = if anyone_may_join { "That code is wrong" } else { "You need an invitation" }
     expect post_join("bo@example.com", "bo", code).contains(refusal)
     expect anonymous().send(Server.account.sign_in("bo@example.com", "a-password")) fails _
+  })
+}
+
+test "a blank password is stopped before a code is mailed" with scenarios, test_tabs {
+  play(() => {
+    if not anyone_may_join { return }
+    (tab, since) = (open_tab("/"), checkpoint())
+    tab.click("Create an account")
+    tab.type("Email", "ann@example.com")
+    tab.type("Name", "ann")
+    tab.type("Password", each("", "   "))
+    tab.click("Join")
+    scenarios.wait(30s)
+    expect since.outgoing_calls("MAIL ").is_empty() and not tab.is_visible("Code")
+    expect tab.texts(css(".field-error")) == ["Enter a password."]
   })
 }

@@ -44,6 +44,8 @@ view JoinForm() {
   action join(name: account.UserName, email: Text, password: Text, code: Text?) {
     skip if running
 
+    // The server can't look at a password, and only has it tested once the code comes.
+    if password.is_blank() { fail calls.invalid("Enter a password.", field: "password") }
     if @needs_code and code is none { fail calls.invalid("Enter the code.", field: "code") }
     await Server.account.join(name, email, password, code) catch error {
       if error.kind is :uncertain and code is not none {
