@@ -1,5 +1,5 @@
 // Who is on a project's team, and how they come and go.
-import calls
+import calls { CallError }
 import unicode
 import server/backend { Request, Tx, User }
 import server/members { Members }
@@ -8,6 +8,7 @@ import ./access
 import ./account
 import ./addresses
 import ./state { database, State }
+import ./sums
 
 pub type Invitation = access.Invitation
 
@@ -24,8 +25,25 @@ pub data Member {
 // `invited` is empty for all but the lead.
 pub data Team { members: List<Member>, invited: List<Text> }
 
-// A query that takes `db` can't read the accounts.
+spec fn Team.may_be_sent_to(self, user: User, db: State, project_id: Str) -> Bool {
+  has_no_address = @invited.is_empty() and every member in @members { member.address is none }
+  db.seats.has((project_id, user.id))
+    and (has_no_address
+      or sums.contents(db.projects.row(project_id), project_id)?.lead_id == user.id)
+}
+
+// A query that takes `db` can't read the accounts. So these claims get the rows that it read from
+// its call of `team_of`, whose refusal privacy.stet is about.
 export query list(user: User, request: Request, project_id: Text) -> Team {
+  claim before team_of(asker, _, _, id) { asker.id == user.id and id == project_id }
+  claim if succeeds {
+    any team_of(_, db, _, _) returned _ { result.may_be_sent_to(user, db, project_id) }
+  }
+
+  claim if fails CallError(sent) {
+    any team_of(_, _, _, _) failed CallError(refusal) { identical(sent, refusal) }
+  }
+
   accounts = database.members()
   database.read(request, db => team_of(user, db, accounts, project_id))
 }
@@ -57,6 +75,15 @@ fn count_by_name(people: [(Text, Text)]) -> Map<Text, Int> {
 fn as_it_reads(name: Str) -> Text { unicode.name_key(unicode.words(name).join(" ")) }
 
 export query lead_is_disabled(user: User, request: Request, project_id: Text) -> Bool {
+  claim before has_disabled_lead(asker, _, _, id) { asker.id == user.id and id == project_id }
+  claim if succeeds {
+    any has_disabled_lead(_, db, _, _) returned _ { db.seats.has((project_id, user.id)) }
+  }
+
+  claim if fails CallError(sent) {
+    any has_disabled_lead(_, _, _, _) failed CallError(refusal) { identical(sent, refusal) }
+  }
+
   accounts = database.members()
   database.read(request, db => has_disabled_lead(user, db, accounts, project_id))
 }
