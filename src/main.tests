@@ -8,7 +8,7 @@ import ./planning { Plan }
 import ./project { Details }
 import ./projects
 import ./team
-import ./work
+import ./work { NewRequest }
 
 // Starts the server and runs a scene. Put any settings that the server needs here, as in "LIMIT=5".
 pub fn play(scene: fn()) {
@@ -90,11 +90,23 @@ test "the longest words that people can type stay inside a phone's window"
     lead.send(asking)
     lead.send(crew.granting(task_id, 1.0))
     lead.send(crew.lowering(task_id, 9.0))
-    lead.send(crew.logging(task_id, 2.0))
+    more = NewRequest { hours: 999_999.99, left_to_do: note }
+    lead.send(Server.work.log_past_ceiling(id, task_id, 999_999.99, today, note, more))
+    lead.send(Server.decisions.grant(id, crew.question(task_id), 0.01, reason: note))
     lead.send(asking)
+    lead.send(Server.decisions.grant(id, crew.question(task_id), 1.0, reason: note))
+    other_id = lead.send(Server.planning.add_task(id, plan))
+    lead.send(Server.work.log_past_ceiling(id, other_id, 999_999.99, today, note, more))
 
     var screens: List<(TestClient, Text)> = [(invitee, "/"), (copy lead, "/")]
-    for section in ["board", "board/{task_id}", "reserve", "timesheet", "team"] {
+    for section in [
+      "board",
+      "board/{task_id}",
+      "board/{other_id}",
+      "reserve",
+      "timesheet",
+      "team",
+    ] {
       screens.push((copy lead, "/projects/{id}/{section}"))
     }
 
@@ -111,6 +123,9 @@ test "the longest words that people can type stay inside a phone's window"
       ("board/{task_id}", "Edit task"),
       ("board/{task_id}", "Lower 9 h"),
       ("board/{task_id}", "Take back 9 h"),
+      ("board/{task_id}", "Ask for more ahead of the ceiling"),
+      ("board/{other_id}", "Withdraw the request"),
+      ("board/{other_id}", "Drop task"),
     ] {
       tab = crew.open(lead, section)
       tab.resize(390, 800)

@@ -4,6 +4,7 @@
 .stop h3 { color: var(--destructive) }
 .request { background: var(--warning-soft); overflow-wrap: anywhere }
 .request h3 { color: var(--warning) }
+.held p { margin: 0 }
 .link { align-self: start; justify-self: start }
 
 /* The button's margin lines it up with the field, below the field's label. */
