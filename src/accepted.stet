@@ -12,12 +12,13 @@ import ../share/hours { Amount, Hours }
 import ./board { Question, Standing }
 import ./decisions
 import ./entry { Entry }
+import ./event { Reason }
 import ./planning { Plan }
 import ./project { Note, Project }
 import ./state { State }
 import ./sums
 import ./task { LeftToDo, Task }
-import ./work { EntryHours }
+import ./work { EntryHours, NewRequest }
 
 spec fn project_in(db: State, id: Str) -> Project? { sums.contents(db.projects.row(id), id) }
 
@@ -31,8 +32,8 @@ pub data Rows { project_id: Text, project: Project, task_id: Text, task: Task }
 // The last condition follows from the store's rules.
 spec fn Rows.are_open_to(self, user: User, db: State) -> Bool {
   db.seats.has((@project_id, user.id))
-    and project_in(db, @project_id) == @project
-    and task_in(db, @project_id, @task_id) == @task
+    and identical(project_in(db, @project_id), some(@project))
+    and identical(task_in(db, @project_id, @task_id), some(@task))
     and 0.0 <= @project.reserve <= @project.total - @task.committed()
 }
 
@@ -45,6 +46,22 @@ spec fn Rows.have_the_request(self, seen: Seen<Question>) -> Bool {
   seen.value == Question { id: @task_id, request: @task.request(), revision: @task.revision }
 }
 
+spec fn Rows.held_hours(self) -> Hours {
+  if @task.status is :asking(request) and request.held is some(held) { held.hours } else { 0.0 }
+}
+
+// It would take 90 billion of the largest entries to make this false.
+spec fn Rows.can_count_more_unfunded(self) -> Bool {
+  @task.unfunded.units + @held_hours().units <= Int.max_value()
+}
+
+spec fn Rows.have_settled(self, db: State, paid: Hours) -> Bool {
+  task_in(db, @project_id, @task_id) is some(task)
+    and task.status is not :asking(_)
+    and task.spent == @task.spent + paid
+    and task.unfunded == @task.unfunded + @held_hours() - paid
+}
+
 pub fn the_lead_grants_what_the_reserve_can_pay(
   user: User,
   edit db: State,
@@ -52,16 +69,43 @@ pub fn the_lead_grants_what_the_reserve_can_pay(
   rows: Rows,
   seen: Seen<Question>,
   hours: Amount,
+  reason: Note,
 ) {
   proved require rows.are_open_to(user, db) and rows.have_the_request(seen)
+  proved require rows.can_count_more_unfunded()
   proved require rows.project.lead_id == user.id
   proved require rows.task.status is :asking(_) and hours <= rows.project.reserve
   claim succeeds
   claim never panics except [store.panic_key_is_taken, store.panic_key_has_wrong_type]
   claim project_in(db, rows.project_id)?.reserve == rows.project.reserve - hours
   claim task_in(db, rows.project_id, rows.task_id)?.ceiling == rows.task.ceiling + hours
+  claim rows.have_settled(db, min(hours, rows.held_hours()))
 
-  decisions.grant(user, edit db, edit tx, rows.project_id, seen, hours)
+  prove task_in(db, rows.project_id, seen.value.id) is some(task)
+    and task.unfunded.units + task.held_hours().units <= Int.max_value()
+  decisions.grant(user, edit db, edit tx, rows.project_id, seen, hours, reason: reason)
+}
+
+pub fn the_lead_declines_a_request_and_the_task_stays_open(
+  user: User,
+  edit db: State,
+  edit tx: Tx,
+  rows: Rows,
+  seen: Seen<Question>,
+  reason: Reason,
+) {
+  proved require rows.are_open_to(user, db) and rows.have_the_request(seen)
+  proved require rows.can_count_more_unfunded()
+  proved require rows.project.lead_id == user.id and rows.task.status is :asking(_)
+  claim succeeds
+  claim never panics except [store.panic_key_is_taken, store.panic_key_has_wrong_type]
+  claim project_in(db, rows.project_id)?.reserve == rows.project.reserve
+  claim task_in(db, rows.project_id, rows.task_id)?.status is some(:open)
+  claim rows.have_settled(db, 0.0)
+
+  prove task_in(db, rows.project_id, seen.value.id) is some(task)
+    and task.unfunded.units + task.held_hours().units <= Int.max_value()
+  decisions.decline(user, edit db, edit tx, rows.project_id, seen, reason)
 }
 
 pub fn the_lead_drops_a_task_and_its_hours_go_back(
@@ -70,8 +114,10 @@ pub fn the_lead_drops_a_task_and_its_hours_go_back(
   edit tx: Tx,
   rows: Rows,
   seen: Seen<Standing>,
+  reason: Note,
 ) {
   proved require rows.are_open_to(user, db) and rows.are_as(seen)
+  proved require rows.can_count_more_unfunded()
   proved require rows.project.lead_id == user.id
   proved require rows.task.status is :open | :asking(_)
   claim succeeds
@@ -80,7 +126,7 @@ pub fn the_lead_drops_a_task_and_its_hours_go_back(
     == rows.project.reserve + rows.task.ceiling - rows.task.spent
   claim task_in(db, rows.project_id, rows.task_id)?.status is some(:dropped)
 
-  decisions.drop_task(user, edit db, edit tx, rows.project_id, seen)
+  decisions.drop_task(user, edit db, edit tx, rows.project_id, seen, reason: reason)
 }
 
 pub fn a_worker_finishes_a_task_and_its_hours_go_back(
@@ -91,6 +137,7 @@ pub fn a_worker_finishes_a_task_and_its_hours_go_back(
   seen: Seen<Standing>,
 ) {
   proved require rows.are_open_to(user, db) and rows.are_as(seen)
+  proved require rows.can_count_more_unfunded()
   proved require rows.task.worker_id == user.id or rows.project.lead_id == user.id
   proved require rows.task.status is :open | :asking(_)
   claim succeeds
@@ -143,6 +190,51 @@ pub fn a_worker_logs_time_that_fits(
   work.log_time(user, edit db, edit tx, rows.project_id, rows.task_id, hours, day, note)
 }
 
+pub fn a_worker_logs_what_fits_and_the_rest_is_held(
+  user: User,
+  edit db: State,
+  edit tx: Tx,
+  rows: Rows,
+  hours: Amount,
+  day: time.Date,
+  note: Note,
+  asking: NewRequest?,
+) {
+  spec rest = rows.task.spent + hours - rows.task.ceiling
+  proved require rows.are_open_to(user, db)
+  proved require rows.task.worker_id == user.id or rows.project.lead_id == user.id
+  proved require rows.task.spent < rows.task.ceiling and rest > 0.0
+  proved require match asking {
+    some(new) => rows.task.status is :open and rest <= new.hours
+    none => rows.task.status is :asking(waiting) and rest <= waiting.hours
+  }
+
+  proved require work.check_day(day, tx.now) succeeds
+  claim succeeds
+  claim never panics except [store.panic_key_is_taken, store.panic_key_has_wrong_type]
+  claim project_in(db, rows.project_id)?.reserve == rows.project.reserve
+  claim task_in(db, rows.project_id, rows.task_id) is some(task)
+    and task.spent == rows.task.ceiling
+    and task.status is :asking(request)
+    and request.held is some(held)
+    and held.hours == rest
+    and held.worker_id == user.id
+    and held.day == day
+    and held.note == note
+
+  work.log_past_ceiling(
+    user,
+    edit db,
+    edit tx,
+    rows.project_id,
+    rows.task_id,
+    hours,
+    day,
+    note,
+    asking,
+  )
+}
+
 spec fn entry_in(db: State, project_id: Str, id: Str) -> Entry? {
   sums.contents(db.entries.row((project_id, id)), project_id)
 }
@@ -159,20 +251,24 @@ spec fn Rows.let_the_lead_correct(
   @are_open_to(user, db)
     and @project.lead_id == user.id
     and @task.status is not :asking(_)
-    and entry_in(db, @project_id, seen.value.id) == entry
+    and identical(entry_in(db, @project_id, seen.value.id), some(entry))
     and entry.task_id == @task_id
     and entry.hours == seen.value.hours
-    and entry.hours <= @task.spent
+    and entry.hours <= (if entry.is_unfunded { @task.unfunded } else { @task.spent })
 }
 
-// An open task keeps the hours, and a closed one stays closed and returns them.
-spec fn Rows.have_lost(self, db: State, hours: Hours) -> Bool {
+// An open task keeps the hours, and a closed one stays closed and returns them. Unfunded
+// hours move none of the figures.
+spec fn Rows.have_lost(self, db: State, entry: Entry, hours: Hours) -> Bool {
+  spent: Hours = if entry.is_unfunded { 0.0 } else { hours }
   task_in(db, @project_id, @task_id) is some(task)
-    and task.spent == @task.spent - hours
+    and task.spent == @task.spent - spent
+    and task.unfunded == @task.unfunded - (hours - spent)
+    and task.ceiling == @task.ceiling
     and identical(task.status, @task.status)
     and project_in(db, @project_id) is some(project)
     and project.reserve
-      == if @task.status is :open { @project.reserve } else { @project.reserve + hours }
+      == if @task.status is :open { @project.reserve } else { @project.reserve + spent }
 }
 
 pub fn the_lead_takes_back_any_entry(
@@ -187,11 +283,14 @@ pub fn the_lead_takes_back_any_entry(
   claim succeeds
   claim never panics except [store.panic_key_is_taken, store.panic_key_has_wrong_type]
   claim entry_in(db, rows.project_id, seen.value.id) is none
-  claim rows.have_lost(db, entry.hours)
+  claim rows.have_lost(db, entry, entry.hours)
 
   prove entry_in(db, rows.project_id, seen.value.id) is some(saved)
     and task_in(db, rows.project_id, saved.task_id) is some(task)
-    and saved.hours <= task.spent
+    and saved.hours == entry.hours
+    and saved.is_unfunded == entry.is_unfunded
+    and task.spent == rows.task.spent
+    and task.unfunded == rows.task.unfunded
     and task.committed() == rows.task.committed()
   work.take_back(user, edit db, edit tx, rows.project_id, seen)
 }
@@ -209,11 +308,12 @@ pub fn the_lead_lowers_any_entry(
   claim succeeds
   claim never panics except [store.panic_key_is_taken, store.panic_key_has_wrong_type]
   claim entry_in(db, rows.project_id, seen.value.id) == Entry { ..entry, hours }
-  claim rows.have_lost(db, entry.hours - hours)
+  claim rows.have_lost(db, entry, entry.hours - hours)
 
   prove entry_in(db, rows.project_id, seen.value.id) is some(saved)
     and task_in(db, rows.project_id, saved.task_id) is some(task)
     and saved.hours == entry.hours
+    and saved.is_unfunded == entry.is_unfunded
     and identical(task.status, rows.task.status)
     and task.is_closed() == (rows.task.status is not :open)
   work.lower(user, edit db, edit tx, rows.project_id, seen, hours)
@@ -223,6 +323,7 @@ pub fn the_lead_lowers_any_entry(
     and lowered.worker_id == entry.worker_id
     and lowered.day == entry.day
     and lowered.note == entry.note
+    and lowered.is_unfunded == entry.is_unfunded
   prove task_in(db, rows.project_id, rows.task_id) is some(task)
     and identical(task.status, rows.task.status)
 }

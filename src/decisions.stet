@@ -48,7 +48,7 @@ export mutation withdraw(
   var task = me.task_to_work_on(db, seen.value.id)
   check_request_as_seen(task, seen)
   task.end_request()
-  ledger.record(edit db, edit tx, me, seen.value.id, task, :withdrew)
+  ledger.record_ending(edit db, edit tx, me, seen.value.id, task, :withdrew)
 }
 
 // The lead may grant more or less than was asked for.
@@ -65,7 +65,7 @@ export mutation grant(
   var task = me.task_to_decide(db, seen.value.id, :grant)
   check_request_as_seen(task, seen)
   task.grant(hours)
-  ledger.record(edit db, edit tx, me, seen.value.id, task, :granted(hours), reason: reason)
+  ledger.record_ending(edit db, edit tx, me, seen.value.id, task, :granted(hours), reason: reason)
 }
 
 export mutation decline(
@@ -80,7 +80,7 @@ export mutation decline(
   var task = me.task_to_decide(db, seen.value.id, :decline)
   check_request_as_seen(task, seen)
   task.end_request()
-  ledger.record(edit db, edit tx, me, seen.value.id, task, :declined, reason: reason)
+  ledger.record_ending(edit db, edit tx, me, seen.value.id, task, :declined, reason: reason)
 }
 
 export mutation finish(
@@ -94,7 +94,7 @@ export mutation finish(
   var task = me.task_to_work_on(db, seen.value.id)
   check_as_seen(task, seen)
   task.finish()
-  ledger.record(edit db, edit tx, me, seen.value.id, task, :finished)
+  ledger.record_ending(edit db, edit tx, me, seen.value.id, task, :finished)
 }
 
 export mutation drop_task(
@@ -109,7 +109,7 @@ export mutation drop_task(
   var task = me.task_to_decide(db, seen.value.id, :drop)
   check_as_seen(task, seen)
   task.give_up()
-  ledger.record(edit db, edit tx, me, seen.value.id, task, :dropped, reason: reason)
+  ledger.record_ending(edit db, edit tx, me, seen.value.id, task, :dropped, reason: reason)
 }
 
 // The task takes back the hours that it returned, so the reserve has to have them still.

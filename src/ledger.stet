@@ -2,7 +2,7 @@
 import calls
 import server/backend { Tx }
 import server/private_rows { Private }
-import ../share/hours { Amount, Hours, in_hours }
+import ../share/hours { Hours, in_hours }
 import ./access { Teammate }
 import ./entry { Entry }
 import ./event { Event, Happening, Settlement }
@@ -29,8 +29,8 @@ pub fn add(edit db: State, edit tx: Tx, me: Teammate, id: Str, task: Task) {
     and project.reserve >= 0.0
 }
 
-// Saves the task, settles any time that it held, and adds what happened to its history. This and
-// `draw_on_reserve` are inline so that accepted.stet can prove that they don't panic.
+// Saves the task, and adds what happened to its history. A step that may end a request goes through
+// `record_ending`. These are inline so that accepted.stet can prove that they don't panic.
 pub inline fn record(
   edit db: State,
   edit tx: Tx,
@@ -39,21 +39,19 @@ pub inline fn record(
   task: Task,
   what: Happening,
   reason: Note = "",
+  settled: Settlement? = none,
 ) {
-  earlier = me.task(db, id)
-  draw = task.committed() - earlier.committed()
-  draw_on_reserve(edit db, me, draw)
-  save(edit db, me, id, Task { ..task, revision: tx.new_id() })
-
-  // While time is held, the only steps that can be taken are those that end its request.
-  settled = if earlier.held() is some(held) {
-    settle(edit db, edit tx, me, id, held, task.spent - earlier.spent)
-  } else {
-    none
+  // Only a grant takes the ceiling further from the plan.
+  proved require if sums.contents(db.tasks.row(me.key(id)), me.project_id()) is some(saved) {
+    task.ceiling - task.planned
+      == saved.ceiling - saved.planned + (if what is :granted(hours) { hours } else { 0.0 })
   }
 
-  is_unfunded = task.unfunded < earlier.unfunded
-  add_event(edit db, edit tx, me, Event {
+  earlier = me.task(db, id)
+  (draw, is_unfunded) = (task.committed() - earlier.committed(), task.unfunded < earlier.unfunded)
+  draw_on_reserve(edit db, me, draw)
+  save(edit db, me, id, Task { ..task, revision: tx.new_id() })
+  line = Event {
     task_id: id,
     person_id: me.id,
     at: tx.now,
@@ -62,32 +60,73 @@ pub inline fn record(
     reason,
     settled,
     is_unfunded,
-  })
+  }
+
+  add_event(edit db, edit tx, me, line)
+
+  // These shorten the proofs of the store's rules. They say just which rows have changed, and how.
+  prove db.tasks.differs_only_at((old db).tasks, me.key(id))
+  prove db.projects.differs_only_at((old db).projects, me.project_id())
+  prove identical(db.seats, (old db).seats)
+  prove sums.contents(db.tasks.row(me.key(id)), me.project_id()) is some(now)
+    and identical(now, Task { ..task, revision: now.revision })
+  prove identical(sums.contents((old db).tasks.row(me.key(id)), me.project_id()), some(earlier))
+  prove sums.contents((old db).projects.row(me.project_id()), me.project_id()) is some(was)
+    and sums.contents(db.projects.row(me.project_id()), me.project_id()) is some(now)
+    and now.lead_id == was.lead_id
+    and now.total == was.total
+    and now.reserve == was.reserve - draw
+    and now.reserve >= 0.0
+
+  // These shorten the proofs of the store's sums. They say how far each total has moved.
+  prove (old db).tasks.row(me.key(id)) is some(was)
+    and db.tasks.row(me.key(id)) is some(now)
+    and was.owner == me.project_id()
+    and now.owner == me.project_id()
+    and rules.spent_and_allotted(now) == rules.spent_and_allotted(was) + draw.units
+    and rules.spent(was) == earlier.spent.units
+    and rules.spent(now) == task.spent.units
+    and rules.unfunded(was) == earlier.unfunded.units
+    and rules.unfunded(now) == task.unfunded.units
+    and rules.above_plan(now)
+      == rules.above_plan(was) + (if what is :granted(hours) { hours.units } else { 0 })
+  prove (old db).projects.row(me.project_id()) is some(was)
+    and db.projects.row(me.project_id()) is some(now)
+    and rules.outside_reserve(now) == rules.outside_reserve(was) + draw.units
 }
 
-// This is only for a change that leaves the reserve alone, such as logging time.
-pub fn save(edit db: State, me: Teammate, id: Str, task: Task) {
-  db.tasks.put(me.key(id), Private(me.project_id(), task))
-}
-
-// Held time becomes an entry for what was paid, and another for what wasn't.
-inline fn settle(
+// Records a step that ends any request. Its held time becomes an entry for what was paid, and
+// another for what wasn't.
+pub inline fn record_ending(
   edit db: State,
   edit tx: Tx,
   me: Teammate,
-  task_id: Str,
-  held: HeldTime,
-  paid: Hours,
-) -> Settlement {
+  id: Str,
+  task: Task,
+  what: Happening,
+  reason: Note = "",
+) {
+  // The spent and unfunded hours have grown by just what was held.
+  proved require if sums.contents(db.tasks.row(me.key(id)), me.project_id()) is some(saved) {
+    task.spent >= saved.spent
+      and task.unfunded >= saved.unfunded
+      and task.spent + task.unfunded == saved.spent + saved.unfunded + saved.held_hours()
+  }
+
+  earlier = me.task(db, id)
+  held = earlier.held() else return record(edit db, edit tx, me, id, task, what, reason: reason)
   HeldTime { worker_id, day, note, .. } = held
-  unfunded = held.hours - paid
+  (paid, unfunded) = (task.spent - earlier.spent, task.unfunded - earlier.unfunded)
+  settled = Settlement { worker_id, paid, unfunded }
+  record(edit db, edit tx, me, id, task, what, reason: reason, settled: settled)
+
   if paid > 0.0 {
-    add_entry(edit db, edit tx, me, Entry { task_id, worker_id, hours: paid, day, note })
+    add_entry(edit db, edit tx, me, Entry { task_id: id, worker_id, hours: paid, day, note })
   }
 
   if unfunded > 0.0 {
     add_entry(edit db, edit tx, me, Entry {
-      task_id,
+      task_id: id,
       worker_id,
       hours: unfunded,
       day,
@@ -95,17 +134,39 @@ inline fn settle(
       is_unfunded: true,
     })
   }
-
-  Settlement { worker_id, paid, unfunded }
 }
 
+// This is only for a change that leaves the reserve alone, such as logging time.
+pub fn save(edit db: State, me: Teammate, id: Str, task: Task) {
+  db.tasks.put(me.key(id), Private(me.project_id(), task))
+}
+
+// The steps here and in `add_event` shorten the proofs of the store's rules, as those in `record`
+// do.
 pub fn add_entry(edit db: State, edit tx: Tx, me: Teammate, entry: Entry) {
   stored = Private(me.project_id(), entry)
-  db.entries.insert(me.key(tx.new_id()), stored)
+  prove rules.task_key(stored) == me.key(entry.task_id)
+    and rules.logged(stored) == (if entry.is_unfunded { 0 } else { entry.hours.units })
+    and rules.left_unfunded(stored) == (if entry.is_unfunded { entry.hours.units } else { 0 })
+  key = me.key(tx.new_id())
+  db.entries.insert(key, stored)
+
+  prove db.entries.differs_only_at((old db).entries, key)
+    and (old db).entries.row(key) is none
+    and identical(sums.contents(db.entries.row(key), me.project_id()), some(entry))
 }
 
 fn add_event(edit db: State, edit tx: Tx, me: Teammate, event: Event) {
-  db.events.insert(me.key(tx.new_id()), Private(me.project_id(), event))
+  stored = Private(me.project_id(), event)
+  prove rules.subject_key(stored) == me.key(event.task_id)
+    and rules.drawn(stored) == event.draw.units
+    and rules.granted(stored) == (if event.what is :granted(hours) { hours.units } else { 0 })
+  key = me.key(tx.new_id())
+  db.events.insert(key, stored)
+
+  prove db.events.differs_only_at((old db).events, key)
+    and (old db).events.row(key) is none
+    and identical(sums.contents(db.events.row(key), me.project_id()), some(event))
 }
 
 // Hours below zero refill it. The store makes one change at a time, so of two grants that are sent

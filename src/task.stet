@@ -53,7 +53,7 @@ pub fn Task.allotted(self) -> Hours {
 // The hours that it keeps out of the reserve.
 pub fn Task.committed(self) -> Hours { @spent + @allotted() }
 
-pub fn Task.has_begun(self) -> Bool { @spent > 0.0 or @ceiling != @planned or @is_closed() }
+pub fn Task.has_begun(self) -> Bool { @spent > 0.0 or @ceiling != @planned or @status is not :open }
 
 pub fn Task.check_open(self) {
   match @status {
@@ -112,6 +112,9 @@ pub fn Task.take_back(edit self, hours: Amount) {
 
 pub fn Task.take_back_unfunded(edit self, hours: Amount) {
   require hours <= @unfunded
+  claim succeeds == (old @status is not :asking(_))
+  claim if succeeds { @unfunded == old @unfunded - hours }
+  claim identical(self, Task { ..old self, unfunded: @unfunded })
 
   @check_not_asking()
   @unfunded -= hours
@@ -131,11 +134,14 @@ pub fn Task.request(self) -> Request? {
 
 pub fn Task.held(self) -> HeldTime? { (try @request()).held }
 
-fn Task.held_hours(self) -> Balance { @held()?.hours else 0.0 }
+pub fn Task.held_hours(self) -> Balance { @held()?.hours else 0.0 }
 
 pub fn Task.ask(edit self, request: Request) {
   require request.held is none
   claim succeeds == (old @status is :open and old @spent > 0.0)
+  claim if succeeds {
+    identical(self, Task { ..old self, status: :asking(request) })
+  }
 
   @check_open()
   if @status is :asking(_) {
@@ -158,6 +164,12 @@ fn Task.check_asking(self) {
 // Returns the request, as it now is.
 pub fn Task.hold(edit self, held: HeldTime) -> Request {
   require @spent == @ceiling and @held() is none
+  claim succeeds == (old @status is :asking(waiting) and held.hours <= waiting.hours)
+  claim if succeeds {
+    old @status is :asking(waiting)
+      and identical(result, Request { ..waiting, held })
+      and identical(self, Task { ..old self, status: :asking(result) })
+  }
 
   waiting = @request() else fail calls.invalid(no_request)
   if held.hours > waiting.hours {
@@ -172,7 +184,7 @@ pub fn Task.hold(edit self, held: HeldTime) -> Request {
 }
 
 // Ends any request without paying for its held time.
-fn Task.move_on(edit self, status: Status) {
+inline fn Task.move_on(edit self, status: Status) {
   require status is not :asking(_)
 
   self = Task { ..self, status, unfunded: @unfunded + @held_hours() }
@@ -180,15 +192,20 @@ fn Task.move_on(edit self, status: Status) {
 
 // It's withdrawn or declined.
 pub fn Task.end_request(edit self) {
+  require @unfunded.units + @held_hours().units <= Int.max_value()
+
   @check_asking()
   @move_on(:open)
 }
 
 pub fn Task.grant(edit self, hours: Amount) {
+  require @unfunded.units + @held_hours().units <= Int.max_value()
+
   // Held time is paid first, and the worker can go on for whatever is left of the grant.
   claim if succeeds {
     @status is :open
       and @spent == old @spent + min(old @held_hours(), hours)
+      and @unfunded == old @unfunded + old @held_hours() - min(old @held_hours(), hours)
       and @ceiling == old @ceiling + hours
   }
 
@@ -201,12 +218,12 @@ pub fn Task.grant(edit self, hours: Amount) {
 
 // ## Closing
 
-pub fn Task.finish(edit self) {
+pub inline fn Task.finish(edit self) {
   @check_open()
   @move_on(:finished)
 }
 
-pub fn Task.give_up(edit self) {
+pub inline fn Task.give_up(edit self) {
   @check_open()
   @move_on(:dropped)
 }

@@ -133,6 +133,8 @@ export mutation log_past_ceiling(
 
   held = HeldTime { worker_id: me.id, hours: hours - fits, day, note }
   request = task.hold(held)
+  what: Happening = if asking is none { :held(held) } else { :asked(request) }
+  ledger.record(edit db, edit tx, me, task_id, task, what)
   ledger.add_entry(edit db, edit tx, me, Entry {
     task_id,
     worker_id: me.id,
@@ -141,8 +143,7 @@ export mutation log_past_ceiling(
     note,
   })
 
-  what: Happening = if asking is none { :held(held) } else { :asked(request) }
-  ledger.record(edit db, edit tx, me, task_id, task, what)
+  prove has_spent_more(old db, db, me.key(task_id), fits)
 }
 
 fn check_as_seen(entry: Entry, seen: Seen<EntryHours>) {
@@ -217,6 +218,7 @@ spec fn has_spent_more(before: State, after: State, key: Key, hours: Hours) -> B
     and was.owner == key.0
     and now.owner == key.0
     and rules.spent(now) == rules.spent(was) + hours.units
+    and rules.unfunded(now) == rules.unfunded(was)
     and rules.above_plan(now) == rules.above_plan(was)
     and rules.spent_and_allotted(now) == rules.spent_and_allotted(was)
 }
