@@ -47,12 +47,12 @@ class Person:
         assert status == 200, (export, status, body)
         return json.loads(body)
 
-    def pile_up(self, step):
-        """Calls step(person, lane) PILE times, with a lane for each connection."""
+    def pile_up(self, step, times=PILE):
+        """Calls step(person, lane) that many times, with a lane for each connection."""
 
         def run(lane):
             person = Person(self.port, self.cookie)
-            for _ in range(PILE // CONNECTIONS):
+            for _ in range(times // CONNECTIONS):
                 step(person, lane)
 
         with ThreadPoolExecutor(CONNECTIONS) as pool:
@@ -106,16 +106,29 @@ def check_screens(ann, bo, stranger):
         seen = worker.call("board/card", id=task_id, **museum)["question"]
         worker.call("decisions/withdraw", seen=seen, **museum)
 
+    def leave_time_unfunded(worker, task_id):
+        entry = {"hours": 1_000_000, "day": "2026-01-01", "note": LONGEST_NOTE}
+        asking = {"hours": 1_000_000, "left_to_do": LONGEST_NOTE}
+        worker.call("work/log_past_ceiling", task_id=task_id, asking=asking, **entry, **museum)
+        seen = worker.call("board/card", id=task_id, **museum)["question"]
+        worker.call("decisions/decline", seen=seen, reason=LONGEST_NOTE, **museum)
+
+        # Taking back the hour that fitted makes room for the next entry.
+        _, fitted = worker.call("work/entries", task_id=task_id, at_most=2, **museum)
+        worker.call("work/take_back", seen={"id": fitted["id"], "hours": fitted["hours"]}, **museum)
+
     def invite_ann(lead):
         lead.call("team/invite", project_id=start_project(lead, "😀" * 100), to="ann@example.com")
 
     untouched, logged_on = take_new_task(1), take_new_task(PILE / 100)
     asked_about = [take_new_task(1) for _ in range(CONNECTIONS)]
+    run_past = [take_new_task(1) for _ in range(CONNECTIONS)]
     for task_id in asked_about:
         log_time(bo, task_id, 1)
 
     bo.pile_up(lambda worker, _: log_time(worker, logged_on, 0.01))
     bo.pile_up(lambda worker, lane: ask_and_withdraw(worker, asked_about[lane]))
+    ann.pile_up(lambda lead, lane: leave_time_unfunded(lead, run_past[lane]), times=PILE // 4)
     stranger.pile_up(lambda lead, _: invite_ann(lead))
 
     # The server may have closed Ann's idle connection by now.
@@ -125,6 +138,11 @@ def check_screens(ann, bo, stranger):
         ann.gets_small_answer("history/of_task", task_id=asked_about[0], **museum),
         ann.gets_small_answer("work/entries", task_id=untouched, **museum),
         ann.gets_small_answer("work/entries", task_id=logged_on, **museum),
+        ann.gets_small_answer("history/of_task", task_id=run_past[0], **museum),
+        ann.gets_small_answer("history/latest_answer", task_id=run_past[0], **museum),
+        ann.gets_small_answer("work/entries", task_id=run_past[0], **museum),
+        ann.gets_small_answer("board/cards", **museum),
+        ann.gets_small_answer("projects/one", **museum),
         ann.gets_small_answer("reserve/report", **museum),
         ann.gets_small_answer("team/my_invitations"),
     ])
