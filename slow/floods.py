@@ -86,6 +86,10 @@ def start_project(lead, title):
     return lead.call("projects/start", details={"title": title, "description": ""}, total=1000)
 
 
+def question_on(card):
+    return {part: card["standing"][part] for part in ["id", "request", "revision"]}
+
+
 def check_screens(ann, bo, stranger):
     museum = {"project_id": start_project(ann, "Museum site")}
     ann.call("team/invite", to="bo@example.com", **museum)
@@ -103,14 +107,14 @@ def check_screens(ann, bo, stranger):
 
     def ask_and_withdraw(worker, task_id):
         worker.call("decisions/ask", task_id=task_id, hours=1, left_to_do=LONGEST_NOTE, **museum)
-        seen = worker.call("board/card", id=task_id, **museum)["question"]
+        seen = question_on(worker.call("board/card", id=task_id, **museum))
         worker.call("decisions/withdraw", seen=seen, **museum)
 
     def leave_time_unfunded(worker, task_id):
         entry = {"hours": 1_000_000, "day": "2026-01-01", "note": LONGEST_NOTE}
         asking = {"hours": 1_000_000, "left_to_do": LONGEST_NOTE}
         worker.call("work/log_past_ceiling", task_id=task_id, asking=asking, **entry, **museum)
-        seen = worker.call("board/card", id=task_id, **museum)["question"]
+        seen = question_on(worker.call("board/card", id=task_id, **museum))
         worker.call("decisions/decline", seen=seen, reason=LONGEST_NOTE, **museum)
 
         # Taking back the hour that fitted makes room for the next entry.

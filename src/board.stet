@@ -31,7 +31,6 @@ pub data Card {
   project_id: Text,
   plan: Plan,
   standing: Standing,
-  question: Question,
   allotted: Hours,
   unfunded: Hours,
   worker: Text?,
@@ -76,7 +75,6 @@ fn card_of(db: State, me: Teammate, id: Str, task: Task) -> Card {
     project_id: me.project_id(),
     plan: plan_of(db, me, task),
     standing: standing_of(id, task),
-    question: question_of(id, task),
     allotted: task.allotted(),
     unfunded: task.unfunded,
     worker: worker_id.map(it => account.name_of(db, it)),

@@ -62,7 +62,10 @@ pub fn Crew.add_asking(self, title: Str, hours: Amount, asks_for: Amount = 5.0) 
 
 pub fn Crew.seen(self, task_id: Str) -> Seen<Standing> { Seen.of(@card(task_id).standing) }
 
-pub fn Crew.question(self, task_id: Str) -> Seen<Question> { Seen.of(@card(task_id).question) }
+pub fn Crew.question(self, task_id: Str) -> Seen<Question> {
+  Standing { id, request, revision, .. } = @card(task_id).standing
+  Seen.of(Question { id, request, revision })
+}
 
 pub fn Crew.asking(self, task_id: Str, hours: Amount) -> ExportCall<()> {
   Server.decisions.ask(@id, task_id, hours, "The rest")

@@ -14,7 +14,7 @@ from pathlib import Path
 HERE = Path(__file__).resolve().parent
 sys.dont_write_bytecode = True
 sys.path.insert(0, str(HERE.parent / "slow"))
-from floods import Person, wait_for
+from floods import Person, question_on, wait_for
 
 
 @contextmanager
@@ -40,11 +40,11 @@ def ann_on_the_old_store():
 def check(answer, details, figures):
     with ann_on_the_old_store() as ann:
         [card] = ann.call("board/desk")["requests"]
-        request = card["question"]["request"]
+        request = card["standing"]["request"]
         assert float(request["hours"]) == 5 and request.get("held") is None, request
 
         project = {"project_id": card["project_id"]}
-        ann.call(f"decisions/{answer}", seen=card["question"], **details, **project)
+        ann.call(f"decisions/{answer}", seen=question_on(card), **details, **project)
         overview = ann.call("projects/one", **project)
         budget = [float(overview["budget"][part]) for part in ["spent", "allotted", "reserve"]]
         assert budget == figures and float(overview["unfunded"]) == 0, overview

@@ -6,7 +6,7 @@ import widgets/dialog
 import widgets/relative_time { RelativeTime }
 import widgets/toasts
 import ../../share/hours { Amount, Hours, in_hours }
-import ../../src/board { Card }
+import ../../src/board { Card, Question }
 import ../../src/decisions
 import ../../src/event { Reason }
 import ../../src/project { Note }
@@ -73,7 +73,12 @@ view UnfundedWarning(card: Card) {
 
 // This stays while there's no request, so that the decision notices when one replaces another.
 pub view RequestPanel(card: Card, cards: List<Card>, overview: Overview) {
-  live decision = calls.deciding_on(card.question)
+  live decision = calls.deciding_on(Question {
+    id: card.id,
+    request: card.standing.request,
+    revision: card.standing.revision,
+  })
+
   live reserve = overview.budget.reserve
 
   fn grant(hours: Amount, reason: Note) {
@@ -108,7 +113,7 @@ pub view RequestPanel(card: Card, cards: List<Card>, overview: Overview) {
     await Server.decisions.withdraw(card.project_id, @decision.seen)
   }
 
-  request = card.question.request else return
+  request = card.standing.request else return
 
   <section class="card stack callout request">
     <div>
