@@ -1,11 +1,11 @@
 # Stop and Ask
 
-A task board for projects that have only so many hours. A lead gives each task a ceiling and keeps the rest in reserve. Workers log their time, and at a ceiling they stop, say what's left and ask for more. The lead grants hours or drops the task. Finished and dropped tasks return what they didn't use, and a chart shows which tasks drained or refilled the reserve. The lead can lower or take back time that was logged wrongly.
+A task board for projects that have only so many hours. A lead gives each task a ceiling and keeps the rest in reserve. Workers log their time, and at or before a ceiling they say what's left and ask for more. The lead grants hours, declines or drops the task. Time that runs past a ceiling is held with the request, and what a grant doesn't pay for stays on record as unfunded. Finished and dropped tasks return what they didn't use, and a chart shows which tasks drained or refilled the reserve. The lead can lower or take back time that was logged wrongly.
 
     stet run --watch    # serves it at http://127.0.0.1:8081, and needs Node 22.15 or later
     stet prove
     stet test
-    stet build && slow/floods.py tmp/main    # the largest inputs, in about four minutes
+    stet build && slow/floods.py tmp/main    # the largest inputs, in about five minutes
 
 It needs no settings or data. Create an account with the code that the terminal prints in place of mail, start a project, and invite people from its Team tab. [NOTES.md](NOTES.md) says who may do what. Staff and admins look after accounts, and see every address there. Admins can demote or disable each other.
 
@@ -13,11 +13,13 @@ It needs no settings or data. Create an account with the code that the terminal 
 - **Nobody takes over from a disabled lead,** and any of the staff can disable one. The team is told, and no hours are granted until staff enable the account again. So hand over before you leave.
 - **A worker may take back their own time,** even after a grant, and log other time in its place. So they can work past a ceiling without asking, and only the task's history shows it.
 - **The lead may grant their own request.** The history shows that too.
-- **More hours can only be asked for at the ceiling.** Time past it can't be logged until it's granted, and if the task is dropped instead, that time is never recorded.
+- **Only the entry that crosses a ceiling is held.** A task that's already at its ceiling takes no entry until more is granted.
+- **Unfunded time is never paid.** To pay for it after all, take it back and have its worker log it again under a grant.
+- **The server still lets the lead withdraw another's request,** which needs no reason. The page offers them only Decline.
 - **The earliest day for time is 1 January 2000.** An entry can be lowered but not raised, so log any missing hours as a new one.
 - **No project is deleted or archived,** not even one whose total was mistyped.
 - **There's no quota,** and anyone may join. So one account can fill the server, or send any number of invitations, which are declined one at a time.
-- **A timesheet is sent whole,** and doesn't open once it's too large. With the longest notes and titles, that's past about 28,000 entries. With short ones, the server sends 100,000, which is 23 MB. The rest of the project still works, and each task's sheet still has its entries.
+- **A timesheet is sent whole,** and doesn't open once it's too large. With the longest notes and titles, that's past about 28,000 entries. With short ones, the server sends 100,000, which is over 20 MB. The rest of the project still works, and each task's sheet still has its entries.
 
 ## What's proved
 The proofs trust Stet's store, which makes one change at a time, and its sign-in, which says who is calling. They stop at what the server sends.
@@ -29,41 +31,45 @@ The store also checks each of these as it saves.
 - The reserve is never below zero, in whatever order grants arrive.
 - Only the lead takes hours from the reserve, adds a task, moves a ceiling, or drops or reopens a task.
 - While a task has time logged, its ceiling moves only upward, and only by a grant that ends a waiting request. A ceiling is always the task's plan plus the grants in its history.
-- A task's spent hours are the sum of the time logged on it. Nobody logs time in another's name, or for a day before 2000.
+- A task's spent hours are the sum of the time logged on it, and its unfunded hours the sum of its unfunded entries. Nobody logs or holds time in another's name, or logs it for a day before 2000.
+- Held time doesn't change until its request ends. Then each hour of it becomes spent or unfunded, under the same person, day and note. It's paid only by the lead's grant, first and as far as that goes.
+- Time becomes unfunded in no other way, and an unfunded entry never becomes a spent one. Lowering it or taking it back moves neither the spent hours nor the ceiling.
+- A request is made only on an open task that has time logged. Only the lead declines one, and the line of history has a reason.
 - Only the lead changes another's entry, and only by removing it or lowering its hours. That always gets a line of history in the lead's name, with whose time it was and how much came off.
-- Logged time changes only by the task's worker or the lead, and not while a request is waiting. On a closed task it changes only by the lead's removing or lowering an entry.
+- Logged time changes only by the task's worker or the lead, and no entry is changed or removed while a request is waiting. On a closed task it changes only by the lead's removing or lowering an entry.
 - A worker changes only their own task, or takes a free one. Only the lead renames a task or gives it away, and only to someone on the team.
-- Each step of a task, from planning it to reopening it, gets exactly one line of history. Logging time, renaming and a change of worker get none. A line says what really happened, with the name of the teammate who did it and the time.
+- Each step of a task, from planning it to reopening it, gets exactly one line of history. Logging time that fits, renaming and a change of worker get none. A line says what really happened, including whose time was held, paid or left unfunded and how much, with the name of the teammate who did it and the time.
 - The history is never rewritten. Its moves add up to what has left the reserve, for each task and for the project.
 - Only the lead invites, removes someone else, renames the project or hands it over, and the lead is always on the team. No project is handed to a disabled account, though a lead's own can be disabled later.
 - Nobody but its founder joins a team without an invitation to their address, and joining uses that up. Only the lead or whoever was invited ends one.
 
 ### Of today's queries and mutations
-- **The four figures add up,** for a project and on the home screen. The total and the reserve are the saved ones, and spent and allotted are sums over all of that project's tasks.
+- **The four figures add up,** for a project and on the home screen. The total and the reserve are the saved ones, and spent and allotted are sums over all of that project's tasks, with no held or unfunded time.
 - **The chart of drains and refills is true** of each task in it, and leaves out none that drained or refilled. With the planned hours, it leads from the total to the reserve. This and the figures are proved of any reply that's sent. That a teammate gets a reply is only tested.
-- **A grant that the reserve can pay is accepted,** if it's the lead's answer to a waiting request as it now stands, and it moves just its hours. So is planning a task that the reserve can pay for, logging time that fits, asking at the ceiling, finishing, dropping, and the lead's lowering or taking back any entry as it now stands while no request waits, each by someone who may. Each saves the hours that were typed, or returns those that were unused. A correction leaves the task open or closed as it was, and refills the reserve just if it's closed. This supposes that the day passes the test of being neither too early nor too late, that the store's new ids are unused and its indexes work, that the reserve and the task together hold no more than the total, and that no entry is more than its task has spent. Those last two follow from the sums above, but the step from one to the other isn't proved.
-- **An outsider learns nothing by naming a project,** even if they're an admin or have been removed. Each call that src/privacy.stet lists gives them one fixed refusal, whatever is saved. That's every export that takes a project's id, but for accepting and declining an invitation. The home screen's projects and tasks come only from one's own teams. For the team's list and the notice of a disabled lead, the proofs are of the function that makes the reply, and the export's call of that is only tested.
-- **The team's list has addresses only for the lead,** whether a teammate's or an invited one. The invitations that are found for an address were all made to it, and the address that each shows is its lead's. Finding the caller's address is only tested, and so is which spellings count as the same one.
+- **A grant that the reserve can pay is accepted,** if it's the lead's answer to a waiting request as it now stands, whatever has been logged under the ceiling since, and it moves just its hours. So is declining, planning a task that the reserve can pay for, logging time that fits, an entry past the ceiling whose request covers the rest, asking once time is logged, finishing, dropping, and the lead's lowering or taking back any entry as it now stands while no request waits, each by someone who may. Each saves the hours that were typed, or returns those that were unused. An entry past the ceiling is spent up to it, and the rest is held under its person, day and note. A correction leaves the task open or closed as it was, and refills the reserve just if it's closed and the time was spent. This supposes that the day passes the test of being neither too early nor too late, that the store's new ids are unused and its indexes work, that a task's unfunded hours fit in 64 bits, that the reserve and the task together hold no more than the total, and that no entry is more than its task's spent hours, or if it's unfunded, its unfunded hours. Those last two follow from the sums above, but the step from one to the other isn't proved.
+- **An outsider learns nothing by naming a project,** even if they're an admin or have been removed. Each call that src/privacy.stet lists gives them one fixed refusal, whatever is saved. That's every export that takes a project's id, but for accepting and declining an invitation. The home screen's projects and tasks come only from one's own teams. The team's list and the notice of a disabled lead read the store for themselves, so their proofs take two steps: the function that makes the reply gives that refusal, and the export calls it for that user and project, answers only a teammate, and refuses only as it does. The store may also turn anyone away when it's busy.
+- **The team's list has addresses only for the lead,** whether a teammate's or an invited one. That's proved of the call that the page makes. The invitations that are found for an address were all made to it, and the address that each shows is its lead's. Finding the caller's address is only tested, and so is which spellings count as the same one.
 
 ## What's checked on every change
-These aren't proved, but a change that would break one isn't saved: no task is spent past its ceiling, a task that's asking is at its ceiling, a request says what's left to do, and only staff set someone else's name.
+These aren't proved, but a change that would break one isn't saved: no task is spent past its ceiling, a task that has held time is at its ceiling, a request says what's left to do and asks for at least its held hours, no held time is for a day before 2000, and only staff set someone else's name.
 
-The compiler checks that only src/access.stet and the store's rules look inside a project's rows. The indexes in src/state.stet do too, and any code can search those. They have each entry's task and day, each line's task, and whether it moved the reserve.
+The compiler checks that only src/access.stet and the store's rules look inside a project's rows. The indexes in src/state.stet do too, and any code can search those. They have each entry's task and day, each line's task, whether it moved the reserve, and whether it's a request or an answer.
 
 ## What's only tested
 - That the store's rules mean what they say. src/rules.tests breaks them on purpose.
-- That the other mutations accept a fair call, and that titles, days and notes are saved as they were typed.
-- The cards, the history and the timesheet as they're sent, and the reserve's chart of steps. src/model.tests compares their hours and names with a plain model, on generated steps.
-- Two grants, entries or corrections that are sent together, a crash, a restart, a lost reply and a screen that's out of date. That includes refusing a decision about a task that has changed, or changed back, and a correction of an entry that has changed.
+- That the other mutations accept a fair call, and that titles, days, notes and reasons are saved as they were typed, other than those of held time.
+- The cards, the history and the timesheet as they're sent, a project's total of unfunded time, and the reserve's chart of steps. src/model.tests compares their hours and names with a plain model, on generated steps.
+- Two grants, entries or corrections that are sent together, a crash, a restart, a lost reply and a screen that's out of date. That includes refusing a decision about a task that has changed, changed back or had time held, and a correction of an entry that has changed.
+- Which answer is at the top of a sheet, and that a request which the last release saved can be answered, for which test/old_store.py starts on a store of that release's.
 - That an invitation ends at a handover, and that a teammate can't be given a spare one to come back with.
 - That a task's sheet, the reserve's charts and the list of invitations stay small, however many requests, entries or invitations others pile up.
 - That any address with an account can be invited and can accept, that the lead can tell namesakes apart, and that a team is told while its lead is disabled.
 - That no other route tells an outsider about a project, or a worker about who is invited or a teammate's address, and the rest of what an invitation shows. Nothing checks how long a reply takes.
 - The wording of each refusal, and which days have come.
-- Accounts, and all of the page, including how it draws the figures and the sizes of its bars. Its buttons are compared with the model too. The tests of its layout and of its email fields need Chromium.
+- Accounts, and all of the page, including its warnings about unfunded time, its count of other requests, and how it draws the figures and the sizes of its bars. It's the page that stops a blank password before a code is mailed. Its buttons are compared with the model too. The tests of its layout and of its email fields need Chromium.
 
 ## Reading the code
-Begin with src/task.stet, which has what can happen to a task, and src/ledger.stet, which moves the reserve. src/state.stet lists the tables and the rules, src/rules.stet spells the rules out, and src/access.stet says who may see and do what. src/accepted.stet, src/privacy.stet and src/sums.stet are proofs, and never run. The page starts in site/src/app.stet.
+Begin with src/task.stet, which has what can happen to a task, and src/ledger.stet, which moves the reserve and settles held time. src/state.stet lists the tables and the rules, src/rules.stet spells the rules out, and src/access.stet says who may see and do what. src/accepted.stet, src/privacy.stet and src/sums.stet are proofs, and never run. The page starts in site/src/app.stet.
 
 The page uses Stet's look, data table, dialogs, tabs, toasts, tooltips, avatars and icons. It leaves out extra/sortable, since a task's column follows from its hours and can't be chosen by dragging; the combobox, since a task has one worker from a small team; and menus and shortcuts, since each screen has only a few buttons. Stet has no part for charts, so those are plain markup.
 

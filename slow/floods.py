@@ -1,6 +1,6 @@
 #!/usr/bin/env python3
 """Has a worker and a stranger pile up rows on the built server, and checks that the lead's screens
-still get small answers. It takes about four minutes.
+still get small answers. It takes about five minutes.
 
     stet build && slow/floods.py tmp/main
 """

@@ -450,6 +450,7 @@ test "at each stage, a task's sheet offers someone just what the model allows th
 
     tab = run.crew.open(run.client_of(person), "board/{task_id}")
     for (label, deed) in buttons {
+      // Ahead of the ceiling, the button for asking has a longer label.
       is_offered = tab.count(css("button", showing: label)) > 0 or tab.is_visible(label)
 
       // The lead is offered one of these two, by whose request it is.
