@@ -83,6 +83,9 @@ pub fn the_lead_grants_what_the_reserve_can_pay(
 
   prove task_in(db, rows.project_id, seen.value.id) is some(task)
     and task.unfunded.units + task.held_hours().units <= Int.max_value()
+  prove task_in(db, rows.project_id, seen.value.id) is some(task)
+    and task.committed() == rows.task.ceiling
+    and task.ceiling == rows.task.ceiling
   decisions.grant(user, edit db, edit tx, rows.project_id, seen, hours, reason: reason)
 }
 

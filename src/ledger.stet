@@ -106,11 +106,13 @@ pub inline fn record_ending(
   what: Happening,
   reason: Note = "",
 ) {
-  // The spent and unfunded hours have grown by just what was held.
+  // The spent and unfunded hours have grown by just what was held. The rest is for `record`.
   proved require if sums.contents(db.tasks.row(me.key(id)), me.project_id()) is some(saved) {
     task.spent >= saved.spent
       and task.unfunded >= saved.unfunded
       and task.spent + task.unfunded == saved.spent + saved.unfunded + saved.held_hours()
+      and task.ceiling - task.planned
+        == saved.ceiling - saved.planned + (if what is :granted(hours) { hours } else { 0.0 })
   }
 
   earlier = me.task(db, id)
