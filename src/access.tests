@@ -69,10 +69,11 @@ test "nobody outside a team can tell what's logged in it, not even an admin" wit
         () => crew.bo.post_call(Server.work.log_time(crew.id, task_id, 10.0, today, "Meetings")),
       )
 
-      // The test can't work out these two calls by itself.
+      // The test can't work out these calls by itself.
       for outsider in outsiders {
         _ = outsider.post_call(Server.planning.take_task(crew.id, task_id))
         _ = outsider.post_call(Server.decisions.ask(crew.id, task_id, 1.0, "More"))
+        _ = outsider.post_call(crew.running_past(task_id, 9.0, 1.0))
       }
     },
     except: ["POST /_calls/team/accept"],
