@@ -1,5 +1,9 @@
 # Notes
 
+## Open questions
+- **Should someone who has left the team be emailed the answer to their request?** The ticket says that whoever asked is, but only a project's team sees anything of it. That rule is kept, so they aren't.
+- **And someone whose account is disabled?** They keep their seat, but can see nothing of the project, so they aren't emailed either.
+
 ## Rules that always hold
 ### Hours
 - Hours spent, hours still allotted and the reserve add up to the project's total, after any correction too.
@@ -27,6 +31,11 @@
 - **A project's lead** is always on its team, and a task is given only to someone who is. A project isn't handed to a disabled account.
 - **Staff and admins** look after accounts. That gives them no way into a project.
 
+### Email
+- No email tells of an answer that wasn't saved, and each agrees with the task's history.
+- Trouble with mail never stops or undoes an answer, and the lead doesn't wait for the email.
+- An answer is emailed only to whoever asked, and only if they're on the team, with an account that isn't disabled, when it's sent.
+
 ## Other rules that a user would notice
 - Hours go to two decimal places, and no amount is over a million.
 - A task has one worker at most. The lead can give it to someone else, and it's free to take while its worker is off the team. If they rejoin first, it's theirs again.
@@ -41,6 +50,10 @@
 - A request can be withdrawn or declined, which leaves the task open, and ends if the task is finished or dropped. The lead is offered Withdraw on their own request, and Decline on another's.
 - A decline needs a reason, of up to 1,000 characters, and a grant or a drop may have one. The history keeps it.
 - The top of a task's sheet shows the latest grant, decline or drop until the next request. A drop counts even if no request was waiting, and stays there after a reopening.
+- When the lead grants or declines another's request, or drops a task on which one waits, whoever made it gets one plain-text email, even if the task is now someone else's. Nothing else about a project is emailed, and there's no setting to turn it off.
+- Its subject is "Granted: ", "Declined: " or "Dropped: ", and the task's title, with a space for any line break or other control character. Its text has the project, the task, who answered, the hours asked for and any granted, any reason, how much of any held time was paid and how much is unfunded, the hours left under the ceiling unless the task was dropped, and a link to the task's sheet. All of that is as it was at the answer, however late the email goes.
+- While the relay is down or refuses an email, it's tried again, up to ten minutes apart, for as long as it takes and across restarts. So emails can arrive out of order. One comes twice only if sending it was cut short.
+- An answer that's given while the site has no way to send mail is never emailed. An email that was already waiting goes once it has one again.
 - The page warns before any step that would leave time unfunded. A task's sheet and the timesheet mark unfunded time and total it apart, and the project's page shows any total.
 - Unfunded time is lowered or taken back as an entry is, by the same people and with the same line of history, which is marked. That moves no figure.
 - Reopening a task takes back the hours that it returned, so it's refused if the reserve no longer has them.
