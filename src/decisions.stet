@@ -3,6 +3,7 @@ import calls { Seen }
 import server/backend { Tx, User }
 import ../share/hours { Amount }
 import ./access
+import ./answer_mail
 import ./board { Question, Standing }
 import ./event { Reason }
 import ./ledger
@@ -62,10 +63,12 @@ export mutation grant(
   reason: Note = "",
 ) {
   me = access.teammate(db, user, project_id)
-  var task = me.task_to_decide(db, seen.value.id, :grant)
+  earlier = me.task_to_decide(db, seen.value.id, :grant)
+  var task = copy earlier
   check_request_as_seen(task, seen)
   task.grant(hours)
   ledger.record_ending(edit db, edit tx, me, seen.value.id, task, :granted(hours), reason: reason)
+  answer_mail.queue(db, edit tx, me, seen.value.id, earlier, task, :granted(hours), reason)
 }
 
 export mutation decline(
@@ -77,10 +80,12 @@ export mutation decline(
   reason: Reason,
 ) {
   me = access.teammate(db, user, project_id)
-  var task = me.task_to_decide(db, seen.value.id, :decline)
+  earlier = me.task_to_decide(db, seen.value.id, :decline)
+  var task = copy earlier
   check_request_as_seen(task, seen)
   task.end_request()
   ledger.record_ending(edit db, edit tx, me, seen.value.id, task, :declined, reason: reason)
+  answer_mail.queue(db, edit tx, me, seen.value.id, earlier, task, :declined, reason)
 }
 
 export mutation finish(
@@ -106,10 +111,12 @@ export mutation drop_task(
   reason: Note = "",
 ) {
   me = access.teammate(db, user, project_id)
-  var task = me.task_to_decide(db, seen.value.id, :drop)
+  earlier = me.task_to_decide(db, seen.value.id, :drop)
+  var task = copy earlier
   check_as_seen(task, seen)
   task.give_up()
   ledger.record_ending(edit db, edit tx, me, seen.value.id, task, :dropped, reason: reason)
+  answer_mail.queue(db, edit tx, me, seen.value.id, earlier, task, :dropped, reason)
 }
 
 // The task takes back the hours that it returned, so the reserve has to have them still.
