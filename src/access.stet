@@ -197,6 +197,13 @@ pub fn Teammate.address_of(self, db: State, accounts: Members, teammate_id: Str)
   if @is_lead(db) { accounts.get(teammate_id)?.name } else { none }
 }
 
+// Where mail about a project may go. Someone who has left its team, or can't sign in, sees nothing
+// of it, and so is mailed nothing.
+pub fn mailing_address(db: State, accounts: Members, project_id: Str, person_id: Str) -> Text? {
+  member = try accounts.get(person_id)
+  if db.seats.has((project_id, person_id)) and not member.disabled { member.name } else { none }
+}
+
 pub fn Teammate.invited_addresses(self, db: State) -> List<Text> {
   if not @is_lead(db) { return [] }
   db.invitations.all().under(@project_id()).keys().map(key => key.1)

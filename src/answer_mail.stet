@@ -59,8 +59,8 @@ pub fn send_queued() {
 // If this fails, it's called again later.
 fn send(mailer: Mailer, site_url: Href, job: jobs.Job<Notice>) {
   notice = job.value
-  asker = database.members().get(notice.asker_id) else return
-  address = smtp.Address.parse_international(asker.name)
+  recipient = recipient_of(notice) else return
+  address = smtp.Address.parse_international(recipient)
     else fail jobs.give_up(error.other("mail can't be sent to the asker's address"))
   message = smtp.Mail {
     sender: smtp.Mailbox { name: "", address: mailer.sender },
@@ -69,5 +69,17 @@ fn send(mailer: Mailer, site_url: Href, job: jobs.Job<Notice>) {
     text: notice.body(site_url),
   }
 
-  jobs.require_sent(mail.try_send_smtp(mailer.relay, job.idempotency_key, message))
+  // They may be removed while a slow relay is taking the mail.
+  jobs.require_sent(
+    mail.try_send_smtp_if(
+      mailer.relay,
+      job.idempotency_key,
+      message,
+      () => recipient_of(notice) == recipient,
+    )
+  )
+}
+
+fn recipient_of(notice: Notice) -> Text? {
+  access.mailing_address(database.state(), database.members(), notice.project_id, notice.asker_id)
 }

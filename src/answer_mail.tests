@@ -2,11 +2,12 @@
 import calls { Edit }
 import tasks
 import test_tabs { css, open_tab }
-import server/scenarios { Checkpoint, checkpoint, wait }
-import ./account { joined_at, sign_in_by_form }
-import ./crew { Crew, refusal }
+import server/scenarios { Checkpoint, checkpoint, set_peer, wait }
+import ./account { joined_at, sign_in_by_form, signed_in }
+import ./crew { Crew, add_to_team, refusal }
 import ./decisions { has_changed }
 import ./main { play }
+import ./people
 import ./planning { Plan }
 import ./team
 
@@ -189,5 +190,57 @@ test "an email goes to an address that has an accent" {
     crew.bo.send(crew.running_past(id, 2.0, 1.0))
     crew.ann.send(crew.granting(id, 1.0))
     expect emails(since) == ["{address.replace("müller", "xn--mller-kva")}, Granted: Design"]
+  })
+}
+
+// ## Only the team is told anything
+
+type Exit = removed | left | disabled
+
+fn Exit.take_out_bo(self, crew: Crew) {
+  bo_id = crew.id_of("bo")
+  match self {
+    :removed => crew.ann.send(Server.team.remove(crew.id, bo_id))
+    :left => crew.bo.send(Server.team.remove(crew.id, bo_id))
+    :disabled => signed_in("admin").send(Server.people.set_disabled(bo_id, true))
+  }
+}
+
+test "someone who is off the team or disabled isn't emailed, and the answer is saved" {
+  play(() => {
+    (crew, id, since) = begin()
+    crew.bo.send(crew.asking(id, 5.0))
+    each(Exit.removed, Exit.left, Exit.disabled).take_out_bo(crew)
+    crew.ann.send(crew.granting(id, 5.0))
+    wait(1h)
+    expect crew.figures() == "8 h spent, 7 h allotted, 85 h in reserve"
+    expect emails(since) == []
+  })
+}
+
+// A scene's relay only stalls once it has the mail, so test/slow_relay.py has one that stalls
+// before.
+test "an email that's held up doesn't go to someone who has since left or been disabled" {
+  play(() => {
+    (crew, id, since) = begin()
+    crew.bo.send(crew.asking(id, 5.0))
+    set_peer("smtp", :down)
+    crew.ann.send(crew.granting(id, 5.0))
+    wait(1s)
+    each(Exit.removed, Exit.left, Exit.disabled).take_out_bo(crew)
+    set_peer("smtp", :ok)
+    wait(1h)
+    expect emails(since) == []
+  })
+}
+
+test "someone who has left and rejoined is emailed the answer" {
+  play(() => {
+    (crew, id, since) = begin()
+    crew.bo.send(crew.asking(id, 5.0))
+    Exit.left.take_out_bo(crew)
+    add_to_team(crew.ann, crew.id, crew.bo, "bo")
+    crew.ann.send(crew.granting(id, 5.0))
+    expect emails(since) == ["bo@example.com, Granted: Insulation"]
   })
 }
