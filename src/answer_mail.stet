@@ -1,13 +1,14 @@
 // Emails the lead's answer to whoever asked. The answer's own change queues the email, so both are
 // saved or neither is, and a job sends it afterwards.
 import error
+import settings { Given }
 import smtp
 import server/backend { Tx }
 import server/jobs
 import server/mail
 import ./access { Teammate }
 import ./account
-import ./mail_settings { Mailer }
+import ./mail_settings { Mailer, MailSupport }
 import ./notice { Answer, HeldOutcome, Notice }
 import ./state { database, State }
 import ./task { Task }
@@ -33,6 +34,9 @@ pub fn queue(
   request = earlier.request() else return
   if request.asker_id == lead.id { return }
 
+  // Otherwise these would pile up, and all go out on the day that mail was set up.
+  if not Given<MailSupport>.get().can_send { return }
+
   (paid, unfunded) = (later.spent - earlier.spent, later.unfunded - earlier.unfunded)
   Outbox {}.add(edit tx, request.asker_id, Notice {
     asker_id: request.asker_id,
@@ -53,7 +57,8 @@ pub fn queue(
 // settings.
 pub fn send_queued() {
   (mailer, site_url) = mail_settings.read() catch _ { return }
-  Outbox {}.run_calls(database, :one_peer, job => send(mailer, site_url, job))
+  options = jobs.Options { give_up: :not_ever }
+  Outbox {}.run_calls(database, :one_peer, job => send(mailer, site_url, job), options: options)
 }
 
 // If this fails, it's called again later.

@@ -2,11 +2,11 @@
 import calls { Edit }
 import tasks
 import test_tabs { css, open_tab }
-import server/scenarios { Checkpoint, checkpoint, set_peer, wait }
+import server/scenarios { Checkpoint, checkpoint, kill, set_peer, start, stored_rows, wait }
 import ./account { joined_at, sign_in_by_form, signed_in }
 import ./crew { Crew, add_to_team, refusal }
 import ./decisions { has_changed }
-import ./main { play }
+import ./main { play, usual_settings }
 import ./people
 import ./planning { Plan }
 import ./team
@@ -242,5 +242,91 @@ test "someone who has left and rejoined is emailed the answer" {
     add_to_team(crew.ann, crew.id, crew.bo, "bo")
     crew.ann.send(crew.granting(id, 5.0))
     expect emails(since) == ["bo@example.com, Granted: Insulation"]
+  })
+}
+
+// ## Trouble with mail
+
+test "while the relay is down an answer is saved, and its email goes once, after a restart" {
+  play(() => {
+    (crew, id, since) = begin()
+    set_peer("smtp", :down)
+    crew.bo.send(crew.asking(id, 5.0))
+    crew.ann.with_timeout(1s).send(crew.granting(id, 5.0))
+    crew.bo.send(crew.logging(id, 1.0))
+    expect crew.figures() == "9 h spent, 6 h allotted, 85 h in reserve"
+    edit_plan(crew, id, plan => { plan.title = "Renamed" })
+
+    // A queue usually gives up after three days.
+    wait(each(1m, 240h))
+    if each(true, false) { kill() }
+    start([])
+    set_peer("smtp", :ok)
+    wait(11m)
+    expect emails(since) == ["bo@example.com, Granted: Insulation"]
+    expect latest_text(since)[4..] == ["Granted: 5 h", "Left under the ceiling: 7 h"]
+
+    start([])
+    wait(1h)
+    expect emails(since).size == 1
+  })
+}
+
+test "an email that the relay refuses is tried until it's taken, under the same id" {
+  play(() => {
+    (crew, id, since) = begin()
+    crew.bo.send(crew.asking(id, 5.0))
+    set_peer("smtp", :status(each(451, 550)))
+    crew.ann.send(crew.granting(id, 5.0))
+    wait(1h)
+    expect stored_rows("kit_jobs").size == 1
+
+    recovered = checkpoint()
+    set_peer("smtp", :ok)
+    wait(11m)
+    expect emails(recovered) == ["bo@example.com, Granted: Insulation"]
+    expect Set.of(since.outgoing_calls("MAIL").map(it => it.header("message-id"))).size == 1
+  })
+}
+
+test "with no way to send mail an answer is saved and never emailed, and earlier emails wait" {
+  play(() => {
+    (crew, id, since) = begin()
+    set_peer("smtp", :down)
+    crew.bo.send(crew.asking(id, 5.0))
+    crew.ann.send(crew.declining(id))
+    wait(1s)
+
+    start([each("SMTP=", "MAIL_FROM=", "SITE_URL=")])
+    set_peer("smtp", :ok)
+    crew.bo.send(crew.asking(id, 5.0))
+    crew.ann.send(crew.granting(id, 5.0))
+    expect crew.figures() == "8 h spent, 7 h allotted, 85 h in reserve"
+    expect emails(since) == []
+
+    start(usual_settings())
+    wait(1h)
+    expect emails(since) == ["bo@example.com, Declined: Insulation"]
+  })
+}
+
+test "whatever fails, a grant is emailed if and only if it was saved" {
+  set_time_limit(5m)
+  play(() => {
+    (crew, id, since) = begin()
+    crew.bo.send(crew.asking(id, 5.0))
+    grant = crew.granting(id, 5.0)
+    simulate(() => {
+      _ = crew.ann.post_call(grant)
+      wait(1s)  // The server sends the email in this time.
+    })
+
+    wait(1h)
+    is_saved = crew.reserve() == 85.0
+    expect emails(since).all(it => it == "bo@example.com, Granted: Insulation")
+
+    // A copy has the same id, by which a mailbox hides it.
+    ids = Set.of(since.outgoing_calls("MAIL").map(it => it.header("message-id")))
+    expect ids.size == if is_saved { 1 } else { 0 }
   })
 }

@@ -16,6 +16,14 @@ import server/mail
 
 pub type Mailer { pub readonly relay: mail.Relay, pub readonly sender: smtp.Address }
 
+// A change can't read the settings, so main gives it this.
+pub data MailSupport { can_send: Bool }
+
+pub fn support() -> MailSupport {
+  _ = read() catch _ { return MailSupport { can_send: false } }
+  MailSupport { can_send: true }
+}
+
 // Fails if the site has no way to send mail.
 pub fn read() -> (Mailer, Href) { (mailer(), site_url()) }
 
