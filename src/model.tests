@@ -2,8 +2,8 @@
 // each. The model shares no code with the server.
 import calls { Edit, ExportCall, Seen }
 import test_tabs { css }
-import server/scenarios { TestClient, kill, start }
-import ../share/hours { Amount, Hours }
+import server/scenarios { Checkpoint, TestClient, checkpoint, kill, start, wait }
+import ../share/hours { Amount, Hours, in_hours }
 import ./board { Standing }
 import ./crew { Crew, as_seen, refusal }
 import ./decisions { has_changed }
@@ -69,13 +69,14 @@ data Job {
   granted: Hours = 0.0,
   logged: List<Time> = [],
   held: Time? = none,
-  is_asking: Bool = false,
+  asker: Person? = none,
   is_closed: Bool = false,
   signatures: List<Text> = [],               // who is named by each line of its history
   settled: List<(Text, Hours, Hours)> = [],  // whose held time was paid, and left unfunded
   corrections: List<(Text, Hours)> = [],     // whose time the lead took hours off, and how many
 }
 
+fn Job.is_asking(self) -> Bool { @asker is not none }
 fn Job.spent(self) -> Hours { @logged.filter(it => not it.is_unfunded).sum(it => it.hours) }
 fn Job.unfunded(self) -> Hours { @logged.filter(it => it.is_unfunded).sum(it => it.hours) }
 fn Job.unused(self) -> Hours { @planned + @granted - @spent() }
@@ -84,8 +85,16 @@ fn Job.returned(self) -> Hours {
   if @is_closed { @unused() } else { 0.0 }
 }
 
+// `facts` has the lines of its text that give hours, and `task` is the one that it links to.
+data Email { to: Text, subject: Text, from_lead: Text, facts: List<Text>, task: Int }
+
 // `levels` has the reserve after each of its moves.
-data Model { lead: Person = :ann, jobs: List<Job> = [], levels: List<Hours> = [] }
+data Model {
+  lead: Person = :ann,
+  jobs: List<Job> = [],
+  levels: List<Hours> = [],
+  emails: List<Email> = [],
+}
 
 fn Model.budget(self) -> Budget {
   spent = @jobs.sum(it => it.spent())
@@ -120,16 +129,16 @@ fn Model.allows(self, person: Person, deed: Deed, at: Int, hours: Hours) -> Bool
     :take_task => job.worker is none and not job.is_closed
     :log(_) => may_work and hours <= job.unused()
     :run_past(_, is_asking) => may_work
-      and is_asking != job.is_asking
+      and is_asking != job.is_asking()
       and 0.0 < job.unused()
       and hours - job.unused() <= asked_for
     :take_back =>
-      not job.is_asking and (may_correct or (may_work and job.logged.last()?.person == person))
-    :lower(_) => is_lead and not job.is_asking and hours < (job.logged.last()?.hours else 0.0)
-    :ask => may_work and not job.is_asking and job.spent() > 0.0
-    :withdraw => may_work and job.is_asking
-    :decline => may_decide and job.is_asking
-    :grant(_) => may_decide and job.is_asking and hours <= left
+      not job.is_asking() and (may_correct or (may_work and job.logged.last()?.person == person))
+    :lower(_) => is_lead and not job.is_asking() and hours < (job.logged.last()?.hours else 0.0)
+    :ask => may_work and not job.is_asking() and job.spent() > 0.0
+    :withdraw => may_work and job.is_asking()
+    :decline => may_decide and job.is_asking()
+    :grant(_) => may_decide and job.is_asking() and hours <= left
     :finish => may_work
     :reopen => is_lead and job.is_closed and job.unused() <= left
     :add(_, _) | :hand_over(_) => is_lead
@@ -145,11 +154,46 @@ fn Model.apply(edit self, person: Person, deed: Deed, at: Int, hours: Hours) {
     :restart => {}
     else => {
       if person == @lead { @jobs[at].note_any_correction(deed, hours) }
+      @note_any_email(deed, at, hours)
       @jobs[at].apply(person, deed, hours)
     }
   }
 
   if @budget().reserve != level { @levels.push(@budget().reserve) }
+}
+
+fn Model.note_any_email(edit self, deed: Deed, at: Int, hours: Hours) {
+  job = copy @jobs[at]
+  asker = job.asker else return
+  if asker == @lead or deed is not (:grant(_) | :decline | :give_up) { return }
+
+  granted: Hours = if deed is :grant(_) { hours } else { 0.0 }
+  paid = min(job.held?.hours else 0.0, granted)
+  var facts: List<Text> = ["Asked for: {in_hours(asked_for)}"]
+  if granted > 0.0 { facts.push("Granted: {in_hours(granted)}") }
+  if job.held is some(held) {
+    facts.push("Held time: {in_hours(paid)} paid, {in_hours(held.hours - paid)} unfunded")
+  }
+
+  if deed is not :give_up {
+    facts.push("Left under the ceiling: {in_hours(job.unused() + granted - paid)}")
+  }
+
+  heading = if deed is :grant(_) {
+    "Granted"
+  } else if deed is :decline {
+    "Declined"
+  } else {
+    "Dropped"
+  }
+
+  @emails.push(Email {
+    to: "{asker.name}@example.com",
+    subject: "{heading}: Design",
+    from_lead: @lead.name,
+    facts,
+    task: at,
+  })
 }
 
 fn Job.note_any_correction(edit self, deed: Deed, hours: Hours) {
@@ -161,7 +205,7 @@ fn Job.note_any_correction(edit self, deed: Deed, hours: Hours) {
 }
 
 fn Job.end_request(edit self, granted: Hours) {
-  (@is_asking, @granted) = (false, @granted + granted)
+  (@asker, @granted) = (none, @granted + granted)
   Time { person, hours, .. } = @held.take() else return
   paid = min(hours, granted)
   if paid > 0.0 { @logged.push(Time { person, hours: paid }) }
@@ -184,11 +228,11 @@ fn Job.apply(edit self, person: Person, deed: Deed, hours: Hours) {
     :run_past(_, _) => {
       fits = @unused()
       @logged.push(Time { person, hours: fits })
-      (@held, @is_asking) = (Time { person, hours: hours - fits }, true)
+      (@held, @asker) = (Time { person, hours: hours - fits }, @asker else person)
     }
     :take_back => _ = @logged.pop()
     :lower(_) => @logged[@logged.size - 1].hours = hours
-    :ask => @is_asking = true
+    :ask => @asker = person
     :withdraw | :decline => @end_request(0.0)
     :grant(_) => @end_request(hours)
     :finish | :give_up => {
@@ -202,11 +246,11 @@ fn Job.apply(edit self, person: Person, deed: Deed, hours: Hours) {
 
 // ## The server
 
-data Run { crew: Crew, ids: List<Text>, model: Model = Model {} }
+data Run { crew: Crew, ids: List<Text>, since: Checkpoint, model: Model = Model {} }
 
 fn Run.new() -> Run {
   crew = Crew()
-  Run { crew, ids: Person.all.map(it => crew.id_of(it.name)) }
+  Run { crew, ids: Person.all.map(it => crew.id_of(it.name)), since: checkpoint() }
 }
 
 fn Run.client_of(self, person: Person) -> TestClient {
@@ -315,6 +359,27 @@ fn Run.compare_screens(self) {
   }
 }
 
+// Emails come in any order, and a restart may cut the sending of one short. Its copy has the same
+// id.
+fn Run.compare_emails(self) {
+  wait(1m)
+  task_ids = @crew.cy.send(Server.board.cards(@crew.id)).map(it => copy it.id)
+  received = Map.of(@since.outgoing_calls("MAIL"), it => (it.header("message-id"), copy it))
+  emails = received.values().map(it => Email {
+    to: it.text.words().list()[1],
+    subject: it.header("subject"),
+    from_lead: it.body.cut(' ').0,
+    facts: it.body.lines().filter(line => line.contains(" h")).map(line => Text(line)),
+    task: task_ids.find_where(id => it.contains("/board/{id}")) else panic("it links to no task"),
+  })
+
+  expect emails.size == @model.emails.size
+  for email in @model.emails {
+    expect (email, emails.count(it => it == email))
+      == (email, @model.emails.count(it => it == email))
+  }
+}
+
 // This leaves a task that's asking, one that's half done, a free one, and one that has both
 // unfunded and held time.
 const opening: List<Step> = [
@@ -337,6 +402,7 @@ fn compare(steps: [Step]) {
     var run = Run()
     for step in opening + steps { _ = run.take_step(step) }
     run.compare_screens()
+    run.compare_emails()
   })
 }
 
