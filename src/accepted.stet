@@ -3,7 +3,9 @@
 //
 // The claims aren't on the mutations themselves, where they would hide their edits from the proofs
 // of the store's rules. The only panics that are allowed are the store's own, for a new id that's
-// already in use or an index key of the wrong type.
+// already in use or an index key of the wrong type. An answer also queues its email, so it's allowed
+// the store's checks of its own tables that the library's queue reaches.
+import bytes
 import calls { Seen }
 import time
 import server/backend { Tx, User }
@@ -76,7 +78,17 @@ pub fn the_lead_grants_what_the_reserve_can_pay(
   proved require rows.project.lead_id == user.id
   proved require rows.task.status is :asking(_) and hours <= rows.project.reserve
   claim succeeds
-  claim never panics except [store.panic_key_is_taken, store.panic_key_has_wrong_type]
+  claim never panics except [
+    store.panic_key_is_taken,
+    store.panic_key_has_wrong_type,
+    store.panic_missing_row,
+    store.panic_too_many_rows,
+    store.stop_on_bad_row,
+    store.panic_no_open_store,
+    snap.check_all_applied,
+    snap.Leaf.check_counts,
+    bytes.slipped,
+  ]
   claim project_in(db, rows.project_id)?.reserve == rows.project.reserve - hours
   claim task_in(db, rows.project_id, rows.task_id)?.ceiling == rows.task.ceiling + hours
   claim rows.have_settled(db, min(hours, rows.held_hours()))
@@ -101,7 +113,17 @@ pub fn the_lead_declines_a_request_and_the_task_stays_open(
   proved require rows.can_count_more_unfunded()
   proved require rows.project.lead_id == user.id and rows.task.status is :asking(_)
   claim succeeds
-  claim never panics except [store.panic_key_is_taken, store.panic_key_has_wrong_type]
+  claim never panics except [
+    store.panic_key_is_taken,
+    store.panic_key_has_wrong_type,
+    store.panic_missing_row,
+    store.panic_too_many_rows,
+    store.stop_on_bad_row,
+    store.panic_no_open_store,
+    snap.check_all_applied,
+    snap.Leaf.check_counts,
+    bytes.slipped,
+  ]
   claim project_in(db, rows.project_id)?.reserve == rows.project.reserve
   claim task_in(db, rows.project_id, rows.task_id)?.status is some(:open)
   claim rows.have_settled(db, 0.0)
@@ -124,7 +146,17 @@ pub fn the_lead_drops_a_task_and_its_hours_go_back(
   proved require rows.project.lead_id == user.id
   proved require rows.task.status is :open | :asking(_)
   claim succeeds
-  claim never panics except [store.panic_key_is_taken, store.panic_key_has_wrong_type]
+  claim never panics except [
+    store.panic_key_is_taken,
+    store.panic_key_has_wrong_type,
+    store.panic_missing_row,
+    store.panic_too_many_rows,
+    store.stop_on_bad_row,
+    store.panic_no_open_store,
+    snap.check_all_applied,
+    snap.Leaf.check_counts,
+    bytes.slipped,
+  ]
   claim project_in(db, rows.project_id)?.reserve
     == rows.project.reserve + rows.task.ceiling - rows.task.spent
   claim task_in(db, rows.project_id, rows.task_id)?.status is some(:dropped)

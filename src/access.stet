@@ -200,6 +200,13 @@ pub fn Teammate.address_of(self, db: State, accounts: Members, teammate_id: Str)
 // Where mail about a project may go. Someone who has left its team, or can't sign in, sees nothing
 // of it, and so is mailed nothing.
 pub fn mailing_address(db: State, accounts: Members, project_id: Str, person_id: Str) -> Text? {
+  claim if result is some(address) {
+    db.seats.has((project_id, person_id))
+      and accounts.get(person_id) is some(account)
+      and not account.disabled
+      and account.name == address
+  }
+
   member = try accounts.get(person_id)
   if db.seats.has((project_id, person_id)) and not member.disabled { member.name } else { none }
 }

@@ -8,10 +8,12 @@ import server/jobs
 import server/mail
 import ./access { Teammate }
 import ./account
+import ./event { Event }
 import ./mail_settings { Mailer, MailSupport }
 import ./notice { Answer, HeldOutcome, Notice }
 import ./state { database, State }
-import ./task { Task }
+import ./task { Request, Task }
+import ./told
 
 data Outbox {}
 
@@ -20,37 +22,50 @@ Outbox is jobs.Queue {
   Value = Notice
 }
 
-// `earlier` and `later` are the task before and after the answer.
-pub fn queue(
-  db: State,
-  edit tx: Tx,
-  lead: Teammate,
-  task_id: Str,
-  earlier: Task,
-  later: Task,
-  answer: Answer,
-  reason: Str,
-) {
-  request = earlier.request() else return
-  if request.asker_id == lead.id { return }
+// `line` is the answer as the history has it, `task` is as that left it, and `waiting` is any
+// request that it ended.
+pub fn queue(db: State, edit tx: Tx, lead: Teammate, waiting: Request?, line: Event, task: Task) {
+  proved require told.is_in_the_history(line, db, lead.project_id())
+  proved require told.is_saved(task, db, lead.key(line.task_id))
+  claim if succeeds {
+    post.calls.size == if told.is_owed(waiting, line) { 1 } else { 0 }
+  }
 
-  // Otherwise these would pile up, and all go out on the day that mail was set up.
-  if not Given<MailSupport>.get().can_send { return }
+  claim before post(_, notice) {
+    notice.project_id == lead.project_id()
+      and told.is_for_whoever_asked(notice, waiting)
+      and told.agrees_with(notice, line, db)
+      and told.has_what_the_answer_left(notice, db)
+  }
 
-  (paid, unfunded) = (later.spent - earlier.spent, later.unfunded - earlier.unfunded)
-  Outbox {}.add(edit tx, request.asker_id, Notice {
+  request = waiting else return
+  if request.asker_id == line.person_id { return }
+
+  answer: Answer = match line.what {
+    :granted(hours) => :granted(hours)
+    :declined => :declined
+    :dropped => :dropped
+    else => return
+  }
+
+  post(edit tx, Notice {
     asker_id: request.asker_id,
     project_id: lead.project_id(),
     project_title: lead.project(db).details.title,
-    task_id,
-    task_title: later.details.title,
-    lead_name: account.name_of(db, lead.id),
+    task_id: line.task_id,
+    task_title: task.details.title,
+    lead_name: account.name_of(db, line.person_id),
     asked_for: request.hours,
     answer,
-    reason,
-    held: if request.held is none { none } else { HeldOutcome { paid, unfunded } },
-    left: later.allotted(),
+    reason: line.reason,
+    held: line.settled.map(it => HeldOutcome { paid: it.paid, unfunded: it.unfunded }),
+    left: task.allotted(),
   })
+}
+
+// On a site with no mail these would pile up, and all go out on the day that it was set up.
+fn post(edit tx: Tx, notice: Notice) {
+  if Given<MailSupport>.get().can_send { Outbox {}.add(edit tx, notice.asker_id, notice) }
 }
 
 // Sends the emails until the server stops. `account_mail.send_links` logs what's wrong with the
@@ -63,6 +78,17 @@ pub fn send_queued() {
 
 // If this fails, it's called again later.
 fn send(mailer: Mailer, site_url: Href, job: jobs.Job<Notice>) {
+  claim before mail.try_send_smtp_if(_, _, message) {
+    message.to.size == 1
+      and message.cc.is_empty()
+      and message.bcc.is_empty()
+      and any access.mailing_address(_, _, project_id, person_id) returned some(address) {
+        project_id == job.value.project_id
+          and person_id == job.value.asker_id
+          and identical(smtp.Address.parse_international(address), some(message.to[0].address))
+      }
+  }
+
   notice = job.value
   recipient = recipient_of(notice) else return
   address = smtp.Address.parse_international(recipient)

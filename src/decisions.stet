@@ -63,12 +63,13 @@ export mutation grant(
   reason: Note = "",
 ) {
   me = access.teammate(db, user, project_id)
-  earlier = me.task_to_decide(db, seen.value.id, :grant)
-  var task = copy earlier
+  var task = me.task_to_decide(db, seen.value.id, :grant)
   check_request_as_seen(task, seen)
+  request = task.request()
   task.grant(hours)
-  ledger.record_ending(edit db, edit tx, me, seen.value.id, task, :granted(hours), reason: reason)
-  answer_mail.queue(db, edit tx, me, seen.value.id, earlier, task, :granted(hours), reason)
+  line =
+    ledger.record_ending(edit db, edit tx, me, seen.value.id, task, :granted(hours), reason: reason)
+  answer_mail.queue(db, edit tx, me, request, line, task)
 }
 
 export mutation decline(
@@ -80,12 +81,12 @@ export mutation decline(
   reason: Reason,
 ) {
   me = access.teammate(db, user, project_id)
-  earlier = me.task_to_decide(db, seen.value.id, :decline)
-  var task = copy earlier
+  var task = me.task_to_decide(db, seen.value.id, :decline)
   check_request_as_seen(task, seen)
+  request = task.request()
   task.end_request()
-  ledger.record_ending(edit db, edit tx, me, seen.value.id, task, :declined, reason: reason)
-  answer_mail.queue(db, edit tx, me, seen.value.id, earlier, task, :declined, reason)
+  line = ledger.record_ending(edit db, edit tx, me, seen.value.id, task, :declined, reason: reason)
+  answer_mail.queue(db, edit tx, me, request, line, task)
 }
 
 export mutation finish(
@@ -111,12 +112,12 @@ export mutation drop_task(
   reason: Note = "",
 ) {
   me = access.teammate(db, user, project_id)
-  earlier = me.task_to_decide(db, seen.value.id, :drop)
-  var task = copy earlier
+  var task = me.task_to_decide(db, seen.value.id, :drop)
   check_as_seen(task, seen)
+  request = task.request()
   task.give_up()
-  ledger.record_ending(edit db, edit tx, me, seen.value.id, task, :dropped, reason: reason)
-  answer_mail.queue(db, edit tx, me, seen.value.id, earlier, task, :dropped, reason)
+  line = ledger.record_ending(edit db, edit tx, me, seen.value.id, task, :dropped, reason: reason)
+  answer_mail.queue(db, edit tx, me, request, line, task)
 }
 
 // The task takes back the hours that it returned, so the reserve has to have them still.

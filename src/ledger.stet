@@ -29,8 +29,9 @@ pub fn add(edit db: State, edit tx: Tx, me: Teammate, id: Str, task: Task) {
     and project.reserve >= 0.0
 }
 
-// Saves the task, and adds what happened to its history. A step that may end a request goes through
-// `record_ending`. These are inline so that accepted.stet can prove that they don't panic.
+// Saves the task, adds what happened to its history, and returns that line. A step that may end a
+// request goes through `record_ending`. These are inline so that accepted.stet can prove that they
+// don't panic.
 pub inline fn record(
   edit db: State,
   edit tx: Tx,
@@ -40,7 +41,7 @@ pub inline fn record(
   what: Happening,
   reason: Note = "",
   settled: Settlement? = none,
-) {
+) -> ignorable Event {
   // Only a grant takes the ceiling further from the plan.
   proved require if sums.contents(db.tasks.row(me.key(id)), me.project_id()) is some(saved) {
     task.ceiling - task.planned
@@ -93,6 +94,8 @@ pub inline fn record(
   prove (old db).projects.row(me.project_id()) is some(was)
     and db.projects.row(me.project_id()) is some(now)
     and rules.outside_reserve(now) == rules.outside_reserve(was) + draw.units
+
+  line
 }
 
 // Records a step that ends any request. Its held time becomes an entry for what was paid, and
@@ -105,7 +108,7 @@ pub inline fn record_ending(
   task: Task,
   what: Happening,
   reason: Note = "",
-) {
+) -> ignorable Event {
   // The spent and unfunded hours have grown by just what was held. The rest is for `record`.
   proved require if sums.contents(db.tasks.row(me.key(id)), me.project_id()) is some(saved) {
     task.spent >= saved.spent
@@ -120,7 +123,7 @@ pub inline fn record_ending(
   HeldTime { worker_id, day, note, .. } = held
   (paid, unfunded) = (task.spent - earlier.spent, task.unfunded - earlier.unfunded)
   settled = Settlement { worker_id, paid, unfunded }
-  record(edit db, edit tx, me, id, task, what, reason: reason, settled: settled)
+  line = record(edit db, edit tx, me, id, task, what, reason: reason, settled: settled)
 
   if paid > 0.0 {
     add_entry(edit db, edit tx, me, Entry { task_id: id, worker_id, hours: paid, day, note })
@@ -136,6 +139,8 @@ pub inline fn record_ending(
       is_unfunded: true,
     })
   }
+
+  line
 }
 
 // This is only for a change that leaves the reserve alone, such as logging time.

@@ -14,6 +14,8 @@ import server/private_rows
 import server/saved_state
 import ./accepted  // so that it's proved
 import ./access
+import ./answer_mail
+import ./decisions
 import ./mail_settings
 import ./people
 import ./privacy  // so that it's proved
@@ -29,13 +31,18 @@ claim never uses private_rows.read_as except [
   state.State.invariants,
 ]
 
+// Nothing but an answer is emailed. told.stet says what each of these queues.
+claim never uses answer_mail.post except [answer_mail.queue]
+claim never uses answer_mail.queue except [decisions.grant, decisions.decline, decisions.drop_task]
+
 fn main() {
   system.private_file_modes()  // so that this machine's other users can't read what it saves
   host = settings.host("HOST") else "127.0.0.1"
   port = settings.port("PORT") else 8080
   routes.config().validate(host)  // so that a bad setting stops it before it upgrades the data
   var page = built_page.load()
-  with saved_state.Store = database.open(state.store_options), settings.Given = settings.give(mail_settings.support()) {
+  with saved_state.Store = database.open(state.store_options),
+      settings.Given = settings.give(mail_settings.support()) {
     // After a deploy, a returning visitor then downloads only what has changed in the scripts.
     earlier_pages.remember(edit page, database.upload_folder().path)
     people.add_first_admin()
