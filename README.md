@@ -1,11 +1,12 @@
 # Stop and Ask
 
-A task board for projects that have only so many hours. A lead gives each task a ceiling and keeps the rest in reserve. Workers log their time, and at or before a ceiling they say what's left and ask for more. The lead grants hours, declines or drops the task. Time that runs past a ceiling is held with the request, and what a grant doesn't pay for stays on record as unfunded. Finished and dropped tasks return what they didn't use, and a chart shows which tasks drained or refilled the reserve. The lead can lower or take back time that was logged wrongly.
+A task board for projects that have only so many hours. A lead gives each task a ceiling and keeps the rest in reserve. Workers log their time, and at or before a ceiling they say what's left and ask for more. The lead grants hours, declines or drops the task, and whoever asked is emailed the answer. Time that runs past a ceiling is held with the request, and what a grant doesn't pay for stays on record as unfunded. Finished and dropped tasks return what they didn't use, and a chart shows which tasks drained or refilled the reserve. The lead can lower or take back time that was logged wrongly.
 
     stet run --watch    # serves it at http://127.0.0.1:8081, and needs Node 22.15 or later
     stet prove
     stet test
     stet build && slow/floods.py tmp/main    # the largest inputs, in about five minutes
+    slow/mail_backlog.py tmp/main            # a pile of the longest emails, in about two
 
 It needs no settings or data. Create an account with the code that the terminal prints in place of mail, start a project, and invite people from its Team tab. [NOTES.md](NOTES.md) says who may do what. Staff and admins look after accounts, and see every address there. Admins can demote or disable each other.
 
@@ -19,6 +20,7 @@ It needs no settings or data. Create an account with the code that the terminal 
 - **The earliest day for time is 1 January 2000.** An entry can be lowered but not raised, so log any missing hours as a new one.
 - **No project is deleted or archived,** not even one whose total was mistyped.
 - **There's no quota,** and anyone may join. So one account can fill the server, or send any number of invitations, which are declined one at a time.
+- **An email that the relay refuses is tried for as long as its recipient is on the team.** Only the server's log shows that, and the lead isn't told.
 - **A timesheet is sent whole,** and doesn't open once it's too large. With the longest notes and titles, that's past about 28,000 entries. With short ones, the server sends 100,000, which is over 20 MB. The rest of the project still works, and each task's sheet still has its entries.
 
 ## What's proved
@@ -46,21 +48,24 @@ The store also checks each of these as it saves.
 ### Of today's queries and mutations
 - **The four figures add up,** for a project and on the home screen. The total and the reserve are the saved ones, and spent and allotted are sums over all of that project's tasks, with no held or unfunded time.
 - **The chart of drains and refills is true** of each task in it, and leaves out none that drained or refilled. With the planned hours, it leads from the total to the reserve. This and the figures are proved of any reply that's sent. That a teammate gets a reply is only tested.
-- **A grant that the reserve can pay is accepted,** if it's the lead's answer to a waiting request as it now stands, whatever has been logged under the ceiling since, and it moves just its hours. So is declining, planning a task that the reserve can pay for, logging time that fits, an entry past the ceiling whose request covers the rest, asking once time is logged, finishing, dropping, and the lead's lowering or taking back any entry as it now stands while no request waits, each by someone who may. Each saves the hours that were typed, or returns those that were unused. An entry past the ceiling is spent up to it, and the rest is held under its person, day and note. A correction leaves the task open or closed as it was, and refills the reserve just if it's closed and the time was spent. This supposes that the day passes the test of being neither too early nor too late, that the store's new ids are unused and its indexes work, that a task's unfunded hours fit in 64 bits, that the reserve and the task together hold no more than the total, and that no entry is more than its task's spent hours, or if it's unfunded, its unfunded hours. Those last two follow from the sums above, but the step from one to the other isn't proved.
+- **A grant that the reserve can pay is accepted,** if it's the lead's answer to a waiting request as it now stands, whatever has been logged under the ceiling since, and it moves just its hours. So is declining, planning a task that the reserve can pay for, logging time that fits, an entry past the ceiling whose request covers the rest, asking once time is logged, finishing, dropping, and the lead's lowering or taking back any entry as it now stands while no request waits, each by someone who may. Each saves the hours that were typed, or returns those that were unused. An entry past the ceiling is spent up to it, and the rest is held under its person, day and note. A correction leaves the task open or closed as it was, and refills the reserve just if it's closed and the time was spent. This supposes that the day passes the test of being neither too early nor too late, that the store's new ids are unused, its indexes work and its queue of jobs doesn't panic, that a task's unfunded hours fit in 64 bits, that the reserve and the task together hold no more than the total, and that no entry is more than its task's spent hours, or if it's unfunded, its unfunded hours. Those last two follow from the sums above, but the step from one to the other isn't proved.
+- **An answer makes one email, which agrees with the history.** A grant, a decline or a drop that ends another's request makes just one, for whoever asked, and nothing else makes any. It has the answer, the reason, the held time and the lead of the line that's saved with it, the hours that were asked for, the titles, and what's left under the ceiling of a task that's still open. That's proved of the facts that are handed on to be queued, and it doesn't depend on the relay. Queueing them and putting them into words are only tested.
+- **That email is addressed to the asker's account alone,** and a try only begins if they're on the team and aren't disabled. Looking again just before the relay takes it is only tested.
 - **An outsider learns nothing by naming a project,** even if they're an admin or have been removed. Each call that src/privacy.stet lists gives them one fixed refusal, whatever is saved. That's every export that takes a project's id, but for accepting and declining an invitation. The home screen's projects and tasks come only from one's own teams. The team's list and the notice of a disabled lead read the store for themselves, so their proofs take two steps: the function that makes the reply gives that refusal, and the export calls it for that user and project, answers only a teammate, and refuses only as it does. The store may also turn anyone away when it's busy.
 - **The team's list has addresses only for the lead,** whether a teammate's or an invited one. That's proved of the call that the page makes. The invitations that are found for an address were all made to it, and the address that each shows is its lead's. Finding the caller's address is only tested, and so is which spellings count as the same one.
 
 ## What's checked on every change
 These aren't proved, but a change that would break one isn't saved: no task is spent past its ceiling, a task that has held time is at its ceiling, a request says what's left to do and asks for at least its held hours, no held time is for a day before 2000, and only staff set someone else's name.
 
-The compiler checks that only src/access.stet and the store's rules look inside a project's rows. The indexes in src/state.stet do too, and any code can search those. They have each entry's task and day, each line's task, whether it moved the reserve, and whether it's a request or an answer.
+The compiler checks that only src/access.stet and the store's rules look inside a project's rows. The indexes in src/state.stet do too, and any code can search those. They have each entry's task and day, each line's task, whether it moved the reserve, and whether it's a request or an answer. An email that's waiting to go is a copy of what it says, and any code can read that too.
 
 ## What's only tested
 - That the store's rules mean what they say. src/rules.tests breaks them on purpose.
 - That the other mutations accept a fair call, and that titles, days, notes and reasons are saved as they were typed, other than those of held time.
 - The cards, the history and the timesheet as they're sent, a project's total of unfunded time, and the reserve's chart of steps. src/model.tests compares their hours and names with a plain model, on generated steps.
 - Two grants, entries or corrections that are sent together, a crash, a restart, a lost reply and a screen that's out of date. That includes refusing a decision about a task that has changed, changed back or had time held, and a correction of an entry that has changed.
-- Which answer is at the top of a sheet, and that a request which the last release saved can be answered, for which test/old_store.py starts on a store of that release's.
+- Which answer is at the top of a sheet, and that a request which the release before held time saved can be answered, for which test/old_store.py starts on a store of that release's.
+- That an answer's email is sent, and its wording and link. That includes a relay that's down, slow or refuses it, a restart, a crash, a site with no mail, and that nothing is sent for the answers in an older store, for which test/old_answers.py starts on one. src/model.tests compares the emails with its model too.
 - That an invitation ends at a handover, and that a teammate can't be given a spare one to come back with.
 - That a task's sheet, the reserve's charts and the list of invitations stay small, however many requests, entries or invitations others pile up.
 - That any address with an account can be invited and can accept, that the lead can tell namesakes apart, and that a team is told while its lead is disabled.
@@ -69,7 +74,7 @@ The compiler checks that only src/access.stet and the store's rules look inside 
 - Accounts, and all of the page, including its warnings about unfunded time, its count of other requests, and how it draws the figures and the sizes of its bars. It's the page that stops a blank password before a code is mailed. Its buttons are compared with the model too. The tests of its layout and of its email fields need Chromium.
 
 ## Reading the code
-Begin with src/task.stet, which has what can happen to a task, and src/ledger.stet, which moves the reserve and settles held time. src/state.stet lists the tables and the rules, src/rules.stet spells the rules out, and src/access.stet says who may see and do what. src/accepted.stet, src/privacy.stet and src/sums.stet are proofs, and never run. The page starts in site/src/app.stet.
+Begin with src/task.stet, which has what can happen to a task, and src/ledger.stet, which moves the reserve and settles held time. src/state.stet lists the tables and the rules, src/rules.stet spells the rules out, and src/access.stet says who may see and do what. src/answer_mail.stet queues and sends an answer's email, and src/notice.stet words it. src/accepted.stet, src/privacy.stet, src/sums.stet and src/told.stet are proofs, and never run. The page starts in site/src/app.stet.
 
 The page uses Stet's look, data table, dialogs, tabs, toasts, tooltips, avatars and icons. It leaves out extra/sortable, since a task's column follows from its hours and can't be chosen by dragging; the combobox, since a task has one worker from a small team; and menus and shortcuts, since each screen has only a few buttons. Stet has no part for charts, so those are plain markup.
 
@@ -81,4 +86,4 @@ For a hosting service, run `stet release --verify --target x86_64-linux-gnu` and
 - STET_BEHIND_PROXY=https says that a proxy in front of it handles TLS. With no proxy, as on a local network, set it to `none`. Passwords and cookies then travel unencrypted.
 - DATA is the folder that it saves in, which has to be on a disk that lasts. After the first start, set DATA_THERE=1, so that it won't start empty if that disk is missing. Back it up with `out/backup --from FOLDER --to NEW_FOLDER`, and never with cp.
 - ADMIN_EMAIL and ADMIN_PASSWORD add an admin. Use an address that's yours, since its mail can reset the password. If no admin can sign in, a new address adds another.
-- SMTP is the mail relay's HOST:PORT, and SMTP_LOGIN is user:password@HOST if it needs a login. MAIL_FROM is the sender's address, and SITE_URL is where a mail's links lead.
+- SMTP is the mail relay's HOST:PORT, and SMTP_LOGIN is user:password@HOST if it needs a login. MAIL_FROM is the sender's address, and SITE_URL is where a mail's links lead. While one of SMTP, MAIL_FROM and SITE_URL is missing or malformed, nobody can join, and answers are saved but never emailed.
