@@ -3,8 +3,8 @@
 //
 // The claims aren't on the mutations themselves, where they would hide their edits from the proofs
 // of the store's rules. The only panics that are allowed are the store's own, for a new id that's
-// already in use or an index key of the wrong type. An answer also queues its email, so it's allowed
-// the store's checks of its own tables that the library's queue reaches.
+// already in use or an index key of the wrong type. An answer also queues its email, so it's
+// allowed the store's checks of its own tables that the library's queue reaches.
 import bytes
 import calls { Seen }
 import time
