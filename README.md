@@ -24,7 +24,9 @@ It needs no settings or data. Create an account with the code that the terminal 
 - **A timesheet is sent whole,** and doesn't open once it's too large. With the longest notes and titles, that's past about 28,000 entries. With short ones, the server sends 100,000, which is over 20 MB. The rest of the project still works, and each task's sheet still has its entries.
 
 ## What's proved
-The proofs trust Stet's store, which makes one change at a time, and its sign-in, which says who is calling. They stop at what the server sends.
+The proofs trust Stet's store, which makes one change at a time, and its sign-in, which says who is calling. They cover only the server, from the call that it gets to the reply that it sends.
+
+Nothing about the spelling of an address is proved: neither which spellings count as the same one, nor that an invitation is saved for the address that the lead typed. [REVIEWS.md](REVIEWS.md) has a case where one goes to the wrong person. So below, "their address" means one that the server takes to be theirs.
 
 ### Of every mutation, including any that's added later
 The store also checks each of these as it saves.
@@ -35,24 +37,40 @@ The store also checks each of these as it saves.
 - While a task has time logged, its ceiling moves only upward, and only by a grant that ends a waiting request. A ceiling is always the task's plan plus the grants in its history.
 - A task's spent hours are the sum of the time logged on it, and its unfunded hours the sum of its unfunded entries. Nobody logs or holds time in another's name, or logs it for a day before 2000.
 - Held time doesn't change until its request ends. Then each hour of it becomes spent or unfunded, under the same person, day and note. It's paid only by the lead's grant, first and as far as that goes.
-- Time becomes unfunded in no other way, and an unfunded entry never becomes a spent one. Lowering it or taking it back moves neither the spent hours nor the ceiling.
+- Time becomes unfunded in no other way, and an unfunded entry never becomes a spent one. Lowering or taking back unfunded time moves neither the spent hours nor the ceiling.
 - A request is made only on an open task that has time logged. Only the lead declines one, and the line of history has a reason.
 - Only the lead changes another's entry, and only by removing it or lowering its hours. That always gets a line of history in the lead's name, with whose time it was and how much came off.
 - Logged time changes only by the task's worker or the lead, and no entry is changed or removed while a request is waiting. On a closed task it changes only by the lead's removing or lowering an entry.
 - A worker changes only their own task, or takes a free one. Only the lead renames a task or gives it away, and only to someone on the team.
-- Each step of a task, from planning it to reopening it, gets exactly one line of history. Logging time that fits, renaming and a change of worker get none. A line says what really happened, including whose time was held, paid or left unfunded and how much, with the name of the teammate who did it and the time.
+- Each step of a task, from planning it to reopening it, gets exactly one line of history. Logging time that fits, renaming and a change of worker get none.
+- A line says what really happened, who did it and when. That includes whose time was held, paid or left unfunded, and how much.
 - The history is never rewritten. Its moves add up to what has left the reserve, for each task and for the project.
 - Only the lead invites, removes someone else, renames the project or hands it over, and the lead is always on the team. No project is handed to a disabled account, though a lead's own can be disabled later.
-- Nobody but its founder joins a team without an invitation to their address, and joining uses that up. Only the lead or whoever was invited ends one.
+- Once a project is started, nobody joins its team without an invitation to their address, and joining uses that up. Only the lead or whoever was invited ends one.
 
 ### Of today's queries and mutations
+What's proved of a query holds for any reply that it sends. That a teammate gets a reply at all is only tested.
+
 - **The four figures add up,** for a project and on the home screen. The total and the reserve are the saved ones, and spent and allotted are sums over all of that project's tasks, with no held or unfunded time.
-- **The chart of drains and refills is true** of each task in it, and leaves out none that drained or refilled. With the planned hours, it leads from the total to the reserve. This and the figures are proved of any reply that's sent. That a teammate gets a reply is only tested.
-- **A grant that the reserve can pay is accepted,** if it's the lead's answer to a waiting request as it now stands, whatever has been logged under the ceiling since, and it moves just its hours. So is declining, planning a task that the reserve can pay for, logging time that fits, an entry past the ceiling whose request covers the rest, asking once time is logged, finishing, dropping, and the lead's lowering or taking back any entry as it now stands while no request waits, each by someone who may. Each saves the hours that were typed, or returns those that were unused. An entry past the ceiling is spent up to it, and the rest is held under its person, day and note. A correction leaves the task open or closed as it was, and refills the reserve just if it's closed and the time was spent. This supposes that the day passes the test of being neither too early nor too late, that the store's new ids are unused, its indexes work and its queue of jobs doesn't panic, that a task's unfunded hours fit in 64 bits, that the reserve and the task together hold no more than the total, and that no entry is more than its task's spent hours, or if it's unfunded, its unfunded hours. Those last two follow from the sums above, but the step from one to the other isn't proved.
-- **An answer makes one email, which agrees with the history.** A grant, a decline or a drop that ends another's request makes just one, for whoever asked, and nothing else makes any. It has the answer, the reason, the held time and the lead of the line that's saved with it, the hours that were asked for, the titles, and what's left under the ceiling of a task that's still open. That's proved of the facts that are handed on to be queued, and it doesn't depend on the relay. Queueing them and putting them into words are only tested.
-- **That email is addressed to the asker's account alone,** and a try only begins if they're on the team and aren't disabled. Looking again just before the relay takes it is only tested.
-- **An outsider learns nothing by naming a project,** even if they're an admin or have been removed. Each call that src/privacy.stet lists gives them one fixed refusal, whatever is saved. That's every export that takes a project's id, but for accepting and declining an invitation. The home screen's projects and tasks come only from one's own teams. The team's list and the notice of a disabled lead read the store for themselves, so their proofs take two steps: the function that makes the reply gives that refusal, and the export calls it for that user and project, answers only a teammate, and refuses only as it does. The store may also turn anyone away when it's busy.
-- **The team's list has addresses only for the lead,** whether a teammate's or an invited one. That's proved of the call that the page makes. The invitations that are found for an address were all made to it, and the address that each shows is its lead's. Finding the caller's address is only tested, and so is which spellings count as the same one.
+- **The chart of drains and refills is true** of each task in it, and leaves out none that drained or refilled. With the planned hours, it leads from the total to the reserve.
+- **These fair calls are accepted,** from someone who may make them and who has seen the task or the entry as it now stands:
+  - A grant that the reserve can pay, which moves just its hours, or a decline. Time that has since been logged under the ceiling stops neither.
+  - Planning a task that the reserve can pay for, logging time that fits, and asking once time is logged. Each saves the hours that were sent.
+  - An entry past the ceiling, if its request covers the rest. It's spent up to the ceiling, and the rest is held under its person, day and note. That a request made with it asks for the hours that were sent is only tested.
+  - Finishing or dropping a task, which returns its unused hours.
+  - The lead's lowering or taking back any entry while no request waits. The task stays open or closed as it was, and the reserve is refilled only by spent time from a closed task.
+- **An answer's email has the right facts.** A grant, a decline or a drop that ends another's request prepares just one email, for whoever asked, and no other step prepares one. Its answer, reason, held time and lead agree with the history. Its titles, hours asked for and hours left are the saved ones. That it's then queued, worded properly and sent is only tested.
+- **That email is addressed to the asker alone,** and sending only begins if they're on the team and aren't disabled. The second check, just before the relay takes it, is only tested.
+- **An outsider learns nothing by naming a project,** even if they're an admin or have been removed. They get one fixed refusal, whatever is saved, unless the store is busy and turns them away as it would anyone. This covers the calls that src/privacy.stet lists. Today that's all that take a project's id, but for accepting and declining an invitation, which are only tested.
+- **The home screen's projects and tasks come only from one's own teams.**
+- **Only the lead is sent the addresses in the team's list,** whether of teammates or of those who are invited.
+- **The invitations that are found for an address were all made to it,** and each shows its own lead's address. That the caller's own address is the one looked up is only tested.
+
+The proofs of fair calls suppose that:
+- the day is neither too early nor too late, by a check that's only tested
+- the store's new ids are unused, and its indexes and its queue of jobs work
+- a task's unfunded hours fit in 64 bits
+- the reserve and the task together hold no more than the total, and no entry is more than its task's spent hours, or its unfunded hours if it's unfunded. These follow from the sums above, but that step isn't proved.
 
 ## What's checked on every change
 These aren't proved, but a change that would break one isn't saved: no task is spent past its ceiling, a task that has held time is at its ceiling, a request says what's left to do and asks for at least its held hours, no held time is for a day before 2000, and only staff set someone else's name.
@@ -68,7 +86,7 @@ The compiler checks that only src/access.stet and the store's rules look inside 
 - That an answer's email is sent, and its wording and link. That includes a relay that's down, slow or refuses it, a restart, a crash, a site with no mail, and that nothing is sent for the answers in an older store, for which test/old_answers.py starts on one. src/model.tests compares the emails with its model too.
 - That an invitation ends at a handover, and that a teammate can't be given a spare one to come back with.
 - That a task's sheet, the reserve's charts and the list of invitations stay small, however many requests, entries or invitations others pile up.
-- That any address with an account can be invited and can accept, that the lead can tell namesakes apart, and that a team is told while its lead is disabled.
+- That the server lets any address with an account be invited and accept, that the lead can tell namesakes apart, and that a team is told while its lead is disabled.
 - That no other route tells an outsider about a project, or a worker about who is invited or a teammate's address, and the rest of what an invitation shows. Nothing checks how long a reply takes.
 - The wording of each refusal, and which days have come.
 - Accounts, and all of the page, including its warnings about unfunded time, its count of other requests, and how it draws the figures and the sizes of its bars. It's the page that stops a blank password before a code is mailed. Its buttons are compared with the model too. The tests of its layout and of its email fields need Chromium.
