@@ -1,8 +1,11 @@
 // Someone else changes a task while an entry that would pass its ceiling is being typed or sent.
+import calls { Edit }
 import test_tabs { BrowserTab, css }
 import server/scenarios { wait }
-import ./crew { Crew }
+import ../share/hours { Hours, in_hours }
+import ./crew { Crew, refusal }
 import ./main { play }
+import ./planning { Plan }
 
 with scenarios, test_tabs
 
@@ -113,5 +116,93 @@ test "a press that's on its way holds no more than its button said" {
 
     bo.click("Log 0.5 h and hold 2.5 h")
     expect crew.timesheet() == ["bo 0.5 h", "ann 1.5 h", "bo 8 h"] and crew.held(id) == 2.5
+  })
+}
+
+// ## Whatever the lead does meanwhile
+
+type Change = ask | withdraw | decline | grant | log | lower | take_back | rename
+type Changes = List<Change> where it.size <= 3
+
+// Returns whether it made or ended a request, or changed how much fits. Some time always fits.
+fn Change.make(self, crew: Crew, id: Str) -> Bool {
+  plan = crew.card(id).plan
+  if self is :rename {
+    _ = crew.ann.send(Server.planning.edit_task(crew.id, id, Edit.of(plan, Plan {
+      ..plan,
+      title: "Loft",
+    })))
+
+    return false
+  }
+
+  if self is :lower | :take_back and crew.entries(id).is_empty() { return false }
+  call = match self {
+    :ask => crew.asking(id, 7.0)
+    :withdraw => crew.withdrawing(id)
+    :decline => crew.declining(id)
+    :grant => crew.granting(id, 1.0)
+    :log => crew.logging(id, 0.5)
+    :lower => crew.lowering(id, 6.5)
+    else => crew.taking_back(id)
+  }
+
+  refusal(crew.ann, call) == ""
+}
+
+fn button_on(tab: BrowserTab) -> Text { copy tab.texts(css("#log-time footer button"))[0] }
+
+// Words what a press has saved as its button would have.
+fn what_was_saved(crew: Crew, id: Str, spent_before: Hours) -> Text {
+  standing = crew.card(id).standing
+  logged = standing.spent - spent_before
+  if logged + crew.held(id) != 5.0 { return "Not the 5 h that were typed" }
+  if logged == 5.0 { return "Log time" }
+  if standing.request is some(request)
+      and (request.left_to_do, request.hours) == ("The eaves", 6.0) {
+    return "Log {in_hours(logged)} and ask for more"
+  }
+
+  "Log {in_hours(logged)} and hold {in_hours(crew.held(id))}"
+}
+
+test "a press after any change to its offer saves nothing, and any other does what its button says" (
+  has_asked: Bool,
+  changes: Changes,
+  is_on_its_way: Bool,
+  has_pauses: Bool,
+) {
+  set_time_limit(5m)
+  play(() => {
+    crew = Crew()
+    id = crew.add_nearly_spent()
+    if has_asked { crew.bo.send(crew.asking(id, 5.0)) }
+    bo = crew.open(crew.bo, "board/{id}")
+    bo.type("Hours", "5")
+    if not has_asked { type_request(bo) }
+
+    var button = button_on(bo), is_outdated = false
+    if is_on_its_way {
+      bo.set_network(:late_request(10s))
+      bo.click(button)
+    }
+
+    for change in changes {
+      if change.make(crew, id) { is_outdated = true }
+      if has_pauses { wait(2s) }
+    }
+
+    (earlier, rows) = (crew.card(id).standing, crew.timesheet())
+    if is_on_its_way { bo.set_network(:ok) } else { bo.click(button_on(bo)) }
+    wait(15s)
+    if is_outdated {
+      expect crew.card(id).standing == earlier and crew.timesheet() == rows
+      expect errors(bo) != "" and bo.value("Hours") == "5" and (has_asked or shows_request(bo))
+      button = button_on(bo)
+      if has_asked and button.ends_with("ask for more") { type_request(bo) }
+      bo.click(button)
+    }
+
+    expect what_was_saved(crew, id, earlier.spent) == button
   })
 }
