@@ -11,6 +11,7 @@
 - The reserve is never below zero, even when two grants are made together.
 - No task is spent past its ceiling, and one that's at its ceiling takes no entry.
 - Every hour of an accepted entry is exactly one of spent, held or unfunded, under its own person and day, until it's lowered or taken back.
+- An entry past the ceiling is saved only as it was offered, and a typed request is never dropped without a word.
 - A task's spent hours are the sum of the time that's logged on it. Held and unfunded hours don't count as logged, and are in none of the four figures and neither chart.
 - A request for more hours is made on an open task that has time logged, says what's left to do, and asks for at least the hours that are held with it. Only one waits at a time.
 - Held time becomes spent only by the lead's grant, only once, and never past the ceiling. What isn't paid when its request ends is unfunded, and nothing pays for it later.
@@ -41,7 +42,9 @@
 - A task has one worker at most. The lead can give it to someone else, and it's free to take while its worker is off the team. If they rejoin first, it's theirs again.
 - The lead can edit a task's ceiling either way while it has no logged time and no grants. If time is logged while they're typing one, the field goes back to the plan and is locked.
 - While a request waits, time can be logged up to the ceiling, and the card stays under In progress until it gets there. The sheet says that nothing can be lowered or taken back.
-- When an entry would pass the ceiling, the page offers to log what fits and hold the rest, with a new request or the one that waits. That succeeds or fails whole. It's refused, and what was typed stays, if meanwhile the entry has come to fit, or a request has been made or has ended.
+- When an entry would pass the ceiling, the page offers to log what fits and hold the rest, with a new request or the one that waits. That succeeds or fails whole.
+- Once such hours are typed, the next press saves nothing and says what changed if someone else makes or ends a request on the task, or changes how much fits, even if that's then undone or the press is already on its way. The typing stays in sight, and a second press does what the button then says. If nothing fits any longer, the form goes and a notice quotes the typing.
+- A typed request that won't be sent, because another waits or the entry fits, stays in sight and is marked. A notice says so again once the time is saved.
 - Wherever a request is shown, so are its held hours. They reach the timesheet when it ends, as rows of their own.
 - Time can be logged for any day from 1 January 2000 that has begun somewhere on Earth. An entry that's already saved for an earlier day stays, and can be lowered or taken back. The form suggests the worker's own today, and keeps that day once they've begun typing.
 - A worker can take back their own time, even after a grant, while the task is open, is still theirs and has no request waiting. The history shows it.

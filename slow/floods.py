@@ -113,7 +113,9 @@ def check_screens(ann, bo, stranger):
     def leave_time_unfunded(worker, task_id):
         entry = {"hours": 1_000_000, "day": "2026-01-01", "note": LONGEST_NOTE}
         asking = {"hours": 1_000_000, "left_to_do": LONGEST_NOTE}
-        worker.call("work/log_past_ceiling", task_id=task_id, asking=asking, **entry, **museum)
+        card = worker.call("board/card", id=task_id, **museum)
+        offered = {"fits": 1, "request": None, "revision": card["standing"]["revision"], "unfunded": card["unfunded"]}
+        worker.call("work/log_past_ceiling", task_id=task_id, offered=offered, asking=asking, **entry, **museum)
         seen = question_on(worker.call("board/card", id=task_id, **museum))
         worker.call("decisions/decline", seen=seen, reason=LONGEST_NOTE, **museum)
 

@@ -11,6 +11,7 @@ import time
 import server/backend { Tx, User }
 import server/store
 import ../share/hours { Amount, Hours }
+import ../share/offer { Offer }
 import ./board { Question, Standing }
 import ./decisions
 import ./entry { Entry }
@@ -230,13 +231,14 @@ pub fn a_worker_logs_what_fits_and_the_rest_is_held(
   edit db: State,
   edit tx: Tx,
   rows: Rows,
+  offered: Seen<Offer>,
   hours: Amount,
   day: time.Date,
   note: Note,
   asking: NewRequest?,
 ) {
   spec rest = rows.task.spent + hours - rows.task.ceiling
-  proved require rows.are_open_to(user, db)
+  proved require rows.are_open_to(user, db) and offered.value == work.offer_on(rows.task)
   proved require rows.task.worker_id == user.id or rows.project.lead_id == user.id
   proved require rows.task.spent < rows.task.ceiling and rest > 0.0
   proved require match asking {
@@ -263,6 +265,48 @@ pub fn a_worker_logs_what_fits_and_the_rest_is_held(
     edit tx,
     rows.project_id,
     rows.task_id,
+    offered,
+    hours,
+    day,
+    note,
+    asking,
+  )
+}
+
+// Whatever has happened to the task since the offer was made.
+pub fn an_entry_past_the_ceiling_is_saved_only_as_offered(
+  user: User,
+  edit db: State,
+  edit tx: Tx,
+  rows: Rows,
+  offered: Seen<Offer>,
+  hours: Amount,
+  day: time.Date,
+  note: Note,
+  asking: NewRequest?,
+) {
+  proved require rows.are_open_to(user, db)
+  claim if succeeds {
+    task_in(db, rows.project_id, rows.task_id) is some(task)
+      and task.spent == rows.task.spent + offered.value.fits
+      and task.status is :asking(request)
+      and request.held?.hours == hours - offered.value.fits
+      and match (offered.value.request, asking) {
+        (some(shown), none) => request.at == shown.at and request.hours == shown.hours
+        (none, some(typed)) => request.asker_id == user.id
+          and request.hours == typed.hours
+          and request.left_to_do == typed.left_to_do
+        else => false
+      }
+  }
+
+  work.log_past_ceiling(
+    user,
+    edit db,
+    edit tx,
+    rows.project_id,
+    rows.task_id,
+    offered,
     hours,
     day,
     note,

@@ -4,6 +4,7 @@ import test_tabs { BrowserTab, css }
 import time
 import server/scenarios { TestClient }
 import ../share/hours { Amount, Hours, in_hours }
+import ../share/offer { Offer, WaitingRequest }
 import ./account { joined }
 import ./board { Card, Question, Standing }
 import ./decisions
@@ -67,6 +68,12 @@ pub fn Crew.question(self, task_id: Str) -> Seen<Question> {
   Seen.of(Question { id, request, revision })
 }
 
+pub fn Crew.offer(self, task_id: Str) -> Seen<Offer> {
+  Card { standing, allotted, unfunded, .. } = @card(task_id)
+  request = standing.request.map(it => WaitingRequest { at: it.at, hours: it.hours })
+  Seen.of(Offer { fits: allotted, request, revision: standing.revision, unfunded })
+}
+
 pub fn Crew.asking(self, task_id: Str, hours: Amount) -> ExportCall<()> {
   Server.decisions.ask(@id, task_id, hours, "The rest")
 }
@@ -94,7 +101,7 @@ pub fn Crew.logging(self, task_id: Str, hours: Amount) -> ExportCall<()> {
 // With no `asks_for`, the rest is held with the request that waits.
 pub fn Crew.running_past(self, task_id: Str, hours: Amount, asks_for: Amount?) -> ExportCall<()> {
   asking = asks_for.map(it => NewRequest { hours: it, left_to_do: "The rest" })
-  Server.work.log_past_ceiling(@id, task_id, hours, today, "Loft", asking)
+  Server.work.log_past_ceiling(@id, task_id, @offer(task_id), hours, today, "Loft", asking)
 }
 
 pub fn Crew.held(self, task_id: Str) -> Hours {

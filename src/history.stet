@@ -10,6 +10,7 @@ import ./state { State }
 pub data Line {
   key id: Text,
   person: Text,
+  is_mine: Bool,
   at: Moment,
   what: Happening,
   whose_time: Text,
@@ -31,10 +32,11 @@ pub fn whose_time(db: State, event: Event) -> Text {
   account.name_of(db, worker_id else return "")
 }
 
-fn line_of(db: State, id: Str, event: Event) -> Line {
+fn line_of(db: State, user: User, id: Str, event: Event) -> Line {
   Line {
     id,
     person: account.name_of(db, event.person_id),
+    is_mine: event.person_id == user.id,
     at: event.at,
     what: event.what,
     whose_time: whose_time(db, event),
@@ -54,11 +56,11 @@ export query of_task(
   at_most: Size = task_rows_at_a_time,
 ) -> List<Line> {
   events = access.teammate(db, user, project_id).latest_events(db, task_id, at_most)
-  events.map(((id, event)) => line_of(db, id, event))
+  events.map(((id, event)) => line_of(db, user, id, event))
 }
 
 // Gives the lead's latest grant, decline or drop, unless a request has been made since.
 export query latest_answer(user: User, db: State, project_id: Text, task_id: Text) -> Line? {
   (id, event) = try access.teammate(db, user, project_id).latest_exchange(db, task_id)
-  if event.what is :asked(_) { none } else { line_of(db, id, event) }
+  if event.what is :asked(_) { none } else { line_of(db, user, id, event) }
 }

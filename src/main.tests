@@ -94,12 +94,24 @@ test "the longest words that people can type stay inside a phone's window"
     lead.send(crew.granting(task_id, 1.0))
     lead.send(crew.lowering(task_id, 9.0))
     more = NewRequest { hours: 999_999.99, left_to_do: note }
-    lead.send(Server.work.log_past_ceiling(id, task_id, 999_999.99, today, note, more))
+    lead.send(
+      Server.work.log_past_ceiling(id, task_id, crew.offer(task_id), 999_999.99, today, note, more)
+    )
     lead.send(Server.decisions.grant(id, crew.question(task_id), 0.01, reason: note))
     lead.send(asking)
     lead.send(Server.decisions.grant(id, crew.question(task_id), 1.0, reason: note))
     other_id = lead.send(Server.planning.add_task(id, plan))
-    lead.send(Server.work.log_past_ceiling(id, other_id, 999_999.99, today, note, more))
+    lead.send(
+      Server.work.log_past_ceiling(
+        id,
+        other_id,
+        crew.offer(other_id),
+        999_999.99,
+        today,
+        note,
+        more,
+      )
+    )
 
     var screens: List<(TestClient, Text)> = [(invitee, "/"), (copy lead, "/")]
     for section in [

@@ -119,10 +119,90 @@ test "a press that's on its way holds no more than its button said" {
   })
 }
 
+test "each change stops one press, even one that finds a new request's fields blank" {
+  play(() => {
+    crew = Crew()
+    id = crew.add_nearly_spent()
+    crew.bo.send(crew.asking(id, 5.0))
+    bo = crew.open(crew.bo, "board/{id}")
+    bo.type("Hours", "5")
+    crew.ann.send(crew.declining(id))
+    wait(2s)
+    bo.click("Log 2 h and ask for more")
+    expect errors(bo) == "The request for 5 h has ended. Nothing was saved, so have another look."
+
+    type_request(bo)
+    crew.ann.send(crew.asking(id, 1.0))
+    crew.ann.send(crew.withdrawing(id))
+    wait(2s)
+    bo.click("Log 2 h and ask for more")
+    expect errors(bo).starts_with("A request has come and gone") and crew.held(id) == 0.0
+    bo.click("Log 2 h and ask for more")
+    expect crew.held(id) == 3.0
+  })
+}
+
+test "one's own step stops no press, and nor does the lead's lowering of unfunded time" {
+  play(() => {
+    crew = Crew()
+    id = crew.add_nearly_spent()
+    crew.bo.send(crew.running_past(id, 4.0, 2.0))
+    crew.ann.send(crew.declining(id))
+    crew.bo.send(crew.asking(id, 2.0))
+    crew.ann.send(crew.granting(id, 2.0))
+    crew.bo.send(crew.asking(id, 1.0))
+    bo = crew.open(crew.bo, "board/{id}")
+    bo.type("Hours", "5")
+    bo.click("Withdraw the request")
+    type_request(bo)
+    crew.ann.send(crew.lowering(id, 1.0))
+    wait(each(0s, 2s))
+    bo.click("Log 2 h and ask for more")
+    expect crew.held(id) == 3.0 and crew.card(id).unfunded == 1.0
+  })
+}
+
+test "someone who retypes their hours so that they fit is told that their request isn't sent" {
+  play(() => {
+    crew = Crew()
+    id = crew.add_nearly_spent()
+    bo = typing_past(crew, id)
+    bo.type("Hours", "1")
+    expect shows_request(bo)
+    expect bo.texts(css(".unsent"))
+      == ["The request that you've typed won't be sent, since this entry doesn't pass the ceiling."]
+    bo.click("Log time")
+    expect bo.is_visible("Your time was saved, and your request wasn't sent.")
+    expect crew.timesheet() == ["bo 1 h", "bo 8 h"] and not bo.is_visible("Hours needed")
+  })
+}
+
+test "what was typed is quoted if nothing fits any longer, which takes the form away" {
+  play(() => {
+    crew = Crew()
+    id = crew.add_nearly_spent()
+    bo = typing_past(crew, id)
+    call = each(crew.logging(id, 2.0), crew.running_past(id, 3.0, 1.0), crew.dropping(id))
+    if each(false, true) {
+      press_slowly(bo, "Log 2 h and ask for more", () => crew.ann.send(call))
+      expect bo.screen().contains("Now 0 h fits") or bo.screen().contains("has been dropped.")
+    } else {
+      crew.ann.send(call)
+      wait(2s)
+    }
+
+    expect bo.screen().contains("5 The eaves 6")
+    expect crew.timesheet().count(it => it.starts_with("bo")) == 1
+  })
+}
+
 // ## Whatever the lead does meanwhile
 
 type Change = ask | withdraw | decline | grant | log | lower | take_back | rename
 type Changes = List<Change> where it.size <= 3
+
+// The page sends a late press again within seconds, so there are no pauses while one is on its way.
+type Timing = each_is_drawn | just_before_the_press | while_it_is_on_its_way
 
 // Returns whether it made or ended a request, or changed how much fits. Some time always fits.
 fn Change.make(self, crew: Crew, id: Str) -> Bool {
@@ -169,8 +249,7 @@ fn what_was_saved(crew: Crew, id: Str, spent_before: Hours) -> Text {
 test "a press after any change to its offer saves nothing, and any other does what its button says" (
   has_asked: Bool,
   changes: Changes,
-  is_on_its_way: Bool,
-  has_pauses: Bool,
+  timing: Timing,
 ) {
   set_time_limit(5m)
   play(() => {
@@ -182,6 +261,7 @@ test "a press after any change to its offer saves nothing, and any other does wh
     if not has_asked { type_request(bo) }
 
     var button = button_on(bo), is_outdated = false
+    is_on_its_way = timing is :while_it_is_on_its_way
     if is_on_its_way {
       bo.set_network(:late_request(10s))
       bo.click(button)
@@ -189,7 +269,7 @@ test "a press after any change to its offer saves nothing, and any other does wh
 
     for change in changes {
       if change.make(crew, id) { is_outdated = true }
-      if has_pauses { wait(2s) }
+      if timing is :each_is_drawn { wait(2s) }
     }
 
     (earlier, rows) = (crew.card(id).standing, crew.timesheet())

@@ -5,6 +5,7 @@ import time
 import server/backend { Tx, User }
 import server/members { Members }
 import ../share/hours { Amount }
+import ../share/offer { Offer }
 import ./board { Question, Standing }
 import ./decisions
 import ./event { Reason }
@@ -37,7 +38,7 @@ pub type Call =
   | edit_task(Text, Edit<Plan>)
   | take_task(Text)
   | log_time(Text, Amount, time.Date, Note)
-  | log_past_ceiling(Text, Amount, time.Date, Note, NewRequest?)
+  | log_past_ceiling(Text, Seen<Offer>, Amount, time.Date, Note, NewRequest?)
   | take_back(Seen<EntryHours>)
   | lower(Seen<EntryHours>, Amount)
   | ask(Text, Amount, LeftToDo)
@@ -71,8 +72,8 @@ fn make(user: User, edit db: State, edit tx: Tx, id: Text, call: Call) {
     :take_task(task_id) => planning.take_task(user, edit db, id, task_id)
     :log_time(task_id, hours, day, note) =>
       work.log_time(user, edit db, edit tx, id, task_id, hours, day, note)
-    :log_past_ceiling(task_id, hours, day, note, asking) =>
-      work.log_past_ceiling(user, edit db, edit tx, id, task_id, hours, day, note, asking)
+    :log_past_ceiling(task_id, offered, hours, day, note, asking) =>
+      work.log_past_ceiling(user, edit db, edit tx, id, task_id, offered, hours, day, note, asking)
     :take_back(seen) => work.take_back(user, edit db, edit tx, id, seen)
     :lower(seen, hours) => work.lower(user, edit db, edit tx, id, seen, hours)
     :ask(task_id, hours, left) => decisions.ask(user, edit db, edit tx, id, task_id, hours, left)

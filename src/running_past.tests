@@ -133,8 +133,8 @@ test "an entry past the ceiling is refused whole unless all of it can be saved a
     expect refusal(crew.bo, crew.running_past(id, 3.0, 4.0))
       == "A request is already waiting on that task."
     next_week = today.plus_days(7) else panic("that's a date")
-    expect refusal(crew.bo, Server.work.log_past_ceiling(crew.id, id, 3.0, next_week, "", none))
-      == "That day hasn't come yet."
+    too_early = Server.work.log_past_ceiling(crew.id, id, crew.offer(id), 3.0, next_week, "", none)
+    expect refusal(crew.bo, too_early) == "That day hasn't come yet."
     expect crew.timesheet() == ["bo 8 h"]
 
     crew.bo.send(crew.logging(id, 2.0))

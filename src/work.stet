@@ -6,6 +6,7 @@ import server/backend { Tx, User }
 import server/private_rows { Private }
 import ../share/hours { Amount, Hours, in_hours }
 import ../share/lists { task_rows_at_a_time }
+import ../share/offer { Offer, WaitingRequest }
 import ./access { Teammate }
 import ./account
 import ./entry { Entry }
@@ -14,7 +15,7 @@ import ./ledger
 import ./project { Note }
 import ./rules
 import ./state { Key, State }
-import ./task { HeldTime, LeftToDo, Request }
+import ./task { HeldTime, LeftToDo, Request, Task }
 
 pub data LoggedTime {
   key id: Text,
@@ -105,6 +106,23 @@ export mutation log_time(
 
 pub data NewRequest { hours: Amount, left_to_do: LeftToDo }
 
+pub fn offer_on(task: Task) -> Offer {
+  Offer {
+    fits: task.allotted(),
+    request: task.request().map(it => WaitingRequest { at: it.at, hours: it.hours }),
+    revision: task.revision,
+    unfunded: task.unfunded,
+  }
+}
+
+fn check_as_offered(task: Task, offered: Seen<Offer>) {
+  task.check_open()
+  current = offer_on(task)
+  if not offered.value.still_stands(current) {
+    offered.check_unchanged(current, message: offered.value.what_changed(current))
+  }
+}
+
 // Logs what fits, and holds the rest with the request that's `asking`, or else with the one that
 // waits. If any of that is refused, none of it is saved.
 export mutation log_past_ceiling(
@@ -113,6 +131,7 @@ export mutation log_past_ceiling(
   edit tx: Tx,
   project_id: Text,
   task_id: Text,
+  offered: Seen<Offer>,
   hours: Amount,
   day: time.Date,
   note: Note,
@@ -120,6 +139,7 @@ export mutation log_past_ceiling(
 ) {
   me = access.teammate(db, user, project_id)
   var task = me.task_to_work_on(db, task_id)
+  check_as_offered(task, offered)
   check_day(day, tx.now)
   fits = task.room()
   if hours <= fits {

@@ -74,7 +74,7 @@ view TaskSheet(
       if @card.may_work and @card.standing.stage is :stopped {
         <AskForm card={@card}/>
       } else if @card.may_work and @card.allotted > 0.0 {
-        <LogTimeForm card={@card}/>
+        <LogTimeForm card={@card} is_latest_step_mine={@lines.first()?.is_mine == true}/>
       }
       if @card.may_work and @card.standing.request is none { <AskAhead card={@card}/> }
       <ClosingButtons key={id} card={@card} is_lead={@overview.is_lead}/>

@@ -1,12 +1,14 @@
 // The parts of a task's sheet that are for logging time, and for correcting it.
-import calls
+import calls { Seen }
 import form_state
 import icons { Icon }
 import locale
 import tab
 import time
 import widgets/dialog
+import widgets/toasts
 import ../../share/hours { Amount, Hours, in_hours }
+import ../../share/offer { Offer, WaitingRequest }
 import ../../src/board { Card }
 import ../../src/project { Note }
 import ../../src/work { EntryHours, LoggedTime, NewRequest }
@@ -15,13 +17,42 @@ import ./layout { Field }
 
 const usual_amounts: List<Hours> = [0.25, 0.5, 1.0, 2.0, 4.0]
 
-pub view LogTimeForm(card: Card) {
+fn offer_on(card: Card) -> Offer {
+  Offer {
+    fits: card.allotted,
+    request: card.standing.request.map(it => WaitingRequest { at: it.at, hours: it.hours }),
+    revision: card.standing.revision,
+    unfunded: card.unfunded,
+  }
+}
+
+pub view LogTimeForm(card: Card, is_latest_step_mine: Bool) {
   var today = locale.local_date(Clock.now())
   var typed: Hours? = none
+  var left_to_do = ""
+  var needed = ""
+  live offer = offer_on(card)
+  var last_offer: Offer? = none
+
+  // What was on offer until someone else changed it. The next press only says so.
+  var outdated: Offer? = none
 
   // The hours of the entry that would pass the ceiling.
   live overrun: Hours = max(@typed else 0.0, card.allotted) - card.allotted
   live is_asking = @overrun > 0.0 and card.standing.request is none
+  live least_to_ask = "Ask for at least the {in_hours(@overrun)} that will be held."
+  live has_unsent_request = not @is_asking and not (@left_to_do.is_blank() and @needed.is_blank())
+
+  task follow_the_offer {
+    restart on @offer
+
+    was = @last_offer else @offer
+    @last_offer = @offer
+    is_own_doing = is_latest_step_mine and @offer.revision != was.revision
+    if (@typed else 0.0) > was.fits and not was.still_stands(@offer) and not is_own_doing {
+      @outdated = @outdated else was
+    }
+  }
 
   // A sheet may stay open overnight. An entry that has been begun keeps the day that it shows.
   task follow_the_calendar {
@@ -37,24 +68,55 @@ pub view LogTimeForm(card: Card) {
     await form_state.enter("log-time", "hours", hours.text().without_trailing_zeros())
   }
 
+  fn check_offer_stands() {
+    was = @outdated.take() else return
+    fail calls.invalid(was.what_changed(@offer))
+  }
+
   // Returns false if the offer has yet to be seen, as for "3,5", which only the form can read.
   fn save(hours: Amount, day: time.Date, note: Note, asking: NewRequest?) -> Bool {
     was_read = @typed == hours
+    leaves_request = @has_unsent_request
     @typed = hours
     if hours <= card.allotted {
       await Server.work.log_time(card.project_id, card.id, hours, day, note)
     } else if was_read {
-      await Server.work.log_past_ceiling(card.project_id, card.id, hours, day, note, asking)
+      // allow(unchecked-edit): `outdated` stops a press after a refresh, and says what changed.
+      offered = Seen.of(@offer)
+      await Server.work.log_past_ceiling(
+        card.project_id, card.id, offered, hours, day, note, asking,
+      ) catch error {
+        // The server has said what changed, so that mustn't stop another press once it's drawn.
+        if error.code == "changed_elsewhere" {
+          latest = await Server.board.card(card.project_id, card.id)
+          (@last_offer, @outdated) = (offer_on(latest), none)
+        }
+
+        fail error
+      }
     } else {
       return false
     }
 
-    @typed = none
+    if leaves_request {
+      toasts.show("Your time was saved, and your request wasn't sent.")
+    }
+
+    (@typed, @left_to_do, @needed, @outdated) = (none, "", "", none)
     true
   }
 
+  // `novalidate` has a press say what changed before it complains of a blank field.
   // allow(unchecked-edit): This only adds an entry, and today is just a suggestion.
-  <form id="log-time" class="card" on.submit={if await save(form) { form.reset() }}>
+  <form
+    id="log-time"
+    class="card"
+    novalidate={@outdated is not none}
+    on.submit={
+      check_offer_stands()
+      if await save(form) { form.reset() }
+    }
+  >
     <div class="field-pair">
       <HoursField
         label="Hours"
@@ -78,13 +140,28 @@ pub view LogTimeForm(card: Card) {
     <Field label="Note" name="note" placeholder="What did you do?" autocomplete="off"/>
     if @overrun > 0.0 { <OverrunOffer card={card} overrun={@overrun}/> }
 
-    // These are only hidden, so that they keep their text while the hours are retyped.
-    <fieldset hidden={not @is_asking} disabled={not @is_asking}>
-      <NoteField label="What's left to do?" name="asking.left_to_do" required/>
+    if @has_unsent_request {
+      <p class="alert unsent" role="status">
+        "The request that you've typed won't be sent, since "
+        if @overrun > 0.0 {
+          "one is already waiting."
+        } else {
+          "this entry doesn't pass the ceiling."
+        }
+      </p>
+    }
+    <fieldset hidden={not (@is_asking or @has_unsent_request)} disabled={not @is_asking}>
+      <NoteField
+        label="What's left to do?"
+        name="asking.left_to_do"
+        required
+        on.input={@left_to_do = value}
+      />
       <HoursField
         label="Hours needed"
         name="asking.hours"
-        hint="Ask for at least the {in_hours(@overrun)} that will be held."
+        hint={if @is_asking { @least_to_ask } else { "" }}
+        on.input={@needed = value}
       />
     </fieldset>
     <footer>
