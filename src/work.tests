@@ -214,3 +214,26 @@ test "time is logged on the worker's own today, unless they've chosen a day" wit
     expect days == [local_today, chosen else local_today]
   })
 }
+
+// ## An entry that comes back
+
+test "an entry that comes back after a reload on the next day is saved for its own" with test_tabs {
+  play(() => {
+    crew = Crew()
+    id = crew.add_nearly_spent()
+    bo = crew.open(crew.bo, "board/{id}")
+    bo.type("Hours", "1")
+    bo.type("Note", "Monday work")
+    bo.hide()
+    scenarios.wait(16h, jumps: 10)
+    bo.show()
+    bo.reload()
+    expect (bo.value("Hours"), bo.value("Note")) == ("1", "Monday work")
+    expect bo.value("Day") == "2027-03-01"
+
+    bo.click("Log time")
+    expect bo.texts(css(".entries li"))[0] == "Monday work bo · Mar 1, 2027 1 h"
+    expect crew.figures() == "9 h spent, 1 h allotted, 90 h in reserve"
+    expect bo.value("Day") == "2027-03-02"
+  })
+}
