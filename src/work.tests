@@ -1,7 +1,7 @@
-import test_tabs { css }
+import test_tabs { BrowserTab, css }
 import server/backend
 import server/saved_state
-import server/scenarios
+import server/scenarios { TestClient }
 import ./crew { Crew, as_seen, refusal, today, sizes }
 import ./main { play }
 import ./planning
@@ -235,5 +235,67 @@ test "an entry that comes back after a reload on the next day is saved for its o
     expect bo.texts(css(".entries li"))[0] == "Monday work bo · Mar 1, 2027 1 h"
     expect crew.figures() == "9 h spent, 1 h allotted, 90 h in reserve"
     expect bo.value("Day") == "2027-03-02"
+  })
+}
+
+type Beginning = hours | note | usual_amount | day_changed_back | another_day | emptied
+type Absence = reload | two_reloads | back | link | closed_tab
+
+fn Beginning.enter(self, tab: BrowserTab) {
+  match self {
+    :hours => tab.type("Hours", "1")
+    :note => tab.type("Note", "Monday work")
+    :usual_amount => tab.click("0.5 h")
+    :day_changed_back | :another_day => {
+      tab.type("Day", "2027-02-26")
+      tab.type("Hours", "1")
+      if self is :day_changed_back { tab.type("Day", "2027-03-01") }
+    }
+    :emptied => {
+      tab.type("Hours", "1")
+      tab.type("Hours", "")
+    }
+  }
+}
+
+// Leaves the sheet for sixteen hours, and returns the tab in which it's open again.
+fn Absence.spend(self, person: TestClient, tab: BrowserTab) -> BrowserTab {
+  address = tab.address()
+  scenarios.wait(2s)
+  if self is :back { tab.back() }
+  if self is :link { tab.visit("/") }
+  if self is :closed_tab { tab.close() } else { tab.hide() }
+  scenarios.wait(16h, jumps: 10)
+  if self is :closed_tab { return person.open_tab(address) }
+
+  tab.show()
+  match self {
+    :back => tab.forward()
+    :link => tab.visit(address)
+    else => tab.reload()
+  }
+
+  scenarios.wait(2s)
+  if self is :two_reloads { tab.reload() }
+  copy tab
+}
+
+fn entry_in(tab: BrowserTab) -> List<Text> { ["Hours", "Day", "Note"].map(it => tab.value(it)) }
+
+test "however an entry was begun and left, it comes back whole, and an empty form has today"
+    with test_tabs {
+  set_time_limit(5m)
+  play(() => {
+    crew = Crew()
+    _ = crew.add_nearly_spent()
+    bo = crew.open(crew.bo, "board")
+    bo.click(css(".task"))
+    beginning = Beginning.all[each(0..Beginning.all.size)]
+    beginning.enter(bo)
+    expected: List<Text> = if beginning is :emptied { ["", "2027-03-02", ""] } else { entry_in(bo) }
+    later = Absence.all[each(0..Absence.all.size)].spend(crew.bo, bo)
+    expect entry_in(later) == expected
+    scenarios.wait(30s)
+    expect entry_in(later) == expected
   })
 }
