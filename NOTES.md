@@ -46,7 +46,7 @@
 - Once such hours are typed, the next press saves nothing and says what changed if someone else makes or ends a request on the task, or changes how much fits, even if that's then undone or the press is already on its way. The typing stays in sight, and a second press does what the button then says. If nothing fits any longer, the form goes and a notice quotes the typing.
 - A typed request that won't be sent, because another waits or the entry fits, stays in sight and is marked. A notice says so again once the time is saved.
 - Wherever a request is shown, so are its held hours. They reach the timesheet when it ends, as rows of their own.
-- Time can be logged for any day from 1 January 2000 that has begun somewhere on Earth. An entry that's already saved for an earlier day stays, and can be lowered or taken back. The form suggests the worker's own today, and keeps that day once they've begun typing.
+- Time can be logged for any day from 1 January 2000 that has begun somewhere on Earth. An entry that's already saved for an earlier day stays, and can be lowered or taken back. The form suggests the worker's own today, and keeps that day once they've begun typing. An entry that comes back, as after a reload, brings its day, and one that's only quoted in a notice has the day on which it was begun.
 - A worker can take back their own time, even after a grant, while the task is open, is still theirs and has no request waiting. The history shows it.
 - The lead can take back anyone's entry, or lower it, on any task that has no request waiting. A lowered entry keeps its person, day and note. An open task can use those hours again. A finished or dropped one stays closed, and they go to the reserve as its refill.
 - The lead may grant more or less than was asked for. Either way, that answers the request, adds to the ceiling and pays for held time first. The form offers what was asked for, or all of the reserve if that's less, and the offer doesn't move while it's on the screen. It shows how many other requests wait in the project, and their total.

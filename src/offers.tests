@@ -191,7 +191,7 @@ test "what was typed is quoted if nothing fits any longer, which takes the form 
       wait(2s)
     }
 
-    expect bo.screen().contains("5 The eaves 6")
+    expect bo.screen().contains("5 2027-03-01 The eaves 6")
     expect crew.timesheet().count(it => it.starts_with("bo")) == 1
   })
 }

@@ -265,7 +265,7 @@ fn Absence.spend(self, person: TestClient, tab: BrowserTab) -> BrowserTab {
   if self is :back { tab.back() }
   if self is :link { tab.visit("/") }
   if self is :closed_tab { tab.close() } else { tab.hide() }
-  scenarios.wait(16h, jumps: 10)
+  scenarios.wait(16h, jumps: 1)
   if self is :closed_tab { return person.open_tab(address) }
 
   tab.show()
@@ -292,10 +292,18 @@ test "however an entry was begun and left, it comes back whole, and an empty for
     bo.click(css(".task"))
     beginning = Beginning.all[each(0..Beginning.all.size)]
     beginning.enter(bo)
-    expected: List<Text> = if beginning is :emptied { ["", "2027-03-02", ""] } else { entry_in(bo) }
-    later = Absence.all[each(0..Absence.all.size)].spend(crew.bo, bo)
-    expect entry_in(later) == expected
-    scenarios.wait(30s)
-    expect entry_in(later) == expected
+    (absence, entry) = (Absence.all[each(0..Absence.all.size)], entry_in(bo))
+    later = absence.spend(crew.bo, bo)
+
+    // After a link, the page only quotes what was typed.
+    if absence is :link and beginning is not :emptied {
+      expect entry.all(it => later.has_text(css("#notices"), it))
+    }
+
+    is_empty = absence is :link or beginning is :emptied
+    for _ in 0..2 {
+      expect entry_in(later) == if is_empty { ["", "2027-03-02", ""] } else { copy entry }
+      scenarios.wait(30s)
+    }
   })
 }

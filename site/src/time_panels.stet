@@ -27,8 +27,9 @@ fn offer_on(card: Card) -> Offer {
 }
 
 pub view LogTimeForm(card: Card, is_latest_step_mine: Bool) {
-  var today = locale.local_date(Clock.now())
   var typed: Hours? = none
+  var has_hours = false
+  var has_note = false
   var left_to_do = ""
   var needed = ""
   live offer = offer_on(card)
@@ -51,16 +52,6 @@ pub view LogTimeForm(card: Card, is_latest_step_mine: Bool) {
     is_own_doing = is_latest_step_mine and @offer.revision != was.revision
     if (@typed else 0.0) > was.fits and not was.still_stands(@offer) and not is_own_doing {
       @outdated = @outdated else was
-    }
-  }
-
-  // A sheet may stay open overnight. An entry that has been begun keeps the day that it shows.
-  task follow_the_calendar {
-    run while tab.visible and not form_state.is_dirty("log-time")
-
-    loop {
-      @today = locale.local_date(Clock.now())
-      await sleep(10s)
     }
   }
 
@@ -102,7 +93,8 @@ pub view LogTimeForm(card: Card, is_latest_step_mine: Bool) {
       toasts.show("Your time was saved, and your request wasn't sent.")
     }
 
-    (@typed, @left_to_do, @needed, @outdated) = (none, "", "", none)
+    (@typed, @outdated) = (none, none)
+    (@has_hours, @has_note, @left_to_do, @needed) = (false, false, "", "")
     true
   }
 
@@ -122,10 +114,9 @@ pub view LogTimeForm(card: Card, is_latest_step_mine: Bool) {
         label="Hours"
         name="hours"
         placeholder="1.5"
-        on.input={@typed = Hours.read(value)}
+        on.input={(@typed, @has_hours) = (Hours.read(value), not value.is_empty())}
       />
-      // Without a `min`, the page would refuse the year 27 in other words than the server's.
-      <Field label="Day" name="day" type="date" min="0001-01-01" value={@today} required/>
+      <DayField has_begun={@has_hours or @has_note or @has_unsent_request}/>
     </div>
     <div class="row">
       for hours in usual_amounts.filter(it => it < card.allotted) key hours.units {
@@ -137,7 +128,13 @@ pub view LogTimeForm(card: Card, is_latest_step_mine: Bool) {
         "All {in_hours(card.allotted)}"
       </button>
     </div>
-    <Field label="Note" name="note" placeholder="What did you do?" autocomplete="off"/>
+    <Field
+      label="Note"
+      name="note"
+      placeholder="What did you do?"
+      autocomplete="off"
+      on.input={@has_note = not value.is_empty()}
+    />
     if @overrun > 0.0 { <OverrunOffer card={card} overrun={@overrun}/> }
 
     if @has_unsent_request {
@@ -176,6 +173,41 @@ pub view LogTimeForm(card: Card, is_latest_step_mine: Bool) {
       </button>
     </footer>
   </form>
+}
+
+// The page brings back only what has been entered, and only into a field that has the same default
+// as it had then. So the day that was suggested for an entry is entered too, in a hidden field.
+view DayField(has_begun: Bool) {
+  var today = locale.local_date(Clock.now())
+
+  // This isn't a Date, since a field whose handler changes a record isn't brought back.
+  var begun_on = ""
+  live suggested: time.Date? = if @begun_on.is_empty() {
+    @today
+  } else {
+    time.Date.parse(@begun_on)
+  }
+
+  // A sheet may stay open overnight. An entry that has been begun keeps the day that it shows.
+  task follow_the_calendar {
+    run while tab.visible and not form_state.is_dirty("log-time")
+
+    loop {
+      @today = locale.local_date(Clock.now())
+      await sleep(10s)
+    }
+  }
+
+  task keep_the_day {
+    restart on has_begun
+
+    @begun_on = if has_begun and @suggested is some(day) { "{day}" } else { "" }
+    await form_state.enter("log-time", "begun_on", @begun_on)
+  }
+
+  // Without a `min`, the page would refuse the year 27 in other words than the server's.
+  <Field label="Day" name="day" type="date" min="0001-01-01" value={@suggested} required/>
+  <input hidden name="begun_on" aria-label="Begun on" on.input={@begun_on = value}/>
 }
 
 fn what_becomes_of(overrun: Hours, card: Card) -> Text {
