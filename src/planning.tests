@@ -1,7 +1,9 @@
+import test_tabs
 import server/scenarios
-import ./crew { Crew, refusal }
+import ./crew { Crew, add_to_team, refusal }
 import ./main { play }
 import ./team
+import ./board
 
 with scenarios
 
@@ -53,5 +55,33 @@ test "a task can't be taken from its worker until they've left the team" {
       == "They aren't on the team."
     crew.cy.send(taking)
     expect crew.card(id).worker == "cy"
+  })
+}
+
+test "no edit takes a task from a worker who is off the team, unless it goes to someone else"
+    with test_tabs {
+  play(() => {
+    crew = Crew()
+    (insulation, signage) = (crew.add_nearly_spent(), crew.add("Signage", 5.0))
+    crew.bo.send(Server.team.remove(crew.id, crew.id_of("bo")))
+    ann = crew.open(crew.ann, "board/{insulation}")
+    ann.click("Edit task")
+    ann.type("Title", "Loft")
+    ann.click("Save")
+
+    ann.visit("/projects/{crew.id}/board/{signage}")
+    ann.click("Edit task")
+    ann.type("Description", "For the foyer")
+    ann.type("Ceiling in hours", "6")
+    fate = each("left alone", "given to cy", "taken by cy")
+    if fate == "given to cy" { ann.type("Worker", "cy") }
+    ann.click("Save")
+    if fate == "taken by cy" { crew.cy.send(Server.planning.take_task(crew.id, signage)) }
+
+    add_to_team(crew.ann, crew.id, crew.bo, "bo")
+    expect refusal(crew.bo, crew.logging(insulation, 1.0)) == ""
+    cards = crew.ann.send(Server.board.cards(crew.id))
+    expect cards.map(it => "{it.plan.title} {it.plan.hours} {it.worker else ""}")
+      == ["Loft 10.00 bo", "Signage 6.00 {if fate == "left alone" { "bo" } else { "cy" }}"]
   })
 }
