@@ -37,6 +37,8 @@ type Deed =
   | give_up
   | reopen
   | hand_over(Person)
+  | bo_leaves
+  | bo_rejoins
   | restart
 
 type TaskChoice = Int where 0 <= it <= 4
@@ -91,6 +93,7 @@ data Email { to: Text, subject: Text, from_lead: Text, facts: List<Text>, task: 
 // `levels` has the reserve after each of its moves.
 data Model {
   lead: Person = :ann,
+  away: Person? = none,
   jobs: List<Job> = [],
   levels: List<Hours> = [],
   emails: List<Email> = [],
@@ -100,6 +103,11 @@ fn Model.budget(self) -> Budget {
   spent = @jobs.sum(it => it.spent())
   allotted = @jobs.sum(it => it.unused() - it.returned())
   Budget { total: 100.0, spent, allotted, reserve: 100.0 - spent - allotted }
+}
+
+// An open task is free to take while its worker is off the team.
+fn Model.worker_of(self, job: Job) -> Person? {
+  if job.worker == @away and not job.is_closed { none } else { job.worker }
 }
 
 fn Model.hours_for(self, deed: Deed, at: Int) -> Amount {
@@ -115,6 +123,14 @@ fn Model.hours_for(self, deed: Deed, at: Int) -> Amount {
 
 fn Model.allows(self, person: Person, deed: Deed, at: Int, hours: Hours) -> Bool {
   (is_lead, left) = (person == @lead, @budget().reserve)
+  if deed is :restart { return true }
+  if deed is :bo_leaves { return @away is none and @lead != :bo }
+  if deed is :bo_rejoins { return @away is not none }
+  if @away == person { return false }
+  if deed is :add(_, some(named)) | :assign(some(named)) | :hand_over(named) and @away == named {
+    return false
+  }
+
   if deed is :add(_, _) { return is_lead and hours <= left }
 
   job = @jobs[at]
@@ -126,7 +142,7 @@ fn Model.allows(self, person: Person, deed: Deed, at: Int, hours: Hours) -> Bool
     :replan(_) =>
       may_decide and (hours == job.planned or (is_untouched and hours - job.planned <= left))
     :assign(_) | :give_up => may_decide
-    :take_task => job.worker is none and not job.is_closed
+    :take_task => @worker_of(job) is none and not job.is_closed
     :log(_) => may_work and hours <= job.unused()
     :run_past(_, is_asking) => may_work
       and is_asking != job.is_asking()
@@ -142,7 +158,7 @@ fn Model.allows(self, person: Person, deed: Deed, at: Int, hours: Hours) -> Bool
     :finish => may_work
     :reopen => is_lead and job.is_closed and job.unused() <= left
     :add(_, _) | :hand_over(_) => is_lead
-    :restart => true
+    :bo_leaves | :bo_rejoins | :restart => panic("that isn't done to a task")
   }
 }
 
@@ -151,6 +167,9 @@ fn Model.apply(edit self, person: Person, deed: Deed, at: Int, hours: Hours) {
   match deed {
     :add(_, worker) => @jobs.push(Job { worker, planned: hours, signatures: [person.name] })
     :hand_over(heir) => @lead = heir
+    :bo_leaves => @away = :bo
+    :bo_rejoins => @away = none
+    :assign(none) if @worker_of(@jobs[at]) is none => {}  // The lead has chosen no other worker.
     :restart => {}
     else => {
       if person == @lead { @jobs[at].note_any_correction(deed, hours) }
@@ -165,7 +184,7 @@ fn Model.apply(edit self, person: Person, deed: Deed, at: Int, hours: Hours) {
 fn Model.note_any_email(edit self, deed: Deed, at: Int, hours: Hours) {
   job = copy @jobs[at]
   asker = job.asker else return
-  if asker == @lead or deed is not (:grant(_) | :decline | :give_up) { return }
+  if asker == @lead or @away == asker or deed is not (:grant(_) | :decline | :give_up) { return }
 
   granted: Hours = if deed is :grant(_) { hours } else { 0.0 }
   paid = min(job.held?.hours else 0.0, granted)
@@ -240,7 +259,8 @@ fn Job.apply(edit self, person: Person, deed: Deed, hours: Hours) {
       @is_closed = true
     }
     :reopen => @is_closed = false
-    :add(_, _) | :hand_over(_) | :restart => panic("that isn't done to a task")
+    :add(_, _) | :hand_over(_) | :bo_leaves | :bo_rejoins | :restart =>
+      panic("that isn't done to a task")
   }
 }
 
@@ -270,6 +290,18 @@ fn is_accepted<T: Owned>(client: TestClient, call: ExportCall<T>) -> Bool {
 fn Run.latest_entry(self, task_id: Str) -> Seen<EntryHours> {
   @crew.entries(task_id).first().map(it => as_seen(it))
     else Seen.of(EntryHours { id: "none", hours: 1.0 })
+}
+
+// Whether he's emailed depends on where he is when it's sent, so that's waited for.
+fn Run.move_bo(self, deed: Deed) -> Bool {
+  wait(1m)
+  (id, lead) = (copy @crew.id, @client_of(@model.lead))
+  if deed is :bo_leaves {
+    return is_accepted(@crew.bo, Server.team.remove(id, @ids[1]))
+  }
+
+  is_accepted(lead, Server.team.invite(id, "bo@example.com"))
+    and is_accepted(@crew.bo, Server.team.accept(id))
 }
 
 fn Run.send(self, person: Person, deed: Deed, at: Int, hours: Amount) -> Bool {
@@ -302,6 +334,7 @@ fn Run.send(self, person: Person, deed: Deed, at: Int, hours: Amount) -> Bool {
     :give_up => @crew.dropping(card.id)
     :reopen => Server.decisions.reopen(id, @crew.seen(card.id))
     :hand_over(heir) => Server.team.hand_over(id, @ids[Int(heir)])
+    :bo_leaves | :bo_rejoins => return @move_bo(deed)
     :restart => {
       kill()
       start([])
@@ -338,7 +371,7 @@ fn Run.compare_screens(self) {
     expect (card.standing.spent, card.allotted) == (job.spent(), job.unused() - job.returned())
     expect (@crew.held(card.id), card.unfunded) == (job.held?.hours else 0.0, job.unfunded())
     expect card.whose_held_time == job.held.map(it => Text(it.person.name))
-    expect card.worker == job.worker.map(it => Text(it.name))
+    expect card.worker == @model.worker_of(job).map(it => Text(it.name))
 
     lines = cy.send(Server.history.of_task(id, card.id, 100)).reversed()
     expect lines.map(it => it.person) == job.signatures
@@ -401,6 +434,8 @@ fn compare(steps: [Step]) {
   play(() => {
     var run = Run()
     for step in opening + steps { _ = run.take_step(step) }
+    run.compare_screens()
+    _ = run.take_step(Step { deed: :bo_rejoins, by: none, task: 0 })
     run.compare_screens()
     run.compare_emails()
   })

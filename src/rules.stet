@@ -192,6 +192,14 @@ pub fn new_workers_have_seats(before: State, after: State) -> Bool {
   })
 }
 
+// The task is theirs again if they rejoin, so it may go to someone else, but not to nobody.
+pub fn absent_workers_are_only_replaced(before: State, after: State) -> Bool {
+  after.tasks.all_changes(before.tasks, (key, was, now) => {
+    worker_id = inside(was else return true).worker_id else return true
+    before.seats.has((key.0, worker_id)) or inside(now else return true).worker_id is not none
+  })
+}
+
 // ## Logged time
 
 pub fn time_is_ones_own_or_lowered(before: State, after: State, user_id: Str) -> Bool {

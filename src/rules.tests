@@ -437,6 +437,14 @@ test "nobody gives a task to an outsider" {
     == "only the lead renames a task or gives it to someone else"
 }
 
+test "a worker who is off the team can be replaced, but not just taken off their task" {
+  expect broken_from(without_bo(), "ann", db => edit_task(edit db, it => { it.worker_id = none }))
+    == "a worker who is off the team loses a task only to another"
+  expect broken_from(without_bo(), "ann", db => edit_task(edit db, it => { it.worker_id = "cy" }))
+    == ""
+  expect broken_rule("ann", db => edit_task(edit db, it => { it.worker_id = none })) == ""
+}
+
 test "a task can still be dropped after its worker has left" {
   expect broken_from(without_bo(), "ann", db => close(edit db, "ann", :dropped)) == ""
 }

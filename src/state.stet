@@ -180,6 +180,12 @@ pub State is saved_state.Stored {
     )
     proved require kept_workers
 
+    kept_absent = tx.keeps_rule(
+      "a worker who is off the team loses a task only to another",
+      rules.absent_workers_are_only_replaced(before, after),
+    )
+    proved require kept_absent
+
     kept_own_time = tx.keeps_rule(
       "only the lead changes another's time, and only downward",
       rules.time_is_ones_own_or_lowered(before, after, tx.user_id),
