@@ -39,7 +39,7 @@
 
 ## Other rules that a user would notice
 - Hours go to two decimal places, and no amount is over a million.
-- A task has one worker at most. The lead can give it to someone else, and it's free to take while its worker is off the team. If they rejoin first, it's theirs again.
+- A task has one worker at most. The lead can give it to someone else, and it's free to take while its worker is off the team. If they rejoin before someone takes it or the lead chooses another worker, it's theirs again, whatever else has been edited.
 - The lead can edit a task's ceiling either way while it has no logged time and no grants. If time is logged while they're typing one, the field goes back to the plan and is locked.
 - While a request waits, time can be logged up to the ceiling, and the card stays under In progress until it gets there. The sheet says that nothing can be lowered or taken back.
 - When an entry would pass the ceiling, the page offers to log what fits and hold the rest, with a new request or the one that waits. That succeeds or fails whole.

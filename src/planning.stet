@@ -49,7 +49,10 @@ export mutation edit_task(
   if plan.worker_id is some(worker) { me.check_on_team(db, worker) }
 
   task.details = Details { title: plan.title, description: plan.description }
-  task.worker_id = plan.worker_id
+
+  // A plan shows nobody in place of a worker who is off the team, so that's no choice of the
+  // lead's.
+  if plan.worker_id != me.worker_of(db, task) { task.worker_id = plan.worker_id }
   if plan.hours == task.planned {
     ledger.save(edit db, me, id, task)
   } else {
