@@ -29,7 +29,7 @@ pub fn mailed_code(name: Str, since: Checkpoint) -> Text {
   latest_code("MAIL {name.lower_ascii()}@example.com", since)
 }
 
-fn latest_code(to_them: Str, since: Checkpoint) -> Text {
+pub fn latest_code(to_them: Str, since: Checkpoint) -> Text {
   expect becomes_true(20s, () => not since.outgoing_calls(to_them).is_empty())
   line = copy last_as_reply(since.outgoing_calls(to_them)).body.lines()[0]
   Text(line.cut('#').1 else line)

@@ -1,9 +1,11 @@
 import email { Email }
-import test_tabs { css, open_tab }
-import server/scenarios { checkpoint }
-import ./account { joined_at, mailed_code, sign_in_at, signed_in }
+import test_tabs { BrowserTab, css, open_tab }
+import server/scenarios { anonymous, checkpoint }
+import ./account { joined_at, latest_code, mailed_code, sign_in_at, signed_in }
 import ./crew { Crew, refusal }
 import ./main { play }
+import ./people
+import ./reset
 import ./team
 
 with scenarios, test_tabs
@@ -134,5 +136,62 @@ test "the other forms take an address with an accent, and still refuse what isn'
     tab.type("Code", mailed_code("josé", since))
     tab.click("Join")
     expect tab.is_visible("Your projects")
+  })
+}
+
+// ## A domain that isn't ASCII
+// test/old_addresses.py has a store in which both spellings of an address have an account.
+
+test "an invitation to di@straße.de doesn't go to di@strasse.de" {
+  play(() => {
+    (crew, other) = (Crew(), joined_at("di@strasse.de", "Mal"))
+    ann = crew.open(crew.ann, "team")
+    ann.type("Their email", "di@straße.de")
+    ann.click("Invite")
+    expect other.send(Server.team.my_invitations()).is_empty()
+    expect refusal(other, Server.team.accept(crew.id)) == "That invitation is no longer open."
+
+    di = joined_at("di@straße.de", "Di").open_tab("/")
+    di.click("Join Museum site")
+    expect di.texts(css(".project-card h3")) == ["Museum site"]
+  })
+}
+
+fn ask_for_link(tab: BrowserTab, address: Str) {
+  tab.click("Forgot your password?")
+  tab.type("Email", address)
+  tab.click("Send a link")
+}
+
+fn join_at(tab: BrowserTab, address: Str) {
+  tab.click("Create an account")
+  tab.type("Email", address)
+  tab.type("Name", "Another")
+  tab.type("Password", "a-password")
+  since = checkpoint()
+  tab.click("Join")
+  tab.type("Code", latest_code("MAIL ", since))
+  tab.click("Join")
+}
+
+fn saved_addresses() -> List<Text> {
+  signed_in("admin").send(Server.people.list())[1..].map(it => copy it.email)
+}
+
+test "jo@müller.de signs in, is mailed a link and can't join again, in whichever spelling it's saved" {
+  play(() => {
+    saved = each("jo@müller.de", "jo@xn--mller-kva.de")
+    (_, tab) = (joined_at(saved, "Jo"), open_tab("/"))
+    sign_in_at(tab, "jo@müller.de", "a-password")
+    expect tab.texts(css(".me .wide-only")) == ["Jo"]
+
+    tab.click("Sign out")
+    since = checkpoint()
+    ask_for_link(tab, "jo@müller.de")
+    anonymous().send(Server.reset.set_password(latest_code("MAIL jo@", since), "another-password"))
+
+    tab.visit("/")
+    join_at(tab, "jo@müller.de")
+    expect saved_addresses() == [saved] and not tab.is_visible("Your projects")
   })
 }
