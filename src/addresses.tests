@@ -195,3 +195,72 @@ test "jo@müller.de signs in, is mailed a link and can't join again, in whicheve
     expect saved_addresses() == [saved] and not tab.is_visible("Your projects")
   })
 }
+
+// `neighbor` is another domain, which some program or other takes for the same one.
+table Place | text: Str   | in_ascii: Str      | neighbor: Str {
+  plain     | "sam.de"    | "sam.de"           | "ſam.de"
+  umlaut    | "müller.de" | "xn--mller-kva.de" | "muller.de"
+  sharp_s   | "straße.de" | "xn--strae-oqa.de" | "strasse.de"
+  sigma     | "οδός.gr"   | "xn--pxavk3b.gr"   | "οδόσ.gr"
+}
+
+// Each form that has a field for an address.
+type AddressForm = sign_in | forgot_password | join | invite_to_team | invite_by_staff
+
+test "whatever is typed in a form reaches the one account that its mailbox has" (
+  form: AddressForm,
+  place: Place,
+  is_saved_in_ascii: Bool,
+  is_padded: Bool,
+) {
+  set_time_limit(5m)
+  play(() => {
+    address = "di@{place.text}"
+    saved = if is_saved_in_ascii { "di@{place.in_ascii}" } else { copy address }
+    typed = if is_padded { " {address} " } else { copy address }
+    (di, tab) = (joined_at(saved, "Di"), open_tab("/"))
+    match form {
+      :sign_in => {
+        sign_in_at(tab, typed, "a-password")
+        expect tab.texts(css(".me .wide-only")) == ["Di"]
+      }
+      :forgot_password => {
+        since = checkpoint()
+        ask_for_link(tab, typed)
+        anonymous().send(
+          Server.reset.set_password(
+            latest_code("MAIL di@{place.in_ascii}", since),
+            "another-password",
+          )
+        )
+        expect di.send(Server.account.my_name()) fails e and e.kind is :signed_out
+      }
+      :join => {
+        join_at(tab, typed)
+        expect tab.screen().contains("already has an account")
+      }
+      :invite_to_team => {
+        crew = Crew()
+        ann = crew.open(crew.ann, "team")
+        ann.type("Their email", typed)
+        ann.click("Invite")
+        expect ann.texts(css(".invited div")) == ["di@{place.in_ascii} Not answered yet"]
+        di.send(Server.team.accept(crew.id))
+      }
+      :invite_by_staff => {
+        office = signed_in("admin").open_tab("/people")
+        office.type("Their name", "Another")
+        office.type("Their email", typed)
+        office.click("Invite")
+        expect office.count(css(".form-error, .field-error")) == 1
+      }
+    }
+
+    expect saved_addresses().filter(it => it.starts_with("di@")) == [saved]
+  })
+}
+
+test "no mailbox has the key of its neighbor at another domain" (mailbox: Mailbox, place: Place) {
+  local_part = "di{mailbox.map(it => pieces[it]).join("")}"
+  expect key_of("{local_part}@{place.text}") != key_of("{local_part}@{place.neighbor}")
+}
