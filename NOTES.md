@@ -29,6 +29,7 @@
 - **Only the lead** changes another's time, only downward, and never without a line of history in the lead's name, which says whose time it was and how much came off.
 - **Only the lead** adds, renames or gives away a task, grants hours, declines a request, drops or reopens a task, or takes anything out of the reserve. The lead can also do a worker's part on any task.
 - **Only the lead** invites or removes people, or hands the project over. Nobody joins a team without an invitation, and each works once.
+- **An invitation** is for the address that the lead typed, and no other mailbox gets it.
 - **A project's lead** is always on its team, and a task is given only to someone who is. A project isn't handed to a disabled account.
 - **Staff and admins** look after accounts. That gives them no way into a project.
 
@@ -63,7 +64,9 @@
 - Lowering or taking back an entry is refused if it has been lowered since the person saw it. That goes for its worker too.
 - A decision about a task is refused if its hours, stage or request have changed since the person saw it, even if they've been changed back. But time that's logged under the ceiling doesn't stop a grant, a decline or a withdrawal. Newly held time does.
 - Invitations to a project aren't emailed. They wait on the home screen of whoever signs in with that address, and end when the lead hands over. The newest five are shown, and more on request. Inviting again makes one the newest.
-- Any address that can have an account can be invited. Capitals don't matter, in any script, and nor does writing müller.de as xn--mller-kva.de. Accents do.
+- Any address that can have an account can be invited. Capitals don't matter, in any script, and nor does writing müller.de as xn--mller-kva.de, which is how the list of invitations shows it. Accents do, and straße.de isn't strasse.de.
+- Every form uses the address as it was typed, less any spaces around it. jo@müller.de signs in to the account that's saved that way, or if there's none, to jo@xn--mller-kva.de. So does a reset of the password.
+- Neither joining nor the staff's invitation makes an account for an address that has one in the other spelling. Where both already have one, each keeps its own, and an invitation to a project reaches both.
 - The lead sees each teammate's address on the Team tab, and when asked about handing over or removing. The choice of a worker has it only for those who share a name, which ignores capitals and spacing.
 - While the lead's account is disabled, the project's page and each task's sheet tell the team so, and that nobody can grant hours until staff enable it again.
 - A lead has to hand over before leaving. Someone who leaves keeps their name on their logged time.

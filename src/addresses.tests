@@ -1,4 +1,5 @@
 import email { Email }
+import tasks
 import test_tabs { BrowserTab, css, open_tab }
 import server/scenarios { anonymous, checkpoint }
 import ./account { joined_at, latest_code, mailed_code, sign_in_at, signed_in }
@@ -37,7 +38,7 @@ const pieces: List<Text> =
     .list()
     .map(it => Text(it))
 
-// A browser's email field may send the second spelling for the first.
+// Accounts that joined in Chromium used to be saved in the second spelling.
 table Domain | text: Str          | in_ascii: Str {
   plain      | "Example.COM"      | "example.com"
   accented   | "Müller.de"        | "xn--mller-kva.de"
@@ -193,6 +194,42 @@ test "jo@müller.de signs in, is mailed a link and can't join again, in whicheve
     tab.visit("/")
     join_at(tab, "jo@müller.de")
     expect saved_addresses() == [saved] and not tab.is_visible("Your projects")
+  })
+}
+
+test "staff renew an invitation that's saved in the other spelling, and its owner can be mailed a link" {
+  play(() => {
+    admin = signed_in("admin")
+    admin.send(Server.people.invite("Al", "al@xn--mller-kva.de", :member))
+    scenarios.wait(11m)
+    since = checkpoint()
+    if each(true, false) {
+      admin.send(Server.people.invite("Al", "al@müller.de", :member))
+    } else {
+      anonymous().send(Server.reset.send_link("al@müller.de"))
+    }
+
+    anonymous().send(Server.reset.set_password(latest_code("MAIL al@", since), "a-password"))
+    expect saved_addresses() == ["al@xn--mller-kva.de"]
+  })
+}
+
+test "a mailbox gets one account, even if both of its spellings join at once" {
+  play(() => {
+    local_part = each("jo", "josé")
+    joins = ["müller.de", "xn--mller-kva.de"].map(domain => {
+      (address, since) = ("{local_part}@{domain}", checkpoint())
+      anonymous().send(Server.account.join("Jo", address, "a-password", none))
+      Server.account.join("Jo", address, "a-password", latest_code("MAIL ", since))
+    })
+
+    simulate(only: [], () => {
+      refusals = tasks.map_index(2, i => refusal(anonymous(), joins[i]))
+      expect refusals.count(it => it.contains("already has an account")) == 1
+    })
+
+    expect saved_addresses().size == 1
+    anonymous().send(Server.account.sign_in("{local_part}@müller.de", "a-password"))
   })
 }
 

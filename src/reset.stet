@@ -7,9 +7,9 @@ import ./state { database }
 
 // This succeeds whether or not the address has an account, so it can't be used to look for members.
 export mutation send_link(edit session: Session, email: Text) by anyone {
-  addresses.check_valid(email, "email")
+  addresses.check_valid(email.trim(), "email")
   account_mail.check_can_send()
-  backend_password_reset.request(session, email, database)
+  backend_password_reset.request(session, addresses.as_saved(database.members(), email), database)
 }
 
 // A link works once. This signs the member out everywhere, and doesn't sign them in.

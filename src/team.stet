@@ -106,10 +106,10 @@ export query my_invitations(
 export mutation invite(user: User, edit db: State, edit tx: Tx, project_id: Text, to: Text) {
   me = access.teammate(db, user, project_id)
   me.permit(db, :manage_team)
-  addresses.check_valid(to, "to")
+  addresses.check_valid(to.trim(), "to")
 
   // A teammate who held a spare invitation could come back after being removed.
-  invitee = addresses.key_of(to)
+  invitee = addresses.key_of(to.trim())
   if me.team_ids(db).any(id => addresses.key_of_user(tx.members, id) == invitee) {
     fail calls.invalid("They're already on the team.", field: "to")
   }

@@ -49,3 +49,16 @@ pub view Shell(children: view()) in Layout {
 // An input and its label. If what's typed is refused, Stet puts the reason after the label, inside
 // the div.
 pub view Field(label: Str, ...input) {<div><label>{label} <input .../></label></div>}
+
+// This isn't `type="email"`, in which Chromium turns straße.de into strasse.de.
+pub view AddressField(label: Str, ...input) {
+  <Field
+    label={label}
+    inputmode="email"
+    autocapitalize="none"
+    autocorrect="off"
+    spellcheck="false"
+    required
+    ...
+  />
+}

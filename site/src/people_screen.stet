@@ -2,7 +2,7 @@
 import ../../src/account
 import ../../src/people { Person }
 import ../../src/roles { Role }
-import ./layout { Field, Shell }
+import ./layout { AddressField, Field, Shell }
 
 view PeopleScreen() at "/people" in Shell {
   live everyone = await Server.people.list()
@@ -25,7 +25,7 @@ view PeopleScreen() at "/people" in Shell {
       }
     >
       <Field label="Their name" name="name" required autocomplete="off"/>
-      <Field label="Their email" name="email" type="email" required autocomplete="off"/>
+      <AddressField label="Their email" name="email" autocomplete="off" data-never-store=""/>
       <label>
         "Their role"
         <select name="role">

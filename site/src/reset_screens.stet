@@ -1,7 +1,7 @@
 // A form that asks for a link by email, and the form that a reset link or an invitation opens.
 import router
 import ../../src/reset
-import ./layout { Field, Layout }
+import ./layout { AddressField, Field, Layout }
 
 view ForgotPassword() at "/forgot-password" in Layout {
   var is_sent = false
@@ -18,7 +18,7 @@ view ForgotPassword() at "/forgot-password" in Layout {
         @is_sent = true
       }
     >
-      <Field label="Email" name="email" type="email" required autocomplete="email" autofocus/>
+      <AddressField label="Email" name="email" autocomplete="email" autofocus/>
       <button class="primary">"Send a link"</button>
       <p role="status">
         if @is_sent {

@@ -1,11 +1,11 @@
 // Signing in and joining. Either one loads the page afresh, at the same address.
 //
-// Each form with an email field says `novalidate`, here and on other screens. A browser would
-// refuse josé@example.com, so it's the server that decides.
+// Each form with an address says `novalidate`, here and on other screens, so it's the server that
+// says what's wrong with one, even if it's blank.
 import calls
 import ../../share/joining { anyone_may_join }
 import ../../src/account
-import ./layout { Field }
+import ./layout { AddressField, Field }
 
 pub view SignInForm() {
   var is_joining = false
@@ -16,7 +16,7 @@ pub view SignInForm() {
       <JoinForm/>
     } else {
       <form novalidate on.submit={await Server.account.sign_in(form)}>
-        <Field label="Email" name="email" type="email" required autocomplete="username"/>
+        <AddressField label="Email" name="email" autocomplete="username"/>
         <Field
           label="Password"
           name="password"
@@ -59,11 +59,9 @@ view JoinForm() {
   }
 
   <form novalidate on.submit={join(form)}>
-    <Field
+    <AddressField
       label="Email"
       name="email"
-      type="email"
-      required
       readonly={@needs_code}
       autocomplete="username"
       autofocus

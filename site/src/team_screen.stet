@@ -3,7 +3,7 @@ import avatar { Avatar }
 import router
 import widgets/dialog
 import ../../src/team { Member }
-import ./layout { Field }
+import ./layout { AddressField }
 import ./member_names { distinct_name, name_and_address }
 import ./project_layout { ProjectLayout }
 
@@ -102,7 +102,6 @@ view Inviting(project_id: Text, invited: List<Text>) {
     <p class="muted">
       "They'll find the invitation when they sign in with this address. It isn't emailed, so let them know."
     </p>
-    // The browser's own test of an address refuses some that have accounts, so the server decides.
     <form
       novalidate
       on.submit={
@@ -110,7 +109,7 @@ view Inviting(project_id: Text, invited: List<Text>) {
         form.reset()
       }
     >
-      <Field label="Their email" name="to" type="email" required autocomplete="off"/>
+      <AddressField label="Their email" name="to" autocomplete="off" data-never-store=""/>
       <footer><button class="primary">"Invite"</button></footer>
     </form>
     if not invited.is_empty() {
