@@ -90,6 +90,21 @@ def question_on(card):
     return {part: card["standing"][part] for part in ["id", "request", "revision"]}
 
 
+def crowd_out(stranger, victim, address, times):
+    """Leaves the victim leading a project with that many of the longest tasks, and returns its id."""
+    project = {"project_id": start_project(stranger, "A crowded project")}
+    stranger.call("team/invite", to=address, **project)
+    victim.call("team/accept", **project)
+    ids = {member["is_me"]: member["id"] for member in stranger.call("team/list", **project)["members"]}
+    plan = {"title": "😀" * 100, "description": LONGEST_NOTE, "hours": 0.01, "worker_id": ids[False]}
+    stranger.pile_up(lambda lead, _: lead.call("planning/add_task", plan=plan, **project), times)
+
+    stranger = Person(stranger.port, stranger.cookie)
+    stranger.call("team/hand_over", person_id=ids[False], **project)
+    stranger.call("team/remove", person_id=ids[True], **project)
+    return project["project_id"]
+
+
 def check_screens(ann, bo, stranger):
     museum = {"project_id": start_project(ann, "Museum site")}
     ann.call("team/invite", to="bo@example.com", **museum)

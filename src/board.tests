@@ -69,6 +69,22 @@ test "the home screen has the requests that one can answer, and one's own open t
   })
 }
 
+test "the home screen has a project's first 25 requests, and says how many more wait" {
+  play(() => {
+    crew = Crew()
+    ids = List.filled_by(26, i => crew.add_asking("Room {i + 1}", 1.0))
+    ann = crew.ann.open_tab("/")
+    expect ann.texts(css(".requests h3")) == List.filled_by(25, i => "Room {i + 1}")
+    expect ann.texts(css(".requests .more")) == ["Museum site has 1 more. Open its board"]
+    expect ann.attribute(css(".more a"), "href") == "/projects/{crew.id}/board"
+
+    crew.ann.send(crew.granting(ids[0], 1.0))
+    scenarios.wait(2s)
+    expect ann.texts(css(".requests h3")) == List.filled_by(25, i => "Room {i + 2}")
+    expect ann.count(css(".more")) == 0
+  })
+}
+
 test "an edit can still be saved if work begins after a new ceiling was typed" {
   play(() => {
     crew = Crew()
