@@ -151,6 +151,7 @@ def check_screens(ann, bo, stranger):
     bo.pile_up(lambda worker, lane: ask_and_withdraw(worker, asked_about[lane]))
     ann.pile_up(lambda lead, lane: leave_time_unfunded(lead, run_past[lane]), times=PILE // 4)
     stranger.pile_up(lambda lead, _: invite_ann(lead))
+    crowd_out(Person(stranger.port, stranger.cookie), Person(ann.port, ann.cookie), "ann@example.com", PILE)
 
     # The server may have closed Ann's idle connection by now.
     ann = Person(ann.port, ann.cookie)
@@ -166,6 +167,8 @@ def check_screens(ann, bo, stranger):
         ann.gets_small_answer("projects/one", **museum),
         ann.gets_small_answer("reserve/report", **museum),
         ann.gets_small_answer("team/my_invitations"),
+        ann.gets_small_answer("projects/mine"),
+        ann.gets_small_answer("board/desk"),
     ])
 
 

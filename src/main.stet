@@ -15,12 +15,15 @@ import server/saved_state
 import ./accepted  // so that it's proved
 import ./access
 import ./answer_mail
+import ./board
 import ./decisions
 import ./mail_settings
 import ./people
 import ./privacy  // so that it's proved
+import ./reserve
 import ./routes
 import ./state { database }
+import ./work
 
 // Only a project's team and the store's rules can look inside its rows, though an invitation shows
 // its title and its lead.
@@ -30,6 +33,12 @@ claim never uses private_rows.read_as except [
   state.State.rules,
   state.State.invariants,
 ]
+
+// Others can add more rows to a project than one request may hold. So only these screens of that
+// project's own list them all, and the home screen never does.
+claim never uses access.Teammate.tasks except [board.cards, reserve.report]
+claim never uses access.Teammate.moves except [reserve.report]
+claim never uses access.Teammate.entries except [work.timesheet]
 
 // Nothing but an answer is emailed. told.stet says what each of these queues.
 claim never uses answer_mail.post except [answer_mail.queue]

@@ -1,7 +1,7 @@
 // Scenes run the real main on a simulated network, disk and clock.
 import test_tabs { css }
 import server/scenarios { TestClient }
-import ./account { joined, joined_at }
+import ./account { joined, joined_at, sign_in_by_form }
 import ./crew { Crew, add_to_team, address_of, today }
 import ./decisions
 import ./planning { Plan }
@@ -29,7 +29,7 @@ pub fn play(scene: fn()) {
 // ## Rows that someone else can pile up on the lead
 // slow/floods.py does this at full size, where it also shows that the server doesn't read them all.
 
-type Pile = requests | entries | invitations
+type Pile = requests | entries | invitations | own_tasks | asking_tasks
 
 // Returns a task on which Bo can add to the pile.
 fn Pile.prepare(self, crew: Crew) -> Text {
@@ -45,6 +45,8 @@ fn Pile.add(self, crew: Crew, task_id: Str, stranger: TestClient, text: Str) {
       crew.bo.send(crew.withdrawing(task_id))
     }
     :entries => crew.bo.send(Server.work.log_time(crew.id, task_id, 0.01, today, text))
+    :own_tasks => _ = crew.add(text, 0.01, worker: "ann")
+    :asking_tasks => _ = crew.add_asking(text, 0.01)
     :invitations => {
       project_id = stranger.send(Server.projects.start(Details { title: text }, 1.0))
       stranger.send(Server.team.invite(project_id, address_of("ann")))
@@ -52,12 +54,32 @@ fn Pile.add(self, crew: Crew, task_id: Str, stranger: TestClient, text: Str) {
   }
 }
 
-// This leaves out the timesheet, which is meant to have every entry.
-test "the lead's screens are sent only the newest rows of a pile" with scenarios, test_tabs {
+test "what the home screen is sent stops growing, whatever is piled up" with scenarios, test_tabs {
   set_time_limit(2m)
   play(() => {
     (crew, stranger) = (Crew(), joined("mal"))
     pile = Pile.all[each(0..Pile.all.size)]
+    task_id = pile.prepare(crew)
+    var rows_sent = List<Int>()
+    for browser in ["earlier", "later"] {
+      for _ in 0..30 { pile.add(crew, task_id, stranger, "A row") }
+      ann = test_tabs.open_tab("/", browser: browser)
+      sign_in_by_form(ann, "ann", "a-password")
+      expect ann.is_visible("Your projects")
+      rows_sent.push(ann.received_text().split_text("A row").size)
+      ann.close()
+    }
+
+    expect rows_sent[1] == rows_sent[0]
+  })
+}
+
+// This leaves out the timesheet and the board, which are meant to have every entry and every task.
+test "the lead's screens are sent only the newest rows of a pile" with scenarios, test_tabs {
+  set_time_limit(2m)
+  play(() => {
+    (crew, stranger) = (Crew(), joined("mal"))
+    pile = each(Pile.requests, Pile.entries, Pile.invitations)
     task_id = pile.prepare(crew)
     for i in 0..60 {
       pile.add(crew, task_id, stranger, if i < 30 { "An older row" } else { "A newer row" })
