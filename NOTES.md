@@ -31,6 +31,7 @@
 - **Only the lead** invites or removes people, or hands the project over. Nobody joins a team without an invitation, and each works once.
 - **An invitation** is for the address that the lead typed, and no other mailbox gets it.
 - **A project's lead** is always on its team, and a task is given only to someone who is. A project isn't handed to a disabled account.
+- **Nothing that others add to a project** stops someone's home screen from opening.
 - **Staff and admins** look after accounts. That gives them no way into a project.
 
 ### Email
@@ -70,6 +71,7 @@
 - The lead sees each teammate's address on the Team tab, and when asked about handing over or removing. The choice of a worker has it only for those who share a name, which ignores capitals and spacing.
 - While the lead's account is disabled, the project's page and each task's sheet tell the team so, and that nobody can grant hours until staff enable it again.
 - A lead has to hand over before leaving. Someone who leaves keeps their name on their logged time.
+- Each of the home screen's two lists of tasks has a project's oldest 25 at most, and says how many more that project has, with a link to its board.
 - A task's sheet shows its latest 25 entries and lines of history, and more on request. The timesheet has every entry.
 - Closing a dialog or a task's sheet asks first if something typed in it would be lost. Cancel doesn't ask.
 - The chart counts grants as draining the reserve, and unused hours of closed tasks as refilling it, including any that the lead has corrected since. Planned hours are shown apart.

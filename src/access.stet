@@ -4,12 +4,15 @@ import calls
 import server/backend { Request, Tx, User }
 import server/members { Members }
 import server/private_rows { Private, Reader }
+import server/store
+import ../share/hours { Hours }
 import ./account
 import ./addresses
 import ./entry { Entry }
 import ./event { Event }
 import ./project { Project }
-import ./state { database, Key, State }
+import ./projects
+import ./state { database, Key, State, TaskIndexes }
 import ./sums
 import ./task { Task }
 
@@ -71,6 +74,66 @@ pub fn Teammate.tasks(self, db: State) -> List<(Text, Task)> {
   }
 
   found
+}
+
+pub data TaskTotals { spent: Hours = 0.0, allotted: Hours = 0.0, unfunded: Hours = 0.0 }
+
+// This holds one task at a time, however many there are.
+pub fn Teammate.totals(self, db: State) -> TaskTotals {
+  claim if sums.are_under_their_owners(db.tasks.contents()) {
+    result.spent.units == sums.total(db.tasks, @project_id(), projects.spent_on)
+      and result.allotted.units == sums.total(db.tasks, @project_id(), projects.allotted_to)
+  }
+
+  var totals = TaskTotals {}
+  spec var uncounted = db.tasks.contents()
+  for row in db.tasks.all().under(@project_id()) {
+    invariant totals.spent.units + sums.total_in(uncounted, @project_id(), projects.spent_on)
+      == sums.total(db.tasks, @project_id(), projects.spent_on)
+    invariant totals.allotted.units + sums.total_in(uncounted, @project_id(), projects.allotted_to)
+      == sums.total(db.tasks, @project_id(), projects.allotted_to)
+    invariant every key: Key {
+      is_counted = key.0 == @project_id() and not _rest.rows_left().has(key)
+      identical(uncounted.get(key), if is_counted { none } else { db.tasks.row(key) })
+    }
+
+    spec uncounted = uncounted.without(row.key())
+    if row.value().read(@reader) is some(task) {
+      totals.spent += task.spent
+      totals.allotted += task.allotted()
+      totals.unfunded += task.unfunded
+    }
+  }
+
+  totals
+}
+
+// The oldest few of some tasks, with their ids, and how many `more` there are.
+pub data FirstTasks { tasks: List<(Text, Task)> = [], more: Int = 0 }
+
+fn Teammate.first_tasks<I: store.SavedKey>(
+  self,
+  db: State,
+  by: pure fn(TaskIndexes) -> store.Index<I>,
+  key: I,
+  at_most: Size,
+) -> FirstTasks {
+  tasks = db.tasks.all_with_key(by, key).limit(at_most).map(row => @with_id(row.key(), row.value()))
+  FirstTasks { more: db.tasks.count_by(by, key) - tasks.size, tasks }
+}
+
+pub fn Teammate.requests_to_answer(self, db: State, at_most: Size) -> FirstTasks {
+  if not @is_lead(db) { return FirstTasks {} }
+  @first_tasks(db, it => it.asking, Text(@project_id()), at_most)
+}
+
+// This leaves out any that have a request for them to answer.
+pub fn Teammate.own_open_tasks(self, db: State, at_most: Size) -> FirstTasks {
+  if @is_lead(db) {
+    return @first_tasks(db, it => it.not_asking, @key(@id), at_most)
+  }
+
+  @first_tasks(db, it => it.open, @key(@id), at_most)
 }
 
 fn Teammate.with_id<T: Copy>(self, key: Key, stored: Private<T>) -> (Text, T) {

@@ -1,6 +1,7 @@
 // A project's tasks, as the page shows them.
 import server/backend { User }
 import ../share/hours { Hours }
+import ../share/lists { home_tasks_per_project }
 import ./access { Teammate }
 import ./account
 import ./planning { Plan, plan_of }
@@ -98,12 +99,22 @@ export query card(user: User, db: State, project_id: Text, id: Text) -> Card {
   card_of(db, me, id, me.task(db, id))
 }
 
+// How many of a project's tasks a list leaves out.
+pub data More { key project_id: Text, count: Int }
+
 // What's waiting for someone, in all of their projects. `requests` are those that they can answer.
-pub data Desk { requests: List<Card> = [], own_tasks: List<Card> = [] }
+pub data Desk {
+  requests: List<Card> = [],
+  own_tasks: List<Card> = [],
+  more_requests: List<More> = [],
+  more_own_tasks: List<More> = [],
+}
 
 spec fn Desk.is_from_teams_of(self, user: User, db: State) -> Bool {
   (every shown in @requests { db.seats.has((shown.project_id, user.id)) })
-    and every shown in @own_tasks { db.seats.has((shown.project_id, user.id)) }
+    and (every shown in @own_tasks { db.seats.has((shown.project_id, user.id)) })
+    and (every shown in @more_requests { db.seats.has((shown.project_id, user.id)) })
+    and every shown in @more_own_tasks { db.seats.has((shown.project_id, user.id)) }
 }
 
 export query desk(user: User, db: State) -> Desk {
@@ -114,14 +125,16 @@ export query desk(user: User, db: State) -> Desk {
     invariant found.is_from_teams_of(user, db)
 
     me = access.teammate(db, user, project_id)
-    for (id, task) in me.tasks(db) {
-      invariant found.is_from_teams_of(user, db)
+    requests = me.requests_to_answer(db, home_tasks_per_project)
+    found.requests += requests.tasks.map(((id, task)) => card_of(db, me, id, task))
+    if requests.more > 0 {
+      found.more_requests.push(More { project_id, count: requests.more })
+    }
 
-      if task.request() is not none and me.is_lead(db) {
-        found.requests.push(card_of(db, me, id, task))
-      } else if task.worker_id == me.id and not task.is_closed() {
-        found.own_tasks.push(card_of(db, me, id, task))
-      }
+    own = me.own_open_tasks(db, home_tasks_per_project)
+    found.own_tasks += own.tasks.map(((id, task)) => card_of(db, me, id, task))
+    if own.more > 0 {
+      found.more_own_tasks.push(More { project_id, count: own.more })
     }
   }
 

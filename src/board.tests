@@ -1,8 +1,11 @@
 import test_tabs { BrowserTab, css }
 import server/scenarios
 import ../share/hours { Hours }
-import ./crew { Crew, sizes }
+import ./account { joined }
+import ./crew { Crew, add_to_team, sizes }
 import ./main { play }
+import ./project { Details }
+import ./projects
 import ./team
 
 with scenarios, test_tabs
@@ -82,6 +85,35 @@ test "the home screen has a project's first 25 requests, and says how many more 
     scenarios.wait(2s)
     expect ann.texts(css(".requests h3")) == List.filled_by(25, i => "Room {i + 2}")
     expect ann.count(css(".more")) == 0
+  })
+}
+
+test "each project has its own 25 places among one's tasks, and a request that one can answer takes none" {
+  set_time_limit(2m)
+  play(() => {
+    crew = Crew()
+    _ = crew.add_asking("Insulation", 10.0)
+    mal = joined("mal")
+    id = mal.send(Server.projects.start(Details { title: "Crowded" }, 100.0))
+    add_to_team(mal, id, crew.bo, "bo")
+    other = Crew { ..crew, id, ann: mal }
+    mal.send(other.dropping(other.add("Dropped", 1.0)))
+    _ = (other.add("Hers", 1.0, worker: "mal"), other.add_asking("Asking", 1.0))
+    (count, is_lead) = (each(24, 25, 27), each(false, true))
+    for i in 0..count { _ = other.add("Room {i}", 1.0) }
+    if is_lead {
+      mal.send(Server.team.hand_over(id, other.id_of("bo")))
+      mal.send(Server.team.remove(id, other.id_of("mal")))
+    }
+
+    var his = List.filled_by(count, i => "Room {i}")
+    if not is_lead { his.insert(0, "Asking") }
+    bo = crew.bo.open_tab("/")
+    expect bo.texts(css(".project-card h3")) == ["Crowded", "Museum site"]
+    expect bo.texts(css(".own-tasks h3")) == [Text("Insulation")] + his[..min(his.size, 25)]
+    expect bo.texts(css(".more"))
+      == if his.size > 25 { ["Crowded has {his.size - 25} more. Open its board"] } else { [] }
+    expect bo.count(css(".requests h3")) == if is_lead { 1 } else { 0 }
   })
 }
 

@@ -2,7 +2,7 @@
 import calls { Edit }
 import server/backend { Tx, User }
 import ../share/hours { Amount, Hours }
-import ./access { Teammate }
+import ./access { TaskTotals, Teammate }
 import ./account
 import ./project { Details, Project }
 import ./rules
@@ -32,9 +32,9 @@ spec fn Budget.is_right(self, db: State, project_id: Str) -> Bool {
     and @allotted.units == sums.total(db.tasks, project_id, allotted_to)
 }
 
-spec fn spent_on(task: Task) -> Int { task.spent.units }
+pub spec fn spent_on(task: Task) -> Int { task.spent.units }
 
-spec fn allotted_to(task: Task) -> Int {
+pub spec fn allotted_to(task: Task) -> Int {
   if task.status is :finished | :dropped { 0 } else { task.ceiling.units - task.spent.units }
 }
 
@@ -56,14 +56,8 @@ fn overview_for(db: State, me: Teammate) -> Overview {
   }
 
   Project { details, lead_id, total, reserve } = me.project(db)
-  tasks = me.tasks(db)
-  spent = tasks.sum(((_, task)) => task.spent)
-  allotted = tasks.sum(((_, task)) => task.allotted())
-  proof if rules.is_valid(db) {
-    sums.list_has_the_total(tasks, db.tasks.contents(), me.project_id(), spent_on)
-    sums.list_has_the_total(tasks, db.tasks.contents(), me.project_id(), allotted_to)
-    every_hour_is_counted(db, me.project_id())
-  }
+  TaskTotals { spent, allotted, unfunded } = me.totals(db)
+  proof if rules.is_valid(db) { every_hour_is_counted(db, me.project_id()) }
 
   Overview {
     id: me.project_id(),
@@ -71,7 +65,7 @@ fn overview_for(db: State, me: Teammate) -> Overview {
     lead: account.name_of(db, lead_id),
     is_lead: me.is_lead(db),
     budget: Budget { total, spent, allotted, reserve },
-    unfunded: tasks.sum(((_, task)) => task.unfunded),
+    unfunded,
   }
 }
 

@@ -26,7 +26,7 @@ pub type State {
   pub names: store.Table<Text, UserName> = store.Table(),
 
   pub projects: store.Table<Text, Private<Project>> = store.Table(),
-  pub tasks: store.Table<Key, Private<Task>> = store.Table(),
+  pub tasks: store.Table<Key, Private<Task>, store.InMemory, TaskIndexes> = store.Table(),
   pub entries: store.Table<Key, Private<Entry>, store.InMemory, EntryIndexes> = store.Table(),
   pub events: store.Table<Key, Private<Event>, store.InMemory, EventIndexes> = store.Table(),
 
@@ -38,6 +38,24 @@ pub type State {
 }
 
 pub State is store.Tables
+
+// `asking` has the tasks on which a request waits, by project. The others are by project and
+// worker: `open` has those that aren't closed, and `not_asking` has those of them with no request.
+pub data TaskIndexes {
+  asking: store.Index<Text>,
+  open: store.Index<Key>,
+  not_asking: store.Index<Key>,
+}
+
+pub TaskIndexes is store.Indexes<Key, Private<Task>> {
+  fn add_keys(edit self, key: Key, stored: Private<Task>) {
+    Task { worker_id, status, .. } = stored.read_for_index(@open)
+    if status is :asking(_) { @asking.add(key.0) }
+    worker = worker_id else return
+    if status is :open | :asking(_) { @open.add((key.0, worker)) }
+    if status is :open { @not_asking.add((key.0, worker)) }
+  }
+}
 
 // By project, task and day.
 pub data EntryIndexes { task: store.Index<(Text, Text, time.Date)> }

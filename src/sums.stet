@@ -10,15 +10,15 @@ pub spec fn contents<T: Copy>(stored: Private<T>?, project_id: Str) -> T? {
 }
 
 // The sum of `amount` over all the rows that the project owns.
-pub spec fn total<T: Copy + Owned>(
-  saved: store.Table<Key, Private<T>>,
+pub spec fn total<T: Copy + Owned, By: store.Indexes<Key, Private<T>>>(
+  saved: store.Table<Key, Private<T>, store.InMemory, By>,
   project_id: Str,
   amount: fn(T) -> Int,
 ) -> Int {
   total_in(saved.contents(), project_id, amount)
 }
 
-spec fn total_in<T: Copy>(
+pub spec fn total_in<T: Copy>(
   rows: SpecMap<Key, Private<T>>,
   project_id: Str,
   amount: fn(T) -> Int,

@@ -3,7 +3,7 @@ import icons { Icon }
 import router
 import ../../share/hours { in_hours }
 import ../../share/lists { invitations_at_a_time }
-import ../../src/board { Card }
+import ../../src/board { Card, More }
 import ../../src/projects { Overview }
 import ../../src/team { Invitation }
 import ./budget_bar { BudgetBar }
@@ -44,14 +44,21 @@ view HomeScreen(edit max_invitations: Size = invitations_at_a_time) at "/" in Sh
       class="requests"
       title="Waiting for your answer"
       cards={@desk.requests}
+      more={@desk.more_requests}
       overviews={@overviews}
     />
-    <Tasks class="own-tasks" title="Your tasks" cards={@desk.own_tasks} overviews={@overviews}/>
+    <Tasks
+      class="own-tasks"
+      title="Your tasks"
+      cards={@desk.own_tasks}
+      more={@desk.more_own_tasks}
+      overviews={@overviews}
+    />
   </main>
   if @is_starting { <NewProjectDialog on.close={@is_starting = false}/> }
 }
 
-view Tasks(title: Str, cards: List<Card>, overviews: List<Overview>, ...section) {
+view Tasks(title: Str, cards: List<Card>, more: List<More>, overviews: List<Overview>, ...section) {
   if cards.is_empty() { return }
   <section ...>
     <h2>{title}</h2>
@@ -61,6 +68,13 @@ view Tasks(title: Str, cards: List<Card>, overviews: List<Overview>, ...section)
         <TaskCard card={card} project_title={overview.details.title}/>
       }
     </div>
+    for rest in more {
+      overview = overviews.first_where(it => it.id == rest.project_id) else continue
+      <p class="more written">
+        "{overview.details.title} has {rest.count.with_commas()} more. "
+        <a href="/projects/{rest.project_id}/board">"Open its board"</a>
+      </p>
+    }
   </section>
 }
 
