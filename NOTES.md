@@ -1,8 +1,7 @@
 # Notes
 
 ## Open questions
-- **Should someone who has left the team be emailed the answer to their request?** The ticket says that whoever asked is, but only a project's team sees anything of it. That rule is kept, so they aren't.
-- **And someone whose account is disabled?** They keep their seat, but can see nothing of the project, so they aren't emailed either.
+None.
 
 ## Rules that always hold
 ### Hours
@@ -65,7 +64,7 @@
 - Lowering or taking back an entry is refused if it has been lowered since the person saw it. That goes for its worker too.
 - A decision about a task is refused if its hours, stage or request have changed since the person saw it, even if they've been changed back. But time that's logged under the ceiling doesn't stop a grant, a decline or a withdrawal. Newly held time does.
 - Invitations to a project aren't emailed. They wait on the home screen of whoever signs in with that address, and end when the lead hands over. The newest five are shown, and more on request. Inviting again makes one the newest.
-- Any address that can have an account can be invited. Capitals don't matter, in any script, and nor does writing müller.de as xn--mller-kva.de, which is how the list of invitations shows it. Accents do, and straße.de isn't strasse.de.
+- Any address that can have an account can be invited. Capitals don't matter, in any script but for İ, and nor does writing müller.de as xn--mller-kva.de, which is how the list of invitations shows it. Accents do, and straße.de isn't strasse.de.
 - Every form uses the address as it was typed, less any spaces around it. jo@müller.de signs in to the account that's saved that way, or if there's none, to jo@xn--mller-kva.de. So does a reset of the password.
 - Neither joining nor the staff's invitation makes an account for an address that has one in the other spelling. Where both already have one, each keeps its own, and an invitation to a project reaches both.
 - The lead sees each teammate's address on the Team tab, and when asked about handing over or removing. The choice of a worker has it only for those who share a name, which ignores capitals and spacing.
