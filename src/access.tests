@@ -1,6 +1,8 @@
+import calls { Seen }
 import server/access_test { Customer }
 import server/scenarios { Reply, TestClient, anonymous }
 import server/two_worlds
+import ../share/offer { Offer }
 import ./account { joined, joined_at, signed_in }
 import ./crew { Crew, add_to_team, address_of, today }
 import ./main { play }
@@ -107,10 +109,18 @@ test "neither a worker nor someone who is invited can tell a teammate's address"
       crew.ann.send(Server.team.invite(crew.id, address_of("di")))
       _ = worlds.secretly_either(
         owner: crew.ann,
-        outsiders: [copy crew.bo, invitee],
+        outsiders: [copy crew.bo, copy invitee],
         () => add_sam_at(crew, "sam.hill"),
         () => add_sam_at(crew, "sam.hall"),
       )
+
+      // The test can't work out this call by itself.
+      offered = Seen.of(Offer { fits: 1.0, request: none, revision: "", unfunded: 0.0 })
+      for outsider in [invitee, copy crew.bo] {
+        _ = outsider.post_call(
+          Server.work.log_past_ceiling(crew.id, "none", offered, 2.0, today, "", none)
+        )
+      }
     },
     except: ["POST /_calls/account/join", "POST /_calls/account/sign_in"],
   )
