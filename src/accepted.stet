@@ -291,6 +291,10 @@ pub fn an_entry_past_the_ceiling_is_saved_only_as_offered(
       and task.spent == rows.task.spent + offered.value.fits
       and task.status is :asking(request)
       and request.held?.hours == hours - offered.value.fits
+  }
+
+  claim if succeeds {
+    task_in(db, rows.project_id, rows.task_id)?.status is some(:asking(request))
       and match (offered.value.request, asking) {
         (some(shown), none) => request.at == shown.at and request.hours == shown.hours
         (none, some(typed)) => request.asker_id == user.id
@@ -312,6 +316,7 @@ pub fn an_entry_past_the_ceiling_is_saved_only_as_offered(
     note,
     asking,
   )
+  prove offered.value.fits == rows.task.ceiling - rows.task.spent
 }
 
 spec fn entry_in(db: State, project_id: Str, id: Str) -> Entry? {

@@ -99,6 +99,7 @@ export mutation log_time(
   check_day(day, tx.now)
   task.spend(hours)
   ledger.save(edit db, me, task_id, task)
+  prove has_spent_more(old db, db, me.key(task_id), hours)
   ledger.add_entry(edit db, edit tx, me, Entry { task_id, worker_id: me.id, hours, day, note })
 
   prove has_spent_more(old db, db, me.key(task_id), hours)
