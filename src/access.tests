@@ -62,7 +62,7 @@ test "nobody outside a team can tell what's logged in it, not even an admin" wit
       (crew, invitee) = (Crew(), joined("di"))
       task_id = crew.add("Design", 10.0)
       crew.ann.send(Server.team.invite(crew.id, address_of("di")))
-      crew.ann.send(Server.team.remove(crew.id, crew.id_of("cy")))
+      crew.ann.send(crew.removing("cy"))
       outsiders = [signed_in("admin"), invitee, copy crew.cy, anonymous()]
       _ = worlds.secretly_either(
         owner: crew.bo,
@@ -192,7 +192,7 @@ fn add_tasks_at_each_stage(name: Str, crew: Crew, plan: Plan) {
   crew.bo.send(crew.running_past(overrun, 6.0, 2.0))
   crew.ann.send(crew.granting(overrun, 1.0))
   crew.ann.send(crew.dropping(ids[3]))
-  crew.ann.send(Server.decisions.reopen(crew.id, crew.seen(ids[3])))
+  crew.ann.send(crew.reopening(ids[3]))
   crew.ann.send(crew.lowering(ids[3], 3.0))
   crew.bo.send(crew.logging(ids[3], 0.5))
   crew.bo.send(crew.taking_back(ids[3]))

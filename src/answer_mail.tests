@@ -1,14 +1,12 @@
 // Who is emailed an answer, and what they're told.
-import calls { Edit }
 import tasks
 import test_tabs { css, open_tab }
 import server/scenarios { Checkpoint, checkpoint, kill, set_peer, start, stored_rows, wait }
 import ./account { joined_at, sign_in_by_form, signed_in }
-import ./crew { Crew, add_to_team, refusal }
-import ./decisions { has_changed }
+import ./crew { Crew, add_to_team, refusal, task_has_changed }
+import ./decisions
 import ./main { play, usual_settings }
 import ./people
-import ./planning { Plan }
 import ./team
 
 with scenarios, test_tabs
@@ -30,13 +28,6 @@ pub fn latest_text(since: Checkpoint) -> List<Text> {
   latest = since.outgoing_calls("MAIL").last() else panic("there's no email")
   lines = latest.body.lines().filter(it => not it.is_blank()).map(it => Text(it))
   lines[..lines.size - 2].map(it => copy it)
-}
-
-fn edit_plan(crew: Crew, id: Str, change: fn(edit Plan)) {
-  saved = crew.card(id).plan
-  var plan = copy saved
-  change(edit plan)
-  _ = crew.ann.send(Server.planning.edit_task(crew.id, id, Edit.of(saved, plan)))
 }
 
 test "a grant is emailed to whoever asked, with a link that opens the task's sheet" {
@@ -116,8 +107,8 @@ test "a withdrawal, a finish, a drop with no request and the lead's own request 
     crew.bo.send(crew.asking(id, 5.0))
     crew.bo.send(crew.withdrawing(id))
     crew.bo.send(crew.asking(id, 5.0))
-    crew.bo.send(Server.decisions.finish(crew.id, crew.seen(id)))
-    crew.ann.send(Server.decisions.reopen(crew.id, crew.seen(id)))
+    crew.bo.send(crew.finishing(id))
+    crew.ann.send(crew.reopening(id))
     crew.ann.send(crew.asking(id, 1.0))
     crew.ann.send(crew.granting(id, 1.0))
     crew.ann.send(crew.dropping(id))
@@ -130,8 +121,7 @@ test "the email goes to whoever asked, though the task is now another's" {
   play(() => {
     (crew, id, since) = begin()
     crew.bo.send(crew.asking(id, 5.0))
-    cy_id = crew.id_of("cy")
-    edit_plan(crew, id, plan => { plan.worker_id = cy_id })
+    crew.edit_plan(id, plan => { plan.worker_id = crew.id_of("cy") })
     crew.ann.send(crew.granting(id, 5.0))
     expect emails(since) == ["bo@example.com, Granted: Insulation"]
   })
@@ -159,7 +149,7 @@ test "a refused grant isn't emailed, and of two that are sent together just one 
 
     grant = crew.granting(id, 5.0)
     simulate(only: [], () => {
-      expect tasks.map_index(2, _ => refusal(crew.ann, grant)).sorted() == ["", has_changed]
+      expect tasks.map_index(2, _ => refusal(crew.ann, grant)).sorted() == ["", task_has_changed]
     })
 
     expect crew.figures() == "8 h spent, 7 h allotted, 85 h in reserve"
@@ -170,7 +160,7 @@ test "a refused grant isn't emailed, and of two that are sent together just one 
 test "an email arrives whatever is in its title and its reason" {
   play(() => {
     (crew, id, since) = begin()
-    edit_plan(crew, id, plan => { plan.title = "Café\r\nBcc: cy@example.com\u{0}=?utf-8?q?x?=" })
+    crew.edit_plan(id, plan => { plan.title = "Café\r\nBcc: cy@example.com\u{0}=?utf-8?q?x?=" })
     crew.bo.send(crew.asking(id, 5.0))
     reason = "One\r\n.\r\nTwo\rThree\u{0}{"😀".repeat(900)}"
     crew.ann.send(Server.decisions.decline(crew.id, crew.question(id), reason))
@@ -198,11 +188,10 @@ test "an email goes to an address that has an accent" {
 type Exit = removed | left | disabled
 
 fn Exit.take_out_bo(self, crew: Crew) {
-  bo_id = crew.id_of("bo")
   match self {
-    :removed => crew.ann.send(Server.team.remove(crew.id, bo_id))
-    :left => crew.bo.send(Server.team.remove(crew.id, bo_id))
-    :disabled => signed_in("admin").send(Server.people.set_disabled(bo_id, true))
+    :removed => crew.ann.send(crew.removing("bo"))
+    :left => crew.bo.send(crew.removing("bo"))
+    :disabled => signed_in("admin").send(Server.people.set_disabled(crew.id_of("bo"), true))
   }
 }
 
@@ -255,7 +244,7 @@ test "while the relay is down an answer is saved, and its email goes once, after
     crew.ann.with_timeout(1s).send(crew.granting(id, 5.0))
     crew.bo.send(crew.logging(id, 1.0))
     expect crew.figures() == "9 h spent, 6 h allotted, 85 h in reserve"
-    edit_plan(crew, id, plan => { plan.title = "Renamed" })
+    crew.edit_plan(id, plan => { plan.title = "Renamed" })
 
     // A queue usually gives up after three days.
     wait(each(1m, 240h))

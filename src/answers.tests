@@ -2,7 +2,6 @@
 import test_tabs { css }
 import server/scenarios { wait }
 import ./crew { Crew, add_to_team, refusal }
-import ./decisions
 import ./main { play }
 import ./project { Details }
 import ./projects
@@ -69,7 +68,7 @@ test "a grant or a drop may have a reason, and the later one is at the top of th
     expect bo.texts(css(".history q"))
       == ["The client has left", "No more after this", "The rest of Design"]
 
-    crew.ann.send(Server.decisions.reopen(crew.id, crew.seen(id)))
+    crew.ann.send(crew.reopening(id))
     wait(2s)
     expect bo.screen().contains("It has been reopened since.")
   })

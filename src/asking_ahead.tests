@@ -1,8 +1,7 @@
 // Asking for more hours before the ceiling is reached.
 import test_tabs { css }
 import server/scenarios { wait }
-import ./crew { Crew, refusal }
-import ./decisions { has_changed }
+import ./crew { Crew, refusal, task_has_changed }
 import ./main { play }
 
 with scenarios, test_tabs
@@ -53,7 +52,7 @@ test "time that's logged under the ceiling outdates a drop, but not an answer or
     dropping = crew.dropping(id)
     answer = each(crew.granting(id, 5.0), crew.declining(id), crew.withdrawing(id))
     crew.bo.send(crew.logging(id, each(1.0, 2.0)))
-    expect refusal(crew.ann, dropping) == has_changed
+    expect refusal(crew.ann, dropping) == task_has_changed
     expect refusal(crew.ann, answer) == ""
   })
 }

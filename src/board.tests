@@ -103,7 +103,7 @@ test "each project has its own 25 places among one's tasks, and a request that o
     for i in 0..count { _ = other.add("Room {i}", 1.0) }
     if is_lead {
       mal.send(Server.team.hand_over(id, other.id_of("bo")))
-      mal.send(Server.team.remove(id, other.id_of("mal")))
+      mal.send(other.removing("mal"))
     }
 
     var his = List.filled_by(count, i => "Room {i}")
@@ -145,7 +145,7 @@ test "whatever a worker does while the lead is typing, the form can be saved as 
     scenarios.wait(2s)
     match each("nothing more", "take it back", "leave") {
       "take it back" => crew.bo.send(crew.taking_back(id))
-      "leave" => crew.bo.send(Server.team.remove(crew.id, crew.id_of("bo")))
+      "leave" => crew.bo.send(crew.removing("bo"))
       else => {}
     }
 

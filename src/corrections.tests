@@ -1,16 +1,13 @@
 // The lead corrects time that was logged wrongly.
-import calls { Edit }
 import tasks
 import test_tabs { css }
 import time
 import server/scenarios
-import ./crew { Crew, refusal }
-import ./decisions
+import ./crew { Crew, entry_has_changed, refusal }
 import ./main { play }
-import ./planning { Plan }
 import ./reserve
-import ./team
 import ./work
+import ./decisions
 
 with scenarios, test_tabs
 
@@ -24,31 +21,26 @@ fn mistyped() -> (Crew, Text) {
   (crew, id)
 }
 
-// Gives the newest line first, as a worker reads it.
-fn history_of(crew: Crew, task_id: Str) -> List<Text> {
-  crew.open(crew.cy, "board/{task_id}").texts(css(".history p"))
-}
-
 test "the lead takes back the time of someone who has left" {
   play(() => {
     (crew, id) = mistyped()
-    crew.ann.send(Server.team.remove(crew.id, crew.id_of("bo")))
+    crew.ann.send(crew.removing("bo"))
     crew.ann.send(crew.taking_back(id))
     expect crew.figures() == "0 h spent, 90 h allotted, 10 h in reserve"
-    expect history_of(crew, id) == ["ann took 80 h off bo's time", "ann planned 90 h"]
+    expect crew.history(id) == ["ann took 80 h off bo's time", "ann planned 90 h"]
   })
 }
 
 test "a lowered entry keeps its person, day and note, and an open task keeps the hours" {
   play(() => {
     (crew, id) = mistyped()
-    crew.ann.send(Server.team.remove(crew.id, crew.id_of("bo")))
+    crew.ann.send(crew.removing("bo"))
     charts = crew.ann.send(Server.reserve.report(crew.id))
     crew.ann.send(crew.lowering(id, 8.0))
     expect crew.figures() == "8 h spent, 82 h allotted, 10 h in reserve"
     expect crew.open(crew.cy, "timesheet").texts(css("tbody tr"))
       == ["Lighting Jan 4, 2027 bo Wiring 8.00"]
-    expect history_of(crew, id) == ["ann took 72 h off bo's time", "ann planned 90 h"]
+    expect crew.history(id) == ["ann took 72 h off bo's time", "ann planned 90 h"]
     expect crew.ann.send(Server.reserve.report(crew.id)) == charts
   })
 }
@@ -56,7 +48,7 @@ test "a lowered entry keeps its person, day and note, and an open task keeps the
 test "a finished task stays finished, and the charts show the hours as its refill" {
   play(() => {
     (crew, id) = mistyped()
-    crew.bo.send(Server.decisions.finish(crew.id, crew.seen(id)))
+    crew.bo.send(crew.finishing(id))
     _ = crew.add("Sound", 20.0)
     crew.ann.send(crew.lowering(id, 8.0))
     expect crew.card(id).standing.stage is :finished
@@ -67,8 +59,7 @@ test "a finished task stays finished, and the charts show the hours as its refil
     expect tab.texts(css(".moves .change")) == ["+10 h", "−20 h", "+72 h"]
     expect tab.attribute(css(".moves .refill:last-child"), "data-tip")
       == "Lighting: ann took 72 h off bo's time, leaving 72 h"
-    expect refusal(crew.ann, Server.decisions.reopen(crew.id, crew.seen(id)))
-      == "That takes 82 h, and the reserve has 72 h."
+    expect refusal(crew.ann, crew.reopening(id)) == "That takes 82 h, and the reserve has 72 h."
   })
 }
 
@@ -76,11 +67,7 @@ test "only the lead corrects an entry, only downward, and not while a request wa
   play(() => {
     (crew, id) = mistyped()
     Crew { ann, bo, cy, .. } = crew
-    plan = crew.card(id).plan
-    _ = ann.send(Server.planning.edit_task(crew.id, id, Edit.of(plan, Plan {
-      ..plan,
-      worker_id: crew.id_of("cy"),
-    })))
+    crew.edit_plan(id, plan => { plan.worker_id = crew.id_of("cy") })
 
     (card, entries, correction) = (crew.card(id), crew.entries(id), crew.lowering(id, 8.0))
     only_down = "An entry can only be lowered. Enter less than 80 h."
@@ -91,7 +78,7 @@ test "only the lead corrects an entry, only downward, and not while a request wa
       == "Only the lead or whoever logged that time can take it back."
     expect refusal(bo, crew.taking_back(id)) == "That isn't your task."
     expect crew.card(id) == card and crew.entries(id) == entries
-    expect history_of(crew, id) == ["ann planned 90 h"]
+    expect crew.history(id) == ["ann planned 90 h"]
 
     cy.send(crew.logging(id, 10.0))
     cy.send(Server.decisions.ask(crew.id, id, 5.0, "The rest"))
@@ -102,18 +89,16 @@ test "only the lead corrects an entry, only downward, and not while a request wa
   })
 }
 
-const has_changed = "That entry has changed since you saw it. Have another look before you decide."
-
 test "nobody lowers or takes back an entry that has changed since they saw it" {
   play(() => {
     (crew, id) = mistyped()
     (lowering, taking_back) = (crew.lowering(id, 8.0), crew.taking_back(id))
     crew.ann.send(crew.lowering(id, 40.0))
-    expect refusal(crew.ann, lowering) == has_changed
-    expect refusal(crew.ann, taking_back) == has_changed
-    expect refusal(crew.bo, taking_back) == has_changed
+    expect refusal(crew.ann, lowering) == entry_has_changed
+    expect refusal(crew.ann, taking_back) == entry_has_changed
+    expect refusal(crew.bo, taking_back) == entry_has_changed
     expect crew.entries(id)[0].hours == 40.0
-    expect history_of(crew, id) == ["ann took 40 h off bo's time", "ann planned 90 h"]
+    expect crew.history(id) == ["ann took 40 h off bo's time", "ann planned 90 h"]
   })
 }
 
@@ -185,6 +170,6 @@ test "a correction that was begun in one tab is refused after another is made in
     first.click("Lower it")
     expect first.screen().contains("has changed since")
     expect crew.entries(id)[0].hours == 40.0
-    expect history_of(crew, id) == ["ann took 40 h off bo's time", "ann planned 90 h"]
+    expect crew.history(id) == ["ann took 40 h off bo's time", "ann planned 90 h"]
   })
 }

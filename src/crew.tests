@@ -1,5 +1,6 @@
-// The people and the project that most scenes begin with.
-import calls { ExportCall, Seen }
+// The people and the project that most scenes begin with. A method whose name ends in -ing gives a
+// call, on the task as it now stands, for someone to send then or later.
+import calls { Edit, ExportCall, Seen }
 import test_tabs { BrowserTab, css }
 import time
 import server/scenarios { TestClient }
@@ -16,6 +17,13 @@ import ./work { EntryHours, LoggedTime, NewRequest }
 
 // Every scene begins on this day.
 pub const today: time.Date = time.Date.parse("2027-03-01") else panic("that's a date")
+
+// The refusals of a call that's about an earlier state of things.
+pub const task_has_changed =
+  "This task has changed since you saw it. Have another look before you decide."
+
+pub const entry_has_changed =
+  "That entry has changed since you saw it. Have another look before you decide."
 
 // Ann leads, and Bo and Cy work. `id` is the project's.
 pub data Crew { id: Text, ann: TestClient, bo: TestClient, cy: TestClient }
@@ -94,6 +102,28 @@ pub fn Crew.dropping(self, task_id: Str) -> ExportCall<()> {
   Server.decisions.drop_task(@id, @seen(task_id))
 }
 
+pub fn Crew.finishing(self, task_id: Str) -> ExportCall<()> {
+  Server.decisions.finish(@id, @seen(task_id))
+}
+
+pub fn Crew.reopening(self, task_id: Str) -> ExportCall<()> {
+  Server.decisions.reopen(@id, @seen(task_id))
+}
+
+// Someone leaves by removing themselves.
+pub fn Crew.removing(self, name: Str) -> ExportCall<()> { Server.team.remove(@id, @id_of(name)) }
+
+pub fn Crew.editing(self, task_id: Str, change: fn(edit Plan)) -> ExportCall<Plan> {
+  saved = @card(task_id).plan
+  var plan = copy saved
+  change(edit plan)
+  Server.planning.edit_task(@id, task_id, Edit.of(saved, plan))
+}
+
+pub fn Crew.edit_plan(self, task_id: Str, change: fn(edit Plan)) {
+  _ = @ann.send(@editing(task_id, change))
+}
+
 pub fn Crew.logging(self, task_id: Str, hours: Amount) -> ExportCall<()> {
   Server.work.log_time(@id, task_id, hours, today, "")
 }
@@ -112,6 +142,11 @@ pub fn Crew.held(self, task_id: Str) -> Hours {
 pub fn Crew.timesheet(self) -> List<Text> {
   rows = @ann.send(Server.work.timesheet(@id))
   rows.map(it => "{it.person} {in_hours(it.hours)}{if it.is_unfunded { " unfunded" } else { "" }}")
+}
+
+// Gives the newest line first, as Cy reads it on the task's sheet.
+pub fn Crew.history(self, task_id: Str) -> List<Text> {
+  @open(@cy, "board/{task_id}").texts(css(".history p"))
 }
 
 pub fn Crew.entries(self, task_id: Str) -> List<LoggedTime> {

@@ -1,12 +1,9 @@
 import test_tabs { css }
 import server/scenarios { becomes_true, wait }
-import ./crew { Crew, refusal, sizes }
+import ./crew { Crew, refusal, sizes, task_has_changed }
 import ./main { play }
 
 with scenarios
-
-pub const has_changed =
-  "This task has changed since you saw it. Have another look before you decide."
 
 test "an overrun is paid from the reserve, which an early finish has refilled" {
   play(() => {
@@ -16,7 +13,7 @@ test "an overrun is paid from the reserve, which an early finish has refilled" {
       == "That takes 9 h, and the reserve has 2 h."
 
     crew.bo.send(crew.logging(design, 45.5))
-    crew.bo.send(Server.decisions.finish(crew.id, crew.seen(design)))
+    crew.bo.send(crew.finishing(design))
     expect crew.figures() == "83.5 h spent, 0 h allotted, 16.5 h in reserve"
     crew.ann.send(crew.granting(build, 6.0))
     crew.bo.send(crew.logging(build, 1.0))
@@ -53,11 +50,9 @@ test "only the lead grants, drops or reopens, and nobody closes another worker's
     expect refusal(crew.bo, crew.granting(id, 1.0)) == "Only the lead can grant more time."
     expect refusal(crew.bo, crew.dropping(id)) == "Only the lead can drop a task."
     expect refusal(crew.cy, crew.withdrawing(id)) == "That isn't your task."
-    expect refusal(crew.cy, Server.decisions.finish(crew.id, crew.seen(id)))
-      == "That isn't your task."
-    crew.bo.send(Server.decisions.finish(crew.id, crew.seen(id)))
-    expect refusal(crew.bo, Server.decisions.reopen(crew.id, crew.seen(id)))
-      == "Only the lead can reopen a task."
+    expect refusal(crew.cy, crew.finishing(id)) == "That isn't your task."
+    crew.bo.send(crew.finishing(id))
+    expect refusal(crew.bo, crew.reopening(id)) == "Only the lead can reopen a task."
   })
 }
 
@@ -68,7 +63,7 @@ test "a grant is refused if the request isn't the one that the lead read" {
     late_grant = crew.granting(id, 5.0)
     crew.bo.send(crew.withdrawing(id))
     crew.bo.send(Server.decisions.ask(crew.id, id, 5.0, "Start over"))
-    expect refusal(crew.ann, late_grant) == has_changed
+    expect refusal(crew.ann, late_grant) == task_has_changed
   })
 }
 
@@ -76,10 +71,10 @@ test "a Finish that arrives late doesn't undo the lead's reopening" {
   play(() => {
     crew = Crew()
     id = crew.add("Design", 10.0)
-    late_finish = Server.decisions.finish(crew.id, crew.seen(id))
-    crew.bo.send(Server.decisions.finish(crew.id, crew.seen(id)))
-    crew.ann.send(Server.decisions.reopen(crew.id, crew.seen(id)))
-    expect refusal(crew.bo, late_finish) == has_changed
+    late_finish = crew.finishing(id)
+    crew.bo.send(crew.finishing(id))
+    crew.ann.send(crew.reopening(id))
+    expect refusal(crew.bo, late_finish) == task_has_changed
   })
 }
 
@@ -100,7 +95,7 @@ test "a closed task returns its hours once, and is reopened only if the reserve 
     for call in [
       crew.dropping(id),
       crew.logging(id, 1.0),
-      Server.decisions.finish(crew.id, crew.seen(id)),
+      crew.finishing(id),
       Server.decisions.ask(crew.id, id, 1.0, "More"),
     ] {
       expect [refusal(crew.ann, call), refusal(crew.bo, call)].has("That task has been dropped.")
@@ -109,7 +104,7 @@ test "a closed task returns its hours once, and is reopened only if the reserve 
     expect refusal(crew.bo, crew.taking_back(id)) == "That task has been dropped."
     expect crew.figures() == "4 h spent, 0 h allotted, 96 h in reserve"
     large = crew.add("Build", 91.0)
-    reopening = Server.decisions.reopen(crew.id, crew.seen(id))
+    reopening = crew.reopening(id)
     expect refusal(crew.ann, reopening) == "That takes 6 h, and the reserve has 5 h."
     crew.ann.send(crew.dropping(large))
     crew.ann.send(reopening)

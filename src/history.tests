@@ -1,10 +1,8 @@
-import calls { Edit }
 import test_tabs { css }
 import server/scenarios
 import ./crew { Crew, today }
 import ./decisions
 import ./main { play }
-import ./planning { Plan }
 import ./work
 
 test "a task's history says who did what, and how each step moved the reserve"
@@ -12,19 +10,14 @@ test "a task's history says who did what, and how each step moved the reserve"
   play(() => {
     crew = Crew()
     (id, _) = (crew.add("Design", 8.0), crew.add_asking("Build", 3.0))
-    plan = crew.card(id).plan
-    _ = crew.ann.send(Server.planning.edit_task(crew.id, id, Edit.of(plan, Plan {
-      ..plan,
-      hours: 10.0,
-    })))
-
+    crew.edit_plan(id, plan => { plan.hours = 10.0 })
     crew.bo.send(crew.logging(id, 10.0))
     crew.bo.send(Server.decisions.ask(crew.id, id, 6.0, "The footer"))
     crew.ann.send(crew.granting(id, 4.0))
     crew.bo.send(crew.logging(id, 1.5))
     crew.bo.send(crew.logging(id, 2.0))
     crew.bo.send(crew.taking_back(id))
-    crew.bo.send(Server.decisions.finish(crew.id, crew.seen(id)))
+    crew.bo.send(crew.finishing(id))
 
     cy = crew.open(crew.cy, "board/{id}")
     expect cy.texts(css(".history p")) == [
@@ -53,7 +46,7 @@ test "a sheet begins with the latest 25 entries and lines, and has the rest on r
 
     for _ in 0..13 {
       crew.ann.send(crew.dropping(id))
-      crew.ann.send(Server.decisions.reopen(crew.id, crew.seen(id)))
+      crew.ann.send(crew.reopening(id))
     }
 
     bo = crew.open(crew.bo, "board/{id}")

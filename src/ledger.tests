@@ -3,8 +3,8 @@ import tasks
 import test_tabs { css }
 import server/scenarios { becomes_true, kill, start, wait }
 import ../share/hours { Hours }
-import ./crew { Crew, refusal }
-import ./decisions { has_changed }
+import ./crew { Crew, refusal, task_has_changed }
+import ./decisions
 import ./main { play }
 
 with scenarios
@@ -27,7 +27,7 @@ test "a request that's granted from two devices at once is paid once" {
     crew = Crew()
     grant = crew.granting(crew.add_asking("Design", 30.0), 4.0)
     simulate(only: [], () => {
-      expect tasks.map_index(2, _ => refusal(crew.ann, grant)).sorted() == ["", has_changed]
+      expect tasks.map_index(2, _ => refusal(crew.ann, grant)).sorted() == ["", task_has_changed]
     })
 
     expect crew.figures() == "30 h spent, 4 h allotted, 66 h in reserve"
@@ -105,7 +105,7 @@ test "a grant doesn't grow unseen when another task refills the reserve" with te
     (design, build) = (crew.add("Design", 60.0), crew.add_asking("Build", 38.0, asks_for: 30.0))
     ann = crew.open(crew.ann, "board/{build}")
     expect ann.value("Hours to grant") == "2"
-    crew.bo.send(Server.decisions.finish(crew.id, crew.seen(design)))
+    crew.bo.send(crew.finishing(design))
     wait(1s)
     ann.click("Grant")
     expect crew.card(build).standing.ceiling == 40.0

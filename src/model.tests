@@ -5,8 +5,8 @@ import test_tabs { css }
 import server/scenarios { Checkpoint, TestClient, checkpoint, kill, start, wait }
 import ../share/hours { Amount, Hours, in_hours }
 import ./board { Standing }
-import ./crew { Crew, as_seen, refusal }
-import ./decisions { has_changed }
+import ./crew { Crew, as_seen, refusal, task_has_changed }
+import ./decisions
 import ./history
 import ./main { play }
 import ./planning { Plan }
@@ -330,9 +330,9 @@ fn Run.send(self, person: Person, deed: Deed, at: Int, hours: Amount) -> Bool {
     :withdraw => @crew.withdrawing(card.id)
     :decline => @crew.declining(card.id)
     :grant(_) => @crew.granting(card.id, hours)
-    :finish => Server.decisions.finish(id, @crew.seen(card.id))
+    :finish => @crew.finishing(card.id)
     :give_up => @crew.dropping(card.id)
-    :reopen => Server.decisions.reopen(id, @crew.seen(card.id))
+    :reopen => @crew.reopening(card.id)
     :hand_over(heir) => Server.team.hand_over(id, @ids[Int(heir)])
     :bo_leaves | :bo_rejoins => return @move_bo(deed)
     :restart => {
@@ -508,7 +508,7 @@ test "no decision is taken on a task as it was before a step" (steps: Steps) wit
             Server.decisions.drop_task(id, seen)
           }
 
-          expect refusal(run.client_of(run.model.lead), call) == has_changed
+          expect refusal(run.client_of(run.model.lead), call) == task_has_changed
         }
       }
     }

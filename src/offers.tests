@@ -1,11 +1,9 @@
 // Someone else changes a task while an entry that would pass its ceiling is being typed or sent.
-import calls { Edit }
 import test_tabs { BrowserTab, css }
 import server/scenarios { wait }
 import ../share/hours { Hours, in_hours }
 import ./crew { Crew, refusal }
 import ./main { play }
-import ./planning { Plan }
 
 with scenarios, test_tabs
 
@@ -206,13 +204,8 @@ type Timing = each_is_drawn | just_before_the_press | while_it_is_on_its_way
 
 // Returns whether it made or ended a request, or changed how much fits. Some time always fits.
 fn Change.make(self, crew: Crew, id: Str) -> Bool {
-  plan = crew.card(id).plan
   if self is :rename {
-    _ = crew.ann.send(Server.planning.edit_task(crew.id, id, Edit.of(plan, Plan {
-      ..plan,
-      title: "Loft",
-    })))
-
+    crew.edit_plan(id, plan => { plan.title = "Loft" })
     return false
   }
 

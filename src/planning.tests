@@ -2,7 +2,6 @@ import test_tabs
 import server/scenarios
 import ./crew { Crew, add_to_team, refusal }
 import ./main { play }
-import ./team
 import ./board
 
 with scenarios
@@ -26,17 +25,15 @@ test "only the lead plans, and can move a ceiling either way before work begins"
   play(() => {
     crew = Crew()
     id = crew.add("Design", 60.0)
-    plan = crew.card(id).plan
-    smaller = Plan { ..plan, hours: 6.0 }
-    shrinking = Server.planning.edit_task(crew.id, id, Edit.of(plan, smaller))
+    shrinking = crew.editing(id, plan => { plan.hours = 6.0 })
+    smaller = Plan { ..crew.card(id).plan, hours: 6.0 }
     only_lead = "Only the lead can add or edit a task."
     expect refusal(crew.bo, shrinking) == only_lead
     expect refusal(crew.bo, Server.planning.add_task(crew.id, smaller)) == only_lead
 
     _ = crew.ann.send(shrinking)
     expect crew.figures() == "0 h spent, 6 h allotted, 94 h in reserve"
-    too_large = Edit.of(smaller, Plan { ..plan, hours: 101.0 })
-    expect refusal(crew.ann, Server.planning.edit_task(crew.id, id, too_large))
+    expect refusal(crew.ann, crew.editing(id, plan => { plan.hours = 101.0 }))
       == "That takes 95 h, and the reserve has 94 h."
   })
 }
@@ -49,7 +46,7 @@ test "a task can't be taken from its worker until they've left the team" {
     taking = Server.planning.take_task(crew.id, id)
     expect refusal(crew.cy, taking) == "Someone already has that task."
 
-    crew.ann.send(Server.team.remove(crew.id, crew.id_of("bo")))
+    crew.ann.send(crew.removing("bo"))
     expect crew.card(id).worker is none
     expect refusal(crew.ann, Server.planning.add_task(crew.id, bos_plan))
       == "They aren't on the team."
@@ -63,7 +60,7 @@ test "no edit takes a task from a worker who is off the team, unless it goes to 
   play(() => {
     crew = Crew()
     (insulation, signage) = (crew.add_nearly_spent(), crew.add("Signage", 5.0))
-    crew.bo.send(Server.team.remove(crew.id, crew.id_of("bo")))
+    crew.bo.send(crew.removing("bo"))
     ann = crew.open(crew.ann, "board/{insulation}")
     ann.click("Edit task")
     ann.type("Title", "Loft")

@@ -1,7 +1,6 @@
 import test_tabs { BrowserTab, css }
 import server/scenarios
 import ./crew { Crew, sizes }
-import ./decisions
 import ./main { play }
 
 with scenarios, test_tabs
@@ -16,7 +15,7 @@ fn eventful_project() -> Crew {
   (design, build) = (crew.add("Design", 20.0), crew.add_asking("Build", 10.0))
   (search, launch) = (crew.add_asking("Search", 5.0), crew.add("Launch", 30.0))
   crew.bo.send(crew.logging(design, 15.0))
-  crew.bo.send(Server.decisions.finish(crew.id, crew.seen(design)))
+  crew.bo.send(crew.finishing(design))
   crew.ann.send(crew.granting(build, 8.0))
   crew.ann.send(crew.granting(search, 4.0))
   crew.bo.send(crew.logging(search, 3.0))

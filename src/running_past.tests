@@ -2,19 +2,12 @@
 import tasks
 import test_tabs { css }
 import server/scenarios { kill, start, wait }
-import ./crew { Crew, refusal, today }
-import ./decisions { has_changed }
+import ./crew { Crew, refusal, task_has_changed, today }
 import ./main { play }
 import ./reserve
-import ./team
 import ./work
 
 with scenarios, test_tabs
-
-// Gives the newest line first.
-fn history_of(crew: Crew, task_id: Str) -> List<Text> {
-  crew.open(crew.cy, "board/{task_id}").texts(css(".history p"))
-}
 
 test "a grant pays for held time in its worker's name, even if they've left" {
   play(() => {
@@ -27,11 +20,11 @@ test "a grant pays for held time in its worker's name, even if they've left" {
 
     crew.bo.send(crew.running_past(id, 3.0, 4.0))
     expect crew.figures() == "10 h spent, 0 h allotted, 90 h in reserve" and crew.held(id) == 1.0
-    crew.ann.send(Server.team.remove(crew.id, crew.id_of("bo")))
+    crew.ann.send(crew.removing("bo"))
     crew.ann.send(crew.granting(id, 4.0))
     expect crew.figures() == "11 h spent, 3 h allotted, 86 h in reserve"
     expect crew.timesheet() == ["bo 1 h", "bo 2 h", "bo 8 h"]
-    expect history_of(crew, id) == [
+    expect crew.history(id) == [
       "ann granted 4 h",
       "1 h of bo's held time was paid.",
       "bo asked for 4 h",
@@ -48,7 +41,7 @@ test "what a grant doesn't pay for is unfunded for good, until its worker takes 
     crew.bo.send(crew.running_past(id, 5.0, 4.0))
     crew.ann.send(crew.granting(id, 1.0))
     expect crew.figures() == "11 h spent, 0 h allotted, 89 h in reserve"
-    expect history_of(crew, id)[1] == "1 h of bo's held time was paid, and 2 h was left unfunded."
+    expect crew.history(id)[1] == "1 h of bo's held time was paid, and 2 h was left unfunded."
 
     crew.bo.send(crew.asking(id, 6.0))
     expect refusal(crew.bo, crew.taking_back(id))
@@ -62,8 +55,7 @@ test "what a grant doesn't pay for is unfunded for good, until its worker takes 
     crew.bo.send(crew.taking_back(id))
     expect crew.figures() == "11 h spent, 6 h allotted, 83 h in reserve"
     expect crew.timesheet() == ["bo 1 h", "bo 2 h", "bo 8 h"] and crew.card(id).unfunded == 0.0
-    expect history_of(crew, id)[..2]
-      == ["bo took back 2 h of logged time", "That time was unfunded."]
+    expect crew.history(id)[..2] == ["bo took back 2 h of logged time", "That time was unfunded."]
   })
 }
 
@@ -78,7 +70,7 @@ test "time that's held with a waiting request outdates an answer, and a drop lea
     expect crew.timesheet() == ["bo 8 h"]
     crew.bo.send(crew.running_past(id, 7.0, none))
     expect crew.timesheet() == ["bo 2 h", "bo 8 h"] and crew.held(id) == 5.0
-    for answer in answers { expect refusal(crew.ann, answer) == has_changed }
+    for answer in answers { expect refusal(crew.ann, answer) == task_has_changed }
 
     crew.ann.send(crew.dropping(id))
     charts = crew.ann.send(Server.reserve.report(crew.id))
@@ -87,7 +79,7 @@ test "time that's held with a waiting request outdates an answer, and a drop lea
     crew.ann.send(crew.lowering(id, 1.0))
     expect crew.figures() == "10 h spent, 0 h allotted, 90 h in reserve"
     expect crew.ann.send(Server.reserve.report(crew.id)) == charts
-    expect history_of(crew, id) == [
+    expect crew.history(id) == [
       "ann took 4 h off bo's time",
       "That time was unfunded.",
       "ann dropped it",
@@ -98,7 +90,7 @@ test "time that's held with a waiting request outdates an answer, and a drop lea
       "ann planned 10 h",
     ]
 
-    crew.ann.send(Server.decisions.reopen(crew.id, crew.seen(id)))
+    crew.ann.send(crew.reopening(id))
     expect crew.timesheet() == ["bo 1 h unfunded", "bo 2 h", "bo 8 h"]
   })
 }
@@ -110,7 +102,7 @@ test "withdrawing, finishing and declining each leave held time unfunded" {
     crew.bo.send(crew.running_past(id, 3.0, 4.0))
     match each("withdraw", "finish", "decline") {
       "withdraw" => crew.bo.send(crew.withdrawing(id))
-      "finish" => crew.bo.send(Server.decisions.finish(crew.id, crew.seen(id)))
+      "finish" => crew.bo.send(crew.finishing(id))
       else => crew.ann.send(crew.declining(id))
     }
 
@@ -175,7 +167,7 @@ test "the page keeps an entry that's too long, and offers to log what fits and a
     expect bo.texts(css(".held :is(strong, small)")) == ["1 h held", "bo · Jan 4, 2027 · Loft"]
     expect bo.texts(css(".lane-stopped .badge")) == ["Asks for 4 h · 1 h held"]
 
-    crew.ann.send(Server.team.remove(crew.id, crew.id_of("bo")))
+    crew.ann.send(crew.removing("bo"))
     ann = crew.ann.open_tab("/")
     expect ann.texts(css(".requests .badge")) == ["Asks for 4 h · 1 h held"]
     ann.click(css(".requests .task"))

@@ -55,7 +55,7 @@ test "someone who is removed sees nothing more, and can't come back" {
   play(() => {
     crew = Crew()
     bo_id = crew.id_of("bo")
-    crew.ann.send(Server.team.remove(crew.id, bo_id))
+    crew.ann.send(crew.removing("bo"))
     expect refusal(crew.bo, Server.team.list(crew.id)) == not_on_team
     expect refusal(crew.bo, Server.team.accept(crew.id)) == not_open
     expect refusal(crew.ann, Server.team.hand_over(crew.id, bo_id)) == "They aren't on the team."
@@ -70,14 +70,13 @@ test "a worker can't change the team, and the lead can't leave before handing ov
     only_lead = "Only the lead can change the team."
     expect refusal(bo, Server.team.invite(id, address_of("di"))) == only_lead
     expect refusal(bo, Server.team.uninvite(id, "di@example.com")) == only_lead
-    expect refusal(bo, Server.team.remove(id, crew.id_of("cy"))) == only_lead
+    expect refusal(bo, crew.removing("cy")) == only_lead
     expect refusal(bo, Server.team.hand_over(id, bo_id)) == only_lead
-    expect refusal(ann, Server.team.remove(id, ann_id))
-      == "Make someone else the lead before you leave."
+    expect refusal(ann, crew.removing("ann")) == "Make someone else the lead before you leave."
 
     ann.send(Server.team.hand_over(id, bo_id))
     expect refusal(ann, Server.team.hand_over(id, ann_id)) == only_lead
-    ann.send(Server.team.remove(id, ann_id))
+    ann.send(crew.removing("ann"))
   })
 }
 

@@ -88,11 +88,9 @@ test "once time is logged, the lead can't edit the ceiling" {
   play(() => {
     crew = Crew()
     id = crew.add("Design", 10.0)
-    plan = crew.card(id).plan
+    change = crew.editing(id, plan => { plan.hours = each(1.0, 20.0) })
     crew.bo.send(crew.logging(id, 2.0))
-    change = calls.Edit.of(plan, planning.Plan { ..plan, hours: each(1.0, 20.0) })
-    expect refusal(crew.ann, Server.planning.edit_task(crew.id, id, change))
-      == "Work has begun, so only a grant can move this ceiling."
+    expect refusal(crew.ann, change) == "Work has begun, so only a grant can move this ceiling."
   })
 }
 
