@@ -197,6 +197,42 @@ test "jo@müller.de signs in, is mailed a link and can't join again, in whicheve
   })
 }
 
+fn signing_in_at(address: Str) -> Text {
+  refusal(anonymous(), Server.account.sign_in(address, "a-password"))
+}
+
+fn joining_at(address: Str) -> Text {
+  since = checkpoint()
+  anonymous().send(Server.account.join("Another", address, "a-password", none))
+  code = latest_code("MAIL ", since)
+  refusal(anonymous(), Server.account.join("Another", address, "a-password", code))
+}
+
+test "jo@xn--mller-kva.de invites jo@müller.de and can't join beside it, but doesn't sign in to it" {
+  play(() => {
+    (crew, jo, in_ascii) = (Crew(), joined_at("jo@müller.de", "Jo"), "jo@xn--mller-kva.de")
+    expect invite(crew, in_ascii) == ""
+    expect jo.open_tab("/").is_visible("Join Museum site")
+    expect signing_in_at(in_ascii) == "Those details don't match an account."
+    expect joining_at(in_ascii) == "That email address already has an account, as jo@müller.de."
+  })
+}
+
+test "two spellings that reach one account don't reach one invitation, if an accent is before the @" {
+  play(() => {
+    (saved, typed) = each(
+      ("josé@example.com", "jose\u{301}@example.com"),
+      ("zoë@xn--mller-kva.de", "zoë@müller.de"),
+    )
+
+    (crew, person) = (Crew(), joined_at(saved, "Di"))
+    expect signing_in_at(typed) == ""
+    expect joining_at(typed).starts_with("That email address already has an account")
+    expect invite(crew, typed) == ""
+    expect person.send(Server.team.my_invitations()).is_empty()
+  })
+}
+
 test "staff renew an invitation that's saved in the other spelling, and its owner can be mailed a link" {
   play(() => {
     admin = signed_in("admin")

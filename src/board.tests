@@ -54,6 +54,17 @@ test "a worker takes a free task, and narrows the board to their own" {
   })
 }
 
+test "a search finds a task by its worker, and a column that it empties says so" {
+  play(() => {
+    crew = Crew()
+    _ = (crew.add_nearly_spent(), crew.add("Signage", 5.0, worker: "cy"))
+    ann = crew.open(crew.ann, "board")
+    ann.type("Search tasks", "cy")
+    expect ann.texts(css(".task h3")) == ["Signage"]
+    expect ann.texts(css(".lane-in_progress p")) == ["Nothing here matches."]
+  })
+}
+
 test "the home screen has the requests that one can answer, and one's own open tasks" {
   play(() => {
     crew = Crew()

@@ -160,6 +160,58 @@ test "one's own step stops no press, and nor does the lead's lowering of unfunde
   })
 }
 
+test "an entry that never passed the ceiling is saved at the first press, whatever has changed" {
+  play(() => {
+    crew = Crew()
+    id = crew.add_nearly_spent()
+    bo = crew.open(crew.bo, "board/{id}")
+    bo.type("Hours", "1")
+    crew.ann.send(crew.asking(id, 3.0))
+    crew.ann.send(crew.logging(id, 0.5))
+    wait(2s)
+    bo.click("Log time")
+    expect crew.figures() == "9.5 h spent, 0.5 h allotted, 90 h in reserve"
+  })
+}
+
+test "another's request stops one press, even if it's one's own withdrawal that ended it" {
+  play(() => {
+    crew = Crew()
+    id = crew.add_nearly_spent()
+    bo = typing_past(crew, id)
+    crew.ann.send(crew.asking(id, 3.0))
+    wait(2s)
+    bo.click("Withdraw the request")
+    wait(2s)
+    bo.click("Log 2 h and ask for more")
+    expect errors(bo)
+      == "A request has come and gone, or the hours have changed and changed back. Nothing was saved, so have another look."
+    expect crew.figures() == "8 h spent, 2 h allotted, 90 h in reserve"
+
+    bo.click("Log 2 h and ask for more")
+    expect crew.figures() == "10 h spent, 0 h allotted, 90 h in reserve"
+    expect crew.held(id) == 3.0 and crew.card(id).asker == "bo"
+    expect crew.card(id).standing.request?.hours == 6.0
+  })
+}
+
+test "someone whose time is held with another's request is told that their own isn't sent" {
+  play(() => {
+    crew = Crew()
+    id = crew.add_nearly_spent()
+    bo = typing_past(crew, id)
+    crew.ann.send(crew.asking(id, 3.0))
+    wait(2s)
+    expect bo.texts(css(".unsent"))
+      == ["The request that you've typed won't be sent, since one is already waiting."]
+    bo.click("Log 2 h and hold 3 h")
+    wait(1s)
+    bo.click("Log 2 h and hold 3 h")
+    expect crew.figures() == "10 h spent, 0 h allotted, 90 h in reserve"
+    expect bo.is_visible("Your time was saved, and your request wasn't sent.")
+  })
+}
+
 test "someone who retypes their hours so that they fit is told that their request isn't sent" {
   play(() => {
     crew = Crew()

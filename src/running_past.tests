@@ -1,7 +1,8 @@
 // Time that runs past a ceiling is held, and is then paid or left unfunded.
 import tasks
 import test_tabs { css }
-import server/scenarios { kill, start, wait }
+import server/scenarios { checkpoint, kill, start, wait }
+import ./answer_mail { emails }
 import ./crew { Crew, refusal, task_has_changed, today }
 import ./main { play }
 import ./reserve
@@ -108,6 +109,26 @@ test "withdrawing, finishing and declining each leave held time unfunded" {
 
     expect crew.figures() == "10 h spent, 0 h allotted, 90 h in reserve" and crew.held(id) == 0.0
     expect crew.timesheet() == ["bo 1 h unfunded", "bo 2 h", "bo 8 h"]
+  })
+}
+
+test "held time stays its worker's, and nobody is emailed, if another withdraws or finishes" {
+  play(() => {
+    crew = Crew()
+    (id, since) = (crew.add_nearly_spent(), checkpoint())
+    crew.bo.send(crew.running_past(id, 5.0, 6.0))
+    ending = each("cy withdrew the request", "ann finished it")
+    if ending == "ann finished it" {
+      crew.ann.send(crew.finishing(id))
+    } else {
+      crew.edit_plan(id, plan => { plan.worker_id = crew.id_of("cy") })
+      crew.cy.send(crew.withdrawing(id))
+    }
+
+    expect crew.figures() == "10 h spent, 0 h allotted, 90 h in reserve"
+    expect crew.timesheet() == ["bo 3 h unfunded", "bo 2 h", "bo 8 h"]
+    expect crew.history(id)[..2] == [ending, "3 h of bo's held time was left unfunded."]
+    expect emails(since) == []
   })
 }
 
@@ -229,6 +250,22 @@ test "time is held with the request that waits, and stops a grant from a form th
     ann.click("Grant")
     expect ann.screen().contains("has changed since") and crew.held(id) == 5.0
     expect ann.texts(css(".held strong")) == ["5 h held"]
+  })
+}
+
+test "the lead is told when all of a grant has paid for held time" {
+  play(() => {
+    crew = Crew()
+    id = crew.add_nearly_spent()
+    crew.bo.send(crew.running_past(id, 5.0, 6.0))
+    ann = crew.open(crew.ann, "board/{id}")
+    ann.type("Hours to grant", "3")
+    ann.click("Grant")
+    expect ann.is_visible("Granted. It all paid for held time.")
+    expect crew.figures() == "13 h spent, 0 h allotted, 87 h in reserve"
+    card = crew.card(id)
+    expect card.standing.stage is :stopped and card.standing.request is none
+    expect card.unfunded == 0.0
   })
 }
 
