@@ -3,7 +3,6 @@
 // Each form with an address says `novalidate`, here and on other screens, so it's the server that
 // says what's wrong with one, even if it's blank.
 import calls
-import ../../share/joining { anyone_may_join }
 import ../../src/account
 import ./layout { AddressField, Field }
 
@@ -29,11 +28,9 @@ pub view SignInForm() {
         <a href="/forgot-password" rel="external">"Forgot your password?"</a>
       </form>
     }
-    if anyone_may_join {
-      <button on.click={@is_joining = not @is_joining}>
-        if @is_joining { "Back" } else { "Create an account" }
-      </button>
-    }
+    <button on.click={@is_joining = not @is_joining}>
+      if @is_joining { "Back" } else { "Create an account" }
+    </button>
   </div>
 }
 
