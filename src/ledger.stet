@@ -143,7 +143,8 @@ pub inline fn record_ending(
   line
 }
 
-// This is only for a change that leaves the reserve alone, such as logging time.
+// Saves the task's row, and nothing else. So its caller has either moved the reserve already, as
+// `record` has, or is making a change that leaves the reserve alone, such as logging time.
 pub fn save(edit db: State, me: Teammate, id: Str, task: Task) {
   db.tasks.put(me.key(id), Private(me.project_id(), task))
 }

@@ -4,10 +4,9 @@
 //   set it to log. `stet run` does that by itself if none of these is set.
 // - SMTP_LOGIN: user:password@HOST, if the relay needs a login.
 // - MAIL_FROM: the sender's address.
-// - SITE_URL: where links lead, if a mail has any, such as https://app.example.com. To use it in
-//   place of HOSTS as well, pass it as `public_url` in `http.Config`.
+// - SITE_URL: where a mail's links lead, such as https://app.example.com.
 //
-// To have the server refuse to start without them, call `mailer` in main too.
+// If one is missing or wrong the server still starts, and sends no mail.
 import error
 import settings
 import smtp
@@ -28,7 +27,7 @@ pub fn support() -> MailSupport {
 pub fn read() -> (Mailer, Href) { (mailer(), site_url()) }
 
 // Fails if a setting is missing or wrong, with a message that names it.
-pub fn mailer() -> Mailer {
+fn mailer() -> Mailer {
   relay = relay_from_settings()
   sender = Env.get("MAIL_FROM") else if prints_mail() { "app@example.com" } else { "" }
   address = smtp.Address.parse(sender)
@@ -37,8 +36,8 @@ pub fn mailer() -> Mailer {
   Mailer { relay, sender: address }
 }
 
-// Start a link with this, as in "{site_url}/items/{id}", which escapes the values.
-pub fn site_url() -> Href {
+// Each link in a mail begins with this.
+fn site_url() -> Href {
   url = settings.url("SITE_URL") catch invalid { fail error.other("mail: {invalid}") }
   if url is some(public_url) { return "{public_url}" }
   if not prints_mail() {

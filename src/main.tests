@@ -10,7 +10,7 @@ import ./projects
 import ./team
 import ./work { NewRequest }
 
-// Put any settings that the server needs here, as in "LIMIT=5".
+// These add an admin, and send mail to a relay whose calls a scene can read.
 pub fn usual_settings() -> List<Text> {
   [
     "ADMIN_EMAIL=admin@example.com",
