@@ -37,14 +37,14 @@ pub fn signed_in(name: Str) -> TestClient {
   as_user(name).with_login(anonymous().post_call(signing_in))
 }
 
-pub fn join_by_form(tab: BrowserTab, name: Str) {
+pub fn join_by_form(tab: BrowserTab, address: Str, name: Str) {
   tab.click("Create an account")
-  tab.type("Email", "{name}@example.com")
+  tab.type("Email", address)
   tab.type("Name", name)
   tab.type("Password", "a-password")
   since = checkpoint()
   tab.click("Join")
-  tab.type("Code", mailed_code(name, since))
+  tab.type("Code", latest_code("MAIL ", since))
   tab.click("Join")
 }
 

@@ -2,7 +2,7 @@ import email { Email }
 import tasks
 import test_tabs { BrowserTab, css, open_tab }
 import server/scenarios { anonymous, checkpoint }
-import ./account { joined_at, latest_code, mailed_code, sign_in_at, signed_in }
+import ./account { join_by_form, joined_at, latest_code, mailed_code, sign_in_at, signed_in }
 import ./crew { Crew, refusal }
 import ./main { play }
 import ./people
@@ -38,11 +38,14 @@ const pieces: List<Text> =
     .list()
     .map(it => Text(it))
 
-// Accounts that joined in Chromium used to be saved in the second spelling.
-table Domain | text: Str          | in_ascii: Str {
-  plain      | "Example.COM"      | "example.com"
-  accented   | "Müller.de"        | "xn--mller-kva.de"
-  encoded    | "xn--mller-kva.de" | "xn--mller-kva.de"
+// Accounts that joined in Chromium used to be saved with the domain `in_ascii`. `neighbor` is
+// another domain, which some program or other takes for the same one.
+table Domain | text: Str          | in_ascii: Str      | neighbor: Str {
+  plain      | "Sam.DE"           | "sam.de"           | "ſam.de"
+  umlaut     | "Müller.de"        | "xn--mller-kva.de" | "muller.de"
+  encoded    | "xn--mller-kva.de" | "xn--mller-kva.de" | "muller.de"
+  sharp_s    | "straße.de"        | "xn--strae-oqa.de" | "strasse.de"
+  sigma      | "οδός.gr"          | "xn--pxavk3b.gr"   | "οδόσ.gr"
 }
 
 type Piece = Int where 0 <= it < pieces.size
@@ -164,17 +167,6 @@ fn ask_for_link(tab: BrowserTab, address: Str) {
   tab.click("Send a link")
 }
 
-fn join_at(tab: BrowserTab, address: Str) {
-  tab.click("Create an account")
-  tab.type("Email", address)
-  tab.type("Name", "Another")
-  tab.type("Password", "a-password")
-  since = checkpoint()
-  tab.click("Join")
-  tab.type("Code", latest_code("MAIL ", since))
-  tab.click("Join")
-}
-
 fn saved_addresses() -> List<Text> {
   signed_in("admin").send(Server.people.list())[1..].map(it => copy it.email)
 }
@@ -192,7 +184,7 @@ test "jo@müller.de signs in, is mailed a link and can't join again, in whicheve
     anonymous().send(Server.reset.set_password(latest_code("MAIL jo@", since), "another-password"))
 
     tab.visit("/")
-    join_at(tab, "jo@müller.de")
+    join_by_form(tab, "jo@müller.de", "Another")
     expect saved_addresses() == [saved] and not tab.is_visible("Your projects")
   })
 }
@@ -269,27 +261,19 @@ test "a mailbox gets one account, even if both of its spellings join at once" {
   })
 }
 
-// `neighbor` is another domain, which some program or other takes for the same one.
-table Place | text: Str   | in_ascii: Str      | neighbor: Str {
-  plain     | "sam.de"    | "sam.de"           | "ſam.de"
-  umlaut    | "müller.de" | "xn--mller-kva.de" | "muller.de"
-  sharp_s   | "straße.de" | "xn--strae-oqa.de" | "strasse.de"
-  sigma     | "οδός.gr"   | "xn--pxavk3b.gr"   | "οδόσ.gr"
-}
-
 // Each form that has a field for an address.
 type AddressForm = sign_in | forgot_password | join | invite_to_team | invite_by_staff
 
 test "whatever is typed in a form reaches the one account that its mailbox has" (
   form: AddressForm,
-  place: Place,
+  domain: Domain,
   is_saved_in_ascii: Bool,
   is_padded: Bool,
 ) {
   set_time_limit(5m)
   play(() => {
-    address = "di@{place.text}"
-    saved = if is_saved_in_ascii { "di@{place.in_ascii}" } else { copy address }
+    address = "di@{domain.text}"
+    saved = if is_saved_in_ascii { "di@{domain.in_ascii}" } else { copy address }
     typed = if is_padded { " {address} " } else { copy address }
     (di, tab) = (joined_at(saved, "Di"), open_tab("/"))
     match form {
@@ -300,16 +284,13 @@ test "whatever is typed in a form reaches the one account that its mailbox has" 
       :forgot_password => {
         since = checkpoint()
         ask_for_link(tab, typed)
-        anonymous().send(
-          Server.reset.set_password(
-            latest_code("MAIL di@{place.in_ascii}", since),
-            "another-password",
-          )
-        )
+        recipient = if domain is :plain { copy saved } else { "di@{domain.in_ascii}" }
+        code = latest_code("MAIL {recipient}", since)
+        anonymous().send(Server.reset.set_password(code, "another-password"))
         expect di.send(Server.account.my_name()) fails e and e.kind is :signed_out
       }
       :join => {
-        join_at(tab, typed)
+        join_by_form(tab, typed, "Another")
         expect tab.screen().contains("already has an account")
       }
       :invite_to_team => {
@@ -317,7 +298,7 @@ test "whatever is typed in a form reaches the one account that its mailbox has" 
         ann = crew.open(crew.ann, "team")
         ann.type("Their email", typed)
         ann.click("Invite")
-        expect ann.texts(css(".invited div")) == ["di@{place.in_ascii} Not answered yet"]
+        expect ann.texts(css(".invited div")) == ["di@{domain.in_ascii} Not answered yet"]
         di.send(Server.team.accept(crew.id))
       }
       :invite_by_staff => {
@@ -333,7 +314,7 @@ test "whatever is typed in a form reaches the one account that its mailbox has" 
   })
 }
 
-test "no mailbox has the key of its neighbor at another domain" (mailbox: Mailbox, place: Place) {
+test "no mailbox has the key of its neighbor at another domain" (mailbox: Mailbox, domain: Domain) {
   local_part = "di{mailbox.map(it => pieces[it]).join("")}"
-  expect key_of("{local_part}@{place.text}") != key_of("{local_part}@{place.neighbor}")
+  expect key_of("{local_part}@{domain.text}") != key_of("{local_part}@{domain.neighbor}")
 }

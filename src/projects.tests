@@ -9,7 +9,7 @@ with scenarios
 test "someone joins and starts a project, which nobody else sees" with test_tabs {
   play(() => {
     tab = open_tab("/")
-    join_by_form(tab, "ann")
+    join_by_form(tab, "ann@example.com", "ann")
     expect tab.is_visible("No projects yet")
     tab.click("New project")
     tab.type("Title", "Museum site")
