@@ -290,7 +290,7 @@ spec fn Invitation.has_the_leads_address(self, db: State, accounts: Members) -> 
 // An address is confirmed by mail before anyone signs in with it, so it can be trusted here.
 pub fn invitations(user: User, request: Request, at_most: Size) -> List<Invitation> {
   accounts = database.members()
-  address = addresses.key_of_user(accounts, user.id)
+  address = addresses.invitation_key_of_user(accounts, user.id)
   database.read(request, db => latest_invitations(db, accounts, address, at_most))
 }
 
@@ -328,7 +328,7 @@ fn invitation_to(db: State, accounts: Members, project_id: Str) -> Invitation? {
 }
 
 pub fn own_invitation(db: State, tx: Tx, project_id: Str) -> Key {
-  key: Key = (project_id, addresses.key_of_user(tx.members, tx.user_id))
+  key: Key = (project_id, addresses.invitation_key_of_user(tx.members, tx.user_id))
   if not db.invitations.has(key) { fail calls.not_found("That invitation is no longer open.") }
   key
 }

@@ -1,6 +1,14 @@
-// Which email addresses can be invited, which spellings are the same one, and whose account that
-// is.
+// Which email addresses can be invited, and which spellings of one are the same. There are two
+// answers to that, and each has a key. Both ignore capitals, and differ only here:
+//
+//   Are these the same?                        invitation_key   account_key
+//   jo@müller.de and jo@xn--mller-kva.de       yes              yes
+//   zoë@müller.de and zoë@xn--mller-kva.de     no               yes
+//   josé@example.com, with é encoded two ways  no               yes
+//
+// Invitations are saved under the first, so it can't change. The second is never saved.
 import calls
+import charset
 import error
 import smtp
 import unicode
@@ -14,46 +22,77 @@ pub fn check_valid(address: Str, field: Str) {
   }
 }
 
-// An invitation is saved under this. It ignores case, as signing in does, and whether a browser has
-// turned müller.de into xn--mller-kva.de, since mail for both goes to the same place.
-pub fn key_of(address: Str) -> Text {
-  parsed = smtp.Address.parse_international(address)
-  spelled = parsed.map(it => Text(it.with_ascii_domain().as_str())) else Text(address)
-  var key = ""
-  for letter in spelled.chars {
-    // Unicode folds ς to σ, but in a domain those are two letters.
-    key.push_char(if letter == 'ς' and key.has('@') { letter } else { without_case(letter) })
+// ## The same address, for an invitation
+
+// This converts the domain as sending mail does, which is only if the rest is all ASCII.
+pub fn invitation_key(address: Str) -> Text {
+  parsed = smtp.Address.parse_international(address) else return without_case(address)
+  without_case(parsed.with_ascii_domain().as_str())
+}
+
+pub fn invitation_key_of_user(accounts: Members, user_id: Str) -> Text {
+  invitation_key(accounts.get(user_id)?.name else "")
+}
+
+fn without_case(address: Str) -> Text {
+  (local_part, some(domain)) = address.cut('@') else return fold(address)
+  "{fold(local_part)}@{fold(domain, is_domain: true)}"
+}
+
+fn fold(part: Str, is_domain: Bool = false) -> Text {
+  var folded = ""
+  for letter in part.chars {
+    plain = unicode.fold_char(letter)
+
+    // Unicode folds ſ to s, but ſam@example.com mustn't get what was meant for sam@example.com.
+    only_looks_ascii = letter > '\u{7f}' and plain <= '\u{7f}'
+
+    // It also folds ς to σ, but in a domain those are two letters.
+    folded.push_char(if only_looks_ascii or (is_domain and letter == 'ς') { letter } else { plain })
   }
 
-  key
+  folded
 }
 
-// Unicode folds ſ to s, but ſam@example.com mustn't get what was meant for sam@example.com.
-fn without_case(letter: Char) -> Char {
-  folded = unicode.fold_char(letter)
-  if letter > '\u{7f}' and folded <= '\u{7f}' { letter } else { folded }
-}
-
-pub fn key_of_user(accounts: Members, user_id: Str) -> Text {
-  key_of(accounts.get(user_id)?.name else "")
-}
-
-// ## Accounts
+// ## The same address, for an account
 // The library takes jo@müller.de and jo@xn--mller-kva.de for two names, and either may be saved.
 
-// Unlike `key_of`, this converts the domain whatever comes before it.
+// This is the invitation's key, once each of the two differences has been taken out.
+fn account_key(address: Str) -> Text {
+  with_accents_composed = unicode.nfc(address)
+  invitation_key(with_ascii_domain(with_accents_composed))
+}
+
+// This converts the domain whatever comes before the @.
 fn with_ascii_domain(address: Str) -> Text {
   (local_part, some(domain)) = address.cut('@') else return Text(address)
-  "{local_part}{key_of("x@{domain}")[1..]}"
+  "{local_part}@{fold(ascii_spelling_of(domain) else Text(domain), is_domain: true)}"
 }
 
-fn mailbox_of(address: Str) -> Text { key_of(with_ascii_domain(unicode.nfc(address))) }
+// A browser takes these for dots, but mail doesn't.
+const wide_dots: List<Text> = ["。", "．", "｡"]
+
+// An address has 254 bytes at most, and at least two come before its domain.
+const longest_domain = 252
+
+// Gives xn--mller-kva.de for müller.de, and none if the domain has no other spelling.
+fn ascii_spelling_of(domain: Str) -> Text? {
+  if domain.is_ascii() { return none }
+  if domain.size > longest_domain or wide_dots.any(dot => domain.contains(dot)) { return none }
+  if charset.host_to_ascii(domain) is :ascii(spelling) { spelling } else { none }
+}
+
+// The ASCII spelling of a name such as müller begins with this.
+const converted_name_prefix = "xn--"
+
+fn may_have_two_spellings(key: Str) -> Bool { key.contains(converted_name_prefix) }
 
 fn has_account(accounts: Members, address: Str) -> Bool {
-  accounts.by_name(address) is some(found) and mailbox_of(found.name) == mailbox_of(address)
+  accounts.by_name(address) is some(found) and account_key(found.name) == account_key(address)
 }
 
-// Gives the address that was typed, unless only its ASCII spelling has an account.
+// Gives the address that was typed, unless only its ASCII spelling has an account. This goes one
+// way only, so jo@xn--mller-kva.de doesn't sign in to jo@müller.de, though they have one key.
 pub fn as_saved(accounts: Members, typed: Str) -> Text {
   (address, in_ascii) = (typed.trim(), with_ascii_domain(typed.trim()))
   if has_account(accounts, in_ascii) and not has_account(accounts, address) {
@@ -63,13 +102,13 @@ pub fn as_saved(accounts: Members, typed: Str) -> Text {
   }
 }
 
-// This is for the change that adds an account. It reads them all, but only for a domain that has
-// two spellings.
+// This is for the change that adds an account. The library has refused the same spelling already,
+// so most addresses don't need this search of every account.
 pub fn check_only_account(accounts: Members, id: Str, address: Str) {
-  mailbox = mailbox_of(address)
-  if not mailbox.contains("xn--") { return }
-  other = accounts.list().items.first_where(it => it.id != id and mailbox_of(it.name) == mailbox)
-    else return
+  key = account_key(address)
+  if not may_have_two_spellings(key) { return }
+  other =
+    accounts.list().items.first_where(it => it.id != id and account_key(it.name) == key) else return
   sentence: Literal = `That email address already has an account, as {address}.`
   fail error.with_sentence(error.bad_request(code: "taken"), sentence, [("address", other.name)])
 }

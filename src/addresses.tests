@@ -31,6 +31,33 @@ test "an address with an accent or a slash is invited, and accepts" {
   })
 }
 
+// ## The two keys
+
+fn keys_shared_by(one: Str, other: Str) -> Text {
+  match (invitation_key(one) == invitation_key(other), account_key(one) == account_key(other)) {
+    (true, true) => "both"
+    (true, false) => "the invitation's"
+    (false, true) => "the account's"
+    (false, false) => "neither"
+  }
+}
+
+test keys_shared_by {
+  "Zoë@Example.com", "ZOË@example.COM"          => "both"
+  "jo@müller.de", "jo@xn--mller-kva.de"         => "both"
+  "zoë@müller.de", "zoë@xn--mller-kva.de"       => "the account's"
+  "josé@example.com", "jose\u{301}@example.com" => "the account's"
+  "jo@müller。de", "jo@müller.de"               => "neither"
+  "ſam@example.com", "sam@example.com"          => "neither"
+}
+
+// Invitations are saved under these.
+test invitation_key {
+  "Jo@Müller.de"  => "jo@xn--mller-kva.de"
+  "Zoë@Müller.de" => "zoë@müller.de"
+  "Οδός@Οδός.gr"  => "οδόσ@οδός.gr"
+}
+
 // ## Any address
 
 const pieces: List<Text> =
@@ -99,7 +126,7 @@ test "a plain address has the key that it always had" (mailbox: Mailbox, domain:
   address = "Di{mailbox.map(it => pieces[it]).join("")}@{domain.text}"
   if Email.read(address) is some(plain) {
     check_valid(address, "to")
-    expect key_of(address) == "{plain}"
+    expect invitation_key(address) == "{plain}"
   }
 }
 
@@ -316,5 +343,6 @@ test "whatever is typed in a form reaches the one account that its mailbox has" 
 
 test "no mailbox has the key of its neighbor at another domain" (mailbox: Mailbox, domain: Domain) {
   local_part = "di{mailbox.map(it => pieces[it]).join("")}"
-  expect key_of("{local_part}@{domain.text}") != key_of("{local_part}@{domain.neighbor}")
+  expect invitation_key("{local_part}@{domain.text}")
+    != invitation_key("{local_part}@{domain.neighbor}")
 }

@@ -56,7 +56,9 @@ pub fn only_the_lead_invites(before: State, after: State, user_id: Str) -> Bool 
   })
 }
 
-fn address_of(tx: Tx) -> Text { addresses.key_of(tx.members.get(tx.user_id)?.name else "") }
+fn address_of(tx: Tx) -> Text {
+  addresses.invitation_key(tx.members.get(tx.user_id)?.name else "")
+}
 
 pub fn nobody_else_ends_an_invitation(before: State, after: State, tx: Tx) -> Bool {
   address = address_of(tx)

@@ -33,7 +33,7 @@ pub type State {
   // When each person joined a team, by project and user id. The lead has a seat too.
   pub seats: store.Table<Key, Moment, store.InMemory, ByPerson> = store.Table(),
 
-  // When each open invitation was made, by project and `addresses.key_of` its address.
+  // When each open invitation was made, by project and its address's `addresses.invitation_key`.
   pub invitations: store.Table<Key, Moment, store.InMemory, ByInvitee> = store.Table(),
 }
 

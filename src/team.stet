@@ -109,8 +109,8 @@ export mutation invite(user: User, edit db: State, edit tx: Tx, project_id: Text
   addresses.check_valid(to.trim(), "to")
 
   // A teammate who held a spare invitation could come back after being removed.
-  invitee = addresses.key_of(to.trim())
-  if me.team_ids(db).any(id => addresses.key_of_user(tx.members, id) == invitee) {
+  invitee = addresses.invitation_key(to.trim())
+  if me.team_ids(db).any(id => addresses.invitation_key_of_user(tx.members, id) == invitee) {
     fail calls.invalid("They're already on the team.", field: "to")
   }
 
