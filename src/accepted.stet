@@ -16,18 +16,12 @@ import ./board { Question, Standing }
 import ./decisions
 import ./entry { Entry }
 import ./event { Reason }
+import ./lookup { entry_in, project_in, task_in }
 import ./planning { Plan }
 import ./project { Note, Project }
 import ./state { State }
-import ./sums
 import ./task { LeftToDo, Task }
 import ./work { EntryHours, NewRequest }
-
-spec fn project_in(db: State, id: Str) -> Project? { sums.contents(db.projects.row(id), id) }
-
-spec fn task_in(db: State, project_id: Str, id: Str) -> Task? {
-  sums.contents(db.tasks.row((project_id, id)), project_id)
-}
 
 // The rows that a call is about, as they are before it.
 pub data Rows { project_id: Text, project: Project, task_id: Text, task: Task }
@@ -317,10 +311,6 @@ pub fn an_entry_past_the_ceiling_is_saved_only_as_offered(
     asking,
   )
   prove offered.value.fits == rows.task.ceiling - rows.task.spent
-}
-
-spec fn entry_in(db: State, project_id: Str, id: Str) -> Entry? {
-  sums.contents(db.entries.row((project_id, id)), project_id)
 }
 
 // Whoever logged the entry, and whether or not its task is closed. The last condition follows from

@@ -10,6 +10,7 @@ import ./account
 import ./addresses
 import ./entry { Entry }
 import ./event { Event }
+import ./lookup { project_in, task_in }
 import ./project { Project }
 import ./projects
 import ./state { database, Key, State, TaskIndexes }
@@ -56,12 +57,12 @@ pub fn Teammate.tasks(self, db: State) -> List<(Text, Task)> {
   var found = List<(Text, Task)>()
   for row in db.tasks.all().under(@project_id()) {
     invariant every (id, listed) in found {
-      identical(sums.contents(db.tasks.row((@project_id(), id)), @project_id()), some(listed))
+      identical(task_in(db, @project_id(), id), some(listed))
         and not _rest.rows_left().has((@project_id(), id))
     }
 
     invariant every id: Text {
-      sums.contents(db.tasks.row((@project_id(), id)), @project_id()) is none
+      task_in(db, @project_id(), id) is none
         or _rest.rows_left().has((@project_id(), id))
         or any item in found { item.0 == id }
     }
@@ -283,7 +284,7 @@ pub fn Teammate.invited_addresses(self, db: State) -> List<Text> {
 pub data Invitation { key project_id: Text, title: Text, lead: Text, lead_address: Text }
 
 spec fn Invitation.has_the_leads_address(self, db: State, accounts: Members) -> Bool {
-  sums.contents(db.projects.row(@project_id), @project_id) is some(saved)
+  project_in(db, @project_id) is some(saved)
     and @lead_address == (accounts.get(saved.lead_id)?.name else "")
 }
 

@@ -6,6 +6,7 @@ import ../share/hours { Hours, in_hours }
 import ./access { Teammate }
 import ./entry { Entry }
 import ./event { Event, Happening, Settlement }
+import ./lookup { entry_in, event_in, project_in, task_in }
 import ./project { Note }
 import ./rules
 import ./state { State }
@@ -25,7 +26,7 @@ pub fn add(edit db: State, edit tx: Tx, me: Teammate, id: Str, task: Task) {
 
   // This shortens the proof that the reserve isn't overdrawn.
   prove db.projects.differs_only_at((old db).projects, me.project_id())
-    and sums.contents(db.projects.row(me.project_id()), me.project_id()) is some(project)
+    and project_in(db, me.project_id()) is some(project)
     and project.reserve >= 0.0
 }
 
@@ -43,7 +44,7 @@ pub inline fn record(
   settled: Settlement? = none,
 ) -> ignorable Event {
   // Only a grant takes the ceiling further from the plan.
-  proved require if sums.contents(db.tasks.row(me.key(id)), me.project_id()) is some(saved) {
+  proved require if task_in(db, me.project_id(), id) is some(saved) {
     task.ceiling - task.planned
       == saved.ceiling - saved.planned + (if what is :granted(hours) { hours } else { 0.0 })
   }
@@ -69,11 +70,11 @@ pub inline fn record(
   prove db.tasks.differs_only_at((old db).tasks, me.key(id))
   prove db.projects.differs_only_at((old db).projects, me.project_id())
   prove identical(db.seats, (old db).seats)
-  prove sums.contents(db.tasks.row(me.key(id)), me.project_id()) is some(now)
+  prove task_in(db, me.project_id(), id) is some(now)
     and identical(now, Task { ..task, revision: now.revision })
-  prove identical(sums.contents((old db).tasks.row(me.key(id)), me.project_id()), some(earlier))
-  prove sums.contents((old db).projects.row(me.project_id()), me.project_id()) is some(was)
-    and sums.contents(db.projects.row(me.project_id()), me.project_id()) is some(now)
+  prove identical(task_in(old db, me.project_id(), id), some(earlier))
+  prove project_in(old db, me.project_id()) is some(was)
+    and project_in(db, me.project_id()) is some(now)
     and now.lead_id == was.lead_id
     and now.total == was.total
     and now.reserve == was.reserve - draw
@@ -110,7 +111,7 @@ pub inline fn record_ending(
   reason: Note = "",
 ) -> ignorable Event {
   // The spent and unfunded hours have grown by just what was held. The rest is for `record`.
-  proved require if sums.contents(db.tasks.row(me.key(id)), me.project_id()) is some(saved) {
+  proved require if task_in(db, me.project_id(), id) is some(saved) {
     task.spent >= saved.spent
       and task.unfunded >= saved.unfunded
       and task.spent + task.unfunded == saved.spent + saved.unfunded + saved.held_hours()
@@ -161,7 +162,7 @@ pub fn add_entry(edit db: State, edit tx: Tx, me: Teammate, entry: Entry) {
 
   prove db.entries.differs_only_at((old db).entries, key)
     and (old db).entries.row(key) is none
-    and identical(sums.contents(db.entries.row(key), me.project_id()), some(entry))
+    and identical(entry_in(db, key.0, key.1), some(entry))
 }
 
 fn add_event(edit db: State, edit tx: Tx, me: Teammate, event: Event) {
@@ -174,7 +175,7 @@ fn add_event(edit db: State, edit tx: Tx, me: Teammate, event: Event) {
 
   prove db.events.differs_only_at((old db).events, key)
     and (old db).events.row(key) is none
-    and identical(sums.contents(db.events.row(key), me.project_id()), some(event))
+    and identical(event_in(db, key.0, key.1), some(event))
 }
 
 // Hours below zero refill it. The store makes one change at a time, so of two grants that are sent

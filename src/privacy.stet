@@ -10,12 +10,12 @@ import ./board { Question, Standing }
 import ./decisions
 import ./event { Reason }
 import ./history
+import ./lookup { project_in }
 import ./planning { Plan }
 import ./project { Details, Note }
 import ./projects
 import ./reserve
 import ./state { State }
-import ./sums
 import ./task { LeftToDo }
 import ./team
 import ./work { EntryHours, NewRequest }
@@ -125,6 +125,6 @@ pub fn only_the_lead_is_sent_addresses(
   sent = team.team_of(user, db, accounts, project_id)
   proof_only(
     (sent.invited.is_empty() and sent.members.all(it => it.address is none))
-      or sums.contents(db.projects.row(project_id), project_id)?.lead_id == user.id
+      or project_in(db, project_id)?.lead_id == user.id
   )
 }

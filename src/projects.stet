@@ -4,6 +4,7 @@ import server/backend { Tx, User }
 import ../share/hours { Amount, Hours }
 import ./access { TaskTotals, Teammate }
 import ./account
+import ./lookup { project_in }
 import ./project { Details, Project }
 import ./rules
 import ./state { State }
@@ -25,7 +26,7 @@ pub data Overview {
 // The four figures add up, and each is what's saved for this project, or a sum over all its tasks.
 spec fn Budget.is_right(self, db: State, project_id: Str) -> Bool {
   @spent + @allotted + @reserve == @total
-    and sums.contents(db.projects.row(project_id), project_id) is some(saved)
+    and project_in(db, project_id) is some(saved)
     and @total == saved.total
     and @reserve == saved.reserve
     and @spent.units == sums.total(db.tasks, project_id, spent_on)
@@ -40,7 +41,7 @@ pub spec fn allotted_to(task: Task) -> Int {
 
 proof fn every_hour_is_counted(db: State, project_id: Str) {
   require rules.is_valid(db)
-  claim if sums.contents(db.projects.row(project_id), project_id) is some(saved) {
+  claim if project_in(db, project_id) is some(saved) {
     sums.total(db.tasks, project_id, spent_on) + sums.total(db.tasks, project_id, allotted_to)
       == saved.total.units - saved.reserve.units
   }

@@ -5,6 +5,7 @@ import ./access { Teammate }
 import ./account
 import ./event { Happening }
 import ./history
+import ./lookup { project_in, task_in }
 import ./rules
 import ./state { State }
 import ./sums
@@ -79,9 +80,7 @@ fn effects_of(tasks: [(Text, Task)]) -> List<Effect> {
 }
 
 fn moves_of(db: State, me: Teammate) -> List<Move> {
-  claim if succeeds {
-    sums.contents(db.projects.row(me.project_id()), me.project_id()) is not none
-  }
+  claim if succeeds { project_in(db, me.project_id()) is not none }
 
   var moves = List<Move>(), level: Hours = me.project(db).total
   for (id, event) in me.moves(db) {
@@ -105,15 +104,13 @@ export query report(user: User, db: State, project_id: Text) -> Report {
   // Each bar of the chart is true of its task, and no task that drained or refilled is left out.
   claim if succeeds {
     every effect in result.effects {
-      sums.contents(db.tasks.row((project_id, effect.task_id)), project_id) is some(task)
-        and effect.is_true_of(task)
+      task_in(db, project_id, effect.task_id) is some(task) and effect.is_true_of(task)
     }
   }
 
   claim if succeeds {
     every id: Text {
-      if sums.contents(db.tasks.row((project_id, id)), project_id) is some(task)
-          and granted_to(task) + returned_by(task) > 0 {
+      if task_in(db, project_id, id) is some(task) and granted_to(task) + returned_by(task) > 0 {
         any effect in result.effects { effect.task_id == id }
       }
     }
@@ -121,7 +118,7 @@ export query report(user: User, db: State, project_id: Text) -> Report {
 
   // The plans and the bars together lead from the project's total to its reserve.
   claim if succeeds and rules.is_valid(db) {
-    sums.contents(db.projects.row(project_id), project_id) is some(saved)
+    project_in(db, project_id) is some(saved)
       and saved.total.units - result.planned.units + result.effects.sum(net_of)
         == saved.reserve.units
   }

@@ -2,12 +2,8 @@
 // list of one project's rows. This shows that the two agree.
 import server/private_rows { Private }
 import server/store
+import ./lookup { contents }
 import ./state { Key }
-
-// Gives none if there's no row, or if it's another project's.
-pub spec fn contents<T: Copy>(stored: Private<T>?, project_id: Str) -> T? {
-  (try stored).read(private_rows.read_as(project_id))
-}
 
 // The sum of `amount` over all the rows that the project owns.
 pub spec fn total<T: Copy + Owned, By: store.Indexes<Key, Private<T>>>(

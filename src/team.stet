@@ -7,8 +7,8 @@ import ../share/lists { invitations_at_a_time }
 import ./access
 import ./account
 import ./addresses
+import ./lookup { project_in }
 import ./state { database, State }
-import ./sums
 
 pub type Invitation = access.Invitation
 
@@ -28,8 +28,7 @@ pub data Team { members: List<Member>, invited: List<Text> }
 spec fn Team.may_be_sent_to(self, user: User, db: State, project_id: Str) -> Bool {
   has_no_address = @invited.is_empty() and every member in @members { member.address is none }
   db.seats.has((project_id, user.id))
-    and (has_no_address
-      or sums.contents(db.projects.row(project_id), project_id)?.lead_id == user.id)
+    and (has_no_address or project_in(db, project_id)?.lead_id == user.id)
 }
 
 // A query that takes `db` can't read the accounts. So these claims get the rows that it read from

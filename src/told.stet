@@ -7,22 +7,19 @@ import ./answer_mail
 import ./board { Question, Standing }
 import ./decisions
 import ./event { Event, Reason }
+import ./lookup { event_in, project_in, task_in }
 import ./notice { Notice }
 import ./project { Note }
 import ./state { Key, State }
-import ./sums
 import ./task { Request, Task }
 
-spec fn task_in(db: State, key: Key) -> Task? { sums.contents(db.tasks.row(key), key.0) }
-
 pub spec fn is_in_the_history(line: Event, db: State, project_id: Str) -> Bool {
-  any key: Key {
-    identical(sums.contents(db.events.row(key), project_id), some(line))
-  }
+  any id: Text { identical(event_in(db, project_id, id), some(line)) }
 }
 
 pub spec fn is_saved(task: Task, db: State, key: Key) -> Bool {
-  task_in(db, key) is some(saved) and identical(saved, Task { ..task, revision: saved.revision })
+  task_in(db, key.0, key.1) is some(saved)
+    and identical(saved, Task { ..task, revision: saved.revision })
 }
 
 pub spec fn is_owed(waiting: Request?, line: Event) -> Bool {
@@ -58,15 +55,15 @@ pub spec fn agrees_with(notice: Notice, line: Event, db: State) -> Bool {
 }
 
 pub spec fn has_what_the_answer_left(notice: Notice, db: State) -> Bool {
-  sums.contents(db.projects.row(notice.project_id), notice.project_id) is some(project)
+  project_in(db, notice.project_id) is some(project)
     and notice.project_title == project.details.title
-    and task_in(db, (notice.project_id, notice.task_id)) is some(task)
+    and task_in(db, notice.project_id, notice.task_id) is some(task)
     and notice.task_title == task.details.title
     and (task.status is :finished | :dropped or notice.left == task.ceiling - task.spent)
 }
 
 spec fn was_waiting(waiting: Request?, before: State, key: Key) -> Bool {
-  task_in(before, key) is some(task)
+  task_in(before, key.0, key.1) is some(task)
     and identical(waiting, if task.status is :asking(request) { some(request) } else { none })
 }
 
