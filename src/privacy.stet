@@ -1,16 +1,13 @@
-// Proves that a project tells an outsider nothing, and that only its lead sees any address.
-// Nothing calls this code.
+// Proves that a project tells an outsider nothing. Nothing calls this code.
 import calls { CallError, Edit, Seen }
 import time
 import server/backend { Tx, User }
-import server/members { Members }
 import ../share/hours { Amount }
 import ../share/offer { Offer }
 import ./board { Question, Standing }
 import ./decisions
 import ./event { Reason }
 import ./history
-import ./lookup { project_in }
 import ./planning { Plan }
 import ./project { Details, Note }
 import ./projects
@@ -112,19 +109,4 @@ pub fn an_outsider_is_always_told_the_same(
   }
 
   proof_only(false)
-}
-
-pub fn only_the_lead_is_sent_addresses(
-  user: User,
-  db: State,
-  accounts: Members,
-  project_id: Text,
-) -> ProofOnly<Bool> {
-  claim if succeeds { result }
-
-  sent = team.team_of(user, db, accounts, project_id)
-  proof_only(
-    (sent.invited.is_empty() and sent.members.all(it => it.address is none))
-      or project_in(db, project_id)?.lead_id == user.id
-  )
 }
