@@ -5,14 +5,12 @@ import server/backend { Request, Tx, User }
 import server/members { Members }
 import server/private_rows { Private, Reader }
 import server/store
-import ../share/hours { Hours }
 import ./account
 import ./addresses
 import ./entry { Entry }
 import ./event { Event }
 import ./lookup { project_in, task_in }
 import ./project { Project }
-import ./projects
 import ./state { database, Key, State, TaskIndexes }
 import ./sums
 import ./task { Task }
@@ -77,36 +75,11 @@ pub fn Teammate.tasks(self, db: State) -> List<(Text, Task)> {
   found
 }
 
-pub data TaskTotals { spent: Hours = 0.0, allotted: Hours = 0.0, unfunded: Hours = 0.0 }
+// This is for going through more rows than could be listed. It gives none for another project's.
+pub fn Teammate.look_inside<T>(self, stored: Private<T>) -> read T? {
+  from stored
 
-// This holds one task at a time, however many there are.
-pub fn Teammate.totals(self, db: State) -> TaskTotals {
-  claim if sums.are_under_their_owners(db.tasks.contents()) {
-    result.spent.units == sums.total(db.tasks, @project_id(), projects.spent_on)
-      and result.allotted.units == sums.total(db.tasks, @project_id(), projects.allotted_to)
-  }
-
-  var totals = TaskTotals {}
-  spec var uncounted = db.tasks.contents()
-  for row in db.tasks.all().under(@project_id()) {
-    invariant totals.spent.units + sums.total_in(uncounted, @project_id(), projects.spent_on)
-      == sums.total(db.tasks, @project_id(), projects.spent_on)
-    invariant totals.allotted.units + sums.total_in(uncounted, @project_id(), projects.allotted_to)
-      == sums.total(db.tasks, @project_id(), projects.allotted_to)
-    invariant every key: Key {
-      is_counted = key.0 == @project_id() and not _rest.rows_left().has(key)
-      identical(uncounted.get(key), if is_counted { none } else { db.tasks.row(key) })
-    }
-
-    spec uncounted = uncounted.without(row.key())
-    if row.value().read(@reader) is some(task) {
-      totals.spent += task.spent
-      totals.allotted += task.allotted()
-      totals.unfunded += task.unfunded
-    }
-  }
-
-  totals
+  stored.read(@reader)
 }
 
 // The oldest few of some tasks, with their ids, and how many `more` there are.

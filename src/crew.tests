@@ -8,10 +8,11 @@ import ../share/hours { Amount, Hours, in_hours }
 import ../share/offer { Offer, WaitingRequest }
 import ./account { joined }
 import ./board { Card, Question, Standing }
+import ./budget { Budget }
 import ./decisions
 import ./planning { Plan }
 import ./project { Details }
-import ./projects { Budget }
+import ./projects
 import ./team
 import ./work { EntryHours, LoggedTime, NewRequest }
 

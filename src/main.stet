@@ -16,6 +16,7 @@ import ./accepted  // so that it's proved
 import ./access
 import ./answer_mail
 import ./board
+import ./budget
 import ./decisions
 import ./mail_settings
 import ./people
@@ -39,6 +40,9 @@ claim never uses private_rows.read_as except [
 claim never uses access.Teammate.tasks except [board.cards, reserve.report]
 claim never uses access.Teammate.moves except [reserve.report]
 claim never uses access.Teammate.entries except [work.timesheet]
+
+// Everything else gets its rows from access.stet.
+claim never uses access.Teammate.look_inside except [budget.totals_of]
 
 // Nothing but an answer is emailed. told.stet says what each of these queues.
 claim never uses answer_mail.post except [answer_mail.queue]

@@ -5,12 +5,13 @@ import test_tabs { css }
 import server/scenarios { Checkpoint, TestClient, checkpoint, kill, start, wait }
 import ../share/hours { Amount, Hours, in_hours }
 import ./board { Standing }
+import ./budget { Budget }
 import ./crew { Crew, as_seen, refusal, task_has_changed }
 import ./decisions
 import ./history
 import ./main { play }
 import ./planning { Plan }
-import ./projects { Budget }
+import ./projects
 import ./reserve
 import ./team
 import ./work { EntryHours }

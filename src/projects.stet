@@ -2,16 +2,12 @@
 import calls { Edit }
 import server/backend { Tx, User }
 import ../share/hours { Amount, Hours }
-import ./access { TaskTotals, Teammate }
+import ./access { Teammate }
 import ./account
-import ./lookup { project_in }
+import ./budget { Budget, TaskTotals, every_hour_is_counted, totals_of }
 import ./project { Details, Project }
 import ./rules
 import ./state { State }
-import ./sums
-import ./task { Task }
-
-pub data Budget { total: Hours, spent: Hours, allotted: Hours, reserve: Hours }
 
 // `unfunded` hours are no part of the budget.
 pub data Overview {
@@ -23,41 +19,13 @@ pub data Overview {
   unfunded: Hours,
 }
 
-// The four figures add up, and each is what's saved for this project, or a sum over all its tasks.
-spec fn Budget.is_right(self, db: State, project_id: Str) -> Bool {
-  @spent + @allotted + @reserve == @total
-    and project_in(db, project_id) is some(saved)
-    and @total == saved.total
-    and @reserve == saved.reserve
-    and @spent.units == sums.total(db.tasks, project_id, spent_on)
-    and @allotted.units == sums.total(db.tasks, project_id, allotted_to)
-}
-
-pub spec fn spent_on(task: Task) -> Int { task.spent.units }
-
-pub spec fn allotted_to(task: Task) -> Int {
-  if task.status is :finished | :dropped { 0 } else { task.ceiling.units - task.spent.units }
-}
-
-proof fn every_hour_is_counted(db: State, project_id: Str) {
-  require rules.is_valid(db)
-  claim if project_in(db, project_id) is some(saved) {
-    sums.total(db.tasks, project_id, spent_on) + sums.total(db.tasks, project_id, allotted_to)
-      == saved.total.units - saved.reserve.units
-  }
-
-  prove rules.unaccounted(db, project_id) == 0
-  prove sums.total(db.tasks, project_id, spent_on) + sums.total(db.tasks, project_id, allotted_to)
-    == db.tasks.sum(row => if row.owner == project_id { rules.spent_and_allotted(row) } else { 0 })
-}
-
 fn overview_for(db: State, me: Teammate) -> Overview {
   claim if succeeds and rules.is_valid(db) {
     result.id == me.project_id() and result.budget.is_right(db, result.id)
   }
 
   Project { details, lead_id, total, reserve } = me.project(db)
-  TaskTotals { spent, allotted, unfunded } = me.totals(db)
+  TaskTotals { spent, allotted, unfunded } = totals_of(db, me)
   proof if rules.is_valid(db) { every_hour_is_counted(db, me.project_id()) }
 
   Overview {

@@ -3,6 +3,7 @@ import server/backend { User }
 import ../share/hours { Hours }
 import ./access { Teammate }
 import ./account
+import ./budget { allotted_to, every_hour_is_counted, spent_on }
 import ./event { Happening }
 import ./history
 import ./lookup { project_in, task_in }
@@ -57,10 +58,6 @@ fn effect_of(task_id: Str, task: Task) -> Effect {
 }
 
 spec fn net_of(effect: Effect) -> Int { effect.refilled.units - effect.drained.units }
-
-spec fn committed_to(task: Task) -> Int {
-  task.planned.units + granted_to(task) - returned_by(task)
-}
 
 fn effects_of(tasks: [(Text, Task)]) -> List<Effect> {
   claim every effect in result {
@@ -126,14 +123,9 @@ export query report(user: User, db: State, project_id: Text) -> Report {
   me = access.teammate(db, user, project_id)
   tasks = me.tasks(db)
   proof if rules.is_valid(db) {
-    sums.list_has_the_total(tasks, db.tasks.contents(), project_id, committed_to)
-    prove rules.unaccounted(db, project_id) == 0
-    prove sums.total(db.tasks, project_id, committed_to)
-      == db.tasks.sum(row => if row.owner == project_id {
-        rules.spent_and_allotted(row)
-      } else {
-        0
-      })
+    every_hour_is_counted(db, project_id)
+    sums.list_has_the_total(tasks, db.tasks.contents(), project_id, spent_on)
+    sums.list_has_the_total(tasks, db.tasks.contents(), project_id, allotted_to)
   }
 
   planned = Hours.units(tasks.sum(((_, task)) => task.planned.units))

@@ -1,6 +1,6 @@
 // A project's hours, as one bar in three parts.
 import ../../share/hours { Hours, in_hours }
-import ../../src/projects { Budget }
+import ../../src/budget { Budget }
 
 pub fn percent(part: Hours, whole: Hours) -> F64 {
   if whole == 0.0 {
