@@ -10,17 +10,20 @@ import calls { Seen }
 import time
 import server/backend { Tx, User }
 import server/store
+import ../share/card { Plan, Question, Standing }
 import ../share/hours { Amount, Hours }
 import ../share/offer { Offer }
-import ./board { Question, Standing }
+import ../share/request { LeftToDo }
+import ../share/texts { Note }
+import ./board
 import ./decisions
 import ./entry { Entry }
 import ./event { Reason }
 import ./lookup { entry_in, project_in, task_in }
-import ./planning { Plan }
-import ./project { Note, Project }
+import ./planning
+import ./project { Project }
 import ./state { State }
-import ./task { LeftToDo, Task }
+import ./task { Task }
 import ./work { EntryHours, NewRequest }
 
 // The rows that a call is about, as they are before it.

@@ -2,12 +2,13 @@ import calls { Seen }
 import server/access_test { Customer }
 import server/scenarios { Reply, TestClient, anonymous }
 import server/two_worlds
+import ../share/card { Plan }
 import ../share/offer { Offer }
 import ./account { joined, joined_at, signed_in }
 import ./crew { Crew, add_to_team, address_of, today }
 import ./main { play }
 import ./people { invited }
-import ./planning { Plan }
+import ./planning
 import ./project { Details }
 import ./projects
 import ./team

@@ -6,13 +6,14 @@ import smtp
 import server/backend { Tx }
 import server/jobs
 import server/mail
+import ../share/request { Request }
 import ./access { Teammate }
 import ./account
 import ./event { Event }
 import ./mail_settings { Mailer, MailSupport }
 import ./notice { Answer, HeldOutcome, Notice }
 import ./state { database, State }
-import ./task { Request, Task }
+import ./task { Task }
 import ./told
 
 data Outbox {}

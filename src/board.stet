@@ -1,47 +1,12 @@
 // A project's tasks, as the page shows them.
 import server/backend { User }
-import ../share/hours { Hours }
+import ../share/card { Card, Question, Stage, Standing }
 import ../share/lists { home_tasks_per_project }
 import ./access { Teammate }
 import ./account
-import ./planning { Plan, plan_of }
+import ./planning { plan_of }
 import ./state { State }
-import ./task { Request, Task }
-
-// A task that has reached its ceiling is `asking` if a request waits, and otherwise `stopped`.
-// Until then it's `in_progress`, even with a request.
-pub type Stage = to_do | in_progress | stopped | asking | finished | dropped
-
-// All that a decision about a task rests on. The page sends this back with one, and the server
-// refuses if any of it has changed.
-pub data Standing {
-  key id: Text,
-  stage: Stage,
-  spent: Hours,
-  ceiling: Hours,
-  request: Request?,
-  revision: Text,
-}
-
-// All that a grant, a decline or a withdrawal rests on. Logging time under the ceiling changes none
-// of it.
-pub data Question { key id: Text, request: Request?, revision: Text }
-
-pub data Card {
-  key id: Text,
-  project_id: Text,
-  plan: Plan,
-  standing: Standing,
-  allotted: Hours,
-  unfunded: Hours,
-  worker: Text?,
-  asker: Text?,
-  whose_held_time: Text?,
-  is_mine: Bool,
-  is_my_request: Bool,
-  may_take: Bool,
-  may_work: Bool,
-}
+import ./task { Task }
 
 fn stage_of(task: Task) -> Stage {
   match task.status {

@@ -42,7 +42,8 @@ test "a worker takes a free task, and narrows the board to their own" {
   play(() => {
     crew = Crew()
     _ = (crew.add("Design", 10.0), crew.add("Build", 10.0, worker: "cy"))
-    free_id = crew.ann.send(Server.planning.add_task(crew.id, Plan { title: "Test", hours: 5.0 }))
+    free_id =
+      crew.ann.send(Server.planning.add_task(crew.id, card.Plan { title: "Test", hours: 5.0 }))
     bo = crew.open(crew.bo, "board/{free_id}")
     expect not bo.is_visible("Edit task") and not bo.is_visible("New task")
     bo.click("Take this task")

@@ -4,13 +4,14 @@ import calls { Edit, ExportCall, Seen }
 import test_tabs { BrowserTab, css }
 import time
 import server/scenarios { TestClient }
+import ../share/card { Card, Plan, Question, Standing }
 import ../share/hours { Amount, Hours, in_hours }
-import ../share/offer { Offer, WaitingRequest }
+import ../share/offer { Offer }
 import ./account { joined }
-import ./board { Card, Question, Standing }
+import ./board
 import ./budget { Budget }
 import ./decisions
-import ./planning { Plan }
+import ./planning
 import ./project { Details }
 import ./projects
 import ./team
@@ -72,16 +73,9 @@ pub fn Crew.add_asking(self, title: Str, hours: Amount, asks_for: Amount = 5.0) 
 
 pub fn Crew.seen(self, task_id: Str) -> Seen<Standing> { Seen.of(@card(task_id).standing) }
 
-pub fn Crew.question(self, task_id: Str) -> Seen<Question> {
-  Standing { id, request, revision, .. } = @card(task_id).standing
-  Seen.of(Question { id, request, revision })
-}
+pub fn Crew.question(self, task_id: Str) -> Seen<Question> { Seen.of(@card(task_id).question()) }
 
-pub fn Crew.offer(self, task_id: Str) -> Seen<Offer> {
-  Card { standing, allotted, unfunded, .. } = @card(task_id)
-  request = standing.request.map(it => WaitingRequest { at: it.at, hours: it.hours })
-  Seen.of(Offer { fits: allotted, request, revision: standing.revision, unfunded })
-}
+pub fn Crew.offer(self, task_id: Str) -> Seen<Offer> { Seen.of(@card(task_id).offer()) }
 
 pub fn Crew.asking(self, task_id: Str, hours: Amount) -> ExportCall<()> {
   Server.decisions.ask(@id, task_id, hours, "The rest")

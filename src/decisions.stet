@@ -1,15 +1,17 @@
 // Asking for more hours, answering, and closing a task.
 import calls { Seen }
 import server/backend { Tx, User }
+import ../share/card { Question, Standing }
 import ../share/hours { Amount }
+import ../share/request { LeftToDo, Request }
+import ../share/texts { Note }
 import ./access
 import ./answer_mail
-import ./board { Question, Standing }
+import ./board
 import ./event { Reason }
 import ./ledger
-import ./project { Note }
 import ./state { State }
-import ./task { LeftToDo, Request, Task }
+import ./task { Task }
 
 const out_of_date = "This task has changed since you saw it. Have another look before you decide."
 

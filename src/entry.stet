@@ -1,7 +1,7 @@
 // Time that someone has logged, as it's saved.
 import time
 import ../share/hours { Amount }
-import ./project { Note }
+import ../share/texts { Note }
 
 // An entry that `is_unfunded` was held with a request that didn't pay for it. It isn't spent.
 pub data Entry {

@@ -1,7 +1,7 @@
 // Something that happened to a task, as it's saved.
 import ../share/hours { Amount, Balance, Hours }
-import ./project { Note }
-import ./task { HeldTime, Request }
+import ../share/request { HeldTime, Request }
+import ../share/texts { Note }
 
 // The lead has taken `hours` off an entry of this worker's.
 pub data Correction { worker_id: Text, hours: Amount }

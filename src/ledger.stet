@@ -3,15 +3,15 @@ import calls
 import server/backend { Tx }
 import server/private_rows { Private }
 import ../share/hours { Hours, in_hours }
+import ../share/request { HeldTime }
+import ../share/texts { Note }
 import ./access { Teammate }
 import ./entry { Entry }
 import ./event { Event, Happening, Settlement }
 import ./lookup { entry_in, event_in, project_in, task_in }
-import ./project { Note }
 import ./rules
 import ./state { State }
-import ./sums
-import ./task { HeldTime, Task }
+import ./task { Task }
 
 pub fn add(edit db: State, edit tx: Tx, me: Teammate, id: Str, task: Task) {
   draw_on_reserve(edit db, me, task.committed())

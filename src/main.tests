@@ -1,10 +1,11 @@
 // Scenes run the real main on a simulated network, disk and clock.
 import test_tabs { css }
 import server/scenarios { TestClient }
+import ../share/card { Plan }
 import ./account { joined, joined_at, sign_in_by_form }
 import ./crew { Crew, add_to_team, address_of, today }
 import ./decisions
-import ./planning { Plan }
+import ./planning
 import ./project { Details }
 import ./projects
 import ./team

@@ -3,14 +3,15 @@
 import calls { Edit, ExportCall, Seen }
 import test_tabs { css }
 import server/scenarios { Checkpoint, TestClient, checkpoint, kill, start, wait }
+import ../share/card { Plan, Standing }
 import ../share/hours { Amount, Hours, in_hours }
-import ./board { Standing }
+import ./board
 import ./budget { Budget }
 import ./crew { Crew, as_seen, refusal, task_has_changed }
 import ./decisions
 import ./history
 import ./main { play }
-import ./planning { Plan }
+import ./planning
 import ./projects
 import ./reserve
 import ./team

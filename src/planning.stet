@@ -1,14 +1,12 @@
 // Dividing a project's hours among tasks, and deciding who does each.
 import calls { Edit }
 import server/backend { Tx, User }
-import ../share/hours { Amount }
+import ../share/card { Plan }
 import ./access { Teammate }
 import ./ledger
-import ./project { Details, Note, Title }
+import ./project { Details }
 import ./state { State }
 import ./task { Task }
-
-pub data Plan { title: Title, description: Note = "", hours: Amount, worker_id: Text? = none }
 
 pub fn plan_of(db: State, me: Teammate, task: Task) -> Plan {
   Details { title, description } = task.details

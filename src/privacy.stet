@@ -2,18 +2,20 @@
 import calls { CallError, Edit, Seen }
 import time
 import server/backend { Tx, User }
+import ../share/card { Plan, Question, Standing }
 import ../share/hours { Amount }
 import ../share/offer { Offer }
-import ./board { Question, Standing }
+import ../share/request { LeftToDo }
+import ../share/texts { Note }
+import ./board
 import ./decisions
 import ./event { Reason }
 import ./history
-import ./planning { Plan }
-import ./project { Details, Note }
+import ./planning
+import ./project { Details }
 import ./projects
 import ./reserve
 import ./state { State }
-import ./task { LeftToDo }
 import ./team
 import ./work { EntryHours, NewRequest }
 

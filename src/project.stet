@@ -1,10 +1,6 @@
 // A project, as it's saved.
 import ../share/hours { Amount, Hours }
-
-pub type Title = Text
-  where not it.is_blank() and it.char_count() <= 100, "Enter a title of up to 100 characters."
-
-pub type Note = Text where it.char_count() <= 1_000, "Keep this to 1,000 characters."
+import ../share/texts { Note, Title }
 
 // What a project or a task is called, and what it's about.
 pub data Details { title: Title, description: Note = "" }

@@ -2,13 +2,14 @@
 // an address is shared with access.stet, so any other slip in one is caught by the other.
 import server/private_rows { Private }
 import server/saved_state { Tx }
+import ../share/request { HeldTime, Request }
 import ./addresses
 import ./entry { Entry }
 import ./event { Event, Happening }
 import ./project { Project }
 import ./state { Key, State }
 import ./sums
-import ./task { HeldTime, Request, Status, Task }
+import ./task { Status, Task }
 
 // This can only be reached from the store's rules, as main.stet claims.
 fn inside<T: Copy>(stored: Private<T>) -> T {

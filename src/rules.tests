@@ -4,12 +4,12 @@ import time
 import server/members
 import server/store
 import ../share/hours { Amount, Hours }
+import ../share/request { HeldTime, Request }
 import ./crew { today }
 import ./event { Correction, Draw, Settlement }
 import ./project { Details, Project }
 import ./roles { Role }
 import ./state { database }
-import ./task { HeldTime, Request }
 
 // Ann leads a project of 100 hours, and Bo and Cy work on it. Bo has a task of 10 hours, and has
 // spent 2.

@@ -2,16 +2,17 @@
 // that each answer calls that with the request that it ended. Nothing runs this code.
 import calls { Seen }
 import server/backend { Tx, User }
+import ../share/card { Question, Standing }
 import ../share/hours { Amount }
+import ../share/request { Request }
+import ../share/texts { Note }
 import ./answer_mail
-import ./board { Question, Standing }
 import ./decisions
 import ./event { Event, Reason }
 import ./lookup { event_in, project_in, task_in }
 import ./notice { Notice }
-import ./project { Note }
 import ./state { Key, State }
-import ./task { Request, Task }
+import ./task { Task }
 
 pub spec fn is_in_the_history(line: Event, db: State, project_id: Str) -> Bool {
   any id: Text { identical(event_in(db, project_id, id), some(line)) }

@@ -7,15 +7,16 @@ import server/private_rows { Private }
 import ../share/hours { Amount, Hours, in_hours }
 import ../share/lists { task_rows_at_a_time }
 import ../share/offer { Offer, WaitingRequest }
+import ../share/request { HeldTime, LeftToDo, Request }
+import ../share/texts { Note }
 import ./access { Teammate }
 import ./account
 import ./entry { Entry }
 import ./event { Correction, Happening }
 import ./ledger
-import ./project { Note }
 import ./rules
 import ./state { Key, State }
-import ./task { HeldTime, LeftToDo, Request, Task }
+import ./task { Task }
 
 pub data LoggedTime {
   key id: Text,

@@ -2,6 +2,7 @@ import test_tabs { BrowserTab, css }
 import server/backend
 import server/saved_state
 import server/scenarios { TestClient }
+import ../share/card { Plan }
 import ./crew { Crew, as_seen, refusal, today, sizes }
 import ./main { play }
 import ./planning
@@ -57,8 +58,7 @@ test "an entry that's already saved for the year 27 shows, and can be lowered or
   var tx =
     saved_state.fake_tx("ann", time.parse("2027-03-01T09:00:00Z") else panic("that's a time"))
   id = projects.start(ann, edit db, edit tx, Details { title: "Museum site" }, 100.0)
-  task_id =
-    planning.add_task(ann, edit db, edit tx, id, planning.Plan { title: "Design", hours: 90.0 })
+  task_id = planning.add_task(ann, edit db, edit tx, id, Plan { title: "Design", hours: 90.0 })
   log_time(ann, edit db, edit tx, id, task_id, 80.0, today, "")
   key: Key = (id, timesheet(ann, db, id)[0].id)
   db.entries.put(key, Private(id, Entry { task_id, worker_id: "bo", hours: 80.0, day, note: "" }))

@@ -1,7 +1,8 @@
 // A project's tasks, in a column for each stage.
 import icons { Icon }
 import text_search
-import ../../src/board { Card, Stage }
+import ../../share/card { Card, Stage }
+import ../../src/board
 import ../../src/projects
 import ./plan_forms { NewTaskDialog }
 import ./project_layout { ProjectLayout }

@@ -5,13 +5,13 @@ import locale
 import widgets/dialog
 import widgets/relative_time { RelativeTime }
 import widgets/toasts
+import ../../share/card { Card }
 import ../../share/hours { Amount, Hours, in_hours }
-import ../../src/board { Card, Question }
+import ../../share/request { Request }
+import ../../share/texts { Note }
 import ../../src/decisions
 import ../../src/event { Reason }
-import ../../src/project { Note }
 import ../../src/projects { Overview }
-import ../../src/task { Request }
 import ./form_parts { FormButtons, FormDialog, HoursField, NoteField }
 
 pub view AskForm(card: Card) {
@@ -73,12 +73,7 @@ view UnfundedWarning(card: Card) {
 
 // This stays while there's no request, so that the decision notices when one replaces another.
 pub view RequestPanel(card: Card, cards: List<Card>, overview: Overview) {
-  live decision = calls.deciding_on(Question {
-    id: card.id,
-    request: card.standing.request,
-    revision: card.standing.revision,
-  })
-
+  live decision = calls.deciding_on(card.question())
   live reserve = overview.budget.reserve
 
   fn grant(hours: Amount, reason: Note) {

@@ -1,9 +1,10 @@
 // The first screen, with someone's projects and whatever is waiting for them.
 import icons { Icon }
 import router
+import ../../share/card { Card }
 import ../../share/hours { in_hours }
 import ../../share/lists { invitations_at_a_time }
-import ../../src/board { Card, More }
+import ../../src/board { More }
 import ../../src/projects { Overview }
 import ../../src/team { Invitation }
 import ./budget_bar { BudgetBar }

@@ -1,8 +1,8 @@
 // The lead's forms for adding a task and editing one.
 import editing { Draft }
+import ../../share/card { Card, Plan }
 import ../../share/hours { in_hours }
-import ../../src/board { Card }
-import ../../src/planning { Plan }
+import ../../src/planning
 import ../../src/projects { Overview }
 import ../../src/team
 import ./form_parts { FormButtons, FormDialog, HoursField, NoteField }

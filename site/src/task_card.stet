@@ -1,7 +1,7 @@
 // A task in a few lines, which links to the rest of it.
 import avatar { Avatar }
+import ../../share/card { Card }
 import ../../share/hours { in_hours }
-import ../../src/board { Card }
 import ./budget_bar { percent }
 
 pub view TaskCard(card: Card, project_title: Str = "") {

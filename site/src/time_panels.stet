@@ -7,24 +7,16 @@ import tab
 import time
 import widgets/dialog
 import widgets/toasts
+import ../../share/card { Card }
 import ../../share/hours { Amount, Hours, in_hours }
-import ../../share/offer { Offer, WaitingRequest }
-import ../../src/board { Card }
-import ../../src/project { Note }
+import ../../share/offer { Offer }
+import ../../share/texts { Note }
+import ../../src/board
 import ../../src/work { EntryHours, LoggedTime, NewRequest }
 import ./form_parts { FormButtons, FormDialog, HoursField, NoteField }
 import ./layout { Field }
 
 const usual_amounts: List<Hours> = [0.25, 0.5, 1.0, 2.0, 4.0]
-
-fn offer_on(card: Card) -> Offer {
-  Offer {
-    fits: card.allotted,
-    request: card.standing.request.map(it => WaitingRequest { at: it.at, hours: it.hours }),
-    revision: card.standing.revision,
-    unfunded: card.unfunded,
-  }
-}
 
 pub view LogTimeForm(card: Card, is_latest_step_mine: Bool) {
   var typed: Hours? = none
@@ -32,7 +24,7 @@ pub view LogTimeForm(card: Card, is_latest_step_mine: Bool) {
   var has_note = false
   var left_to_do = ""
   var needed = ""
-  live offer = offer_on(card)
+  live offer = card.offer()
   var last_offer: Offer? = none
 
   // What was on offer until someone else changed it. The next press only says so.
@@ -80,7 +72,7 @@ pub view LogTimeForm(card: Card, is_latest_step_mine: Bool) {
         // The server has said what changed, so that mustn't stop another press once it's drawn.
         if error.code == "changed_elsewhere" {
           latest = await Server.board.card(card.project_id, card.id)
-          (@last_offer, @outdated) = (offer_on(latest), none)
+          (@last_offer, @outdated) = (latest.offer(), none)
         }
 
         fail error
