@@ -11,12 +11,13 @@ import ../../src/team
 import ../../src/work
 import ./board_screen { Board }
 import ./decision_panels { AskAhead, AskForm, ClosingButtons, RequestPanel }
+import ./entry_list { EntryList }
 import ./form_parts { may_close }
 import ./lead_notice { DisabledLeadNotice }
+import ./log_time_form { LogTimeForm }
 import ./plan_forms { TaskEditor }
 import ./task_card { Gauge, StageBadge, Worker }
 import ./task_history { LatestAnswer, TaskHistory }
-import ./time_panels { EntryList, LogTimeForm }
 
 view TaskSheet(
   project_id: Text,
