@@ -1,5 +1,4 @@
 // The form on a task's sheet for logging time.
-import calls { Seen }
 import form_state
 import icons { Icon }
 import locale
@@ -8,74 +7,27 @@ import time
 import widgets/toasts
 import ../../share/card { Card }
 import ../../share/hours { Amount, Hours, in_hours }
-import ../../share/offer { Offer }
 import ../../share/texts { Note }
-import ../../src/board
+import ../../src/history { Line }
 import ../../src/work { NewRequest }
 import ./form_parts { HoursField, NoteField }
 import ./layout { Field }
+import ./stale_offer { guarding_offer }
+import ./typed_entry { typed_entry }
 
-const usual_amounts: List<Hours> = [0.25, 0.5, 1.0, 2.0, 4.0]
+// `latest_line` is the newest in the task's history.
+pub view LogTimeForm(card: Card, latest_line: Line?) {
+  live entry = typed_entry(card)
+  live guard = guarding_offer(card, latest_line, @entry.hours)
 
-pub view LogTimeForm(card: Card, is_latest_step_mine: Bool) {
-  var typed: Hours? = none
-  var has_hours = false
-  var has_note = false
-  var left_to_do = ""
-  var needed = ""
-  live offer = card.offer()
-  var last_offer: Offer? = none
-
-  // What was on offer until someone else changed it. The next press only says so.
-  var outdated: Offer? = none
-
-  // The hours of the entry that would pass the ceiling.
-  live overrun: Hours = max(@typed else 0.0, card.allotted) - card.allotted
-  live is_asking = @overrun > 0.0 and card.standing.request is none
-  live least_to_ask = "Ask for at least the {in_hours(@overrun)} that will be held."
-  live has_unsent_request = not @is_asking and not (@left_to_do.is_blank() and @needed.is_blank())
-
-  task follow_the_offer {
-    restart on @offer
-
-    was = @last_offer else @offer
-    @last_offer = @offer
-    is_own_doing = is_latest_step_mine and @offer.revision != was.revision
-    if (@typed else 0.0) > was.fits and not was.still_stands(@offer) and not is_own_doing {
-      @outdated = @outdated else was
-    }
-  }
-
-  fn fill_in(hours: Hours) {
-    await form_state.enter("log-time", "hours", hours.text().without_trailing_zeros())
-  }
-
-  fn check_offer_stands() {
-    was = @outdated.take() else return
-    fail calls.invalid(was.what_changed(@offer))
-  }
-
-  // Returns false if the offer has yet to be seen, as for "3,5", which only the form can read.
+  // Returns false if the entry passes the ceiling, and its offer has yet to be seen.
   fn save(hours: Amount, day: time.Date, note: Note, asking: NewRequest?) -> Bool {
-    was_read = @typed == hours
-    leaves_request = @has_unsent_request
-    @typed = hours
+    (was_offered, leaves_request) = (@entry.hours == hours, @entry.has_unsent_request)
+    @entry.take_hours_from_form(hours)
     if hours <= card.allotted {
       await Server.work.log_time(card.project_id, card.id, hours, day, note)
-    } else if was_read {
-      // allow(unchecked-edit): `outdated` stops a press after a refresh, and says what changed.
-      offered = Seen.of(@offer)
-      await Server.work.log_past_ceiling(
-        card.project_id, card.id, offered, hours, day, note, asking,
-      ) catch error {
-        // The server has said what changed, so that mustn't stop another press once it's drawn.
-        if error.code == "changed_elsewhere" {
-          latest = await Server.board.card(card.project_id, card.id)
-          (@last_offer, @outdated) = (latest.offer(), none)
-        }
-
-        fail error
-      }
+    } else if was_offered {
+      await @guard.log_past_ceiling(hours, day, note, asking)
     } else {
       return false
     }
@@ -84,8 +36,8 @@ pub view LogTimeForm(card: Card, is_latest_step_mine: Bool) {
       toasts.show("Your time was saved, and your request wasn't sent.")
     }
 
-    (@typed, @outdated) = (none, none)
-    (@has_hours, @has_note, @left_to_do, @needed) = (false, false, "", "")
+    @entry.clear()
+    @guard.forget_changes()
     true
   }
 
@@ -94,76 +46,90 @@ pub view LogTimeForm(card: Card, is_latest_step_mine: Bool) {
   <form
     id="log-time"
     class="card"
-    novalidate={@outdated is not none}
+    novalidate={@guard.will_stop}
     on.submit={
-      check_offer_stands()
+      @guard.stop_if_changed()
       if await save(form) { form.reset() }
     }
   >
     <div class="field-pair">
-      <HoursField
-        label="Hours"
-        name="hours"
-        placeholder="1.5"
-        on.input={(@typed, @has_hours) = (Hours.read(value), not value.is_empty())}
-      />
-      <DayField has_begun={@has_hours or @has_note or @has_unsent_request}/>
+      <HoursField label="Hours" name="hours" placeholder="1.5" on.input={@entry.type_hours(value)}/>
+      <DayField has_begun={@entry.has_begun}/>
     </div>
-    <div class="row">
-      for hours in usual_amounts.filter(it => it < card.allotted) key hours.units {
-        <button type="button" class="small" on.click={await fill_in(hours)}>
-          {in_hours(hours)}
-        </button>
-      }
-      <button type="button" class="small" on.click={await fill_in(card.allotted)}>
-        "All {in_hours(card.allotted)}"
-      </button>
-    </div>
+    <UsualAmounts fits={card.allotted}/>
     <Field
       label="Note"
       name="note"
       placeholder="What did you do?"
       autocomplete="off"
-      on.input={@has_note = not value.is_empty()}
+      on.input={@entry.type_note(value)}
     />
-    if @overrun > 0.0 { <OverrunOffer card={card} overrun={@overrun}/> }
-
-    if @has_unsent_request {
-      <p class="alert unsent" role="status">
-        "The request that you've typed won't be sent, since "
-        if @overrun > 0.0 {
-          "one is already waiting."
-        } else {
-          "this entry doesn't pass the ceiling."
-        }
-      </p>
-    }
-    <fieldset hidden={not (@is_asking or @has_unsent_request)} disabled={not @is_asking}>
-      <NoteField
-        label="What's left to do?"
-        name="asking.left_to_do"
-        required
-        on.input={@left_to_do = value}
-      />
-      <HoursField
-        label="Hours needed"
-        name="asking.hours"
-        hint={if @is_asking { @least_to_ask } else { "" }}
-        on.input={@needed = value}
-      />
-    </fieldset>
+    if @entry.overrun > 0.0 { <OverrunOffer card={card} overrun={@entry.overrun}/> }
+    <RequestFields entry={@entry}/>
     <footer>
-      <button class="primary">
-        if @overrun == 0.0 {
-          "Log time"
-        } else if @is_asking {
-          "Log {in_hours(card.allotted)} and ask for more"
-        } else {
-          "Log {in_hours(card.allotted)} and hold {in_hours(@overrun)}"
-        }
-      </button>
+      <button class="primary">{what_a_press_does(card, @entry.overrun)}</button>
     </footer>
   </form>
+}
+
+fn what_a_press_does(card: Card, overrun: Hours) -> Text {
+  if overrun == 0.0 {
+    "Log time"
+  } else if card.standing.request is none {
+    "Log {in_hours(card.allotted)} and ask for more"
+  } else {
+    "Log {in_hours(card.allotted)} and hold {in_hours(overrun)}"
+  }
+}
+
+const usual_amounts: List<Hours> = [0.25, 0.5, 1.0, 2.0, 4.0]
+
+view UsualAmounts(fits: Hours) {
+  fn fill_in(hours: Hours) {
+    await form_state.enter("log-time", "hours", hours.text().without_trailing_zeros())
+  }
+
+  <div class="row">
+    for hours in usual_amounts.filter(it => it < fits) key hours.units {
+      <button type="button" class="small" on.click={await fill_in(hours)}>{in_hours(hours)}</button>
+    }
+    <button type="button" class="small" on.click={await fill_in(fits)}>
+      "All {in_hours(fits)}"
+    </button>
+  </div>
+}
+
+// A request that has been typed stays in sight, even once it won't be sent.
+view RequestFields(entry: typed_entry) {
+  live least_to_ask = "Ask for at least the {in_hours(entry.overrun)} that will be held."
+
+  if entry.has_unsent_request {
+    <p class="alert unsent" role="status">
+      "The request that you've typed won't be sent, since "
+      if entry.overrun > 0.0 {
+        "one is already waiting."
+      } else {
+        "this entry doesn't pass the ceiling."
+      }
+    </p>
+  }
+  <fieldset
+    hidden={not (entry.is_asking or entry.has_unsent_request)}
+    disabled={not entry.is_asking}
+  >
+    <NoteField
+      label="What's left to do?"
+      name="asking.left_to_do"
+      required
+      on.input={entry.type_left_to_do(value)}
+    />
+    <HoursField
+      label="Hours needed"
+      name="asking.hours"
+      hint={if entry.is_asking { @least_to_ask } else { "" }}
+      on.input={entry.type_hours_needed(value)}
+    />
+  </fieldset>
 }
 
 // The page brings back only what has been entered, and only into a field that has the same default

@@ -34,10 +34,6 @@ view TaskSheet(
   live answer = await Server.history.latest_answer(project_id, id)
   var is_editing = false
 
-  // A step's line is newer than its revision, so a history that lags behind the card can't mislead.
-  live is_latest_step_mine =
-    @lines.first() is some(line) and line.is_mine and line.id > @card.standing.revision
-
   fn close() {
     if await may_close(["log-time", "ask", "grant"]) {
       router.return_to("/projects/{project_id}/board")
@@ -79,7 +75,7 @@ view TaskSheet(
       if @card.may_work and @card.standing.stage is :stopped {
         <AskForm card={@card}/>
       } else if @card.may_work and @card.allotted > 0.0 {
-        <LogTimeForm card={@card} is_latest_step_mine={@is_latest_step_mine}/>
+        <LogTimeForm card={@card} latest_line={@lines.first()}/>
       }
       if @card.may_work and @card.standing.request is none { <AskAhead card={@card}/> }
       <ClosingButtons key={id} card={@card} is_lead={@overview.is_lead}/>
