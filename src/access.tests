@@ -1,3 +1,4 @@
+// No export lets anyone see or change what isn't theirs.
 import calls { Seen }
 import server/access_test { Customer }
 import server/scenarios { Reply, TestClient, anonymous }

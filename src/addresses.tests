@@ -1,3 +1,4 @@
+// Which spellings of an address reach an account or an invitation, and each form that takes one.
 import email { Email }
 import tasks
 import test_tabs { BrowserTab, css, open_tab }

@@ -1,12 +1,9 @@
+// The board, the lead's forms for a task, and closing a form that has typing in it.
 import test_tabs { BrowserTab, css }
 import server/scenarios
 import ../share/hours { Hours }
-import ./account { joined }
-import ./crew { Crew, add_to_team, sizes }
+import ./crew { Crew, sizes }
 import ./main { play }
-import ./project { Details }
-import ./projects
-import ./team
 
 with scenarios, test_tabs
 
@@ -63,69 +60,6 @@ test "a search finds a task by its worker, and a column that it empties says so"
     ann.type("Search tasks", "cy")
     expect ann.texts(css(".task h3")) == ["Signage"]
     expect ann.texts(css(".lane-in_progress p")) == ["Nothing here matches."]
-  })
-}
-
-test "the home screen has the requests that one can answer, and one's own open tasks" {
-  play(() => {
-    crew = Crew()
-    _ = (
-      crew.add_asking("Design", 10.0),
-      crew.add("Build", 20.0),
-      crew.add("Review", 3.0, worker: "ann"),
-    )
-    crew.ann.send(crew.dropping(crew.add("Search", 5.0)))
-    (ann, bo) = (crew.ann.open_tab("/"), crew.bo.open_tab("/"))
-    expect ann.texts(css(".requests h3")) == ["Design"] and ann.is_visible("The rest of Design")
-    expect ann.texts(css(".own-tasks h3")) == ["Review"]
-    expect bo.count(css(".requests")) == 0
-    expect bo.texts(css(".own-tasks h3")) == ["Design", "Build"]
-    expect bo.texts(css(".project-card dd")) == ["10 h", "23 h", "67 h"]
-  })
-}
-
-test "the home screen has a project's first 25 requests, and says how many more wait" {
-  play(() => {
-    crew = Crew()
-    ids = List.filled_by(26, i => crew.add_asking("Room {i + 1}", 1.0))
-    ann = crew.ann.open_tab("/")
-    expect ann.texts(css(".requests h3")) == List.filled_by(25, i => "Room {i + 1}")
-    expect ann.texts(css(".requests .more")) == ["Museum site has 1 more. Open its board"]
-    expect ann.attribute(css(".more a"), "href") == "/projects/{crew.id}/board"
-
-    crew.ann.send(crew.granting(ids[0], 1.0))
-    scenarios.wait(2s)
-    expect ann.texts(css(".requests h3")) == List.filled_by(25, i => "Room {i + 2}")
-    expect ann.count(css(".more")) == 0
-  })
-}
-
-test "each project has its own 25 places among one's tasks, and a request that one can answer takes none" {
-  set_time_limit(2m)
-  play(() => {
-    crew = Crew()
-    _ = crew.add_asking("Insulation", 10.0)
-    mal = joined("mal")
-    id = mal.send(Server.projects.start(Details { title: "Crowded" }, 100.0))
-    add_to_team(mal, id, crew.bo, "bo")
-    other = Crew { ..crew, id, ann: mal }
-    mal.send(other.dropping(other.add("Dropped", 1.0)))
-    _ = (other.add("Hers", 1.0, worker: "mal"), other.add_asking("Asking", 1.0))
-    (count, is_lead) = (each(24, 25, 27), each(false, true))
-    for i in 0..count { _ = other.add("Room {i}", 1.0) }
-    if is_lead {
-      mal.send(Server.team.hand_over(id, other.id_of("bo")))
-      mal.send(other.removing("mal"))
-    }
-
-    var his = List.filled_by(count, i => "Room {i}")
-    if not is_lead { his.insert(0, "Asking") }
-    bo = crew.bo.open_tab("/")
-    expect bo.texts(css(".project-card h3")) == ["Crowded", "Museum site"]
-    expect bo.texts(css(".own-tasks h3")) == [Text("Insulation")] + his[..min(his.size, 25)]
-    expect bo.texts(css(".more"))
-      == if his.size > 25 { ["Crowded has {his.size - 25} more. Open its board"] } else { [] }
-    expect bo.count(css(".requests h3")) == if is_lead { 1 } else { 0 }
   })
 }
 

@@ -1,3 +1,4 @@
+// Asking, granting, withdrawing, finishing, dropping and reopening. answers.tests has declining.
 import test_tabs { css }
 import server/scenarios { becomes_true, wait }
 import ./crew { Crew, refusal, sizes, task_has_changed }

@@ -1,3 +1,4 @@
+// A task's history, and how much of it and of its entries a sheet shows.
 import test_tabs { css }
 import server/scenarios
 import ./crew { Crew, today }

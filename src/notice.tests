@@ -1,3 +1,4 @@
+// The wording of an answer's email.
 import smtp
 
 const site: Href = "https://app.example"

@@ -1,3 +1,4 @@
+// Adding and editing a task, and who its worker is.
 import test_tabs
 import server/scenarios
 import ./crew { Crew, add_to_team, refusal }

@@ -1,3 +1,4 @@
+// Starting and renaming a project.
 import test_tabs { css, open_tab }
 import server/scenarios { becomes_true }
 import ./account { join_by_form, joined }

@@ -1,3 +1,4 @@
+// The two charts of the reserve.
 import test_tabs { BrowserTab, css }
 import server/scenarios
 import ./crew { Crew, sizes }

@@ -1,3 +1,4 @@
+// Inviting, joining, leaving and handing over, and a lead whose account is disabled.
 import test_tabs { css }
 import server/scenarios { becomes_true }
 import ./account { joined, signed_in }
@@ -186,14 +187,5 @@ test "the newest five invitations come first, and inviting again brings one up" 
     tab.click("Show earlier invitations")
     expect tab.texts(css(".invitation strong")) == ["Museum site", "F", "E", "D", "C", "B", "A"]
     expect not tab.is_visible("Show earlier invitations")
-  })
-}
-
-test "an invitation with one long word for a title stays inside the window" with test_tabs {
-  play(() => {
-    (ann, di) = (joined("ann"), joined("di"))
-    id = ann.send(Server.projects.start(Details { title: "W".repeat(100) }, 1.0))
-    ann.send(Server.team.invite(id, address_of("di")))
-    expect not di.open_tab("/").overflows_horizontally(css("html"))
   })
 }

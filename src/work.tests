@@ -1,3 +1,4 @@
+// Logging time under the ceiling, its day, and the timesheet.
 import test_tabs { BrowserTab, css }
 import server/backend
 import server/saved_state
