@@ -105,7 +105,7 @@ It also checks that only the board and the reserve's charts call for the list of
 - The cards, the history and the timesheet as they're sent, a project's total of unfunded time, and the reserve's chart of steps. src/model.tests compares their hours and names with a plain model, on generated steps.
 - Two grants, entries or corrections that are sent together, a crash, a restart, a lost reply and a screen that's out of date. That includes refusing a decision about a task that has changed, changed back or had time held, and a correction of an entry that has changed.
 - That a press past the ceiling is stopped once by someone else's change, even one that's undone, says what changed and keeps the typing. src/offers.tests draws the changes.
-- Which answer is at the top of a sheet, and that a request which the release before held time saved can be answered, for which test/old_store.py starts on a store of that release's.
+- Which answer is at the top of a sheet, and that a request which the release before held time saved can be answered, for which test/old_requests.py starts on a store of that release's.
 - That an answer's email is sent, and its wording and link. That includes a relay that's down, slow or refuses it, a restart, a crash, a site with no mail, and that nothing is sent for the answers in an older store, for which test/old_answers.py starts on one. src/model.tests compares the emails with its model too.
 - That an invitation ends at a handover, and that a teammate can't be given a spare one to come back with.
 - That a task's sheet, the reserve's charts and the list of invitations stay small, however many requests, entries or invitations others pile up.

@@ -3,29 +3,15 @@
 
 In it Bo has logged 8 h of a task's 10. Ann declined his request for 5 h, and one for 2 h waits.
 """
-import os
-import sys
-import tarfile
-import tempfile
 import time
-from pathlib import Path
 
-HERE = Path(__file__).resolve().parent
-sys.dont_write_bytecode = True
-sys.path.insert(0, str(HERE.parent / "slow"))
-from floods import Person, question_on
-from mail_relay import Relay, serving, wait_until
+from harness.relay import Relay, wait_until
+from harness.server import serving, store
+from harness.steps import question_on
 
-port = int(os.environ["PORT"])
-with tempfile.TemporaryDirectory() as folder, Relay() as relay:
-    data = Path(folder, "data")
-    data.mkdir(mode=0o700)
-    with tarfile.open(HERE / "data/before_email.tar.gz") as saved:
-        saved.extractall(data)
-
-    with serving(os.environ["PROGRAM"], port, folder, relay):
-        ann = Person(port)
-        ann.call("account/sign_in", email="ann@example.com", password="a-password")
+with store(copy_of="before_email") as folder, Relay() as relay:
+    with serving(folder, relay) as server:
+        ann = server.sign_in("ann@example.com")
         [card] = ann.call("board/desk")["requests"]
         time.sleep(2)
         assert relay.begun == 0
@@ -47,5 +33,5 @@ with tempfile.TemporaryDirectory() as folder, Relay() as relay:
         "Left under the ceiling: 4 h",
         "",
         "Open the task:",
-        f"http://127.0.0.1:{port}/projects/{project_id}/board/{card['id']}",
+        f"http://127.0.0.1:{server.port}/projects/{project_id}/board/{card['id']}",
     ], lines

@@ -1,22 +1,18 @@
 """A mail relay on this machine, for the scripts that run the built server."""
 import email
 import email.policy
-import os
 import socketserver
-import subprocess
 import threading
 import time
-from contextlib import contextmanager
-from pathlib import Path
-
-from floods import Person, wait_for
 
 
-def wait_until(is_true, seconds=30):
+def wait_until(find, seconds=30, what="the relay"):
+    """Returns the first result of find() that's true."""
     deadline = time.monotonic() + seconds
-    while not is_true():
-        assert time.monotonic() < deadline, "waited in vain"
+    while not (found := find()):
+        assert time.monotonic() < deadline, f"waited in vain for {what}"
         time.sleep(0.05)
+    return found
 
 
 class Conversation(socketserver.StreamRequestHandler):
@@ -71,36 +67,12 @@ class Relay(socketserver.ThreadingTCPServer):
     def mail(self, at):
         return email.message_from_bytes(self.mails[at], policy=email.policy.default)
 
+    def take_text(self):
+        """Waits for a mail, and returns its recipient and its text. The relay is left empty."""
+        wait_until(lambda: self.mails)
+        mail = self.mail(0)
+        self.forget()
+        return mail["to"], mail.get_content()
+
     def headings(self):
         return [(mail["to"], mail["subject"]) for mail in map(self.mail, range(len(self.mails)))]
-
-    def join(self, port, name):
-        """Makes an account, with the code that's mailed here."""
-        self.forget()
-        person = Person(port)
-        account = {"name": name, "email": f"{name}@example.com", "password": "a-password"}
-        person.call("account/join", code=None, **account)
-        wait_until(lambda: self.mails)
-        person.call("account/join", code=self.mail(0).get_content().split()[0], **account)
-        return person
-
-
-@contextmanager
-def serving(program, port, folder, relay):
-    """Runs the server on the store in folder/data."""
-    log = Path(folder, "log")
-    settings = {
-        "PORT": str(port),
-        "DATA": f"{folder}/data",
-        "SMTP": f"127.0.0.1:{relay.server_address[1]}",
-        "MAIL_FROM": "app@example.com",
-        "SITE_URL": f"http://127.0.0.1:{port}",
-    }
-    with log.open("w") as output:
-        server = subprocess.Popen([program], env=os.environ | settings, stdout=output, stderr=output)
-    try:
-        wait_for(log, "ready")
-        yield server
-    finally:
-        server.terminate()
-        server.wait()
