@@ -69,7 +69,7 @@ None.
 - While the relay is down or refuses an email, it's tried again, up to ten minutes apart and across restarts. One that's waiting when the site loses its mail settings goes once they're back. So emails can arrive out of order. One comes twice only if sending it was cut short.
 
 ### Addresses and invitations
-- Every form uses the address as it was typed, less any spaces around it. Capitals don't matter, but accents do, and straße.de isn't strasse.de.
+- Every form uses the address as it was typed, less any spaces around it. Capitals don't matter, in any script but for İ. Accents do, and straße.de isn't strasse.de.
 - An invitation to a project waits on the home screen, and ends when the lead hands over. The newest five are shown, and more on request. Inviting again makes one the newest.
 - Any address that can have an account can be invited. If what's before the @ is all ASCII, the invitation finds müller.de and xn--mller-kva.de alike, and the lead's list shows the second spelling. Otherwise it finds only the spelling that was typed.
 - jo@müller.de signs in to the account that's saved that way, or if there's none, to jo@xn--mller-kva.de. So does a reset of the password. It doesn't work the other way round.

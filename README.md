@@ -1,14 +1,93 @@
 # Stop and Ask
 
-A task board for projects that have only so many hours. A lead gives each task a ceiling and keeps the rest in reserve. Workers log their time, and at or before a ceiling they say what's left and ask for more. The lead grants hours, declines or drops the task, and whoever asked is emailed the answer. Time that runs past a ceiling is held with the request, and what a grant doesn't pay for stays on record as unfunded. Finished and dropped tasks return what they didn't use, and a chart shows which tasks drained or refilled the reserve. The lead can lower or take back time that was logged wrongly.
+Stop and Ask is a task board for a team whose project has only so many hours. It makes sure that the project's lead decides on every overrun, and can see what pays for it.
 
-    stet run --watch    # serves it at http://127.0.0.1:8081, and needs Node 22.15 or later
-    stet prove
-    stet test
-    stet build && slow/floods.py tmp/main    # the largest inputs, in about five minutes
-    slow/mail_backlog.py tmp/main            # a pile of the longest emails, in about two
+The lead gives each task a **ceiling**, which is the most hours that may be spent on it. The hours that no task has are the **reserve**. Workers log their time, so each hour of the total is either **spent**, still **allotted** to an open task, or in the reserve.
 
-It needs no settings or data. Create an account with the code that the terminal prints in place of mail, start a project, and invite people from its Team tab. [NOTES.md](NOTES.md) says who may do what. Staff and admins look after accounts, and see every address there. Admins can demote or disable each other.
+A worker who needs more hours says what's left to do, and asks for them. The lead can decline, drop the task, or grant hours, which raises the ceiling and drains the reserve. A task that's finished or dropped refills the reserve with what it didn't use.
+
+If a worker enters more time than fits under the ceiling, the rest is **held** with their request, and a grant pays for that first. Whatever isn't paid when the request ends is **unfunded**: it stays on record, but never counts as spent.
+
+## Try it
+You need Stet, and Node 22.15 or later. Start the server in this folder:
+
+    stet run --watch
+
+It saves its data in data/, and prints each email in the terminal instead of sending it. Open http://127.0.0.1:8081 in one window for Ann, who will lead, and in a private window for Bo, who will work.
+
+1. Ann presses **Create an account**, enters `ann@example.com`, the name `Ann` and the password `a-password`, and presses **Join**. She copies the code from the terminal, and presses **Join** again. Bo does the same with `bo@example.com` and `Bo`.
+2. Ann presses **New project**, enters `Museum site` and `100` total hours, and presses **Start project**.
+3. On the **Team** tab, she enters `bo@example.com` and presses **Invite**. An invitation isn't emailed, so Bo finds it on his home screen. He presses **Join**, and opens the project.
+4. On the **Board** tab, Ann presses **New task**, enters `Insulation` with a ceiling of `10` and Bo as its worker, and presses **Add task**. She adds `Signage` for him too, with a ceiling of `20`.
+5. Bo opens Insulation, enters `8` hours and presses **Log time**.
+6. He then enters `5` hours, of which only 2 fit. He enters `The eaves` as what's left to do and `6` as the hours needed, and presses **Log 2 h and ask for more**. The other 3 h are held.
+7. Ann opens Insulation, where the 6 h are filled in, and presses **Grant**. That pays for the 3 h that were held, and leaves Bo 3 h for the eaves. The terminal prints his email.
+8. Bo closes Insulation, opens Signage, and logs `12` hours.
+9. Signage is done, so he presses **Finish task** and then **Finish it**. Its unused 8 h go back to the reserve.
+
+The top of the project's page has these figures, which always add up to 100 h.
+
+| After step | Spent | Allotted | Reserve |
+|-|-|-|-|
+| 2, starting the project | 0 h | 0 h | 100 h |
+| 4, planning both tasks | 0 h | 30 h | 70 h |
+| 5, logging 8 h | 8 h | 22 h | 70 h |
+| 6, running past the ceiling | 10 h | 20 h | 70 h |
+| 7, granting 6 h | 13 h | 23 h | 64 h |
+| 8, logging 12 h | 25 h | 11 h | 64 h |
+| 9, finishing early | 25 h | 3 h | 72 h |
+
+The chart on the **Reserve** tab now shows that Insulation drained 6 h, and that Signage refilled 8 h. [NOTES.md](NOTES.md) has the rest of the rules, such as who may do what.
+
+## What's proved and what's only tested
+The three promises in [SPEC.md](SPEC.md) are proved of every change that a call can make, including any call that's added later.
+
+1. **Hours spent, hours still allotted and the reserve add up to the project's total.** The four figures that the server sends are proved to be those of that project. How the page draws them is only tested.
+2. **Only the lead can grant more time.** Nobody else can raise a ceiling, or take anything from the reserve.
+3. **Two grants made together never take the reserve below zero.** No single change does, and Stet's store makes one change at a time.
+
+The proofs trust that store, and Stet's sign-in, which says who is calling. They cover only the server, from the call that it gets to the reply that it sends, so the data that an older release saved is only checked as the server starts. Nothing about the spelling of an address is proved, so below, "their address" means one that the server takes to be theirs.
+
+### Also proved of every change
+The store checks each of these as it saves, too.
+
+- A project's total never changes, and a finished or dropped task has nothing allotted.
+- A ceiling is its task's plan plus its grants. While the task has time logged, it moves only by a grant that ends a waiting request.
+- A task's spent and unfunded hours are the sums of its entries. Nobody logs or holds time in another's name, or logs it for a day before 2000.
+- Held time doesn't change until its request ends. Then a grant pays for as much as it can, and the rest becomes unfunded, under the same person, day and note. Time becomes unfunded in no other way, and is never paid later.
+- A request is made only on an open task that has time logged, and none of that task's time is lowered or taken back while it waits. Only the lead declines one, and has to give a reason.
+- Only the lead changes another's entry, or one on a closed task, and only by lowering or removing it.
+- A worker changes only their own task, or takes a free one. Only the lead adds, renames, drops or reopens a task, or gives it away, and only to someone on the team. A worker who is off the team loses a task only to another worker.
+- Each step of a task gets one line of history, which truly says what happened, who did it and when. Logging time that fits, renaming and a change of worker aren't steps. The history is never rewritten, and accounts for every hour that has left the reserve.
+- Only the lead invites, removes someone else, renames the project or hands it over. The lead is always on the team, and no project is handed to a disabled account.
+- Once a project is started, nobody joins its team without using up an invitation to their address. Only the lead or whoever was invited ends one.
+
+### Proved of today's calls
+What's proved of a reply holds whenever one is sent. That a teammate gets one at all is only tested.
+
+- **The chart of drains and refills is true** of each task in it, and leaves out none that drained or refilled. With the planned hours, it leads from the total to the reserve.
+- **Fair calls are accepted, and save or move the right hours,** if the caller may make them and has seen the task or the entry as it now stands. Those are a new task or a grant that the reserve can pay for, time that fits, an entry that crosses the ceiling with a request that covers the rest, a request once time is logged, a decline, a finish, a drop, and the lead's lowering or taking back an entry while no request waits.
+- **An entry past the ceiling is saved only on the offer that's sent with it,** which says how much fits and which request holds the rest. That the page sends the offer which it showed is only tested.
+- **A grant, a decline or a drop that ends another's request prepares one email, with the right facts,** and no other step prepares one. It's addressed to the asker alone, and sending only begins if they're on the team and aren't disabled. That it's queued, worded properly, stopped if they leave at the last moment, and sent is only tested.
+- **An outsider learns nothing by naming a project,** even if they're an admin. They get one fixed refusal, unless the store is busy and turns them away as it would anyone. This covers the calls in src/privacy.stet, which today are all that take a project's id, but for answering an invitation.
+- **The home screen's projects and tasks come only from one's own teams,** and only the lead is sent the addresses in the team's list.
+- **The invitations that are found for an address were all made to it,** and each shows its own lead's address. That the caller's own address is the one looked up is only tested.
+
+The proofs of fair calls suppose that the day passes a check which is only tested, that the store's new ids, indexes and queue of jobs work, and that a task's unfunded hours fit in 64 bits. They also suppose that the reserve and the task together hold no more than the total, and that no entry is more than its task's spent or unfunded hours. Those two follow from the sums above, but that step isn't proved.
+
+### Checked, but not proved
+A change isn't saved if it would spend a task past its ceiling, hold time on a task that's under its ceiling or for a day before 2000, make a request that doesn't say what's left or doesn't cover its held hours, or let anyone but staff set another's name.
+
+The compiler checks that only src/access.stet and the store's rules can open a project's rows, and that only the board, the charts and the timesheet ask it for a list of them all. Any code can still read an email that's waiting to go, and search the indexes in src/state.stet, which have such facts as a task's worker and an entry's day.
+
+### Only tested
+Everything else is only tested, and that includes all of the page, the accounts and the wording of each refusal.
+
+- src/rules.tests breaks the store's rules on purpose, to show that they mean what they say.
+- src/model.tests takes generated steps, and compares the cards, the history, the entries, the chart of steps, the emails and the page's buttons with a plain model.
+- Scenes run the real page against the real server, and src/readme.tests follows the example above. They try calls that are sent together, crashes, lost replies, screens that are out of date, a mail relay that fails, and the spellings of an address. The tests of the layout need Chromium.
+- src/access.tests looks for any other way that an outsider could learn of a project, or a worker of an address. Nothing checks how long a reply takes.
+- The scripts in test/ and slow/ run the built server on stores that older releases saved, with a slow relay, and with tens of thousands of rows.
 
 ## Limits
 ### Hours and requests
@@ -26,12 +105,15 @@ It needs no settings or data. Create an account with the code that the terminal 
 - **A new lead doesn't have to agree.** A lead can hand a project to a teammate and leave, and whoever is then alone on it can't leave it.
 - **The lead isn't told that a worker's account is disabled,** and can give them a task, which no other worker can then take.
 - **An invitation misses an address whose accent is encoded differently,** as when é is one character in the account and e with a combining accent in the invitation. Signing in takes either.
+- **With an accent before the @, an invitation doesn't find the domain's other spelling.** One to zoë@müller.de misses the account zoë@xn--mller-kva.de, though she can sign in as the first.
+- **ADMIN_EMAIL can add a second account for a mailbox** that has one in the other spelling, such as jo@xn--mller-kva.de beside jo@müller.de.
 - **İ doesn't count as a capital i.** İpek@example.com and ipek@example.com are two addresses, and each can have an account.
 - **Two names that differ only by an invisible character look the same** in the choice of a worker, and get no addresses beside them. The Team tab has those.
 
 ### Email
 - **An email that the relay refuses is tried for as long as its recipient is on the team.** Only the server's log shows that, and the lead isn't told.
 - **An email can be dropped for good, and the lead isn't told of that either.** That happens if its recipient is off the team or disabled at any try, however briefly, or if the answer was given while a mail setting was missing or mistyped.
+- **A SITE_URL with a query makes an email's link "about:invalid".** So leave out any ? and what follows it.
 
 ### Size and the timesheet
 - **No project is deleted or archived,** not even one whose total was mistyped.
@@ -41,84 +123,15 @@ It needs no settings or data. Create an account with the code that the terminal 
 - **The timesheet goes by names and titles.** Its filters add two namesakes' hours together, and those of two tasks with one title.
 - **The timesheet has no filter for days,** and a search for one can match others. "Nov 11, 2026" also finds 21 November.
 
-## What's proved
-The proofs trust Stet's store, which makes one change at a time, and its sign-in, which says who is calling. They cover only the server, from the call that it gets to the reply that it sends.
+## Working on it
+    stet prove
+    stet test --scripts
+    stet build && slow/floods.py tmp/main    # the largest inputs, in about five minutes
+    slow/mail_backlog.py tmp/main            # a pile of the longest emails, in about two
 
-Nothing about the spelling of an address is proved: neither which spellings count as the same one, nor that an invitation is saved for the address that the lead typed. So below, "their address" means one that the server takes to be theirs.
+The server is in src/, the page is in site/, and share/ has what both use. [AGENTS.md](AGENTS.md) says where a change goes.
 
-### Of every mutation, including any that's added later
-The store also checks each of these as it saves.
-
-- Hours spent, hours still allotted and the reserve add up to the project's total, and the total never changes. A finished or dropped task has nothing allotted.
-- The reserve is never below zero, in whatever order grants arrive.
-- Only the lead takes hours from the reserve, adds a task, moves a ceiling, or drops or reopens a task.
-- While a task has time logged, its ceiling moves only upward, and only by a grant that ends a waiting request. A ceiling is always the task's plan plus the grants in its history.
-- A task's spent hours are the sum of the time logged on it, and its unfunded hours the sum of its unfunded entries. Nobody logs or holds time in another's name, or logs it for a day before 2000.
-- Held time doesn't change until its request ends. Then each hour of it becomes spent or unfunded, under the same person, day and note. It's paid only by the lead's grant, first and as far as that goes.
-- Time becomes unfunded in no other way, and an unfunded entry never becomes a spent one. Lowering or taking back unfunded time moves neither the spent hours nor the ceiling.
-- A request is made only on an open task that has time logged. Only the lead declines one, and the line of history has a reason.
-- Only the lead changes another's entry, and only by removing it or lowering its hours. That always gets a line of history in the lead's name, with whose time it was and how much came off.
-- Logged time changes only by the task's worker or the lead, and no entry is changed or removed while a request is waiting. On a closed task it changes only by the lead's removing or lowering an entry.
-- A worker changes only their own task, or takes a free one. Only the lead renames a task or gives it away, and only to someone on the team.
-- A task whose worker is off the team is never saved with no worker. It stays theirs unless it goes to someone else.
-- Each step of a task, from planning it to reopening it, gets exactly one line of history. Logging time that fits, renaming and a change of worker get none.
-- A line says what really happened, who did it and when. That includes whose time was held, paid or left unfunded, and how much.
-- The history is never rewritten. Its moves add up to what has left the reserve, for each task and for the project.
-- Only the lead invites, removes someone else, renames the project or hands it over, and the lead is always on the team. No project is handed to a disabled account, though a lead's own can be disabled later.
-- Once a project is started, nobody joins its team without an invitation to their address, and joining uses that up. Only the lead or whoever was invited ends one.
-
-### Of today's queries and mutations
-What's proved of a query holds for any reply that it sends. That a teammate gets a reply at all is only tested.
-
-- **The four figures add up,** for a project and on the home screen. The total and the reserve are the saved ones, and spent and allotted are sums over all of that project's tasks, with no held or unfunded time.
-- **The chart of drains and refills is true** of each task in it, and leaves out none that drained or refilled. With the planned hours, it leads from the total to the reserve.
-- **These fair calls are accepted,** from someone who may make them and who has seen the task or the entry as it now stands:
-  - A grant that the reserve can pay, which moves just its hours, or a decline. Time that has since been logged under the ceiling stops neither.
-  - Planning a task that the reserve can pay for, logging time that fits, and asking once time is logged. Each saves the hours that were sent.
-  - An entry past the ceiling, if its request covers the rest. It's spent up to the ceiling, and the rest is held under its person, day and note.
-  - Finishing or dropping a task, which returns its unused hours.
-  - The lead's lowering or taking back any entry while no request waits. The task stays open or closed as it was, and the reserve is refilled only by spent time from a closed task.
-- **An entry past the ceiling is saved only on the offer that's sent with it.** It logs the hours that the offer says fit, and holds the rest. That's with a request of the time and hours that the offer names, or if it names none, with a new one that has the hours and words that were sent. That the page sends the offer which it showed is only tested.
-- **An answer's email has the right facts.** A grant, a decline or a drop that ends another's request prepares just one email, for whoever asked, and no other step prepares one. Its answer, reason, held time and lead agree with the history. Its titles, hours asked for and hours left are the saved ones. That it's then queued, worded properly and sent is only tested.
-- **That email is addressed to the asker alone,** and sending only begins if they're on the team and aren't disabled. The second check, just before the relay takes it, is only tested.
-- **An outsider learns nothing by naming a project,** even if they're an admin or have been removed. They get one fixed refusal, whatever is saved, unless the store is busy and turns them away as it would anyone. This covers the calls that src/privacy.stet lists. Today that's all that take a project's id, but for accepting and declining an invitation, which are only tested.
-- **The home screen's projects and tasks come only from one's own teams.**
-- **Only the lead is sent the addresses in the team's list,** whether of teammates or of those who are invited.
-- **The invitations that are found for an address were all made to it,** and each shows its own lead's address. That the caller's own address is the one looked up is only tested.
-
-The proofs of fair calls suppose that:
-- the day is neither too early nor too late, by a check that's only tested
-- the store's new ids are unused, and its indexes and its queue of jobs work
-- a task's unfunded hours fit in 64 bits
-- the reserve and the task together hold no more than the total, and no entry is more than its task's spent hours, or its unfunded hours if it's unfunded. These follow from the sums above, but that step isn't proved.
-
-## What's checked on every change
-These aren't proved, but a change that would break one isn't saved: no task is spent past its ceiling, a task that has held time is at its ceiling, a request says what's left to do and asks for at least its held hours, no held time is for a day before 2000, and only staff set someone else's name.
-
-The compiler checks that only src/access.stet and the store's rules look inside a project's rows. The indexes in src/state.stet do too, and any code can search those. They have each task's worker, whether it's closed and whether a request waits, each entry's task and day, each line's task, whether it moved the reserve, and whether it's a request or an answer. An email that's waiting to go is a copy of what it says, and any code can read that too.
-
-It also checks that only the board and the reserve's charts call for the list of all of a project's tasks, and only the timesheet for all of its entries.
-
-## What's only tested
-- That the store's rules mean what they say. src/rules.tests breaks them on purpose.
-- That the other mutations accept a fair call, and that titles, days, notes and reasons are saved as they were typed, other than those of held time.
-- The cards, the history and the timesheet as they're sent, a project's total of unfunded time, and the reserve's chart of steps. src/model.tests compares their hours and names with a plain model, on generated steps.
-- Two grants, entries or corrections that are sent together, a crash, a restart, a lost reply and a screen that's out of date. That includes refusing a decision about a task that has changed, changed back or had time held, and a correction of an entry that has changed.
-- That a press past the ceiling is stopped once by someone else's change, even one that's undone, says what changed and keeps the typing. src/offers.tests draws the changes.
-- Which answer is at the top of a sheet, and that a request which the release before held time saved can be answered, for which test/old_requests.py starts on a store of that release's.
-- That an answer's email is sent, and its wording and link. That includes a relay that's down, slow or refuses it, a restart, a crash, a site with no mail, and that nothing is sent for the answers in an older store, for which test/old_answers.py starts on one. src/model.tests compares the emails with its model too.
-- That an invitation ends at a handover, and that a teammate can't be given a spare one to come back with.
-- That a task's sheet, the reserve's charts and the list of invitations stay small, however many requests, entries or invitations others pile up.
-- Which tasks the home screen has, its counts of the rest, and that it opens on a crowded project, for which test/crowded_home.py adds 36,000 tasks.
-- That each form uses the address that was typed, and that its two spellings reach one account. test/old_addresses.py starts on an older store that has both.
-- That an entry which comes back brings its day.
-- That the server lets any address with an account be invited and accept, that the lead can tell namesakes apart, and that a team is told while its lead is disabled.
-- That no other route tells an outsider about a project, or a worker about who is invited or a teammate's address, and the rest of what an invitation shows. Nothing checks how long a reply takes.
-- The wording of each refusal, and which days have come.
-- Accounts, and all of the page, including its warnings about unfunded time, its count of other requests, and how it draws the figures and the sizes of its bars. It's the page that stops a blank password before a code is mailed. Its buttons are compared with the model too. The tests of its layout need Chromium.
-
-## Reading the code
-Begin with src/task.stet, which has what can happen to a task, and src/ledger.stet, which moves the reserve and settles held time. src/state.stet lists the tables and the rules, src/rules.stet spells the rules out, and src/access.stet says who may see and do what. share/offer.stet says when an offer to hold time no longer stands. src/answer_mail.stet queues and sends an answer's email, and src/notice.stet words it. src/accepted.stet, src/privacy.stet, src/sums.stet and src/told.stet are proofs, and never run. The page starts in site/src/app.stet.
+Begin with src/task.stet, which has what can happen to a task, and src/ledger.stet, which moves the reserve and settles held time. src/state.stet lists the tables and the rules, src/rules.stet spells the rules out, and src/access.stet says who may see and do what. src/accepted.stet, src/lookup.stet, src/privacy.stet, src/sums.stet and src/told.stet are for proofs, and never run. The page starts in site/src/app.stet.
 
 The page uses Stet's look, data table, dialogs, tabs, toasts, tooltips, avatars and icons. It leaves out extra/sortable, since a task's column follows from its hours and can't be chosen by dragging; the combobox, since a task has one worker from a small team; and menus and shortcuts, since each screen has only a few buttons. Stet has no part for charts, so those are plain markup.
 
@@ -129,5 +142,5 @@ For a hosting service, run `stet release --verify --target x86_64-linux-gnu` and
 - HOST=0.0.0.0 serves other machines, and PORT is 8080 by default. HOSTS lists the names that people call it by, separated by commas, such as notes.example.com or a router's nas.lan or nas.fritz.box. The server refuses any other, apart from an address or a local name such as localhost.
 - STET_BEHIND_PROXY=https says that a proxy in front of it handles TLS. With no proxy, as on a local network, set it to `none`. Passwords and cookies then travel unencrypted.
 - DATA is the folder that it saves in, which has to be on a disk that lasts. After the first start, set DATA_THERE=1, so that it won't start empty if that disk is missing. Back it up with `out/backup --from FOLDER --to NEW_FOLDER`, and never with cp.
-- ADMIN_EMAIL and ADMIN_PASSWORD add an admin. Use an address that's yours, since its mail can reset the password. If no admin can sign in, a new address adds another.
+- ADMIN_EMAIL and ADMIN_PASSWORD add an admin. Use an address that's yours, since its mail can reset the password. If no admin can sign in, a new address adds another. Staff and admins look after accounts at /people, and see every address there. Admins can demote or disable each other.
 - SMTP is the mail relay's HOST:PORT, and SMTP_LOGIN is user:password@HOST if it needs a login. MAIL_FROM is the sender's address, and SITE_URL is where a mail's links lead. While one of SMTP, MAIL_FROM and SITE_URL is missing or malformed, nobody can join, and answers are saved but never emailed.
