@@ -8,7 +8,6 @@
 //
 // Invitations are saved under the first, so it can't change. The second is never saved.
 import calls
-import charset
 import error
 import smtp
 import unicode
@@ -69,17 +68,16 @@ fn with_ascii_domain(address: Str) -> Text {
   "{local_part}@{fold(ascii_spelling_of(domain) else Text(domain), is_domain: true)}"
 }
 
-// A browser takes these for dots, but mail doesn't.
-const wide_dots: List<Text> = ["。", "．", "｡"]
+// smtp converts a domain only within an address, and only if what's before the @ is ASCII. This is
+// as short as can be, so that it takes no domain past the limit on an address's length.
+const stand_in_local_part = "x"
 
-// An address has 254 bytes at most, and at least two come before its domain.
-const longest_domain = 252
-
-// Gives xn--mller-kva.de for müller.de, and none if the domain has no other spelling.
+// Gives xn--mller-kva.de for müller.de, and none for a domain that can't be mailed.
 fn ascii_spelling_of(domain: Str) -> Text? {
-  if domain.is_ascii() { return none }
-  if domain.size > longest_domain or wide_dots.any(dot => domain.contains(dot)) { return none }
-  if charset.host_to_ascii(domain) is :ascii(spelling) { spelling } else { none }
+  stand_in = try smtp.Address.parse_international("{stand_in_local_part}@{domain}")
+  converted = stand_in.with_ascii_domain()
+  (_, spelling) = converted.as_str().cut('@')
+  Text(try spelling)
 }
 
 // The ASCII spelling of a name such as müller begins with this.
